@@ -1,0 +1,27 @@
+# Notes
+
+## Open questions
+- **What does an open door give away?** The brief hides a choice of window "unless it opens". We take "it" to be the window: once one opens, everyone sees each drop that went into it. The stricter reading would show only the drop that opened it. Peeks, and drops into a window that never opens, stay secret even after the game.
+- **Where does a peek's coin go?** To the house, and not into the window. The others learn that you peeked, but not where.
+- **Are windows refilled?** No. Six slices are all the pie there is.
+- **What is the best plate?** The one with the most points. Equal plates share the win, and an empty plate never wins.
+
+## Rules that always hold
+Playing
+- A turn is a drop of one to three coins into a closed window, or a peek at one for a coin.
+- Nobody plays out of turn, plays for another person, or spends a coin that they don't have.
+- A slice goes to the player whose drop first meets or passes its price, and stays theirs.
+- No coin is ever refunded, and no move is ever taken back.
+- A peek shows the window's true total at that moment.
+- The game ends when the pie or the coins run out, and no sooner.
+- The slices, the prices and the players don't change once a game has started.
+
+Who may see what
+- A player sees their own drops and peeks, how many coins everyone has dropped, and every purse and plate.
+- Nobody sees which window another player chose unless it has opened. That includes the host, the staff and the house's regulars.
+- Someone who has a booth's code sees its slices and who is waiting there. Once its game starts, only its players see any of it.
+
+Who may do what
+- Anyone who is signed in can host a booth, or take a free seat at one whose code they have. Nobody is seated by someone else.
+- Only the host fills the windows, sets the house rules, removes another player, starts the game or closes the booth.
+- Staff and admins look after accounts, and have no powers in a game.
