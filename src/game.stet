@@ -1,0 +1,150 @@
+// The rules of the game. It knows the players only by their seats, and nothing of the time.
+import ../share/pie { Slot, Wall, window_count }
+import ../share/turns { Choice, Handful, Seat, StartingCoins, max_players, min_players }
+
+type Deed =
+  | dropped(slot: Slot, coins: Handful)
+  | opened(slot: Slot, coins: Handful)  // A drop that reached the price.
+  | peeked(slot: Slot, total: Int)
+
+data Move { seat: Seat, deed: Deed }
+
+fn Move.coins_into(self, window: Int) -> Int {
+  match @deed {
+    :dropped(slot, coins) | :opened(slot, coins) => if slot == window { coins } else { 0 }
+    else => 0
+  }
+}
+
+spec fn Move.cost_to(self, seat: Int) -> Int {
+  if @seat != seat { return 0 }
+  match @deed {
+    :dropped(_, coins) | :opened(_, coins) => coins
+    :peeked(_, _) => 1
+  }
+}
+
+pub table Refusal | message: Str {
+  game_over       | "This game is over."
+  out_of_turn     | "It isn't your turn."
+  already_open    | "That slice has already been taken."
+  too_few_coins   | "You don't have that many coins."
+}
+
+// Everyone at the booth knows the public fields. Every secret is in `moves`.
+pub type Game {
+  pub readonly wall: Wall,
+  pub readonly coins_each: StartingCoins,
+  pub readonly purses: List<Int>,    // by seat
+  pub readonly takers: List<Seat?>,  // by slot
+  pub readonly turn: Seat?,          // This is none once the game is over.
+  moves: List<Move>,
+}
+  claim min_players <= @purses.size <= max_players and @takers.size == window_count
+  // Nobody spends coins that they don't have, and every coin that left a purse paid for a move.
+  claim every seat, purse in @purses {
+    purse >= 0 and purse + @moves.sum(move => move.cost_to(seat)) == @coins_each
+  }
+  // A door is open exactly when the coins behind it have reached its price.
+  claim every slot, taker in @takers {
+    (taker is not none) == (total_in(@moves, slot) >= @wall[slot].price)
+  }
+  // The game is over exactly when the pie or the coins have run out.
+  claim (@turn is none)
+    == (@takers.all(taker => taker is not none) or @purses.all(purse => purse == 0))
+  // It never waits for someone who can't afford a move.
+  claim if @turn is some(seat) { seat < @purses.size and @purses[seat] > 0 }
+
+fn total_in(moves: [Move], slot: Int) -> Int { moves.sum(move => move.coins_into(slot)) }
+
+pub fn Game.new(wall: Wall, player_count: Int, coins_each: StartingCoins, first: Seat) -> Game {
+  require min_players <= player_count <= max_players and first < player_count
+
+  Game {
+    wall,
+    coins_each,
+    purses: List.filled(player_count, Int(coins_each)),
+    takers: List.filled(window_count, none),
+    turn: first,
+    moves: [],
+  }
+}
+
+pub fn Game.is_over(self) -> Bool { @turn is none }
+pub fn Game.move_count(self) -> Int { @moves.size }
+
+pub fn Game.play(edit self, seat: Seat, choice: Choice) fails Refusal {
+  spec was = old self
+  spec chosen = match choice {
+    :drop(slot, _) | :peek(slot) => slot
+  }
+
+  spec fell = if choice is :drop(_, coins) { coins } else { 0 }
+  spec paid = if choice is :peek(_) { 1 } else { fell }
+
+  claim succeeds == (was.turn == seat and was.takers[chosen] is none and paid <= was.purses[seat])
+  claim if fails { identical(self, was) }
+
+  // The player pays in full, even past the price, and no other purse changes.
+  claim if succeeds {
+    every other, purse in was.purses {
+      @purses[other] == if other == seat { purse - paid } else { purse }
+    }
+  }
+
+  // The coins fall where they were dropped, and nowhere else.
+  claim if succeeds {
+    every slot in 0..window_count {
+      total_in(@moves, slot) == total_in(was.moves, slot) + (if slot == chosen { fell } else { 0 })
+    }
+  }
+
+  // The drop that first meets or passes a price takes that slice, and no other slice moves.
+  claim if succeeds {
+    every slot, taker in was.takers {
+      is_reached = slot == chosen and total_in(was.moves, slot) + fell >= was.wall[slot].price
+      @takers[slot] == if is_reached { some(seat) } else { taker }
+    }
+  }
+
+  (slot, cost) = match choice {
+    :drop(slot, coins) => (slot, Int(coins))
+    :peek(slot) => (slot, 1)
+  }
+
+  if @is_over() { fail Refusal.game_over }
+  if @turn != seat { fail Refusal.out_of_turn }
+  if @takers[slot] is not none { fail Refusal.already_open }
+  if cost > @purses[seat] { fail Refusal.too_few_coins }
+
+  deed = @outcome_of(choice)
+  @purses[seat] -= cost
+  if deed is :opened(_, _) { @takers[slot] = seat }
+  @moves.push(Move { seat, deed })
+  @turn = next_turn(@purses, @takers, seat)
+}
+
+fn Game.outcome_of(self, choice: Choice) -> Deed {
+  match choice {
+    :peek(slot) => :peeked(slot, total_in(@moves, slot))
+    :drop(slot, coins) if total_in(@moves, slot) + coins >= @wall[slot].price =>
+      :opened(slot, coins)
+    :drop(slot, coins) => :dropped(slot, coins)
+  }
+}
+
+// Play goes round the booth, past anyone whose purse is empty.
+fn next_turn(purses: [Int], takers: [Seat?], last: Seat) -> Seat? {
+  require purses.size <= max_players
+
+  if takers.all(taker => taker is not none) { return none }
+  for seat in last + 1..purses.size {
+    if purses[seat] > 0 { return seat }
+  }
+
+  for seat, purse in purses {
+    if purse > 0 { return seat }
+  }
+
+  none
+}

@@ -1,0 +1,67 @@
+import ../share/pie { sample_wall }
+
+pub fn new_game(players: Int, coins: StartingCoins = 12) -> Game {
+  Game(sample_wall(), players, coins, 0)
+}
+
+// Makes each choice for whoever's turn it is.
+pub fn take_turns(edit game: Game, choices: [Choice]) {
+  for choice in choices { game.play(game.turn else panic("the game is over"), choice) }
+}
+
+test "the drop that meets the price takes the slice that others paid for" {
+  var game = new_game(3)
+  take_turns(edit game, [:drop(0, 2), :drop(0, 1)])
+  expect game.takers[0] is none
+  take_turns(edit game, [:drop(0, 1)])
+  expect game.takers[0] == 2 and game.purses == [10, 11, 11]
+}
+
+test "a drop that passes the price gets no change" {
+  var game = new_game(2)
+  take_turns(edit game, [:drop(0, 3), :drop(0, 3)])
+  expect game.takers[0] == 1 and game.purses == [9, 9]
+}
+
+test "a peek costs a coin, which doesn't go into the window" {
+  var game = new_game(2)
+  take_turns(edit game, [:drop(0, 3), :peek(0), :peek(0)])
+  expect game.moves[2].deed == :peeked(0, 3)
+  expect game.takers[0] is none and game.purses == [8, 11]
+}
+
+test "a move that breaks a rule is refused, with the reason" {
+  var game = new_game(2, coins: 5)
+  expect game.play(each(1, 4), :peek(0)) fails Refusal.out_of_turn
+  take_turns(edit game, [:drop(5, 3), :drop(1, 1)])
+  expect game.play(0, :drop(5, 1)) fails Refusal.already_open
+  expect game.play(0, :peek(5)) fails Refusal.already_open
+  expect game.play(0, :drop(1, 3)) fails Refusal.too_few_coins
+}
+
+test "play skips an empty purse, and ends when the coins run out" {
+  var game = new_game(3, coins: 3)
+  take_turns(edit game, [:drop(3, 1), :drop(4, 3), :peek(2), :drop(3, 2)])
+  expect game.turn == 2
+  take_turns(edit game, [:peek(2)])
+  expect game.turn == 2
+  take_turns(edit game, [:peek(2)])
+  expect game.play(2, :peek(2)) fails Refusal.game_over
+}
+
+test "the game ends when the pie runs out, though coins are left" {
+  var game = new_game(2, coins: 30)
+  for slot in 0..6 {
+    while game.takers[slot] is none { take_turns(edit game, [:drop(slot, 3)]) }
+  }
+
+  expect game.is_over() and game.purses == [9, 12]
+}
+
+test "turns go round in order from whoever is first" {
+  var game = Game(sample_wall(), 4, 9, 2)
+  for seat in [2, 3, 0, 1, 2] {
+    expect game.turn == seat
+    take_turns(edit game, [:peek(0)])
+  }
+}
