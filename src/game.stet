@@ -1,5 +1,8 @@
 // The rules of the game. It knows the players only by their seats, and nothing of the time.
+part secrecy
+
 import ../share/pie { Slot, Wall, window_count }
+import ../share/sight { Action, Event, Glimpse, Sight }
 import ../share/turns { Choice, Handful, Seat, StartingCoins, max_players, min_players }
 
 type Deed =

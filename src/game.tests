@@ -65,3 +65,31 @@ test "turns go round in order from whoever is first" {
     take_turns(edit game, [:peek(0)])
   }
 }
+
+// ## What each player sees
+
+fn actions_seen_by(game: Game, seat: Seat) -> List<Action> {
+  game.seen_by(seat).events.map(event => event.action)
+}
+
+test "a player sees their own drops and peeks, and only hears the others'" {
+  var game = new_game(3)
+  take_turns(edit game, [:drop(1, 2), :peek(1)])
+  expect actions_seen_by(game, 0) == [:dropped(1, 2), :peeked(none)]
+  expect actions_seen_by(game, 1) == [:dropped(none, 2), :peeked(Glimpse { slot: 1, total: 2 })]
+  expect actions_seen_by(game, 2) == [:dropped(none, 2), :peeked(none)]
+}
+
+test "an open door shows the drops that paid for it, but no peek and no other drop" {
+  var game = new_game(4)
+  take_turns(edit game, [:drop(1, 2), :peek(1), :drop(2, 1), :drop(1, 3)])
+  expect actions_seen_by(game, 3)
+    == [:dropped(1, 2), :peeked(none), :dropped(none, 1), :opened(1, 3)]
+}
+
+test "a window that never opens keeps its secrets after the game" {
+  var game = new_game(2, coins: 3)
+  take_turns(edit game, [:drop(3, 3), :drop(4, 3)])
+  expect game.is_over()
+  expect actions_seen_by(game, 0) == [:dropped(3, 3), :dropped(none, 3)]
+}

@@ -1,0 +1,60 @@
+// What each player may know of a game. `seen_by` is the only way to read its moves.
+part of game
+
+pub fn Game.seen_by(self, seat: Seat) -> Sight {
+  // Everyone hears of every move, and a player sees their own in full.
+  claim result.events.size == @moves.size
+  claim every i, move in @moves {
+    result.events[i].seat == move.seat
+      and (move.seat != seat or result.events[i].action == move.deed.in_full())
+  }
+
+  Sight {
+    seat,
+    wall: @wall,
+    purses: @purses,
+    takers: @takers,
+    turn: @turn,
+    events: @moves.map(move => Event { seat: move.seat, action: move.seen_by(seat, @takers) }),
+  }
+}
+
+fn Move.seen_by(self, seat: Seat, takers: [Seat?]) -> Action {
+  if @seat == seat { return @deed.in_full() }
+  match @deed {
+    :dropped(slot, coins) if takers[slot] is none => :dropped(none, coins)
+    :peeked(_, _) => :peeked(none)
+    else => @deed.in_full()
+  }
+}
+
+fn Deed.in_full(self) -> Action {
+  match self {
+    :dropped(slot, coins) => :dropped(slot, coins)
+    :opened(slot, coins) => :opened(slot, coins)
+    :peeked(slot, total) => :peeked(Glimpse { slot, total })
+  }
+}
+
+// If the others had dropped their coins into different closed windows, or peeked elsewhere and seen
+// other totals, a player would be shown exactly the same.
+pub proof fn keeps_choices_secret(real: Game, other: Game, seat: Seat) {
+  require identical(real.wall, other.wall) and identical(real.purses, other.purses)
+  require identical(real.takers, other.takers) and real.turn == other.turn
+  require real.moves.size == other.moves.size
+  require every i, move in real.moves {
+    move == other.moves[i] or differ_in_secret(move, other.moves[i], seat, real.takers)
+  }
+
+  claim real.seen_by(seat) == other.seen_by(seat)
+}
+
+spec fn differ_in_secret(a: Move, b: Move, viewer: Seat, takers: [Seat?]) -> Bool {
+  if a.seat != b.seat or a.seat == viewer { return false }
+  match (a.deed, b.deed) {
+    (:peeked(_, _), :peeked(_, _)) => true
+    (:dropped(here, coins), :dropped(there, other_coins)) =>
+      coins == other_coins and takers.get(here) is some(none) and takers.get(there) is some(none)
+    else => false
+  }
+}
