@@ -1,3 +1,4 @@
+import ../share/notebook { Estimate }
 import ../share/pie { sample_wall }
 
 pub fn new_game(players: Int, coins: StartingCoins = 12) -> Game {
@@ -92,4 +93,42 @@ test "a window that never opens keeps its secrets after the game" {
   take_turns(edit game, [:drop(3, 3), :drop(4, 3)])
   expect game.is_over()
   expect actions_seen_by(game, 0) == [:dropped(3, 3), :dropped(none, 3)]
+}
+
+// ## What each player can work out
+
+test "a peek pins a total down, until more coins fall unseen" {
+  var game = new_game(2)
+  take_turns(edit game, [:drop(4, 1), :drop(4, 2)])
+  expect notebook.estimate(game.seen_by(0), 4) == Estimate { least: 1, most: 3 }
+  take_turns(edit game, [:peek(4)])
+  expect notebook.estimate(game.seen_by(0), 4) == Estimate { least: 3, most: 3 }
+  expect notebook.estimate(game.seen_by(0), 3) == Estimate { least: 0, most: 0 }
+  take_turns(edit game, [:drop(3, 3)])
+  expect notebook.estimate(game.seen_by(0), 4) == Estimate { least: 3, most: 6 }
+  expect notebook.estimate(game.seen_by(0), 5) == Estimate { least: 0, most: 2 }
+  expect notebook.unplaced_coins(game.seen_by(0)) == 3
+}
+
+test "nobody's notebook is ever wrong" (choices: List<Choice>) {
+  var game = new_game(3, coins: 30)
+  for choice in choices {
+    game.play(game.turn else return, choice) catch _ { continue }
+    for seat in 0..3 { check_notebook(game, game.seen_by(seat)) }
+  }
+}
+
+fn check_notebook(game: Game, sight: Sight) {
+  var unplaced = 0
+  for slot, taker in game.takers {
+    (estimate, total) = (notebook.estimate(sight, slot), total_in(game.moves, slot))
+    if taker is none {
+      expect estimate.least <= total <= estimate.most
+      unplaced += total - estimate.least
+    } else {
+      expect [0, 1, 2].sum(seat => notebook.paid_by(sight, seat, slot)) == total
+    }
+  }
+
+  expect notebook.unplaced_coins(sight) == unplaced
 }
