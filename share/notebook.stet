@@ -1,5 +1,5 @@
-// What a careful player could work out with a pencil. It all comes from their own Sight, so it can't
-// give away a secret.
+// What a careful player could work out with a pencil. It all comes from their own Sight, so it
+// can't give away a secret.
 import ./sight { Event, Sight }
 
 // The fewest and the most coins that can be behind a closed door.
@@ -16,7 +16,9 @@ pub fn estimate(sight: Sight, slot: Int) -> Estimate {
 pub fn unplaced_coins(sight: Sight) -> Int {
   var unplaced = sight.events.sum(unseen_coins)
   for slot, taker in sight.takers {
-    if taker is none { unplaced -= known_coins(sight, slot) - paid_by(sight, sight.seat, slot) }
+    if taker is none {
+      unplaced -= known_coins(sight, slot) - paid_by(sight, sight.seat, slot)
+    }
   }
 
   unplaced
@@ -36,7 +38,9 @@ pub fn known_coins(sight: Sight, slot: Int) -> Int {
 // they've never peeked at was last seen empty, at the start.
 fn last_peek(sight: Sight, slot: Int) -> (Int, Int) {
   for at, event in reverse sight.events {
-    if event.action is :peeked(some(glimpse)) and glimpse.slot == slot { return (glimpse.total, at) }
+    if event.action is :peeked(some(glimpse)) and glimpse.slot == slot {
+      return (glimpse.total, at)
+    }
   }
 
   (0, 0)

@@ -15,8 +15,8 @@ pub data Event { seat: Seat, action: Action }
 pub data Sight {
   seat: Seat,  // whose sight this is
   wall: Wall,
-  purses: List<Int>,  // by seat
+  purses: List<Int>,    // by seat
   takers: List<Seat?>,  // by slot
-  turn: Seat?,  // This is none once the game is over.
+  turn: Seat?,          // This is none once the game is over.
   events: List<Event>,  // oldest first
 }

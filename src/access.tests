@@ -1,9 +1,11 @@
 import server/access_test { Customer }
-import server/scenarios { anonymous }
+import server/scenarios { TestClient, anonymous }
 import server/two_worlds
 import ./account { joined, signed_in }
 import ./main { play }
 import ./people { invited }
+import ./seating { booth_with, lobby }
+import ./hosting
 
 // This fails if a user can see or change what's another's, or use what's only for staff. It finds
 // each export by itself, so keep it when you replace the example. If the app is meant to share
@@ -13,6 +15,8 @@ test "each route keeps users apart" with scenarios {
   access_test.run(play, set_up_users, [
     :shared("/_calls/account/join"),
     :shared("/_calls/reset/*"),
+    // A booth's code is its invitation.
+    :shared_input("/_calls/booths/show /_calls/seating/*", "code"),
   ])
 }
 
@@ -45,11 +49,22 @@ fn set_up_users(name: Str) -> Customer {
   expect signed_out.post("/_calls/sign_out", "").status() == 204
   ((clerk, _), (leaver, leaver_id)) =
     (invited("clerk-{name}", :staff), invited("left-{name}", :staff))
+  friend = joined("friend-{name}")
+  use_a_booth(user, friend)
   Customer {
-    people: [user],
+    people: [user, friend],
     staff: [copy admin, copy clerk],  // They may see every user's data.
     staff_only: ["/_calls/people/*"],
     refused: [(signed_out, "/_calls/account/my_name"), (clerk, only_for_admins)],
     leavers: [(leaver, admin.new_call(Server.people.set_disabled(leaver_id, true)))],
   }
+}
+
+// These calls take two people, so the test couldn't find them by itself.
+fn use_a_booth(host: TestClient, friend: TestClient) {
+  code = booth_with(host, [friend])
+  friend.send(Server.seating.leave(code))
+  friend.send(Server.seating.sit(code))
+  host.send(Server.hosting.remove_player(code, lobby(host, code).diners[1].id))
+  _ = booth_with(host, [friend])
 }

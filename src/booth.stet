@@ -1,4 +1,26 @@
 // A booth is where some people sit down to play one game.
 import ../share/pie { Wall }
+import ../share/turns { Seat, max_players }
 
-pub data Booth { host_id: Text, wall: Wall }
+pub type Player = | person(id: Text)
+
+pub fn Player.id(self) -> Text {
+  match self {
+    :person(id) => id
+  }
+}
+
+pub type Players = List<Player> where it.size <= max_players
+
+pub data Booth {
+  host_id: Text,
+  wall: Wall,
+  players: Players,         // by seat
+  barred: List<Text> = [],  // The ids of those whom the host has removed.
+}
+
+pub fn Booth.seat_of(self, user_id: Str) -> Seat? { try @players.find(:person(user_id)) }
+
+pub fn Booth.is_full(self) -> Bool { @players.size == max_players }
+
+pub fn Booth.unseat(edit self, id: Str) { @players.retain(player => player.id() != id) }

@@ -2,11 +2,13 @@
 // synced to a log on disk before the reply is sent.
 part access
 
-import server/backend { Tx }
+import calls
+import server/backend { Tx, User }
 import server/members
 import server/saved_state
 import server/store
 import ./booth { Booth }
+import ./booth_rules
 import ./chance
 import ./roles { Role }
 
@@ -14,12 +16,21 @@ import ./roles { Role }
 pub type UserName = Text
   where not it.is_blank() and it.char_count() <= 100, "Enter a name of up to 100 characters."
 
+// Each booth is listed under the id of every person who has a seat there.
+pub data BoothIndexes { open: store.Index<Text> }
+
+pub BoothIndexes is store.Indexes<Text, Booth> {
+  fn add_keys(edit self, _code: Text, booth: Booth) {
+    for player in booth.players { @open.add(player.id()) }
+  }
+}
+
 pub type State {
   // By user id. Show these to others, and not email addresses.
   pub names: store.Table<Text, UserName> = store.Table(),
 
   // By code. This is private, so other modules reach a booth only through access.stet.
-  booths: store.Table<Text, Booth> = store.Table(),
+  booths: store.Table<Text, Booth, store.InMemory, BoothIndexes> = store.Table(),
 }
 
 pub State is store.Tables
@@ -52,8 +63,23 @@ pub State is saved_state.Stored {
       only_own_name or tx.role >= Role.staff.rank(),
     )
 
-    is_host = booths.all_new_values(before.booths, booth => booth.host_id, id => id == tx.user_id)
-    kept_hosts = tx.keeps_rule("nobody opens a booth in someone else's name", is_host)
-    proved require kept_hosts
+    keeps_its_host = booths.all_changes(before.booths, (_, was, booth) => {
+      booth_rules.keeps_its_host(was, booth, tx.user_id)
+    })
+
+    kept_host = tx.keeps_rule("a booth's host is whoever opened it", keeps_its_host)
+    proved require kept_host
+
+    only_host_sets_up = booths.all_changes(before.booths, (_, was, booth) => {
+      booth_rules.only_host_sets_up(was, booth, tx.user_id)
+    })
+
+    tx.guard_rule("only the host sets up or closes a booth", only_host_sets_up)
+
+    people_seat_themselves = booths.all_changes(before.booths, (_, was, booth) => {
+      booth_rules.people_seat_themselves(was, booth, tx.user_id)
+    })
+
+    tx.guard_rule("nobody is seated by someone else", people_seat_themselves)
   }
 }

@@ -2,15 +2,25 @@
 // would notice if a rule were weakened or removed.
 import ../share/pie { sample_wall }
 
+fn anns_booth() -> Booth {
+  Booth { host_id: "ann", wall: sample_wall(), players: [:person("ann"), :person("bo")] }
+}
+
 // Returns whether the rules let `user_id` make this edit, starting from a State in which Ann has
 // one booth.
 fn is_allowed(user_id: Str, role: Int = 0, make_edit: fn(edit State)) -> Bool {
   var before = State {}
-  before.booths.insert("1", Booth { host_id: "ann", wall: sample_wall() })
+  before.booths.insert("1", anns_booth())
   var after = copy before, tx = saved_state.fake_tx(user_id, Moment.epoch(), role)
   make_edit(edit after)
   saved_state.run_rules(before, after, edit tx)
   tx.broken_rule is none  // It's an Error, whose text() is the rule's message, or else its name.
+}
+
+fn may_change_booth(user_id: Str, change: fn(edit Booth)) -> Bool {
+  var booth = anns_booth()
+  change(edit booth)
+  is_allowed(user_id, current => current.booths.put("1", booth))
 }
 
 test "only staff can set someone else's name" {
@@ -19,8 +29,23 @@ test "only staff can set someone else's name" {
   expect is_allowed("bo", Role.staff.rank(), current => current.names.put("ann", "Ann"))
 }
 
-test "nobody opens a booth in someone else's name" {
-  anns = Booth { host_id: "ann", wall: sample_wall() }
-  expect is_allowed("ann", current => current.booths.put("2", anns))
-  expect not is_allowed("bo", current => current.booths.put("2", anns))
+test "a booth's host is whoever opened it" {
+  empty = Booth { ..anns_booth(), players: [] }
+  expect is_allowed("ann", current => current.booths.put("2", empty))
+  expect not is_allowed("bo", current => current.booths.put("2", empty))
+  expect not may_change_booth(each("ann", "bo"), booth => booth.host_id = "bo")
+}
+
+test "only the host sets up or closes a booth" {
+  (user_id, is_host) = each(("ann", true), ("cy", false))
+  expect is_host == is_allowed(user_id, current => current.booths.remove("1"))
+  expect is_host == may_change_booth(user_id, booth => booth.wall[0].price = 1)
+  expect is_host == may_change_booth(user_id, booth => booth.barred.push("di"))
+  expect is_host == may_change_booth(user_id, booth => booth.players.truncate(1))
+  expect may_change_booth("bo", booth => booth.players.truncate(1))
+}
+
+test "nobody is seated by someone else" {
+  expect may_change_booth("cy", booth => booth.players.push(:person("cy")))
+  expect not may_change_booth("ann", booth => booth.players.push(:person("cy")))
 }

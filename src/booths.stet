@@ -1,0 +1,50 @@
+// A booth as the page shows it to one person.
+import server/backend { User }
+import ../share/pie { Wall }
+import ./account
+import ./booth { Booth, Player }
+import ./state { State }
+
+pub data Diner { key id: Text, name: Text, is_you: Bool, is_host: Bool }
+
+// A booth that's waiting for its game to start.
+pub data Lobby {
+  wall: Wall,
+  diners: List<Diner>,  // by seat
+  may_host: Bool,
+  seat_refusal: Text?,
+}
+
+export query show(user: User, db: State, code: Text) -> Lobby {
+  booth = db.booth_to_see(user, code)
+  Lobby {
+    wall: booth.wall,
+    diners: diners_at(db, user, booth),
+    may_host: booth.host_id == user.id,
+    seat_refusal: state.seat_refusal(user, booth),
+  }
+}
+
+// Namesakes are numbered, so that it's always plain who made a move.
+pub fn diners_at(db: State, user: User, booth: Booth) -> List<Diner> {
+  names = booth.players.map(player => name_of(db, player))
+  var diners = List<Diner>()
+  for seat, name in names {
+    id = booth.players[seat].id()
+    namesakes = names[..seat].count(earlier => earlier == name)
+    diners.push(Diner {
+      id,
+      name: if namesakes == 0 { name } else { "{name} ({namesakes + 1})" },
+      is_you: id == user.id,
+      is_host: id == booth.host_id,
+    })
+  }
+
+  diners
+}
+
+fn name_of(db: State, player: Player) -> Text {
+  match player {
+    :person(id) => account.name_of(db, id)
+  }
+}

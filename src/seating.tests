@@ -1,0 +1,83 @@
+import tasks
+import server/scenarios { TestClient }
+import ./account { joined }
+import ./booths { Lobby }
+import ./main { play }
+import ./hosting
+
+with scenarios
+
+// Returns the code of a new booth, with everyone seated in this order.
+pub fn booth_with(host: TestClient, friends: [TestClient]) -> Text {
+  code = host.send(Server.hosting.open())
+  for friend in friends { friend.send(Server.seating.sit(code)) }
+  code
+}
+
+pub fn lobby(person: TestClient, code: Str) -> Lobby { person.send(Server.booths.show(code)) }
+
+fn names(person: TestClient, code: Str) -> List<Text> {
+  lobby(person, code).diners.map(diner => diner.name)
+}
+
+test "friends sit down once each, and can leave and come back" {
+  play(() => {
+    (ann, bo, cy) = (joined("ann"), joined("bo"), joined("cy"))
+    code = booth_with(ann, [bo, cy])
+    expect bo.send(Server.seating.sit(code)) fails e
+      and e.message == "You already have a seat here."
+    expect bo.send(Server.seating.sit("NOPE")) fails e and e.kind is :not_found
+    bo.send(Server.seating.leave(code))
+    expect names(ann, code) == ["ann", "cy"]
+    bo.send(Server.seating.sit(code))
+    expect names(ann, code) == ["ann", "cy", "bo"]
+  })
+}
+
+test "seven friends race for five seats, and exactly five get one" {
+  play(() => {
+    ann = joined("ann")
+    code = booth_with(ann, [])
+    friends = ["bo", "cy", "di", "ed", "flo", "gil", "hal"].map(name => joined(name))
+    replies = simulate(only: [], () => {
+      tasks.map_index(friends.size, i => friends[i].post_call(Server.seating.sit(code)))
+    })
+
+    expect replies.count(reply => reply.contains("This booth is full.")) == 2
+    expect names(ann, code).size == 6
+  })
+}
+
+test "only the host removes a player, who then can't come back" {
+  play(() => {
+    (ann, bo, cy) = (joined("ann"), joined("bo"), joined("cy"))
+    code = booth_with(ann, [bo, cy])
+    remove_cy = Server.hosting.remove_player(code, lobby(ann, code).diners[2].id)
+    expect bo.send(remove_cy) fails e and e.message == "Only the host can do that."
+    ann.send(remove_cy)
+    expect ann.send(remove_cy) fails e and e.message == "They've already left."
+    expect cy.send(Server.seating.sit(code)) fails e and e.message.contains("has removed you")
+  })
+}
+
+test "the host can't leave a booth, but is the only one who can close it" {
+  play(() => {
+    (ann, bo) = (joined("ann"), joined("bo"))
+    code = booth_with(ann, [bo])
+    remove_ann = Server.hosting.remove_player(code, lobby(ann, code).diners[0].id)
+    expect ann.send(remove_ann) fails e and e.message.contains("close the booth")
+    expect ann.send(Server.seating.leave(code)) fails e and e.message.contains("close the booth")
+    expect bo.send(Server.hosting.close(code)) fails e and e.kind is :forbidden
+    ann.send(Server.hosting.close(code))
+    expect lobby(bo, code) fails e and e.kind is :not_found
+  })
+}
+
+test "nobody is in more than 20 unfinished booths" {
+  play(() => {
+    (ann, bo) = (joined("ann"), joined("bo"))
+    for _ in 0..20 { _ = booth_with(ann, []) }
+    expect booth_with(ann, []) fails e and e.message.contains("20 booths")
+    expect booth_with(bo, [ann]) fails e and e.message.contains("20 booths")
+  })
+}
