@@ -25,3 +25,9 @@ Who may do what
 - Anyone who is signed in can host a booth, or take a free seat at one whose code they have. Nobody is seated by someone else.
 - Only the host fills the windows, sets the house rules, removes another player, starts the game or closes the booth.
 - Staff and admins look after accounts, and have no powers in a game.
+
+## Other rules
+- Play goes round in the order that people sat down, and the host goes last. Anyone with no coins is skipped.
+- A player whom the host removes can't come back to that booth.
+- Nobody can be in more than 20 unfinished booths.
+- Players who share a name are numbered, as in "Ann (2)".

@@ -7,15 +7,43 @@ const max_open_booths = 20
 
 // ## Finding a booth
 
-// The code is the invitation, so anyone who has it may look.
-pub fn State.booth_to_see(self, _user: User, code: Str) -> Booth {
-  @booths.get(code) else fail calls.not_found("There's no booth with that code.")
+// The code is the invitation, so anyone who has it may look, until the game starts.
+pub fn State.booth_to_see(self, user: User, code: Str) -> Booth {
+  claim if succeeds { result.game is none or result.players.has(:person(user.id)) }
+
+  if @booths.get(code) is some(booth)
+      and (booth.game is none or booth.seat_of(user.id) is not none) {
+    return booth
+  }
+
+  fail calls.not_found("There's no booth with that code, or its game has started without you.")
+}
+
+pub fn State.waiting_booth(self, user: User, code: Str) -> Booth {
+  booth = @booth_to_see(user, code)
+  if booth.game is not none { fail calls.invalid("The game has already started.") }
+  booth
 }
 
 pub fn State.booth_to_host(self, user: User, code: Str) -> Booth {
-  booth = @booth_to_see(user, code)
+  booth = @waiting_booth(user, code)
   if booth.host_id != user.id { fail calls.forbidden("Only the host can do that.") }
   booth
+}
+
+// ## Seats
+
+pub fn own_seat(user: User, booth: Booth) -> Seat {
+  booth.seat_of(user.id) else fail calls.forbidden("You don't have a seat at this booth.")
+}
+
+// Returns none if the game hasn't started.
+pub fn own_sight(user: User, booth: Booth) -> Sight? {
+  claim if result is some(sight) {
+    booth.players.get(sight.seat) == :person(user.id) and booth.game?.seen_by(sight.seat) == sight
+  }
+
+  (try booth.game).seen_by(try booth.seat_of(user.id))
 }
 
 // Returns why `user` can't take a seat here, or none if they can. The page is sent this too, so it

@@ -1,9 +1,12 @@
+import calls { Edit }
 import server/access_test { Customer }
 import server/scenarios { TestClient, anonymous }
 import server/two_worlds
+import ../share/pie { Slice }
 import ./account { joined, signed_in }
 import ./main { play }
 import ./people { invited }
+import ./playing { party_with }
 import ./seating { booth_with, lobby }
 import ./hosting
 
@@ -17,6 +20,8 @@ test "each route keeps users apart" with scenarios {
     :shared("/_calls/reset/*"),
     // A booth's code is its invitation.
     :shared_input("/_calls/booths/show /_calls/seating/*", "code"),
+    // Every host chooses from the same flavors.
+    :shared_input("/_calls/hosting/fill_window", "flavor"),
   ])
 }
 
@@ -60,11 +65,14 @@ fn set_up_users(name: Str) -> Customer {
   }
 }
 
-// These calls take two people, so the test couldn't find them by itself.
+// The test can't work out these calls by itself.
 fn use_a_booth(host: TestClient, friend: TestClient) {
   code = booth_with(host, [friend])
+  slice = lobby(host, code).wall[0]
+  _ = host.send(Server.hosting.fill_window(code, 0, Edit.of(slice, Slice { ..slice, price: 20 })))
   friend.send(Server.seating.leave(code))
   friend.send(Server.seating.sit(code))
   host.send(Server.hosting.remove_player(code, lobby(host, code).diners[1].id))
+  party_with([host, friend]).take_turns([:drop(0, 1), :peek(0)])
   _ = booth_with(host, [friend])
 }

@@ -1,6 +1,8 @@
 // A booth is where some people sit down to play one game.
+import ../share/house_rules { HouseRules }
 import ../share/pie { Wall }
 import ../share/turns { Seat, max_players }
+import ./game { Game }
 
 pub type Player = | person(id: Text)
 
@@ -15,8 +17,10 @@ pub type Players = List<Player> where it.size <= max_players
 pub data Booth {
   host_id: Text,
   wall: Wall,
+  rules: HouseRules = HouseRules {},
   players: Players,         // by seat
   barred: List<Text> = [],  // The ids of those whom the host has removed.
+  game: Game? = none,       // This is none until the host starts it.
 }
 
 pub fn Booth.seat_of(self, user_id: Str) -> Seat? { try @players.find(:person(user_id)) }

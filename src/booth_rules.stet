@@ -12,6 +12,7 @@ pub fn only_host_sets_up(before: Booth?, after: Booth?, user_id: Str) -> Bool {
   if was.host_id == user_id { return true }
   booth = after else return false
   booth.wall == was.wall
+    and booth.rules == was.rules
     and booth.barred == was.barred
     and has_all_others(booth.players, was.players, user_id)
 }
@@ -25,4 +26,35 @@ pub fn people_seat_themselves(before: Booth?, after: Booth?, user_id: Str) -> Bo
 // Whether `seated` has everyone in `wanted`, apart from the user.
 fn has_all_others(seated: [Player], wanted: [Player], user_id: Str) -> Bool {
   wanted.all(player => player.id() == user_id or seated.has(player))
+}
+
+pub fn game_only_goes_forward(before: Booth?, after: Booth?) -> Bool {
+  was = before else return true
+  earlier = was.game else return true
+  booth = after else return false
+  booth.players == was.players
+    and booth.rules == was.rules
+    and booth.game is some(game)
+    and game.continues(earlier)
+}
+
+pub fn nothing_is_given_back(before: Booth?, after: Booth?) -> Bool {
+  earlier = before?.game else return true
+  game = after?.game else return false
+  for seat, purse in earlier.purses {
+    if not (game.purses.get(seat) is some(left) and left <= purse) { return false }
+  }
+
+  for slot, taker in earlier.takers {
+    if taker is not none and game.takers[slot] != taker { return false }
+  }
+
+  true
+}
+
+pub fn players_make_own_moves(before: Booth?, after: Booth?, user_id: Str) -> Bool {
+  booth = after else return true
+  game = booth.game else return true
+  new_moves = game.move_count() - (before?.game?.move_count() else 0)
+  new_moves <= 0 or (new_moves == 1 and game.last_mover() == booth.seat_of(user_id))
 }

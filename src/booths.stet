@@ -1,6 +1,8 @@
 // A booth as the page shows it to one person.
 import server/backend { User }
+import ../share/house_rules { HouseRules }
 import ../share/pie { Wall }
+import ../share/sight { Sight }
 import ./account
 import ./booth { Booth, Player }
 import ./state { State }
@@ -10,19 +12,29 @@ pub data Diner { key id: Text, name: Text, is_you: Bool, is_host: Bool }
 // A booth that's waiting for its game to start.
 pub data Lobby {
   wall: Wall,
+  rules: HouseRules,
   diners: List<Diner>,  // by seat
   may_host: Bool,
   seat_refusal: Text?,
 }
 
-export query show(user: User, db: State, code: Text) -> Lobby {
+// A booth whose game is being played, or is over.
+pub data Round { diners: List<Diner>, sight: Sight }
+
+pub type Stage = waiting(Lobby) | started(Round)
+
+export query show(user: User, db: State, code: Text) -> Stage {
   booth = db.booth_to_see(user, code)
-  Lobby {
+  diners = diners_at(db, user, booth)
+  if state.own_sight(user, booth) is some(sight) { return :started(Round { diners, sight }) }
+
+  :waiting(Lobby {
     wall: booth.wall,
-    diners: diners_at(db, user, booth),
+    rules: booth.rules,
+    diners,
     may_host: booth.host_id == user.id,
     seat_refusal: state.seat_refusal(user, booth),
-  }
+  })
 }
 
 // Namesakes are numbered, so that it's always plain who made a move.

@@ -1,6 +1,7 @@
 // The rules of the game. It knows the players only by their seats, and nothing of the time.
 part secrecy
 
+import server/store
 import ../share/pie { Slot, Wall, window_count }
 import ../share/sight { Action, Event, Glimpse, Sight }
 import ../share/turns { Choice, Handful, Seat, StartingCoins, max_players, min_players }
@@ -45,10 +46,12 @@ pub type Game {
 }
   claim min_players <= @purses.size <= max_players and @takers.size == window_count
   // Nobody spends coins that they don't have, and every coin that left a purse paid for a move.
+  // allow(slow-guard): there are at most six purses.
   claim every seat, purse in @purses {
     purse >= 0 and purse + @moves.sum(move => move.cost_to(seat)) == @coins_each
   }
   // A door is open exactly when the coins behind it have reached its price.
+  // allow(slow-guard): there are six doors.
   claim every slot, taker in @takers {
     (taker is not none) == (total_in(@moves, slot) >= @wall[slot].price)
   }
@@ -57,6 +60,8 @@ pub type Game {
     == (@takers.all(taker => taker is not none) or @purses.all(purse => purse == 0))
   // It never waits for someone who can't afford a move.
   claim if @turn is some(seat) { seat < @purses.size and @purses[seat] > 0 }
+
+pub Game is store.Row
 
 fn total_in(moves: [Move], slot: Int) -> Int { moves.sum(move => move.coins_into(slot)) }
 
@@ -75,6 +80,16 @@ pub fn Game.new(wall: Wall, player_count: Int, coins_each: StartingCoins, first:
 
 pub fn Game.is_over(self) -> Bool { @turn is none }
 pub fn Game.move_count(self) -> Int { @moves.size }
+
+// Whether this is the same game as `earlier`, with nothing changed but for any moves since.
+pub fn Game.continues(self, earlier: Game) -> Bool {
+  @wall == earlier.wall
+    and @coins_each == earlier.coins_each
+    and earlier.moves.size <= @moves.size
+    and @moves[..earlier.moves.size] == earlier.moves
+}
+
+pub fn Game.last_mover(self) -> Seat? { @moves.last()?.seat }
 
 pub fn Game.play(edit self, seat: Seat, choice: Choice) fails Refusal {
   spec was = old self

@@ -1,8 +1,12 @@
 // What a host does before the game.
-import calls
+import calls { Edit }
 import server/backend { Tx, User }
+import ../share/house_rules { HouseRules }
+import ../share/pie { Slice, Slot }
+import ../share/turns { min_players }
 import ./booth { Booth }
 import ./chance
+import ./game { Game }
 import ./menu
 import ./state { State }
 
@@ -19,6 +23,40 @@ export mutation close(user: User, edit db: State, code: Text) {
   db.remove_booth(code)
 }
 
+export mutation fill_window(
+  user: User,
+  edit db: State,
+  code: Text,
+  slot: Slot,
+  change: Edit<Slice>,
+) -> Slice {
+  var booth = db.booth_to_host(user, code)
+  slice = change.over(booth.wall[slot])
+  booth.wall[slot] = slice
+  db.put_booth(code, booth)
+  slice
+}
+
+// Fills all six windows with the house's next suggestion.
+export mutation restock(user: User, edit db: State, edit tx: Tx, code: Text) {
+  var booth = db.booth_to_host(user, code), rng = chance.new_rng(edit tx)
+  booth.wall = menu.surprise(edit rng)
+  db.put_booth(code, booth)
+}
+
+export mutation set_rules(
+  user: User,
+  edit db: State,
+  code: Text,
+  change: Edit<HouseRules>,
+) -> HouseRules {
+  var booth = db.booth_to_host(user, code)
+  rules = change.over(booth.rules)
+  booth.rules = rules
+  db.put_booth(code, booth)
+  rules
+}
+
 export mutation remove_player(user: User, edit db: State, code: Text, player_id: Text) {
   var booth = db.booth_to_host(user, code)
   if player_id == user.id {
@@ -31,5 +69,17 @@ export mutation remove_player(user: User, edit db: State, code: Text, player_id:
 
   booth.unseat(player_id)
   booth.barred.push(player_id)
+  db.put_booth(code, booth)
+}
+
+// The host has the first seat, and guests are served first.
+const first_to_play = 1
+
+export mutation start_game(user: User, edit db: State, code: Text) {
+  var booth = db.booth_to_host(user, code)
+  count = booth.players.size
+  if count < min_players { fail calls.invalid("It takes at least two players.") }
+  coins = booth.rules.starting_coins(booth.wall, count)
+  booth.game = Game(booth.wall, count, coins, first_to_play)
   db.put_booth(code, booth)
 }

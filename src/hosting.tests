@@ -1,6 +1,7 @@
 import server/scenarios { anonymous, kill, start }
 import ./account { joined }
 import ./main { play }
+import ./seating { booth_with, lobby }
 
 with scenarios
 
@@ -20,5 +21,25 @@ test "a booth is opened once, even if that's sent again after the server is kill
     kill()
     start([])
     expect same_call.send(Server.hosting.open()) == code
+  })
+}
+
+test "only the host fills the windows and sets the house rules" {
+  play(() => {
+    (ann, bo) = (joined("ann"), joined("bo"))
+    code = booth_with(ann, [bo])
+    first_wall = lobby(ann, code).wall
+    (slice, rules) = (Slice { flavor: :peach, price: 20, points: 1 }, HouseRules { pace: :brisk })
+    fill = Server.hosting.fill_window(code, 4, Edit.of(first_wall[4], slice))
+    set = Server.hosting.set_rules(code, Edit.of(HouseRules {}, rules))
+    expect bo.send(fill) fails e and e.kind is :forbidden
+    expect bo.send(set) fails e and e.kind is :forbidden
+    expect bo.send(Server.hosting.restock(code)) fails e and e.kind is :forbidden
+
+    _ = (ann.send(fill), ann.send(set))
+    seen = lobby(bo, code)
+    expect seen.wall[4] == slice and seen.wall[..4] == first_wall[..4] and seen.rules == rules
+    ann.send(Server.hosting.restock(code))
+    expect lobby(bo, code).wall[4] != slice
   })
 }

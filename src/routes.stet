@@ -6,6 +6,7 @@ import ./account_mail
 import ./booths
 import ./hosting
 import ./people
+import ./playing
 import ./reset
 import ./seating
 import ./state { database }
@@ -23,6 +24,7 @@ pub fn add(edit router: backend.Router) {
   booths.add_routes(edit router)
   hosting.add_routes(edit router)
   people.add_routes(edit router)
+  playing.add_routes(edit router)
   reset.add_routes(edit router)
   seating.add_routes(edit router)
   backend.add_sign_out(edit router, database)

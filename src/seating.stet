@@ -12,7 +12,7 @@ export mutation sit(user: User, edit db: State, code: Text) {
 }
 
 export mutation leave(user: User, edit db: State, code: Text) {
-  var booth = db.booth_to_see(user, code)
+  var booth = db.waiting_booth(user, code)
   if booth.host_id == user.id {
     fail calls.invalid("You're the host, so close the booth instead.")
   }

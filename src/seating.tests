@@ -14,7 +14,10 @@ pub fn booth_with(host: TestClient, friends: [TestClient]) -> Text {
   code
 }
 
-pub fn lobby(person: TestClient, code: Str) -> Lobby { person.send(Server.booths.show(code)) }
+pub fn lobby(person: TestClient, code: Str) -> Lobby {
+  :waiting(shown) = person.send(Server.booths.show(code)) else panic("its game has started")
+  shown
+}
 
 fn names(person: TestClient, code: Str) -> List<Text> {
   lobby(person, code).diners.map(diner => diner.name)

@@ -7,6 +7,8 @@ import server/backend { Tx, User }
 import server/members
 import server/saved_state
 import server/store
+import ../share/sight { Sight }
+import ../share/turns { Seat }
 import ./booth { Booth }
 import ./booth_rules
 import ./chance
@@ -81,5 +83,27 @@ pub State is saved_state.Stored {
     })
 
     tx.guard_rule("nobody is seated by someone else", people_seat_themselves)
+
+    only_goes_forward = booths.all_changes(before.booths, (_, was, booth) => {
+      booth_rules.game_only_goes_forward(was, booth)
+    })
+
+    kept_history =
+      tx.keeps_rule("a game only goes forward, with the same players", only_goes_forward)
+    proved require kept_history
+
+    no_refunds = booths.all_changes(before.booths, (_, was, booth) => {
+      booth_rules.nothing_is_given_back(was, booth)
+    })
+
+    kept_coins = tx.keeps_rule("no coin is refunded, and no slice changes hands", no_refunds)
+    proved require kept_coins
+
+    own_moves = booths.all_changes(before.booths, (_, was, booth) => {
+      booth_rules.players_make_own_moves(was, booth, tx.user_id)
+    })
+
+    kept_moves = tx.keeps_rule("nobody moves for another player", own_moves)
+    proved require kept_moves
   }
 }

@@ -40,6 +40,7 @@ test "only the host sets up or closes a booth" {
   (user_id, is_host) = each(("ann", true), ("cy", false))
   expect is_host == is_allowed(user_id, current => current.booths.remove("1"))
   expect is_host == may_change_booth(user_id, booth => booth.wall[0].price = 1)
+  expect is_host == may_change_booth(user_id, booth => booth.rules.coins_each = 1)
   expect is_host == may_change_booth(user_id, booth => booth.barred.push("di"))
   expect is_host == may_change_booth(user_id, booth => booth.players.truncate(1))
   expect may_change_booth("bo", booth => booth.players.truncate(1))

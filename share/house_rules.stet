@@ -1,0 +1,20 @@
+// What a host decides about a game, besides its slices.
+import ./pie { Wall }
+import ./turns { StartingCoins, min_players }
+
+pub table Pace | limit: Duration | title: Str {
+  brisk        | 30s             | "30 seconds"
+  relaxed      | 2m              | "2 minutes"
+  daily        | 24h             | "1 day"
+}
+
+// If `coins_each` is none, the house works it out from the prices and the number of players.
+pub data HouseRules { coins_each: StartingCoins? = none, pace: Pace = :relaxed }
+
+// The house shares out a quarter more than the whole wall costs, which leaves a little for peeks
+// and overpaying, but not enough to be careless.
+pub fn HouseRules.starting_coins(self, wall: Wall, player_count: Int) -> StartingCoins {
+  if @coins_each is some(coins) { return coins }
+  wall_price = wall.sum(slice => slice.price)
+  (wall_price * 5).ceil_div(4 * max(player_count, min_players))
+}

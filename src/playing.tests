@@ -1,0 +1,139 @@
+import calls { Edit }
+import tasks
+import server/scenarios { TestClient, kill, start }
+import ../share/house_rules { HouseRules }
+import ../share/pie { sample_wall }
+import ../share/sight { Sight }
+import ../share/turns { StartingCoins }
+import ./account { joined, signed_in }
+import ./booths { Round }
+import ./hosting
+import ./main { play }
+import ./seating { booth_with, lobby }
+
+with scenarios
+
+// A game at the sample wall, with its players by seat.
+pub data Party { code: Text, players: List<TestClient> }
+
+// The first of `names` is the host.
+pub fn party_of(names: [Str], coins: StartingCoins = 12) -> Party {
+  party_with(names.map(name => joined(name)), coins)
+}
+
+pub fn party_with(players: [TestClient], coins: StartingCoins = 12) -> Party {
+  host = players[0]
+  code = booth_with(host, players[1..])
+  for slot, slice in lobby(host, code).wall {
+    _ = host.send(Server.hosting.fill_window(code, slot, Edit.of(slice, sample_wall()[slot])))
+  }
+
+  rules = Edit.of(HouseRules {}, HouseRules { coins_each: coins })
+  _ = host.send(Server.hosting.set_rules(code, rules))
+  host.send(Server.hosting.start_game(code))
+  Party { code, players }
+}
+
+pub fn Party.round(self, seat: Int) -> Round {
+  :started(round) = @players[seat].send(Server.booths.show(@code)) else panic("it hasn't started")
+  round
+}
+
+pub fn Party.sight(self, seat: Int) -> Sight { @round(seat).sight }
+
+// Makes each choice for whoever's turn it is.
+pub fn Party.take_turns(self, choices: [Choice]) {
+  for choice in choices {
+    sight = @sight(0)
+    player = @players[sight.turn else panic("the game is over")]
+    player.send(Server.playing.take_turn(@code, sight.events.size, choice))
+  }
+}
+
+test "only the host starts a game, with at least two players, and goes last" {
+  play(() => {
+    (ann, bo) = (joined("ann"), joined("bo"))
+    code = booth_with(ann, [])
+    expect ann.send(Server.hosting.start_game(code)) fails e and e.message.contains("two players")
+    bo.send(Server.seating.sit(code))
+    expect bo.send(Server.playing.take_turn(code, 0, :peek(0))) fails e
+      and e.message.contains("hasn't started")
+    expect bo.send(Server.hosting.start_game(code)) fails e and e.kind is :forbidden
+    ann.send(Server.hosting.start_game(code))
+    expect ann.send(Server.playing.take_turn(code, 0, :peek(0))) fails e
+      and e.message == "It isn't your turn."
+    bo.send(Server.playing.take_turn(code, 0, :peek(0)))
+  })
+}
+
+test "once a game has started, its booth can't be changed" {
+  play(() => {
+    Party { code, players } = party_of(["ann", "bo"])
+    changes = [
+      Server.hosting.restock(code),
+      Server.hosting.close(code),
+      Server.hosting.start_game(code),
+    ]
+    for change in changes {
+      expect players[0].send(change) fails e and e.message == "The game has already started."
+    }
+
+    expect players[1].send(Server.seating.leave(code)) fails e
+      and e.message.contains("already started")
+  })
+}
+
+test "neither a stranger nor an admin can see, join or play a game" {
+  play(() => {
+    code = party_of(["ann", "bo"]).code
+    for outsider in [joined("mal"), signed_in("admin")] {
+      expect outsider.send(Server.booths.show(code)) fails e and e.kind is :not_found
+      expect outsider.send(Server.seating.sit(code)) fails e and e.kind is :not_found
+      expect outsider.send(Server.playing.take_turn(code, 0, :peek(0))) fails e
+        and e.kind is :not_found
+    }
+  })
+}
+
+test "a tab that has fallen behind can't spend a later turn" {
+  play(() => {
+    party = party_of(["ann", "bo"])
+    party.take_turns([:drop(3, 1), :drop(3, 1)])
+    expect party.players[1].send(Server.playing.take_turn(party.code, 0, :drop(3, 3))) fails e
+      and e.message.contains("moved on")
+    expect party.sight(1).purses == [11, 11]
+  })
+}
+
+test "when everyone drops at once, twice each, just one drop counts" {
+  play(() => {
+    party = party_of(["ann", "bo", "cy"])
+    grab = Server.playing.take_turn(party.code, 0, :drop(5, 3))
+    replies =
+      simulate(only: [], () => tasks.map_index(6, i => party.players[i % 3].post_call(grab)))
+    expect replies.count(reply => reply.status() == 200) == 1
+    expect party.sight(0).purses == [12, 9, 12] and party.sight(0).takers[5] == 1
+  })
+}
+
+test "a drop is paid for once, even if the server crashes or its disk fails" {
+  play(() => {
+    party = party_of(["ann", "bo"])
+    same_call = party.players[1].with_header("idempotency-key", "first-drop")
+    drop = Server.playing.take_turn(party.code, 0, :drop(0, 2))
+    _ = simulate(() => same_call.post_call(drop))
+    same_call.send(drop)
+    expect party.sight(0).purses == [12, 10]
+  })
+}
+
+test "the coins are still in their windows after a restart" {
+  play(() => {
+    party = party_of(["ann", "bo"])
+    party.take_turns([:drop(0, 3)])
+    kill()
+    start([])
+    party.take_turns([:drop(0, 1)])
+    expect party.sight(1).takers[0] == 0
+  })
+}
