@@ -3,6 +3,7 @@ import server/access_test { Customer }
 import server/scenarios { TestClient, anonymous }
 import server/two_worlds
 import ../share/pie { Slice }
+import ../share/turns { Choice }
 import ./account { joined, signed_in }
 import ./main { play }
 import ./people { invited }
@@ -11,8 +12,7 @@ import ./seating { booth_with, lobby }
 import ./hosting
 
 // This fails if a user can see or change what's another's, or use what's only for staff. It finds
-// each export by itself, so keep it when you replace the example. If the app is meant to share
-// something, list that here.
+// each export by itself.
 test "each route keeps users apart" with scenarios {
   set_time_limit(5m)
   access_test.run(play, set_up_users, [
@@ -25,9 +25,26 @@ test "each route keeps users apart" with scenarios {
   ])
 }
 
-// The test above lets a `:shared` route send anything. This one plays a scene twice, changing only
-// a secret, and fails if any route then sends an outsider something different. Copy it for each
-// thing that your app hides, such as a private title or a bid.
+// These play a scene twice, changing only a secret, and fail if any route then sends an outsider
+// something different.
+test "nobody else can tell where a player dropped or peeked, not even the host" with scenarios {
+  set_time_limit(5m)
+  (here, there) = each((Choice.drop(3, 2), Choice.drop(4, 2)), (Choice.peek(3), Choice.peek(4)))
+  two_worlds.run(play, worlds => {
+    party = party_with([joined("ann"), joined("bo"), joined("cy")])
+    (ann, bo, cy) = (party.players[0], party.players[1], party.players[2])
+    party.take_turns([:drop(3, 1), :drop(3, 1), :drop(0, 2)])
+    _ = worlds.secretly_either(
+      owner: bo,
+      outsiders: [ann, cy, signed_in("admin"), anonymous()],
+      () => bo.post_call(Server.playing.take_turn(party.code, 3, here)),
+      () => bo.post_call(Server.playing.take_turn(party.code, 3, there)),
+    )
+
+    party.take_turns([:drop(3, 1), :drop(0, 2)])
+  })
+}
+
 test "only staff can tell what a member's email address is" with scenarios {
   set_time_limit(5m)
   two_worlds.run(play, worlds => {

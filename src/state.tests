@@ -1,6 +1,8 @@
 // These tests break each rule in `State.rules` on purpose. The mutations never do, so nothing else
 // would notice if a rule were weakened or removed.
 import ../share/pie { sample_wall }
+import ../share/turns { Choice }
+import ./game { Game, new_game, take_turns }
 
 fn anns_booth() -> Booth {
   Booth { host_id: "ann", wall: sample_wall(), players: [:person("ann"), :person("bo")] }
@@ -49,4 +51,47 @@ test "only the host sets up or closes a booth" {
 test "nobody is seated by someone else" {
   expect may_change_booth("cy", booth => booth.players.push(:person("cy")))
   expect not may_change_booth("ann", booth => booth.players.push(:person("cy")))
+}
+
+// ## Once a game has started
+
+fn game_after(choices: [Choice]) -> Game {
+  var game = new_game(2)
+  take_turns(edit game, choices)
+  game
+}
+
+// Returns the rule that this edit breaks, in a booth where Ann has taken the last window's slice.
+fn rule_broken_in_game<E>(user_id: Str, change: fn(edit Booth) fails E) -> Text? {
+  var booth = Booth { ..anns_booth(), game: game_after([:drop(5, 3)]) }, before = State {}
+  before.booths.insert("1", booth)
+  var after = copy before, tx = saved_state.fake_tx(user_id, Moment.epoch())
+  change(edit booth)
+  after.booths.put("1", booth)
+  saved_state.run_rules(before, after, edit tx)
+  tx.broken_rule.map(rule => "{rule.text()}")
+}
+
+test "a game only goes forward, with the same players" {
+  rule = "a game only goes forward, with the same players"
+  expect rule_broken_in_game("ann", booth => booth.game = none) == rule
+  expect rule_broken_in_game("ann", booth => booth.game = game_after([:drop(4, 3)])) == rule
+  expect rule_broken_in_game("ann", booth => booth.players.reverse()) == rule
+  expect rule_broken_in_game("ann", booth => booth.rules.pace = :brisk) == rule
+}
+
+// The rule above would refuse these first, so this asks the rule itself.
+test "no coin is refunded, and no slice changes hands" {
+  (earlier, later) =
+    each((Choice.drop(4, 3), Choice.drop(4, 2)), (Choice.drop(5, 3), Choice.drop(4, 3)))
+  was = Booth { ..anns_booth(), game: game_after([earlier]) }
+  expect booth_rules.nothing_is_given_back(was, was)
+  expect not booth_rules.nothing_is_given_back(was, Booth { ..was, game: game_after([later]) })
+}
+
+test "nobody moves for another player" {
+  after_bo = game_after([:drop(5, 3), :peek(0)])
+  expect rule_broken_in_game("bo", booth => booth.game = after_bo) is none
+  expect rule_broken_in_game(each("ann", "cy", ""), booth => booth.game = after_bo)
+    == "nobody moves for another player"
 }
