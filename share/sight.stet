@@ -9,6 +9,8 @@ pub type Action =
   | dropped(slot: Slot?, coins: Handful)
   | opened(slot: Slot, coins: Handful)
   | peeked(glimpse: Glimpse?)
+  | missed
+  | gave_up(coins: Int)
 
 pub data Event { seat: Seat, action: Action }
 

@@ -61,6 +61,15 @@ pub fn State.check_room_for_booth(self, user: User) {
   }
 }
 
+// ## For the house
+
+pub fn State.deadlines(self) -> store.Times<Text> { @booths.times(it => it.deadline) }
+
+pub fn State.overdue_booth(self, code: Str, now: Moment) -> Booth? {
+  booth = try @booths.get(code)
+  if (try booth.deadline()) <= now { booth } else { none }
+}
+
 // ## Saving a booth
 // `State.rules` checks each of these changes.
 

@@ -21,6 +21,7 @@ pub data Booth {
   players: Players,         // by seat
   barred: List<Text> = [],  // The ids of those whom the host has removed.
   game: Game? = none,       // This is none until the host starts it.
+  since: Moment,  // When the booth was opened, the current turn began, or the game ended.
 }
 
 pub fn Booth.seat_of(self, user_id: Str) -> Seat? { try @players.find(:person(user_id)) }
@@ -28,3 +29,15 @@ pub fn Booth.seat_of(self, user_id: Str) -> Seat? { try @players.find(:person(us
 pub fn Booth.is_full(self) -> Bool { @players.size == max_players }
 
 pub fn Booth.unseat(edit self, id: Str) { @players.retain(player => player.id() != id) }
+
+// When the house steps in, if it's still the same turn.
+pub fn Booth.deadline(self) -> Moment? {
+  _ = try @game?.turn
+  @since + @rules.pace.limit
+}
+
+// Saves a game in which a turn has been taken, and starts the next one's clock.
+pub fn Booth.advance(edit self, take game: Game, now: Moment) {
+  @game = game
+  @since = now
+}

@@ -52,9 +52,14 @@ pub fn nothing_is_given_back(before: Booth?, after: Booth?) -> Bool {
   true
 }
 
-pub fn players_make_own_moves(before: Booth?, after: Booth?, user_id: Str) -> Bool {
-  booth = after else return true
-  game = booth.game else return true
+// The house has no user id. It may only move for the player whose time has run out.
+pub fn players_make_own_moves(before: Booth?, after: Booth?, user_id: Str, now: Moment) -> Bool {
+  game = after?.game else return true
   new_moves = game.move_count() - (before?.game?.move_count() else 0)
-  new_moves <= 0 or (new_moves == 1 and game.last_mover() == booth.seat_of(user_id))
+  if new_moves <= 0 { return true }
+
+  was = before else return false
+  is_house = user_id == "" and was.deadline() is some(deadline) and deadline <= now
+  mover = game.last_mover()
+  new_moves == 1 and (mover == was.seat_of(user_id) or (is_house and mover == was.game?.turn))
 }

@@ -19,14 +19,14 @@ pub data Lobby {
 }
 
 // A booth whose game is being played, or is over.
-pub data Round { diners: List<Diner>, sight: Sight }
+pub data Round { diners: List<Diner>, sight: Sight, deadline: Moment? }
 
 pub type Stage = waiting(Lobby) | started(Round)
 
 export query show(user: User, db: State, code: Text) -> Stage {
   booth = db.booth_to_see(user, code)
   diners = diners_at(db, user, booth)
-  if state.own_sight(user, booth) is some(sight) { return :started(Round { diners, sight }) }
+  if state.own_sight(user, booth) is some(sight) { return :started(Round { diners, sight, deadline: booth.deadline() }) }
 
   :waiting(Lobby {
     wall: booth.wall,

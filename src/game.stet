@@ -10,6 +10,8 @@ type Deed =
   | dropped(slot: Slot, coins: Handful)
   | opened(slot: Slot, coins: Handful)  // A drop that reached the price.
   | peeked(slot: Slot, total: Int)
+  | missed
+  | gave_up(coins: Int)
 
 data Move { seat: Seat, deed: Deed }
 
@@ -24,7 +26,8 @@ spec fn Move.cost_to(self, seat: Int) -> Int {
   if @seat != seat { return 0 }
   match @deed {
     :dropped(_, coins) | :opened(_, coins) => coins
-    :peeked(_, _) => 1
+    :peeked(_, _) | :missed => 1
+    :gave_up(coins) => coins
   }
 }
 
@@ -33,6 +36,7 @@ pub table Refusal | message: Str {
   out_of_turn     | "It isn't your turn."
   already_open    | "That slice has already been taken."
   too_few_coins   | "You don't have that many coins."
+  no_coins        | "You have no coins left."
 }
 
 // Everyone at the booth knows the public fields. Every secret is in `moves`.
@@ -149,6 +153,37 @@ fn Game.outcome_of(self, choice: Choice) -> Deed {
       :opened(slot, coins)
     :drop(slot, coins) => :dropped(slot, coins)
   }
+}
+
+// Running out of time costs a coin, or waiting would be a free way to pass. The third time in a row
+// costs the whole purse, so that the others can get on.
+pub fn Game.miss_turn(edit self) {
+  claim identical(@takers, old @takers)
+
+  seat = @turn else return
+  own = @moves.filter(move => move.seat == seat)
+  if own.size >= 2 and own[own.size - 2..].all(move => move.deed is :missed) {
+    return @forfeit(seat)
+  }
+
+  @purses[seat] -= 1
+  @moves.push(Move { seat, deed: :missed })
+  @turn = next_turn(@purses, @takers, seat)
+}
+
+// A player may do this at any time. They lose their coins, and keep their plate.
+pub fn Game.give_up(edit self, seat: Seat) fails Refusal {
+  claim identical(@takers, old @takers)
+
+  if @is_over() { fail Refusal.game_over }
+  if (@purses.get(seat) else 0) == 0 { fail Refusal.no_coins }
+  @forfeit(seat)
+}
+
+fn Game.forfeit(edit self, seat: Seat) {
+  @moves.push(Move { seat, deed: :gave_up(@purses[seat]) })
+  @purses[seat] = 0
+  if @turn == seat { @turn = next_turn(@purses, @takers, seat) }
 }
 
 // Play goes round the booth, past anyone whose purse is empty.

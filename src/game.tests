@@ -67,6 +67,23 @@ test "turns go round in order from whoever is first" {
   }
 }
 
+test "a missed turn costs a coin, and only the third in a row costs the purse" {
+  var game = new_game(2)
+  for _ in 0..4 { game.miss_turn() }
+  take_turns(edit game, [:peek(0)])
+  for _ in 0..2 { game.miss_turn() }
+  expect game.purses == [8, 0] and game.turn == 0
+}
+
+test "a player who gives up keeps their plate, and the last to give up ends the game" {
+  var game = new_game(2)
+  take_turns(edit game, [:drop(5, 3)])
+  game.give_up(0)
+  expect game.takers[5] == 0 and game.purses == [0, 12] and game.turn == 1
+  game.give_up(1)
+  expect game.is_over()
+}
+
 // ## What each player sees
 
 fn actions_seen_by(game: Game, seat: Seat) -> List<Action> {

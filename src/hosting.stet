@@ -1,6 +1,6 @@
 // What a host does before the game.
 import calls { Edit }
-import server/backend { Tx, User }
+import server/backend { Now, Tx, User }
 import ../share/house_rules { HouseRules }
 import ../share/pie { Slice, Slot }
 import ../share/turns { min_players }
@@ -14,7 +14,7 @@ import ./state { State }
 export mutation open(user: User, edit db: State, edit tx: Tx) -> Text {
   db.check_room_for_booth(user)
   var rng = chance.new_rng(edit tx)
-  booth = Booth { host_id: user.id, wall: menu.surprise(edit rng), players: [:person(user.id)] }
+  booth = Booth { host_id: user.id, wall: menu.surprise(edit rng), players: [:person(user.id)], since: tx.now }
   db.add_booth(edit tx, booth)
 }
 
@@ -75,11 +75,11 @@ export mutation remove_player(user: User, edit db: State, code: Text, player_id:
 // The host has the first seat, and guests are served first.
 const first_to_play = 1
 
-export mutation start_game(user: User, edit db: State, code: Text) {
+export mutation start_game(user: User, edit db: State, now: Now, code: Text) {
   var booth = db.booth_to_host(user, code)
   count = booth.players.size
   if count < min_players { fail calls.invalid("It takes at least two players.") }
   coins = booth.rules.starting_coins(booth.wall, count)
-  booth.game = Game(booth.wall, count, coins, first_to_play)
+  booth.advance(Game(booth.wall, count, coins, first_to_play), now)
   db.put_booth(code, booth)
 }

@@ -5,6 +5,7 @@ import ./account
 import ./account_mail
 import ./booths
 import ./hosting
+import ./house
 import ./people
 import ./playing
 import ./reset
@@ -28,6 +29,7 @@ pub fn add(edit router: backend.Router) {
   reset.add_routes(edit router)
   seating.add_routes(edit router)
   backend.add_sign_out(edit router, database)
+  router.background(() => house.keep_games_moving())
   router.background(() => account_mail.send_codes(database))
   router.background(() => account_mail.send_links(database))
 }

@@ -33,6 +33,8 @@ fn Deed.in_full(self) -> Action {
     :dropped(slot, coins) => :dropped(slot, coins)
     :opened(slot, coins) => :opened(slot, coins)
     :peeked(slot, total) => :peeked(Glimpse { slot, total })
+    :missed => :missed
+    :gave_up(coins) => :gave_up(coins)
   }
 }
 

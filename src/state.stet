@@ -18,12 +18,16 @@ import ./roles { Role }
 pub type UserName = Text
   where not it.is_blank() and it.char_count() <= 100, "Enter a name of up to 100 characters."
 
-// Each booth is listed under the id of every person who has a seat there.
-pub data BoothIndexes { open: store.Index<Text> }
+pub data BoothIndexes {
+  open: store.Index<Text>,  // Unfinished booths, by each player's id.
+  deadline: store.Due,
+}
 
 pub BoothIndexes is store.Indexes<Text, Booth> {
   fn add_keys(edit self, _code: Text, booth: Booth) {
+    if booth.game?.is_over() == true { return }
     for player in booth.players { @open.add(player.id()) }
+    @deadline.add(booth.deadline())
   }
 }
 
@@ -100,10 +104,10 @@ pub State is saved_state.Stored {
     proved require kept_coins
 
     own_moves = booths.all_changes(before.booths, (_, was, booth) => {
-      booth_rules.players_make_own_moves(was, booth, tx.user_id)
+      booth_rules.players_make_own_moves(was, booth, tx.user_id, tx.now)
     })
 
-    kept_moves = tx.keeps_rule("nobody moves for another player", own_moves)
+    kept_moves = tx.keeps_rule("nobody moves for a player who still has time", own_moves)
     proved require kept_moves
   }
 }

@@ -5,7 +5,12 @@ import ../share/turns { Choice }
 import ./game { Game, new_game, take_turns }
 
 fn anns_booth() -> Booth {
-  Booth { host_id: "ann", wall: sample_wall(), players: [:person("ann"), :person("bo")] }
+  Booth {
+    host_id: "ann",
+    wall: sample_wall(),
+    players: [:person("ann"), :person("bo")],
+    since: Moment.epoch(),
+  }
 }
 
 // Returns whether the rules let `user_id` make this edit, starting from a State in which Ann has
@@ -62,10 +67,14 @@ fn game_after(choices: [Choice]) -> Game {
 }
 
 // Returns the rule that this edit breaks, in a booth where Ann has taken the last window's slice.
-fn rule_broken_in_game<E>(user_id: Str, change: fn(edit Booth) fails E) -> Text? {
+fn rule_broken_in_game<E>(
+  user_id: Str,
+  waited: Duration = 0s,
+  change: fn(edit Booth) fails E,
+) -> Text? {
   var booth = Booth { ..anns_booth(), game: game_after([:drop(5, 3)]) }, before = State {}
   before.booths.insert("1", booth)
-  var after = copy before, tx = saved_state.fake_tx(user_id, Moment.epoch())
+  var after = copy before, tx = saved_state.fake_tx(user_id, Moment.epoch() + waited)
   change(edit booth)
   after.booths.put("1", booth)
   saved_state.run_rules(before, after, edit tx)
@@ -89,9 +98,12 @@ test "no coin is refunded, and no slice changes hands" {
   expect not booth_rules.nothing_is_given_back(was, Booth { ..was, game: game_after([later]) })
 }
 
-test "nobody moves for another player" {
-  after_bo = game_after([:drop(5, 3), :peek(0)])
+test "nobody moves for a player who still has time" {
+  (after_bo, rule) =
+    (game_after([:drop(5, 3), :peek(0)]), "nobody moves for a player who still has time")
   expect rule_broken_in_game("bo", booth => booth.game = after_bo) is none
-  expect rule_broken_in_game(each("ann", "cy", ""), booth => booth.game = after_bo)
-    == "nobody moves for another player"
+  expect rule_broken_in_game("", waited: 2m, booth => booth.game = after_bo) is none
+  expect rule_broken_in_game("ann", waited: 2m, booth => booth.game = after_bo) == rule
+  expect rule_broken_in_game(each("ann", "cy", ""), waited: 119s, booth => booth.game = after_bo)
+    == rule
 }
