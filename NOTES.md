@@ -23,7 +23,7 @@ Who may see what
 
 Who may do what
 - Anyone who is signed in can host a booth, or take a free seat at one whose code they have. Nobody is seated by someone else.
-- Only the host fills the windows, sets the house rules, removes another player, starts the game or closes the booth.
+- Only the host fills the windows, sets the house rules, seats a regular, removes another player, starts the game or closes the booth.
 - Staff and admins look after accounts, and have no powers in a game.
 
 ## Other rules

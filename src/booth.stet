@@ -3,12 +3,17 @@ import ../share/house_rules { HouseRules }
 import ../share/pie { Wall }
 import ../share/turns { Seat, max_players }
 import ./game { Game }
+import ./regulars { Regular }
 
-pub type Player = | person(id: Text)
+// Long enough for people to take in the move before.
+const regulars_pause = 2500ms
+
+pub type Player = person(id: Text) | regular(Regular)
 
 pub fn Player.id(self) -> Text {
   match self {
     :person(id) => id
+    :regular(regular) => "regular:{regular.name}"
   }
 }
 
@@ -21,7 +26,7 @@ pub data Booth {
   players: Players,         // by seat
   barred: List<Text> = [],  // The ids of those whom the host has removed.
   game: Game? = none,       // This is none until the host starts it.
-  since: Moment,  // When the booth was opened, the current turn began, or the game ended.
+  since: Moment,            // When the booth was opened, the current turn began, or the game ended.
 }
 
 pub fn Booth.seat_of(self, user_id: Str) -> Seat? { try @players.find(:person(user_id)) }
@@ -32,8 +37,8 @@ pub fn Booth.unseat(edit self, id: Str) { @players.retain(player => player.id() 
 
 // When the house steps in, if it's still the same turn.
 pub fn Booth.deadline(self) -> Moment? {
-  _ = try @game?.turn
-  @since + @rules.pace.limit
+  seat = try @game?.turn
+  @since + if @players.get(seat) is some(:regular(_)) { regulars_pause } else { @rules.pace.limit }
 }
 
 // Saves a game in which a turn has been taken, and starts the next one's clock.

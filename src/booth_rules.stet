@@ -14,18 +14,15 @@ pub fn only_host_sets_up(before: Booth?, after: Booth?, user_id: Str) -> Bool {
   booth.wall == was.wall
     and booth.rules == was.rules
     and booth.barred == was.barred
-    and has_all_others(booth.players, was.players, user_id)
+    and was.players.all(player => player == :person(user_id) or booth.players.has(player))
 }
 
 pub fn people_seat_themselves(before: Booth?, after: Booth?, user_id: Str) -> Bool {
   booth = after else return true
-  was = before else return has_all_others([], booth.players, user_id)
-  has_all_others(was.players, booth.players, user_id)
-}
-
-// Whether `seated` has everyone in `wanted`, apart from the user.
-fn has_all_others(seated: [Player], wanted: [Player], user_id: Str) -> Bool {
-  wanted.all(player => player.id() == user_id or seated.has(player))
+  booth.players.all(player => match player {
+    :person(id) => id == user_id or before?.seat_of(id) is not none
+    :regular(_) => booth.host_id == user_id or before?.players.has(player) == true
+  })
 }
 
 pub fn game_only_goes_forward(before: Booth?, after: Booth?) -> Bool {

@@ -7,7 +7,7 @@ import ./account
 import ./booth { Booth, Player }
 import ./state { State }
 
-pub data Diner { key id: Text, name: Text, is_you: Bool, is_host: Bool }
+pub data Diner { key id: Text, name: Text, is_you: Bool, is_host: Bool, is_regular: Bool }
 
 // A booth that's waiting for its game to start.
 pub data Lobby {
@@ -26,7 +26,9 @@ pub type Stage = waiting(Lobby) | started(Round)
 export query show(user: User, db: State, code: Text) -> Stage {
   booth = db.booth_to_see(user, code)
   diners = diners_at(db, user, booth)
-  if state.own_sight(user, booth) is some(sight) { return :started(Round { diners, sight, deadline: booth.deadline() }) }
+  if state.own_sight(user, booth) is some(sight) {
+    return :started(Round { diners, sight, deadline: booth.deadline() })
+  }
 
   :waiting(Lobby {
     wall: booth.wall,
@@ -49,6 +51,7 @@ pub fn diners_at(db: State, user: User, booth: Booth) -> List<Diner> {
       name: if namesakes == 0 { name } else { "{name} ({namesakes + 1})" },
       is_you: id == user.id,
       is_host: id == booth.host_id,
+      is_regular: booth.players[seat] is :regular(_),
     })
   }
 
@@ -58,5 +61,6 @@ pub fn diners_at(db: State, user: User, booth: Booth) -> List<Diner> {
 fn name_of(db: State, player: Player) -> Text {
   match player {
     :person(id) => account.name_of(db, id)
+    :regular(regular) => regular.title
   }
 }

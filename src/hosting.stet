@@ -8,13 +8,20 @@ import ./booth { Booth }
 import ./chance
 import ./game { Game }
 import ./menu
+import ./regulars { Regular }
 import ./state { State }
 
 // Opens a booth, and returns its code.
 export mutation open(user: User, edit db: State, edit tx: Tx) -> Text {
   db.check_room_for_booth(user)
   var rng = chance.new_rng(edit tx)
-  booth = Booth { host_id: user.id, wall: menu.surprise(edit rng), players: [:person(user.id)], since: tx.now }
+  booth = Booth {
+    host_id: user.id,
+    wall: menu.surprise(edit rng),
+    players: [:person(user.id)],
+    since: tx.now,
+  }
+
   db.add_booth(edit tx, booth)
 }
 
@@ -57,6 +64,16 @@ export mutation set_rules(
   rules
 }
 
+export mutation add_regular(user: User, edit db: State, code: Text) {
+  var booth = db.booth_to_host(user, code)
+  if booth.is_full() { fail calls.invalid("This booth is full.") }
+  regular = Regular.all.first_where(it => not booth.players.has(:regular(it)))
+    else panic("there's a regular for every seat but the host's")
+
+  booth.players.push(:regular(regular))
+  db.put_booth(code, booth)
+}
+
 export mutation remove_player(user: User, edit db: State, code: Text, player_id: Text) {
   var booth = db.booth_to_host(user, code)
   if player_id == user.id {
@@ -67,8 +84,8 @@ export mutation remove_player(user: User, edit db: State, code: Text, player_id:
     fail calls.invalid("They've already left.")
   }
 
+  if booth.seat_of(player_id) is not none { booth.barred.push(player_id) }
   booth.unseat(player_id)
-  booth.barred.push(player_id)
   db.put_booth(code, booth)
 }
 

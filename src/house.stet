@@ -1,6 +1,10 @@
-// What the house does by itself, so that no game waits for ever.
+// The house plays for the regulars, and calls time on people, so that no game waits for ever.
 import server/backend { Tx }
 import server/jobs
+import ../share/turns { Seat }
+import ./chance
+import ./game { Game }
+import ./regulars { Regular }
 import ./state { State, database }
 
 // Runs until the server stops.
@@ -11,7 +15,18 @@ pub fn keep_games_moving() { jobs.when_due(database, db => db.deadlines(), move_
 fn move_along(edit db: State, edit tx: Tx, code: Str) {
   var booth = db.overdue_booth(code, tx.now) else panic("only a booth that's due is moved along")
   var game = booth.game else panic("only a game has a deadline")
-  game.miss_turn()
+  seat = game.turn else panic("a game that's over has no deadline")
+  match booth.players[seat] {
+    :person(_) => game.miss_turn()
+    :regular(regular) => play_for(regular, seat, edit game, edit tx)
+  }
+
   booth.advance(game, tx.now)
   db.put_booth(code, booth)
+}
+
+pub fn play_for(regular: Regular, seat: Seat, edit game: Game, edit tx: Tx) {
+  var rng = chance.new_rng(edit tx)
+  choice = regular.choose(game.seen_by(seat), edit rng)
+  game.play(seat, choice) catch _ { panic("a regular only chooses a move that's allowed") }
 }

@@ -1,6 +1,9 @@
 import server/scenarios { kill, start, wait }
+import ./account { joined }
+import ./hosting
 import ./main { play }
-import ./playing { party_of }
+import ./playing { Party, party_of }
+import ./seating { booth_with, lobby }
 
 with scenarios
 
@@ -46,5 +49,33 @@ test "giving up out of turn leaves the current player's clock running" {
     expect party.sight(0).purses == [12, 12, 0] and party.round(0).deadline == deadline
     expect party.players[2].send(Server.playing.give_up(party.code)) fails e
       and e.message == "You have no coins left."
+  })
+}
+
+test "only the host seats regulars, and a namesake is numbered" {
+  play(() => {
+    (ann, gus) = (joined("ann"), joined("Gus"))
+    code = booth_with(ann, [gus])
+    add = Server.hosting.add_regular(code)
+    expect gus.send(add) fails e and e.kind is :forbidden
+    for _ in 0..4 { ann.send(add) }
+    expect ann.send(add) fails e and e.message == "This booth is full."
+    ann.send(Server.hosting.remove_player(code, lobby(ann, code).diners[2].id))
+    ann.send(add)
+    expect lobby(ann, code).diners.map(diner => diner.name)
+      == ["ann", "Gus", "Gus (2)", "Dot", "Otis", "Mabel"]
+  })
+}
+
+test "regulars take their turns by themselves, and then wait for a person" {
+  play(() => {
+    ann = joined("ann")
+    code = booth_with(ann, [])
+    for _ in 0..2 { ann.send(Server.hosting.add_regular(code)) }
+    ann.send(Server.hosting.start_game(code))
+    wait(20s)
+    sight = Party { code, players: [ann] }.sight(0)
+    expect sight.events.map(event => event.seat) == [1, 2] and sight.turn == 0
+    expect sight.events.all(event => event.action is not :missed)
   })
 }

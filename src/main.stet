@@ -12,13 +12,14 @@ import server/earlier_pages
 import server/http
 import server/saved_state
 import ./game
+import ./house
 import ./people
 import ./routes
 import ./state { database }
 
 // A game's moves can only be read through `seen_by`, so this keeps any query from looking over
 // another player's shoulder.
-claim never uses game.Game.seen_by except [state.own_sight]
+claim never uses game.Game.seen_by except [state.own_sight, house.play_for]
 
 fn main() {
   system.private_file_modes()  // so that this machine's other users can't read what it saves

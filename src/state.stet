@@ -26,7 +26,10 @@ pub data BoothIndexes {
 pub BoothIndexes is store.Indexes<Text, Booth> {
   fn add_keys(edit self, _code: Text, booth: Booth) {
     if booth.game?.is_over() == true { return }
-    for player in booth.players { @open.add(player.id()) }
+    for player in booth.players {
+      if player is :person(id) { @open.add(id) }
+    }
+
     @deadline.add(booth.deadline())
   }
 }

@@ -56,6 +56,8 @@ test "only the host sets up or closes a booth" {
 test "nobody is seated by someone else" {
   expect may_change_booth("cy", booth => booth.players.push(:person("cy")))
   expect not may_change_booth("ann", booth => booth.players.push(:person("cy")))
+  expect may_change_booth("ann", booth => booth.players.push(:regular(:gus)))
+  expect not may_change_booth("bo", booth => booth.players.push(:regular(:gus)))
 }
 
 // ## Once a game has started

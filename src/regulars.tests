@@ -1,0 +1,35 @@
+import ../share/plates
+import ./game { Game, new_game, take_turns }
+import ./menu
+
+test "a regular takes a good slice that they know is within reach" (regular: Regular, seed: u32) {
+  var game = new_game(2), rng = random.new(seed)
+  take_turns(edit game, [:drop(3, 3), :peek(0), :drop(3, 3), :peek(0)])
+  take_turns(edit game, [regular.choose(game.seen_by(0), edit rng)])
+  expect game.takers[3] == 0
+}
+
+test "regulars play any game to its end without a refused move" (seed: u32) {
+  var rng = random.new(seed)
+  var game = Game(menu.surprise(edit rng), rng.between(2, 5), rng.between(1, 25), 0)
+  while game.turn is some(seat) {
+    game.play(seat, Regular.all[seat].choose(game.seen_by(seat), edit rng))
+  }
+}
+
+test "each regular usually beats someone who plays at random" {
+  regular = Regular.all[each(0..5)]
+  var rng = random.new(7), wins = 0
+  for _ in 0..20 {
+    var game = Game(menu.surprise(edit rng), 2, 24, 1)
+    while game.turn is some(seat) {
+      sight = game.seen_by(seat)
+      at_random = rng.choice(open_choices(sight)) else never
+      game.play(seat, if seat == 0 { regular.choose(sight, edit rng) } else { at_random })
+    }
+
+    if plates.is_best(game.wall, game.takers, 0) { wins += 1 }
+  }
+
+  expect wins >= 15
+}
