@@ -1,14 +1,13 @@
 // The first screen.
 import ../../src/account
 import ../../src/hosting
-import ./layout { Layout }
+import ./layout { DinerLayout }
 
-view HomeScreen() at "/" in Layout {
+view HomeScreen() at "/" in DinerLayout {
   live name = await Server.account.my_name()
   var code = ""
 
   <h1>"Hello, {@name}"</h1>
   <button class="primary" on.click={@code = await Server.hosting.open()}>"Host a game"</button>
   <p role="status">{@code}</p>
-  <button on.click={Server.sign_out("/")}>"Sign out"</button>
 }
