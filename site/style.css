@@ -37,6 +37,19 @@ h2 { font-size: 1.3rem }
   .booth { grid-template-columns: minmax(0, 1fr) 21rem }
 }
 
+.window-button { display: block; width: 100%; padding: 0; border-radius: 0.7rem; white-space: normal; transition: translate 0.15s, box-shadow 0.15s }
+.window-button:disabled { opacity: 1; cursor: default }
+.window-button:enabled:hover { translate: 0 -2px }
+.window-button:focus-visible { outline: 2px dashed var(--cream); outline-offset: 4px }
+.window-button[aria-pressed=true] { box-shadow: 0 0 0 3px #fff, 0 0 22px 5px #ffdf8acc }
+
+/* Names and figures, joined by dots as on a menu. */
+.bill { display: grid; grid-template-columns: minmax(0, 1fr); gap: 0.25rem; margin: 0 }
+.bill > div { display: flex; align-items: baseline; gap: 0.4rem }
+.bill > div::before { content: ""; flex: 1; order: 1; border-bottom: 1px dotted var(--muted-foreground) }
+.bill dt { margin: 0; color: inherit; font: inherit }
+.bill dd { flex: none; order: 2; margin: 0; font-weight: 700 }
+
 .how-to-play { display: grid; gap: 0.6rem; margin: 0; padding-inline-start: 1.4rem }
 .how-to-play ::marker { color: var(--primary-text); font-weight: 700 }
 .clipped { min-width: 0; overflow: hidden; text-overflow: ellipsis; white-space: nowrap }

@@ -1,0 +1,13 @@
+// A booth keeps one address from its invitation to its result, so one link does for everything.
+import ../../src/booths
+import ./layout { DinerLayout }
+import ./lobby { LobbyView }
+
+view BoothScreen(code: Text) at "/booth/{code}" in DinerLayout {
+  live stage = await Server.booths.show(code)
+
+  match @stage {
+    :waiting(lobby) => <LobbyView code={code} lobby={lobby}/>
+    :started(_) => <h1>"The game has started"</h1>
+  }
+}

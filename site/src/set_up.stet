@@ -1,0 +1,101 @@
+// The wall and the house rules before a game. Everyone can read them, and the host can change them.
+import editing { Draft }
+import icons { Icon }
+import widgets/dialog
+import ../../share/house_rules { HouseRules, Pace }
+import ../../share/pie { Flavor, Slice, Slot }
+import ../../src/booths { Lobby }
+import ../../src/hosting
+import ./cabinet { Cabinet, PieWindow }
+import ./layout { Field }
+import ./slice_art { SliceArt }
+
+pub view StockedWall(code: Str, lobby: Lobby) {
+  var filling: Slot? = none
+
+  <Cabinet>
+    for slot, slice in lobby.wall key slot {
+      if lobby.may_host {
+        <button class="plain window-button" aria-label="Change window {slot + 1}" on.click={@filling = slot}>
+          <PieWindow slot={slot} slice={slice}/>
+        </button>
+      } else {
+        <PieWindow slot={slot} slice={slice}/>
+      }
+    }
+  </Cabinet>
+  if lobby.may_host {
+    <div class="row">
+      <p class="muted">"Choose a window to change its slice, price or points."</p>
+      <button class="end" on.click={await Server.hosting.restock(code)}><Icon name={icons.shuffle}/>"Refill all six at random"</button>
+    </div>
+  }
+  if @filling is some(slot) {
+    <SliceEditor code={code} slot={slot} slice={lobby.wall[slot]} on.close={@filling = none}/>
+  }
+}
+
+view SliceEditor(code: Str, slot: Slot, slice: Slice, on.close) {
+  var draft = Draft.of(slice)
+
+  <dialog.Dialog aria-label="Fill a window" on.close={on.close()}>
+    <form edits={edit @draft} key={slot} on.submit={await Server.hosting.fill_window(code, slot, form); on.close()}>
+      <h2>"Window {slot + 1}"</h2>
+      <SliceArt flavor={@draft.flavor.value() else slice.flavor} style.height="7rem" style.margin="auto"/>
+      <label>
+        "Slice"
+        <select value={edit @draft.flavor}>
+          for flavor in Flavor.all { <option value={flavor.name}>{flavor.title}</option> }
+        </select>
+      </label>
+      <Field label="Price in coins" type="number" value={edit @draft.price} required/>
+      <Field label="Points" type="number" value={edit @draft.points} required/>
+      <SaveOrCancel on.cancel={on.close()}/>
+    </form>
+  </dialog.Dialog>
+}
+
+pub view HouseRulesCard(code: Str, lobby: Lobby) {
+  var is_editing = false
+
+  <section class="card stack">
+    <div class="row">
+      <h2>"House rules"</h2>
+      if lobby.may_host {
+        <button class="small end" aria-label="Change the house rules" on.click={@is_editing = true}>"Change"</button>
+      }
+    </div>
+    <dl class="bill">
+      <div><dt>"Coins each"</dt><dd>{lobby.rules.starting_coins(lobby.wall, lobby.diners.size)}</dd></div>
+      <div><dt>"Price of all six slices"</dt><dd>{lobby.wall.sum(slice => slice.price)}</dd></div>
+      <div><dt>"Time for a turn"</dt><dd>{lobby.rules.pace.title}</dd></div>
+    </dl>
+    <small class="muted">"A missed turn costs a coin, and three in a row cost your purse."</small>
+  </section>
+  if @is_editing { <RulesEditor code={code} rules={lobby.rules} on.close={@is_editing = false}/> }
+}
+
+view RulesEditor(code: Str, rules: HouseRules, on.close) {
+  var draft = Draft.of(rules)
+
+  <dialog.Dialog aria-label="Set the house rules" on.close={on.close()}>
+    <form edits={edit @draft} key={code} on.submit={await Server.hosting.set_rules(code, form); on.close()}>
+      <h2>"House rules"</h2>
+      <Field label="Coins each" type="number" placeholder="Leave it to the house" value={edit @draft.coins_each}/>
+      <label>
+        "Time for a turn"
+        <select value={edit @draft.pace}>
+          for pace in Pace.all { <option value={pace.name}>{pace.title}</option> }
+        </select>
+      </label>
+      <SaveOrCancel on.cancel={on.close()}/>
+    </form>
+  </dialog.Dialog>
+}
+
+view SaveOrCancel(on.cancel) {
+  <footer>
+    <button class="primary">"Save"</button>
+    <button type="button" on.click={on.cancel()}>"Cancel"</button>
+  </footer>
+}
