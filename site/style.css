@@ -43,6 +43,8 @@ h2 { font-size: 1.3rem }
 .window-button:focus-visible { outline: 2px dashed var(--cream); outline-offset: 4px }
 .window-button[aria-pressed=true] { box-shadow: 0 0 0 3px #fff, 0 0 22px 5px #ffdf8acc }
 
+.coin { display: inline-block; flex: none; width: 1.1em; height: 1.1em; border-radius: 50%; background: radial-gradient(circle at 35% 30%, #fff2b8, #e3b23c 65%); box-shadow: inset 0 0 0 1px #946a14, inset 0 0 0 0.18em #f6d672 }
+
 /* Names and figures, joined by dots as on a menu. */
 .bill { display: grid; grid-template-columns: minmax(0, 1fr); gap: 0.25rem; margin: 0 }
 .bill > div { display: flex; align-items: baseline; gap: 0.4rem }

@@ -2,12 +2,13 @@
 import ../../src/booths
 import ./layout { DinerLayout }
 import ./lobby { LobbyView }
+import ./round { RoundView }
 
 view BoothScreen(code: Text) at "/booth/{code}" in DinerLayout {
   live stage = await Server.booths.show(code)
 
   match @stage {
     :waiting(lobby) => <LobbyView code={code} lobby={lobby}/>
-    :started(_) => <h1>"The game has started"</h1>
+    :started(round) => <RoundView code={code} round={round}/>
   }
 }

@@ -10,8 +10,8 @@ pub view Cabinet(children: view()) {
 }
 
 // If the slice has a `taker`, the door stands open and their name is in its place.
-pub view PieWindow(slot: Int, slice: Slice, taker: Str? = none) {
-  <span class="window" class.open={taker is not none}>
+pub view PieWindow(slot: Int, slice: Slice, taker: Text? = none, ...span) {
+  <span class="window" class.open={taker is not none} ...>
     <span class="plaque"><b>{slot + 1}</b><span class="flavor">{slice.flavor.title}</span></span>
     <span class="nook">
       if taker is some(name) {

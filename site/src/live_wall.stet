@@ -1,0 +1,48 @@
+// The wall during a game, with what this player knows under each window.
+import ../../share/notebook
+import ../../share/pie { Slot }
+import ../../share/sight { Sight }
+import ../../src/booths { Round }
+import ./cabinet { Cabinet, PieWindow }
+import ./narration
+
+pub view LiveWall(round: Round, chosen: Slot?, on.choose: Slot) {
+  live sight = round.sight
+  live is_playing = @sight.turn is not none and @sight.purses[@sight.seat] > 0
+
+  <Cabinet>
+    for slot, slice in @sight.wall key slot {
+      taker = @sight.takers[slot].map(seat => narration.name_at(round, seat))
+      <div>
+        <button
+          class="plain window-button"
+          aria-label="Window {slot + 1}"
+          aria-describedby="window-{slot} note-{slot}"
+          aria-pressed={@is_playing and chosen == slot}
+          disabled={taker is not none or not @is_playing}
+          on.click={on.choose(slot)}
+        >
+          <PieWindow id="window-{slot}" slot={slot} slice={slice} taker={taker}/>
+        </button>
+        <div class="ledge">
+          if taker is none { <CoinGauge sight={@sight} slot={slot}/> }
+          <p class="note" id="note-{slot}">
+            {if taker is none { narration.contents(@sight, slot) } else { narration.receipt(round, slot) }}
+          </p>
+        </div>
+      </div>
+    }
+  </Cabinet>
+}
+
+// There's a ring for each coin of the price. It's solid if that coin is surely in, and half full if
+// it may be.
+view CoinGauge(sight: Sight, slot: Int) {
+  estimate = notebook.estimate(sight, slot)
+
+  <div class="gauge" id="gauge-{slot}" aria-hidden="true">
+    for coin in 1..=sight.wall[slot].price {
+      <i class.sure={coin <= estimate.least} class.maybe={estimate.least < coin <= estimate.most}></i>
+    }
+  </div>
+}

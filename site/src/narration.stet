@@ -1,0 +1,52 @@
+// A game in words, for the player who is looking at it.
+import ../../share/notebook
+import ../../share/sight { Event, Sight }
+import ../../src/booths { Round }
+
+pub fn coins(count: Int) -> Text { count.with_noun("coin", "coins") }
+
+pub fn name_at(round: Round, seat: Int) -> Text {
+  if seat == round.sight.seat { "You" } else { round.diners[seat].name }
+}
+
+fn flavor_at(sight: Sight, slot: Int) -> Text { sight.wall[slot].flavor.title }
+
+// Two windows may hold the same flavor, so a window always goes by its number too.
+pub fn window_name(sight: Sight, slot: Int) -> Text { "No. {slot + 1} {flavor_at(sight, slot)}" }
+
+pub fn describe(round: Round, event: Event) -> Text {
+  (who, sight) = (name_at(round, event.seat), round.sight)
+  match event.action {
+    :dropped(none, count) => "{who} dropped {coins(count)} somewhere."
+    :dropped(some(slot), count) => "{who} dropped {coins(count)} into {window_name(sight, slot)}."
+    :opened(slot, count) => "{who} dropped {coins(count)} and took {window_name(sight, slot)}!"
+    :peeked(none) => "{who} peeked at a window."
+    :peeked(some(glimpse)) => "{who} peeked at {window_name(sight, glimpse.slot)} and saw {coins(glimpse.total)}."
+    :missed => "{who} ran out of time and lost a coin."
+    :gave_up(count) => "{who} left the game and lost {coins(count)}."
+  }
+}
+
+// Whether this says more than the other players know.
+pub fn is_own_secret(sight: Sight, event: Event) -> Bool {
+  match event.action {
+    :dropped(some(slot), _) => sight.takers[slot] is none
+    :peeked(some(_)) => true
+    else => false
+  }
+}
+
+pub fn contents(sight: Sight, slot: Int) -> Text {
+  notebook.Estimate { least, most } = notebook.estimate(sight, slot)
+  if most == 0 { return "Empty" }
+  inside: Text = if least == most { "{least} inside" } else { "{least}–{most} inside" }
+  own = notebook.paid_by(sight, sight.seat, slot)
+  if own == 0 { inside } else { "{inside}, {own} yours" }
+}
+
+// Who paid for a slice that has been taken, with the most generous first.
+pub fn receipt(round: Round, slot: Int) -> Text {
+  shares = List.filled_by(round.diners.size, seat => (seat, notebook.paid_by(round.sight, seat, slot)))
+  payers = shares.filter(((_, paid)) => paid > 0).sorted_by(((_, paid)) => -paid)
+  "Paid: {payers.map(((seat, paid)) => "{name_at(round, seat)} {paid}").join(", ")}"
+}

@@ -1,0 +1,75 @@
+// Playing through the page. Every figure here was worked out by hand from the sample wall.
+import test_tabs { BrowserTab, css }
+import server/scenarios { wait }
+import ./main { play }
+import ./playing { Party, party_of }
+
+with scenarios, test_tabs
+
+pub fn tab_at(party: Party, seat: Int) -> BrowserTab {
+  party.players[seat].open_tab("/booth/{party.code}")
+}
+
+fn take_turn(tab: BrowserTab, window: Int, button: Str) {
+  tab.click("Window {window}")
+  tab.click(button)
+  wait(2s)
+}
+
+test "three friends pay for a slice, and each sees only their own side of it" {
+  play(() => {
+    party = party_of(["ann", "bo", "cy"])
+    (ann, bo, cy) = (tab_at(party, 0), tab_at(party, 1), tab_at(party, 2))
+    expect ann.texts(css(".note")) == List.filled(6, Text("Empty"))
+    expect bo.is_visible("Your turn") and ann.is_visible("bo's turn")
+
+    take_turn(bo, 2, "Drop 3")
+    expect bo.texts(css(".news")) == ["You dropped 3 coins into No. 2 Apple."]
+    expect bo.texts(css(".note"))[..2] == ["Empty", "3 inside, 3 yours"]
+    expect ann.texts(css(".news")) == ["bo dropped 3 coins somewhere."]
+    expect ann.texts(css(".note"))[4..] == ["0–3 inside", "0–2 inside"]
+
+    take_turn(cy, 2, "Peek for 1")
+    expect cy.texts(css(".news")) == ["You peeked at No. 2 Apple and saw 3 coins."]
+    expect ann.texts(css(".news")) == ["cy peeked at a window."]
+
+    take_turn(ann, 2, "Drop 1")
+    expect cy.texts(css(".note"))[..2] == ["0–1 inside", "3–4 inside"]
+    expect cy.count(css("#gauge-1 i")) == 5
+    expect cy.count(css("#gauge-1 .sure")) == 3 and cy.count(css("#gauge-1 .maybe")) == 1
+
+    take_turn(bo, 4, "Drop 2")
+    take_turn(cy, 2, "Drop 2")
+    expect ann.texts(css(".news")) == ["cy dropped 2 coins and took No. 2 Apple!"]
+    expect ann.texts(css(".taker")) == ["Served to cy"]
+    expect ann.texts(css(".note"))[..2] == ["0–2 inside", "Paid: bo 3, cy 2, You 1"]
+    expect cy.is_visible("You have 9 coins.")
+  })
+}
+
+test "the page offers only the moves that the server would allow" {
+  play(() => {
+    party = party_of(["ann", "bo"], coins: 5)
+    (ann, bo) = (tab_at(party, 0), tab_at(party, 1))
+    expect bo.is_disabled("Drop 1")
+    ann.click("Window 6")
+    expect ann.is_disabled("Drop 1") and ann.is_disabled("Peek for 1")
+
+    take_turn(bo, 6, "Drop 3")
+    expect ann.is_disabled("Window 6") and ann.is_disabled("Drop 1")
+    take_turn(ann, 1, "Drop 1")
+    bo.click("Window 1")
+    expect bo.is_disabled("Drop 3") and not bo.is_disabled("Drop 2")
+  })
+}
+
+test "a drop is paid for once, whatever the network does" {
+  play(() => {
+    party = party_of(["ann", "bo"])
+    bo = tab_at(party, 1)
+    bo.set_network(each(:lost_request(1), :lost_reply(1), :repeat(5s)))
+    take_turn(bo, 4, "Drop 2")
+    wait(45s)
+    expect party.sight(0).purses == [12, 10] and bo.is_visible("You have 10 coins.")
+  })
+}
