@@ -44,6 +44,22 @@ test "three friends pay for a slice, and each sees only their own side of it" {
     expect ann.texts(css(".taker")) == ["Served to cy"]
     expect ann.texts(css(".note"))[..2] == ["0–2 inside", "Paid: bo 3, cy 2, You 1"]
     expect cy.is_visible("You have 9 coins.")
+
+    expect ann.texts(css(".purse")) == ["11 coins", "7 coins", "9 coins"]
+    expect ann.texts(css(".score")) == ["0", "0", "7"]
+    expect ann.count(css(".served")) == 1
+      and ann.attribute(css("#plate-2 .served"), "aria-label") == "Apple"
+    expect bo.texts(css("[aria-current] .who b")) == ["ann"]
+    expect ann.is_visible("You can't place 2 coins that you heard fall.")
+    expect bo.is_visible("Every coin is accounted for.")
+    expect bo.texts(css(".log .secret")) == ["You dropped 2 coins into No. 4 Pecan."]
+    expect ann.texts(css(".log li")) == [
+      "cy dropped 2 coins and took No. 2 Apple!",
+      "bo dropped 2 coins somewhere.",
+      "You dropped 1 coin into No. 2 Apple.",
+      "cy peeked at a window.",
+      "bo dropped 3 coins into No. 2 Apple.",
+    ]
   })
 }
 
@@ -71,5 +87,20 @@ test "a drop is paid for once, whatever the network does" {
     take_turn(bo, 4, "Drop 2")
     wait(45s)
     expect party.sight(0).purses == [12, 10] and bo.is_visible("You have 10 coins.")
+  })
+}
+
+test "the clock counts a turn down, and a player can leave the game" {
+  play(() => {
+    ann = tab_at(party_of(["ann", "bo"]), 0)
+    wait(45500ms)
+    expect ann.texts(css(".countdown")) == ["1:15"]
+    wait(85s)
+    expect ann.texts(css(".news")) == ["bo ran out of time and lost a coin."]
+    expect ann.texts(css(".countdown")) == ["1:50"]
+    ann.click("Leave the game")
+    ann.click("Leave")
+    expect ann.texts(css(".news")) == ["You left the game and lost 12 coins."]
+    expect ann.is_disabled("Window 1") and not ann.is_visible("Leave the game")
   })
 }

@@ -1,9 +1,14 @@
 // A booth once its game has started.
+import widgets/dialog
 import ../../share/pie { Slot }
 import ../../src/booths { Round }
+import ../../src/playing
 import ./coin_tray { CoinTray }
+import ./countdown { Countdown }
 import ./live_wall { LiveWall }
+import ./move_log { MoveLog }
 import ./narration
+import ./scoreboard { Scoreboard }
 
 pub view RoundView(code: Str, round: Round) {
   var picked: Slot? = none
@@ -20,6 +25,13 @@ pub view RoundView(code: Str, round: Round) {
         <CoinTray code={code} sight={round.sight} chosen={@chosen} on.played={@picked = none}/>
       }
     </section>
+    <aside>
+      <Scoreboard round={round}/>
+      <MoveLog round={round}/>
+      if round.sight.turn is not none and round.sight.purses[round.sight.seat] > 0 {
+        <button class="ghost" on.click={await give_up(code)}>"Leave the game"</button>
+      }
+    </aside>
   </div>
 }
 
@@ -40,5 +52,15 @@ view Announcer(round: Round) {
         }
       </p>
     </div>
+    if round.sight.turn is some(seat) and not round.diners[seat].is_regular and round.deadline is some(deadline) {
+      <Countdown deadline={deadline}/>
+    }
   </header>
+}
+
+fn give_up(code: Str) {
+  detail = "You'll lose the coins that you have left, and keep what's on your plate."
+  if await dialog.confirm("Leave the game?", detail: detail, accept: "Leave", is_destructive: true) {
+    await Server.playing.give_up(code)
+  }
 }

@@ -1,0 +1,39 @@
+// The time that's left for a turn.
+import icons { Icon }
+import ../../src/playing
+
+pub view Countdown(deadline: Moment) {
+  var now = Clock.now()
+
+  // How far the server's clock is ahead of this device's.
+  var lead = 0s
+
+  task synchronize {
+    server_time = await Server.playing.time() catch _ { return }
+    @lead = server_time - Clock.now()
+  }
+
+  task tick {
+    restart on deadline
+
+    loop {
+      @now = Clock.now()
+      await sleep(250ms)
+    }
+  }
+
+  live seconds = max(0, (deadline - @now - @lead).ms().ceil_div(1000))
+
+  <p class="countdown" class.urgent={@seconds <= 10} role="timer" aria-label="Time left">
+    <Icon name={icons.timer}/>
+    {clock_face(@seconds)}
+  </p>
+}
+
+fn clock_face(seconds: Int) -> Text {
+  if seconds >= 3600 { return "{seconds / 3600} h {seconds % 3600 / 60} min" }
+  "{seconds / 60}:{(seconds % 60).zero_pad(2)}"
+}
+
+expect clock_face(65) == "1:05"
+expect clock_face(86_399) == "23 h 59 min"

@@ -1,0 +1,31 @@
+// Every move so far, as this player knows it, with the newest first.
+import icons { Icon }
+import ../../share/notebook
+import ../../src/booths { Round }
+import ./narration
+
+pub view MoveLog(round: Round) {
+  live unplaced = notebook.unplaced_coins(round.sight)
+
+  <section class="card stack">
+    <h2>"What you've heard"</h2>
+    <p class="unplaced">
+      if @unplaced == 0 {
+        "Every coin is accounted for."
+      } else {
+        "You can't place {narration.coins(@unplaced)} that you heard fall."
+      }
+    </p>
+    <ol class="log" reversed tabindex="0" aria-label="Moves">
+      for i, event in reverse round.sight.events key i {
+        is_secret = narration.is_own_secret(round.sight, event)
+        <li class.secret={is_secret} class.opened={event.action is :opened(_, _)}>
+          {narration.describe(round, event)}
+          if is_secret {
+            <span role="img" aria-label="Only you know where" data-tip="Only you know where"><Icon name={icons.lock}/></span>
+          }
+        </li>
+      }
+    </ol>
+  </section>
+}
