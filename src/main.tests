@@ -1,6 +1,9 @@
 // Scenes run the real main on a simulated network, disk and clock.
 import server/scenarios
-import ./account { joined }  // so that stet eval has it
+
+// These are imported so that `stet eval` has them.
+import ./account { joined }
+import ./playing { party_of, party_with }
 
 // Starts the server and runs a scene.
 pub fn play(scene: fn()) {

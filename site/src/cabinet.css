@@ -67,7 +67,7 @@
 
 .door::after { content: ""; position: absolute; inset: 38% 0.25em 38% auto; width: 0.4em; border-radius: 1em; background: #7d5d1f }
 .open .nook { background: radial-gradient(ellipse at 50% 0, #55452c, #241b10) }
-.open .door { transform: rotateY(-84deg); border-color: var(--brass-light); background-color: #d9f0ee66 }
+.open .door { transform: rotateY(-81deg); border-color: var(--brass-light); background-color: #d9f0ee66 }
 
 .taker { max-width: 80%; overflow: hidden; color: var(--cream); font: 700 1.35em/1.2 var(--font-heading); text-align: center; text-overflow: ellipsis; white-space: nowrap }
 .taker small { display: block; color: var(--brass-light); font: italic 400 0.7em/1.3 var(--font-heading) }
