@@ -10,6 +10,7 @@ import ./people { invited }
 import ./playing { party_with }
 import ./seating { booth_with, lobby }
 import ./hosting
+import ./rematch
 
 // This fails if a user can see or change what's another's, or use what's only for staff. It finds
 // each export by itself.
@@ -91,5 +92,7 @@ fn use_a_booth(host: TestClient, friend: TestClient) {
   friend.send(Server.seating.sit(code))
   host.send(Server.hosting.remove_player(code, lobby(host, code).diners[1].id))
   party_with([host, friend]).take_turns([:drop(0, 1), :peek(0)])
-  _ = booth_with(host, [friend])
+  short_game = party_with([host, friend], coins: 1)
+  short_game.take_turns([:peek(0), :peek(0)])
+  for player in [host, friend] { _ = player.send(Server.rematch.join(short_game.code)) }
 }

@@ -27,11 +27,14 @@ pub data Booth {
   barred: List<Text> = [],  // The ids of those whom the host has removed.
   game: Game? = none,       // This is none until the host starts it.
   since: Moment,            // When the booth was opened, the current turn began, or the game ended.
+  rematch: Text? = none,    // The code of the booth that its players have gone on to.
 }
 
 pub fn Booth.seat_of(self, user_id: Str) -> Seat? { try @players.find(:person(user_id)) }
 
 pub fn Booth.is_full(self) -> Bool { @players.size == max_players }
+
+pub fn Booth.is_finished(self) -> Bool { @game is some(game) and game.is_over() }
 
 pub fn Booth.unseat(edit self, id: Str) { @players.retain(player => player.id() != id) }
 

@@ -5,6 +5,7 @@ import ../share/pie { Wall }
 import ../share/sight { Sight }
 import ./account
 import ./booth { Booth, Player }
+import ./rematch
 import ./state { State }
 
 pub data Diner { key id: Text, name: Text, is_you: Bool, is_host: Bool, is_regular: Bool }
@@ -19,7 +20,7 @@ pub data Lobby {
 }
 
 // A booth whose game is being played, or is over.
-pub data Round { diners: List<Diner>, sight: Sight, deadline: Moment? }
+pub data Round { diners: List<Diner>, sight: Sight, deadline: Moment?, rematch_host: Text? }
 
 pub type Stage = waiting(Lobby) | started(Round)
 
@@ -27,7 +28,8 @@ export query show(user: User, db: State, code: Text) -> Stage {
   booth = db.booth_to_see(user, code)
   diners = diners_at(db, user, booth)
   if state.own_sight(user, booth) is some(sight) {
-    return :started(Round { diners, sight, deadline: booth.deadline() })
+    rematch_host = rematch.host_name(db, user, booth)
+    return :started(Round { diners, sight, deadline: booth.deadline(), rematch_host })
   }
 
   :waiting(Lobby {

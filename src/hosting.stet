@@ -4,7 +4,7 @@ import server/backend { Now, Tx, User }
 import ../share/house_rules { HouseRules }
 import ../share/pie { Slice, Slot }
 import ../share/turns { min_players }
-import ./booth { Booth }
+import ./booth { Booth, Player }
 import ./chance
 import ./game { Game }
 import ./menu
@@ -13,16 +13,21 @@ import ./state { State }
 
 // Opens a booth, and returns its code.
 export mutation open(user: User, edit db: State, edit tx: Tx) -> Text {
-  db.check_room_for_booth(user)
-  var rng = chance.new_rng(edit tx)
-  booth = Booth {
-    host_id: user.id,
-    wall: menu.surprise(edit rng),
-    players: [:person(user.id)],
-    since: tx.now,
-  }
+  open_with(user, edit db, edit tx, HouseRules {}, [])
+}
 
-  db.add_booth(edit tx, booth)
+pub fn open_with(
+  user: User,
+  edit db: State,
+  edit tx: Tx,
+  rules: HouseRules,
+  regulars: [Player],
+) -> Text {
+  db.check_room_for_booth(user)
+  var rng = chance.new_rng(edit tx), players: List<Player> = [:person(user.id)]
+  players.extend(regulars)
+  wall = menu.surprise(edit rng)
+  db.add_booth(edit tx, Booth { host_id: user.id, wall, rules, players, since: tx.now })
 }
 
 export mutation close(user: User, edit db: State, code: Text) {

@@ -2,8 +2,6 @@
 import server/scenarios
 
 // These are imported so that `stet eval` has them.
-import ./account { joined }
-import ./playing { party_of, party_with }
 
 // Starts the server and runs a scene.
 pub fn play(scene: fn()) {

@@ -8,6 +8,7 @@ import ./hosting
 import ./house
 import ./people
 import ./playing
+import ./rematch
 import ./reset
 import ./seating
 import ./state { database }
@@ -26,6 +27,7 @@ pub fn add(edit router: backend.Router) {
   hosting.add_routes(edit router)
   people.add_routes(edit router)
   playing.add_routes(edit router)
+  rematch.add_routes(edit router)
   reset.add_routes(edit router)
   seating.add_routes(edit router)
   backend.add_sign_out(edit router, database)

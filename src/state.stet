@@ -25,7 +25,7 @@ pub data BoothIndexes {
 
 pub BoothIndexes is store.Indexes<Text, Booth> {
   fn add_keys(edit self, _code: Text, booth: Booth) {
-    if booth.game?.is_over() == true { return }
+    if booth.is_finished() { return }
     for player in booth.players {
       if player is :person(id) { @open.add(id) }
     }

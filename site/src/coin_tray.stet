@@ -24,8 +24,13 @@ pub view CoinTray(code: Str, sight: Sight, chosen: Slot?, on.played) {
     </p>
     <div class="moves">
       for count in 1..=3 {
-        <button disabled={not @may_play or count > @purse} on.click={if chosen is some(slot) { play(:drop(slot, count)) }}>
-          <span aria-hidden="true">for _ in 0..count { <i class="coin"></i> }</span>
+        <button
+          disabled={not @may_play or count > @purse}
+          on.click={if chosen is some(slot) { play(:drop(slot, count)) }}
+        >
+          <span aria-hidden="true">
+            for _ in 0..count { <i class="coin"></i> }
+          </span>
           "Drop {count}"
         </button>
       }

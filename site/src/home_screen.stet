@@ -16,9 +16,25 @@ view Counter() {
       <h1>"Who's hungry?"</h1>
       <p>"Fill the windows and invite your friends, or practice against the regulars."</p>
       <div class="row">
-        <button class="primary" on.click={code = await Server.hosting.open(); router.push("/booth/{code}")}>"Host a game"</button>
+        <button
+          class="primary"
+          on.click={
+            code = await Server.hosting.open()
+            router.push("/booth/{code}")
+          }
+        >
+          "Host a game"
+        </button>
         <form class="row" on.submit={go_to_booth(form)}>
-          <input name="code" aria-label="Booth code" placeholder="Booth code" autocomplete="off" autocapitalize="characters" data-never-store="" required/>
+          <input
+            name="code"
+            aria-label="Booth code"
+            placeholder="Booth code"
+            autocomplete="off"
+            autocapitalize="characters"
+            data-never-store=""
+            required
+          />
           <button>"Join a game"</button>
         </form>
       </div>

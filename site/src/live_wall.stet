@@ -27,7 +27,13 @@ pub view LiveWall(round: Round, chosen: Slot?, on.choose: Slot) {
         <div class="ledge">
           if taker is none { <CoinGauge sight={@sight} slot={slot}/> }
           <p class="note" id="note-{slot}">
-            {if taker is none { narration.contents(@sight, slot) } else { narration.receipt(round, slot) }}
+            {
+              if taker is none {
+                narration.contents(@sight, slot)
+              } else {
+                narration.receipt(round, slot)
+              }
+            }
           </p>
         </div>
       </div>
@@ -42,7 +48,10 @@ view CoinGauge(sight: Sight, slot: Int) {
 
   <div class="gauge" id="gauge-{slot}" aria-hidden="true">
     for coin in 1..=sight.wall[slot].price {
-      <i class.sure={coin <= estimate.least} class.maybe={estimate.least < coin <= estimate.most}></i>
+      <i
+        class.sure={coin <= estimate.least}
+        class.maybe={estimate.least < coin <= estimate.most}
+      ></i>
     }
   </div>
 }

@@ -33,7 +33,15 @@ pub view LobbyView(code: Str, lobby: Lobby) {
       if lobby.may_host {
         <button class="ghost" on.click={close_booth(code)}>"Close this booth"</button>
       } else if is_seated(lobby) {
-        <button class="ghost" on.click={await Server.seating.leave(code); router.push("/")}>"Leave this booth"</button>
+        <button
+          class="ghost"
+          on.click={
+            await Server.seating.leave(code)
+            router.push("/")
+          }
+        >
+          "Leave this booth"
+        </button>
       }
     </aside>
   </div>
@@ -43,7 +51,11 @@ fn is_seated(lobby: Lobby) -> Bool { lobby.diners.any(diner => diner.is_you) }
 
 view NextStep(code: Str, lobby: Lobby) {
   if lobby.may_host {
-    <button class="primary" disabled={lobby.diners.size < min_players} on.click={await Server.hosting.start_game(code)}>
+    <button
+      class="primary"
+      disabled={lobby.diners.size < min_players}
+      on.click={await Server.hosting.start_game(code)}
+    >
       "Start the game"
     </button>
   } else if is_seated(lobby) {
@@ -59,11 +71,17 @@ view Seats(code: Str, lobby: Lobby) {
   <section class="card stack">
     <h2>"Players " <small class="muted">"{lobby.diners.size} of {max_players}"</small></h2>
     <ul class="seats" tabindex="-1">
-      for diner in lobby.diners { <SeatRow code={code} diner={diner} may_remove={lobby.may_host and not diner.is_you}/> }
+      for diner in lobby.diners {
+        <SeatRow code={code} diner={diner} may_remove={lobby.may_host and not diner.is_you}/>
+      }
     </ul>
     if lobby.may_host and lobby.diners.size < max_players {
-      <button on.click={await Server.hosting.add_regular(code)}><Icon name={icons.bot}/>"Seat a regular"</button>
-      <small class="muted">"It takes two to play. Regulars are played by the computer, and see no more than you do."</small>
+      <button on.click={await Server.hosting.add_regular(code)}>
+        <Icon name={icons.bot}/>"Seat a regular"
+      </button>
+      <small class="muted">
+        "It takes two to play. Regulars are played by the computer, and see no more than you do."
+      </small>
     }
   </section>
 }
@@ -76,7 +94,11 @@ view SeatRow(code: Str, diner: Diner, may_remove: Bool) {
     if diner.is_host { <span class="badge">"Host"</span> }
     if diner.is_regular { <span class="badge">"Regular"</span> }
     if may_remove {
-      <button class="ghost icon small end" aria-label="Remove {diner.name}" on.click={await remove(code, diner)}>
+      <button
+        class="ghost icon small end"
+        aria-label="Remove {diner.name}"
+        on.click={await remove(code, diner)}
+      >
         <Icon name={icons.x}/>
       </button>
     }
@@ -85,7 +107,13 @@ view SeatRow(code: Str, diner: Diner, may_remove: Bool) {
 
 fn remove(code: Str, diner: Diner) {
   detail = "They won't be able to come back to this booth."
-  if diner.is_regular or await dialog.confirm("Remove {diner.name}?", detail: detail, accept: "Remove", is_destructive: true) {
+  if diner.is_regular
+      or await dialog.confirm(
+        "Remove {diner.name}?",
+        detail: detail,
+        accept: "Remove",
+        is_destructive: true,
+      ) {
     await Server.hosting.remove_player(code, diner.id)
   }
 }
@@ -94,7 +122,11 @@ fn remove(code: Str, diner: Diner) {
 action close_booth(code: Text) {
   skip if running
 
-  if await dialog.confirm("Close this booth for everyone?", accept: "Close it", is_destructive: true) {
+  if await dialog.confirm(
+    "Close this booth for everyone?",
+    accept: "Close it",
+    is_destructive: true,
+  ) {
     await Server.hosting.close(code)
     router.replace("/")
   }

@@ -22,7 +22,9 @@ pub view MoveLog(round: Round) {
         <li class.secret={is_secret} class.opened={event.action is :opened(_, _)}>
           {narration.describe(round, event)}
           if is_secret {
-            <span role="img" aria-label="Only you know where" data-tip="Only you know where"><Icon name={icons.lock}/></span>
+            <span role="img" aria-label="Only you know where" data-tip="Only you know where">
+              <Icon name={icons.lock}/>
+            </span>
           }
         </li>
       }

@@ -21,7 +21,8 @@ pub fn describe(round: Round, event: Event) -> Text {
     :dropped(some(slot), count) => "{who} dropped {coins(count)} into {window_name(sight, slot)}."
     :opened(slot, count) => "{who} dropped {coins(count)} and took {window_name(sight, slot)}!"
     :peeked(none) => "{who} peeked at a window."
-    :peeked(some(glimpse)) => "{who} peeked at {window_name(sight, glimpse.slot)} and saw {coins(glimpse.total)}."
+    :peeked(some(glimpse)) =>
+      "{who} peeked at {window_name(sight, glimpse.slot)} and saw {coins(glimpse.total)}."
     :missed => "{who} ran out of time and lost a coin."
     :gave_up(count) => "{who} left the game and lost {coins(count)}."
   }
@@ -46,7 +47,8 @@ pub fn contents(sight: Sight, slot: Int) -> Text {
 
 // Who paid for a slice that has been taken, with the most generous first.
 pub fn receipt(round: Round, slot: Int) -> Text {
-  shares = List.filled_by(round.diners.size, seat => (seat, notebook.paid_by(round.sight, seat, slot)))
+  shares =
+    List.filled_by(round.diners.size, seat => (seat, notebook.paid_by(round.sight, seat, slot)))
   payers = shares.filter(((_, paid)) => paid > 0).sorted_by(((_, paid)) => -paid)
   "Paid: {payers.map(((seat, paid)) => "{name_at(round, seat)} {paid}").join(", ")}"
 }

@@ -5,6 +5,7 @@ import ../../src/booths { Round }
 import ../../src/playing
 import ./coin_tray { CoinTray }
 import ./countdown { Countdown }
+import ./finale { Finale }
 import ./live_wall { LiveWall }
 import ./move_log { MoveLog }
 import ./narration
@@ -14,12 +15,20 @@ pub view RoundView(code: Str, round: Round) {
   var picked: Slot? = none
 
   // A player can pick a window while they wait, and someone else may open it first.
-  live chosen = if @picked is some(slot) and round.sight.takers[slot] is none { @picked } else { none }
+  live chosen = if @picked is some(slot) and round.sight.takers[slot] is none {
+    @picked
+  } else {
+    none
+  }
 
   <title>{headline(round)}</title>
   <div class="booth">
     <section>
-      <Announcer round={round}/>
+      if round.sight.turn is none {
+        <Finale code={code} round={round}/>
+      } else {
+        <Announcer round={round}/>
+      }
       <LiveWall round={round} chosen={@chosen} on.choose={@picked = value}/>
       if round.sight.turn is not none {
         <CoinTray code={code} sight={round.sight} chosen={@chosen} on.played={@picked = none}/>
@@ -52,7 +61,9 @@ view Announcer(round: Round) {
         }
       </p>
     </div>
-    if round.sight.turn is some(seat) and not round.diners[seat].is_regular and round.deadline is some(deadline) {
+    if round.sight.turn is some(seat)
+        and not round.diners[seat].is_regular
+        and round.deadline is some(deadline) {
       <Countdown deadline={deadline}/>
     }
   </header>
@@ -60,7 +71,12 @@ view Announcer(round: Round) {
 
 fn give_up(code: Str) {
   detail = "You'll lose the coins that you have left, and keep what's on your plate."
-  if await dialog.confirm("Leave the game?", detail: detail, accept: "Leave", is_destructive: true) {
+  if await dialog.confirm(
+    "Leave the game?",
+    detail: detail,
+    accept: "Leave",
+    is_destructive: true,
+  ) {
     await Server.playing.give_up(code)
   }
 }

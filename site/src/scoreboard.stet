@@ -25,7 +25,11 @@ view Plate(round: Round, seat: Int, name: Str) {
     </div>
     <div class="slices">
       for slot, slice in sight.wall if plates.has_slice(sight.takers, seat, slot) key slot {
-        <SliceArt flavor={slice.flavor} class="served" data-tip="{slice.flavor.title}, {slice.points.with_noun("point", "points")}"/>
+        <SliceArt
+          flavor={slice.flavor}
+          class="served"
+          data-tip="{slice.flavor.title}, {slice.points.with_noun("point", "points")}"
+        />
       }
     </div>
     <p><b class="score">{plates.points(sight.wall, sight.takers, seat)}</b><small>" pts"</small></p>

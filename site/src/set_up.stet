@@ -16,7 +16,11 @@ pub view StockedWall(code: Str, lobby: Lobby) {
   <Cabinet>
     for slot, slice in lobby.wall key slot {
       if lobby.may_host {
-        <button class="plain window-button" aria-label="Change window {slot + 1}" on.click={@filling = slot}>
+        <button
+          class="plain window-button"
+          aria-label="Change window {slot + 1}"
+          on.click={@filling = slot}
+        >
           <PieWindow slot={slot} slice={slice}/>
         </button>
       } else {
@@ -27,7 +31,9 @@ pub view StockedWall(code: Str, lobby: Lobby) {
   if lobby.may_host {
     <div class="row">
       <p class="muted">"Choose a window to change its slice, price or points."</p>
-      <button class="end" on.click={await Server.hosting.restock(code)}><Icon name={icons.shuffle}/>"Refill all six at random"</button>
+      <button class="end" on.click={await Server.hosting.restock(code)}>
+        <Icon name={icons.shuffle}/>"Refill all six at random"
+      </button>
     </div>
   }
   if @filling is some(slot) {
@@ -39,9 +45,20 @@ view SliceEditor(code: Str, slot: Slot, slice: Slice, on.close) {
   var draft = Draft.of(slice)
 
   <dialog.Dialog aria-label="Fill a window" on.close={on.close()}>
-    <form edits={edit @draft} key={slot} on.submit={await Server.hosting.fill_window(code, slot, form); on.close()}>
+    <form
+      edits={edit @draft}
+      key={slot}
+      on.submit={
+        await Server.hosting.fill_window(code, slot, form)
+        on.close()
+      }
+    >
       <h2>"Window {slot + 1}"</h2>
-      <SliceArt flavor={@draft.flavor.value() else slice.flavor} style.height="7rem" style.margin="auto"/>
+      <SliceArt
+        flavor={@draft.flavor.value() else slice.flavor}
+        style.height="7rem"
+        style.margin="auto"
+      />
       <label>
         "Slice"
         <select value={edit @draft.flavor}>
@@ -62,26 +79,44 @@ pub view HouseRulesCard(code: Str, lobby: Lobby) {
     <div class="row">
       <h2>"House rules"</h2>
       if lobby.may_host {
-        <button class="small end" aria-label="Change the house rules" on.click={@is_editing = true}>"Change"</button>
+        <button class="small end" aria-label="Change the house rules" on.click={@is_editing = true}>
+          "Change"
+        </button>
       }
     </div>
     <dl class="bill">
-      <div><dt>"Coins each"</dt><dd>{lobby.rules.starting_coins(lobby.wall, lobby.diners.size)}</dd></div>
+      <div>
+        <dt>"Coins each"</dt><dd>{lobby.rules.starting_coins(lobby.wall, lobby.diners.size)}</dd>
+      </div>
       <div><dt>"Price of all six slices"</dt><dd>{lobby.wall.sum(slice => slice.price)}</dd></div>
       <div><dt>"Time for a turn"</dt><dd>{lobby.rules.pace.title}</dd></div>
     </dl>
     <small class="muted">"A missed turn costs a coin, and three in a row cost your purse."</small>
   </section>
-  if @is_editing { <RulesEditor code={code} rules={lobby.rules} on.close={@is_editing = false}/> }
+  if @is_editing {
+    <RulesEditor code={code} rules={lobby.rules} on.close={@is_editing = false}/>
+  }
 }
 
 view RulesEditor(code: Str, rules: HouseRules, on.close) {
   var draft = Draft.of(rules)
 
   <dialog.Dialog aria-label="Set the house rules" on.close={on.close()}>
-    <form edits={edit @draft} key={code} on.submit={await Server.hosting.set_rules(code, form); on.close()}>
+    <form
+      edits={edit @draft}
+      key={code}
+      on.submit={
+        await Server.hosting.set_rules(code, form)
+        on.close()
+      }
+    >
       <h2>"House rules"</h2>
-      <Field label="Coins each" type="number" placeholder="Leave it to the house" value={edit @draft.coins_each}/>
+      <Field
+        label="Coins each"
+        type="number"
+        placeholder="Leave it to the house"
+        value={edit @draft.coins_each}
+      />
       <label>
         "Time for a turn"
         <select value={edit @draft.pace}>

@@ -1,0 +1,49 @@
+// How a game came out, in words.
+import ../../share/notebook
+import ../../share/plates
+import ../../share/sight { Sight }
+import ../../src/booths { Round }
+import ./narration { coins, name_at, window_name }
+
+fn seats(sight: Sight) -> List<Int> { List.filled_by(sight.purses.size, seat => seat) }
+fn slots(sight: Sight) -> List<Int> { List.filled_by(sight.wall.size, slot => slot) }
+
+pub fn winners(round: Round) -> Text {
+  sight = round.sight
+  best = seats(sight).filter(seat => plates.is_best(sight.wall, sight.takers, seat))
+  first = best.first() else return "Nobody got any pie"
+  points = plates.points(sight.wall, sight.takers, first).with_noun("point", "points")
+  verb = if best.size > 1 { "share the win" } else if first == sight.seat { "win" } else { "wins" }
+  "{best.map(seat => name_at(round, seat)).join(" and ")} {verb} with {points}"
+}
+
+pub fn ending(sight: Sight) -> Str {
+  if sight.takers.has(none) { "The coins have run out." } else { "The pie has run out." }
+}
+
+// The slice whose taker paid furthest below its price.
+pub fn best_bargain(round: Round) -> Text? {
+  sight = round.sight
+  slot = try slots(sight).max_by(it => saving(sight, it))
+  if saving(sight, slot) <= 0 { return none }
+  (taker, price) = (try sight.takers[slot], sight.wall[slot].price)
+  paid = coins(notebook.paid_by(sight, taker, slot))
+  "{name_at(round, taker)} paid {paid} for {window_name(sight, slot)}, priced at {price}."
+}
+
+fn saving(sight: Sight, slot: Int) -> Int {
+  taker = sight.takers[slot] else return 0
+  sight.wall[slot].price - notebook.paid_by(sight, taker, slot)
+}
+
+pub fn most_generous(round: Round) -> Text? {
+  seat = try seats(round.sight).max_by(it => gifts(round.sight, it))
+  given = gifts(round.sight, seat)
+  if given == 0 { return none }
+  "{name_at(round, seat)} put {coins(given)} toward other people's pie."
+}
+
+fn gifts(sight: Sight, seat: Int) -> Int {
+  lost = slots(sight).filter(slot => sight.takers[slot] is some(taker) and taker != seat)
+  lost.sum(slot => notebook.paid_by(sight, seat, slot))
+}

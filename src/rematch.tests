@@ -1,0 +1,70 @@
+import tasks
+import test_tabs { css }
+import server/scenarios { wait }
+import ./game_page { tab_at }
+import ./main { play }
+import ./playing { Party, party_of }
+import ./seating { lobby }
+
+with scenarios
+
+// Ann takes the apple, for 7 points, and Cy the cherry, for 3. Bo pays toward both.
+pub fn finished_party() -> Party {
+  party = party_of(["ann", "bo", "cy"], coins: 5)
+  party.take_turns([:drop(1, 3), :drop(1, 1), :drop(1, 1), :drop(0, 2), :drop(0, 3)])
+  party.take_turns([:drop(4, 3), :peek(4), :peek(4)])
+  party
+}
+
+test "the result names the winner, and the others can follow into a rematch" with test_tabs {
+  play(() => {
+    party = finished_party()
+    (ann, bo) = (tab_at(party, 0), tab_at(party, 1))
+    expect ann.texts(css("h1")) == ["You win with 7 points"]
+    expect bo.texts(css("h1")) == ["ann wins with 7 points"]
+    expect bo.is_visible("The coins have run out.") and not bo.is_visible("Drop 1")
+    expect bo.texts(css(".honors dd")) == [
+      "ann paid 1 coin for No. 2 Apple, priced at 5.",
+      "You put 5 coins toward other people's pie.",
+    ]
+
+    bo.click("Play again")
+    wait(2s)
+    ann.click("Join bo's rematch")
+    expect ann.texts(css(".seats .name")) == ["bo", "ann"] and ann.texts(css(".bill dd"))[0] == "5"
+  })
+}
+
+test "equal plates share the win, and empty ones win nothing" with test_tabs {
+  play(() => {
+    tie = party_of(["ann", "bo"], coins: 7)
+    tie.take_turns([:drop(2, 3), :drop(5, 3), :drop(2, 3), :drop(0, 3), :peek(1), :drop(0, 1)])
+    tab = tab_at(tie, 0)
+    expect tab.texts(css("h1")) == ["You and bo share the win with 5 points"]
+    expect tab.count(css(".honors dd")) == 0
+
+    hungry = party_of(["cy", "di"], coins: 1)
+    hungry.take_turns([:peek(0), :peek(0)])
+    expect tab_at(hungry, 0).texts(css("h1")) == ["Nobody got any pie"]
+  })
+}
+
+test "everyone who asks for a rematch at once ends up in the same booth" {
+  play(() => {
+    party = finished_party()
+    again = Server.rematch.join(party.code)
+    _ = simulate(only: [], () => tasks.map_index(3, i => party.players[i].post_call(again)))
+    expect lobby(party.players[0], party.players[0].send(again)).diners.size == 3
+  })
+}
+
+test "a rematch waits for the end of the game, and one that's closed can be replaced" {
+  play(() => {
+    party = party_of(["ann", "bo"], coins: 1)
+    (ann, bo, again) = (party.players[0], party.players[1], Server.rematch.join(party.code))
+    expect ann.send(again) fails e and e.message == "Finish this game first."
+    party.take_turns([:peek(0), :peek(0)])
+    ann.send(Server.hosting.close(ann.send(again)))
+    expect lobby(bo, bo.send(again)).may_host
+  })
+}
