@@ -31,6 +31,15 @@ pub fn State.booth_to_host(self, user: User, code: Str) -> Booth {
   booth
 }
 
+// These two give each booth with its code.
+pub fn State.open_booths(self, user: User) -> List<(Text, Booth)> {
+  @booths.all_with_key(it => it.open, user.id).to_list()
+}
+
+pub fn State.finished_booths(self, user: User, latest: Int) -> List<(Text, Booth)> {
+  @booths.all_by(it => it.finished).under(user.id).reversed().limit(latest).to_list()
+}
+
 // ## Seats
 
 pub fn own_seat(user: User, booth: Booth) -> Seat {

@@ -6,6 +6,7 @@ import ./account_mail
 import ./booths
 import ./hosting
 import ./house
+import ./my_games
 import ./people
 import ./playing
 import ./rematch
@@ -25,6 +26,7 @@ pub fn add(edit router: backend.Router) {
   account.add_routes(edit router)
   booths.add_routes(edit router)
   hosting.add_routes(edit router)
+  my_games.add_routes(edit router)
   people.add_routes(edit router)
   playing.add_routes(edit router)
   rematch.add_routes(edit router)

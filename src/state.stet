@@ -20,14 +20,15 @@ pub type UserName = Text
 
 pub data BoothIndexes {
   open: store.Index<Text>,  // Unfinished booths, by each player's id.
+  finished: store.Index<(Text, Moment)>,  // By each player's id, and when the game ended.
   deadline: store.Due,
 }
 
 pub BoothIndexes is store.Indexes<Text, Booth> {
   fn add_keys(edit self, _code: Text, booth: Booth) {
-    if booth.is_finished() { return }
     for player in booth.players {
-      if player is :person(id) { @open.add(id) }
+      :person(id) = player else continue
+      if booth.is_finished() { @finished.add((id, booth.since)) } else { @open.add(id) }
     }
 
     @deadline.add(booth.deadline())

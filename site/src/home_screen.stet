@@ -1,11 +1,23 @@
 // The first screen, where someone hosts a game or joins one.
 import router
 import ../../src/hosting
+import ../../src/my_games
+import ./game_lists { OpenGames, PastGames }
+import ./how_to_play { HowToPlay }
 import ./layout { DinerLayout }
 import ./slice_art { SliceArt }
 
 view HomeScreen() at "/" in DinerLayout {
+  live open = await Server.my_games.open()
+  live past = await Server.my_games.past()
+
   <Counter/>
+  if not @open.is_empty() { <OpenGames games={@open}/> }
+  if @past.is_empty() {
+    <section class="card stack"><h2>"New here?"</h2><HowToPlay/></section>
+  } else {
+    <PastGames games={@past}/>
+  }
 }
 
 view Counter() {

@@ -1,0 +1,34 @@
+import test_tabs { css }
+import server/scenarios { wait }
+import ./account { joined }
+import ./main { play }
+import ./playing { party_with }
+import ./seating { booth_with }
+
+with scenarios, test_tabs
+
+test "the first screen lists a person's own games, with their turns first" {
+  play(() => {
+    (ann, bo, cy) = (joined("ann"), joined("bo"), joined("cy"))
+    party_with([ann, bo], coins: 6).take_turns([:drop(1, 3), :drop(1, 3), :drop(0, 3), :drop(0, 3)])
+    wait(1m)
+    party_with([ann, cy], coins: 3).take_turns([:drop(5, 3), :drop(1, 3)])
+    _ = booth_with(ann, [])
+    _ = (party_with([ann, bo, cy]), party_with([bo, cy]), party_with([cy, ann]))
+
+    tab = ann.open_tab("/")
+    expect tab.texts(css(".booths b")) == ["With cy", "With bo, cy", "Just you so far"]
+    expect tab.texts(css(".booths .badge")) == ["Your turn", "Under way", "Waiting to start"]
+    expect tab.texts(css(".stats dd")) == ["1", "2", "10 pts"]
+    cells = tab.texts(css("tbody td, tbody th"))
+    expect cells.size == 10
+    expect cells[..4] == ["cy", "Lost", "0", "0"] and cells[5..9] == ["bo", "Won", "2", "10"]
+  })
+}
+
+test "someone who has never finished a game is shown how to play" {
+  play(() => {
+    tab = joined("ann").open_tab("/")
+    expect tab.count(css(".how-to-play li")) == 4 and not tab.is_visible("Your booths")
+  })
+}
