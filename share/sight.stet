@@ -12,6 +12,13 @@ pub type Action =
   | missed
   | gave_up(coins: Int)
 
+pub fn Action.coins_heard(self) -> Int {
+  match self {
+    :dropped(_, coins) | :opened(_, coins) => coins
+    else => 0
+  }
+}
+
 pub data Event { seat: Seat, action: Action }
 
 pub data Sight {

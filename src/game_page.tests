@@ -27,11 +27,13 @@ test "three friends pay for a slice, and each sees only their own side of it" {
     expect bo.texts(css(".news")) == ["You dropped 3 coins into No. 2 Apple."]
     expect bo.texts(css(".note"))[..2] == ["Empty", "3 inside, 3 yours"]
     expect ann.texts(css(".news")) == ["bo dropped 3 coins somewhere."]
+    expect ann.count(css(".chute .coin")) == 3
     expect ann.texts(css(".note"))[4..] == ["0–3 inside", "0–2 inside"]
 
     take_turn(cy, 2, "Peek for 1")
     expect cy.texts(css(".news")) == ["You peeked at No. 2 Apple and saw 3 coins."]
     expect ann.texts(css(".news")) == ["cy peeked at a window."]
+    expect ann.count(css(".chute .coin")) == 0
 
     take_turn(ann, 2, "Drop 1")
     expect cy.texts(css(".note"))[..2] == ["0–1 inside", "3–4 inside"]
@@ -102,5 +104,19 @@ test "the clock counts a turn down, and a player can leave the game" {
     ann.click("Leave")
     expect ann.texts(css(".news")) == ["You left the game and lost 12 coins."]
     expect ann.is_disabled("Window 1") and not ann.is_visible("Leave the game")
+  })
+}
+
+test "a hidden tab's title says when it's your turn, and muting outlasts a reload" {
+  play(() => {
+    party = party_of(["ann", "bo"])
+    ann = tab_at(party, 0)
+    ann.click("Mute")
+    ann.reload()
+    expect ann.attribute("Mute", "aria-pressed") == "true"
+    ann.hide()
+    party.take_turns([:drop(0, 1)])
+    wait(5s)
+    expect ann.title() == "Your turn"
   })
 }

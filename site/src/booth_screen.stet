@@ -1,4 +1,5 @@
 // A booth keeps one address from its invitation to its result, so one link does for everything.
+import tab
 import ../../src/booths
 import ./layout { DinerLayout }
 import ./lobby { LobbyView }
@@ -6,6 +7,16 @@ import ./round { RoundView }
 
 view BoothScreen(code: Text) at "/booth/{code}" in DinerLayout {
   live stage = await Server.booths.show(code)
+
+  // A hidden tab isn't sent changes, but its title and its chime have to say when it's your turn.
+  task keep_listening {
+    run while not tab.visible
+
+    loop {
+      await sleep(4s)
+      Server.refresh()
+    }
+  }
 
   match @stage {
     :waiting(lobby) => <LobbyView code={code} lobby={lobby}/>

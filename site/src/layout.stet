@@ -8,6 +8,7 @@ import ../../src/account
 import ./how_to_play { HowToPlay }
 import ./sign_in { SignInAgain }
 import ./slice_art { SliceArt }
+import ./sounds
 
 // Goes around every screen.
 pub view Layout(children: view()) {
@@ -36,6 +37,7 @@ pub view DinerLayout(children: view()) in Layout {
       <SliceArt flavor={:cherry}/>
       <span>"The Last Coin Wins Pie"</span>
     </a>
+    <sounds.MuteButton/>
     <button
       class="ghost icon"
       aria-label="How to play"
@@ -54,7 +56,7 @@ pub view DinerLayout(children: view()) in Layout {
     </button>
     <a href="/account" aria-label="Your account" data-tip={@name}><Avatar name={@name}/></a>
   </header>
-  <main class="floor">children()</main>
+  <main class="floor" on.pointerup={sounds.wake()} on.keyup={sounds.wake()}>children()</main>
   if @shows_rules {
     <dialog.Dialog aria-label="The rules" on.close={@shows_rules = false}>
       <div class="stack">

@@ -10,6 +10,7 @@ import ./live_wall { LiveWall }
 import ./move_log { MoveLog }
 import ./narration
 import ./scoreboard { Scoreboard }
+import ./sounds
 
 pub view RoundView(code: Str, round: Round) {
   var picked: Slot? = none
@@ -19,6 +20,19 @@ pub view RoundView(code: Str, round: Round) {
     @picked
   } else {
     none
+  }
+
+  var moves_heard = round.sight.events.size
+
+  task listen {
+    restart on round.sight.events.size
+
+    if round.sight.events.size > @moves_heard and round.sight.events.last() is some(event) {
+      sounds.play_move(event.action)
+    }
+
+    if round.sight.turn == round.sight.seat { sounds.play_your_turn() }
+    @moves_heard = round.sight.events.size
   }
 
   <title>{headline(round)}</title>
@@ -60,6 +74,9 @@ view Announcer(round: Round) {
           "The windows are full, and not a coin has fallen."
         }
       </p>
+    </div>
+    <div class="chute" key={round.sight.events.size} aria-hidden="true">
+      for _ in 0..(round.sight.events.last()?.action.coins_heard() else 0) { <i class="coin"></i> }
     </div>
     if round.sight.turn is some(seat)
         and not round.diners[seat].is_regular
