@@ -6,8 +6,12 @@ import ./playing { Party, party_of }
 
 with scenarios, test_tabs
 
+// The tab is muted, since sound needs Chromium, which is slow.
 pub fn tab_at(party: Party, seat: Int) -> BrowserTab {
-  party.players[seat].open_tab("/booth/{party.code}")
+  tab = party.players[seat].open_tab("/")
+  tab.click("Mute")
+  tab.visit("/booth/{party.code}")
+  tab
 }
 
 fn take_turn(tab: BrowserTab, window: Int, button: Str) {
@@ -111,12 +115,21 @@ test "a hidden tab's title says when it's your turn, and muting outlasts a reloa
   play(() => {
     party = party_of(["ann", "bo"])
     ann = tab_at(party, 0)
-    ann.click("Mute")
     ann.reload()
     expect ann.attribute("Mute", "aria-pressed") == "true"
     ann.hide()
     party.take_turns([:drop(0, 1)])
     wait(5s)
     expect ann.title() == "Your turn"
+  })
+}
+
+test "a game can be played with the sound on" {
+  set_time_limit(2m)
+  play(() => {
+    party = party_of(["ann", "bo"])
+    bo = party.players[1].open_tab("/booth/{party.code}")
+    take_turn(bo, 6, "Drop 3")
+    expect bo.texts(css(".news")) == ["You dropped 3 coins and took No. 6 Blueberry!"]
   })
 }

@@ -56,7 +56,7 @@ pub view DinerLayout(children: view()) in Layout {
     </button>
     <a href="/account" aria-label="Your account" data-tip={@name}><Avatar name={@name}/></a>
   </header>
-  <main class="floor" on.pointerup={sounds.wake()} on.keyup={sounds.wake()}>children()</main>
+  <main class="floor">children()</main>
   if @shows_rules {
     <dialog.Dialog aria-label="The rules" on.close={@shows_rules = false}>
       <div class="stack">

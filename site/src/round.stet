@@ -36,7 +36,7 @@ pub view RoundView(code: Str, round: Round) {
   }
 
   <title>{headline(round)}</title>
-  <div class="booth">
+  <div class="booth" on.mount={sounds.wake()} on.click={sounds.wake()}>
     <section>
       if round.sight.turn is none {
         <Finale code={code} round={round}/>

@@ -11,10 +11,11 @@ var audio: AudioContext? = none
 
 const seconds_between_coins = 0.28
 
-// A browser only allows sound after a click, so each click calls this.
+// A browser only allows sound after a click, so a game calls this as it appears, and at each click.
 pub action wake() {
-  skip if running
+  restart if running
 
+  if @muted.value { return }
   if @audio is none and window.supports("AudioContext") { @audio = AudioContext() }
   if @audio is some(context) { await context.resume() catch _ {} }
 }
@@ -41,7 +42,9 @@ fn chime(pitches: [F64], delay: F64) {
 
 fn ring(pitch: F64, delay: F64, length: F64) {
   context = @audio else return
-  if @muted.value { return }
+
+  // A context that's asleep would save the sounds up, and play them all at once.
+  if @muted.value or context.state != :running { return }
   start = context.current_time + delay
   (tone, volume) = (OscillatorNode(context, frequency: pitch), GainNode(context))
   volume.gain.set_value_at_time(0.08, start)
@@ -53,7 +56,7 @@ fn ring(pitch: F64, delay: F64, length: F64) {
 }
 
 pub view MuteButton() {
-  <button class="ghost icon" aria-label="Mute" data-tip="Mute" aria-pressed={@muted.value} on.click={@muted.set(not @muted.value)}>
+  <button class="ghost icon" aria-label="Mute" data-tip="Mute" aria-pressed={@muted.value} on.click={@muted.set(not @muted.value); wake()}>
     <Icon name={if @muted.value { icons.volume_x } else { icons.volume_2 }}/>
   </button>
 }
