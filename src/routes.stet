@@ -4,6 +4,7 @@ import server/http
 import ./account
 import ./account_mail
 import ./booths
+import ./guests
 import ./hosting
 import ./house
 import ./my_games
@@ -25,6 +26,7 @@ pub fn config() -> http.Config {
 pub fn add(edit router: backend.Router) {
   account.add_routes(edit router)
   booths.add_routes(edit router)
+  guests.add_routes(edit router)
   hosting.add_routes(edit router)
   my_games.add_routes(edit router)
   people.add_routes(edit router)

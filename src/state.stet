@@ -19,7 +19,7 @@ pub type UserName = Text
   where not it.is_blank() and it.char_count() <= 100, "Enter a name of up to 100 characters."
 
 pub data BoothIndexes {
-  open: store.Index<Text>,  // Unfinished booths, by each player's id.
+  open: store.Index<Text>,                // Unfinished booths, by each player's id.
   finished: store.Index<(Text, Moment)>,  // By each player's id, and when the game ended.
   deadline: store.Due,
 }
@@ -47,11 +47,13 @@ pub State is store.Tables
 
 pub const database = saved_state.Database<State>.new()
 
-// Users sign in with an email address that they've shown is theirs. Their session is in a cookie.
+// Users sign in with an email address that they've shown is theirs, or play as guests. Their
+// session is in a cookie.
 pub const store_options: saved_state.Options = saved_state.Options {
   members: members.Options {
     token_transport: :cookie,
     names: :confirmed_emails,
+    max_guests: 100_000,
     // So that an admin who leaves can be removed by another.
     top_role: Role.admin.rank(),
   },

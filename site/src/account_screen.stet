@@ -1,10 +1,11 @@
 // A user's own account.
 import ../../src/account
+import ../../src/guests
 import ./layout { Field, FormLayout }
 
 view AccountScreen() at "/account" in FormLayout {
   live is_staff = await Server.account.is_staff()
-  var is_changed = false
+  live is_guest = await Server.guests.is_guest()
 
   <title>"Your account"</title>
   <nav class="row">
@@ -12,6 +13,18 @@ view AccountScreen() at "/account" in FormLayout {
     if @is_staff { <a href="/people">"People"</a> }
   </nav>
   <h1>"Your account"</h1>
+  if @is_guest {
+    <p>
+      "You're playing as a guest, so your games belong to this browser. To play from any device, sign out and create an account, which starts with no games."
+    </p>
+  } else {
+    <PasswordForm/>
+  }
+}
+
+view PasswordForm() {
+  var is_changed = false
+
   <form
     class="card"
     on.submit={

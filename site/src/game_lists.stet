@@ -12,7 +12,9 @@ pub view OpenGames(games: List<OpenGame>) {
         <li>
           <a class="card" href="/booth/{game.code}">
             <SliceArt flavor={game.flavor} class="thumbnail" aria-hidden="true"/>
-            <b class="clipped">if game.rivals.is_empty() { "Just you so far" } else { "With {game.rivals}" }</b>
+            <b class="clipped">
+              if game.rivals.is_empty() { "Just you so far" } else { "With {game.rivals}" }
+            </b>
             match game.progress {
               :your_turn => <span class="badge primary">"Your turn"</span>
               :under_way => <span class="badge">"Under way"</span>
@@ -36,7 +38,9 @@ pub view PastGames(games: List<PastGame>) {
   live table = data_table.table(games, game => game.code, @columns, default_sort: "-ended")
 
   <section class="stack">
-    <h2>if games.size == 1 { "Your last game" } else { "Your last {games.size} games" }</h2>
+    <h2>
+      if games.size == 1 { "Your last game" } else { "Your last {games.size} games" }
+    </h2>
     <div class="card stack">
       <dl class="stats">
         <div><dt>"Wins"</dt><dd>{games.count(game => game.is_won)}</dd></div>
@@ -47,7 +51,9 @@ pub view PastGames(games: List<PastGame>) {
         view cell(game, field) {
           match field {
             "rivals" => <a class="row-link" href="/booth/{game.code}">{game.rivals}</a>
-            "is_won" => <span class="badge" class.success={game.is_won}>if game.is_won { "Won" } else { "Lost" }</span>
+            "is_won" => <span class="badge" class.success={game.is_won}>
+              if game.is_won { "Won" } else { "Lost" }
+            </span>
             "ended" => <RelativeTime at={game.ended} is_past={true}/>
             else => "{@table.cell_text(game, field)}"
           }

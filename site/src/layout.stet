@@ -5,6 +5,7 @@ import widgets/dialog
 import widgets/toasts
 import widgets/tooltips
 import ../../src/account
+import ../../src/guests
 import ./how_to_play { HowToPlay }
 import ./sign_in { SignInAgain }
 import ./slice_art { SliceArt }
@@ -28,6 +29,7 @@ pub view FormLayout(children: view()) in Layout { <main class="flow narrow">chil
 // Goes around the screens where people play.
 pub view DinerLayout(children: view()) in Layout {
   live name = await Server.account.my_name()
+  live is_guest = await Server.guests.is_guest()
   var shows_rules = false
 
   task live { await Server.follow_changes() }
@@ -50,7 +52,7 @@ pub view DinerLayout(children: view()) in Layout {
       class="ghost icon"
       aria-label="Sign out"
       data-tip="Sign out"
-      on.click={Server.sign_out("/")}
+      on.click={await sign_out(@is_guest)}
     >
       <Icon name={icons.log_out}/>
     </button>
@@ -69,6 +71,19 @@ pub view DinerLayout(children: view()) in Layout {
   <dialog.ConfirmDialog/>
   <toasts.ToastList/>
   <tooltips.Tooltips/>
+}
+
+fn sign_out(is_guest: Bool) {
+  detail = "A guest has no password, so you won't be able to get back to your games."
+  if not is_guest
+      or await dialog.confirm(
+        "Sign out?",
+        detail: detail,
+        accept: "Sign out for good",
+        is_destructive: true,
+      ) {
+    Server.sign_out("/")
+  }
 }
 
 // An input and its label. If what's typed is refused, Stet puts the reason after the label, inside

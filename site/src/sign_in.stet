@@ -8,7 +8,7 @@ pub view SignInForm() {
   var is_joining = false
 
   <div class="card stack sign-in">
-    <h2>"Come on in"</h2>
+    <h2>"Play with an account"</h2>
     if @is_joining {
       <JoinForm/>
     } else {

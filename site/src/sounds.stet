@@ -17,12 +17,16 @@ pub action wake() {
 
   if @muted.value { return }
   if @audio is none and window.supports("AudioContext") { @audio = AudioContext() }
-  if @audio is some(context) { await context.resume() catch _ {} }
+  if @audio is some(context) {
+    await context.resume() catch _ {}
+  }
 }
 
 pub fn play_move(action: Action) {
   for coin in 0..action.coins_heard() { clink(F64(coin) * seconds_between_coins) }
-  if action is :opened(_, coins) { chime([784.0, 988.0, 1175.0, 1568.0], F64(coins) * seconds_between_coins) }
+  if action is :opened(_, coins) {
+    chime([784.0, 988.0, 1175.0, 1568.0], F64(coins) * seconds_between_coins)
+  }
 }
 
 // This waits for the last move's coins to land.
@@ -56,7 +60,16 @@ fn ring(pitch: F64, delay: F64, length: F64) {
 }
 
 pub view MuteButton() {
-  <button class="ghost icon" aria-label="Mute" data-tip="Mute" aria-pressed={@muted.value} on.click={@muted.set(not @muted.value); wake()}>
+  <button
+    class="ghost icon"
+    aria-label="Mute"
+    data-tip="Mute"
+    aria-pressed={@muted.value}
+    on.click={
+      @muted.set(not @muted.value)
+      wake()
+    }
+  >
     <Icon name={if @muted.value { icons.volume_x } else { icons.volume_2 }}/>
   </button>
 }

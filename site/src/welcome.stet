@@ -1,8 +1,11 @@
 // What a visitor sees, at any address, until they sign in.
 import router
+import ../../share/joining { anyone_may_join }
 import ../../share/pie { Slice }
+import ../../src/guests
 import ./cabinet { Cabinet, PieWindow }
 import ./how_to_play { HowToPlay }
+import ./layout { Field }
 import ./sign_in { SignInForm }
 
 const on_show = [
@@ -23,7 +26,10 @@ pub view Welcome() {
         }
       </p>
     </hgroup>
-    <div class="entrance"><SignInForm/></div>
+    <div class="entrance stack">
+      if anyone_may_join { <GuestForm/> }
+      <SignInForm/>
+    </div>
     <div class="stack">
       <Cabinet>
         for slot, slice in on_show key slot {
@@ -33,4 +39,12 @@ pub view Welcome() {
       <HowToPlay/>
     </div>
   </div>
+}
+
+view GuestForm() {
+  <form class="card sign-in" on.submit={await Server.guests.enter(form)}>
+    <h2>"Come on in"</h2>
+    <Field label="What shall we call you?" name="nickname" required autocomplete="nickname"/>
+    <button class="primary">"Play as a guest"</button>
+  </form>
 }
