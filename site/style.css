@@ -24,6 +24,7 @@ h2 { font-size: 1.3rem }
 .masthead { display: flex; align-items: center; gap: 0.25rem; height: 3.5rem }
 .masthead a { text-decoration: none }
 .wordmark { display: flex; align-items: center; gap: 0.5rem; margin-inline-end: auto; color: inherit; font: 700 clamp(0.9rem, 3.4vw, 1.25rem)/1 var(--font-heading) }
+.wordmark span { text-wrap: balance }
 .wordmark svg { flex: none; width: 2.6rem; height: auto }
 .floor { display: grid; grid-template-columns: minmax(0, 1fr); gap: 1.5rem; padding-block: 0.25rem 1.5rem }
 .floor:first-child { padding-top: 1.5rem }

@@ -45,12 +45,14 @@
 .nook {
   position: relative;
   display: grid;
+  grid-template-columns: minmax(0, 1fr);
   place-items: center;
   height: max(4rem, 14.5cqw);
   border-radius: 0.4em;
   background: radial-gradient(ellipse at 50% 0, #fffbe9, #f7dfa6 65%, #e3b96c);
   box-shadow: inset 0 0 0 2px #6d501a, inset 0 6px 14px #6d501a55;
-  perspective: 600px;
+  perspective: 110cqw;
+  perspective-origin: left;
 }
 
 .slice { height: max(3.4rem, 12.8cqw); max-width: 94% }
@@ -67,9 +69,9 @@
 
 .door::after { content: ""; position: absolute; inset: 38% 0.25em 38% auto; width: 0.4em; border-radius: 1em; background: #7d5d1f }
 .open .nook { background: radial-gradient(ellipse at 50% 0, #55452c, #241b10) }
-.open .door { transform: rotateY(-81deg); border-color: var(--brass-light); background-color: #d9f0ee66 }
+.open .door { transform: rotateY(-85deg); border-color: var(--brass-light); background-color: #d9f0ee66 }
 
-.taker { max-width: 80%; overflow: hidden; color: var(--cream); font: 700 1.35em/1.2 var(--font-heading); text-align: center; text-overflow: ellipsis; white-space: nowrap }
+.taker { max-width: 76%; overflow: hidden; color: var(--cream); font: 700 1.35em/1.2 var(--font-heading); text-align: center; text-overflow: ellipsis; white-space: nowrap }
 .taker small { display: block; color: var(--brass-light); font: italic 400 0.7em/1.3 var(--font-heading) }
 
 .terms { display: flex; align-items: center; justify-content: space-between; font-weight: 700; white-space: nowrap }

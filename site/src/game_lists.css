@@ -4,3 +4,5 @@
 .booths a:hover { border-color: var(--brass) }
 .booths .badge { justify-self: start }
 .thumbnail { grid-row: span 2; width: 4.8rem; height: auto }
+.stats { grid-template-columns: repeat(3, 1fr) }
+.stats > div { padding-top: 0; border: 0 }

@@ -23,7 +23,7 @@ view HomeScreen() at "/" in DinerLayout {
 view Counter() {
   fn go_to_booth(code: Text) { router.push("/booth/{code.trim().upper_ascii()}") }
 
-  <section class="counter dark">
+  <section class="counter light">
     <div class="stack">
       <h1>"Who's hungry?"</h1>
       <p>"Fill the windows and invite your friends, or practice against the regulars."</p>
