@@ -11,7 +11,8 @@ pub fn only_host_sets_up(before: Booth?, after: Booth?, user_id: Str) -> Bool {
   was = before else return true
   if was.host_id == user_id { return true }
   booth = after else return false
-  booth.wall == was.wall
+  (booth.game is none) == (was.game is none)
+    and booth.wall == was.wall
     and booth.rules == was.rules
     and booth.barred == was.barred
     and was.players.all(player => player == :person(user_id) or booth.players.has(player))

@@ -97,8 +97,19 @@ export mutation remove_player(user: User, edit db: State, code: Text, player_id:
 // The host has the first seat, and guests are served first.
 const first_to_play = 1
 
-export mutation start_game(user: User, edit db: State, now: Now, code: Text) {
+// `players_seen` has the ids of those who were on the host's screen, since a start can't be undone.
+export mutation start_game(
+  user: User,
+  edit db: State,
+  now: Now,
+  code: Text,
+  players_seen: List<Text>,
+) {
   var booth = db.booth_to_host(user, code)
+  if booth.players.map(player => player.id()) != players_seen {
+    fail calls.invalid("Someone has just come or gone. Check the players, and start again.")
+  }
+
   count = booth.players.size
   if count < min_players { fail calls.invalid("It takes at least two players.") }
   coins = booth.rules.starting_coins(booth.wall, count)

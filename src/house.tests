@@ -3,7 +3,7 @@ import ./account { joined }
 import ./hosting
 import ./main { play }
 import ./playing { Party, party_of }
-import ./seating { booth_with, lobby }
+import ./seating { booth_with, lobby, starting }
 
 with scenarios
 
@@ -72,7 +72,7 @@ test "regulars take their turns by themselves, and then wait for a person" {
     ann = joined("ann")
     code = booth_with(ann, [])
     for _ in 0..2 { ann.send(Server.hosting.add_regular(code)) }
-    ann.send(Server.hosting.start_game(code))
+    ann.send(starting(ann, code))
     wait(20s)
     sight = Party { code, players: [ann] }.sight(0)
     expect sight.events.map(event => event.seat) == [1, 2] and sight.turn == 0

@@ -9,7 +9,7 @@ import ./account { joined, signed_in }
 import ./booths { Round }
 import ./hosting
 import ./main { play }
-import ./seating { booth_with, lobby }
+import ./seating { booth_with, lobby, starting }
 
 with scenarios
 
@@ -30,7 +30,7 @@ pub fn party_with(players: [TestClient], coins: StartingCoins = 12) -> Party {
 
   rules = Edit.of(HouseRules {}, HouseRules { coins_each: coins })
   _ = host.send(Server.hosting.set_rules(code, rules))
-  host.send(Server.hosting.start_game(code))
+  host.send(starting(host, code))
   Party { code, players }
 }
 
@@ -54,12 +54,12 @@ test "only the host starts a game, with at least two players, and goes last" {
   play(() => {
     (ann, bo) = (joined("ann"), joined("bo"))
     code = booth_with(ann, [])
-    expect ann.send(Server.hosting.start_game(code)) fails e and e.message.contains("two players")
+    expect ann.send(starting(ann, code)) fails e and e.message.contains("two players")
     bo.send(Server.seating.sit(code))
     expect bo.send(Server.playing.take_turn(code, 0, :peek(0))) fails e
       and e.message.contains("hasn't started")
-    expect bo.send(Server.hosting.start_game(code)) fails e and e.kind is :forbidden
-    ann.send(Server.hosting.start_game(code))
+    expect bo.send(starting(bo, code)) fails e and e.kind is :forbidden
+    ann.send(starting(ann, code))
     expect ann.send(Server.playing.take_turn(code, 0, :peek(0))) fails e
       and e.message == "It isn't your turn."
     bo.send(Server.playing.take_turn(code, 0, :peek(0)))
@@ -72,7 +72,7 @@ test "once a game has started, its booth can't be changed" {
     changes = [
       Server.hosting.restock(code),
       Server.hosting.close(code),
-      Server.hosting.start_game(code),
+      Server.hosting.start_game(code, []),
     ]
     for change in changes {
       expect players[0].send(change) fails e and e.message == "The game has already started."

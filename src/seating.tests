@@ -1,3 +1,4 @@
+import calls { ExportCall }
 import tasks
 import server/scenarios { TestClient }
 import ./account { joined }
@@ -17,6 +18,11 @@ pub fn booth_with(host: TestClient, friends: [TestClient]) -> Text {
 pub fn lobby(person: TestClient, code: Str) -> Lobby {
   :waiting(shown) = person.send(Server.booths.show(code)) else panic("its game has started")
   shown
+}
+
+// The call that starts a game with whoever is seated now.
+pub fn starting(person: TestClient, code: Str) -> ExportCall<()> {
+  Server.hosting.start_game(code, lobby(person, code).diners.map(diner => diner.id))
 }
 
 fn names(person: TestClient, code: Str) -> List<Text> {
@@ -82,5 +88,15 @@ test "nobody is in more than 20 unfinished booths" {
     for _ in 0..20 { _ = booth_with(ann, []) }
     expect booth_with(ann, []) fails e and e.message.contains("20 booths")
     expect booth_with(bo, [ann]) fails e and e.message.contains("20 booths")
+  })
+}
+
+test "a game doesn't start with a player whom the host hasn't seen" {
+  play(() => {
+    ann = joined("ann")
+    code = booth_with(ann, [joined("bo")])
+    from_old_screen = starting(ann, code)
+    joined("mal").send(Server.seating.sit(code))
+    expect ann.send(from_old_screen) fails e and e.message.contains("just come or gone")
   })
 }

@@ -86,7 +86,7 @@ pub State is saved_state.Stored {
       booth_rules.only_host_sets_up(was, booth, tx.user_id)
     })
 
-    tx.guard_rule("only the host sets up or closes a booth", only_host_sets_up)
+    tx.guard_rule("only the host sets up, starts or closes a booth", only_host_sets_up)
 
     people_seat_themselves = booths.all_changes(before.booths, (_, was, booth) => {
       booth_rules.people_seat_themselves(was, booth, tx.user_id)

@@ -43,11 +43,12 @@ test "a booth's host is whoever opened it" {
   expect not may_change_booth(each("ann", "bo"), booth => booth.host_id = "bo")
 }
 
-test "only the host sets up or closes a booth" {
+test "only the host sets up, starts or closes a booth" {
   (user_id, is_host) = each(("ann", true), ("cy", false))
   expect is_host == is_allowed(user_id, current => current.booths.remove("1"))
   expect is_host == may_change_booth(user_id, booth => booth.wall[0].price = 1)
   expect is_host == may_change_booth(user_id, booth => booth.rules.coins_each = 1)
+  expect is_host == may_change_booth(user_id, booth => booth.game = new_game(2))
   expect is_host == may_change_booth(user_id, booth => booth.barred.push("di"))
   expect is_host == may_change_booth(user_id, booth => booth.players.truncate(1))
   expect may_change_booth("bo", booth => booth.players.truncate(1))

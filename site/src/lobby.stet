@@ -54,7 +54,7 @@ view NextStep(code: Str, lobby: Lobby) {
     <button
       class="primary"
       disabled={lobby.diners.size < min_players}
-      on.click={await Server.hosting.start_game(code)}
+      on.click={await Server.hosting.start_game(code, lobby.diners.map(diner => diner.id))}
     >
       "Start the game"
     </button>
