@@ -1,5 +1,6 @@
 import calls { Edit }
 import server/access_test { Customer }
+import server/request_search
 import server/scenarios { TestClient, anonymous }
 import server/two_worlds
 import ../share/pie { Slice }
@@ -24,6 +25,11 @@ test "each route keeps users apart" with scenarios {
     // Every host chooses from the same flavors.
     :shared_input("/_calls/hosting/fill_window", "flavor"),
   ])
+}
+
+test "no request breaks a rule or panics" (seed: request_search.Seed) with scenarios {
+  set_time_limit(5m)
+  request_search.run(play, seed, set_up_users)
 }
 
 // These play a scene twice, changing only a secret, and fail if any route then sends an outsider

@@ -129,6 +129,11 @@ pub fn Game.play(edit self, seat: Seat, choice: Choice) fails Refusal {
     }
   }
 
+  // A peek finds the window's true total.
+  claim if succeeds and choice is :peek(_) {
+    @moves.last()?.deed is some(:peeked(slot, total)) and slot == chosen and total == total_in(was.moves, chosen)
+  }
+
   (slot, cost) = match choice {
     :drop(slot, coins) => (slot, Int(coins))
     :peek(slot) => (slot, 1)
