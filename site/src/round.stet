@@ -36,7 +36,7 @@ pub view RoundView(code: Str, round: Round) {
   }
 
   <title>{headline(round)}</title>
-  <div class="booth" on.mount={sounds.wake()} on.click={sounds.wake()}>
+  <div class="booth" on.mount={sounds.wake()} on.pointerup={sounds.wake()} on.keyup={sounds.wake()}>
     <section>
       if round.sight.turn is none {
         <Finale code={code} round={round}/>
