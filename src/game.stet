@@ -131,7 +131,9 @@ pub fn Game.play(edit self, seat: Seat, choice: Choice) fails Refusal {
 
   // A peek finds the window's true total.
   claim if succeeds and choice is :peek(_) {
-    @moves.last()?.deed is some(:peeked(slot, total)) and slot == chosen and total == total_in(was.moves, chosen)
+    @moves.last()?.deed is some(:peeked(slot, total))
+      and slot == chosen
+      and total == total_in(was.moves, chosen)
   }
 
   (slot, cost) = match choice {

@@ -11,7 +11,8 @@ var audio: AudioContext? = none
 
 const seconds_between_coins = 0.28
 
-// A browser only allows sound after a click or a key, so a game calls this at each, and as it appears.
+// A browser only allows sound after a click or a key, so a game calls this at each, and as it
+// appears.
 pub action wake() {
   restart if running
 
