@@ -51,7 +51,7 @@
   border-radius: 0.4em;
   background: radial-gradient(ellipse at 50% 0, #fffbe9, #f7dfa6 65%, #e3b96c);
   box-shadow: inset 0 0 0 2px #6d501a, inset 0 6px 14px #6d501a55;
-  perspective: 110cqw;
+  perspective: 280cqw;
   perspective-origin: left;
 }
 
