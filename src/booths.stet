@@ -41,13 +41,15 @@ export query show(user: User, db: State, code: Text) -> Stage {
   })
 }
 
-// Namesakes are numbered, so that it's always plain who made a move.
+// Namesakes are numbered, so that it's always plain who made a move. The page calls its reader
+// "You", so that name is always taken.
 pub fn diners_at(db: State, user: User, booth: Booth) -> List<Diner> {
   names = booth.players.map(player => name_of(db, player))
   var diners = List<Diner>()
   for seat, name in names {
     id = booth.players[seat].id()
-    namesakes = names[..seat].count(earlier => earlier == name)
+    namesakes =
+      names[..seat].count(earlier => earlier == name) + (if name == "You" { 1 } else { 0 })
     diners.push(Diner {
       id,
       name: if namesakes == 0 { name } else { "{name} ({namesakes + 1})" },

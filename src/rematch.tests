@@ -49,6 +49,16 @@ test "equal plates share the win, and empty ones win nothing" with test_tabs {
   })
 }
 
+test "a player called You isn't mistaken for the reader when the pie runs out" with test_tabs {
+  play(() => {
+    party = party_of(["ann", "You"], coins: 30)
+    for slot in [0, 0, 1, 1, 2, 2, 3, 3, 3, 5, 4, 4, 4] { party.take_turns([:drop(slot, 3)]) }
+    tab = tab_at(party, 0)
+    expect tab.texts(css("h1")) == ["You (2) wins with 19 points"]
+    expect tab.is_visible("The pie has run out.") and tab.texts(css(".score")) == ["17", "19"]
+  })
+}
+
 test "everyone who asks for a rematch at once ends up in the same booth" {
   play(() => {
     party = finished_party()
