@@ -72,6 +72,9 @@ fn total_in(moves: [Move], slot: Int) -> Int { moves.sum(move => move.coins_into
 pub fn Game.new(wall: Wall, player_count: Int, coins_each: StartingCoins, first: Seat) -> Game {
   require min_players <= player_count <= max_players and first < player_count
 
+  claim result.wall == wall and result.turn == first and result.moves.is_empty()
+  claim result.purses.size == player_count and result.purses.all(purse => purse == coins_each)
+
   Game {
     wall,
     coins_each,
@@ -136,6 +139,8 @@ pub fn Game.play(edit self, seat: Seat, choice: Choice) fails Refusal {
       and total == total_in(was.moves, chosen)
   }
 
+  claim if succeeds { @has_passed_turn_from(seat) }
+
   (slot, cost) = match choice {
     :drop(slot, coins) => (slot, Int(coins))
     :peek(slot) => (slot, 1)
@@ -165,7 +170,20 @@ fn Game.outcome_of(self, choice: Choice) -> Deed {
 // Running out of time costs a coin, or waiting would be a free way to pass. The third time in a row
 // costs the whole purse, so that the others can get on.
 pub fn Game.miss_turn(edit self) {
+  spec was = old self
+
   claim identical(@takers, old @takers)
+  claim if was.is_over() { identical(self, was) }
+
+  // Only the player whose turn it was pays, and none of it goes into a window.
+  claim if was.turn is some(late) {
+    is_third = has_missed_last_two(was.moves, late)
+    fine = if is_third { was.purses[late] } else { 1 }
+    deed: Deed = if is_third { :gave_up(was.purses[late]) } else { :missed }
+    @has_charged(was, late, fine)
+      and @moves == was.moves + [Move { seat: late, deed }]
+      and @has_passed_turn_from(late)
+  }
 
   seat = @turn else return
   own = @moves.filter(move => move.seat == seat)
@@ -180,7 +198,22 @@ pub fn Game.miss_turn(edit self) {
 
 // A player may do this at any time. They lose their coins, and keep their plate.
 pub fn Game.give_up(edit self, seat: Seat) fails Refusal {
+  spec was = old self
+
   claim identical(@takers, old @takers)
+  claim succeeds == (not was.is_over() and seat < was.purses.size and was.purses[seat] > 0)
+  claim if fails { identical(self, was) }
+
+  // It costs that player their purse, and none of it goes into a window.
+  claim if succeeds {
+    @has_charged(was, seat, was.purses[seat])
+      and @moves == was.moves + [Move { seat, deed: :gave_up(was.purses[seat]) }]
+  }
+
+  // Nobody else loses their turn by it.
+  claim if succeeds {
+    if was.turn == seat { @has_passed_turn_from(seat) } else { @turn == was.turn }
+  }
 
   if @is_over() { fail Refusal.game_over }
   if (@purses.get(seat) else 0) == 0 { fail Refusal.no_coins }
@@ -207,4 +240,32 @@ fn next_turn(purses: [Int], takers: [Seat?], last: Seat) -> Seat? {
   }
 
   none
+}
+
+// ## What the claims mean
+
+// Whether `seat` has `coins` fewer than they had, and every other purse is as it was.
+spec fn Game.has_charged(self, was: Game, seat: Int, coins: Int) -> Bool {
+  @purses.size == was.purses.size and every other, purse in was.purses {
+    @purses[other] == if other == seat { purse - coins } else { purse }
+  }
+}
+
+// Whether nobody who has coins was skipped, going round from `last`. Game's own claims add that
+// whoever has the turn has coins, and that someone has it unless the game is over.
+spec fn Game.has_passed_turn_from(self, last: Int) -> Bool {
+  next = @turn else return true
+  every seat, purse in @purses {
+    purse == 0 or places_after(last, next, @purses.size) <= places_after(last, seat, @purses.size)
+  }
+}
+
+// The next seat is one place after `last`, and `last` itself is a whole round after.
+spec fn places_after(last: Int, seat: Int, player_count: Int) -> Int {
+  if seat > last { seat - last } else { seat - last + player_count }
+}
+
+spec fn has_missed_last_two(moves: [Move], seat: Seat) -> Bool {
+  own = moves.filter(move => move.seat == seat)
+  own.size >= 2 and own[own.size - 1].deed is :missed and own[own.size - 2].deed is :missed
 }
