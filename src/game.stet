@@ -59,6 +59,10 @@ pub type Game {
   claim every slot, taker in @takers {
     (taker is not none) == (total_in(@moves, slot) >= @wall[slot].price)
   }
+  // Everyone is shown a move that's marked as opening a door, so it has to have done that.
+  claim every move in @moves {
+    if move.deed is :opened(slot, _) { @takers[slot] == move.seat }
+  }
   // The game is over exactly when the pie or the coins have run out.
   claim (@turn is none)
     == (@takers.all(taker => taker is not none) or @purses.all(purse => purse == 0))
@@ -139,7 +143,9 @@ pub fn Game.play(edit self, seat: Seat, choice: Choice) fails Refusal {
       and total == total_in(was.moves, chosen)
   }
 
-  claim if succeeds { @has_passed_turn_from(seat) }
+  claim if succeeds {
+    @adds_choice(was, seat, choice) and @has_passed_turn_from(seat)
+  }
 
   (slot, cost) = match choice {
     :drop(slot, coins) => (slot, Int(coins))
@@ -243,6 +249,16 @@ fn next_turn(purses: [Int], takers: [Seat?], last: Seat) -> Seat? {
 }
 
 // ## What the claims mean
+
+// Whether this is `was` with one more move, which has that player, that window and those coins.
+pub spec fn Game.adds_choice(self, was: Game, seat: Int, choice: Choice) -> Bool {
+  move = @moves.last() else return false
+  @moves == was.moves + [move] and move.seat == seat and match move.deed {
+    :dropped(slot, coins) | :opened(slot, coins) => choice == :drop(slot, coins)
+    :peeked(slot, _) => choice == :peek(slot)
+    else => false
+  }
+}
 
 // Whether `seat` has `coins` fewer than they had, and every other purse is as it was.
 spec fn Game.has_charged(self, was: Game, seat: Int, coins: Int) -> Bool {

@@ -2,11 +2,27 @@
 part of game
 
 pub fn Game.seen_by(self, seat: Seat) -> Sight {
+  claim result.seat == seat and result.wall == @wall and result.turn == @turn
+  claim result.purses == @purses and result.takers == @takers
+
   // Everyone hears of every move, and a player sees their own in full.
   claim result.events.size == @moves.size
   claim every i, move in @moves {
     result.events[i].seat == move.seat
       and (move.seat != seat or result.events[i].action == move.deed.in_full())
+  }
+
+  // Everyone hears what kind of move it was, and how many coins fell.
+  claim every i, move in @moves { is_heard_as(move.deed, result.events[i].action) }
+
+  // Of another player's move, a window is named exactly when it's a drop and that door has opened.
+  claim every i, move in @moves {
+    if move.seat != seat {
+      window_named(result.events[i].action) == match move.deed {
+        :dropped(slot, _) | :opened(slot, _) if @takers[slot] is not none => some(slot)
+        else => none
+      }
+    }
   }
 
   Sight {
@@ -16,6 +32,25 @@ pub fn Game.seen_by(self, seat: Seat) -> Sight {
     takers: @takers,
     turn: @turn,
     events: @moves.map(move => Event { seat: move.seat, action: move.seen_by(seat, @takers) }),
+  }
+}
+
+spec fn is_heard_as(deed: Deed, action: Action) -> Bool {
+  match deed {
+    :dropped(_, coins) => action is :dropped(_, heard) and heard == coins
+    :opened(_, coins) => action is :opened(_, heard) and heard == coins
+    :peeked(_, _) => action is :peeked(_)
+    :missed => action is :missed
+    :gave_up(coins) => action is :gave_up(lost) and lost == coins
+  }
+}
+
+spec fn window_named(action: Action) -> Slot? {
+  match action {
+    :dropped(slot, _) => slot
+    :opened(slot, _) => slot
+    :peeked(glimpse) => glimpse?.slot
+    :missed | :gave_up(_) => none
   }
 }
 
