@@ -40,6 +40,11 @@ pub fn Booth.unseat(edit self, id: Str) { @players.retain(player => player.id() 
 
 // When the house steps in, if it's still the same turn.
 pub fn Booth.deadline(self) -> Moment? {
+  claim (result is none) == (@game is none or @is_finished())
+  claim if @game?.turn is some(turn) and @players.get(turn) is some(:person(_)) {
+    result == @since + @rules.pace.limit
+  }
+
   seat = try @game?.turn
   @since + if @players.get(seat) is some(:regular(_)) { regulars_pause } else { @rules.pace.limit }
 }

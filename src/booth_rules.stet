@@ -26,6 +26,22 @@ pub fn people_seat_themselves(before: Booth?, after: Booth?, user_id: Str) -> Bo
   })
 }
 
+// The game is the one that the lobby showed, and the player after the host's first seat begins it.
+pub fn game_starts_as_posted(before: Booth?, after: Booth?) -> Bool {
+  booth = after else return true
+  game = booth.game else return true
+  lobby = before else return false
+  if lobby.game is not none { return true }
+
+  booth.players == lobby.players
+    and booth.rules == lobby.rules
+    and game.wall == lobby.wall
+    and game.purses.size == lobby.players.size
+    and game.coins_each == lobby.rules.starting_coins(lobby.wall, lobby.players.size)
+    and game.move_count() == 0
+    and game.turn == 1
+}
+
 pub fn game_only_goes_forward(before: Booth?, after: Booth?) -> Bool {
   was = before else return true
   earlier = was.game else return true
@@ -60,4 +76,25 @@ pub fn players_make_own_moves(before: Booth?, after: Booth?, user_id: Str, now: 
   is_house = user_id == "" and was.deadline() is some(deadline) and deadline <= now
   mover = game.last_mover()
   new_moves == 1 and (mover == was.seat_of(user_id) or (is_house and mover == was.game?.turn))
+}
+
+// The house has no seat. It chooses for its regulars, but for a person it only counts a missed turn.
+pub fn house_only_calls_time(before: Booth?, after: Booth?, user_id: Str) -> Bool {
+  was = before else return true
+  if was.seat_of(user_id) is not none { return true }
+  var game = was.game else return true
+  if after?.game == game { return true }
+  if game.turn is some(seat) and was.players.get(seat) is some(:regular(_)) { return true }
+
+  game.miss_turn()
+  after?.game == game
+}
+
+// The clock starts with the game, and again when the player whose turn it is has moved.
+pub fn turn_has_full_clock(before: Booth?, after: Booth?, now: Moment) -> Bool {
+  booth = after else return true
+  game = booth.game else return true
+  earlier = before?.game else return booth.since == now
+  is_new_turn = game.move_count() > earlier.move_count() and game.last_mover() == earlier.turn
+  if is_new_turn { booth.since == now } else { before?.since == booth.since }
 }

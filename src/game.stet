@@ -98,6 +98,7 @@ pub fn Game.continues(self, earlier: Game) -> Bool {
     and @coins_each == earlier.coins_each
     and earlier.moves.size <= @moves.size
     and @moves[..earlier.moves.size] == earlier.moves
+    and (earlier.moves.size < @moves.size or @turn == earlier.turn)
 }
 
 pub fn Game.last_mover(self) -> Seat? { @moves.last()?.seat }

@@ -94,6 +94,13 @@ pub State is saved_state.Stored {
 
     tx.guard_rule("nobody is seated by someone else", people_seat_themselves)
 
+    starts_as_posted = booths.all_changes(before.booths, (_, was, booth) => {
+      booth_rules.game_starts_as_posted(was, booth)
+    })
+
+    kept_terms = tx.keeps_rule("a game starts as its lobby showed", starts_as_posted)
+    proved require kept_terms
+
     only_goes_forward = booths.all_changes(before.booths, (_, was, booth) => {
       booth_rules.game_only_goes_forward(was, booth)
     })
@@ -115,5 +122,19 @@ pub State is saved_state.Stored {
 
     kept_moves = tx.keeps_rule("nobody moves for a player who still has time", own_moves)
     proved require kept_moves
+
+    only_calls_time = booths.all_changes(before.booths, (_, was, booth) => {
+      booth_rules.house_only_calls_time(was, booth, tx.user_id)
+    })
+
+    kept_choices = tx.keeps_rule("the house never chooses a person's move", only_calls_time)
+    proved require kept_choices
+
+    full_clock = booths.all_changes(before.booths, (_, was, booth) => {
+      booth_rules.turn_has_full_clock(was, booth, tx.now)
+    })
+
+    kept_clock = tx.keeps_rule("a turn's clock starts when the turn does", full_clock)
+    proved require kept_clock
   }
 }

@@ -13,6 +13,9 @@ fn anns_booth() -> Booth {
   }
 }
 
+// The game that Ann's booth shows before it starts.
+fn posted_game() -> Game { Game(sample_wall(), 2, 21, 1) }
+
 // Returns whether the rules let `user_id` make this edit, starting from a State in which Ann has
 // one booth.
 fn is_allowed(user_id: Str, role: Int = 0, make_edit: fn(edit State)) -> Bool {
@@ -48,7 +51,7 @@ test "only the host sets up, starts or closes a booth" {
   expect is_host == is_allowed(user_id, current => current.booths.remove("1"))
   expect is_host == may_change_booth(user_id, booth => booth.wall[0].price = 1)
   expect is_host == may_change_booth(user_id, booth => booth.rules.coins_each = 1)
-  expect is_host == may_change_booth(user_id, booth => booth.game = new_game(2))
+  expect is_host == may_change_booth(user_id, booth => booth.game = posted_game())
   expect is_host == may_change_booth(user_id, booth => booth.barred.push("di"))
   expect is_host == may_change_booth(user_id, booth => booth.players.truncate(1))
   expect may_change_booth("bo", booth => booth.players.truncate(1))
@@ -75,7 +78,16 @@ fn rule_broken_in_game<E>(
   waited: Duration = 0s,
   change: fn(edit Booth) fails E,
 ) -> Text? {
-  var booth = Booth { ..anns_booth(), game: game_after([:drop(5, 3)]) }, before = State {}
+  rule_broken_in(Booth { ..anns_booth(), game: game_after([:drop(5, 3)]) }, user_id, waited, change)
+}
+
+fn rule_broken_in<E>(
+  was: Booth,
+  user_id: Str,
+  waited: Duration = 0s,
+  change: fn(edit Booth) fails E,
+) -> Text? {
+  var booth = copy was, before = State {}
   before.booths.insert("1", booth)
   var after = copy before, tx = saved_state.fake_tx(user_id, Moment.epoch() + waited)
   change(edit booth)
@@ -90,6 +102,9 @@ test "a game only goes forward, with the same players" {
   expect rule_broken_in_game("ann", booth => booth.game = game_after([:drop(4, 3)])) == rule
   expect rule_broken_in_game("ann", booth => booth.players.reverse()) == rule
   expect rule_broken_in_game("ann", booth => booth.rules.pace = :brisk) == rule
+
+  started = Booth { ..anns_booth(), game: posted_game() }
+  expect rule_broken_in(started, "ann", booth => booth.game = Game(sample_wall(), 2, 21, 0)) == rule
 }
 
 // The rule above would refuse these first, so this asks the rule itself.
@@ -105,8 +120,64 @@ test "nobody moves for a player who still has time" {
   (after_bo, rule) =
     (game_after([:drop(5, 3), :peek(0)]), "nobody moves for a player who still has time")
   expect rule_broken_in_game("bo", booth => booth.game = after_bo) is none
-  expect rule_broken_in_game("", waited: 2m, booth => booth.game = after_bo) is none
   expect rule_broken_in_game("ann", waited: 2m, booth => booth.game = after_bo) == rule
   expect rule_broken_in_game(each("ann", "cy", ""), waited: 119s, booth => booth.game = after_bo)
     == rule
+}
+
+test "a game starts as its lobby showed" {
+  (lobby, rule) = (anns_booth(), "a game starts as its lobby showed")
+  var already_begun = Game(sample_wall(), 2, 21, 0)
+  take_turns(edit already_begun, [:drop(5, 3)])
+  wrong_games = [
+    Game(sample_wall().reversed(), 2, 21, 1),
+    Game(sample_wall(), 3, 21, 1),
+    Game(sample_wall(), 2, 20, 1),
+    Game(sample_wall(), 2, 21, 0),
+    already_begun,
+  ]
+
+  expect rule_broken_in(lobby, "ann", booth => booth.game = posted_game()) is none
+  for game in wrong_games {
+    expect rule_broken_in(lobby, "ann", booth => booth.game = game) == rule
+  }
+
+  var reseated = Booth { ..lobby, game: posted_game() }, hurried = copy reseated
+  reseated.players[1] = :regular(:gus)
+  hurried.rules.pace = :brisk
+  for changed in [reseated, hurried] {
+    expect rule_broken_in(lobby, "ann", booth => booth = changed) == rule
+  }
+}
+
+test "the house never chooses a person's move, though their time has run out" {
+  (due, rule) = (Moment.epoch() + 2m, "the house never chooses a person's move")
+  var missed = game_after([:drop(5, 3)]), gave_up = copy missed
+  missed.miss_turn()
+  gave_up.give_up(1)
+  expect rule_broken_in_game("", waited: 2m, booth => booth.advance(missed, due)) is none
+
+  (dropped, peeked) = (game_after([:drop(5, 3), :drop(0, 1)]), game_after([:drop(5, 3), :peek(0)]))
+  for game in [dropped, peeked, gave_up] {
+    expect rule_broken_in_game("", waited: 2m, booth => booth.advance(game, due)) == rule
+  }
+
+  var with_gus = Booth { ..anns_booth(), game: game_after([:drop(5, 3)]) }
+  with_gus.players[1] = :regular(:gus)
+  expect rule_broken_in(with_gus, "", waited: 2m, booth => booth.advance(dropped, due)) is none
+}
+
+test "a turn's clock starts when the turn does" {
+  (now, rule) = (Moment.epoch() + 1m, "a turn's clock starts when the turn does")
+  after_bo = game_after([:drop(5, 3), :peek(0)])
+  expect rule_broken_in_game("bo", waited: 1m, booth => booth.advance(after_bo, now)) is none
+  expect rule_broken_in_game("bo", waited: 1m, booth => booth.game = after_bo) == rule
+  expect rule_broken_in_game("bo", waited: 1m, booth => booth.since = now) == rule
+  expect rule_broken_in(anns_booth(), "ann", waited: 1m, booth => booth.game = posted_game())
+    == rule
+
+  var without_ann = game_after([:drop(5, 3)])
+  without_ann.give_up(0)
+  expect rule_broken_in_game("ann", waited: 1m, booth => booth.game = without_ann) is none
+  expect rule_broken_in_game("ann", waited: 1m, booth => booth.advance(without_ann, now)) == rule
 }
