@@ -18,7 +18,9 @@ pub fn HouseRules.starting_coins(self, wall: Wall, player_count: Int) -> Startin
 
   // Otherwise it's the smallest equal share that comes to five quarters of the wall's price.
   claim if @coins_each is none and player_count >= min_players {
-    4 * player_count * (result - 1) < 5 * wall.sum(slice => slice.price) <= 4 * player_count * result
+    4 * player_count * (result - 1)
+      < 5 * wall.sum(slice => slice.price)
+      <= 4 * player_count * result
   }
 
   if @coins_each is some(coins) { return coins }

@@ -5,6 +5,9 @@ part of state
 // This keeps one person from filling the server, and their first screen from growing without end.
 const max_open_booths = 20
 
+// A claim can read any booth by this, and code can't.
+pub spec fn State.saved_booth(self, code: Str) -> Booth? { @booths.row(code) }
+
 // ## Finding a booth
 
 // The code is the invitation, so anyone who has it may look, until the game starts.

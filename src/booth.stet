@@ -30,7 +30,15 @@ pub data Booth {
   rematch: Text? = none,    // The code of the booth that its players have gone on to.
 }
 
-pub fn Booth.seat_of(self, user_id: Str) -> Seat? { try @players.find(:person(user_id)) }
+pub fn Booth.seat_of(self, user_id: Str) -> Seat? {
+  claim if result is some(seat) {
+    @players.get(seat) == :person(user_id)
+  } else {
+    not @players.has(:person(user_id))
+  }
+
+  try @players.find(:person(user_id))
+}
 
 pub fn Booth.is_full(self) -> Bool { @players.size == max_players }
 

@@ -78,7 +78,8 @@ pub fn players_make_own_moves(before: Booth?, after: Booth?, user_id: Str, now: 
   new_moves == 1 and (mover == was.seat_of(user_id) or (is_house and mover == was.game?.turn))
 }
 
-// The house has no seat. It chooses for its regulars, but for a person it only counts a missed turn.
+// The house has no seat. It chooses for its regulars, but for a person it only counts a missed
+// turn.
 pub fn house_only_calls_time(before: Booth?, after: Booth?, user_id: Str) -> Bool {
   was = before else return true
   if was.seat_of(user_id) is not none { return true }

@@ -1,4 +1,5 @@
 // The rules of the game. It knows the players only by their seats, and nothing of the time.
+part game_terms
 part secrecy
 
 import server/store
@@ -112,15 +113,11 @@ pub fn Game.play(edit self, seat: Seat, choice: Choice) fails Refusal {
   spec fell = if choice is :drop(_, coins) { coins } else { 0 }
   spec paid = if choice is :peek(_) { 1 } else { fell }
 
-  claim succeeds == (was.turn == seat and was.takers[chosen] is none and paid <= was.purses[seat])
+  claim succeeds == was.allows(seat, choice)
   claim if fails { identical(self, was) }
 
   // The player pays in full, even past the price, and no other purse changes.
-  claim if succeeds {
-    every other, purse in was.purses {
-      @purses[other] == if other == seat { purse - paid } else { purse }
-    }
-  }
+  claim if succeeds { @has_charged(was, seat, paid) }
 
   // The coins fall where they were dropped, and nowhere else.
   claim if succeeds {
@@ -144,9 +141,7 @@ pub fn Game.play(edit self, seat: Seat, choice: Choice) fails Refusal {
       and total == total_in(was.moves, chosen)
   }
 
-  claim if succeeds {
-    @adds_choice(was, seat, choice) and @has_passed_turn_from(seat)
-  }
+  claim if succeeds { @is_after(was, seat, choice) }
 
   (slot, cost) = match choice {
     :drop(slot, coins) => (slot, Int(coins))
@@ -208,19 +203,8 @@ pub fn Game.give_up(edit self, seat: Seat) fails Refusal {
   spec was = old self
 
   claim identical(@takers, old @takers)
-  claim succeeds == (not was.is_over() and seat < was.purses.size and was.purses[seat] > 0)
-  claim if fails { identical(self, was) }
-
-  // It costs that player their purse, and none of it goes into a window.
-  claim if succeeds {
-    @has_charged(was, seat, was.purses[seat])
-      and @moves == was.moves + [Move { seat, deed: :gave_up(was.purses[seat]) }]
-  }
-
-  // Nobody else loses their turn by it.
-  claim if succeeds {
-    if was.turn == seat { @has_passed_turn_from(seat) } else { @turn == was.turn }
-  }
+  claim succeeds == was.is_still_playing(seat)
+  claim if fails { identical(self, was) } else { @is_after_giving_up(was, seat) }
 
   if @is_over() { fail Refusal.game_over }
   if (@purses.get(seat) else 0) == 0 { fail Refusal.no_coins }
@@ -247,42 +231,4 @@ fn next_turn(purses: [Int], takers: [Seat?], last: Seat) -> Seat? {
   }
 
   none
-}
-
-// ## What the claims mean
-
-// Whether this is `was` with one more move, which has that player, that window and those coins.
-pub spec fn Game.adds_choice(self, was: Game, seat: Int, choice: Choice) -> Bool {
-  move = @moves.last() else return false
-  @moves == was.moves + [move] and move.seat == seat and match move.deed {
-    :dropped(slot, coins) | :opened(slot, coins) => choice == :drop(slot, coins)
-    :peeked(slot, _) => choice == :peek(slot)
-    else => false
-  }
-}
-
-// Whether `seat` has `coins` fewer than they had, and every other purse is as it was.
-spec fn Game.has_charged(self, was: Game, seat: Int, coins: Int) -> Bool {
-  @purses.size == was.purses.size and every other, purse in was.purses {
-    @purses[other] == if other == seat { purse - coins } else { purse }
-  }
-}
-
-// Whether nobody who has coins was skipped, going round from `last`. Game's own claims add that
-// whoever has the turn has coins, and that someone has it unless the game is over.
-spec fn Game.has_passed_turn_from(self, last: Int) -> Bool {
-  next = @turn else return true
-  every seat, purse in @purses {
-    purse == 0 or places_after(last, next, @purses.size) <= places_after(last, seat, @purses.size)
-  }
-}
-
-// The next seat is one place after `last`, and `last` itself is a whole round after.
-spec fn places_after(last: Int, seat: Int, player_count: Int) -> Int {
-  if seat > last { seat - last } else { seat - last + player_count }
-}
-
-spec fn has_missed_last_two(moves: [Move], seat: Seat) -> Bool {
-  own = moves.filter(move => move.seat == seat)
-  own.size >= 2 and own[own.size - 1].deed is :missed and own[own.size - 2].deed is :missed
 }

@@ -14,6 +14,21 @@ export mutation take_turn(
   moves_seen: Int,
   choice: Choice,
 ) {
+  spec was = (old db).saved_booth(code)
+  spec mover = was?.seat_of(user.id)
+
+  // It's accepted exactly when the rules allow it, and the player has seen every move.
+  claim succeeds
+    == (was?.game is some(earlier)
+      and mover is some(own)
+      and earlier.allows(own, choice)
+      and earlier.move_count() == moves_seen)
+
+  // What's saved is the caller's own move, with the window and the coins that they asked for.
+  claim if succeeds and was?.game is some(earlier) and mover is some(own) {
+    db.saved_booth(code)?.game is some(saved) and saved.is_after(earlier, own, choice)
+  }
+
   var booth = db.booth_to_see(user, code)
   seat = state.own_seat(user, booth)
   var game = booth.game else fail calls.invalid("The game hasn't started yet.")
@@ -27,6 +42,15 @@ export mutation take_turn(
 }
 
 export mutation give_up(user: User, edit db: State, now: Now, code: Text) {
+  spec was = (old db).saved_booth(code)
+  spec leaver = was?.seat_of(user.id)
+
+  claim succeeds
+    == (was?.game is some(earlier) and leaver is some(own) and earlier.is_still_playing(own))
+  claim if succeeds and was?.game is some(earlier) and leaver is some(own) {
+    db.saved_booth(code)?.game is some(saved) and saved.is_after_giving_up(earlier, own)
+  }
+
   var booth = db.booth_to_see(user, code)
   seat = state.own_seat(user, booth)
   var game = booth.game else fail calls.invalid("The game hasn't started yet.")
