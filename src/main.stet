@@ -14,6 +14,7 @@ import server/saved_state
 import ./game
 import ./house
 import ./people
+import ./privacy
 import ./routes
 import ./state { database }
 

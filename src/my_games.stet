@@ -27,14 +27,17 @@ pub PastGame is fields.Fields
 const past_game_limit = 50
 
 export query open(user: User, db: State) -> List<OpenGame> {
-  games = db.open_booths(user).map(((code, booth)) => OpenGame {
+  games = db.open_booths(user).map(((code, booth)) => open_game(db, user, code, booth))
+  games.sorted_by(game => Int(game.progress))
+}
+
+pub fn open_game(db: State, user: User, code: Str, booth: Booth) -> OpenGame {
+  OpenGame {
     code,
     rivals: rivals(db, user, booth),
     progress: progress(state.own_sight(user, booth)),
     flavor: booth.wall[0].flavor,
-  })
-
-  games.sorted_by(game => Int(game.progress))
+  }
 }
 
 fn progress(own_sight: Sight?) -> Progress {
@@ -44,17 +47,19 @@ fn progress(own_sight: Sight?) -> Progress {
 
 // The latest come first.
 export query past(user: User, db: State) -> List<PastGame> {
-  db.finished_booths(user, past_game_limit).map(((code, booth)) => {
-    sight = state.own_sight(user, booth) else panic("they played in this game")
-    PastGame {
-      code,
-      rivals: rivals(db, user, booth),
-      is_won: plates.is_best(sight.wall, sight.takers, sight.seat),
-      slices: sight.takers.count(taker => taker == sight.seat),
-      points: plates.points(sight.wall, sight.takers, sight.seat),
-      ended: booth.since,
-    }
-  })
+  db.finished_booths(user, past_game_limit).map(((code, booth)) => past_game(db, user, code, booth))
+}
+
+pub fn past_game(db: State, user: User, code: Str, booth: Booth) -> PastGame {
+  sight = state.own_sight(user, booth) else panic("they played in this game")
+  PastGame {
+    code,
+    rivals: rivals(db, user, booth),
+    is_won: plates.is_best(sight.wall, sight.takers, sight.seat),
+    slices: sight.takers.count(taker => taker == sight.seat),
+    points: plates.points(sight.wall, sight.takers, sight.seat),
+    ended: booth.since,
+  }
 }
 
 fn rivals(db: State, user: User, booth: Booth) -> Text {

@@ -73,17 +73,24 @@ fn Deed.in_full(self) -> Action {
   }
 }
 
-// If the others had dropped their coins into different closed windows, or peeked elsewhere and seen
-// other totals, a player would be shown exactly the same.
 pub proof fn keeps_choices_secret(real: Game, other: Game, seat: Seat) {
-  require identical(real.wall, other.wall) and identical(real.purses, other.purses)
-  require identical(real.takers, other.takers) and real.turn == other.turn
-  require real.moves.size == other.moves.size
-  require every i, move in real.moves {
-    move == other.moves[i] or differ_in_secret(move, other.moves[i], seat, real.takers)
-  }
+  require real.looks_like(other, seat)
 
   claim real.seen_by(seat) == other.seen_by(seat)
+}
+
+// Whether two games differ only in which closed windows the viewer's rivals dropped into, or where
+// those peeked and what they saw. So the same drops opened the same doors, and the viewer's own
+// peeks saw the same totals.
+pub spec fn Game.looks_like(self, other: Game, viewer: Seat) -> Bool {
+  identical(@wall, other.wall)
+    and identical(@purses, other.purses)
+    and identical(@takers, other.takers)
+    and @turn == other.turn
+    and @moves.size == other.moves.size
+    and every i, move in @moves {
+      move == other.moves[i] or differ_in_secret(move, other.moves[i], viewer, @takers)
+    }
 }
 
 spec fn differ_in_secret(a: Move, b: Move, viewer: Seat, takers: [Seat?]) -> Bool {
@@ -94,4 +101,34 @@ spec fn differ_in_secret(a: Move, b: Move, viewer: Seat, takers: [Seat?]) -> Boo
       coins == other_coins and takers.get(here) is some(none) and takers.get(there) is some(none)
     else => false
   }
+}
+
+// The proof above is about the moves as they're recorded, and this ties it to what players choose.
+// Two games that look alike still do after a turn in which a rival picks different windows, unless
+// a door opens or the viewer peeks.
+pub fn turn_keeps_games_alike(
+  take real: Game,
+  take other: Game,
+  viewer: Seat,
+  mover: Seat,
+  here: Choice,
+  there: Choice,
+) -> ProofOnly<Bool> fails nothing {
+  claim result
+
+  spec looked_alike = real.looks_like(other, viewer)
+  sounds_alike = match (here, there) {
+    (:drop(_, coins), :drop(_, other_coins)) =>
+      coins == other_coins and (mover != viewer or here == there)
+    (:peek(_), :peek(_)) => mover != viewer
+    else => false
+  }
+
+  takers = copy real.takers
+  real.play(mover, here) catch _ { return proof_only(true) }
+  other.play(mover, there) catch _ { return proof_only(true) }
+  opened_nothing = real.takers == takers and other.takers == takers
+  proof_only(
+    not (looked_alike and sounds_alike and opened_nothing) or real.looks_like(other, viewer)
+  )
 }

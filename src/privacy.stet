@@ -1,0 +1,86 @@
+// Proves that no reply gives away another player's choice. Nothing calls this code. Each function
+// saves a booth with one game and then with another, and compares what a user is told.
+import server/backend { Now, User }
+import ../share/turns { Choice }
+import ./booth { Booth }
+import ./booths
+import ./game { Game }
+import ./my_games
+import ./playing
+import ./state { State }
+
+// A refusal can give a secret away too.
+type Outcome<T, E> = replied(T) | refused(E)
+
+fn outcome<T, E>(call: fn() -> T fails E) -> Outcome<T, E> {
+  :replied(call() catch refusal { return :refused(refusal) })
+}
+
+// Someone with no seat mustn't be able to tell any two games apart. This doesn't call `seat_of`, or
+// a mistake there would change the rule along with the code.
+spec fn must_not_tell(user: User, booth: Booth, real: Game, other: Game) -> Bool {
+  every seat, player in booth.players { player != :person(user.id) or real.looks_like(other, seat) }
+}
+
+// `asked` may be any booth, such as the finished one whose rematch this is.
+pub fn booth_keeps_secrets(
+  edit db: State,
+  user: User,
+  asked: Text,
+  code: Text,
+  booth: Booth,
+  real: Game,
+  other: Game,
+) -> ProofOnly<Bool> fails nothing {
+  claim result
+
+  db.put_booth(code, Booth { ..booth, game: real })
+  first = outcome(() => booths.show(user, db, asked))
+  db.put_booth(code, Booth { ..booth, game: other })
+  second = outcome(() => booths.show(user, db, asked))
+  proof_only(not must_not_tell(user, booth, real, other) or identical(first, second))
+}
+
+// This covers a booth's row in each list. Which rows are listed, and in what order, is only tested.
+pub fn lists_keep_secrets(
+  edit db: State,
+  user: User,
+  code: Text,
+  booth: Booth,
+  real: Game,
+  other: Game,
+) -> ProofOnly<Bool> fails nothing {
+  claim result
+
+  (with_real, with_other) = (Booth { ..booth, game: real }, Booth { ..booth, game: other })
+  db.put_booth(code, with_real)
+  first = rows(db, user, code, with_real)
+  db.put_booth(code, with_other)
+  second = rows(db, user, code, with_other)
+  proof_only(not must_not_tell(user, booth, real, other) or identical(first, second))
+}
+
+fn rows(db: State, user: User, code: Str, booth: Booth) -> (my_games.OpenGame, my_games.PastGame) {
+  (my_games.open_game(db, user, code, booth), my_games.past_game(db, user, code, booth))
+}
+
+// Otherwise a move that's refused would be a free peek.
+pub fn refused_turn_keeps_secrets(
+  edit db: State,
+  user: User,
+  now: Now,
+  moves_seen: Int,
+  choice: Choice,
+  code: Text,
+  booth: Booth,
+  real: Game,
+  other: Game,
+) -> ProofOnly<Bool> fails nothing {
+  claim result
+
+  db.put_booth(code, Booth { ..booth, game: real })
+  first = outcome(() => playing.take_turn(user, edit db, now, code, moves_seen, choice))
+  db.put_booth(code, Booth { ..booth, game: other })
+  second = outcome(() => playing.take_turn(user, edit db, now, code, moves_seen, choice))
+  proof_only(not must_not_tell(user, booth, real, other) or identical(first, second))
+}
