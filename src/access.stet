@@ -23,6 +23,8 @@ pub fn State.booth_to_see(self, user: User, code: Str) -> Booth {
 }
 
 pub fn State.waiting_booth(self, user: User, code: Str) -> Booth {
+  claim if succeeds { result.game is none }
+
   booth = @booth_to_see(user, code)
   if booth.game is not none { fail calls.invalid("The game has already started.") }
   booth

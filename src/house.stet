@@ -25,7 +25,15 @@ fn move_along(edit db: State, edit tx: Tx, code: Str) {
   db.put_booth(code, booth)
 }
 
-pub fn play_for(regular: Regular, seat: Seat, edit game: Game, edit tx: Tx) {
+fn play_for(regular: Regular, seat: Seat, edit game: Game, edit tx: Tx) {
+  // A regular looks only from their own seat, and makes the one move that they chose from there.
+  claim before Game.seen_by(_, viewer) { viewer == seat }
+  claim before Game.play(_, mover, made) {
+    mover == seat and last Regular.choose returned chosen and made == chosen
+  }
+
+  claim Game.play.calls.size <= 1
+
   var rng = chance.new_rng(edit tx)
   choice = regular.choose(game.seen_by(seat), edit rng)
   game.play(seat, choice) catch _ { panic("a regular only chooses a move that's allowed") }

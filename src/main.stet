@@ -11,16 +11,39 @@ import server/config
 import server/earlier_pages
 import server/http
 import server/saved_state
+import ./booths
 import ./game
 import ./house
+import ./my_games
 import ./people
+import ./playing
 import ./privacy
+import ./rematch
 import ./routes
+import ./seating
 import ./state { database }
 
-// A game's moves can only be read through `seen_by`, so this keeps any query from looking over
-// another player's shoulder.
+// A game's moves are private, but code that holds a game can still find them out: by asking for
+// another seat's view, by trying a drop on a copy, or by comparing it with another game. So only
+// these are handed one. Before you list another, add it to privacy.stet.
+claim never uses state.State.booth_to_see except [
+  booths.show,
+  playing.take_turn,
+  playing.give_up,
+  rematch.join,
+  seating.sit,
+  state.State.waiting_booth,
+]
+
+claim never uses state.State.open_booths except [my_games.open]
+claim never uses state.State.finished_booths except [my_games.past]
+claim never uses state.State.overdue_booth except [house.move_along]
+
+// And each may only do with it what its job needs.
 claim never uses game.Game.seen_by except [state.own_sight, house.play_for]
+claim never uses state.own_sight except [booths.show, my_games.open, my_games.past]
+claim never uses game.Game.play except [playing.take_turn, house.play_for]
+claim never uses game.Game.continues except [state.State.rules]
 
 fn main() {
   system.private_file_modes()  // so that this machine's other users can't read what it saves

@@ -7,6 +7,7 @@ import ./booths
 import ./game { Game }
 import ./my_games
 import ./playing
+import ./seating
 import ./state { State }
 
 // A refusal can give a secret away too.
@@ -64,13 +65,14 @@ fn rows(db: State, user: User, code: Str, booth: Booth) -> (my_games.OpenGame, m
   (my_games.open_game(db, user, code, booth), my_games.past_game(db, user, code, booth))
 }
 
+pub type Attempt = take_turn(moves_seen: Int, choice: Choice) | give_up | sit
+
 // Otherwise a move that's refused would be a free peek.
-pub fn refused_turn_keeps_secrets(
+pub fn refusals_keep_secrets(
   edit db: State,
   user: User,
   now: Now,
-  moves_seen: Int,
-  choice: Choice,
+  attempt: Attempt,
   code: Text,
   booth: Booth,
   real: Game,
@@ -79,8 +81,17 @@ pub fn refused_turn_keeps_secrets(
   claim result
 
   db.put_booth(code, Booth { ..booth, game: real })
-  first = outcome(() => playing.take_turn(user, edit db, now, code, moves_seen, choice))
+  first = outcome(() => make(attempt, user, edit db, now, code))
   db.put_booth(code, Booth { ..booth, game: other })
-  second = outcome(() => playing.take_turn(user, edit db, now, code, moves_seen, choice))
+  second = outcome(() => make(attempt, user, edit db, now, code))
   proof_only(not must_not_tell(user, booth, real, other) or identical(first, second))
+}
+
+fn make(attempt: Attempt, user: User, edit db: State, now: Now, code: Text) {
+  match attempt {
+    :take_turn(moves_seen, choice) =>
+      playing.take_turn(user, edit db, now, code, moves_seen, choice)
+    :give_up => playing.give_up(user, edit db, now, code)
+    :sit => seating.sit(user, edit db, code)
+  }
 }
