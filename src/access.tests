@@ -1,7 +1,7 @@
 import calls { Edit }
 import server/access_test { Customer }
 import server/request_search
-import server/scenarios { TestClient, anonymous }
+import server/scenarios { TestClient, anonymous, wait }
 import server/two_worlds
 import ../share/pie { Slice }
 import ../share/turns { Choice }
@@ -11,6 +11,7 @@ import ./people { invited }
 import ./playing { party_with }
 import ./seating { booth_with, lobby }
 import ./hosting
+import ./my_games
 import ./rematch
 
 // This fails if a user can see or change what's another's, or use what's only for staff. It finds
@@ -52,6 +53,35 @@ test "nobody else can tell where a player dropped or peeked, not even the host" 
     )
 
     party.take_turns([:drop(3, 1), :drop(0, 2)])
+  })
+}
+
+// Window 0 opens after the peek at it. Windows 3 and 4 never do.
+test "a choice stays secret as doors open, the game ends and a rematch begins" with scenarios {
+  set_time_limit(5m)
+  (here, there) = each((Choice.drop(3, 2), Choice.drop(4, 2)), (Choice.peek(0), Choice.peek(4)))
+  two_worlds.run(play, worlds => {
+    party = party_with([joined("ann"), joined("bo"), joined("cy")], coins: 5)
+    (ann, bo, cy) = (party.players[0], party.players[1], party.players[2])
+    party.take_turns([:drop(0, 1), :drop(0, 1), :drop(3, 1)])
+    _ = worlds.secretly_either(
+      owner: bo,
+      outsiders: [ann, cy, signed_in("admin")],
+      () => bo.post_call(Server.playing.take_turn(party.code, 3, here)),
+      () => bo.post_call(Server.playing.take_turn(party.code, 3, there)),
+    )
+
+    party.take_turns([:drop(0, 2), :drop(5, 3), :peek(1), :drop(3, 1), :peek(1)])
+    cy.send(Server.playing.give_up(party.code))
+    wait(5m)
+    expect party.sight(0).takers == [2, none, none, none, none, 0]
+    expect ann.send(Server.my_games.past()).size == 1
+
+    next = ann.send(Server.rematch.join(party.code))
+    for player in [bo, cy] { _ = player.send(Server.rematch.join(party.code)) }
+    cy.send(Server.seating.leave(next))
+    cy.send(Server.seating.sit(next))
+    ann.send(Server.hosting.remove_player(next, lobby(ann, next).diners[1].id))
   })
 }
 
