@@ -7,7 +7,10 @@ import ./booth_screen
 import ./home_screen
 import ./people_screen
 import ./reset_screens
+import ./sounds { BrowserSpeaker, Speaker }
 import ./welcome { Welcome }
+
+with Speaker = BrowserSpeaker {}
 
 // The page's settings, which an ordinary app leaves as they are.
 const config = site.Config {}

@@ -11,6 +11,7 @@ import ./move_log { MoveLog }
 import ./narration
 import ./scoreboard { Scoreboard }
 import ./sounds
+import ./tunes { Beat }
 
 pub view RoundView(code: Str, round: Round) {
   var picked: Slot? = none
@@ -27,11 +28,13 @@ pub view RoundView(code: Str, round: Round) {
   task listen {
     restart on round.sight.events.size
 
+    var tune = List<Beat>()
     if round.sight.events.size > @moves_heard and round.sight.events.last() is some(event) {
-      sounds.play_move(event.action)
+      tune = tunes.of_move(event.action)
     }
 
-    if round.sight.turn == round.sight.seat { sounds.play_your_turn() }
+    if round.sight.turn == round.sight.seat { tune.push(:turn_chime) }
+    sounds.play(tune)
     @moves_heard = round.sight.events.size
   }
 

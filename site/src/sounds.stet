@@ -1,37 +1,58 @@
-// The clink of coins and the bell of an opening door. Friends may be in the same room, so no sound
-// depends on which window was chosen.
+// The clink of coins and the bell of an opening door. This is given only the beats of a tune, so it
+// never learns which window was chosen.
 import browser
 import icons { Icon }
 import storage
-import ../../share/sight { Action }
+import ./tunes { Beat }
 
 live muted = storage.slot("muted", false, area: :device)
 
 var audio: AudioContext? = none
 
-const seconds_between_coins = 0.28
+const seconds_per_beat = 0.28
+
+// A test listens through this.
+pub port Speaker {
+  wake()
+  play(tune: List<Beat>)
+}
+
+pub data BrowserSpeaker {}
+
+pub BrowserSpeaker is Speaker {
+  fn wake(self) { wake_audio() }
+
+  fn play(self, tune: List<Beat>) {
+    for i, beat in tune {
+      delay = F64(i) * seconds_per_beat
+      match beat {
+        :clink => clink(delay)
+        :door_bell => chime([784.0, 988.0, 1175.0, 1568.0], delay)
+        :turn_chime => chime([523.0, 784.0], delay)
+        :rest => {}
+      }
+    }
+  }
+}
 
 // A browser only allows sound after a click or a key, so a game calls this at each, and as it
 // appears.
-pub action wake() {
+pub fn wake() {
+  if not @muted.value { Speaker.wake() }
+}
+
+pub fn play(tune: List<Beat>) {
+  if not @muted.value { Speaker.play(tune) }
+}
+
+action wake_audio() {
   restart if running
 
-  if @muted.value { return }
   if @audio is none and window.supports("AudioContext") { @audio = AudioContext() }
   if @audio is some(context) {
     await context.resume() catch _ {}
   }
 }
-
-pub fn play_move(action: Action) {
-  for coin in 0..action.coins_heard() { clink(F64(coin) * seconds_between_coins) }
-  if action is :opened(_, coins) {
-    chime([784.0, 988.0, 1175.0, 1568.0], F64(coins) * seconds_between_coins)
-  }
-}
-
-// This waits for the last move's coins to land.
-pub fn play_your_turn() { chime([523.0, 784.0], 1.5) }
 
 // A coin rings at a few unrelated pitches, and bounces once.
 fn clink(delay: F64) {
@@ -49,7 +70,7 @@ fn ring(pitch: F64, delay: F64, length: F64) {
   context = @audio else return
 
   // A context that's asleep would save the sounds up, and play them all at once.
-  if @muted.value or context.state != :running { return }
+  if context.state != :running { return }
   start = context.current_time + delay
   (tone, volume) = (OscillatorNode(context, frequency: pitch), GainNode(context))
   volume.gain.set_value_at_time(0.08, start)

@@ -1,0 +1,34 @@
+// What a move sounds like, one beat after another.
+import ../../share/pie { Slot }
+import ../../share/sight { Action, Glimpse }
+import ../../share/turns { Handful }
+
+pub type Beat = clink | door_bell | turn_chime | rest
+
+// The rests let the coins land before whatever comes next.
+pub fn of_move(action: Action) -> List<Beat> {
+  claim result.count(beat => beat is :clink) == match action {
+    :dropped(_, coins) | :opened(_, coins) => coins
+    :peeked(_) | :missed | :gave_up(_) => 0
+  }
+
+  claim result.has(:door_bell) == (action is :opened(_, _))
+
+  var beats = List.filled(action.coins_heard(), Beat.clink)
+  if action is :opened(_, _) { beats.push(:door_bell) }
+  beats.grow_by(2, :rest)
+  beats
+}
+
+// Friends may be in the same room. A move sounds the same wherever it was made, whatever a peek
+// saw, and whether or not the listener knows those.
+pub proof fn no_sound_depends_on_the_window(
+  slot: Slot,
+  other: Slot,
+  coins: Handful,
+  seen: Glimpse,
+) {
+  claim of_move(:dropped(slot, coins)) == of_move(:dropped(none, coins))
+  claim of_move(:opened(slot, coins)) == of_move(:opened(other, coins))
+  claim of_move(:peeked(seen)) == of_move(:peeked(none))
+}

@@ -1,0 +1,62 @@
+// What each player's page plays.
+import test_tabs
+import server/scenarios { wait }
+import ../site/src/sounds { Speaker }
+import ../site/src/tunes { Beat }
+import ./game_page { tab_at }
+import ./main { play }
+import ./playing { party_of }
+
+data SilentSpeaker {}
+
+SilentSpeaker is Speaker {
+  fn wake(self) {}
+  fn play(self, _tune: List<Beat>) {}
+}
+
+with scenarios, test_tabs, Speaker = SilentSpeaker {}
+
+// All that has been played so far, with a dot for each rest.
+fn heard() -> Text {
+  beats = Speaker.play.calls.flat_map(call => call.args.tune)
+  beats.map(beat => if beat is :rest { "." } else { beat.name }).join(" ")
+}
+
+test "there's a clink for each coin, whoever drops it and wherever" {
+  (listener, slot, coins) = (each(0, 1), each(0, 4), each(1..=3))
+  play(() => {
+    party = party_of(["ann", "bo", "cy"])
+    _ = party.players[listener].open_tab("/booth/{party.code}")
+    party.take_turns([:drop(slot, coins)])
+    wait(2s)
+    greeting = if listener == 1 { "turn_chime " } else { "" }
+    expect heard() == "{greeting}{"clink ".repeat(coins)}. ."
+  })
+}
+
+test "a door rings, a peek is silent, a turn chimes, and a reload doesn't replay a move" {
+  play(() => {
+    party = party_of(["ann", "bo", "cy"])
+    ann = party.players[0].open_tab("/booth/{party.code}")
+    party.take_turns([:drop(5, 3)])
+    wait(2s)
+    ann.reload()
+    party.take_turns([:peek(0)])
+    wait(2s)
+    expect heard() == "clink clink clink door_bell . . . . turn_chime"
+  })
+}
+
+test "a muted page plays nothing, and saves nothing up" {
+  play(() => {
+    party = party_of(["ann", "bo"])
+    bo = tab_at(party, 1)
+    party.take_turns([:drop(0, 2)])
+    wait(2s)
+    expect heard() == "" and Speaker.wake.calls.is_empty()
+    bo.click("Mute")
+    party.take_turns([:drop(0, 1)])
+    wait(2s)
+    expect heard() == "clink . . turn_chime" and not Speaker.wake.calls.is_empty()
+  })
+}
