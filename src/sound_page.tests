@@ -1,6 +1,7 @@
 // What each player's page plays.
 import test_tabs
 import server/scenarios { wait }
+import ../share/turns { Choice }
 import ../site/src/sounds { Speaker }
 import ../site/src/tunes { Beat }
 import ./game_page { tab_at }
@@ -58,5 +59,28 @@ test "a muted page plays nothing, and saves nothing up" {
     party.take_turns([:drop(0, 1)])
     wait(2s)
     expect heard() == "clink . . turn_chime" and not Speaker.wake.calls.is_empty()
+  })
+}
+
+test "every coin is heard when several moves reach a hidden tab together" {
+  play(() => {
+    party = party_of(["ann", "bo", "cy"])
+    party.players[0].open_tab("/booth/{party.code}").hide()
+    wait(1s)
+    party.take_turns([:drop(0, 2), :drop(1, 1)])
+    wait(5s)
+    expect heard() == "clink clink . . clink . . turn_chime"
+  })
+}
+
+test "a tab that has fallen far behind plays only the last six moves" {
+  play(() => {
+    party = party_of(["ann", "bo"])
+    party.players[0].open_tab("/booth/{party.code}").hide()
+    wait(1s)
+    party.take_turns([:drop(0, 3)])
+    party.take_turns(List.filled(7, Choice.drop(4, 1)))
+    wait(5s)
+    expect heard() == List.filled(6, "clink . .").join(" ")
   })
 }

@@ -11,7 +11,7 @@ import ./move_log { MoveLog }
 import ./narration
 import ./scoreboard { Scoreboard }
 import ./sounds
-import ./tunes { Beat }
+import ./tunes
 
 pub view RoundView(code: Str, round: Round) {
   var picked: Slot? = none
@@ -28,13 +28,7 @@ pub view RoundView(code: Str, round: Round) {
   task listen {
     restart on round.sight.events.size
 
-    var tune = List<Beat>()
-    if round.sight.events.size > @moves_heard and round.sight.events.last() is some(event) {
-      tune = tunes.of_move(event.action)
-    }
-
-    if round.sight.turn == round.sight.seat { tune.push(:turn_chime) }
-    sounds.play(tune)
+    sounds.play(tunes.since(round.sight, @moves_heard))
     @moves_heard = round.sight.events.size
   }
 

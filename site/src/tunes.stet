@@ -1,9 +1,20 @@
-// What a move sounds like, one beat after another.
+// What a game sounds like, one beat after another.
 import ../../share/pie { Slot }
-import ../../share/sight { Action, Glimpse }
+import ../../share/sight { Action, Glimpse, Sight }
 import ../../share/turns { Handful }
 
 pub type Beat = clink | door_bell | turn_chime | rest
+
+// A hidden tab can get several moves at once. One that has been asleep for longer than a round at a
+// full booth plays just that much, and not minutes of old coins.
+const longest_catch_up = 6
+
+pub fn since(sight: Sight, moves_heard: Int) -> List<Beat> {
+  first = moves_heard.clamp(sight.events.size - longest_catch_up, sight.events.size)
+  var tune = sight.events[first..].flat_map(event => of_move(event.action))
+  if sight.turn == sight.seat { tune.push(:turn_chime) }
+  tune
+}
 
 // The rests let the coins land before whatever comes next.
 pub fn of_move(action: Action) -> List<Beat> {
