@@ -1,6 +1,7 @@
 // Playing through the page. Every figure here was worked out by hand from the sample wall.
 import test_tabs { BrowserTab, css }
 import server/scenarios { wait }
+import ../share/sight { Action, Event, Glimpse }
 import ./main { play }
 import ./playing { Party, party_of }
 
@@ -55,6 +56,9 @@ test "three friends pay for a slice, and each sees only their own side of it" {
     expect ann.texts(css(".score")) == ["0", "0", "7"]
     expect ann.count(css(".served")) == 1
       and ann.attribute(css("#plate-2 .served"), "aria-label") == "Apple"
+    expect ann.attribute(css(".served"), "data-tip") == "Apple, 7 points"
+    expect ann.texts(css(".window.open .plaque b")) == ["2"]
+    expect cy.texts(css(".log .secret")) == ["You peeked at No. 2 Apple and saw 3 coins."]
     expect bo.texts(css("[aria-current] .who b")) == ["ann"]
     expect ann.is_visible("You can't place 2 coins that you heard fall.")
     expect bo.is_visible("Every coin is accounted for.")
@@ -79,9 +83,47 @@ test "the page offers only the moves that the server would allow" {
 
     take_turn(bo, 6, "Drop 3")
     expect ann.is_disabled("Window 6") and ann.is_disabled("Drop 1")
+    expect ann.texts(css("#note-5")) == ["Paid: bo 3"]
     take_turn(ann, 1, "Drop 1")
     bo.click("Window 1")
     expect bo.is_disabled("Drop 3") and not bo.is_disabled("Drop 2")
+  })
+}
+
+test "each button sends its own move, to the window that was chosen" {
+  slot = each(0..6)
+  (button, action) = each(
+    ("Drop 1", Action.dropped(slot, 1)),
+    ("Drop 2", Action.dropped(slot, 2)),
+    ("Drop 3", if slot == 5 { Action.opened(5, 3) } else { Action.dropped(slot, 3) }),
+    ("Peek for 1", Action.peeked(Glimpse { slot, total: 0 })),
+  )
+
+  play(() => {
+    party = party_of(["ann", "bo"])
+    take_turn(tab_at(party, 1), slot + 1, button)
+    expect party.sight(1).events == [Event { seat: 1, action }]
+  })
+}
+
+test "the tray says what to do next, down to a player's last coin" {
+  play(() => {
+    party = party_of(["ann", "bo"], coins: 4)
+    bo = tab_at(party, 1)
+    (prompt, chosen) = (css(".prompt"), css(`[aria-pressed="true"] .flavor`))
+    expect bo.texts(prompt) == ["Choose a window"]
+    expect [1, 2, 3].map(n => bo.count(css(".moves button:nth-child({n}) .coin"))) == [1, 2, 3]
+    bo.click("Window 4")
+    expect bo.texts(prompt) == ["No. 4 Pecan"] and bo.texts(chosen) == ["Pecan"]
+
+    bo.click("Drop 3")
+    wait(2s)
+    expect bo.texts(prompt) == ["Listen for the coins"] and bo.count(chosen) == 0
+
+    party.take_turns([:peek(0)])
+    wait(2s)
+    take_turn(bo, 1, "Drop 1")
+    expect bo.texts(prompt) == ["Sit back while the others finish"]
   })
 }
 
@@ -101,9 +143,17 @@ test "the clock counts a turn down, and a player can leave the game" {
     ann = tab_at(party_of(["ann", "bo"]), 0)
     wait(45500ms)
     expect ann.texts(css(".countdown")) == ["1:15"]
-    wait(85s)
+    wait(64s)
+    expect ann.count(css(".urgent")) == 0
+    wait(1s)
+    expect ann.texts(css(".urgent")) == ["0:10"]
+    wait(20s)
     expect ann.texts(css(".news")) == ["bo ran out of time and lost a coin."]
     expect ann.texts(css(".countdown")) == ["1:50"]
+    ann.click("Leave the game")
+    ann.click("Cancel")
+    wait(1s)
+    expect ann.is_visible("You have 12 coins.")
     ann.click("Leave the game")
     ann.click("Leave")
     expect ann.texts(css(".news")) == ["You left the game and lost 12 coins."]

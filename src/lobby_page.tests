@@ -2,7 +2,9 @@
 import test_tabs { css, open_tab }
 import server/scenarios { wait }
 import ./account { join_by_form, joined }
+import ./game_page { tab_at }
 import ./main { play }
+import ./playing { Party, stock_sample_wall }
 import ./seating { booth_with }
 
 with scenarios, test_tabs
@@ -74,8 +76,47 @@ test "the host seats a regular, removes a player and closes the booth" {
     expect friend.texts(css(".seats .name")) == ["ann", "Mabel"]
     expect friend.is_visible("The host has removed you from this booth.")
     host.click("Close this booth")
+    host.click("Cancel")
+    wait(1s)
+    expect host.address() == address
+    host.click("Close this booth")
     host.click("Close it")
     wait(1s)
     expect host.address() == "/" and friend.has_text(css("h1"), "There's no booth with that code")
+  })
+}
+
+test "the host starts a game for two, with the wall and the coins that the lobby showed" {
+  play(() => {
+    (ann, bo) = (joined("ann"), joined("bo"))
+    party = Party { code: booth_with(ann, [bo]), players: [ann, bo] }
+    (host, friend) = (tab_at(party, 0), tab_at(party, 1))
+    expect friend.texts(css("h1")) == ["ann's booth"]
+    expect friend.texts(css(".seats .badge")) == ["Host", "You"]
+    expect host.count(css(".seats button")) == 1 and friend.count(css(".seats button")) == 0
+
+    (wall, coins) = (friend.texts(css(".window")), friend.texts(css(".bill dd"))[0])
+    host.click("Start the game")
+    wait(2s)
+    expect friend.texts(css("h1")) == ["Your turn"] and friend.texts(css(".window")) == wall
+    expect friend.texts(css(".purse")) == ["{coins} coins", "{coins} coins"]
+  })
+}
+
+test "regulars fill a booth, share its coins, and play with no clock" {
+  play(() => {
+    ann = joined("ann")
+    code = booth_with(ann, [])
+    stock_sample_wall(ann, code)
+    host = tab_at(Party { code, players: [ann] }, 0)
+    for coins_each in ["21", "14", "11", "9", "7"] {
+      host.click("Seat a regular")
+      wait(1s)
+      expect host.texts(css(".bill dd"))[0] == coins_each
+    }
+
+    expect not host.is_visible("Seat a regular")
+    host.click("Start the game")
+    expect host.texts(css("h1")) == ["Mabel's turn"] and host.count(css(".countdown")) == 0
   })
 }

@@ -26,6 +26,27 @@ test "the first screen lists a person's own games, with their turns first" {
   })
 }
 
+test "the record adds up over several games, and each game links to its own booth" {
+  play(() => {
+    (ann, bo) = (joined("ann"), joined("bo"))
+    (older, newer) = (party_with([ann, bo], coins: 6), party_with([ann, bo], coins: 3))
+    older.take_turns([:drop(1, 3), :drop(1, 3), :drop(0, 3), :drop(0, 3)])
+    wait(1m)
+    newer.take_turns([:drop(2, 3), :drop(2, 3)])
+    (started, waiting) = (party_with([ann, bo]).code, booth_with(ann, []))
+
+    tab = ann.open_tab("/")
+    expect tab.texts(css(".stats dd")) == ["2", "3", "10 pts"]
+    links: [(Str, Str)] = [
+      (".booths li:nth-child(1) a", started),
+      (".booths li:nth-child(2) a", waiting),
+      ("tbody tr:nth-child(1) a", newer.code),
+      ("tbody tr:nth-child(2) a", older.code),
+    ]
+    for (link, code) in links { expect tab.attribute(css(link), "href") == "/booth/{code}" }
+  })
+}
+
 test "someone who has never finished a game is shown how to play" {
   play(() => {
     tab = joined("ann").open_tab("/")

@@ -24,14 +24,17 @@ pub fn party_of(names: [Str], coins: StartingCoins = 12) -> Party {
 pub fn party_with(players: [TestClient], coins: StartingCoins = 12) -> Party {
   host = players[0]
   code = booth_with(host, players[1..])
-  for slot, slice in lobby(host, code).wall {
-    _ = host.send(Server.hosting.fill_window(code, slot, Edit.of(slice, sample_wall()[slot])))
-  }
-
+  stock_sample_wall(host, code)
   rules = Edit.of(HouseRules {}, HouseRules { coins_each: coins })
   _ = host.send(Server.hosting.set_rules(code, rules))
   host.send(starting(host, code))
   Party { code, players }
+}
+
+pub fn stock_sample_wall(host: TestClient, code: Str) {
+  for slot, slice in lobby(host, code).wall {
+    _ = host.send(Server.hosting.fill_window(code, slot, Edit.of(slice, sample_wall()[slot])))
+  }
 }
 
 pub fn Party.round(self, seat: Int) -> Round {

@@ -22,13 +22,20 @@ pub view Countdown(deadline: Moment) {
     }
   }
 
-  live seconds = max(0, (deadline - @now - @lead).ms().ceil_div(1000))
+  live seconds = seconds_left(deadline, @now, @lead)
 
   <p class="countdown" class.urgent={@seconds <= 10} role="timer" aria-label="Time left">
     <Icon name={icons.timer}/>
     {clock_face(@seconds)}
   </p>
 }
+
+fn seconds_left(deadline: Moment, device_time: Moment, lead: Duration) -> Int {
+  max(0, (deadline - device_time - lead).ms().ceil_div(1000))
+}
+
+expect seconds_left(Moment.epoch() + 2m, Moment.epoch(), lead: 30s) == 90
+expect seconds_left(Moment.epoch() + 2m, Moment.epoch(), lead: 3m) == 0
 
 fn clock_face(seconds: Int) -> Text {
   if seconds >= 3600 { return "{seconds / 3600} h {seconds % 3600 / 60} min" }
