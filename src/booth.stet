@@ -44,7 +44,7 @@ pub fn Booth.is_full(self) -> Bool { @players.size == max_players }
 
 pub fn Booth.is_finished(self) -> Bool { @game is some(game) and game.is_over() }
 
-pub fn Booth.unseat(edit self, id: Str) { @players.retain(player => player.id() != id) }
+pub fn Booth.unseat(edit self, leaver: Player) { @players.retain(player => player != leaver) }
 
 // When the house steps in, if it's still the same turn.
 pub fn Booth.deadline(self) -> Moment? {

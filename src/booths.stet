@@ -25,6 +25,19 @@ pub data Round { diners: List<Diner>, sight: Sight, deadline: Moment?, rematch_h
 pub type Stage = waiting(Lobby) | started(Round)
 
 export query show(user: User, db: State, code: Text) -> Stage {
+  spec saved = db.saved_booth(code)
+
+  // A started game is shown to all of its players and nobody else, each from their own seat.
+  claim if saved is some(row) and row.game is some(game) {
+    succeeds == row.players.has(:person(user.id))
+      and if succeeds {
+        result is :started(round)
+          and row.players.get(round.sight.seat) == :person(user.id)
+          and round.sight == game.seen_by(round.sight.seat)
+          and round.deadline == row.deadline()
+      }
+  }
+
   booth = db.booth_to_see(user, code)
   diners = diners_at(db, user, booth)
   if state.own_sight(user, booth) is some(sight) {

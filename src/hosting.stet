@@ -85,12 +85,11 @@ export mutation remove_player(user: User, edit db: State, code: Text, player_id:
     fail calls.invalid("You're the host, so close the booth instead.")
   }
 
-  if not booth.players.any(player => player.id() == player_id) {
-    fail calls.invalid("They've already left.")
-  }
+  removed = booth.players.first_where(player => player.id() == player_id)
+    else fail calls.invalid("They've already left.")
 
-  if booth.seat_of(player_id) is not none { booth.barred.push(player_id) }
-  booth.unseat(player_id)
+  if removed is :person(_) { booth.barred.push(player_id) }
+  booth.unseat(removed)
   db.put_booth(code, booth)
 }
 

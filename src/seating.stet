@@ -17,6 +17,6 @@ export mutation leave(user: User, edit db: State, code: Text) {
     fail calls.invalid("You're the host, so close the booth instead.")
   }
 
-  booth.unseat(user.id)
+  booth.unseat(:person(user.id))
   db.put_booth(code, booth)
 }

@@ -86,13 +86,16 @@ pub State is saved_state.Stored {
       booth_rules.only_host_sets_up(was, booth, tx.user_id)
     })
 
-    tx.guard_rule("only the host sets up, starts or closes a booth", only_host_sets_up)
+    kept_set_up =
+      tx.keeps_rule("only the host sets up, starts or closes a booth", only_host_sets_up)
+    proved require kept_set_up
 
     people_seat_themselves = booths.all_changes(before.booths, (_, was, booth) => {
       booth_rules.people_seat_themselves(was, booth, tx.user_id)
     })
 
-    tx.guard_rule("nobody is seated by someone else", people_seat_themselves)
+    kept_seats = tx.keeps_rule("nobody is seated by someone else", people_seat_themselves)
+    proved require kept_seats
 
     starts_as_posted = booths.all_changes(before.booths, (_, was, booth) => {
       booth_rules.game_starts_as_posted(was, booth)
