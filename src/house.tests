@@ -1,4 +1,8 @@
+import calls { Edit }
+import tasks
 import server/scenarios { kill, start, wait }
+import ../share/house_rules { HouseRules, Pace }
+import ../share/sight { Event }
 import ./account { joined }
 import ./hosting
 import ./main { play }
@@ -18,6 +22,50 @@ test "a turn that isn't taken in time costs a coin, and each turn has a full clo
     expect party.sight(0).turn == 1 and party.sight(0).purses == [11, 10]
     expect party.players[0].send(Server.playing.take_turn(party.code, 1, :drop(0, 2))) fails e
       and e.message.contains("moved on")
+  })
+}
+
+test "a turn lasts as long as the host chose" {
+  (pace, limit) = each((Pace.brisk, 30s), (Pace.relaxed, 2m), (Pace.daily, 24h))
+  play(() => {
+    (ann, bo) = (joined("ann"), joined("bo"))
+    party = Party { code: booth_with(ann, [bo]), players: [ann, bo] }
+    _ = ann.send(Server.hosting.set_rules(party.code, Edit.of(HouseRules {}, HouseRules { pace })))
+    ann.send(starting(ann, party.code))
+    wait(limit - 1s)
+    expect party.sight(0).events.is_empty()
+    wait(3s)
+    expect party.sight(0).events == [Event { seat: 1, action: :missed }]
+  })
+}
+
+test "a drop at the deadline either counts or is missed, and never both" {
+  early = each(1s, 5ms, 2ms, 0ms, -1s)
+  play(() => {
+    party = party_of(["ann", "bo"])
+    (bo, deadline) = (party.players[1], party.round(1).deadline else never)
+    wait(deadline - early - bo.send(Server.playing.time()))
+    drop = Server.playing.take_turn(party.code, 0, :drop(5, 3))
+    counted = simulate(only: [], () => bo.post_call(drop)).status() == 200
+    wait(5s)
+    sight = party.sight(0)
+    expect sight.events
+      == [Event { seat: 1, action: if counted { :opened(5, 3) } else { :missed } }]
+    expect sight.purses == [12, if counted { 9 } else { 11 }]
+    if early == 1s or early == -1s { expect counted == (early == 1s) }
+  })
+}
+
+test "when everyone gives up at once, each loses just their own purse" {
+  play(() => {
+    party = party_of(["ann", "bo", "cy"])
+    leave = Server.playing.give_up(party.code)
+    replies = simulate(only: [], () => tasks.map_index(3, i => party.players[i].post_call(leave)))
+    expect replies.all(reply => reply.status() == 200)
+    sight = party.sight(0)
+    expect sight.turn is none
+    expect sight.events.sorted_by(event => event.seat)
+      == List.filled_by(3, seat => Event { seat, action: :gave_up(12) })
   })
 }
 

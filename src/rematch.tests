@@ -1,10 +1,13 @@
+import calls { Edit }
 import tasks
 import test_tabs { css }
 import server/scenarios { wait }
+import ../share/house_rules { HouseRules }
+import ./account { joined }
 import ./game_page { tab_at }
 import ./main { play }
 import ./playing { Party, party_of }
-import ./seating { lobby }
+import ./seating { booth_with, lobby, starting }
 
 with scenarios
 
@@ -76,5 +79,33 @@ test "a rematch waits for the end of the game, and one that's closed can be repl
     party.take_turns([:peek(0), :peek(0)])
     ann.send(Server.hosting.close(ann.send(again)))
     expect lobby(bo, bo.send(again)).may_host
+  })
+}
+
+test "a rematch keeps the house rules and the regulars, on a new wall, and seats nobody else" {
+  play(() => {
+    (ann, bo) = (joined("ann"), joined("bo"))
+    (code, rules) = (booth_with(ann, [bo]), HouseRules { coins_each: 1, pace: :brisk })
+    _ = ann.send(Server.hosting.set_rules(code, Edit.of(HouseRules {}, rules)))
+    ann.send(Server.hosting.add_regular(code))
+    first_wall = lobby(ann, code).wall
+    ann.send(starting(ann, code))
+    wait(2m)
+
+    expect joined("mal").send(Server.rematch.join(code)) fails e and e.kind is :not_found
+    next = lobby(bo, bo.send(Server.rematch.join(code)))
+    expect next.may_host and next.rules == rules and next.wall != first_wall
+    expect next.diners.map(diner => diner.name) == ["bo", "Mabel"]
+  })
+}
+
+test "a rematch is no way back for someone whom its host has removed" {
+  play(() => {
+    party = finished_party()
+    (ann, bo, again) = (party.players[0], party.players[1], Server.rematch.join(party.code))
+    next = ann.send(again)
+    _ = bo.send(again)
+    ann.send(Server.hosting.remove_player(next, lobby(ann, next).diners[1].id))
+    expect lobby(bo, bo.send(again)).diners.map(diner => diner.name) == ["ann"]
   })
 }

@@ -4,7 +4,9 @@ import server/scenarios { TestClient }
 import ./account { joined }
 import ./booths { Lobby }
 import ./main { play }
+import ./playing { party_of }
 import ./hosting
+import ./rematch
 
 with scenarios
 
@@ -88,6 +90,18 @@ test "nobody is in more than 20 unfinished booths" {
     for _ in 0..20 { _ = booth_with(ann, []) }
     expect booth_with(ann, []) fails e and e.message.contains("20 booths")
     expect booth_with(bo, [ann]) fails e and e.message.contains("20 booths")
+  })
+}
+
+test "a game counts toward the 20 until it's over" {
+  play(() => {
+    party = party_of(["ann", "bo"], coins: 1)
+    ann = party.players[0]
+    for _ in 0..19 { _ = booth_with(ann, []) }
+    expect booth_with(ann, []) fails e and e.message.contains("20 booths")
+    party.take_turns([:peek(0), :peek(0)])
+    _ = booth_with(ann, [])
+    expect ann.send(Server.rematch.join(party.code)) fails e and e.message.contains("20 booths")
   })
 }
 
