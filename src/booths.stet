@@ -54,18 +54,14 @@ export query show(user: User, db: State, code: Text) -> Stage {
   })
 }
 
-// Namesakes are numbered, so that it's always plain who made a move. The page calls its reader
-// "You", so that name is always taken.
 pub fn diners_at(db: State, user: User, booth: Booth) -> List<Diner> {
-  names = booth.players.map(player => name_of(db, player))
+  names = numbered(booth.players.map(player => name_of(db, player)))
   var diners = List<Diner>()
   for seat, name in names {
     id = booth.players[seat].id()
-    namesakes =
-      names[..seat].count(earlier => earlier == name) + (if name == "You" { 1 } else { 0 })
     diners.push(Diner {
       id,
-      name: if namesakes == 0 { name } else { "{name} ({namesakes + 1})" },
+      name,
       is_you: id == user.id,
       is_host: id == booth.host_id,
       is_regular: booth.players[seat] is :regular(_),
@@ -73,6 +69,26 @@ pub fn diners_at(db: State, user: User, booth: Booth) -> List<Diner> {
   }
 
   diners
+}
+
+// Namesakes are numbered, so that it's always plain who made a move. The page calls its reader
+// "You", so that name is always taken.
+fn numbered(names: [Text]) -> List<Text> {
+  claim result.size == names.size
+  claim every i, name in result { name != "You" and every j in 0..i { result[j] != name } }
+
+  var shown = List<Text>()
+  for name in names {
+    var label = copy name, number = 1
+    while label == "You" or shown.has(label) {
+      number += 1
+      label = "{name} ({number})"
+    }
+
+    shown.push(label)
+  }
+
+  shown
 }
 
 fn name_of(db: State, player: Player) -> Text {

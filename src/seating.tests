@@ -1,10 +1,11 @@
 import calls { ExportCall }
 import tasks
-import server/scenarios { TestClient }
+import server/scenarios { TestClient, anonymous }
 import ./account { joined }
 import ./booths { Lobby }
 import ./main { play }
 import ./playing { party_of }
+import ./guests
 import ./hosting
 import ./rematch
 
@@ -113,4 +114,15 @@ test "a game doesn't start with a player whom the host hasn't seen" {
     joined("mal").send(Server.seating.sit(code))
     expect ann.send(from_old_screen) fails e and e.message.contains("just come or gone")
   })
+}
+
+test "a name that looks numbered doesn't pass for another player's" {
+  play(() => {
+    (ann, guests) = (joined("ann"), ["ann (2)", "ann", "You"].map(name => guest_named(name)))
+    expect names(ann, booth_with(ann, guests)) == ["ann", "ann (2)", "ann (3)", "You (2)"]
+  })
+}
+
+fn guest_named(name: Str) -> TestClient {
+  anonymous().with_login(anonymous().post_call(Server.guests.enter(name)))
 }
