@@ -14,11 +14,13 @@ Playing
 - No coin is ever refunded, and no move is ever taken back.
 - A peek shows the window's true total at that moment.
 - The game ends when the pie or the coins run out, and no sooner.
-- The slices, the prices and the players don't change once a game has started.
+- A game starts with the wall, the players and the coins that its lobby showed. The slices, the prices and the players don't change after that.
+- The house never drops or peeks for a person, and never cuts their turn short.
 
 Who may see what
 - A player sees their own drops and peeks, how many coins everyone has dropped, and every purse and plate.
 - Nobody sees which window another player chose unless it has opened. That includes the host, the staff and the house's regulars.
+- No sound depends on which window was chosen, since friends may be in the same room.
 - Someone who has a booth's code sees its slices and who is waiting there. Once its game starts, only its players see any of it.
 
 Who may do what

@@ -75,7 +75,9 @@ pub fn diners_at(db: State, user: User, booth: Booth) -> List<Diner> {
 // "You", so that name is always taken.
 fn numbered(names: [Text]) -> List<Text> {
   claim result.size == names.size
-  claim every i, name in result { name != "You" and every j in 0..i { result[j] != name } }
+  claim every i, name in result {
+    name != "You" and every j in 0..i { result[j] != name }
+  }
 
   var shown = List<Text>()
   for name in names {

@@ -1,4 +1,5 @@
-// What each player may know of a game. `seen_by` is the only way to read its moves.
+// What each player may know of a game. `seen_by` is the only function that gives out its moves, and
+// main.stet rules out the ways to infer them.
 part of game
 
 pub fn Game.seen_by(self, seat: Seat) -> Sight {
