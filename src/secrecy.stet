@@ -65,6 +65,14 @@ fn Move.seen_by(self, seat: Seat, takers: [Seat?]) -> Action {
 }
 
 fn Deed.in_full(self) -> Action {
+  // `seen_by`'s claim calls this too, so a slip here would otherwise be in both.
+  claim match self {
+    :dropped(slot, _) | :opened(slot, _) => window_named(result) == slot
+    :peeked(slot, total) =>
+      result is :peeked(some(seen)) and seen.slot == slot and seen.total == total
+    :missed | :gave_up(_) => true
+  }
+
   match self {
     :dropped(slot, coins) => :dropped(slot, coins)
     :opened(slot, coins) => :opened(slot, coins)
@@ -74,6 +82,7 @@ fn Deed.in_full(self) -> Action {
   }
 }
 
+// A player is shown exactly the same of any two games that differ only in the others' secrets.
 pub proof fn keeps_choices_secret(real: Game, other: Game, seat: Seat) {
   require real.looks_like(other, seat)
 

@@ -104,7 +104,13 @@ test "a game only goes forward, with the same players" {
   expect rule_broken_in_game("ann", booth => booth.rules.pace = :brisk) == rule
 
   started = Booth { ..anns_booth(), game: posted_game() }
-  expect rule_broken_in(started, "ann", booth => booth.game = Game(sample_wall(), 2, 21, 0)) == rule
+  swapped = each(
+    Game(sample_wall(), 2, 21, 0),
+    Game(sample_wall(), 2, 20, 1),
+    Game(sample_wall().reversed(), 2, 21, 1),
+  )
+
+  expect rule_broken_in(started, "ann", booth => booth.game = swapped) == rule
 }
 
 // The rule above would refuse these first, so this asks the rule itself.
