@@ -6,8 +6,8 @@ import ../share/house_rules { HouseRules }
 import ./account { joined }
 import ./game_page { tab_at }
 import ./main { play }
-import ./playing { Party, party_of }
-import ./seating { booth_with, lobby, starting }
+import ./playing { Party, party_of, party_with }
+import ./seating { booth_with, guest_named, lobby, starting }
 
 with scenarios
 
@@ -59,6 +59,15 @@ test "a player called You isn't mistaken for the reader when the pie runs out" w
     tab = tab_at(party, 0)
     expect tab.texts(css("h1")) == ["You (2) wins with 19 points"]
     expect tab.is_visible("The pie has run out.") and tab.texts(css(".score")) == ["17", "19"]
+  })
+}
+
+test "a rematch's host goes by the name that they had in the game" {
+  play(() => {
+    party = party_with(["Sam", "Sam", "bo"].map(name => guest_named(name)), coins: 1)
+    party.take_turns([:peek(0), :peek(0), :peek(0)])
+    _ = party.players[1].send(Server.rematch.join(party.code))
+    expect party.round(2).rematch_host == "Sam (2)"
   })
 }
 

@@ -123,6 +123,15 @@ test "a name that looks numbered doesn't pass for another player's" {
   })
 }
 
-fn guest_named(name: Str) -> TestClient {
+test "a stray space or an invisible mark doesn't make a name a different one" {
+  play(() => {
+    guests = ["ann ", "You ", "\u{202e}nna", "a\u{200b}nn"].map(name => guest_named(name))
+    ann = joined("ann")
+    expect names(ann, booth_with(ann, guests))
+      == ["ann", "ann (2)", "You (2)", "nna", "a\u{200b}nn (3)"]
+  })
+}
+
+pub fn guest_named(name: Str) -> TestClient {
   anonymous().with_login(anonymous().post_call(Server.guests.enter(name)))
 }
