@@ -6,6 +6,7 @@ import ../share/sight { Sight }
 import ./account
 import ./booth { Booth, Player }
 import ./rematch
+import ./spelling
 import ./state { State }
 
 pub data Diner { key id: Text, name: Text, is_you: Bool, is_host: Bool, is_regular: Bool }
@@ -76,7 +77,8 @@ pub fn diners_at(db: State, user: User, booth: Booth) -> List<Diner> {
 fn numbered(names: [Text]) -> List<Text> {
   claim result.size == names.size
   claim every i, name in result {
-    name != "You" and every j in 0..i { result[j] != name }
+    spelling.key(name) != spelling.key("You")
+      and every j in 0..i { spelling.key(result[j]) != spelling.key(name) }
   }
 
   var shown = List<Text>()

@@ -11,6 +11,7 @@ import server/config
 import server/earlier_pages
 import server/http
 import server/saved_state
+import ./account
 import ./booths
 import ./game
 import ./house
@@ -44,6 +45,9 @@ claim never uses game.Game.seen_by except [state.own_sight, house.play_for]
 claim never uses state.own_sight except [booths.show, my_games.open, my_games.past]
 claim never uses game.Game.play except [playing.take_turn, house.play_for]
 claim never uses game.Game.continues except [state.State.rules]
+
+// Players are only named to each other by `diners_at`, which tells namesakes apart.
+claim never uses account.name_of except [booths.diners_at, account.my_name, people.list]
 
 fn main() {
   system.private_file_modes()  // so that this machine's other users can't read what it saves

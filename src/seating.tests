@@ -132,6 +132,25 @@ test "a stray space or an invisible mark doesn't make a name a different one" {
   })
 }
 
+// These are the spaces, the line breaks, the controls and the marks that set a direction.
+const unseen_ranges = [
+  (0, 0x20), (0x7f, 0xa0), (0x61c, 0x61c), (0x2000, 0x200a), (0x200e, 0x200f), (0x2028, 0x202f),
+  (0x2066, 0x2069),
+]
+
+test "nothing unseen in a name reaches the sentences that it's put in" {
+  (first, last) = unseen_ranges[each(0..unseen_ranges.size)]
+  play(() => {
+    ann = joined("ann")
+    for code in first..=last {
+      unseen = Char.of(code) else never
+      booth = booth_with(guest_named("{unseen}ann{unseen}"), [ann])
+      expect names(ann, booth) == ["ann", "ann (2)"]
+      ann.send(Server.seating.leave(booth))
+    }
+  })
+}
+
 pub fn guest_named(name: Str) -> TestClient {
   anonymous().with_login(anonymous().post_call(Server.guests.enter(name)))
 }
