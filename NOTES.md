@@ -32,7 +32,7 @@ Who may do what
 - Play goes round in the order that people sat down, and the host goes last. Anyone with no coins is skipped.
 - A player whom the host removes can't come back to that booth.
 - Nobody can be in more than 20 unfinished booths.
-- Players who share a name are numbered, as in "Ann (2)".
+- Players who share a name are numbered, as in "Ann (2)", and so is one called "You". Case, spacing and invisible characters don't make a name different, and a name with nothing visible in it is shown as "Someone".
 - Each turn has a time limit, which the host chooses. Missing it costs a coin, and the third miss in a row costs the whole purse. If the server is down, a game loses at most one turn.
 - A player can give up at any time. They lose their coins and keep their plate, which can still win.
 - Unless the host chooses a number, the players share a quarter more coins than the whole wall costs.

@@ -42,7 +42,8 @@ export query show(user: User, db: State, code: Text) -> Stage {
   booth = db.booth_to_see(user, code)
   diners = diners_at(db, user, booth)
   if state.own_sight(user, booth) is some(sight) {
-    rematch_host = rematch.host_name(db, user, booth)
+    next_host = rematch.host_id(db, user, booth)
+    rematch_host = diners.first_where(diner => next_host == diner.id)?.name
     return :started(Round { diners, sight, deadline: booth.deadline(), rematch_host })
   }
 
@@ -84,7 +85,7 @@ fn numbered(names: [Text]) -> List<Text> {
   var shown = List<Text>()
   for name in names {
     var label = copy name, number = 1
-    while label == "You" or shown.has(label) {
+    while reads_like(label, "You") or shown.any(other => reads_like(label, other)) {
       number += 1
       label = "{name} ({number})"
     }
@@ -94,6 +95,8 @@ fn numbered(names: [Text]) -> List<Text> {
 
   shown
 }
+
+fn reads_like(name: Str, other: Str) -> Bool { spelling.key(name) == spelling.key(other) }
 
 fn name_of(db: State, player: Player) -> Text {
   match player {

@@ -1,7 +1,6 @@
 // Playing again. The first player to ask hosts the next booth, and the rest follow if they like.
 import calls
 import server/backend { Tx, User }
-import ./account
 import ./booth { Booth }
 import ./hosting
 import ./seating
@@ -24,9 +23,9 @@ export mutation join(user: User, edit db: State, edit tx: Tx, code: Text) -> Tex
   new_code
 }
 
-pub fn host_name(db: State, user: User, finished: Booth) -> Text? {
+pub fn host_id(db: State, user: User, finished: Booth) -> Text? {
   (_, next) = try next_booth(db, user, finished)
-  account.name_of(db, next.host_id)
+  next.host_id
 }
 
 // This is none if that booth has been closed, or has started without this user.
