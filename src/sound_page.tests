@@ -84,3 +84,17 @@ test "a tab that has fallen far behind plays only the last six moves" {
     expect heard() == List.filled(6, "clink . .").join(" ")
   })
 }
+
+test "a quick drop waits for the coins before it to land" {
+  play(() => {
+    party = party_of(["ann", "bo", "cy", "di"])
+    _ = party.players[0].open_tab("/booth/{party.code}")
+    party.take_turns([:drop(3, 3)])
+    wait(400ms)
+    party.take_turns([:drop(4, 2)])
+    wait(400ms)
+    expect heard() == "clink clink clink . ."
+    wait(2s)
+    expect heard() == "clink clink clink . . clink clink . ."
+  })
+}
