@@ -1,7 +1,7 @@
 // What each player's page plays.
 import test_tabs
 import server/scenarios { wait }
-import ../share/turns { Choice }
+import ../share/turns { Choice, Handful }
 import ../site/src/sounds { Speaker }
 import ../site/src/tunes { Beat }
 import ./game_page { tab_at }
@@ -96,5 +96,35 @@ test "a quick drop waits for the coins before it to land" {
     expect heard() == "clink clink clink . ."
     wait(2s)
     expect heard() == "clink clink clink . . clink clink . ."
+  })
+}
+
+type Ticks = Int where 1 <= it <= 30
+
+const tick = 50ms
+
+test "however quickly moves come, each coin is heard, and one tune at a time" (
+  moves: [(Handful, Ticks); 5],
+) {
+  play(() => {
+    party = party_of(["ann", "bo", "cy"], coins: 30)
+    _ = party.players[0].open_tab("/booth/{party.code}")
+    var tunes_heard = 0, quiet_from = Clock.now()
+    for slot, (coins, pause) in moves {
+      party.take_turns([:drop(slot, coins)])
+      for _ in 0..(if slot == 4 { 200 } else { Int(pause) }) {
+        for call in Speaker.play.calls[tunes_heard..] {
+          // A tune may have begun up to a tick before this notices it.
+          expect Clock.now() + 2 * tick >= quiet_from
+          quiet_from = Clock.now() + 280ms * call.args.tune.size
+          tunes_heard += 1
+        }
+
+        wait(tick)
+      }
+    }
+
+    drops = moves.map(((coins, _)) => "{"clink ".repeat(coins)}. .")
+    expect heard().replace(" turn_chime", "") == drops.join(" ")
   })
 }
