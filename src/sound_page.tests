@@ -3,7 +3,7 @@ import test_tabs
 import server/scenarios { wait }
 import ../share/turns { Choice, Handful }
 import ../site/src/sounds { Speaker }
-import ../site/src/tunes { Beat }
+import ../site/src/tunes { Beat, beat_length }
 import ./game_page { tab_at }
 import ./main { play }
 import ./playing { party_of }
@@ -116,7 +116,7 @@ test "however quickly moves come, each coin is heard, and one tune at a time" (
         for call in Speaker.play.calls[tunes_heard..] {
           // A tune may have begun up to a tick before this notices it.
           expect Clock.now() + 2 * tick >= quiet_from
-          quiet_from = Clock.now() + 280ms * call.args.tune.size
+          quiet_from = Clock.now() + beat_length * call.args.tune.size
           tunes_heard += 1
         }
 

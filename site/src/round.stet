@@ -24,12 +24,19 @@ pub view RoundView(code: Str, round: Round) {
   }
 
   var moves_heard = round.sight.events.size
+  var quiet_from = Clock.monotonic()
 
   task listen {
     restart on round.sight.events.size
 
-    sounds.play(tunes.since(round.sight, @moves_heard))
+    // Coins can't be counted if they fall among those of the move before.
+    still_playing = @quiet_from - Clock.monotonic()
+    if still_playing > 0s { await sleep(still_playing) }
+
+    tune = tunes.since(round.sight, @moves_heard)
+    sounds.play(tune)
     @moves_heard = round.sight.events.size
+    @quiet_from = Clock.monotonic() + tunes.beat_length * tune.size
   }
 
   <title>{headline(round)}</title>

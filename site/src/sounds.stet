@@ -9,8 +9,6 @@ live muted = storage.slot("muted", false, area: :device)
 
 var audio: AudioContext? = none
 
-const seconds_per_beat = 0.28
-
 // A test listens through this.
 pub port Speaker {
   wake()
@@ -24,7 +22,7 @@ pub BrowserSpeaker is Speaker {
 
   fn play(self, tune: List<Beat>) {
     for i, beat in tune {
-      delay = F64(i) * seconds_per_beat
+      delay = F64(i * tunes.beat_length.ms()) / 1000.0
       match beat {
         :clink => clink(delay)
         :door_bell => chime([784.0, 988.0, 1175.0, 1568.0], delay)

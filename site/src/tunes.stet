@@ -5,6 +5,8 @@ import ../../share/turns { Handful }
 
 pub type Beat = clink | door_bell | turn_chime | rest
 
+pub const beat_length = 280ms
+
 // A hidden tab can get several moves at once. One that has been asleep for longer than a round at a
 // full booth plays just that much, and not minutes of old coins.
 const longest_catch_up = 6
