@@ -9,6 +9,9 @@ live muted = storage.slot("muted", false, area: :device)
 
 var audio: AudioContext? = none
 
+// Audio that's allowed to start still takes a moment to.
+const longest_wake = 2s
+
 // A test listens through this.
 pub port Speaker {
   wake()
@@ -18,19 +21,8 @@ pub port Speaker {
 pub data BrowserSpeaker {}
 
 pub BrowserSpeaker is Speaker {
-  fn wake(self) { wake_audio() }
-
-  fn play(self, tune: List<Beat>) {
-    for i, beat in tune {
-      delay = F64(i * tunes.beat_length.ms()) / 1000.0
-      match beat {
-        :clink => clink(delay)
-        :door_bell => chime([784.0, 988.0, 1175.0, 1568.0], delay)
-        :turn_chime => chime([523.0, 784.0], delay)
-        :rest => {}
-      }
-    }
-  }
+  fn wake(self) { wake_and_play([]) }
+  fn play(self, tune: List<Beat>) { wake_and_play(tune) }
 }
 
 // A browser only allows sound after a click or a key, so a game calls this at each, and as it
@@ -43,33 +35,43 @@ pub fn play(tune: List<Beat>) {
   if not @muted.value { Speaker.play(tune) }
 }
 
-action wake_audio() {
-  restart if running
+action wake_and_play(tune: List<Beat>) {
+  overlap if running
 
   if @audio is none and window.supports("AudioContext") { @audio = AudioContext() }
-  if @audio is some(context) {
-    await context.resume() catch _ {}
+  context = @audio else return
+  if context.state != :running {
+    asked = Clock.monotonic()
+    await context.resume() catch _ { return }
+
+    // Until a click or a key wakes it, the tunes pile up here, and mustn't all play at once.
+    if Clock.monotonic() - asked > longest_wake { return }
+  }
+
+  for i, beat in tune {
+    start = context.current_time + F64(i * tunes.beat_length.ms()) / 1000.0
+    match beat {
+      :clink => clink(context, start)
+      :door_bell => chime(context, [784.0, 988.0, 1175.0, 1568.0], start)
+      :turn_chime => chime(context, [523.0, 784.0], start)
+      :rest => {}
+    }
   }
 }
 
 // A coin rings at a few unrelated pitches, and bounces once.
-fn clink(delay: F64) {
+fn clink(context: AudioContext, start: F64) {
   for pitch in [2637.0, 3951.0, 5920.0] {
-    ring(pitch, delay, length: 0.09)
-    ring(pitch, delay + 0.06, length: 0.2)
+    ring(context, pitch, start, length: 0.09)
+    ring(context, pitch, start + 0.06, length: 0.2)
   }
 }
 
-fn chime(pitches: [F64], delay: F64) {
-  for i, pitch in pitches { ring(pitch, delay + F64(i) * 0.11, length: 0.9) }
+fn chime(context: AudioContext, pitches: [F64], start: F64) {
+  for i, pitch in pitches { ring(context, pitch, start + F64(i) * 0.11, length: 0.9) }
 }
 
-fn ring(pitch: F64, delay: F64, length: F64) {
-  context = @audio else return
-
-  // A context that's asleep would save the sounds up, and play them all at once.
-  if context.state != :running { return }
-  start = context.current_time + delay
+fn ring(context: AudioContext, pitch: F64, start: F64, length: F64) {
   (tone, volume) = (OscillatorNode(context, frequency: pitch), GainNode(context))
   volume.gain.set_value_at_time(0.08, start)
   volume.gain.exponential_ramp_to_value_at_time(0.001, start + length)
