@@ -1,4 +1,5 @@
 // The countdown, against the time that the server will really allow.
+import test_server { NetworkMode }
 import test_tabs { BrowserTab, css }
 import server/scenarios { wait }
 import ./main { play }
@@ -24,5 +25,24 @@ test "one slow reply doesn't leave the countdown wrong for the rest of the game"
     party.take_turns([:peek(0), :peek(0)])
     wait(1m)
     expect -1s <= time_overstated(bo, party) <= 1500ms
+  })
+}
+
+test "the countdown never shows more time than there is, and is soon right again" {
+  delay = each(1s, 2s, 3500ms, 8s)
+  fault =
+    each(NetworkMode.late_reply(delay), :late_request(delay), :lost_request(1), :lost_reply(1))
+  play(() => {
+    party = party_of(["ann", "bo"])
+    bo = party.players[1].open_tab("/")
+    bo.click("Mute")
+    bo.set_network(fault, only: "playing/time")
+    bo.visit("/booth/{party.code}")
+    for _ in 0..25 {
+      expect time_overstated(bo, party) <= 1500ms
+      wait(1s)
+    }
+
+    expect time_overstated(bo, party) >= -500ms
   })
 }
