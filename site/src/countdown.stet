@@ -1,5 +1,6 @@
 // The time that's left for a turn.
 import icons { Icon }
+import tab
 import ../../src/playing
 
 pub view Countdown(deadline: Moment) {
@@ -8,9 +9,16 @@ pub view Countdown(deadline: Moment) {
   // How far the server's clock is ahead of this device's.
   var lead = 0s
 
+  // One measurement may be slow or fail, and a device's clock may be set at any time.
   task synchronize {
-    server_time = await Server.playing.time() catch _ { return }
-    @lead = server_time - Clock.now()
+    run while tab.visible
+
+    loop {
+      // Counting from the question means that a slow answer never shows more time than there is.
+      asked = Clock.now()
+      @lead = (await Server.playing.time() - asked) catch _ { @lead }
+      await sleep(10s)
+    }
   }
 
   task tick {
