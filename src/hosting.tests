@@ -1,7 +1,7 @@
 import server/scenarios { anonymous, kill, start }
 import ./account { joined }
 import ./main { play }
-import ./seating { booth_with, lobby }
+import ./seating { booth_with, lobby, starting }
 
 with scenarios
 
@@ -41,5 +41,24 @@ test "only the host fills the windows and sets the house rules" {
     expect seen.wall[4] == slice and seen.wall[..4] == first_wall[..4] and seen.rules == rules
     ann.send(Server.hosting.restock(code))
     expect lobby(bo, code).wall[4] != slice
+  })
+}
+
+test "a game doesn't start with a wall or house rules that weren't on the host's screen" {
+  is_wall_changed = each(true, false)
+  play(() => {
+    ann = joined("ann")
+    code = booth_with(ann, [joined("bo")])
+    from_old_screen = starting(ann, code)
+    if is_wall_changed {
+      ann.send(Server.hosting.restock(code))
+    } else {
+      _ = ann.send(
+        Server.hosting.set_rules(code, Edit.of(HouseRules {}, HouseRules { pace: :brisk }))
+      )
+    }
+
+    expect ann.send(from_old_screen) fails e and e.message.contains("just changed")
+    ann.send(starting(ann, code))
   })
 }
