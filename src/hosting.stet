@@ -2,7 +2,7 @@
 import calls { Edit }
 import server/backend { Now, Tx, User }
 import ../share/house_rules { HouseRules }
-import ../share/pie { Slice, Slot }
+import ../share/pie { Slice, Slot, Wall }
 import ../share/turns { min_players }
 import ./booth { Booth, Player }
 import ./chance
@@ -96,16 +96,19 @@ export mutation remove_player(user: User, edit db: State, code: Text, player_id:
 // The host has the first seat, and guests are served first.
 const first_to_play = 1
 
-// `players_seen` has the ids of those who were on the host's screen, since a start can't be undone.
-export mutation start_game(
-  user: User,
-  edit db: State,
-  now: Now,
-  code: Text,
-  players_seen: List<Text>,
-) {
+pub data Terms { player_ids: List<Text>, wall: Wall, rules: HouseRules }
+
+// `seen` is what was on the host's screen, since a start can't be undone.
+export mutation start_game(user: User, edit db: State, now: Now, code: Text, seen: Terms) {
+  claim if succeeds {
+    db.saved_booth(code) is some(started)
+      and started.game?.wall == seen.wall
+      and started.rules == seen.rules
+      and started.players.map(player => player.id()) == seen.player_ids
+  }
+
   var booth = db.booth_to_host(user, code)
-  if booth.players.map(player => player.id()) != players_seen {
+  if booth.players.map(player => player.id()) != seen.player_ids {
     fail calls.invalid("Someone has just come or gone. Check the players, and start again.")
   }
 

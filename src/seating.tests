@@ -6,7 +6,7 @@ import ./booths { Lobby }
 import ./main { play }
 import ./playing { party_of }
 import ./guests
-import ./hosting
+import ./hosting { Terms }
 import ./rematch
 
 with scenarios
@@ -23,9 +23,10 @@ pub fn lobby(person: TestClient, code: Str) -> Lobby {
   shown
 }
 
-// The call that starts a game with whoever is seated now.
+// The call that starts a game with the lobby as it is now.
 pub fn starting(person: TestClient, code: Str) -> ExportCall<()> {
-  Server.hosting.start_game(code, lobby(person, code).diners.map(diner => diner.id))
+  Lobby { diners, wall, rules, .. } = lobby(person, code)
+  Server.hosting.start_game(code, Terms { player_ids: diners.map(diner => diner.id), wall, rules })
 }
 
 fn names(person: TestClient, code: Str) -> List<Text> {

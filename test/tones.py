@@ -65,7 +65,9 @@ class Guest:
 
     def start_game(self, code):
         lobby = self.call("booths/show", code=code)["waiting"]
-        self.call("hosting/start_game", code=code, players_seen=[diner["id"] for diner in lobby["diners"]])
+        ids = [diner["id"] for diner in lobby["diners"]]
+        seen = {"player_ids": ids, "wall": lobby["wall"], "rules": lobby["rules"]}
+        self.call("hosting/start_game", code=code, seen=seen)
 
 
 class Tab:

@@ -7,7 +7,7 @@ import widgets/dialog
 import widgets/toasts
 import ../../share/turns { max_players, min_players }
 import ../../src/booths { Diner, Lobby }
-import ../../src/hosting
+import ../../src/hosting { Terms }
 import ../../src/seating
 import ./set_up { HouseRulesCard, StockedWall }
 
@@ -54,7 +54,14 @@ view NextStep(code: Str, lobby: Lobby) {
     <button
       class="primary"
       disabled={lobby.diners.size < min_players}
-      on.click={await Server.hosting.start_game(code, lobby.diners.map(diner => diner.id))}
+      on.click={
+        player_ids = lobby.diners.map(diner => diner.id)
+        await Server.hosting.start_game(code, Terms {
+          player_ids,
+          wall: lobby.wall,
+          rules: lobby.rules,
+        })
+      }
     >
       "Start the game"
     </button>
