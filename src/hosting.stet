@@ -112,6 +112,12 @@ export mutation start_game(user: User, edit db: State, now: Now, code: Text, see
     fail calls.invalid("Someone has just come or gone. Check the players, and start again.")
   }
 
+  if booth.wall != seen.wall or booth.rules != seen.rules {
+    fail calls.invalid(
+      "The slices or the house rules have just changed. Check them, and start again."
+    )
+  }
+
   count = booth.players.size
   if count < min_players { fail calls.invalid("It takes at least two players.") }
   coins = booth.rules.starting_coins(booth.wall, count)
