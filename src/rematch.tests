@@ -91,6 +91,22 @@ test "a rematch waits for the end of the game, and one that's closed can be repl
   })
 }
 
+test "once its rematch is over too, a game offers to play again" with test_tabs {
+  play(() => {
+    party = finished_party()
+    (ann, bo, again) = (party.players[0], party.players[1], Server.rematch.join(party.code))
+    next = ann.send(again)
+    _ = bo.send(again)
+    ann.send(starting(ann, next))
+    for player in [ann, bo] { player.send(Server.playing.give_up(next)) }
+
+    tab = tab_at(party, 1)
+    expect tab.texts(css(".finale button")) == ["Play again"]
+    tab.click("Play again")
+    expect tab.texts(css("h1")) == ["bo's booth"]
+  })
+}
+
 test "a rematch keeps the house rules and the regulars, on a new wall, and seats nobody else" {
   play(() => {
     (ann, bo) = (joined("ann"), joined("bo"))
