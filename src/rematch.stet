@@ -8,6 +8,9 @@ import ./state { State }
 
 // Returns the next booth's code.
 export mutation join(user: User, edit db: State, edit tx: Tx, code: Text) -> Text {
+  // It always leads to a game that's still to be played, or being played.
+  claim if succeeds { db.saved_booth(result) is some(joined) and not joined.is_finished() }
+
   var finished = db.booth_to_see(user, code)
   if not finished.is_finished() { fail calls.invalid("Finish this game first.") }
 
