@@ -36,6 +36,6 @@ Who may do what
 - Each turn has a time limit, which the host chooses. Missing it costs a coin, and the third miss in a row costs the whole purse. If the server is down, a game loses at most one turn.
 - A player can give up at any time. They lose their coins and keep their plate, which can still win.
 - Unless the host chooses a number, the players share a quarter more coins than the whole wall costs.
-- The first player to ask for a rematch hosts it, with the same house rules and regulars and a new wall. The others join if they choose.
+- The first player to ask for a rematch hosts it, with the same house rules and regulars and a new wall. The others join if they choose. Once it's closed or over, or has started without someone, they can ask for another.
 - A page plays one move's sound at a time. If more than six are waiting, it plays only the last six. The log has them all.
 - Anyone can play as a guest, by giving a name. A guest who signs out can't get back to their games, and those don't move to an account.

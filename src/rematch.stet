@@ -9,7 +9,9 @@ import ./state { State }
 // Returns the next booth's code.
 export mutation join(user: User, edit db: State, edit tx: Tx, code: Text) -> Text {
   // It always leads to a game that's still to be played, or being played.
-  claim if succeeds { db.saved_booth(result) is some(joined) and not joined.is_finished() }
+  claim if succeeds {
+    db.saved_booth(result) is some(joined) and not joined.is_finished()
+  }
 
   var finished = db.booth_to_see(user, code)
   if not finished.is_finished() { fail calls.invalid("Finish this game first.") }
@@ -31,9 +33,10 @@ pub fn host_id(db: State, user: User, finished: Booth) -> Text? {
   next.host_id
 }
 
-// This is none if that booth has been closed, or has started without this user.
+// This is none if that booth has been closed, has started without this user, or has finished.
 fn next_booth(db: State, user: User, finished: Booth) -> (Text, Booth)? {
   code = try finished.rematch
   booth = db.booth_to_see(user, code) catch _ { return none }
+  if booth.is_finished() { return none }
   (code, booth)
 }
