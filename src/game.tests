@@ -127,6 +127,13 @@ test "a peek pins a total down, until more coins fall unseen" {
   expect notebook.unplaced_coins(game.seen_by(0)) == 3
 }
 
+test "coins that are heard with one window left can only be in that one" {
+  var game = new_game(2, coins: 30)
+  for slot in [0, 0, 1, 1, 2, 2, 3, 3, 3, 5, 4] { take_turns(edit game, [:drop(slot, 3)]) }
+  expect notebook.estimate(game.seen_by(1), 4) == Estimate { least: 3, most: 3 }
+  expect notebook.unplaced_coins(game.seen_by(1)) == 0
+}
+
 test "nobody's notebook is ever wrong" (choices: List<Choice>) {
   var game = new_game(3, coins: 30)
   for choice in choices {
