@@ -1,5 +1,7 @@
+import random
 import ../share/notebook { Estimate }
-import ../share/pie { sample_wall }
+import ../share/pie { Slice, sample_wall }
+import ./regulars
 
 pub fn new_game(players: Int, coins: StartingCoins = 12) -> Game {
   Game(sample_wall(), players, coins, 0)
@@ -142,17 +144,38 @@ test "nobody's notebook is ever wrong" (choices: List<Choice>) {
   }
 }
 
+test "a notebook holds up at any wall, through to the end of the game" (seed: u32) {
+  var rng = random.new(seed)
+  wall = sample_wall().map(slice => Slice { ..slice, price: rng.between(1, 20) })
+  var game = Game(wall, 3, rng.between(1, 40), 0)
+  while game.turn is some(seat) {
+    choice = rng.choice(regulars.open_choices(game.seen_by(seat))) else never
+    if rng.below(20) == 0 { game.miss_turn() } else { game.play(seat, choice) }
+    for viewer in 0..3 { check_notebook(game, game.seen_by(viewer)) }
+  }
+}
+
 fn check_notebook(game: Game, sight: Sight) {
-  var unplaced = 0
+  var unplaced = 0, closed = List<Estimate>(), coins_inside = 0
   for slot, taker in game.takers {
     (estimate, total) = (notebook.estimate(sight, slot), total_in(game.moves, slot))
     if taker is none {
       expect estimate.least <= total <= estimate.most
       unplaced += total - estimate.least
+      closed.push(estimate)
+      coins_inside += total
     } else {
       expect [0, 1, 2].sum(seat => notebook.paid_by(sight, seat, slot)) == total
     }
   }
 
   expect notebook.unplaced_coins(sight) == unplaced
+
+  // Everyone can count the coins that are behind closed doors. So at either end of a window's
+  // range, the rest of them have to fit the other windows' ranges.
+  (fewest, most) = (closed.sum(estimate => estimate.least), closed.sum(estimate => estimate.most))
+  for estimate in closed {
+    expect coins_inside - estimate.least <= most - estimate.most
+    expect coins_inside - estimate.most >= fewest - estimate.least
+  }
 }
