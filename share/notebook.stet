@@ -2,26 +2,45 @@
 // can't give away a secret.
 import ./sight { Event, Sight }
 
-// The fewest and the most coins that can be behind a closed door.
+// The coins behind a closed door are within this range. It's worked out coin by coin, so it may
+// include a total that no choice of whole handfuls would give.
 pub data Estimate { least: Int, most: Int }
 
 pub fn estimate(sight: Sight, slot: Int) -> Estimate {
-  least = known_coins(sight, slot)
-  (_, since_peek) = last_peek(sight, slot)
-  could_be_here = min(sight.events[since_peek..].sum(unseen_coins), unplaced_coins(sight))
-  Estimate { least, most: min(least + could_be_here, sight.wall[slot].price - 1) }
+  (known, unfound) = (known_coins(sight, slot), unfound_coins(sight))
+  rooms = List.filled_by(sight.wall.size, window => min(room_in(sight, window), unfound))
+
+  // Whatever won't fit in the other windows has to be in this one.
+  overflow = max(0, unfound - (rooms.sum() - rooms[slot]))
+  Estimate { least: known + overflow, most: known + rooms[slot] }
 }
 
-// How many coins this player has heard fall, and hasn't found by a peek or an open door.
+// How many of the coins that this player has heard fall could still be in more than one window.
 pub fn unplaced_coins(sight: Sight) -> Int {
-  var unplaced = sight.events.sum(unseen_coins)
+  var unplaced = unfound_coins(sight)
   for slot, taker in sight.takers {
-    if taker is none {
-      unplaced -= known_coins(sight, slot) - paid_by(sight, sight.seat, slot)
-    }
+    if taker is none { unplaced -= estimate(sight, slot).least - known_coins(sight, slot) }
   }
 
   unplaced
+}
+
+// How many coins this player has heard fall, and hasn't found by a peek or an open door.
+fn unfound_coins(sight: Sight) -> Int {
+  var unfound = sight.events.sum(unseen_coins)
+  for slot, taker in sight.takers {
+    if taker is none { unfound -= known_coins(sight, slot) - paid_by(sight, sight.seat, slot) }
+  }
+
+  unfound
+}
+
+// How many coins could have gone into a window unseen, without opening it.
+fn room_in(sight: Sight, slot: Int) -> Int {
+  if sight.takers[slot] is not none { return 0 }
+  (_, since_peek) = last_peek(sight, slot)
+  short_of_price = sight.wall[slot].price - 1 - known_coins(sight, slot)
+  min(sight.events[since_peek..].sum(unseen_coins), short_of_price)
 }
 
 // The coins that `seat` is known to have dropped into a window.
@@ -29,7 +48,7 @@ pub fn paid_by(sight: Sight, seat: Int, slot: Int) -> Int {
   sight.events.sum(event => if event.seat == seat { coins_into(event, slot) } else { 0 })
 }
 
-pub fn known_coins(sight: Sight, slot: Int) -> Int {
+fn known_coins(sight: Sight, slot: Int) -> Int {
   (total, since_peek) = last_peek(sight, slot)
   total + sight.events[since_peek..].sum(event => coins_into(event, slot))
 }
