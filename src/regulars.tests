@@ -1,3 +1,4 @@
+import ../share/pie { Slice, sample_wall }
 import ../share/plates
 import ./game { Game, new_game, take_turns }
 import ./menu
@@ -14,6 +15,22 @@ test "regulars play any game to its end without a refused move" (seed: u32) {
   var game = Game(menu.surprise(edit rng), rng.between(2, 5), rng.between(1, 25), 0)
   while game.turn is some(seat) {
     game.play(seat, Regular.all[seat].choose(game.seen_by(seat), edit rng))
+  }
+}
+
+test "a regular can choose at any wall, whatever the people at the booth do" (seed: u32) {
+  var rng = random.new(seed)
+  (dearest, players) = (rng.between(1, 20), rng.between(2, 6))
+  wall = sample_wall().map(slice => Slice { ..slice, price: rng.between(1, dearest) })
+  var game = Game(wall, players, rng.between(1, 99), 1)
+  while game.turn is some(seat) {
+    sight = game.seen_by(seat)
+    match rng.below(30) {
+      0 => game.give_up(seat)
+      1..=3 => game.miss_turn()
+      4..=15 => game.play(seat, rng.choice(open_choices(sight)) else never)
+      else => game.play(seat, Regular.all[seat % 5].choose(sight, edit rng))
+    }
   }
 }
 
