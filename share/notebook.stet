@@ -19,7 +19,9 @@ pub fn estimate(sight: Sight, slot: Int) -> Estimate {
 pub fn unplaced_coins(sight: Sight) -> Int {
   var unplaced = unfound_coins(sight)
   for slot, taker in sight.takers {
-    if taker is none { unplaced -= estimate(sight, slot).least - known_coins(sight, slot) }
+    if taker is none {
+      unplaced -= estimate(sight, slot).least - known_coins(sight, slot)
+    }
   }
 
   unplaced
@@ -29,7 +31,9 @@ pub fn unplaced_coins(sight: Sight) -> Int {
 fn unfound_coins(sight: Sight) -> Int {
   var unfound = sight.events.sum(unseen_coins)
   for slot, taker in sight.takers {
-    if taker is none { unfound -= known_coins(sight, slot) - paid_by(sight, sight.seat, slot) }
+    if taker is none {
+      unfound -= known_coins(sight, slot) - paid_by(sight, sight.seat, slot)
+    }
   }
 
   unfound

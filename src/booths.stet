@@ -36,6 +36,7 @@ export query show(user: User, db: State, code: Text) -> Stage {
           and row.players.get(round.sight.seat) == :person(user.id)
           and round.sight == game.seen_by(round.sight.seat)
           and round.deadline == row.deadline()
+          and is_in_seat_order(round.diners, row.players)
       }
   }
 
@@ -54,6 +55,11 @@ export query show(user: User, db: State, code: Text) -> Stage {
     may_host: booth.host_id == user.id,
     seat_refusal: state.seat_refusal(user, booth),
   })
+}
+
+// The page finds who made a move by their seat.
+spec fn is_in_seat_order(diners: [Diner], players: [Player]) -> Bool {
+  diners.size == players.size and every seat, player in players { diners[seat].id == player.id() }
 }
 
 pub fn diners_at(db: State, user: User, booth: Booth) -> List<Diner> {

@@ -2,6 +2,7 @@
 import calls
 import server/backend { Now, User }
 import ../share/turns { Choice }
+import ./booth { Booth }
 import ./state { State }
 
 // `moves_seen` is how many moves were on the player's screen. It keeps a tab that has fallen behind
@@ -27,6 +28,16 @@ export mutation take_turn(
   // What's saved is the caller's own move, with the window and the coins that they asked for.
   claim if succeeds and was?.game is some(earlier) and mover is some(own) {
     db.saved_booth(code)?.game is some(saved) and saved.is_after(earlier, own, choice)
+  }
+
+  // The choice is kept in the game, and copied nowhere that a rival could read it.
+  claim if succeeds and was is some(before) and db.saved_booth(code) is some(after) {
+    identical(after, Booth { ..before, game: after.game, since: now })
+  }
+
+  claim identical(db.names, old db.names)
+  claim every other: Text {
+    other == code or identical(db.saved_booth(other), (old db).saved_booth(other))
   }
 
   var booth = db.booth_to_see(user, code)
