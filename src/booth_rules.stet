@@ -26,6 +26,21 @@ pub fn people_seat_themselves(before: Booth?, after: Booth?, user_id: Str) -> Bo
   })
 }
 
+// The host goes last by having the first seat.
+pub fn host_keeps_first_seat(before: Booth?, after: Booth?) -> Bool {
+  booth = after else return true
+  if before is some(was) and was.players.first() != :person(was.host_id) { return true }
+  booth.players.first() == :person(booth.host_id)
+}
+
+pub fn removed_stay_out(before: Booth?, after: Booth?) -> Bool {
+  was = before else return true
+  booth = after else return true
+  was.barred.all(id => {
+    booth.barred.has(id) and (was.players.has(:person(id)) or not booth.players.has(:person(id)))
+  })
+}
+
 // The game is the one that the lobby showed, and the player after the host's first seat begins it.
 pub fn game_starts_as_posted(before: Booth?, after: Booth?) -> Bool {
   booth = after else return true

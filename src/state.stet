@@ -112,6 +112,20 @@ pub State is saved_state.Stored {
       tx.keeps_rule("a game only goes forward, with the same players", only_goes_forward)
     proved require kept_history
 
+    host_is_first = booths.all_changes(before.booths, (_, was, booth) => {
+      booth_rules.host_keeps_first_seat(was, booth)
+    })
+
+    kept_order = tx.keeps_rule("the host has the first seat", host_is_first)
+    proved require kept_order
+
+    removed_stay_out = booths.all_changes(before.booths, (_, was, booth) => {
+      booth_rules.removed_stay_out(was, booth)
+    })
+
+    kept_bar = tx.keeps_rule("a player who was removed doesn't come back", removed_stay_out)
+    proved require kept_bar
+
     no_refunds = booths.all_changes(before.booths, (_, was, booth) => {
       booth_rules.nothing_is_given_back(was, booth)
     })

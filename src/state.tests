@@ -40,9 +40,10 @@ test "only staff can set someone else's name" {
 }
 
 test "a booth's host is whoever opened it" {
-  empty = Booth { ..anns_booth(), players: [] }
-  expect is_allowed("ann", current => current.booths.put("2", empty))
-  expect not is_allowed("bo", current => current.booths.put("2", empty))
+  alone = Booth { ..anns_booth(), players: [:person("ann")] }
+  expect is_allowed("ann", current => current.booths.put("2", alone))
+  expect not is_allowed("bo", current => current.booths.put("2", alone))
+  expect not booth_rules.keeps_its_host(none, alone, "bo")
   expect not may_change_booth(each("ann", "bo"), booth => booth.host_id = "bo")
 }
 
@@ -62,6 +63,24 @@ test "nobody is seated by someone else" {
   expect not may_change_booth("ann", booth => booth.players.push(:person("cy")))
   expect may_change_booth("ann", booth => booth.players.push(:regular(:gus)))
   expect not may_change_booth("bo", booth => booth.players.push(:regular(:gus)))
+}
+
+test "the host has the first seat" {
+  rule = "the host has the first seat"
+  expect rule_broken_in(anns_booth(), each("ann", "bo"), booth => booth.players.reverse()) == rule
+  expect rule_broken_in(anns_booth(), "ann", booth => booth.unseat(:person("ann"))) == rule
+  expect not is_allowed("ann", current => current.booths.put("2", Booth {
+    ..anns_booth(),
+    players: [],
+  }))
+}
+
+test "a player who was removed doesn't come back" {
+  (was, rule) =
+    (Booth { ..anns_booth(), barred: ["cy"] }, "a player who was removed doesn't come back")
+  expect rule_broken_in(was, "di", booth => booth.players.push(:person("di"))) is none
+  expect rule_broken_in(was, "cy", booth => booth.players.push(:person("cy"))) == rule
+  expect rule_broken_in(was, "ann", booth => booth.barred.clear()) == rule
 }
 
 // ## Once a game has started
