@@ -1,4 +1,7 @@
 // A booth is where some people sit down to play one game.
+import codec
+import json { Json }
+import sha256
 import ../share/house_rules { HouseRules }
 import ../share/pie { Wall }
 import ../share/turns { Seat, max_players }
@@ -38,6 +41,13 @@ pub fn Booth.seat_of(self, user_id: Str) -> Seat? {
   }
 
   try @players.find(:person(user_id))
+}
+
+data SetUp is Json { wall: Wall, rules: HouseRules }
+
+// This differs for any other wall or house rules, so a page can say by it which ones it's showing.
+pub fn Booth.set_up_stamp(self) -> Text {
+  codec.hex(sha256.sha256(json.encode(SetUp { wall: @wall, rules: @rules })))
 }
 
 pub fn Booth.is_full(self) -> Bool { @players.size == max_players }

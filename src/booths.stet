@@ -15,6 +15,7 @@ pub data Diner { key id: Text, name: Text, is_you: Bool, is_host: Bool, is_regul
 pub data Lobby {
   wall: Wall,
   rules: HouseRules,
+  set_up_stamp: Text,
   diners: List<Diner>,  // by seat
   may_host: Bool,
   seat_refusal: Text?,
@@ -51,6 +52,7 @@ export query show(user: User, db: State, code: Text) -> Stage {
   :waiting(Lobby {
     wall: booth.wall,
     rules: booth.rules,
+    set_up_stamp: booth.set_up_stamp(),
     diners,
     may_host: booth.host_id == user.id,
     seat_refusal: state.seat_refusal(user, booth),

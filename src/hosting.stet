@@ -2,7 +2,7 @@
 import calls { Edit }
 import server/backend { Now, Tx, User }
 import ../share/house_rules { HouseRules }
-import ../share/pie { Slice, Slot, Wall }
+import ../share/pie { Slice, Slot }
 import ../share/turns { min_players }
 import ./booth { Booth, Player }
 import ./chance
@@ -96,23 +96,28 @@ export mutation remove_player(user: User, edit db: State, code: Text, player_id:
 // The host has the first seat, and guests are served first.
 const first_to_play = 1
 
-pub data Terms { player_ids: List<Text>, wall: Wall, rules: HouseRules }
-
-// `seen` is what was on the host's screen, since a start can't be undone.
-export mutation start_game(user: User, edit db: State, now: Now, code: Text, seen: Terms) {
+// The ids and the stamp are those of the lobby on the host's screen, since a start can't be undone.
+export mutation start_game(
+  user: User,
+  edit db: State,
+  now: Now,
+  code: Text,
+  players_seen: List<Text>,
+  stamp_seen: Text,
+) {
   claim if succeeds {
     db.saved_booth(code) is some(started)
-      and started.game?.wall == seen.wall
-      and started.rules == seen.rules
-      and started.players.map(player => player.id()) == seen.player_ids
+      and started.players.map(player => player.id()) == players_seen
+      and started.set_up_stamp() == stamp_seen
+      and started.game?.wall == started.wall
   }
 
   var booth = db.booth_to_host(user, code)
-  if booth.players.map(player => player.id()) != seen.player_ids {
+  if booth.players.map(player => player.id()) != players_seen {
     fail calls.invalid("Someone has just come or gone. Check the players, and start again.")
   }
 
-  if booth.wall != seen.wall or booth.rules != seen.rules {
+  if booth.set_up_stamp() != stamp_seen {
     fail calls.invalid(
       "The slices or the house rules have just changed. Check them, and start again."
     )

@@ -7,7 +7,7 @@ import ../share/sight { Sight }
 import ../share/turns { StartingCoins }
 import ./account { joined, signed_in }
 import ./booths { Round }
-import ./hosting { Terms }
+import ./hosting
 import ./main { play }
 import ./seating { booth_with, lobby, starting }
 
@@ -75,11 +75,7 @@ test "once a game has started, its booth can't be changed" {
     changes = [
       Server.hosting.restock(code),
       Server.hosting.close(code),
-      Server.hosting.start_game(code, Terms {
-        player_ids: [],
-        wall: sample_wall(),
-        rules: HouseRules {},
-      }),
+      Server.hosting.start_game(code, [], ""),
     ]
     for change in changes {
       expect players[0].send(change) fails e and e.message == "The game has already started."

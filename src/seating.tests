@@ -6,7 +6,7 @@ import ./booths { Lobby }
 import ./main { play }
 import ./playing { party_of }
 import ./guests
-import ./hosting { Terms }
+import ./hosting
 import ./rematch
 
 with scenarios
@@ -25,8 +25,8 @@ pub fn lobby(person: TestClient, code: Str) -> Lobby {
 
 // The call that starts a game with the lobby as it is now.
 pub fn starting(person: TestClient, code: Str) -> ExportCall<()> {
-  Lobby { diners, wall, rules, .. } = lobby(person, code)
-  Server.hosting.start_game(code, Terms { player_ids: diners.map(diner => diner.id), wall, rules })
+  Lobby { diners, set_up_stamp, .. } = lobby(person, code)
+  Server.hosting.start_game(code, diners.map(diner => diner.id), set_up_stamp)
 }
 
 fn names(person: TestClient, code: Str) -> List<Text> {

@@ -22,13 +22,12 @@ for seat in 0 1 2 3 4 5; do call $seat guests/enter '{"nickname":"Sam"}' >/dev/n
 booth="\"code\":$(call 0 hosting/open '{}')"
 for seat in 1 2 3 4 5; do call $seat seating/sit "{$booth}" >/dev/null; done
 
-change='{"was":{"coins_each":null,"pace":"relaxed"},"now":{"coins_each":99,"pace":"daily"}}'
-rules=$(call 0 hosting/set_rules "{$booth,\"change\":$change}")
+rules='{"was":{"coins_each":null,"pace":"relaxed"},"now":{"coins_each":99,"pace":"daily"}}'
+call 0 hosting/set_rules "{$booth,\"change\":$rules}" >/dev/null
 call 0 booths/show "{$booth}" >lobby
 ids=$(grep -o '"id":"[^"]*"' lobby | cut -d: -f2 | paste -sd, -)
-wall=$(grep -o '"wall":[^]]*]' lobby)
-call 0 hosting/start_game \
-  "{$booth,\"seen\":{\"player_ids\":[$ids],$wall,\"rules\":$rules}}" >/dev/null
+stamp=$(grep -o '"set_up_stamp":"[^"]*"' lobby | cut -d: -f2)
+call 0 hosting/start_game "{$booth,\"players_seen\":[$ids],\"stamp_seen\":$stamp}" >/dev/null
 
 for move in $(seq 0 593); do
   call $(((move + 1) % 6)) playing/take_turn \

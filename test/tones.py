@@ -66,8 +66,7 @@ class Guest:
     def start_game(self, code):
         lobby = self.call("booths/show", code=code)["waiting"]
         ids = [diner["id"] for diner in lobby["diners"]]
-        seen = {"player_ids": ids, "wall": lobby["wall"], "rules": lobby["rules"]}
-        self.call("hosting/start_game", code=code, seen=seen)
+        self.call("hosting/start_game", code=code, players_seen=ids, stamp_seen=lobby["set_up_stamp"])
 
 
 class Tab:

@@ -7,7 +7,7 @@ import widgets/dialog
 import widgets/toasts
 import ../../share/turns { max_players, min_players }
 import ../../src/booths { Diner, Lobby }
-import ../../src/hosting { Terms }
+import ../../src/hosting
 import ../../src/seating
 import ./set_up { HouseRulesCard, StockedWall }
 
@@ -56,11 +56,7 @@ view NextStep(code: Str, lobby: Lobby) {
       disabled={lobby.diners.size < min_players}
       on.click={
         player_ids = lobby.diners.map(diner => diner.id)
-        await Server.hosting.start_game(code, Terms {
-          player_ids,
-          wall: lobby.wall,
-          rules: lobby.rules,
-        })
+        await Server.hosting.start_game(code, player_ids, lobby.set_up_stamp)
       }
     >
       "Start the game"
