@@ -107,6 +107,16 @@ test "a game counts toward the 20 until it's over" {
   })
 }
 
+test "a game that you've given up still counts, so the refusal doesn't suggest that" {
+  play(() => {
+    party = party_of(["ann", "bo"])
+    ann = party.players[0]
+    for _ in 0..19 { _ = booth_with(ann, []) }
+    ann.send(Server.playing.give_up(party.code))
+    expect booth_with(ann, []) fails e and e.message.contains("leave one that hasn't started")
+  })
+}
+
 test "a game doesn't start with a player whom the host hasn't seen" {
   play(() => {
     ann = joined("ann")
