@@ -6,6 +6,15 @@
 - **Are windows refilled?** No. Six slices are all the pie there is.
 - **What is the best plate?** The one with the most points. Equal plates share the win, and an empty plate never wins.
 
+To settle before the server is open to strangers:
+- **May finished games be deleted?** They're kept for good, with no limit, so a script can fill the server's memory, and then nobody can host. Eight guests filled 64 MB in under five minutes. The alternative is to delete games after a time, with a daily limit for each player.
+- **May guests be deleted?** They're kept for good too, so once 100,000 have come, no more ever can. One address can make 600 an hour, and the staff's list takes most of a minute to show them all. The alternative is to remove guests who've been away for a while, with their games.
+- **Is a six-character code private enough?** Guesses aren't limited, and a booth waits for ever. With 1,000 waiting, one connection would find one about every two minutes, and could read its names and take a seat. The alternatives are longer codes, booths that expire, or a host who admits each player. The last would also keep out someone who is removed and comes back as a new guest, which nothing does now.
+
+Smaller ones:
+- **Should an outage cost a turn?** A deadline that passes while the server is down is a miss, and a third miss costs the purse. The alternative is a fresh clock after each restart.
+- **Should a game that you've given up count toward your 20 booths?** It does until it ends, which can take days. Otherwise one person could leave any number of games for the regulars to play out.
+
 ## Rules that always hold
 Playing
 - A turn is a drop of one to three coins into a closed window, or a peek at one for a coin.
@@ -14,7 +23,7 @@ Playing
 - No coin is ever refunded, and no move is ever taken back.
 - A peek shows the window's true total at that moment.
 - The game ends when the pie or the coins run out, and no sooner.
-- A game starts with the wall, the players and the coins that its lobby showed. The slices, the prices and the players don't change after that.
+- A game starts with the wall, the players and the coins that its lobby showed on the host's screen. The slices, the prices and the players don't change after that.
 - The house never drops or peeks for a person, and never cuts their turn short.
 
 Who may see what
@@ -26,11 +35,11 @@ Who may see what
 Who may do what
 - Anyone who is signed in can host a booth, or take a free seat at one whose code they have. Nobody is seated by someone else.
 - Only the host fills the windows, sets the house rules, seats a regular, removes another player, starts the game or closes the booth.
-- Staff and admins look after accounts, and have no powers in a game.
+- Staff and admins look after accounts, and have no powers in a game. But a player whom they disable misses their turns.
 
 ## Other rules
 - Play goes round in the order that people sat down, and the host goes last. Anyone with no coins is skipped.
-- A player whom the host removes can't come back to that booth.
+- A player whom the host removes can't come back to that booth with the same account, or as the same guest.
 - Nobody can be in more than 20 unfinished booths.
 - Players who share a name are numbered, as in "Ann (2)", and so is one called "You". Case, spacing and invisible characters don't make a name different, and a name with nothing visible in it is shown as "Someone".
 - Each turn has a time limit, which the host chooses. Missing it costs a coin, and the third miss in a row costs the whole purse. If the server is down, a game loses at most one turn.
