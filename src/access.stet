@@ -71,7 +71,9 @@ pub fn seat_refusal(user: User, booth: Booth) -> Str? {
 
 pub fn State.check_room_for_booth(self, user: User) {
   if @booths.count_by(it => it.open, user.id) >= max_open_booths {
-    fail calls.invalid("You're in {max_open_booths} booths already. Wait for a game to end, or leave one that hasn't started.")
+    fail calls.invalid(
+      "You're in {max_open_booths} booths already. Wait for a game to end, or leave one that hasn't started."
+    )
   }
 }
 

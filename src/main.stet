@@ -46,7 +46,7 @@ claim never uses state.own_sight except [booths.show, my_games.open, my_games.pa
 claim never uses game.Game.play except [playing.take_turn, house.play_for]
 claim never uses game.Game.continues except [state.State.rules]
 
-// Players are only named to each other by `diners_at`, which tells namesakes apart.
+// Name players to each other by `diners_at`, which tells namesakes apart.
 claim never uses account.name_of except [booths.diners_at, account.my_name, people.list]
 
 fn main() {
