@@ -90,21 +90,23 @@ fn numbered(names: [Text]) -> List<Text> {
       and every j in 0..i { spelling.key(result[j]) != spelling.key(name) }
   }
 
-  var shown = List<Text>()
+  var shown = List<Text>(), taken = Set.of([spelling.key("You")])
   for name in names {
+    invariant taken.has(spelling.key("You"))
+      and every label in shown { taken.has(spelling.key(label)) }
+
     var label = copy name, number = 1
-    while reads_like(label, "You") or shown.any(other => reads_like(label, other)) {
+    while taken.has(spelling.key(label)) {
       number += 1
       label = "{name} ({number})"
     }
 
+    taken.add(spelling.key(label))
     shown.push(label)
   }
 
   shown
 }
-
-fn reads_like(name: Str, other: Str) -> Bool { spelling.key(name) == spelling.key(other) }
 
 fn name_of(db: State, player: Player) -> Text {
   match player {

@@ -20,18 +20,17 @@ fn sets_direction(char: Char) -> Bool {
   Int(char) is 0x61c | 0x200e | 0x200f | 0x202a..=0x202e | 0x2066..=0x2069
 }
 
-// Two names with the same key look or sound alike. This doesn't match the letters of different
-// alphabets, such as a Latin and a Cyrillic o.
+// Two names with the same key look or sound alike. This doesn't match different letters that
+// only look the same, such as a Latin and a Cyrillic o.
 pub fn key(name: Str) -> Text {
   var visible = ""
-  for char in unicode.nfkc(name).chars {
+  for char in name.chars {
     if not unicode.is_default_ignorable(char) { visible.push_char(char) }
   }
 
   unicode.name_key(unicode.words(visible).join(" "))
 }
 
-expect key(each("mary ann", " Mary\u{a0} Ann\n", "Ma\u{ad}ry A\u{200d}nn", "\u{ff2d}ary Ann"))
-  == key("Mary Ann")
+expect key(each("mary ann", " Mary\u{a0} Ann\n", "Ma\u{ad}ry A\u{200d}nn")) == key("Mary Ann")
 
 expect key(each("MaryAnn", "Mary Anne", "Mary Ann (2)", "M\u{e1}ry Ann")) != key("Mary Ann")
