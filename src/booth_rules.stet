@@ -26,7 +26,8 @@ pub fn people_seat_themselves(before: Booth?, after: Booth?, user_id: Str) -> Bo
   })
 }
 
-// The host goes last by having the first seat.
+// The host goes last by having the first seat. A proof starts from any booth at all, so this lets
+// off one where they didn't have it, though none can be opened that way.
 pub fn host_keeps_first_seat(before: Booth?, after: Booth?) -> Bool {
   booth = after else return true
   if before is some(was) and was.players.first() != :person(was.host_id) { return true }
