@@ -9,7 +9,7 @@ test "each booth gets a code of its own, and a visitor can't open one" {
   play(() => {
     ann = joined("ann")
     (first, second) = (ann.send(Server.hosting.open()), ann.send(Server.hosting.open()))
-    expect first.size == 6 and first != second
+    expect first.size == 10 and first != second
     expect anonymous().send(Server.hosting.open()) fails e and e.kind is :signed_out
   })
 }

@@ -1,5 +1,5 @@
 // Setting up a game through the page.
-import test_tabs { css, open_tab }
+import test_tabs { BrowserTab, css, open_tab }
 import server/scenarios { wait }
 import ./account { join_by_form, joined }
 import ./game_page { tab_at }
@@ -45,6 +45,31 @@ test "the host fills the windows and sets the rules, and a friend sees it happen
     wait(1s)
     expect bo.texts(css(".bill dd")) == ["9", "21", "30 seconds"]
   })
+}
+
+test "a code is shown in two groups of five, and it takes both to find the booth" {
+  play(() => {
+    ann = joined("ann").open_tab("/")
+    ann.click("Host a game")
+    (first, some(second)) = copy ann.texts(css(".code"))[0].cut('-') else panic("it's one group")
+    expect first.size == 5 and second.size == 5
+
+    for (name, typed) in [("bo", "{first} {second}".lower_ascii()), ("cy", "{first}{second}")] {
+      typing_code(name, typed).click("Take a seat")
+    }
+
+    wait(1s)
+    expect ann.texts(css(".seats .name")) == ["ann", "bo", "cy"]
+    expect typing_code("di", first).has_text(css("h1"), "There's no booth with that code")
+  })
+}
+
+// Returns the tab of a newcomer who has just typed this code.
+fn typing_code(name: Str, typed: Str) -> BrowserTab {
+  tab = joined(name).open_tab("/")
+  tab.type("Booth code", typed)
+  tab.click("Join a game")
+  tab
 }
 
 test "the copied link takes a newcomer through joining to the booth" {
