@@ -5,7 +5,7 @@ import ./account { join_by_form, joined }
 import ./game_page { tab_at }
 import ./main { play }
 import ./playing { Party, stock_sample_wall }
-import ./seating { booth_with }
+import ./seating { booth_with, lobby }
 
 with scenarios, test_tabs
 
@@ -61,6 +61,26 @@ test "a code is shown in two groups of five, and it takes both to find the booth
     wait(1s)
     expect ann.texts(css(".seats .name")) == ["ann", "bo", "cy"]
     expect typing_code("di", first).has_text(css("h1"), "There's no booth with that code")
+  })
+}
+
+test "a code that's typed or in a link is read without regard to case, spaces or hyphens" {
+  // A phone or a chat app may put in a space or a dash of its own.
+  gap = each("", "-", " ", " - ", "\u{a0}", "\u{2011}", "\u{2013}")
+  (is_typed, is_lower) = (each(true, false), each(true, false))
+  play(() => {
+    ann = joined("ann")
+    code = booth_with(ann, [])
+    spelled = "{gap}{code[..2]}{gap}{code[2..5]}{gap}{code[5..]}{gap}"
+    written = if is_lower { spelled.lower_ascii() } else { spelled }
+    bo = if is_typed {
+      typing_code("bo", written)
+    } else {
+      joined("bo").open_tab("/booth/{written}")
+    }
+
+    bo.click("Take a seat")
+    expect lobby(ann, code).diners.size == 2
   })
 }
 

@@ -75,6 +75,12 @@ pub State is saved_state.Stored {
       only_own_name or tx.role >= Role.staff.rank(),
     )
 
+    has_long_code =
+      booths.all_changes(before.booths, (code, was, _) => { was is not none or code.size == 10 })
+
+    kept_code = tx.keeps_rule("a new booth's code has ten characters", has_long_code)
+    proved require kept_code
+
     keeps_its_host = booths.all_changes(before.booths, (_, was, booth) => {
       booth_rules.keeps_its_host(was, booth, tx.user_id)
     })

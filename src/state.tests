@@ -39,10 +39,16 @@ test "only staff can set someone else's name" {
   expect is_allowed("bo", Role.staff.rank(), current => current.names.put("ann", "Ann"))
 }
 
+test "a new booth's code has ten characters, though an older one's may not" {
+  alone = Booth { ..anns_booth(), players: [:person("ann")] }
+  expect not is_allowed("ann", current => current.booths.put("QB7NSN", alone))
+  expect is_allowed("ann", current => current.booths.put("1", alone))
+}
+
 test "a booth's host is whoever opened it" {
   alone = Booth { ..anns_booth(), players: [:person("ann")] }
-  expect is_allowed("ann", current => current.booths.put("2", alone))
-  expect not is_allowed("bo", current => current.booths.put("2", alone))
+  expect is_allowed("ann", current => current.booths.put("BCDFGHJKMN", alone))
+  expect not is_allowed("bo", current => current.booths.put("BCDFGHJKMN", alone))
   expect not booth_rules.keeps_its_host(none, alone, "bo")
   expect not may_change_booth(each("ann", "bo"), booth => booth.host_id = "bo")
 }
@@ -69,7 +75,7 @@ test "the host has the first seat" {
   rule = "the host has the first seat"
   expect rule_broken_in(anns_booth(), each("ann", "bo"), booth => booth.players.reverse()) == rule
   expect rule_broken_in(anns_booth(), "ann", booth => booth.unseat(:person("ann"))) == rule
-  expect not is_allowed("ann", current => current.booths.put("2", Booth {
+  expect not is_allowed("ann", current => current.booths.put("BCDFGHJKMN", Booth {
     ..anns_booth(),
     players: [],
   }))
