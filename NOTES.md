@@ -9,7 +9,6 @@
 To settle before the server is open to strangers:
 - **May finished games be deleted?** They're kept for good, with no limit, so a script can fill the server's memory, and then nobody can host. Eight guests filled 64 MB in under five minutes. The alternative is to delete games after a time, with a daily limit for each player.
 - **May guests be deleted?** They're kept for good too, so once 100,000 have come, no more ever can. One address can make 600 an hour, and the staff's list takes most of a minute to show them all. The alternative is to remove guests who've been away for a while, with their games.
-- **Is a six-character code private enough?** Guesses aren't limited, and a booth waits for ever. With 1,000 waiting, one connection would find one about every two minutes, and could read its names and take a seat. The alternatives are longer codes, booths that expire, or a host who admits each player. The last would also keep out someone who is removed and comes back as a new guest, which nothing does now.
 
 Smaller ones:
 - **Should an outage cost a turn?** A deadline that passes while the server is down is a miss, and a third miss costs the purse. The alternative is a fresh clock after each restart.
@@ -38,6 +37,7 @@ Who may do what
 - Staff and admins look after accounts, and have no powers in a game. But a player whom they disable misses their turns.
 
 ## Other rules
+- A new booth's code has ten characters, drawn so that nobody can predict it, and is shown in two groups of five. A code that's typed or in a link is read without regard to case, spaces or hyphens. An older booth keeps its six characters, which are shown as one group.
 - Play goes round in the order that people sat down, and the host goes last. Anyone with no coins is skipped.
 - A player whom the host removes can't come back to that booth with the same account, or as the same guest.
 - Nobody can be in more than 20 unfinished booths.

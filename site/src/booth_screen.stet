@@ -1,12 +1,14 @@
 // A booth keeps one address from its invitation to its result, so one link does for everything.
 import tab
 import ../../src/booths
+import ./codes
 import ./layout { DinerLayout }
 import ./lobby { LobbyView }
 import ./round { RoundView }
 
-view BoothScreen(code: Text) at "/booth/{code}" in DinerLayout {
-  live stage = await Server.booths.show(code)
+view BoothScreen(written: Text) at "/booth/{written}" in DinerLayout {
+  live stage = await Server.booths.show(codes.read(written))
+  live code = codes.read(written)
 
   // A hidden tab isn't sent changes, but its title and its chime have to say when it's your turn.
   task keep_listening {
@@ -19,7 +21,7 @@ view BoothScreen(code: Text) at "/booth/{code}" in DinerLayout {
   }
 
   match @stage {
-    :waiting(lobby) => <LobbyView code={code} lobby={lobby}/>
-    :started(round) => <RoundView code={code} round={round}/>
+    :waiting(lobby) => <LobbyView code={@code} lobby={lobby}/>
+    :started(round) => <RoundView code={@code} round={round}/>
   }
 }

@@ -2,6 +2,7 @@
 import router
 import ../../src/hosting
 import ../../src/my_games
+import ./codes
 import ./game_lists { OpenGames, PastGames }
 import ./how_to_play { HowToPlay }
 import ./layout { DinerLayout }
@@ -21,7 +22,7 @@ view HomeScreen() at "/" in DinerLayout {
 }
 
 view Counter() {
-  fn go_to_booth(code: Text) { router.push("/booth/{code.trim().upper_ascii()}") }
+  fn go_to_booth(code: Text) { router.push("/booth/{codes.read(code)}") }
 
   <section class="counter light">
     <div class="stack">

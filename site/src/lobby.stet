@@ -9,6 +9,7 @@ import ../../share/turns { max_players, min_players }
 import ../../src/booths { Diner, Lobby }
 import ../../src/hosting
 import ../../src/seating
+import ./codes
 import ./set_up { HouseRulesCard, StockedWall }
 
 pub view LobbyView(code: Str, lobby: Lobby) {
@@ -20,7 +21,7 @@ pub view LobbyView(code: Str, lobby: Lobby) {
       <header>
         <hgroup>
           <h1 class="clipped">"{@host}'s booth"</h1>
-          <p>"Friends join with the code " <b class="code">{code}</b></p>
+          <p>"Friends join with the code " <b class="code">{codes.grouped(code)}</b></p>
         </hgroup>
         <button on.click={await copy_link()}><Icon name={icons.link}/>"Copy the link"</button>
         <NextStep code={code} lobby={lobby}/>

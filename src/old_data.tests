@@ -1,0 +1,42 @@
+// A store that the build at commit 35bbed4 saved, in January 2027. Its guests are Ann, Bo and Cy.
+// - Ann's booth BSJKBS is waiting, with one coin each.
+// - In 5K23TS, which has one-day turns and 9 coins each, Bo dropped two coins in the first window.
+// - All three finished PJ846C, and then Ann and Bo finished 53 more.
+import gzip
+import test_tabs { css }
+import server/scenarios { TestClient, as_user, wait }
+import ./main { play }
+import ./playing { Party }
+import ./rematch
+import ./seating { starting }
+
+with scenarios
+
+const old_journal: [u8] = embed "../test/old_data/state.1.gz"
+
+fn play_on_old_data(scene: fn(TestClient, TestClient, TestClient)) {
+  journal = gzip.decompress(old_journal)
+  play(
+    files: [("data/state.1", journal)],
+    () => scene(
+      as_user("ann").with_header("cookie", "s=[REDACTED]"),
+      as_user("bo").with_header("cookie", "s=[REDACTED]"),
+      as_user("cy").with_header("cookie", "s=[REDACTED]"),
+    ),
+  )
+}
+
+test "a booth with a six-character code is played to its end, and its rematch has ten"
+    with test_tabs {
+  play_on_old_data((ann, bo, _) => {
+    tab = bo.open_tab("/booth/BSJKBS")
+    expect tab.texts(css(".code")) == ["BSJKBS"]
+    tab.click("Take a seat")
+    ann.send(starting(ann, "BSJKBS"))
+    Party { code: "BSJKBS", players: [ann, bo] }.take_turns([:peek(0), :peek(0)])
+    wait(2s)
+    tab.click("Play again")
+    next = ann.send(Server.rematch.join("BSJKBS"))
+    expect next.size == 10 and tab.address() == "/booth/{next}"
+  })
+}
