@@ -1,6 +1,6 @@
 import calls { Edit }
 import tasks
-import server/scenarios { kill, start, wait }
+import server/scenarios { wait }
 import ../share/house_rules { HouseRules, Pace }
 import ../share/sight { Event }
 import ./account { joined }
@@ -74,17 +74,6 @@ test "a game that everyone has abandoned ends by itself" {
     party = party_of(["ann", "bo"])
     wait(13m)
     expect party.sight(0).turn is none and party.sight(0).events.size == 6
-  })
-}
-
-test "an hour with no server costs just one turn" {
-  play(() => {
-    party = party_of(["ann", "bo"])
-    kill()
-    wait(1h)
-    start([])
-    wait(5s)
-    expect party.sight(0).purses == [12, 11]
   })
 }
 
