@@ -1,7 +1,8 @@
 // What becomes of a turn while the server is down.
 import calls { Edit }
+import tasks
 import test_tabs { css }
-import server/scenarios { kill, start, wait }
+import server/scenarios { checkpoint, kill, power_loss, send_sigterm, start, wait }
 import ../share/house_rules { HouseRules, Pace }
 import ./account { joined }
 import ./game_page { tab_at }
@@ -9,6 +10,7 @@ import ./hosting
 import ./main { play }
 import ./playing { Party }
 import ./seating { booth_with, starting }
+import ./booths
 
 with scenarios
 
@@ -66,5 +68,81 @@ test "an outage of an hour costs nothing" {
     outage(1h)
     wait(5s)
     expect party.sight(0).purses == [9, 9]
+  })
+}
+
+type Stop = killed | power_cut | shut_down
+
+// Bo lets `used` pass, and the server is then down for `down`. Both are in percents of the limit.
+data Outage { stop: Stop, used: Int where 0 <= it <= 90, down: Int where 0 <= it <= 300 }
+
+test "no run of outages takes a turn, or adds time to one that has some" (
+  pace: Pace,
+  outages: [Outage; 3],
+) {
+  set_time_limit(2m)
+  play(() => {
+    party = party_at(pace)
+    before = party.sight(1)
+    for Outage { stop, used, down } in outages {
+      wait(party.time_left() * used / 100, jumps: 2)
+      deadline = party.round(0).deadline else never
+      match stop {
+        :killed => kill()
+        :power_cut => power_loss()
+        :shut_down => send_sigterm()
+      }
+
+      wait(pace.limit * down / 100, jumps: 2)
+      left = deadline - server_time()
+      start([])
+      if left <= 0s {
+        expect pace.limit - 1s < party.time_left() <= pace.limit
+      } else if left > 2s {
+        expect party.round(0).deadline == deadline
+      } else {
+        return  // It's about to run out fairly.
+      }
+
+      expect party.sight(1) == before
+    }
+
+    // Only the outage was forgiven.
+    wait(party.time_left() + 2s, jumps: 2)
+    expect party.sight(1).purses == [9, 8]
+  })
+}
+
+fn server_time() -> Moment { Moment.from_ms(checkpoint().at) }
+
+// A server that's shutting down takes no new request, but waits for those that have begun.
+test "an outage begins as soon as the server stops taking requests" {
+  play(() => {
+    party = party_at(:brisk)
+    wait(26s)
+    slow = party.players[0].with_slow_body(7s)
+    _ = tasks.all(
+      () => slow.post_call(Server.booths.show(party.code)),
+      () => {
+        wait(1s)
+        send_sigterm()
+      },
+    )
+
+    start([])
+    expect party.sight(1).purses == [9, 9] and party.time_left() > 29s
+  })
+}
+
+test "after an outage, an overdue regular just moves" {
+  play(() => {
+    ann = joined("ann")
+    party = Party { code: booth_with(ann, []), players: [ann] }
+    ann.send(Server.hosting.add_regular(party.code))
+    ann.send(starting(ann, party.code))
+    outage(1h)
+    wait(500ms)
+    sight = party.sight(0)
+    expect sight.turn == 0 and sight.events.size == 1 and sight.events[0].action is not :missed
   })
 }
