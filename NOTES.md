@@ -11,7 +11,6 @@ To settle before the server is open to strangers:
 - **May guests be deleted?** They're kept for good too, so once 100,000 have come, no more ever can. One address can make 600 an hour, and the staff's list takes most of a minute to show them all. The alternative is to remove guests who've been away for a while, with their games.
 
 Smaller ones:
-- **Should an outage cost a turn?** A deadline that passes while the server is down is a miss, and a third miss costs the purse. The alternative is a fresh clock after each restart.
 - **Should a game that you've given up count toward your 20 booths?** It does until it ends, which can take days. Otherwise one person could leave any number of games for the regulars to play out.
 
 ## Rules that always hold
@@ -24,6 +23,7 @@ Playing
 - The game ends when the pie or the coins run out, and no sooner.
 - A game starts with the wall, the players and the coins that its lobby showed on the host's screen. The slices, the prices and the players don't change after that.
 - The house never drops or peeks for a person, and never cuts their turn short.
+- Nobody loses a coin or a turn to a deadline that passed while the server was down, and no player can win themselves more time.
 
 Who may see what
 - A player sees their own drops and peeks, how many coins everyone has dropped, and every purse and plate.
@@ -42,7 +42,8 @@ Who may do what
 - A player whom the host removes can't come back to that booth with the same account, or as the same guest.
 - Nobody can be in more than 20 unfinished booths.
 - Players who share a name are numbered, as in "Ann (2)", and so is one called "You". Case, spacing and invisible characters don't make a name different, and a name with nothing visible in it is shown as "Someone".
-- Each turn has a time limit, which the host chooses. Missing it costs a coin, and the third miss in a row costs the whole purse. If the server is down, a game loses at most one turn.
+- Each turn has a time limit, which the host chooses. Missing it costs a coin, and the third miss in a row costs the whole purse.
+- When the server starts, a person's turn that is already overdue begins again, with its whole time limit. That isn't a move or a miss, and doesn't clear their run of misses. A turn that still has time keeps its deadline, and an overdue regular just moves.
 - A player can give up at any time. They lose their coins and keep their plate, which can still win.
 - Unless the host chooses a number, the players share a quarter more coins than the whole wall costs.
 - The first player to ask for a rematch hosts it, with the same house rules and regulars and a new wall. The others join if they choose. Once it's closed or over, or has started without someone, they can ask for another.

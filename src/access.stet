@@ -83,7 +83,7 @@ pub fn State.deadlines(self) -> store.Times<Text> { @booths.times(it => it.deadl
 
 pub fn State.overdue_booth(self, code: Str, now: Moment) -> Booth? {
   booth = try @booths.get(code)
-  if (try booth.deadline()) <= now { booth } else { none }
+  if booth.is_overdue(now) { booth } else { none }
 }
 
 // ## Saving a booth

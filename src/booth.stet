@@ -67,7 +67,9 @@ pub fn Booth.deadline(self) -> Moment? {
   @since + if @players.get(seat) is some(:regular(_)) { regulars_pause } else { @rules.pace.limit }
 }
 
-// Saves a game in which a turn has been taken, and starts the next one's clock.
+pub fn Booth.is_overdue(self, now: Moment) -> Bool { @deadline() is some(due) and due <= now }
+
+// Saves the game, and starts the clock of whoever is to play.
 pub fn Booth.advance(edit self, take game: Game, now: Moment) {
   @game = game
   @since = now

@@ -107,11 +107,15 @@ pub fn house_only_calls_time(before: Booth?, after: Booth?, user_id: Str) -> Boo
   after?.game == game
 }
 
-// The clock starts with the game, and again when the player whose turn it is has moved.
-pub fn turn_has_full_clock(before: Booth?, after: Booth?, now: Moment) -> Bool {
+// The clock starts with the game, and again when the player whose turn it is has moved. The house
+// can also restart one that has run out, as it does after an outage.
+pub fn turn_has_full_clock(before: Booth?, after: Booth?, user_id: Str, now: Moment) -> Bool {
   booth = after else return true
   game = booth.game else return true
   earlier = before?.game else return booth.since == now
   is_new_turn = game.move_count() > earlier.move_count() and game.last_mover() == earlier.turn
-  if is_new_turn { booth.since == now } else { before?.since == booth.since }
+  if is_new_turn { return booth.since == now }
+
+  is_house = user_id == "" and before?.deadline() is some(deadline) and deadline <= now
+  before?.since == booth.since or (is_house and game == earlier and booth.since == now)
 }

@@ -2,21 +2,41 @@
 import server/backend { Tx }
 import server/jobs
 import ../share/turns { Seat }
+import ./booth { Booth }
 import ./chance
 import ./game { Game }
 import ./regulars { Regular }
 import ./state { State, database }
 
 // Runs until the server stops.
-pub fn keep_games_moving() { jobs.when_due(database, db => db.deadlines(), move_along) }
+pub fn keep_games_moving() {
+  up_since = Clock.now()
+  jobs.when_due(
+    database,
+    db => db.deadlines(),
+    (db, tx, code) => move_along(edit db, edit tx, code, up_since),
+  )
+}
 
-// The next turn's clock starts now, and not when this one was due. So however long the server was
-// down, that costs a game just one turn.
-fn move_along(edit db: State, edit tx: Tx, code: Str) {
+// The next clock starts now, and not when this one ran out, so a late step shortens nobody's turn.
+fn move_along(edit db: State, edit tx: Tx, code: Str, up_since: Moment) {
+  // A person's turn that was overdue when the server started begins again, and nothing else
+  // changes. Any other overdue turn is taken.
+  claim if (old db).saved_booth(code) is some(was) and was.game is some(earlier) {
+    if earlier.turn is some(turn)
+        and was.players.get(turn) is some(:person(_))
+        and was.since + was.rules.pace.limit <= up_since {
+      identical(db.saved_booth(code), some(Booth { ..was, since: tx.now }))
+    } else {
+      db.saved_booth(code)?.game?.move_count() == earlier.move_count() + 1
+    }
+  }
+
   var booth = db.overdue_booth(code, tx.now) else panic("only a booth that's due is moved along")
   var game = booth.game else panic("only a game has a deadline")
   seat = game.turn else panic("a game that's over has no deadline")
   match booth.players[seat] {
+    :person(_) if booth.is_overdue(up_since) => {}  // They couldn't play, so it begins again.
     :person(_) => game.miss_turn()
     :regular(regular) => play_for(regular, seat, edit game, edit tx)
   }

@@ -154,7 +154,7 @@ pub State is saved_state.Stored {
     proved require kept_choices
 
     full_clock = booths.all_changes(before.booths, (_, was, booth) => {
-      booth_rules.turn_has_full_clock(was, booth, tx.now)
+      booth_rules.turn_has_full_clock(was, booth, tx.user_id, tx.now)
     })
 
     kept_clock = tx.keeps_rule("a turn's clock starts when the turn does", full_clock)

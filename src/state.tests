@@ -212,3 +212,12 @@ test "a turn's clock starts when the turn does" {
   expect rule_broken_in_game("ann", waited: 1m, booth => booth.game = without_ann) is none
   expect rule_broken_in_game("ann", waited: 1m, booth => booth.advance(without_ann, now)) == rule
 }
+
+test "only the house restarts a clock, once it has run out, and with the whole limit" {
+  (due, rule) = (Moment.epoch() + 2m, "a turn's clock starts when the turn does")
+  expect rule_broken_in_game("", waited: 2m, booth => booth.since = due) is none
+  expect rule_broken_in_game(each("ann", "bo", "cy"), waited: 2m, booth => booth.since = due)
+    == rule
+  expect rule_broken_in_game("", waited: 119s, booth => booth.since = due - 1s) == rule
+  expect rule_broken_in_game("", waited: 2m, booth => booth.since = due + each(-1s, 1s)) == rule
+}
