@@ -5,10 +5,12 @@
 import gzip
 import test_tabs { css }
 import server/scenarios { TestClient, as_user, wait }
+import ./forgetting { listed, saved_codes }
 import ./main { play }
 import ./playing { Party }
 import ./rematch
 import ./seating { starting }
+import ./booths
 
 with scenarios
 
@@ -38,5 +40,20 @@ test "a booth with a six-character code is played to its end, and its rematch ha
     tab.click("Play again")
     next = ann.send(Server.rematch.join("BSJKBS"))
     expect next.size == 10 and tab.address() == "/booth/{next}"
+  })
+}
+
+test "old games that are on no list are deleted within a minute, and the rest go on" {
+  play_on_old_data((ann, bo, cy) => {
+    wait(1m)
+    expect listed(ann).size == 50 and listed(bo) == listed(ann) and listed(cy) == ["PJ846C"]
+    expect saved_codes() == (listed(ann) + ["BSJKBS", "5K23TS", "PJ846C"]).sorted()
+    for code in ["WTNHTK", "R7KMWR", "BP8WRQ"] {
+      expect ann.send(Server.booths.show(code)) fails e and e.kind is :not_found
+    }
+
+    party = Party { code: "5K23TS", players: [ann, bo] }
+    party.take_turns([:peek(0)])
+    expect party.sight(0).purses == [8, 7]
   })
 }

@@ -15,7 +15,7 @@ import ./booths
 with scenarios
 
 // Ann and Bo have 9 coins each, and it's Bo's turn.
-fn party_at(pace: Pace) -> Party {
+pub fn party_at(pace: Pace) -> Party {
   (ann, bo) = (joined("ann"), joined("bo"))
   (code, rules) = (booth_with(ann, [bo]), HouseRules { coins_each: 9, pace })
   _ = ann.send(Server.hosting.set_rules(code, Edit.of(HouseRules {}, rules)))
