@@ -1,5 +1,6 @@
 // Which finished games the server keeps.
 import calls { Edit }
+import random
 import test_tabs { css }
 import server/scenarios { TestClient, stored_rows, wait }
 import ../share/house_rules { HouseRules }
@@ -9,7 +10,7 @@ import ./hosting
 import ./main { play }
 import ./my_games
 import ./outages { party_at }
-import ./playing { Party }
+import ./playing { Party, party_with }
 import ./seating { booth_with, starting }
 
 with scenarios
@@ -74,4 +75,42 @@ test "an unfinished game isn't deleted, however many its players finish" {
     expect party.round(0) == before
     party.take_turns([:drop(0, 1)])
   })
+}
+
+// Each seed plays some 200 games.
+type Seed = Int where 0 <= it < 8
+
+test "just the games that are on no list are deleted, whoever plays and however it ends" (
+  seed: Seed,
+) {
+  set_time_limit(5m)
+  play(() => {
+    people = ["ann", "bo", "cy", "di"].map(name => joined(name))
+    var rng = random.new(u64(seed)), histories = List.filled(people.size, List<Text>())
+    for _ in 0..10 {
+      var group: List<Int> = [0, 1, 2, 3]
+      rng.shuffle(edit group)
+      group.truncate(1 + rng.below(3))
+      players = group.map(person => copy people[person])
+      for _ in 0..rng.below(40) {
+        code = match (players.size, rng.below(8)) {
+          (1, _) => finish_against_regular(players[0])
+          (_, 0) => finish_by_last_coin(players)
+          else => finish_game(players)
+        }
+
+        for person in group { histories[person].insert(0, code) }
+      }
+
+      lists = histories.map(history => history[..min(history.size, 50)].list())
+      expect people.map(person => listed(person)) == lists
+      expect Set.of(saved_codes()) == Set.of(lists.flat_map(list => copy list))
+    }
+  })
+}
+
+fn finish_by_last_coin(players: [TestClient]) -> Text {
+  party = party_with(players, coins: 1)
+  for _ in players { party.take_turns([:peek(0)]) }
+  party.code
 }
