@@ -7,7 +7,6 @@
 - **What is the best plate?** The one with the most points. Equal plates share the win, and an empty plate never wins.
 
 To settle before the server is open to strangers:
-- **May finished games be deleted?** They're kept for good, with no limit, so a script can fill the server's memory, and then nobody can host. Eight guests filled 64 MB in under five minutes. The alternative is to delete games after a time, with a daily limit for each player.
 - **May guests be deleted?** They're kept for good too, so once 100,000 have come, no more ever can. One address can make 600 an hour, and the staff's list takes most of a minute to show them all. The alternative is to remove guests who've been away for a while, with their games.
 
 Smaller ones:
@@ -19,6 +18,7 @@ Playing
 - Nobody plays out of turn, plays for another person, or spends a coin that they don't have.
 - A slice goes to the player whose drop first meets or passes its price, and stays theirs.
 - No coin is ever refunded, and no move is ever taken back.
+- A game that's unfinished, or is on anyone's list, is never deleted.
 - A peek shows the window's true total at that moment.
 - The game ends when the pie or the coins run out, and no sooner.
 - A game starts with the wall, the players and the coins that its lobby showed on the host's screen. The slices, the prices and the players don't change after that.
@@ -47,5 +47,6 @@ Who may do what
 - A player can give up at any time. They lose their coins and keep their plate, which can still win.
 - Unless the host chooses a number, the players share a quarter more coins than the whole wall costs.
 - The first player to ask for a rematch hosts it, with the same house rules and regulars and a new wall. The others join if they choose. Once it's closed or over, or has started without someone, they can ask for another.
+- A person's list has their latest 50 finished games, and regulars have no list. A finished game is deleted once it's on the list of none of its players, and its link then answers as a code that was never used does. Each start also deletes any that are left over: those that an earlier release kept, and one that was on no list when it ended because the server's clock had been set back.
 - A page plays one move's sound at a time. If more than six are waiting, it plays only the last six. The log has them all.
 - Anyone can play as a guest, by giving a name. A guest who signs out can't get back to their games, and those don't move to an account.

@@ -41,8 +41,8 @@ pub fn State.open_booths(self, user: User) -> List<(Text, Booth)> {
   @booths.all_with_key(it => it.open, user.id).to_list()
 }
 
-pub fn State.finished_booths(self, user: User, latest: Int) -> List<(Text, Booth)> {
-  @booths.all_by(it => it.finished).under(user.id).reversed().limit(latest).to_list()
+pub fn State.finished_booths(self, user: User) -> List<(Text, Booth)> {
+  @booths.all_by(it => it.finished).under(user.id).reversed().limit(list_size).to_list()
 }
 
 // ## Seats

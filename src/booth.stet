@@ -43,6 +43,11 @@ pub fn Booth.seat_of(self, user_id: Str) -> Seat? {
   try @players.find(:person(user_id))
 }
 
+// The ids of the players who aren't regulars.
+pub fn Booth.people(self) -> List<Text> {
+  @players.filter_map(player => if player is :person(id) { some(copy id) } else { none })
+}
+
 data SetUp is Json { wall: Wall, rules: HouseRules }
 
 // This differs for any other wall or house rules, so a page can say by it which ones it's showing.

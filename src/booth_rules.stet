@@ -10,7 +10,7 @@ pub fn keeps_its_host(before: Booth?, after: Booth?, user_id: Str) -> Bool {
 pub fn only_host_sets_up(before: Booth?, after: Booth?, user_id: Str) -> Bool {
   was = before else return true
   if was.host_id == user_id { return true }
-  booth = after else return false
+  booth = after else return was.is_finished()
   (booth.game is none) == (was.game is none)
     and booth.wall == was.wall
     and booth.rules == was.rules
@@ -58,10 +58,11 @@ pub fn game_starts_as_posted(before: Booth?, after: Booth?) -> Bool {
     and game.turn == 1
 }
 
+// A game can be deleted whole once it's over, and never before.
 pub fn game_only_goes_forward(before: Booth?, after: Booth?) -> Bool {
   was = before else return true
   earlier = was.game else return true
-  booth = after else return false
+  booth = after else return earlier.is_over()
   booth.players == was.players
     and booth.rules == was.rules
     and booth.game is some(game)
@@ -70,7 +71,8 @@ pub fn game_only_goes_forward(before: Booth?, after: Booth?) -> Bool {
 
 pub fn nothing_is_given_back(before: Booth?, after: Booth?) -> Bool {
   earlier = before?.game else return true
-  game = after?.game else return false
+  booth = after else return earlier.is_over()
+  game = booth.game else return false
   for seat, purse in earlier.purses {
     if not (game.purses.get(seat) is some(left) and left <= purse) { return false }
   }
@@ -100,6 +102,7 @@ pub fn house_only_calls_time(before: Booth?, after: Booth?, user_id: Str) -> Boo
   was = before else return true
   if was.seat_of(user_id) is not none { return true }
   var game = was.game else return true
+  if after is none { return game.is_over() }
   if after?.game == game { return true }
   if game.turn is some(seat) and was.players.get(seat) is some(:regular(_)) { return true }
 

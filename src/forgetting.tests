@@ -2,13 +2,13 @@
 import calls { Edit }
 import random
 import test_tabs { css }
-import server/scenarios { TestClient, stored_rows, wait }
+import server/scenarios { TestClient, wait }
 import ../share/house_rules { HouseRules }
 import ./account { joined }
 import ./booths
 import ./hosting
 import ./main { play }
-import ./my_games
+import ./my_games { listed, saved_codes }
 import ./outages { party_at }
 import ./playing { Party, party_with }
 import ./seating { booth_with, starting }
@@ -35,12 +35,6 @@ fn finish_against_regular(host: TestClient) -> Text {
   wait(3s)
   code
 }
-
-pub fn listed(person: TestClient) -> List<Text> {
-  person.send(Server.my_games.past()).map(game => game.code)
-}
-
-pub fn saved_codes() -> List<Text> { stored_rows("booths").map(row => row.key).sorted() }
 
 test "a game is deleted once it's on the list of none of its players" with test_tabs {
   set_time_limit(2m)

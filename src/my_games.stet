@@ -24,8 +24,6 @@ pub data PastGame {
 
 pub PastGame is fields.Fields
 
-const past_game_limit = 50
-
 export query open(user: User, db: State) -> List<OpenGame> {
   games = db.open_booths(user).map(((code, booth)) => open_game(db, user, code, booth))
   games.sorted_by(game => Int(game.progress))
@@ -47,7 +45,7 @@ fn progress(own_sight: Sight?) -> Progress {
 
 // The latest come first.
 export query past(user: User, db: State) -> List<PastGame> {
-  db.finished_booths(user, past_game_limit).map(((code, booth)) => past_game(db, user, code, booth))
+  db.finished_booths(user).map(((code, booth)) => past_game(db, user, code, booth))
 }
 
 pub fn past_game(db: State, user: User, code: Str, booth: Booth) -> PastGame {

@@ -1,11 +1,17 @@
 import test_tabs { css }
-import server/scenarios { wait }
+import server/scenarios { TestClient, stored_rows, wait }
 import ./account { joined }
 import ./main { play }
 import ./playing { party_with }
 import ./seating { booth_with }
 
 with scenarios, test_tabs
+
+pub fn listed(person: TestClient) -> List<Text> {
+  person.send(Server.my_games.past()).map(game => game.code)
+}
+
+pub fn saved_codes() -> List<Text> { stored_rows("booths").map(row => row.key).sorted() }
 
 test "the first screen lists a person's own games, with their turns first" {
   play(() => {

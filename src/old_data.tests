@@ -3,11 +3,12 @@
 // - In 5K23TS, which has one-day turns and 9 coins each, Bo dropped two coins in the first window.
 // - All three finished PJ846C, and then Ann and Bo finished 53 more.
 import gzip
+import tasks
 import test_tabs { css }
-import server/scenarios { TestClient, as_user, wait }
-import ./forgetting { listed, saved_codes }
+import server/scenarios { TestClient, as_user, move_clock, start, wait }
 import ./main { play }
-import ./playing { Party }
+import ./my_games { listed, saved_codes }
+import ./playing { Party, party_with }
 import ./rematch
 import ./seating { starting }
 import ./booths
@@ -55,5 +56,31 @@ test "old games that are on no list are deleted within a minute, and the rest go
     party = Party { code: "5K23TS", players: [ann, bo] }
     party.take_turns([:peek(0)])
     expect party.sight(0).purses == [8, 7]
+  })
+}
+
+test "when games end at once, just as many are deleted" {
+  play_on_old_data((ann, bo, _) => {
+    codes = List.filled_by(3, _ => party_with([ann, bo]).code)
+    for code in codes { ann.send(Server.playing.give_up(code)) }
+    _ = simulate(only: [], () => {
+      tasks.map_index(3, i => bo.post_call(Server.playing.give_up(codes[i])))
+    })
+
+    expect listed(ann).size == 50 and listed(ann)[..3].sorted() == codes.sorted()
+    expect saved_codes() == (listed(ann) + ["BSJKBS", "5K23TS", "PJ846C"]).sorted()
+  })
+}
+
+test "if the clock is set back past a whole list, a game still ends, and is deleted at a start" {
+  play_on_old_data((ann, bo, _) => {
+    kept = listed(ann)
+    move_clock(-24h * 90)
+    party = party_with([ann, bo], coins: 1)
+    party.take_turns([:peek(0), :peek(0)])
+    expect party.sight(0).turn is none and listed(ann) == kept
+    start([])
+    wait(1s)
+    expect saved_codes() == (kept + ["BSJKBS", "5K23TS", "PJ846C"]).sorted()
   })
 }

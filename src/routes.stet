@@ -36,6 +36,7 @@ pub fn add(edit router: backend.Router) {
   seating.add_routes(edit router)
   backend.add_sign_out(edit router, database)
   router.background(() => house.keep_games_moving())
+  router.background(() => state.sweep())
   router.background(() => account_mail.send_codes(database))
   router.background(() => account_mail.send_links(database))
 }

@@ -1,10 +1,12 @@
 // What the server saves, and the rules that it follows. Rows are held in memory, and each change is
 // synced to a log on disk before the reply is sent.
 part access
+part forgetting
 
 import calls
 import server/backend { Tx, User }
 import server/members
+import server/rules
 import server/saved_state
 import server/store
 import ../share/sight { Sight }
@@ -64,6 +66,11 @@ pub State is saved_state.Stored {
   keeps_jobs = true
   staff_role = Role.staff.rank()  // The lowest rank for an export that takes `Staff`.
 
+  // However a game ends, the same change deletes any that it leaves on nobody's list.
+  fn add_to_change(before: State, edit after: State, edit _tx: saved_state.Tx) {
+    after.forget_pushed_off(before)
+  }
+
   // This runs after every change, whichever mutation, job or sign-up made it. If a rule is broken,
   // nothing is saved. state.tests breaks each one on purpose.
   fn rules(before: State, after: State, edit tx: saved_state.Tx) {
@@ -117,6 +124,13 @@ pub State is saved_state.Stored {
     kept_history =
       tx.keeps_rule("a game only goes forward, with the same players", only_goes_forward)
     proved require kept_history
+
+    spares_listed = booths.all_changes(before.booths, (code, was, booth) => {
+      deleted = was else return true
+      booth is not none or deleted.game is none or after.is_past_every_list(code, deleted)
+    })
+
+    tx.guard_rule("a game that's on someone's list isn't deleted", spares_listed)
 
     host_is_first = booths.all_changes(before.booths, (_, was, booth) => {
       booth_rules.host_keeps_first_seat(was, booth)

@@ -221,3 +221,52 @@ test "only the house restarts a clock, once it has run out, and with the whole l
   expect rule_broken_in_game("", waited: 119s, booth => booth.since = due - 1s) == rule
   expect rule_broken_in_game("", waited: 2m, booth => booth.since = due + each(-1s, 1s)) == rule
 }
+
+// ## Deleting games
+
+// Ann and Bo have finished `count` games, each `gap` after the last. The first has the code "100".
+fn with_finished_games(count: Int, gap: Duration) -> State {
+  var state = State {}, game = posted_game()
+  for seat in 0..2 {
+    game.give_up(seat) catch _ { never }
+  }
+
+  for i in 0..count {
+    state.booths.insert("{100 + i}", Booth {
+      ..anns_booth(),
+      game,
+      since: Moment.epoch() + gap * i,
+    })
+  }
+
+  state
+}
+
+fn may_delete(before: State, user_id: Str, codes: [Str]) -> Bool {
+  var after = copy before, tx = saved_state.fake_tx(user_id, Moment.epoch() + 1h)
+  for code in codes { after.booths.remove(code) }
+  saved_state.run_rules(before, after, edit tx)
+  tx.broken_rule is none
+}
+
+test "a game that's unfinished, or on anyone's list, is never deleted" {
+  (user_id, gap) = (each("", "ann", "cy"), each(0s, 1s))
+  var state = with_finished_games(51, gap)
+  expect may_delete(state, user_id, ["100"])
+  expect not may_delete(state, user_id, [each("101", "150")])
+  expect not may_delete(state, user_id, ["100", "101"])
+
+  _ = state.booths.update("100", booth => booth.players[1] = :person("cy"))
+  expect not may_delete(state, user_id, ["100"])
+  _ = state.booths.update("100", booth => booth.players[1] = :regular(:gus))
+  expect may_delete(state, user_id, ["100"])
+  _ = state.booths.update("100", booth => booth.game = posted_game())
+  expect not may_delete(state, user_id, ["100"])
+}
+
+test "a sweep leaves the latest 50 undeleted, in batches of any size" {
+  (count, gap, batch_size) = (each(0, 50, 60), each(0s, 1s), each(1, 7, 60))
+  var state = with_finished_games(count, gap), last = state.sweep_after(none, batch_size)
+  while last is not none { last = state.sweep_after(last, batch_size) }
+  expect state.booths.all().keys() == List.filled_by(min(count, 50), i => "{50 + count + i}")
+}
