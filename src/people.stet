@@ -37,6 +37,8 @@ pub data Person {
 }
 
 export query list(staff: Staff) -> List<Person> {
+  claim if succeeds { result.size <= 100 }
+
   database.members().list().items.map(member => Person {
     id: member.id,
     name: account.name_of(database.state(), member.id),

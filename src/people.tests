@@ -86,3 +86,27 @@ test "the staff's list has pages of 100, with accounts first, and the same power
     expect names_shown(office) == names[197..] and office.is_visible("Enable")
   })
 }
+
+test "the pages list everyone once, however many there are and whenever the accounts came"
+    with scenarios, test_tabs {
+  // With the admin's and two more, these just fill a page or two, or just spill over.
+  (guest_count, accounts_from) = (each(0, 97, 98, 197), each(0, 60))
+  play(() => {
+    guests = List.filled_by(guest_count, i => "g{i}")
+    early = min(accounts_from, guest_count)
+    for name in guests[..early] { _ = guest_named(name) }
+    admin = signed_in("admin")
+    admin.send(Server.people.invite("ann", "ann@example.com", :member))
+    for name in guests[early..] { _ = guest_named(name) }
+    _ = joined("bo")
+
+    office = admin.open_tab("/people")
+    everyone: List<Text> = ["Admin", "ann", "bo"]
+    for number, page in (everyone + guests).chunks(100) {
+      if number > 0 { office.click("Next") }
+      expect names_shown(office) == page
+    }
+
+    expect not office.is_visible("Next") or office.is_disabled("Next")
+  })
+}
