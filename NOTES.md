@@ -49,4 +49,5 @@ Who may do what
 - The first player to ask for a rematch hosts it, with the same house rules and regulars and a new wall. The others join if they choose. Once it's closed or over, or has started without someone, they can ask for another.
 - A person's list has their latest 50 finished games, and regulars have no list. A finished game is deleted once it's on the list of none of its players, and its link then answers as a code that was never used does. Each start also deletes any that are left over: those that an earlier release kept, and one that was on no list when it ended because the server's clock had been set back.
 - A page plays one move's sound at a time. If more than six are waiting, it plays only the last six. The log has them all.
+- The staff's list shows 100 people at a time, with accounts before guests, and each in the order that they joined. Someone who is invited counts as an account. A page number past the end shows the last page.
 - Anyone can play as a guest, by giving a name. A guest who signs out can't get back to their games, and those don't move to an account.

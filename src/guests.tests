@@ -20,6 +20,6 @@ test "a guest sits down with just a name, and is warned before signing out"
     tab.click("Sign out")
     tab.click("Sign out for good")
     expect tab.is_visible("Play as a guest")
-    expect signed_in("admin").send(Server.people.list()).last()?.email == "guest"
+    expect signed_in("admin").send(Server.people.list(1)).people.last()?.email == "guest"
   })
 }

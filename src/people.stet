@@ -5,7 +5,7 @@
 // Nothing here sets a password or an address, since whoever can do that can sign in as anyone, and
 // read what's private to them. People choose their own passwords, by a link that's mailed to them.
 import server/backend { After, Staff, Tx }
-import server/members
+import server/members { Member }
 import server/password_reset
 import ./account
 import ./account { UserName }
@@ -36,10 +36,27 @@ pub data Person {
   may_change: Bool,
 }
 
-export query list(staff: Staff) -> List<Person> {
-  claim if succeeds { result.size <= 100 }
+pub data PeoplePage { people: List<Person>, number: Size, page_count: Size }
 
-  database.members().list().items.map(member => Person {
+const page_size = 100
+
+// Pages count from 1. A number that's too high gets the last, since withdrawing an invitation can
+// take a page away.
+export query list(staff: Staff, page: Int) -> PeoplePage {
+  claim if succeeds { result.people.size <= 100 }
+
+  var shown = List<Member>(), number = 1, total = 0
+  for_each_member(member => {
+    total += 1
+    if shown.size == page_size and number < page {
+      shown.clear()
+      number += 1
+    }
+
+    if shown.size < page_size { shown.push(member) }
+  })
+
+  people = shown.map(member => Person {
     id: member.id,
     name: account.name_of(database.state(), member.id),
     email: if member.guest { "guest" } else { member.name },
@@ -49,6 +66,25 @@ export query list(staff: Staff) -> List<Person> {
     may_change: member.role < staff.role
       or (member.role == staff.role and staff.role >= Role.admin.rank() and member.id != staff.id),
   })
+
+  PeoplePage { people, number, page_count: total.ceil_div(page_size) }
+}
+
+// Accounts come before guests, and each are in the order that they joined. This reads a few at a
+// time, since a server that guests have filled has no room for a copy of them all.
+fn for_each_member(visit: fn(Member)) {
+  everyone = database.members()
+  for is_guest in [false, true] {
+    var cursor = ""
+    loop {
+      batch = everyone.list(after: cursor, limit: page_size)
+      for member in batch.items {
+        if member.guest == is_guest { visit(member) }
+      }
+
+      cursor = batch.next else break
+    }
+  }
 }
 
 // Adds a member, and mails them a link. Until they've used it, inviting them again sends a new one.

@@ -16,7 +16,7 @@ pub fn invited(name: Str, role: Role = :member) -> (TestClient, Text) {
 }
 
 fn id_of(staff: TestClient, name: Str) -> Text {
-  everyone = staff.send(Server.people.list())
+  everyone = staff.send(Server.people.list(1)).people
   copy (everyone.first_where(it => it.email == "{name}@example.com") else panic("not listed")).id
 }
 
@@ -32,11 +32,11 @@ test "an admin invites someone as staff, demotes them, and disables them"
     anonymous().send(Server.reset.set_password(mailed_code("ann", since), "a-password"))
 
     ann = signed_in("ann")
-    expect ann.send(Server.people.list()).size == 2
+    expect ann.send(Server.people.list(1)).people.size == 2
     office.click("Make ann@example.com member")
-    expect ann.send(Server.people.list()) fails e and e.kind is :forbidden
+    expect ann.send(Server.people.list(1)) fails e and e.kind is :forbidden
     office.click("Disable ann@example.com")
-    expect ann.send(Server.people.list()) fails e and e.kind is :signed_out
+    expect ann.send(Server.people.list(1)) fails e and e.kind is :signed_out
   })
 }
 
@@ -45,7 +45,7 @@ test "staff can't give a role, or change their equals or an admin" with scenario
     ((ann, _), _) = (invited("ann", :staff), invited("bo", :staff))
     inviting = Server.people.invite("cy", "cy@example.com", :staff)
     expect ann.send(inviting) fails e and e.kind is :forbidden
-    for person in ann.send(Server.people.list()) {
+    for person in ann.send(Server.people.list(1)).people {
       expect ann.send(Server.people.set_disabled(person.id, true)) fails e and e.kind is :forbidden
     }
   })
@@ -55,7 +55,7 @@ test "an admin can disable another, even the first, but not themselves" with sce
   play(() => {
     ((ann, ann_id), first) = (invited("ann", :admin), signed_in("admin"))
     ann.send(Server.people.set_disabled(id_of(ann, "admin"), true))
-    expect first.send(Server.people.list()) fails e and e.kind is :signed_out
+    expect first.send(Server.people.list(1)) fails e and e.kind is :signed_out
     expect ann.send(Server.people.set_disabled(ann_id, true)) fails e and e.kind is :forbidden
   })
 }
@@ -75,10 +75,10 @@ test "the staff's list has pages of 100, with accounts first, and the same power
     expect names_shown(office).size == 100
     expect names_shown(office)[..3] == ["Admin", "ann", "bo"]
     expect names_shown(office)[3..] == names[..97]
-    office.click("Next")
+    office.click("Next page")
     expect names_shown(office) == names[97..197]
-    office.click("Next")
-    expect names_shown(office) == names[197..] and office.is_disabled("Next")
+    office.click("Next page")
+    expect names_shown(office) == names[197..] and office.is_disabled("Next page")
 
     office.click(css(".list li:last-child button", text: "Disable"))
     expect guests[249].send(Server.account.my_name()) fails e and e.kind is :signed_out
@@ -103,10 +103,27 @@ test "the pages list everyone once, however many there are and whenever the acco
     office = admin.open_tab("/people")
     everyone: List<Text> = ["Admin", "ann", "bo"]
     for number, page in (everyone + guests).chunks(100) {
-      if number > 0 { office.click("Next") }
+      if number > 0 { office.click("Next page") }
       expect names_shown(office) == page
     }
 
-    expect not office.is_visible("Next") or office.is_disabled("Next")
+    expect not office.is_visible("Next page") or office.is_disabled("Next page")
+  })
+}
+
+test "withdrawing an invitation that leaves the last of the pages empty shows the one before"
+    with scenarios, test_tabs {
+  play(() => {
+    for i in 0..99 { _ = guest_named("g{i}") }
+    admin = signed_in("admin")
+    admin.send(Server.people.invite("ann", "ann@example.com", :member))
+    office = admin.open_tab("/people?page=2")
+    expect names_shown(office) == ["g98"]
+    admin.send(Server.people.withdraw(id_of(admin, "ann")))
+    office.reload()
+    expect names_shown(office).size == 100 and names_shown(office).last() == "g98"
+    for page in [Int.min_value(), 0, Int.max_value()] {
+      expect admin.send(Server.people.list(page)).number == 1
+    }
   })
 }

@@ -1,18 +1,22 @@
 // The staff's list of accounts. For anyone else the query is refused, and they get the error page.
+import extra/data_table/pagination { Pagination }
 import ../../src/account
 import ../../src/people { Person }
 import ../../src/roles { Role }
 import ./layout { Field, FormLayout }
 
-view PeopleScreen() at "/people" in FormLayout {
-  live everyone = await Server.people.list()
+view PeopleScreen(edit page: Int = 1) at "/people" in FormLayout {
+  live shown = await Server.people.list(@page)
   live is_admin = await Server.account.is_admin()
 
   <title>"People"</title>
   <nav><a href="/account">"Back"</a></nav>
   <h1>"People"</h1>
+  if @shown.page_count > 1 {
+    <Pagination page={@shown.number} page_count={@shown.page_count} on.change={@page = value}/>
+  }
   <ul class="list">
-    for person in @everyone { <PersonRow person={person} is_admin={@is_admin}/> }
+    for person in @shown.people { <PersonRow person={person} is_admin={@is_admin}/> }
   </ul>
   <h2>"Invite someone"</h2>
   <form
