@@ -10,6 +10,6 @@
 }
 
 h1 { color: var(--brass-light); font-size: 2.4rem }
-input { width: 9.5rem }
+input { flex: none; width: 8.5rem; font-family: ui-monospace, monospace }
 .display { display: flex; flex: 1; gap: 0.5rem; min-width: 0 }
 .display :global(svg) { flex: 1; min-width: 0 }
