@@ -1,26 +1,18 @@
 # Notes
 
 ## Open questions
-- **What does an open door give away?** The brief hides a choice of window "unless it opens". We take "it" to be the window: once one opens, everyone sees each drop that went into it. The stricter reading would show only the drop that opened it. Peeks, and drops into a window that never opens, stay secret even after the game.
-- **Where does a peek's coin go?** To the house, and not into the window. The others learn that you peeked, but not where.
-- **Are windows refilled?** No. Six slices are all the pie there is.
-- **What is the best plate?** The one with the most points. Equal plates share the win, and an empty plate never wins.
-
-To settle before the server is open to strangers:
-- **May guests be deleted?** They're kept for good too, so once 100,000 have come, no more ever can. One address can make 600 an hour, and the staff's list takes most of a minute to show them all. The alternative is to remove guests who've been away for a while, with their games.
-
-Smaller ones:
-- **Should a game that you've given up count toward your 20 booths?** It does until it ends, which can take days. Otherwise one person could leave any number of games for the regulars to play out.
+There are none.
 
 ## Rules that always hold
 Playing
-- A turn is a drop of one to three coins into a closed window, or a peek at one for a coin.
+- A turn is a drop of one to three coins into a closed window, or a peek at one for a coin, which goes to the house.
 - Nobody plays out of turn, plays for another person, or spends a coin that they don't have.
-- A slice goes to the player whose drop first meets or passes its price, and stays theirs.
+- A slice goes to the player whose drop first meets or passes its price, and stays theirs. A wall isn't refilled.
 - No coin is ever refunded, and no move is ever taken back.
 - A game that's unfinished, or is on anyone's list, is never deleted.
 - A peek shows the window's true total at that moment.
 - The game ends when the pie or the coins run out, and no sooner.
+- The plate with the most points wins. Equal plates share the win, and an empty plate never wins.
 - A game starts with the wall, the players and the coins that its lobby showed on the host's screen. The slices, the prices and the players don't change after that.
 - The house never drops or peeks for a person, and never cuts their turn short.
 - Nobody loses a coin or a turn to a deadline that passed while the server was down, and no player can win themselves more time.
@@ -28,6 +20,7 @@ Playing
 Who may see what
 - A player sees their own drops and peeks, how many coins everyone has dropped, and every purse and plate.
 - Nobody sees which window another player chose unless it has opened. That includes the host, the staff and the house's regulars.
+- An open door shows every drop that went into it. Where someone peeked, and their drops into a window that never opens, stay secret even after the game.
 - No sound depends on which window was chosen, since friends may be in the same room.
 - Someone who has a booth's code sees its slices and who is waiting there. Once its game starts, only its players see any of it.
 
@@ -39,8 +32,9 @@ Who may do what
 ## Other rules
 - A new booth's code has ten characters, drawn so that nobody can predict it, and is shown in two groups of five. A code that's typed or in a link is read without regard to case, spaces or hyphens. An older booth keeps its six characters, which are shown as one group.
 - Play goes round in the order that people sat down, and the host goes last. Anyone with no coins is skipped.
-- A player whom the host removes can't come back to that booth with the same account, or as the same guest.
-- Nobody can be in more than 20 unfinished booths.
+- A player whom the host removes can't come back to that booth with the same account, or as the same guest. They can as a new guest.
+- Nobody can be in more than 20 unfinished booths. A game that you've given up counts until it ends.
+- A booth waits until its host starts or closes it.
 - Players who share a name are numbered, as in "Ann (2)", and so is one called "You". Case, spacing and invisible characters don't make a name different, and a name with nothing visible in it is shown as "Someone".
 - Each turn has a time limit, which the host chooses. Missing it costs a coin, and the third miss in a row costs the whole purse.
 - When the server starts, a person's turn that is already overdue begins again, with its whole time limit. That isn't a move or a miss, and doesn't clear their run of misses. A turn that still has time keeps its deadline, and an overdue regular just moves.
@@ -50,4 +44,4 @@ Who may do what
 - A person's list has their latest 50 finished games, and regulars have no list. A finished game is deleted once it's on the list of none of its players, and its link then answers as a code that was never used does. Each start also deletes any that are left over: those that an earlier release kept, and one that was on no list when it ended because the server's clock had been set back.
 - A page plays one move's sound at a time. If more than six are waiting, it plays only the last six. The log has them all.
 - The staff's list shows 100 people at a time, with accounts before guests, and each in the order that they joined. Someone who is invited counts as an account. A page number past the end shows the last page.
-- Anyone can play as a guest, by giving a name. A guest who signs out can't get back to their games, and those don't move to an account.
+- Anyone can play as a guest, by giving a name. Guests are kept, up to 100,000. A guest who signs out can't get back to their games, and those don't move to an account.
