@@ -11,6 +11,7 @@ pub type Action =
   | peeked(glimpse: Glimpse?)
   | missed
   | gave_up(coins: Int)
+  | timed_out(coins: Int)  // A miss that cost the whole purse.
 
 pub fn Action.coins_heard(self) -> Int {
   match self {

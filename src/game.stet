@@ -13,6 +13,9 @@ type Deed =
   | peeked(slot: Slot, total: Int)
   | missed
   | gave_up(coins: Int)
+  | timed_out(coins: Int)  // The third miss in a row, or a later one, which costs the purse.
+
+fn Deed.is_miss(self) -> Bool { self is :missed | :timed_out(_) }
 
 data Move { seat: Seat, deed: Deed }
 
@@ -28,7 +31,7 @@ spec fn Move.cost_to(self, seat: Int) -> Int {
   match @deed {
     :dropped(_, coins) | :opened(_, coins) => coins
     :peeked(_, _) | :missed => 1
-    :gave_up(coins) => coins
+    :gave_up(coins) | :timed_out(coins) => coins
   }
 }
 
@@ -169,9 +172,10 @@ fn Game.outcome_of(self, choice: Choice) -> Deed {
   }
 }
 
-// Running out of time costs a coin, or waiting would be a free way to pass. The third time in a row
-// costs the whole purse, so that the others can get on.
-pub fn Game.miss_turn(edit self) {
+// Running out of time costs a coin, or waiting would be a free way to pass. From the third time in
+// a row it costs the whole purse, so that the others can get on. The run may have begun on the
+// `earlier` walls of a match.
+pub fn Game.miss_turn(edit self, earlier: [Game] = []) {
   spec was = old self
 
   claim identical(@takers, old @takers)
@@ -179,18 +183,18 @@ pub fn Game.miss_turn(edit self) {
 
   // Only the player whose turn it was pays, and none of it goes into a window.
   claim if was.turn is some(late) {
-    is_third = has_missed_last_two(was.moves, late)
+    is_third = has_missed_last_two(earlier.flat_map(game => game.moves) + was.moves, late)
     fine = if is_third { was.purses[late] } else { 1 }
-    deed: Deed = if is_third { :gave_up(was.purses[late]) } else { :missed }
+    deed: Deed = if is_third { :timed_out(was.purses[late]) } else { :missed }
     @has_charged(was, late, fine)
       and @moves == was.moves + [Move { seat: late, deed }]
       and @has_passed_turn_from(late)
   }
 
   seat = @turn else return
-  own = @moves.filter(move => move.seat == seat)
-  if own.size >= 2 and own[own.size - 2..].all(move => move.deed is :missed) {
-    return @forfeit(seat)
+  own = (earlier.flat_map(game => game.moves) + @moves).filter(move => move.seat == seat)
+  if own.size >= 2 and own[own.size - 2..].all(move => move.deed.is_miss()) {
+    return @forfeit(seat, :timed_out(@purses[seat]))
   }
 
   @purses[seat] -= 1
@@ -208,11 +212,11 @@ pub fn Game.give_up(edit self, seat: Seat) fails Refusal {
 
   if @is_over() { fail Refusal.game_over }
   if (@purses.get(seat) else 0) == 0 { fail Refusal.no_coins }
-  @forfeit(seat)
+  @forfeit(seat, :gave_up(@purses[seat]))
 }
 
-fn Game.forfeit(edit self, seat: Seat) {
-  @moves.push(Move { seat, deed: :gave_up(@purses[seat]) })
+fn Game.forfeit(edit self, seat: Seat, deed: Deed) {
+  @moves.push(Move { seat, deed })
   @purses[seat] = 0
   if @turn == seat { @turn = next_turn(@purses, @takers, seat) }
 }

@@ -77,6 +77,25 @@ test "a missed turn costs a coin, and only the third in a row costs the purse" {
   expect game.purses == [8, 0] and game.turn == 0
 }
 
+test "a run of misses carries on from earlier walls, until a drop or a peek ends it" {
+  var first = new_game(2, coins: 2), second = new_game(2), third = new_game(2)
+  for _ in 0..2 {
+    first.miss_turn()
+    take_turns(edit first, [:peek(0)])
+  }
+
+  for _ in 0..2 { second.miss_turn([first]) }
+  expect second.moves.map(move => move.deed) == [:timed_out(12), :missed]
+
+  var later_miss = copy third
+  later_miss.miss_turn([first, second])
+  expect later_miss.purses == [0, 12]
+
+  take_turns(edit third, [each(:peek(0), :drop(0, 1)), :peek(0)])
+  third.miss_turn([first, second])
+  expect third.purses == [10, 11]
+}
+
 test "a player who gives up keeps their plate, and the last to give up ends the game" {
   var game = new_game(2)
   take_turns(edit game, [:drop(5, 3)])

@@ -161,6 +161,15 @@ test "the clock counts a turn down, and a player can leave the game" {
   })
 }
 
+test "a third miss costs the purse, and the log doesn't call that leaving" {
+  play(() => {
+    party = party_of(["ann", "bo"])
+    wait(10m + 30s)
+    expect tab_at(party, 0).texts(css(".news"))
+      == ["bo ran out of time again and lost a purse of 10 coins."]
+  })
+}
+
 test "a hidden tab's title says when it's your turn, and muting outlasts a reload" {
   play(() => {
     party = party_of(["ann", "bo"])

@@ -60,5 +60,7 @@ spec fn places_after(last: Int, seat: Int, player_count: Int) -> Int {
 
 spec fn has_missed_last_two(moves: [Move], seat: Seat) -> Bool {
   own = moves.filter(move => move.seat == seat)
-  own.size >= 2 and own[own.size - 1].deed is :missed and own[own.size - 2].deed is :missed
+  own.size >= 2
+    and own[own.size - 1].deed is :missed | :timed_out(_)
+    and own[own.size - 2].deed is :missed | :timed_out(_)
 }

@@ -43,6 +43,7 @@ spec fn is_heard_as(deed: Deed, action: Action) -> Bool {
     :peeked(_, _) => action is :peeked(_)
     :missed => action is :missed
     :gave_up(coins) => action is :gave_up(lost) and lost == coins
+    :timed_out(coins) => action is :timed_out(lost) and lost == coins
   }
 }
 
@@ -51,7 +52,7 @@ spec fn window_named(action: Action) -> Slot? {
     :dropped(slot, _) => slot
     :opened(slot, _) => slot
     :peeked(glimpse) => glimpse?.slot
-    :missed | :gave_up(_) => none
+    :missed | :gave_up(_) | :timed_out(_) => none
   }
 }
 
@@ -70,7 +71,7 @@ fn Deed.in_full(self) -> Action {
     :dropped(slot, _) | :opened(slot, _) => window_named(result) == slot
     :peeked(slot, total) =>
       result is :peeked(some(seen)) and seen.slot == slot and seen.total == total
-    :missed | :gave_up(_) => true
+    :missed | :gave_up(_) | :timed_out(_) => true
   }
 
   match self {
@@ -79,6 +80,7 @@ fn Deed.in_full(self) -> Action {
     :peeked(slot, total) => :peeked(Glimpse { slot, total })
     :missed => :missed
     :gave_up(coins) => :gave_up(coins)
+    :timed_out(coins) => :timed_out(coins)
   }
 }
 

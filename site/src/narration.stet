@@ -24,6 +24,7 @@ pub fn describe(round: Round, event: Event) -> Text {
     :peeked(some(glimpse)) =>
       "{who} peeked at {window_name(sight, glimpse.slot)} and saw {coins(glimpse.total)}."
     :missed => "{who} ran out of time and lost a coin."
+    :timed_out(count) => "{who} ran out of time again and lost a purse of {coins(count)}."
     :gave_up(count) => "{who} left the game and lost {coins(count)}."
   }
 }

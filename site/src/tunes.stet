@@ -22,7 +22,7 @@ pub fn since(sight: Sight, moves_heard: Int) -> List<Beat> {
 pub fn of_move(action: Action) -> List<Beat> {
   claim result.count(beat => beat is :clink) == match action {
     :dropped(_, coins) | :opened(_, coins) => coins
-    :peeked(_) | :missed | :gave_up(_) => 0
+    :peeked(_) | :missed | :gave_up(_) | :timed_out(_) => 0
   }
 
   claim result.has(:door_bell) == (action is :opened(_, _))
