@@ -25,3 +25,6 @@ pub type Points = Int where 1 <= it <= 20, "Choose from 1 to 20 points."
 pub data Slice { flavor: Flavor, price: Price, points: Points }
 
 pub type Wall = List<Slice> where it.size == window_count
+
+// How many walls a match has.
+pub type WallCount = Int where 1 <= it <= 6, "Choose from 1 to 6 walls."

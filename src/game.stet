@@ -1,4 +1,5 @@
-// The rules of the game. It knows the players only by their seats, and nothing of the time.
+// The rules of the game at one wall. It knows the players only by their seats, and nothing of the
+// time.
 part game_terms
 part secrecy
 
@@ -41,22 +42,27 @@ pub table Refusal | message: Str {
   already_open    | "That slice has already been taken."
   too_few_coins   | "You don't have that many coins."
   no_coins        | "You have no coins left."
+  already_left    | "You've already left this match."
+  wall_over       | "This wall is over."
+  wall_not_over   | "This wall isn't over yet."
 }
 
 // Everyone at the booth knows the public fields. Every secret is in `moves`.
 pub type Game {
   pub readonly wall: Wall,
   pub readonly coins_each: StartingCoins,
-  pub readonly purses: List<Int>,    // by seat
-  pub readonly takers: List<Seat?>,  // by slot
-  pub readonly turn: Seat?,          // This is none once the game is over.
+  pub readonly purses: List<Int>,        // by seat
+  pub readonly takers: List<Seat?>,      // by slot
+  pub readonly turn: Seat?,              // This is none once the game is over.
+  pub readonly absent: List<Seat> = [],  // They gave up on an earlier wall, and got no coins.
   moves: List<Move>,
 }
   claim min_players <= @purses.size <= max_players and @takers.size == window_count
   // Nobody spends coins that they don't have, and every coin that left a purse paid for a move.
   // allow(slow-guard): there are at most six purses.
   claim every seat, purse in @purses {
-    purse >= 0 and purse + @moves.sum(move => move.cost_to(seat)) == @coins_each
+    dealt = if @absent.has(seat) { 0 } else { Int(@coins_each) }
+    purse >= 0 and purse + @moves.sum(move => move.cost_to(seat)) == dealt
   }
   // A door is open exactly when the coins behind it have reached its price.
   // allow(slow-guard): there are six doors.
@@ -77,18 +83,33 @@ pub Game is store.Row
 
 fn total_in(moves: [Move], slot: Int) -> Int { moves.sum(move => move.coins_into(slot)) }
 
-pub fn Game.new(wall: Wall, player_count: Int, coins_each: StartingCoins, first: Seat) -> Game {
+pub fn Game.new(
+  wall: Wall,
+  player_count: Int,
+  coins_each: StartingCoins,
+  first: Seat,
+  absent: [Seat] = [],
+) -> Game {
   require min_players <= player_count <= max_players and first < player_count
+  require not absent.has(first)
 
   claim result.wall == wall and result.turn == first and result.moves.is_empty()
-  claim result.purses.size == player_count and result.purses.all(purse => purse == coins_each)
+  claim result.purses.size == player_count
+  claim every seat, purse in result.purses {
+    purse == if absent.has(seat) { 0 } else { Int(coins_each) }
+  }
 
   Game {
     wall,
     coins_each,
-    purses: List.filled(player_count, Int(coins_each)),
+    purses: List.filled_by(player_count, seat => if absent.has(seat) {
+      0
+    } else {
+      Int(coins_each)
+    }),
     takers: List.filled(window_count, none),
     turn: first,
+    absent,
     moves: [],
   }
 }
@@ -100,6 +121,7 @@ pub fn Game.move_count(self) -> Int { @moves.size }
 pub fn Game.continues(self, earlier: Game) -> Bool {
   @wall == earlier.wall
     and @coins_each == earlier.coins_each
+    and @absent == earlier.absent
     and earlier.moves.size <= @moves.size
     and @moves[..earlier.moves.size] == earlier.moves
     and (earlier.moves.size < @moves.size or @turn == earlier.turn)
@@ -202,16 +224,16 @@ pub fn Game.miss_turn(edit self, earlier: [Game] = []) {
   @turn = next_turn(@purses, @takers, seat)
 }
 
-// A player may do this at any time. They lose their coins, and keep their plate.
+// A player needn't wait for their turn. They lose any coins that they have, and keep their plate.
 pub fn Game.give_up(edit self, seat: Seat) fails Refusal {
   spec was = old self
 
   claim identical(@takers, old @takers)
-  claim succeeds == was.is_still_playing(seat)
+  claim succeeds == (not was.is_over() and seat < was.purses.size)
   claim if fails { identical(self, was) } else { @is_after_giving_up(was, seat) }
 
   if @is_over() { fail Refusal.game_over }
-  if (@purses.get(seat) else 0) == 0 { fail Refusal.no_coins }
+  if seat >= @purses.size { fail Refusal.no_coins }
   @forfeit(seat, :gave_up(@purses[seat]))
 }
 

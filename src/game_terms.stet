@@ -24,10 +24,6 @@ pub spec fn Game.is_after(self, was: Game, seat: Seat, choice: Choice) -> Bool {
     and @has_passed_turn_from(seat)
 }
 
-pub spec fn Game.is_still_playing(self, seat: Seat) -> Bool {
-  not @is_over() and seat < @purses.size and @purses[seat] > 0
-}
-
 // Giving up costs that player their purse, and none of it goes into a window. Nobody else loses a
 // coin or a turn by it.
 pub spec fn Game.is_after_giving_up(self, was: Game, seat: Seat) -> Bool {

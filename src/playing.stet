@@ -3,6 +3,7 @@ import calls
 import server/backend { Now, User }
 import ../share/turns { Choice }
 import ./booth { Booth }
+import ./game { Refusal }
 import ./state { State }
 
 // `moves_seen` is how many moves were on the player's screen. It keeps a tab that has fallen behind
@@ -57,7 +58,7 @@ export mutation give_up(user: User, edit db: State, now: Now, code: Text) {
   spec leaver = was?.seat_of(user.id)
 
   claim succeeds
-    == (was?.game is some(earlier) and leaver is some(own) and earlier.is_still_playing(own))
+    == (was?.game is some(earlier) and leaver is some(own) and not earlier.is_over() and earlier.purses.get(own) is some(purse) and purse > 0)
   claim if succeeds and was?.game is some(earlier) and leaver is some(own) {
     db.saved_booth(code)?.game is some(saved) and saved.is_after_giving_up(earlier, own)
   }
@@ -65,6 +66,7 @@ export mutation give_up(user: User, edit db: State, now: Now, code: Text) {
   var booth = db.booth_to_see(user, code)
   seat = state.own_seat(user, booth)
   var game = booth.game else fail calls.invalid("The game hasn't started yet.")
+  if not game.is_over() and game.purses.get(seat) == 0 { fail calls.invalid(Refusal.no_coins.message) }
   was_their_turn = game.turn == seat
   game.give_up(seat) catch refusal { fail calls.invalid(refusal.message) }
   if was_their_turn { booth.advance(game, now) } else { booth.game = game }

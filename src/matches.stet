@@ -1,0 +1,121 @@
+// A match is a game at each of its walls in turn, with a break between them. Like a game, it knows
+// the players only by their seats, and nothing of the time.
+import server/store
+import ../share/pie { Wall, WallCount }
+import ../share/turns { Choice, Seat, StartingCoins }
+import ./game { Game, Refusal }
+
+pub type Match {
+  pub readonly wall_count: WallCount,
+  pub readonly earlier: List<Game>,
+  pub readonly current: Game,      // In a break, this is the wall that has just ended.
+  pub readonly left: List<Seat>,   // Those who have given up.
+  pub readonly ready: List<Seat>,  // Those who have pressed Ready in this break.
+}
+  claim @earlier.size < @wall_count
+  // allow(slow-guard): there are at most six walls.
+  claim every game in @earlier { game.is_over() }
+  // Nobody is ready for a break that hasn't come.
+  claim @current.is_over() or @ready.is_empty()
+  // Someone who has given up has nothing to play with.
+  // allow(slow-guard): there are at most six seats.
+  claim every seat in @left { @current.is_over() or @current.purses.get(seat) == 0 }
+
+pub Match is store.Row
+
+pub fn Match.new(wall_count: WallCount, take first: Game) -> Match {
+  Match { wall_count, earlier: [], current: first, left: [], ready: [] }
+}
+
+// Which wall it's on, counted from 0.
+pub fn Match.wall_index(self) -> Int { @earlier.size }
+
+pub fn Match.is_on_last_wall(self) -> Bool { @wall_index() + 1 == @wall_count }
+
+pub fn Match.is_over(self) -> Bool {
+  claim result
+    == (@current.is_over()
+      and (@earlier.size + 1 == @wall_count
+        or every seat in 0..@current.purses.size { @left.has(seat) }))
+
+  @current.is_over() and (@is_on_last_wall() or @next_in_from(0) is none)
+}
+
+pub fn Match.is_in_break(self) -> Bool { @current.is_over() and not @is_over() }
+
+// The first player who's still in, going round the booth from `start`.
+fn Match.next_in_from(self, start: Int) -> Seat? {
+  require 0 <= start < @current.purses.size
+
+  for seat in start..@current.purses.size {
+    if not @left.has(Seat(seat)) { return seat }
+  }
+
+  for seat in 0..start {
+    if not @left.has(Seat(seat)) { return seat }
+  }
+
+  none
+}
+
+pub fn Match.play(edit self, seat: Seat, choice: Choice) fails Refusal {
+  if @is_in_break() { fail Refusal.wall_over }
+  @current.play(seat, choice)
+}
+
+pub fn Match.miss_turn(edit self) { @current.miss_turn(@earlier) }
+
+// A player leaves the whole match. They lose their coins, and keep their points.
+pub fn Match.give_up(edit self, seat: Seat) fails Refusal {
+  spec was = old self
+
+  claim succeeds == was.may_give_up(seat)
+  claim if fails { identical(self, was) } else { @is_after_giving_up(was, seat) }
+
+  if @is_over() { fail Refusal.game_over }
+  purse = @current.purses.get(seat) else fail Refusal.no_coins
+  if @is_on_last_wall() and purse == 0 { fail Refusal.no_coins }
+  if @left.has(seat) { fail Refusal.already_left }
+  if not @current.is_over() { @current.give_up(seat) }
+  @left.push(seat)
+}
+
+// A player needs something to give up, which is coins or a wall that's still to come.
+pub spec fn Match.may_give_up(self, seat: Seat) -> Bool {
+  not @is_over()
+    and seat < @current.purses.size
+    and not @left.has(seat)
+    and (@current.purses[seat] > 0 or @earlier.size + 1 < @wall_count)
+}
+
+// In a break, the wall that has just ended stays as it is.
+pub spec fn Match.is_after_giving_up(self, was: Match, seat: Seat) -> Bool {
+  @left == was.left + [seat]
+    and @ready == was.ready
+    and identical(@earlier, was.earlier)
+    and if was.current.is_over() {
+      identical(@current, was.current)
+    } else {
+      @current.is_after_giving_up(was.current, seat)
+    }
+}
+
+// Pressing it twice is the same as once.
+pub fn Match.press_ready(edit self, seat: Seat) fails Refusal {
+  if @is_over() { fail Refusal.game_over }
+  if not @current.is_over() { fail Refusal.wall_not_over }
+  if @left.has(seat) { fail Refusal.already_left }
+  if not @ready.has(seat) { @ready.push(seat) }
+}
+
+// The second seat plays first on the first wall, the third on the next, and so on round the booth.
+pub fn Match.begin_next_wall(edit self, wall: Wall, coins_each: StartingCoins) {
+  require @is_in_break()
+
+  player_count = @current.purses.size
+  due = (@wall_index() + 2) % player_count
+  first = @next_in_from(due) else panic("someone is still in during a break")
+  next = Game(wall, player_count, coins_each, first, absent: @left)
+  @earlier.push(replace(edit @current, next))
+  @ready.clear()
+}
