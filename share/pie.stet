@@ -1,6 +1,7 @@
 // The wall of windows, and the slices in them.
 
 pub const window_count = 6
+pub const max_walls = 6
 
 // A window's place in the wall, counted from 0. People see it counted from 1.
 pub type Slot = Int where 0 <= it < window_count
@@ -27,4 +28,4 @@ pub data Slice { flavor: Flavor, price: Price, points: Points }
 pub type Wall = List<Slice> where it.size == window_count
 
 // How many walls a match has.
-pub type WallCount = Int where 1 <= it <= 6, "Choose from 1 to 6 walls."
+pub type WallCount = Int where 1 <= it <= max_walls, "Choose from 1 to 6 walls."

@@ -12,10 +12,12 @@ pub spec fn State.saved_booth(self, code: Str) -> Booth? { @booths.row(code) }
 
 // The code is the invitation, so anyone who has it may look, until the game starts.
 pub fn State.booth_to_see(self, user: User, code: Str) -> Booth {
-  claim if succeeds { result.game is none or result.players.has(:person(user.id)) }
+  claim if succeeds {
+    result.contest is none or result.players.has(:person(user.id))
+  }
 
   if @booths.get(code) is some(booth)
-      and (booth.game is none or booth.seat_of(user.id) is not none) {
+      and (booth.contest is none or booth.seat_of(user.id) is not none) {
     return booth
   }
 
@@ -23,10 +25,10 @@ pub fn State.booth_to_see(self, user: User, code: Str) -> Booth {
 }
 
 pub fn State.waiting_booth(self, user: User, code: Str) -> Booth {
-  claim if succeeds { result.game is none }
+  claim if succeeds { result.contest is none }
 
   booth = @booth_to_see(user, code)
-  if booth.game is not none { fail calls.invalid("The game has already started.") }
+  if booth.contest is not none { fail calls.invalid("The game has already started.") }
   booth
 }
 
@@ -54,10 +56,11 @@ pub fn own_seat(user: User, booth: Booth) -> Seat {
 // Returns none if the game hasn't started.
 pub fn own_sight(user: User, booth: Booth) -> Sight? {
   claim if result is some(sight) {
-    booth.players.get(sight.seat) == :person(user.id) and booth.game?.seen_by(sight.seat) == sight
+    booth.players.get(sight.seat) == :person(user.id)
+      and booth.contest?.current.seen_by(sight.seat) == sight
   }
 
-  (try booth.game).seen_by(try booth.seat_of(user.id))
+  (try booth.contest).current.seen_by(try booth.seat_of(user.id))
 }
 
 // Returns why `user` can't take a seat here, or none if they can. The page is sent this too, so it

@@ -125,7 +125,7 @@ fn set_up_users(name: Str) -> Customer {
 // The test can't work out these calls by itself.
 fn use_a_booth(host: TestClient, friend: TestClient) {
   code = booth_with(host, [friend])
-  slice = lobby(host, code).wall[0]
+  slice = lobby(host, code).walls[0][0]
   _ = host.send(Server.hosting.fill_window(code, 0, Edit.of(slice, Slice { ..slice, price: 20 })))
   friend.send(Server.seating.leave(code))
   friend.send(Server.seating.sit(code))

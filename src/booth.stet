@@ -1,11 +1,13 @@
-// A booth is where some people sit down to play one game.
+// A booth is where some people sit down to play one match.
 import codec
 import json { Json }
 import sha256
+import server/store
 import ../share/house_rules { HouseRules }
-import ../share/pie { Wall }
+import ../share/pie { Wall, max_walls }
 import ../share/turns { Seat, max_players }
 import ./game { Game }
+import ./matches { Match }
 import ./regulars { Regular }
 
 // Long enough for people to take in the move before.
@@ -21,17 +23,49 @@ pub fn Player.id(self) -> Text {
 }
 
 pub type Players = List<Player> where it.size <= max_players
+pub type Walls = List<Wall> where 1 <= it.size <= max_walls
 
 pub data Booth {
   host_id: Text,
-  wall: Wall,
+  walls: Walls,
   rules: HouseRules = HouseRules {},
   players: Players,         // by seat
   barred: List<Text> = [],  // The ids of those whom the host has removed.
-  game: Game? = none,       // This is none until the host starts it.
+  contest: Match? = none,   // This is none until the host starts it.
   since: Moment,            // When the booth was opened, the current turn began, or the game ended.
   rematch: Text? = none,    // The code of the booth that its players have gone on to.
 }
+
+pub Booth is store.Row {
+  version = 2
+
+  fn upgrade(take old: BoothV1) -> Booth {
+    Booth {
+      host_id: old.host_id,
+      walls: [old.wall],
+      rules: old.rules,
+      players: old.players,
+      barred: old.barred,
+      contest: old.game.map(game => Match(1, game)),
+      since: old.since,
+      rematch: old.rematch,
+    }
+  }
+}
+
+// A booth as it was saved before there were matches.
+data BoothV1 {
+  host_id: Text,
+  wall: Wall,
+  rules: HouseRules = HouseRules {},
+  players: Players,
+  barred: List<Text> = [],
+  game: Game? = none,
+  since: Moment,
+  rematch: Text? = none,
+}
+
+pub BoothV1 is store.Row
 
 pub fn Booth.seat_of(self, user_id: Str) -> Seat? {
   claim if result is some(seat) {
@@ -48,34 +82,34 @@ pub fn Booth.people(self) -> List<Text> {
   @players.filter_map(player => if player is :person(id) { some(copy id) } else { none })
 }
 
-data SetUp is Json { wall: Wall, rules: HouseRules }
+data SetUp is Json { walls: Walls, rules: HouseRules }
 
-// This differs for any other wall or house rules, so a page can say by it which ones it's showing.
+// This differs for any other walls or house rules, so a page can say by it which ones it's showing.
 pub fn Booth.set_up_stamp(self) -> Text {
-  codec.hex(sha256.sha256(json.encode(SetUp { wall: @wall, rules: @rules })))
+  codec.hex(sha256.sha256(json.encode(SetUp { walls: @walls, rules: @rules })))
 }
 
 pub fn Booth.is_full(self) -> Bool { @players.size == max_players }
 
-pub fn Booth.is_finished(self) -> Bool { @game is some(game) and game.is_over() }
+pub fn Booth.is_finished(self) -> Bool { @contest is some(contest) and contest.is_over() }
 
 pub fn Booth.unseat(edit self, leaver: Player) { @players.retain(player => player != leaver) }
 
 // When the house steps in, if it's still the same turn.
 pub fn Booth.deadline(self) -> Moment? {
-  claim (result is none) == (@game is none or @is_finished())
-  claim if @game?.turn is some(turn) and @players.get(turn) is some(:person(_)) {
+  claim (result is none) == (@contest is none or @is_finished())
+  claim if @contest?.current.turn is some(turn) and @players.get(turn) is some(:person(_)) {
     result == @since + @rules.pace.limit
   }
 
-  seat = try @game?.turn
+  seat = try @contest?.current.turn
   @since + if @players.get(seat) is some(:regular(_)) { regulars_pause } else { @rules.pace.limit }
 }
 
 pub fn Booth.is_overdue(self, now: Moment) -> Bool { @deadline() is some(due) and due <= now }
 
-// Saves the game, and starts the clock of whoever is to play.
-pub fn Booth.advance(edit self, take game: Game, now: Moment) {
-  @game = game
+// Saves the match, and starts the clock of whoever is to play.
+pub fn Booth.advance(edit self, take contest: Match, now: Moment) {
+  @contest = contest
   @since = now
 }

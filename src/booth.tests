@@ -5,12 +5,12 @@ test "a stamp stays the same only if every slice and house rule does" (
   slice: Slice,
   rules: HouseRules,
 ) {
-  booth = Booth { host_id: "ann", wall: sample_wall(), players: [], since: Moment.epoch() }
+  booth = Booth { host_id: "ann", walls: [sample_wall()], players: [], since: Moment.epoch() }
   var changed = copy booth
   match each(0..5) {
-    0 => changed.wall[slot].flavor = slice.flavor
-    1 => changed.wall[slot].price = slice.price
-    2 => changed.wall[slot].points = slice.points
+    0 => changed.walls[0][slot].flavor = slice.flavor
+    1 => changed.walls[0][slot].price = slice.price
+    2 => changed.walls[0][slot].points = slice.points
     3 => changed.rules.coins_each = rules.coins_each
     else => changed.rules.pace = rules.pace
   }

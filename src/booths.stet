@@ -13,7 +13,7 @@ pub data Diner { key id: Text, name: Text, is_you: Bool, is_host: Bool, is_regul
 
 // A booth that's waiting for its game to start.
 pub data Lobby {
-  wall: Wall,
+  walls: List<Wall>,
   rules: HouseRules,
   set_up_stamp: Text,
   diners: List<Diner>,  // by seat
@@ -30,12 +30,12 @@ export query show(user: User, db: State, code: Text) -> Stage {
   spec saved = db.saved_booth(code)
 
   // A started game is shown to all of its players and nobody else, each from their own seat.
-  claim if saved is some(row) and row.game is some(game) {
+  claim if saved is some(row) and row.contest is some(contest) {
     succeeds == row.players.has(:person(user.id))
       and if succeeds {
         result is :started(round)
           and row.players.get(round.sight.seat) == :person(user.id)
-          and round.sight == game.seen_by(round.sight.seat)
+          and round.sight == contest.current.seen_by(round.sight.seat)
           and round.deadline == row.deadline()
           and is_in_seat_order(round.diners, row.players)
       }
@@ -50,7 +50,7 @@ export query show(user: User, db: State, code: Text) -> Stage {
   }
 
   :waiting(Lobby {
-    wall: booth.wall,
+    walls: booth.walls,
     rules: booth.rules,
     set_up_stamp: booth.set_up_stamp(),
     diners,

@@ -7,6 +7,7 @@ import ../share/turns { min_players }
 import ./booth { Booth, Player }
 import ./chance
 import ./game { Game }
+import ./matches { Match }
 import ./menu
 import ./regulars { Regular }
 import ./state { State }
@@ -27,7 +28,7 @@ pub fn open_with(
   var rng = chance.new_rng(edit tx), players: List<Player> = [:person(user.id)]
   players.extend(regulars)
   wall = menu.surprise(edit rng)
-  db.add_booth(edit tx, Booth { host_id: user.id, wall, rules, players, since: tx.now })
+  db.add_booth(edit tx, Booth { host_id: user.id, walls: [wall], rules, players, since: tx.now })
 }
 
 export mutation close(user: User, edit db: State, code: Text) {
@@ -43,8 +44,8 @@ export mutation fill_window(
   change: Edit<Slice>,
 ) -> Slice {
   var booth = db.booth_to_host(user, code)
-  slice = change.over(booth.wall[slot])
-  booth.wall[slot] = slice
+  slice = change.over(booth.walls[0][slot])
+  booth.walls[0][slot] = slice
   db.put_booth(code, booth)
   slice
 }
@@ -52,7 +53,7 @@ export mutation fill_window(
 // Fills all six windows with the house's next suggestion.
 export mutation restock(user: User, edit db: State, edit tx: Tx, code: Text) {
   var booth = db.booth_to_host(user, code), rng = chance.new_rng(edit tx)
-  booth.wall = menu.surprise(edit rng)
+  booth.walls[0] = menu.surprise(edit rng)
   db.put_booth(code, booth)
 }
 
@@ -109,7 +110,7 @@ export mutation start_game(
     db.saved_booth(code) is some(started)
       and started.players.map(player => player.id()) == players_seen
       and started.set_up_stamp() == stamp_seen
-      and started.game?.wall == started.wall
+      and started.contest?.current.wall == started.walls[0]
   }
 
   var booth = db.booth_to_host(user, code)
@@ -125,7 +126,7 @@ export mutation start_game(
 
   count = booth.players.size
   if count < min_players { fail calls.invalid("It takes at least two players.") }
-  coins = booth.rules.starting_coins(booth.wall, count)
-  booth.advance(Game(booth.wall, count, coins, first_to_play), now)
+  coins = booth.rules.starting_coins(booth.walls[0], count)
+  booth.advance(Match(booth.walls.size, Game(booth.walls[0], count, coins, first_to_play)), now)
   db.put_booth(code, booth)
 }

@@ -28,7 +28,7 @@ test "only the host fills the windows and sets the house rules" {
   play(() => {
     (ann, bo) = (joined("ann"), joined("bo"))
     code = booth_with(ann, [bo])
-    first_wall = lobby(ann, code).wall
+    first_wall = lobby(ann, code).walls[0]
     (slice, rules) = (Slice { flavor: :peach, price: 20, points: 1 }, HouseRules { pace: :brisk })
     fill = Server.hosting.fill_window(code, 4, Edit.of(first_wall[4], slice))
     set = Server.hosting.set_rules(code, Edit.of(HouseRules {}, rules))
@@ -38,9 +38,11 @@ test "only the host fills the windows and sets the house rules" {
 
     _ = (ann.send(fill), ann.send(set))
     seen = lobby(bo, code)
-    expect seen.wall[4] == slice and seen.wall[..4] == first_wall[..4] and seen.rules == rules
+    expect seen.walls[0][4] == slice
+      and seen.walls[0][..4] == first_wall[..4]
+      and seen.rules == rules
     ann.send(Server.hosting.restock(code))
-    expect lobby(bo, code).wall[4] != slice
+    expect lobby(bo, code).walls[0][4] != slice
   })
 }
 

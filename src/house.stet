@@ -5,6 +5,7 @@ import ../share/turns { Seat }
 import ./booth { Booth }
 import ./chance
 import ./game { Game }
+import ./matches { Match }
 import ./regulars { Regular }
 import ./state { State, database }
 
@@ -22,30 +23,30 @@ pub fn keep_games_moving() {
 fn move_along(edit db: State, edit tx: Tx, code: Str, up_since: Moment) {
   // A person's turn that was overdue when the server started begins again, and nothing else
   // changes. Any other overdue turn is taken.
-  claim if (old db).saved_booth(code) is some(was) and was.game is some(earlier) {
+  claim if (old db).saved_booth(code) is some(was) and was.contest?.current is some(earlier) {
     if earlier.turn is some(turn)
         and was.players.get(turn) is some(:person(_))
         and was.since + was.rules.pace.limit <= up_since {
       identical(db.saved_booth(code), some(Booth { ..was, since: tx.now }))
     } else {
-      db.saved_booth(code)?.game?.move_count() == earlier.move_count() + 1
+      db.saved_booth(code)?.contest?.current.move_count() == earlier.move_count() + 1
     }
   }
 
   var booth = db.overdue_booth(code, tx.now) else panic("only a booth that's due is moved along")
-  var game = booth.game else panic("only a game has a deadline")
-  seat = game.turn else panic("a game that's over has no deadline")
+  var contest = booth.contest else panic("only a game has a deadline")
+  seat = contest.current.turn else panic("a game that's over has no deadline")
   match booth.players[seat] {
     :person(_) if booth.is_overdue(up_since) => {}  // They couldn't play, so it begins again.
-    :person(_) => game.miss_turn()
-    :regular(regular) => play_for(regular, seat, edit game, edit tx)
+    :person(_) => contest.miss_turn()
+    :regular(regular) => play_for(regular, seat, edit contest, edit tx)
   }
 
-  booth.advance(game, tx.now)
+  booth.advance(contest, tx.now)
   db.put_booth(code, booth)
 }
 
-fn play_for(regular: Regular, seat: Seat, edit game: Game, edit tx: Tx) {
+fn play_for(regular: Regular, seat: Seat, edit contest: Match, edit tx: Tx) {
   // A regular looks only from their own seat, and makes the one move that they chose from there.
   claim before Game.seen_by(_, viewer) { viewer == seat }
   claim before Game.play(_, mover, made) {
@@ -55,6 +56,6 @@ fn play_for(regular: Regular, seat: Seat, edit game: Game, edit tx: Tx) {
   claim Game.play.calls.size <= 1
 
   var rng = chance.new_rng(edit tx)
-  choice = regular.choose(game.seen_by(seat), edit rng)
-  game.play(seat, choice) catch _ { panic("a regular only chooses a move that's allowed") }
+  choice = regular.choose(contest.current.seen_by(seat), edit rng)
+  contest.play(seat, choice) catch _ { panic("a regular only chooses a move that's allowed") }
 }

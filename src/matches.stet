@@ -58,6 +58,14 @@ fn Match.next_in_from(self, start: Int) -> Seat? {
   none
 }
 
+// Whether this is the same match as `was`, with nothing changed but for what has been done since.
+pub fn Match.continues(self, was: Match) -> Bool {
+  @wall_count == was.wall_count
+    and @earlier == was.earlier
+    and @current.continues(was.current)
+    and was.left.all(seat => @left.has(seat))
+}
+
 pub fn Match.play(edit self, seat: Seat, choice: Choice) fails Refusal {
   if @is_in_break() { fail Refusal.wall_over }
   @current.play(seat, choice)
@@ -118,4 +126,14 @@ pub fn Match.begin_next_wall(edit self, wall: Wall, coins_each: StartingCoins) {
   next = Game(wall, player_count, coins_each, first, absent: @left)
   @earlier.push(replace(edit @current, next))
   @ready.clear()
+}
+
+// Whether two matches differ only in the secrets of the viewer's rivals, on any of their walls.
+pub spec fn Match.looks_like(self, other: Match, viewer: Seat) -> Bool {
+  @wall_count == other.wall_count
+    and identical(@left, other.left)
+    and identical(@ready, other.ready)
+    and @current.looks_like(other.current, viewer)
+    and @earlier.size == other.earlier.size
+    and every i, game in @earlier { game.looks_like(other.earlier[i], viewer) }
 }

@@ -34,7 +34,7 @@ pub fn open_game(db: State, user: User, code: Str, booth: Booth) -> OpenGame {
     code,
     rivals: rivals(db, user, booth),
     progress: progress(state.own_sight(user, booth)),
-    flavor: booth.wall[0].flavor,
+    flavor: booth.walls[0][0].flavor,
   }
 }
 

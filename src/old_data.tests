@@ -6,11 +6,12 @@ import gzip
 import tasks
 import test_tabs { css }
 import server/scenarios { TestClient, as_user, move_clock, start, wait }
+import ../share/sight { Event }
 import ./main { play }
 import ./my_games { listed, saved_codes }
 import ./playing { Party, party_with }
 import ./rematch
-import ./seating { starting }
+import ./seating { lobby, starting }
 import ./booths
 
 with scenarios
@@ -56,6 +57,14 @@ test "old games that are on no list are deleted within a minute, and the rest go
     party = Party { code: "5K23TS", players: [ann, bo] }
     party.take_turns([:peek(0)])
     expect party.sight(0).purses == [8, 7]
+  })
+}
+
+test "a booth that was saved with one wall has that wall, and its game has its moves" {
+  play_on_old_data((ann, bo, _) => {
+    expect lobby(ann, "BSJKBS").walls.size == 1
+    expect Party { code: "5K23TS", players: [ann, bo] }.sight(1).events
+      == [Event { seat: 1, action: :dropped(0, 2) }]
   })
 }
 

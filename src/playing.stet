@@ -3,7 +3,6 @@ import calls
 import server/backend { Now, User }
 import ../share/turns { Choice }
 import ./booth { Booth }
-import ./game { Refusal }
 import ./state { State }
 
 // `moves_seen` is how many moves were on the player's screen. It keeps a tab that has fallen behind
@@ -21,19 +20,20 @@ export mutation take_turn(
 
   // It's accepted exactly when the rules allow it, and the player has seen every move.
   claim succeeds
-    == (was?.game is some(earlier)
+    == (was?.contest is some(earlier)
       and mover is some(own)
-      and earlier.allows(own, choice)
-      and earlier.move_count() == moves_seen)
+      and earlier.current.allows(own, choice)
+      and earlier.current.move_count() == moves_seen)
 
   // What's saved is the caller's own move, with the window and the coins that they asked for.
-  claim if succeeds and was?.game is some(earlier) and mover is some(own) {
-    db.saved_booth(code)?.game is some(saved) and saved.is_after(earlier, own, choice)
+  claim if succeeds and was?.contest is some(earlier) and mover is some(own) {
+    db.saved_booth(code)?.contest is some(saved)
+      and saved.current.is_after(earlier.current, own, choice)
   }
 
   // The choice is kept in the game, and copied nowhere that a rival could read it.
   claim if succeeds and was is some(before) and db.saved_booth(code) is some(after) {
-    identical(after, Booth { ..before, game: after.game, since: now })
+    identical(after, Booth { ..before, contest: after.contest, since: now })
   }
 
   claim identical(db.names, old db.names)
@@ -43,13 +43,13 @@ export mutation take_turn(
 
   var booth = db.booth_to_see(user, code)
   seat = state.own_seat(user, booth)
-  var game = booth.game else fail calls.invalid("The game hasn't started yet.")
-  if game.move_count() != moves_seen {
+  var contest = booth.contest else fail calls.invalid("The game hasn't started yet.")
+  if contest.current.move_count() != moves_seen {
     fail calls.invalid("The game has moved on since you looked, so no coins were spent.")
   }
 
-  game.play(seat, choice) catch refusal { fail calls.invalid(refusal.message) }
-  booth.advance(game, now)
+  contest.play(seat, choice) catch refusal { fail calls.invalid(refusal.message) }
+  booth.advance(contest, now)
   db.put_booth(code, booth)
 }
 
@@ -58,18 +58,17 @@ export mutation give_up(user: User, edit db: State, now: Now, code: Text) {
   spec leaver = was?.seat_of(user.id)
 
   claim succeeds
-    == (was?.game is some(earlier) and leaver is some(own) and not earlier.is_over() and earlier.purses.get(own) is some(purse) and purse > 0)
-  claim if succeeds and was?.game is some(earlier) and leaver is some(own) {
-    db.saved_booth(code)?.game is some(saved) and saved.is_after_giving_up(earlier, own)
+    == (was?.contest is some(earlier) and leaver is some(own) and earlier.may_give_up(own))
+  claim if succeeds and was?.contest is some(earlier) and leaver is some(own) {
+    db.saved_booth(code)?.contest is some(saved) and saved.is_after_giving_up(earlier, own)
   }
 
   var booth = db.booth_to_see(user, code)
   seat = state.own_seat(user, booth)
-  var game = booth.game else fail calls.invalid("The game hasn't started yet.")
-  if not game.is_over() and game.purses.get(seat) == 0 { fail calls.invalid(Refusal.no_coins.message) }
-  was_their_turn = game.turn == seat
-  game.give_up(seat) catch refusal { fail calls.invalid(refusal.message) }
-  if was_their_turn { booth.advance(game, now) } else { booth.game = game }
+  var contest = booth.contest else fail calls.invalid("The game hasn't started yet.")
+  was_their_turn = contest.current.turn == seat
+  contest.give_up(seat) catch refusal { fail calls.invalid(refusal.message) }
+  if was_their_turn { booth.advance(contest, now) } else { booth.contest = contest }
   db.put_booth(code, booth)
 }
 

@@ -32,7 +32,7 @@ pub fn party_with(players: [TestClient], coins: StartingCoins = 12) -> Party {
 }
 
 pub fn stock_sample_wall(host: TestClient, code: Str) {
-  for slot, slice in lobby(host, code).wall {
+  for slot, slice in lobby(host, code).walls[0] {
     _ = host.send(Server.hosting.fill_window(code, slot, Edit.of(slice, sample_wall()[slot])))
   }
 }

@@ -1,10 +1,10 @@
 // Proves that no reply gives away another player's choice. Nothing calls this code. Each function
-// saves a booth with one game and then with another, and compares what a user is told.
+// saves a booth with one match and then with another, and compares what a user is told.
 import server/backend { Now, User }
 import ../share/turns { Choice }
 import ./booth { Booth }
 import ./booths
-import ./game { Game }
+import ./matches { Match }
 import ./my_games
 import ./playing
 import ./seating
@@ -19,7 +19,7 @@ fn outcome<T, E>(call: fn() -> T fails E) -> Outcome<T, E> {
 
 // Someone with no seat mustn't be able to tell any two games apart. This doesn't call `seat_of`, or
 // a mistake there would change the rule along with the code.
-spec fn must_not_tell(user: User, booth: Booth, real: Game, other: Game) -> Bool {
+spec fn must_not_tell(user: User, booth: Booth, real: Match, other: Match) -> Bool {
   every seat, player in booth.players { player != :person(user.id) or real.looks_like(other, seat) }
 }
 
@@ -30,14 +30,14 @@ pub fn booth_keeps_secrets(
   asked: Text,
   code: Text,
   booth: Booth,
-  real: Game,
-  other: Game,
+  real: Match,
+  other: Match,
 ) -> ProofOnly<Bool> fails nothing {
   claim result
 
-  db.put_booth(code, Booth { ..booth, game: real })
+  db.put_booth(code, Booth { ..booth, contest: real })
   first = outcome(() => booths.show(user, db, asked))
-  db.put_booth(code, Booth { ..booth, game: other })
+  db.put_booth(code, Booth { ..booth, contest: other })
   second = outcome(() => booths.show(user, db, asked))
   proof_only(not must_not_tell(user, booth, real, other) or identical(first, second))
 }
@@ -48,12 +48,12 @@ pub fn lists_keep_secrets(
   user: User,
   code: Text,
   booth: Booth,
-  real: Game,
-  other: Game,
+  real: Match,
+  other: Match,
 ) -> ProofOnly<Bool> fails nothing {
   claim result
 
-  (with_real, with_other) = (Booth { ..booth, game: real }, Booth { ..booth, game: other })
+  (with_real, with_other) = (Booth { ..booth, contest: real }, Booth { ..booth, contest: other })
   db.put_booth(code, with_real)
   first = rows(db, user, code, with_real)
   db.put_booth(code, with_other)
@@ -75,14 +75,14 @@ pub fn refusals_keep_secrets(
   attempt: Attempt,
   code: Text,
   booth: Booth,
-  real: Game,
-  other: Game,
+  real: Match,
+  other: Match,
 ) -> ProofOnly<Bool> fails nothing {
   claim result
 
-  db.put_booth(code, Booth { ..booth, game: real })
+  db.put_booth(code, Booth { ..booth, contest: real })
   first = outcome(() => make(attempt, user, edit db, now, code))
-  db.put_booth(code, Booth { ..booth, game: other })
+  db.put_booth(code, Booth { ..booth, contest: other })
   second = outcome(() => make(attempt, user, edit db, now, code))
   proof_only(not must_not_tell(user, booth, real, other) or identical(first, second))
 }

@@ -113,13 +113,13 @@ test "a rematch keeps the house rules and the regulars, on a new wall, and seats
     (code, rules) = (booth_with(ann, [bo]), HouseRules { coins_each: 1, pace: :brisk })
     _ = ann.send(Server.hosting.set_rules(code, Edit.of(HouseRules {}, rules)))
     ann.send(Server.hosting.add_regular(code))
-    first_wall = lobby(ann, code).wall
+    first_wall = lobby(ann, code).walls[0]
     ann.send(starting(ann, code))
     wait(2m)
 
     expect joined("mal").send(Server.rematch.join(code)) fails e and e.kind is :not_found
     next = lobby(bo, bo.send(Server.rematch.join(code)))
-    expect next.may_host and next.rules == rules and next.wall != first_wall
+    expect next.may_host and next.rules == rules and next.walls[0] != first_wall
     expect next.diners.map(diner => diner.name) == ["bo", "Mabel"]
   })
 }

@@ -127,7 +127,7 @@ pub State is saved_state.Stored {
 
     spares_listed = booths.all_changes(before.booths, (code, was, booth) => {
       deleted = was else return true
-      booth is not none or deleted.game is none or after.is_past_every_list(code, deleted)
+      booth is not none or deleted.contest is none or after.is_past_every_list(code, deleted)
     })
 
     tx.guard_rule("a game that's on someone's list isn't deleted", spares_listed)

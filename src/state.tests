@@ -3,18 +3,19 @@
 import ../share/pie { sample_wall }
 import ../share/turns { Choice }
 import ./game { Game, new_game, take_turns }
+import ./matches { Match }
 
 fn anns_booth() -> Booth {
   Booth {
     host_id: "ann",
-    wall: sample_wall(),
+    walls: [sample_wall()],
     players: [:person("ann"), :person("bo")],
     since: Moment.epoch(),
   }
 }
 
 // The game that Ann's booth shows before it starts.
-fn posted_game() -> Game { Game(sample_wall(), 2, 21, 1) }
+fn posted_game() -> Match { Match(1, Game(sample_wall(), 2, 21, 1)) }
 
 // Returns whether the rules let `user_id` make this edit, starting from a State in which Ann has
 // one booth.
@@ -56,9 +57,9 @@ test "a booth's host is whoever opened it" {
 test "only the host sets up, starts or closes a booth" {
   (user_id, is_host) = each(("ann", true), ("cy", false))
   expect is_host == is_allowed(user_id, current => current.booths.remove("1"))
-  expect is_host == may_change_booth(user_id, booth => booth.wall[0].price = 1)
+  expect is_host == may_change_booth(user_id, booth => booth.walls[0][0].price = 1)
   expect is_host == may_change_booth(user_id, booth => booth.rules.coins_each = 1)
-  expect is_host == may_change_booth(user_id, booth => booth.game = posted_game())
+  expect is_host == may_change_booth(user_id, booth => booth.contest = posted_game())
   expect is_host == may_change_booth(user_id, booth => booth.barred.push("di"))
   expect is_host == may_change_booth(user_id, booth => booth.players.truncate(1))
   expect may_change_booth("bo", booth => booth.players.truncate(1))
@@ -91,10 +92,10 @@ test "a player who was removed doesn't come back" {
 
 // ## Once a game has started
 
-fn game_after(choices: [Choice]) -> Game {
+fn game_after(choices: [Choice]) -> Match {
   var game = new_game(2)
   take_turns(edit game, choices)
-  game
+  Match(1, game)
 }
 
 // Returns the rule that this edit breaks, in a booth where Ann has taken the last window's slice.
@@ -103,7 +104,12 @@ fn rule_broken_in_game<E>(
   waited: Duration = 0s,
   change: fn(edit Booth) fails E,
 ) -> Text? {
-  rule_broken_in(Booth { ..anns_booth(), game: game_after([:drop(5, 3)]) }, user_id, waited, change)
+  rule_broken_in(
+    Booth { ..anns_booth(), contest: game_after([:drop(5, 3)]) },
+    user_id,
+    waited,
+    change,
+  )
 }
 
 fn rule_broken_in<E>(
@@ -123,36 +129,36 @@ fn rule_broken_in<E>(
 
 test "a game only goes forward, with the same players" {
   rule = "a game only goes forward, with the same players"
-  expect rule_broken_in_game("ann", booth => booth.game = none) == rule
-  expect rule_broken_in_game("ann", booth => booth.game = game_after([:drop(4, 3)])) == rule
+  expect rule_broken_in_game("ann", booth => booth.contest = none) == rule
+  expect rule_broken_in_game("ann", booth => booth.contest = game_after([:drop(4, 3)])) == rule
   expect rule_broken_in_game("ann", booth => booth.players.reverse()) == rule
   expect rule_broken_in_game("ann", booth => booth.rules.pace = :brisk) == rule
 
-  started = Booth { ..anns_booth(), game: posted_game() }
+  started = Booth { ..anns_booth(), contest: posted_game() }
   swapped = each(
     Game(sample_wall(), 2, 21, 0),
     Game(sample_wall(), 2, 20, 1),
     Game(sample_wall().reversed(), 2, 21, 1),
   )
 
-  expect rule_broken_in(started, "ann", booth => booth.game = swapped) == rule
+  expect rule_broken_in(started, "ann", booth => booth.contest = Match(1, swapped)) == rule
 }
 
 // The rule above would refuse these first, so this asks the rule itself.
 test "no coin is refunded, and no slice changes hands" {
   (earlier, later) =
     each((Choice.drop(4, 3), Choice.drop(4, 2)), (Choice.drop(5, 3), Choice.drop(4, 3)))
-  was = Booth { ..anns_booth(), game: game_after([earlier]) }
+  was = Booth { ..anns_booth(), contest: game_after([earlier]) }
   expect booth_rules.nothing_is_given_back(was, was)
-  expect not booth_rules.nothing_is_given_back(was, Booth { ..was, game: game_after([later]) })
+  expect not booth_rules.nothing_is_given_back(was, Booth { ..was, contest: game_after([later]) })
 }
 
 test "nobody moves for a player who still has time" {
   (after_bo, rule) =
     (game_after([:drop(5, 3), :peek(0)]), "nobody moves for a player who still has time")
-  expect rule_broken_in_game("bo", booth => booth.game = after_bo) is none
-  expect rule_broken_in_game("ann", waited: 2m, booth => booth.game = after_bo) == rule
-  expect rule_broken_in_game(each("ann", "cy", ""), waited: 119s, booth => booth.game = after_bo)
+  expect rule_broken_in_game("bo", booth => booth.contest = after_bo) is none
+  expect rule_broken_in_game("ann", waited: 2m, booth => booth.contest = after_bo) == rule
+  expect rule_broken_in_game(each("ann", "cy", ""), waited: 119s, booth => booth.contest = after_bo)
     == rule
 }
 
@@ -168,12 +174,12 @@ test "a game starts as its lobby showed" {
     already_begun,
   ]
 
-  expect rule_broken_in(lobby, "ann", booth => booth.game = posted_game()) is none
+  expect rule_broken_in(lobby, "ann", booth => booth.contest = posted_game()) is none
   for game in wrong_games {
-    expect rule_broken_in(lobby, "ann", booth => booth.game = game) == rule
+    expect rule_broken_in(lobby, "ann", booth => booth.contest = Match(1, game)) == rule
   }
 
-  var reseated = Booth { ..lobby, game: posted_game() }, hurried = copy reseated
+  var reseated = Booth { ..lobby, contest: posted_game() }, hurried = copy reseated
   reseated.players[1] = :regular(:gus)
   hurried.rules.pace = :brisk
   for changed in [reseated, hurried] {
@@ -193,7 +199,7 @@ test "the house never chooses a person's move, though their time has run out" {
     expect rule_broken_in_game("", waited: 2m, booth => booth.advance(game, due)) == rule
   }
 
-  var with_gus = Booth { ..anns_booth(), game: game_after([:drop(5, 3)]) }
+  var with_gus = Booth { ..anns_booth(), contest: game_after([:drop(5, 3)]) }
   with_gus.players[1] = :regular(:gus)
   expect rule_broken_in(with_gus, "", waited: 2m, booth => booth.advance(dropped, due)) is none
 }
@@ -202,14 +208,14 @@ test "a turn's clock starts when the turn does" {
   (now, rule) = (Moment.epoch() + 1m, "a turn's clock starts when the turn does")
   after_bo = game_after([:drop(5, 3), :peek(0)])
   expect rule_broken_in_game("bo", waited: 1m, booth => booth.advance(after_bo, now)) is none
-  expect rule_broken_in_game("bo", waited: 1m, booth => booth.game = after_bo) == rule
+  expect rule_broken_in_game("bo", waited: 1m, booth => booth.contest = after_bo) == rule
   expect rule_broken_in_game("bo", waited: 1m, booth => booth.since = now) == rule
-  expect rule_broken_in(anns_booth(), "ann", waited: 1m, booth => booth.game = posted_game())
+  expect rule_broken_in(anns_booth(), "ann", waited: 1m, booth => booth.contest = posted_game())
     == rule
 
   var without_ann = game_after([:drop(5, 3)])
   without_ann.give_up(0)
-  expect rule_broken_in_game("ann", waited: 1m, booth => booth.game = without_ann) is none
+  expect rule_broken_in_game("ann", waited: 1m, booth => booth.contest = without_ann) is none
   expect rule_broken_in_game("ann", waited: 1m, booth => booth.advance(without_ann, now)) == rule
 }
 
@@ -234,7 +240,7 @@ fn with_finished_games(count: Int, gap: Duration) -> State {
   for i in 0..count {
     state.booths.insert("{100 + i}", Booth {
       ..anns_booth(),
-      game,
+      contest: game,
       since: Moment.epoch() + gap * i,
     })
   }
@@ -260,7 +266,7 @@ test "a game that's unfinished, or on anyone's list, is never deleted" {
   expect not may_delete(state, user_id, ["100"])
   _ = state.booths.update("100", booth => booth.players[1] = :regular(:gus))
   expect may_delete(state, user_id, ["100"])
-  _ = state.booths.update("100", booth => booth.game = posted_game())
+  _ = state.booths.update("100", booth => booth.contest = posted_game())
   expect not may_delete(state, user_id, ["100"])
 }
 

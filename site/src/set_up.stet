@@ -14,7 +14,7 @@ pub view StockedWall(code: Str, lobby: Lobby) {
   var filling: Slot? = none
 
   <Cabinet>
-    for slot, slice in lobby.wall key slot {
+    for slot, slice in lobby.walls[0] key slot {
       if lobby.may_host {
         <button
           class="plain window-button"
@@ -37,7 +37,7 @@ pub view StockedWall(code: Str, lobby: Lobby) {
     </div>
   }
   if @filling is some(slot) {
-    <SliceEditor code={code} slot={slot} slice={lobby.wall[slot]} on.close={@filling = none}/>
+    <SliceEditor code={code} slot={slot} slice={lobby.walls[0][slot]} on.close={@filling = none}/>
   }
 }
 
@@ -86,9 +86,12 @@ pub view HouseRulesCard(code: Str, lobby: Lobby) {
     </div>
     <dl class="bill">
       <div>
-        <dt>"Coins each"</dt><dd>{lobby.rules.starting_coins(lobby.wall, lobby.diners.size)}</dd>
+        <dt>"Coins each"</dt>
+        <dd>{lobby.rules.starting_coins(lobby.walls[0], lobby.diners.size)}</dd>
       </div>
-      <div><dt>"Price of all six slices"</dt><dd>{lobby.wall.sum(slice => slice.price)}</dd></div>
+      <div>
+        <dt>"Price of all six slices"</dt><dd>{lobby.walls[0].sum(slice => slice.price)}</dd>
+      </div>
       <div><dt>"Time for a turn"</dt><dd>{lobby.rules.pace.title}</dd></div>
     </dl>
     <small class="muted">"A missed turn costs a coin, and three in a row cost your purse."</small>
