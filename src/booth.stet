@@ -29,11 +29,11 @@ pub data Booth {
   host_id: Text,
   walls: Walls,
   rules: HouseRules = HouseRules {},
-  players: Players,         // by seat
+  players: Players,  // by seat
   barred: List<Text> = [],  // The ids of those whom the host has removed.
-  contest: Match? = none,   // This is none until the host starts it.
-  since: Moment,            // When the booth was opened, the current turn began, or the game ended.
-  rematch: Text? = none,    // The code of the booth that its players have gone on to.
+  contest: Match? = none,  // This is none until the host starts it.
+  since: Moment,  // When the booth was opened, the turn or break began, or the match ended.
+  rematch: Text? = none,  // The code of the booth that its players have gone on to.
 }
 
 pub Booth is store.Row {
@@ -95,21 +95,57 @@ pub fn Booth.is_finished(self) -> Bool { @contest is some(contest) and contest.i
 
 pub fn Booth.unseat(edit self, leaver: Player) { @players.retain(player => player != leaver) }
 
-// When the house steps in, if it's still the same turn.
+// The people who have yet to press Ready, if this is a break. Regulars are always ready.
+pub fn Booth.awaited(self) -> List<Seat> {
+  claim every seat: Seat {
+    result.has(seat)
+      == (@contest is some(contest)
+        and contest.is_in_break()
+        and @players.get(seat) is some(:person(_))
+        and not contest.left.has(seat)
+        and not contest.ready.has(seat))
+  }
+
+  contest = @contest else return []
+  if not contest.is_in_break() { return [] }
+  List.filled_by(@players.size, seat => Seat(seat)).filter(seat => {
+    @players[seat] is :person(_) and not contest.left.has(seat) and not contest.ready.has(seat)
+  })
+}
+
+// When the house steps in, if it's still the same turn or break.
 pub fn Booth.deadline(self) -> Moment? {
   claim (result is none) == (@contest is none or @is_finished())
+  claim if @contest?.is_in_break() == true { result == @since + @rules.pace.limit }
   claim if @contest?.current.turn is some(turn) and @players.get(turn) is some(:person(_)) {
     result == @since + @rules.pace.limit
   }
 
-  seat = try @contest?.current.turn
-  @since + if @players.get(seat) is some(:regular(_)) { regulars_pause } else { @rules.pace.limit }
+  contest = try @contest
+  if contest.is_over() { return none }
+  is_regulars = contest.current.turn is some(seat) and @players.get(seat) is some(:regular(_))
+  @since + if is_regulars { regulars_pause } else { @rules.pace.limit }
 }
 
 pub fn Booth.is_overdue(self, now: Moment) -> Bool { @deadline() is some(due) and due <= now }
 
-// Saves the match, and starts the clock of whoever is to play.
+// Saves the match, and starts the clock for whatever comes next.
 pub fn Booth.advance(edit self, take contest: Match, now: Moment) {
+  @since = now
+  @record(contest, now)
+}
+
+// Saves the match with the clock still running, unless it's in a break that awaits nobody.
+pub fn Booth.record(edit self, take contest: Match, now: Moment) {
+  is_in_break = contest.is_in_break()
+  @contest = contest
+  if is_in_break and @awaited().is_empty() { @end_break(now) }
+}
+
+pub fn Booth.end_break(edit self, now: Moment) {
+  var contest = @contest.take() else panic("only a match has a break")
+  wall = @walls[contest.wall_index() + 1]
+  contest.begin_next_wall(wall, @rules.starting_coins(wall, @players.size))
   @contest = contest
   @since = now
 }

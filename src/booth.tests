@@ -1,4 +1,5 @@
 import ../share/pie { Slice, Slot, sample_wall }
+import ./matches { plain_match, plain_wall, take_slices }
 
 test "a stamp stays the same only if every slice and house rule does" (
   slot: Slot,
@@ -16,4 +17,38 @@ test "a stamp stays the same only if every slice and house rule does" (
   }
 
   expect (changed.set_up_stamp() == booth.set_up_stamp()) == (changed == booth)
+}
+
+// ## Breaks
+
+// A match that has just finished its plain wall, and has the sample wall to come.
+pub fn booth_in_break(players: Players) -> Booth {
+  var contest = plain_match(2, players.size, coins: 9)
+  take_slices(edit contest, [0, 1, 2, 3, 4, 5])
+  Booth {
+    host_id: "ann",
+    walls: [plain_wall(), sample_wall()],
+    players,
+    contest,
+    since: Moment.epoch(),
+  }
+}
+
+test "a break awaits each person who's still in, and the last of them begins the next wall" {
+  var booth = booth_in_break([:person("ann"), :regular(:gus), :person("bo"), :person("cy")])
+  var contest = booth.contest else never
+  now = Moment.epoch() + 1m
+  expect booth.awaited() == [0, 2, 3]
+  contest.press_ready(0)
+  contest.give_up(2)
+  booth.record(contest, now)
+  expect booth.awaited() == [3] and booth.deadline() == Moment.epoch() + 2m
+
+  // The sample wall's 33 coins and a quarter more are shared among all four seats.
+  is_leaving = each(false, true)
+  if is_leaving { contest.give_up(3) } else { contest.press_ready(3) }
+  booth.record(contest, now)
+  next = booth.contest?.current else never
+  expect next.wall == sample_wall() and booth.since == now and booth.awaited().is_empty()
+  expect next.purses == [11, 11, 0, if is_leaving { 0 } else { 11 }]
 }

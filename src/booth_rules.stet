@@ -1,5 +1,6 @@
 // How a saved booth may change. `State.rules` asks each of these about every change, with the booth
 // as it was and as it is. Either is none if the booth doesn't exist then.
+import ../share/turns { Seat }
 import ./booth { Booth, Player }
 
 pub fn keeps_its_host(before: Booth?, after: Booth?, user_id: Str) -> Bool {
@@ -76,10 +77,37 @@ pub fn game_only_goes_forward(before: Booth?, after: Booth?) -> Bool {
     and contest.continues(earlier)
 }
 
+pub fn finished_walls_stay(before: Booth?, after: Booth?) -> Bool {
+  was = before?.contest else return true
+  booth = after else return was.is_over()
+  contest = booth.contest else return false
+  index = was.wall_index()
+  index <= contest.wall_index()
+    and contest.earlier[..index] == was.earlier
+    and (not was.current.is_over() or contest.game_at(index) == was.current)
+}
+
+// A game with no moves has empty windows, and a full purse for everyone who isn't absent.
+pub fn later_walls_begin_as_posted(before: Booth?, after: Booth?) -> Bool {
+  was = before else return true
+  earlier = was.contest else return true
+  contest = after?.contest else return true
+  if contest.wall_index() == earlier.wall_index() { return true }
+
+  game = contest.current
+  was.walls.get(contest.wall_index()) == game.wall
+    and game.coins_each == was.rules.starting_coins(game.wall, was.players.size)
+    and game.purses.size == earlier.current.purses.size
+    and game.absent == contest.left
+    and game.move_count() == 0
+}
+
+// A wall's purses only go down, so they're filled only as it begins.
 pub fn nothing_is_given_back(before: Booth?, after: Booth?) -> Bool {
-  earlier = before?.contest?.current else return true
-  booth = after else return earlier.is_over()
-  game = booth.contest?.current else return false
+  was = before?.contest else return true
+  booth = after else return was.is_over()
+  contest = booth.contest else return false
+  (earlier, game) = (was.current, contest.game_at(was.wall_index()))
   for seat, purse in earlier.purses {
     if not (game.purses.get(seat) is some(left) and left <= purse) { return false }
   }
@@ -91,17 +119,50 @@ pub fn nothing_is_given_back(before: Booth?, after: Booth?) -> Bool {
   true
 }
 
-// The house has no user id. It may only move for the player whose time has run out.
+// The house has no user id, and only steps in once the time has run out.
+fn is_house_on_time(was: Booth, user_id: Str, now: Moment) -> Bool {
+  user_id == "" and was.deadline() is some(deadline) and deadline <= now
+}
+
+// The house may only move for the player whose time has run out. A wall begins with no moves, so
+// this and the rules below look at the wall that the match was on.
 pub fn players_make_own_moves(before: Booth?, after: Booth?, user_id: Str, now: Moment) -> Bool {
-  game = after?.contest?.current else return true
-  new_moves = game.move_count() - (before?.contest?.current.move_count() else 0)
+  contest = after?.contest else return true
+  was = before else return contest.current.move_count() == 0
+  earlier = was.contest else return contest.current.move_count() == 0
+  game = contest.game_at(earlier.wall_index())
+  new_moves = game.move_count() - earlier.current.move_count()
   if new_moves <= 0 { return true }
 
-  was = before else return false
-  is_house = user_id == "" and was.deadline() is some(deadline) and deadline <= now
-  mover = game.last_mover()
-  new_moves == 1
-    and (mover == was.seat_of(user_id) or (is_house and mover == was.contest?.current.turn))
+  (is_house, mover) = (is_house_on_time(was, user_id, now), game.last_mover())
+  new_moves == 1 and (mover == was.seat_of(user_id) or (is_house and mover == earlier.current.turn))
+}
+
+pub fn players_speak_for_themselves(before: Booth?, after: Booth?, user_id: Str) -> Bool {
+  was = before else return true
+  earlier = was.contest else return true
+  contest = after?.contest else return true
+  own = was.seat_of(user_id)
+  contest.left.all(seat => earlier.left.has(seat) or own == seat)
+    and contest.ready.all(seat => earlier.ready.has(seat) or own == seat)
+}
+
+// The next wall waits for each person who's still in, until their time runs out. It can begin in
+// the change by which the last of them presses Ready.
+pub fn break_is_not_cut_short(before: Booth?, after: Booth?, user_id: Str, now: Moment) -> Bool {
+  was = before else return true
+  earlier = was.contest else return true
+  contest = after?.contest else return true
+  if contest.wall_index() == earlier.wall_index() { return true }
+
+  was_in_break = earlier.current.is_over()
+  if was_in_break and is_house_on_time(was, user_id, now) { return true }
+  for seat, player in was.players {
+    is_ready = was_in_break and (earlier.ready.has(Seat(seat)) or player == :person(user_id))
+    if player is :person(_) and not contest.left.has(Seat(seat)) and not is_ready { return false }
+  }
+
+  true
 }
 
 // The house has no seat. It chooses for its regulars, but for a person it only counts a missed
@@ -109,26 +170,33 @@ pub fn players_make_own_moves(before: Booth?, after: Booth?, user_id: Str, now: 
 pub fn house_only_calls_time(before: Booth?, after: Booth?, user_id: Str) -> Bool {
   was = before else return true
   if was.seat_of(user_id) is not none { return true }
-  var contest = was.contest else return true
-  if after is none { return contest.is_over() }
-  if after?.contest == contest { return true }
-  if contest.current.turn is some(seat) and was.players.get(seat) is some(:regular(_)) {
+  var earlier = was.contest else return true
+  booth = after else return earlier.is_over()
+  contest = booth.contest else return false
+  game = contest.game_at(earlier.wall_index())
+  if game == earlier.current { return true }
+  if earlier.current.turn is some(seat) and was.players.get(seat) is some(:regular(_)) {
     return true
   }
 
-  contest.miss_turn()
-  after?.contest == contest
+  earlier.miss_turn()
+  game == earlier.current
 }
 
-// The clock starts with the game, and again when the player whose turn it is has moved. The house
-// can also restart one that has run out, as it does after an outage.
+// The clock starts with each wall, and again when the player whose turn it is has moved, which may
+// begin a break. It stops when the match ends. The house can also restart one that has run out, as
+// it does after an outage.
 pub fn turn_has_full_clock(before: Booth?, after: Booth?, user_id: Str, now: Moment) -> Bool {
   booth = after else return true
-  game = booth.contest?.current else return true
-  earlier = before?.contest?.current else return booth.since == now
-  is_new_turn = game.move_count() > earlier.move_count() and game.last_mover() == earlier.turn
-  if is_new_turn { return booth.since == now }
+  contest = booth.contest else return true
+  was = before else return booth.since == now
+  earlier = was.contest else return booth.since == now
+  game = contest.current
+  is_new_turn = contest.wall_index() != earlier.wall_index()
+    or (game.move_count() > earlier.current.move_count()
+      and game.last_mover() == earlier.current.turn)
 
-  is_house = user_id == "" and before?.deadline() is some(deadline) and deadline <= now
-  before?.since == booth.since or (is_house and game == earlier and booth.since == now)
+  if is_new_turn or (contest.is_over() and not earlier.is_over()) { return booth.since == now }
+  was.since == booth.since
+    or (is_house_on_time(was, user_id, now) and contest == earlier and booth.since == now)
 }

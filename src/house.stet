@@ -21,21 +21,28 @@ pub fn keep_games_moving() {
 
 // The next clock starts now, and not when this one ran out, so a late step shortens nobody's turn.
 fn move_along(edit db: State, edit tx: Tx, code: Str, up_since: Moment) {
-  // A person's turn that was overdue when the server started begins again, and nothing else
-  // changes. Any other overdue turn is taken.
-  claim if (old db).saved_booth(code) is some(was) and was.contest?.current is some(earlier) {
-    if earlier.turn is some(turn)
-        and was.players.get(turn) is some(:person(_))
-        and was.since + was.rules.pace.limit <= up_since {
-      identical(db.saved_booth(code), some(Booth { ..was, since: tx.now }))
-    } else {
-      db.saved_booth(code)?.contest?.current.move_count() == earlier.move_count() + 1
-    }
+  // An overdue break ends, at no cost to anyone. A person's turn that was overdue when the server
+  // started begins again, and nothing else changes. Any other overdue turn is taken.
+  claim if (old db).saved_booth(code) is some(was) and was.contest is some(earlier) {
+    db.saved_booth(code) is some(saved)
+      and saved.contest is some(later)
+      and match earlier.current.turn {
+        none => later.earlier == earlier.earlier + [earlier.current] and later.left == earlier.left
+        some(turn)
+          if was.players.get(turn) is some(:person(_))
+            and was.since + was.rules.pace.limit <= up_since =>
+              identical(saved, Booth { ..was, since: tx.now })
+        else => later.game_at(earlier.wall_index()).move_count() == earlier.current.move_count() + 1
+      }
   }
 
   var booth = db.overdue_booth(code, tx.now) else panic("only a booth that's due is moved along")
-  var contest = booth.contest else panic("only a game has a deadline")
-  seat = contest.current.turn else panic("a game that's over has no deadline")
+  var contest = booth.contest else panic("only a match has a deadline")
+  seat = contest.current.turn else {
+    booth.end_break(tx.now)
+    return db.put_booth(code, booth)
+  }
+
   match booth.players[seat] {
     :person(_) if booth.is_overdue(up_since) => {}  // They couldn't play, so it begins again.
     :person(_) => contest.miss_turn()

@@ -30,7 +30,12 @@ pub fn Match.new(wall_count: WallCount, take first: Game) -> Match {
 // Which wall it's on, counted from 0.
 pub fn Match.wall_index(self) -> Int { @earlier.size }
 
-pub fn Match.is_on_last_wall(self) -> Bool { @wall_index() + 1 == @wall_count }
+// The game at a wall that has begun.
+pub fn Match.game_at(self, index: Int) -> read Game {
+  if 0 <= index < @earlier.size { @earlier[index] } else { @current }
+}
+
+fn Match.is_on_last_wall(self) -> Bool { @wall_index() + 1 == @wall_count }
 
 pub fn Match.is_over(self) -> Bool {
   claim result
@@ -60,9 +65,11 @@ fn Match.next_in_from(self, start: Int) -> Seat? {
 
 // Whether this is the same match as `was`, with nothing changed but for what has been done since.
 pub fn Match.continues(self, was: Match) -> Bool {
+  index = was.wall_index()
   @wall_count == was.wall_count
-    and @earlier == was.earlier
-    and @current.continues(was.current)
+    and index <= @wall_index() <= index + 1
+    and @earlier[..index] == was.earlier
+    and @game_at(index).continues(was.current)
     and was.left.all(seat => @left.has(seat))
 }
 

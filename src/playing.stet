@@ -68,7 +68,12 @@ export mutation give_up(user: User, edit db: State, now: Now, code: Text) {
   var contest = booth.contest else fail calls.invalid("The game hasn't started yet.")
   was_their_turn = contest.current.turn == seat
   contest.give_up(seat) catch refusal { fail calls.invalid(refusal.message) }
-  if was_their_turn { booth.advance(contest, now) } else { booth.contest = contest }
+  if was_their_turn or contest.is_over() {
+    booth.advance(contest, now)
+  } else {
+    booth.record(contest, now)
+  }
+
   db.put_booth(code, booth)
 }
 

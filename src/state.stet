@@ -125,6 +125,20 @@ pub State is saved_state.Stored {
       tx.keeps_rule("a game only goes forward, with the same players", only_goes_forward)
     proved require kept_history
 
+    walls_stay = booths.all_changes(before.booths, (_, was, booth) => {
+      booth_rules.finished_walls_stay(was, booth)
+    })
+
+    kept_walls = tx.keeps_rule("a finished wall never changes", walls_stay)
+    proved require kept_walls
+
+    begin_as_posted = booths.all_changes(before.booths, (_, was, booth) => {
+      booth_rules.later_walls_begin_as_posted(was, booth)
+    })
+
+    kept_deals = tx.keeps_rule("every wall begins as the lobby showed", begin_as_posted)
+    proved require kept_deals
+
     spares_listed = booths.all_changes(before.booths, (code, was, booth) => {
       deleted = was else return true
       booth is not none or deleted.contest is none or after.is_past_every_list(code, deleted)
@@ -166,6 +180,20 @@ pub State is saved_state.Stored {
 
     kept_choices = tx.keeps_rule("the house never chooses a person's move", only_calls_time)
     proved require kept_choices
+
+    own_word = booths.all_changes(before.booths, (_, was, booth) => {
+      booth_rules.players_speak_for_themselves(was, booth, tx.user_id)
+    })
+
+    kept_word = tx.keeps_rule("nobody gives up or presses Ready for another", own_word)
+    proved require kept_word
+
+    whole_break = booths.all_changes(before.booths, (_, was, booth) => {
+      booth_rules.break_is_not_cut_short(was, booth, tx.user_id, tx.now)
+    })
+
+    kept_break = tx.keeps_rule("a break isn't cut short", whole_break)
+    proved require kept_break
 
     full_clock = booths.all_changes(before.booths, (_, was, booth) => {
       booth_rules.turn_has_full_clock(was, booth, tx.user_id, tx.now)

@@ -2,8 +2,9 @@
 // would notice if a rule were weakened or removed.
 import ../share/pie { sample_wall }
 import ../share/turns { Choice }
+import ./booth { booth_in_break }
 import ./game { Game, new_game, take_turns }
-import ./matches { Match }
+import ./matches { Match, plain_match, plain_wall, take_slices }
 
 fn anns_booth() -> Booth {
   Booth {
@@ -226,6 +227,89 @@ test "only the house restarts a clock, once it has run out, and with the whole l
     == rule
   expect rule_broken_in_game("", waited: 119s, booth => booth.since = due - 1s) == rule
   expect rule_broken_in_game("", waited: 2m, booth => booth.since = due + each(-1s, 1s)) == rule
+}
+
+// ## Between walls
+
+fn anns_break() -> Booth { booth_in_break([:person("ann"), :person("bo")]) }
+
+fn change_match<E>(edit booth: Booth, change: fn(edit Match) fails E) {
+  if edit booth.contest is some(contest) { change(edit contest) }
+}
+
+// The rule that a game only goes forward would refuse these first, so this asks the rule itself.
+test "a finished wall never changes" {
+  var was = anns_break(), replayed = anns_break(), other = plain_match(2, players: 2, coins: 9)
+  take_slices(edit other, [5, 4, 3, 2, 1, 0])
+  replayed.contest = other
+  if each(false, true) {
+    replayed.end_break(was.since)
+    if each(false, true) { was.end_break(was.since) }
+  }
+
+  expect booth_rules.finished_walls_stay(was, was)
+  expect not booth_rules.finished_walls_stay(was, replayed)
+}
+
+test "every wall begins as the lobby showed" {
+  rule = "every wall begins as the lobby showed"
+  var was = anns_break()
+  change_match(edit was, contest => contest.press_ready(1))
+  expect rule_broken_in(was, "ann", booth => booth.end_break(booth.since)) is none
+  for (wall, coins) in [(plain_wall(), 21), (sample_wall(), 20)] {
+    expect rule_broken_in(
+      was,
+      "ann",
+      booth => change_match(edit booth, contest => contest.begin_next_wall(wall, coins)),
+    ) == rule
+  }
+
+  expect rule_broken_in(was, "ann", booth => {
+    booth.end_break(booth.since)
+    change_match(edit booth, contest => contest.play(0, :peek(0)))
+  }) == rule
+
+  expect rule_broken_in(was, "ann", booth => booth.walls[1] = plain_wall())
+    == "a game only goes forward, with the same players"
+}
+
+test "nobody gives up or presses Ready for another" {
+  (user_id, is_leaving) = (each("bo", "ann", "cy", ""), each(false, true))
+  broken = rule_broken_in(anns_break(), user_id, waited: 2m, booth => {
+    change_match(edit booth, contest => if is_leaving {
+      contest.give_up(1)
+    } else {
+      contest.press_ready(1)
+    })
+  })
+
+  expect broken
+    == if user_id == "bo" {
+      none
+    } else {
+      some(Text("nobody gives up or presses Ready for another"))
+    }
+}
+
+test "a break isn't cut short" {
+  (was, start, rule) = (anns_break(), Moment.epoch(), "a break isn't cut short")
+  expect rule_broken_in(was, "", waited: 2m, booth => booth.end_break(start + 2m)) is none
+  expect rule_broken_in(was, "", waited: 119s, booth => booth.end_break(start + 119s)) == rule
+  expect rule_broken_in(
+    was,
+    each("ann", "bo", "cy"),
+    waited: 2m,
+    booth => booth.end_break(start + 2m),
+  ) == rule
+}
+
+test "a wall begins with a whole turn, and a Ready doesn't restart the break's clock" {
+  (now, rule) = (Moment.epoch() + 2m, "a turn's clock starts when the turn does")
+  expect rule_broken_in(anns_break(), "", waited: 2m, booth => booth.end_break(booth.since)) == rule
+  expect rule_broken_in(anns_break(), "ann", waited: 2m, booth => {
+    change_match(edit booth, contest => contest.press_ready(0))
+    booth.since = now
+  }) == rule
 }
 
 // ## Deleting games
