@@ -1,5 +1,5 @@
 // What a host decides about a game, besides its slices.
-import ./pie { Wall }
+import ./pie { Wall, WallCount }
 import ./turns { StartingCoins, min_players }
 
 pub table Pace | limit: Duration | title: Str {
@@ -8,8 +8,12 @@ pub table Pace | limit: Duration | title: Str {
   daily        | 24h             | "1 day"
 }
 
-// If `coins_each` is none, the house works it out from the prices and the number of players.
-pub data HouseRules { coins_each: StartingCoins? = none, pace: Pace = :relaxed }
+// If `coins_each` is none, the house works it out from each wall's prices and the number of seats.
+pub data HouseRules {
+  coins_each: StartingCoins? = none,
+  pace: Pace = :relaxed,
+  wall_count: WallCount = 1,
+}
 
 // The house shares out a quarter more than the whole wall costs, which leaves a little for peeks
 // and overpaying, but not enough to be careless.

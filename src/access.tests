@@ -126,7 +126,11 @@ fn set_up_users(name: Str) -> Customer {
 fn use_a_booth(host: TestClient, friend: TestClient) {
   code = booth_with(host, [friend])
   slice = lobby(host, code).walls[0][0]
-  _ = host.send(Server.hosting.fill_window(code, 0, Edit.of(slice, Slice { ..slice, price: 20 })))
+  _ = host.send(Server.hosting.fill_window(code, 0, 0, Edit.of(slice, Slice {
+    ..slice,
+    price: 20,
+  })))
+
   friend.send(Server.seating.leave(code))
   friend.send(Server.seating.sit(code))
   host.send(Server.hosting.remove_player(code, lobby(host, code).diners[1].id))

@@ -6,13 +6,22 @@ test "a stamp stays the same only if every slice and house rule does" (
   slice: Slice,
   rules: HouseRules,
 ) {
-  booth = Booth { host_id: "ann", walls: [sample_wall()], players: [], since: Moment.epoch() }
+  booth = Booth {
+    host_id: "ann",
+    walls: [sample_wall(), sample_wall()],
+    players: [],
+    since: Moment.epoch(),
+  }
+
   var changed = copy booth
-  match each(0..5) {
-    0 => changed.walls[0][slot].flavor = slice.flavor
-    1 => changed.walls[0][slot].price = slice.price
-    2 => changed.walls[0][slot].points = slice.points
+  index = each(0, 1)
+  match each(0..7) {
+    0 => changed.walls[index][slot].flavor = slice.flavor
+    1 => changed.walls[index][slot].price = slice.price
+    2 => changed.walls[index][slot].points = slice.points
     3 => changed.rules.coins_each = rules.coins_each
+    4 => changed.walls.push(sample_wall())
+    5 => changed.rules.wall_count = rules.wall_count
     else => changed.rules.pace = rules.pace
   }
 

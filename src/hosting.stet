@@ -27,8 +27,8 @@ pub fn open_with(
   db.check_room_for_booth(user)
   var rng = chance.new_rng(edit tx), players: List<Player> = [:person(user.id)]
   players.extend(regulars)
-  wall = menu.surprise(edit rng)
-  db.add_booth(edit tx, Booth { host_id: user.id, walls: [wall], rules, players, since: tx.now })
+  walls = List.filled_by(rules.wall_count, _ => menu.surprise(edit rng))
+  db.add_booth(edit tx, Booth { host_id: user.id, walls, rules, players, since: tx.now })
 }
 
 export mutation close(user: User, edit db: State, code: Text) {
@@ -40,31 +40,52 @@ export mutation fill_window(
   user: User,
   edit db: State,
   code: Text,
+  wall_index: Int,
   slot: Slot,
   change: Edit<Slice>,
 ) -> Slice {
   var booth = db.booth_to_host(user, code)
-  slice = change.over(booth.walls[0][slot])
-  booth.walls[0][slot] = slice
+  check_has_wall(booth, wall_index)
+  slice = change.over(booth.walls[wall_index][slot])
+  booth.walls[wall_index][slot] = slice
   db.put_booth(code, booth)
   slice
 }
 
-// Fills all six windows with the house's next suggestion.
-export mutation restock(user: User, edit db: State, edit tx: Tx, code: Text) {
+// Fills a wall's six windows with the house's next suggestion.
+export mutation restock(user: User, edit db: State, edit tx: Tx, code: Text, wall_index: Int) {
   var booth = db.booth_to_host(user, code), rng = chance.new_rng(edit tx)
-  booth.walls[0] = menu.surprise(edit rng)
+  check_has_wall(booth, wall_index)
+  booth.walls[wall_index] = menu.surprise(edit rng)
   db.put_booth(code, booth)
+}
+
+// The host may have lowered the number of walls in another tab.
+fn check_has_wall(booth: Booth, index: Int) {
+  if not (0 <= index < booth.walls.size) {
+    fail calls.invalid("That wall is no longer in the match.")
+  }
 }
 
 export mutation set_rules(
   user: User,
   edit db: State,
+  edit tx: Tx,
   code: Text,
   change: Edit<HouseRules>,
 ) -> HouseRules {
-  var booth = db.booth_to_host(user, code)
+  // There are as many walls as the rule says, and only the last ones come or go.
+  claim if succeeds and (old db).saved_booth(code) is some(was) {
+    db.saved_booth(code) is some(saved)
+      and saved.walls.size == saved.rules.wall_count
+      and every i in 0..min(was.walls.size, saved.walls.size) { saved.walls[i] == was.walls[i] }
+  }
+
+  var booth = db.booth_to_host(user, code), rng = chance.new_rng(edit tx)
   rules = change.over(booth.rules)
+  kept = min(booth.walls.size, rules.wall_count)
+  booth.walls =
+    booth.walls[..kept] + List.filled_by(rules.wall_count - kept, _ => menu.surprise(edit rng))
   booth.rules = rules
   db.put_booth(code, booth)
   rules
@@ -94,7 +115,7 @@ export mutation remove_player(user: User, edit db: State, code: Text, player_id:
   db.put_booth(code, booth)
 }
 
-// The host has the first seat, and guests are served first.
+// The host has the first seat, and guests are served first on the first wall.
 const first_to_play = 1
 
 // The ids and the stamp are those of the lobby on the host's screen, since a start can't be undone.

@@ -1,4 +1,5 @@
-import server/scenarios { anonymous, kill, start }
+import server/scenarios { TestClient, anonymous, kill, start }
+import ../share/pie { WallCount }
 import ./account { joined }
 import ./main { play }
 import ./seating { booth_with, lobby, starting }
@@ -30,18 +31,18 @@ test "only the host fills the windows and sets the house rules" {
     code = booth_with(ann, [bo])
     first_wall = lobby(ann, code).walls[0]
     (slice, rules) = (Slice { flavor: :peach, price: 20, points: 1 }, HouseRules { pace: :brisk })
-    fill = Server.hosting.fill_window(code, 4, Edit.of(first_wall[4], slice))
+    fill = Server.hosting.fill_window(code, 0, 4, Edit.of(first_wall[4], slice))
     set = Server.hosting.set_rules(code, Edit.of(HouseRules {}, rules))
     expect bo.send(fill) fails e and e.kind is :forbidden
     expect bo.send(set) fails e and e.kind is :forbidden
-    expect bo.send(Server.hosting.restock(code)) fails e and e.kind is :forbidden
+    expect bo.send(Server.hosting.restock(code, 0)) fails e and e.kind is :forbidden
 
     _ = (ann.send(fill), ann.send(set))
     seen = lobby(bo, code)
     expect seen.walls[0][4] == slice
       and seen.walls[0][..4] == first_wall[..4]
       and seen.rules == rules
-    ann.send(Server.hosting.restock(code))
+    ann.send(Server.hosting.restock(code, 0))
     expect lobby(bo, code).walls[0][4] != slice
   })
 }
@@ -53,7 +54,7 @@ test "a game doesn't start with a wall or house rules that weren't on the host's
     code = booth_with(ann, [joined("bo")])
     from_old_screen = starting(ann, code)
     if is_wall_changed {
-      ann.send(Server.hosting.restock(code))
+      ann.send(Server.hosting.restock(code, 0))
     } else {
       _ = ann.send(
         Server.hosting.set_rules(code, Edit.of(HouseRules {}, HouseRules { pace: :brisk }))
@@ -62,5 +63,33 @@ test "a game doesn't start with a wall or house rules that weren't on the host's
 
     expect ann.send(from_old_screen) fails e and e.message.contains("just changed")
     ann.send(starting(ann, code))
+  })
+}
+
+pub fn set_wall_count(host: TestClient, code: Str, wall_count: WallCount) {
+  rules = lobby(host, code).rules
+  _ = host.send(Server.hosting.set_rules(code, Edit.of(rules, HouseRules { ..rules, wall_count })))
+}
+
+test "the host can't fill a wall that has been dropped, or ask for 0 walls or 7" {
+  index = each(2, -1)
+  play(() => {
+    ann = joined("ann")
+    code = booth_with(ann, [])
+    set_wall_count(ann, code, 3)
+    slice = lobby(ann, code).walls[2][0]
+    set_wall_count(ann, code, 2)
+    expect ann.send(Server.hosting.fill_window(code, index, 0, Edit.of(slice, slice))) fails e
+      and e.message == "That wall is no longer in the match."
+    expect ann.send(Server.hosting.restock(code, index)) fails e and e.kind is :invalid
+
+    for (count, status) in [(0, 400), (7, 400), (6, 200)] {
+      rules = `"coins_each":null,"pace":"relaxed","wall_count":`
+      change = "\{\"was\":\{{rules}2},\"now\":\{{rules}{count}}}"
+      reply = ann.post("/_calls/hosting/set_rules", "\{\"code\":\"{code}\",\"change\":{change}}")
+      expect reply.status() == status
+    }
+
+    expect lobby(ann, code).walls.size == 6
   })
 }

@@ -1,11 +1,13 @@
 // Setting up a game through the page.
 import test_tabs { BrowserTab, css, open_tab }
 import server/scenarios { wait }
+import ../share/pie { Price, Slice, Wall }
 import ./account { join_by_form, joined }
 import ./game_page { tab_at }
+import ./hosting { set_wall_count }
 import ./main { play }
-import ./playing { Party, stock_sample_wall }
-import ./seating { booth_with, lobby }
+import ./playing { Party, stock, stock_sample_wall }
+import ./seating { booth_with, lobby, starting }
 
 with scenarios, test_tabs
 
@@ -33,7 +35,7 @@ test "the host fills the windows and sets the rules, and a friend sees it happen
     expect bo.texts(css(".price"))
       == ["1 coin", "2 coins", "3 coins", "4 coins", "5 coins", "6 coins"]
     expect bo.texts(css(".points"))[5] == "16 pts"
-    expect bo.texts(css(".bill dd")) == ["14", "21", "2 minutes"]
+    expect bo.texts(css(".bill dd")) == ["14", "21", "2 minutes", "1"]
 
     ann.click("Change the house rules")
     ann.type("Coins each", "0")
@@ -43,7 +45,7 @@ test "the host fills the windows and sets the rules, and a friend sees it happen
     ann.type("Time for a turn", "30 seconds")
     ann.click("Save")
     wait(1s)
-    expect bo.texts(css(".bill dd")) == ["9", "21", "30 seconds"]
+    expect bo.texts(css(".bill dd")) == ["9", "21", "30 seconds", "1"]
   })
 }
 
@@ -163,5 +165,59 @@ test "regulars fill a booth, share its coins, and play with no clock" {
     expect not host.is_visible("Seat a regular")
     host.click("Start the game")
     expect host.texts(css("h1")) == ["Mabel's turn"] and host.count(css(".countdown")) == 0
+  })
+}
+
+pub fn wall_priced(prices: [Price]) -> Wall {
+  prices.map(price => Slice { flavor: :apple, price, points: 5 })
+}
+
+fn choose_walls(tab: BrowserTab, count: Int) {
+  tab.click("Change the house rules")
+  tab.type("Number of walls", "{count}")
+  tab.click("Save")
+  wait(1s)
+}
+
+test "the lobby shows every wall with its coins, and only the last ones come or go" {
+  play(() => {
+    (ann, bo) = (joined("ann"), joined("bo"))
+    party = Party { code: booth_with(ann, [bo, joined("cy")]), players: [ann, bo] }
+    walls = [wall_priced([6; 6]), wall_priced([5, 5, 5, 5, 10, 10]), wall_priced([4; 6])]
+    set_wall_count(ann, party.code, 3)
+    stock(ann, party.code, walls)
+    (host, friend) = (tab_at(party, 0), tab_at(party, 1))
+    expect friend.texts(css(".wall-terms p")) == [
+      "15 coins each, for slices that cost 36",
+      "17 coins each, for slices that cost 40",
+      "10 coins each, for slices that cost 24",
+    ]
+    expect friend.texts(css(".bill dd")) == ["15, 17, 10", "2 minutes", "3"]
+    expect friend.texts(css(".price"))[11..13] == ["10 coins", "4 coins"]
+    expect friend.count(css(".window-button")) == 0
+    expect bo.send(Server.hosting.restock(party.code, 2)) fails e and e.kind is :forbidden
+
+    choose_walls(host, 2)
+    expect friend.count(css(".window")) == 12
+    choose_walls(host, 3)
+    raised = lobby(bo, party.code).walls
+    expect raised.size == 3 and raised[..2] == walls[..2] and raised[2] != walls[2]
+
+    host.click("Refill all six of wall 2 at random")
+    refilled = lobby(bo, party.code).walls
+    expect refilled[0] == raised[0] and refilled[1] != raised[1] and refilled[2] == raised[2]
+
+    from_old_screen = starting(ann, party.code)
+    host.click("Change window 4 of wall 3")
+    host.type("Price in coins", "20")
+    host.click("Save")
+    expect lobby(bo, party.code).walls[2][3].price == 20
+    expect ann.send(from_old_screen) fails e and e.message.contains("just changed")
+
+    choose_walls(host, 0)
+    expect host.is_visible("Choose from 1 to 6 walls.")
+    host.type("Number of walls", "7")
+    host.click("Save")
+    expect host.is_visible("Choose from 1 to 6 walls.") and lobby(bo, party.code).walls.size == 3
   })
 }

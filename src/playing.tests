@@ -2,7 +2,7 @@ import calls { Edit }
 import tasks
 import server/scenarios { TestClient, kill, start }
 import ../share/house_rules { HouseRules }
-import ../share/pie { sample_wall }
+import ../share/pie { Wall, sample_wall }
 import ../share/sight { Sight }
 import ../share/turns { StartingCoins }
 import ./account { joined, signed_in }
@@ -31,9 +31,15 @@ pub fn party_with(players: [TestClient], coins: StartingCoins = 12) -> Party {
   Party { code, players }
 }
 
-pub fn stock_sample_wall(host: TestClient, code: Str) {
-  for slot, slice in lobby(host, code).walls[0] {
-    _ = host.send(Server.hosting.fill_window(code, slot, Edit.of(slice, sample_wall()[slot])))
+pub fn stock_sample_wall(host: TestClient, code: Str) { stock(host, code, [sample_wall()]) }
+
+pub fn stock(host: TestClient, code: Str, walls: [Wall]) {
+  for index, wall in lobby(host, code).walls {
+    for slot, slice in wall {
+      _ = host.send(
+        Server.hosting.fill_window(code, index, slot, Edit.of(slice, walls[index][slot]))
+      )
+    }
   }
 }
 
@@ -73,7 +79,7 @@ test "once a game has started, its booth can't be changed" {
   play(() => {
     Party { code, players } = party_of(["ann", "bo"])
     changes = [
-      Server.hosting.restock(code),
+      Server.hosting.restock(code, 0),
       Server.hosting.close(code),
       Server.hosting.start_game(code, [], ""),
     ]

@@ -1,4 +1,4 @@
-// A booth before its game: the wall, who has sat down, and the house rules.
+// A booth before its game: the walls, who has sat down, and the house rules.
 import avatar { Avatar }
 import browser
 import icons { Icon }
@@ -10,7 +10,7 @@ import ../../src/booths { Diner, Lobby }
 import ../../src/hosting
 import ../../src/seating
 import ./codes
-import ./set_up { HouseRulesCard, StockedWall }
+import ./set_up { HouseRulesCard, StockedWalls }
 
 pub view LobbyView(code: Str, lobby: Lobby) {
   live host = lobby.diners.first_where(diner => diner.is_host)?.name else "The host"
@@ -26,7 +26,7 @@ pub view LobbyView(code: Str, lobby: Lobby) {
         <button on.click={await copy_link()}><Icon name={icons.link}/>"Copy the link"</button>
         <NextStep code={code} lobby={lobby}/>
       </header>
-      <StockedWall code={code} lobby={lobby}/>
+      <StockedWalls code={code} lobby={lobby}/>
     </section>
     <aside>
       <Seats code={code} lobby={lobby}/>

@@ -1,24 +1,48 @@
-// The wall and the house rules before a game. Everyone can read them, and the host can change them.
+// The walls and the house rules before a game. Everyone can read them, and the host can change
+// them.
 import editing { Draft }
 import icons { Icon }
 import widgets/dialog
 import ../../share/house_rules { HouseRules, Pace }
-import ../../share/pie { Flavor, Slice, Slot }
+import ../../share/pie { Flavor, Slice, Slot, Wall }
 import ../../src/booths { Lobby }
 import ../../src/hosting
 import ./cabinet { Cabinet, PieWindow }
 import ./layout { Field }
+import ./narration
 import ./slice_art { SliceArt }
 
-pub view StockedWall(code: Str, lobby: Lobby) {
+pub view StockedWalls(code: Str, lobby: Lobby) {
+  for index, wall in lobby.walls key index {
+    if lobby.walls.size > 1 {
+      <hgroup class="wall-terms">
+        <h2>"Wall {index + 1}"</h2>
+        <p>
+          "{narration.coins(coins_each(lobby, wall))} each, for slices that cost {price_of(wall)}"
+        </p>
+      </hgroup>
+    }
+    <StockedWall code={code} lobby={lobby} index={index} wall={wall}/>
+  }
+}
+
+fn coins_each(lobby: Lobby, wall: Wall) -> Int {
+  lobby.rules.starting_coins(wall, lobby.diners.size)
+}
+
+fn price_of(wall: Wall) -> Int { wall.sum(slice => slice.price) }
+
+view StockedWall(code: Str, lobby: Lobby, index: Int, wall: Wall) {
   var filling: Slot? = none
 
+  live of_wall: Text = if lobby.walls.size > 1 { " of wall {index + 1}" } else { "" }
+
   <Cabinet>
-    for slot, slice in lobby.walls[0] key slot {
+    for slot, slice in wall key slot {
       if lobby.may_host {
         <button
           class="plain window-button"
-          aria-label="Change window {slot + 1}"
+          aria-label="Change window {slot + 1}{@of_wall}"
           on.click={@filling = slot}
         >
           <PieWindow slot={slot} slice={slice}/>
@@ -31,29 +55,36 @@ pub view StockedWall(code: Str, lobby: Lobby) {
   if lobby.may_host {
     <div class="row">
       <p class="muted">"Choose a window to change its slice, price or points."</p>
-      <button class="end" on.click={await Server.hosting.restock(code)}>
-        <Icon name={icons.shuffle}/>"Refill all six at random"
+      <button class="end" on.click={await Server.hosting.restock(code, index)}>
+        <Icon name={icons.shuffle}/>"Refill all six{@of_wall} at random"
       </button>
     </div>
   }
   if @filling is some(slot) {
-    <SliceEditor code={code} slot={slot} slice={lobby.walls[0][slot]} on.close={@filling = none}/>
+    <SliceEditor
+      code={code}
+      wall_index={index}
+      slot={slot}
+      slice={wall[slot]}
+      title="Window {slot + 1}{@of_wall}"
+      on.close={@filling = none}
+    />
   }
 }
 
-view SliceEditor(code: Str, slot: Slot, slice: Slice, on.close) {
+view SliceEditor(code: Str, wall_index: Int, slot: Slot, slice: Slice, title: Str, on.close) {
   var draft = Draft.of(slice)
 
   <dialog.Dialog aria-label="Fill a window" on.close={on.close()}>
     <form
       edits={edit @draft}
-      key={slot}
+      key="{wall_index}-{slot}"
       on.submit={
-        await Server.hosting.fill_window(code, slot, form)
+        await Server.hosting.fill_window(code, wall_index, slot, form)
         on.close()
       }
     >
-      <h2>"Window {slot + 1}"</h2>
+      <h2>{title}</h2>
       <SliceArt
         flavor={@draft.flavor.value() else slice.flavor}
         style.height="7rem"
@@ -85,14 +116,17 @@ pub view HouseRulesCard(code: Str, lobby: Lobby) {
       }
     </div>
     <dl class="bill">
-      <div>
-        <dt>"Coins each"</dt>
-        <dd>{lobby.rules.starting_coins(lobby.walls[0], lobby.diners.size)}</dd>
-      </div>
-      <div>
-        <dt>"Price of all six slices"</dt><dd>{lobby.walls[0].sum(slice => slice.price)}</dd>
-      </div>
+      if lobby.walls is [wall] {
+        <div><dt>"Coins each"</dt><dd>{coins_each(lobby, wall)}</dd></div>
+        <div><dt>"Price of all six slices"</dt><dd>{price_of(wall)}</dd></div>
+      } else {
+        <div>
+          <dt>"Coins each"</dt>
+          <dd>{lobby.walls.map(wall => "{coins_each(lobby, wall)}").join(", ")}</dd>
+        </div>
+      }
       <div><dt>"Time for a turn"</dt><dd>{lobby.rules.pace.title}</dd></div>
+      <div><dt>"Walls"</dt><dd>{lobby.walls.size}</dd></div>
     </dl>
     <small class="muted">"A missed turn costs a coin, and three in a row cost your purse."</small>
   </section>
@@ -126,6 +160,7 @@ view RulesEditor(code: Str, rules: HouseRules, on.close) {
           for pace in Pace.all { <option value={pace.name}>{pace.title}</option> }
         </select>
       </label>
+      <Field label="Number of walls" type="number" value={edit @draft.wall_count} required/>
       <SaveOrCancel on.cancel={on.close()}/>
     </form>
   </dialog.Dialog>
