@@ -53,7 +53,7 @@ pub fn own_seat(user: User, booth: Booth) -> Seat {
   booth.seat_of(user.id) else fail calls.forbidden("You don't have a seat at this booth.")
 }
 
-// Returns none if the game hasn't started.
+// The wall that the match is on. Returns none if it hasn't started.
 pub fn own_sight(user: User, booth: Booth) -> Sight? {
   claim if result is some(sight) {
     booth.players.get(sight.seat) == :person(user.id)
@@ -61,6 +61,13 @@ pub fn own_sight(user: User, booth: Booth) -> Sight? {
   }
 
   (try booth.contest).current.seen_by(try booth.seat_of(user.id))
+}
+
+// The walls before that one.
+pub fn earlier_sights(user: User, booth: Booth) -> List<Sight> {
+  contest = booth.contest else return []
+  seat = booth.seat_of(user.id) else return []
+  contest.earlier.map(game => game.seen_by(seat))
 }
 
 // Returns why `user` can't take a seat here, or none if they can. The page is sent this too, so it

@@ -3,10 +3,12 @@ import server/access_test { Customer }
 import server/request_search
 import server/scenarios { TestClient, anonymous, wait }
 import server/two_worlds
-import ../share/pie { Slice }
+import ../share/pie { Slice, sample_wall }
 import ../share/turns { Choice }
 import ./account { joined, signed_in }
 import ./main { play }
+import ./match_play { get_ready, match_at }
+import ./matches { plain_wall }
 import ./people { invited }
 import ./playing { party_with }
 import ./seating { booth_with, lobby }
@@ -48,8 +50,8 @@ test "nobody else can tell where a player dropped or peeked, not even the host" 
     _ = worlds.secretly_either(
       owner: bo,
       outsiders: [ann, cy, signed_in("admin"), anonymous()],
-      () => bo.post_call(Server.playing.take_turn(party.code, 3, here)),
-      () => bo.post_call(Server.playing.take_turn(party.code, 3, there)),
+      () => bo.post_call(Server.playing.take_turn(party.code, 0, 3, here)),
+      () => bo.post_call(Server.playing.take_turn(party.code, 0, 3, there)),
     )
 
     party.take_turns([:drop(3, 1), :drop(0, 2)])
@@ -67,8 +69,8 @@ test "a choice stays secret as doors open, the game ends and a rematch begins" w
     _ = worlds.secretly_either(
       owner: bo,
       outsiders: [ann, cy, signed_in("admin")],
-      () => bo.post_call(Server.playing.take_turn(party.code, 3, here)),
-      () => bo.post_call(Server.playing.take_turn(party.code, 3, there)),
+      () => bo.post_call(Server.playing.take_turn(party.code, 0, 3, here)),
+      () => bo.post_call(Server.playing.take_turn(party.code, 0, 3, there)),
     )
 
     party.take_turns([:drop(0, 2), :drop(5, 3), :peek(1), :drop(3, 1), :peek(1)])
@@ -82,6 +84,27 @@ test "a choice stays secret as doors open, the game ends and a rematch begins" w
     cy.send(Server.seating.leave(next))
     cy.send(Server.seating.sit(next))
     ann.send(Server.hosting.remove_player(next, lobby(ann, next).diners[1].id))
+  })
+}
+
+// Windows 3 and 4 stay shut on the first wall, and window 3 opens on the second.
+test "a wall's secrets outlast its break, the next wall and the match" with scenarios {
+  set_time_limit(5m)
+  (here, there) = each((Choice.drop(3, 1), Choice.drop(4, 1)), (Choice.peek(3), Choice.peek(4)))
+  two_worlds.run(play, worlds => {
+    (ann, bo) = (joined("ann"), joined("bo"))
+    party = match_at([sample_wall(), plain_wall()], [ann, bo], coins: 1)
+    _ = worlds.secretly_either(
+      owner: bo,
+      outsiders: [ann, signed_in("admin")],
+      () => bo.post_call(Server.playing.take_turn(party.code, 0, 0, here)),
+      () => bo.post_call(Server.playing.take_turn(party.code, 0, 0, there)),
+    )
+
+    party.take_turns([:drop(3, 1)])
+    get_ready(party, [0, 1])
+    party.take_turns([:peek(3), :drop(3, 1)])
+    expect party.round(0).is_over and party.sight(0).takers[3] == 1
   })
 }
 
@@ -137,5 +160,8 @@ fn use_a_booth(host: TestClient, friend: TestClient) {
   party_with([host, friend]).take_turns([:drop(0, 1), :peek(0)])
   short_game = party_with([host, friend], coins: 1)
   short_game.take_turns([:peek(0), :peek(0)])
+  two_walls = match_at([sample_wall(), sample_wall()], [host, friend], coins: 1)
+  two_walls.take_turns([:peek(0), :peek(0)])
+  get_ready(two_walls, [0])
   for player in [host, friend] { _ = player.send(Server.rematch.join(short_game.code)) }
 }

@@ -3,6 +3,7 @@ import server/backend { User }
 import ../share/house_rules { HouseRules }
 import ../share/pie { Wall }
 import ../share/sight { Sight }
+import ../share/turns { Seat }
 import ./account
 import ./booth { Booth, Player }
 import ./rematch
@@ -21,8 +22,18 @@ pub data Lobby {
   seat_refusal: Text?,
 }
 
-// A booth whose game is being played, or is over.
-pub data Round { diners: List<Diner>, sight: Sight, deadline: Moment?, rematch_host: Text? }
+// A booth whose match is being played, or is over.
+pub data Round {
+  diners: List<Diner>,
+  wall_count: Int,
+  earlier: List<Sight>,
+  sight: Sight,  // The wall that's being played, or else the last to have ended.
+  left: List<Seat>,
+  awaited: List<Seat>,
+  is_over: Bool,
+  deadline: Moment?,
+  rematch_host: Text?,
+}
 
 pub type Stage = waiting(Lobby) | started(Round)
 
@@ -36,6 +47,8 @@ export query show(user: User, db: State, code: Text) -> Stage {
         result is :started(round)
           and row.players.get(round.sight.seat) == :person(user.id)
           and round.sight == contest.current.seen_by(round.sight.seat)
+          and round.earlier == contest.earlier.map(game => game.seen_by(round.sight.seat))
+          and round.is_over == contest.is_over()
           and round.deadline == row.deadline()
           and is_in_seat_order(round.diners, row.players)
       }
@@ -43,10 +56,20 @@ export query show(user: User, db: State, code: Text) -> Stage {
 
   booth = db.booth_to_see(user, code)
   diners = diners_at(db, user, booth)
-  if state.own_sight(user, booth) is some(sight) {
+  if booth.contest is some(contest) and state.own_sight(user, booth) is some(sight) {
     next_host = rematch.host_id(db, user, booth)
     rematch_host = diners.first_where(diner => next_host == diner.id)?.name
-    return :started(Round { diners, sight, deadline: booth.deadline(), rematch_host })
+    return :started(Round {
+      diners,
+      wall_count: contest.wall_count,
+      earlier: state.earlier_sights(user, booth),
+      sight,
+      left: contest.left,
+      awaited: booth.awaited(),
+      is_over: contest.is_over(),
+      deadline: booth.deadline(),
+      rematch_host,
+    })
   }
 
   :waiting(Lobby {

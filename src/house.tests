@@ -20,7 +20,7 @@ test "a turn that isn't taken in time costs a coin, and each turn has a full clo
     expect party.sight(0).turn == 0
     wait(2s)
     expect party.sight(0).turn == 1 and party.sight(0).purses == [11, 10]
-    expect party.players[0].send(Server.playing.take_turn(party.code, 1, :drop(0, 2))) fails e
+    expect party.players[0].send(Server.playing.take_turn(party.code, 0, 1, :drop(0, 2))) fails e
       and e.message.contains("moved on")
   })
 }
@@ -45,7 +45,7 @@ test "a drop at the deadline either counts or is missed, and never both" {
     party = party_of(["ann", "bo"])
     (bo, deadline) = (party.players[1], party.round(1).deadline else never)
     wait(deadline - early - bo.send(Server.playing.time()))
-    drop = Server.playing.take_turn(party.code, 0, :drop(5, 3))
+    drop = Server.playing.take_turn(party.code, 0, 0, :drop(5, 3))
     counted = simulate(only: [], () => bo.post_call(drop)).status() == 200
     wait(5s)
     sight = party.sight(0)

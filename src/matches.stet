@@ -105,13 +105,12 @@ pub spec fn Match.may_give_up(self, seat: Seat) -> Bool {
 
 // In a break, the wall that has just ended stays as it is.
 pub spec fn Match.is_after_giving_up(self, was: Match, seat: Seat) -> Bool {
+  game = @game_at(was.wall_index())
   @left == was.left + [seat]
-    and @ready == was.ready
-    and identical(@earlier, was.earlier)
     and if was.current.is_over() {
-      identical(@current, was.current)
+      identical(game, was.current)
     } else {
-      @current.is_after_giving_up(was.current, seat)
+      game.is_after_giving_up(was.current, seat)
     }
 }
 

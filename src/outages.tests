@@ -23,14 +23,15 @@ pub fn party_at(pace: Pace) -> Party {
   Party { code, players: [ann, bo] }
 }
 
-fn outage(length: Duration) {
+pub fn outage(length: Duration) {
   kill()
   wait(length)
   start([])
 }
 
-fn Party.time_left(self) -> Duration {
-  (@round(0).deadline else panic("the game is over")) - @players[0].send(Server.playing.time())
+pub fn time_left(party: Party) -> Duration {
+  (party.round(0).deadline else panic("the game is over"))
+    - party.players[0].send(Server.playing.time())
 }
 
 test "an overdue turn begins again after an outage, and earlier misses still count" with test_tabs {
@@ -58,7 +59,7 @@ test "a turn that still has time after an outage keeps its deadline" {
     party = party_at(:relaxed)
     wait(10s)
     outage(20s)
-    expect 89s < party.time_left() <= 90s
+    expect 89s < time_left(party) <= 90s
   })
 }
 
@@ -85,7 +86,7 @@ test "no run of outages takes a turn, or adds time to one that has some" (
     party = party_at(pace)
     before = party.sight(1)
     for Outage { stop, used, down } in outages {
-      wait(party.time_left() * used / 100, jumps: 2)
+      wait(time_left(party) * used / 100, jumps: 2)
       deadline = party.round(0).deadline else never
       match stop {
         :killed => kill()
@@ -97,7 +98,7 @@ test "no run of outages takes a turn, or adds time to one that has some" (
       left = deadline - server_time()
       start([])
       if left <= 0s {
-        expect pace.limit - 1s < party.time_left() <= pace.limit
+        expect pace.limit - 1s < time_left(party) <= pace.limit
       } else if left > 2s {
         expect party.round(0).deadline == deadline
       } else {
@@ -108,7 +109,7 @@ test "no run of outages takes a turn, or adds time to one that has some" (
     }
 
     // Only the outage was forgiven.
-    wait(party.time_left() + 2s, jumps: 2)
+    wait(time_left(party) + 2s, jumps: 2)
     expect party.sight(1).purses == [9, 8]
   })
 }
@@ -130,7 +131,7 @@ test "an outage begins as soon as the server stops taking requests" {
     )
 
     start([])
-    expect party.sight(1).purses == [9, 9] and party.time_left() > 29s
+    expect party.sight(1).purses == [9, 9] and time_left(party) > 29s
   })
 }
 

@@ -5,13 +5,14 @@ import ../share/turns { Choice }
 import ./booth { Booth }
 import ./state { State }
 
-// `moves_seen` is how many moves were on the player's screen. It keeps a tab that has fallen behind
-// from spending a later turn.
+// `wall_seen` is the index of the wall on the player's screen, and `moves_seen` is how many moves
+// it had. They keep a tab that has fallen behind from spending a later turn.
 export mutation take_turn(
   user: User,
   edit db: State,
   now: Now,
   code: Text,
+  wall_seen: Int,
   moves_seen: Int,
   choice: Choice,
 ) {
@@ -23,12 +24,13 @@ export mutation take_turn(
     == (was?.contest is some(earlier)
       and mover is some(own)
       and earlier.current.allows(own, choice)
+      and earlier.wall_index() == wall_seen
       and earlier.current.move_count() == moves_seen)
 
   // What's saved is the caller's own move, with the window and the coins that they asked for.
   claim if succeeds and was?.contest is some(earlier) and mover is some(own) {
     db.saved_booth(code)?.contest is some(saved)
-      and saved.current.is_after(earlier.current, own, choice)
+      and saved.game_at(wall_seen).is_after(earlier.current, own, choice)
   }
 
   // The choice is kept in the game, and copied nowhere that a rival could read it.
@@ -44,7 +46,7 @@ export mutation take_turn(
   var booth = db.booth_to_see(user, code)
   seat = state.own_seat(user, booth)
   var contest = booth.contest else fail calls.invalid("The game hasn't started yet.")
-  if contest.current.move_count() != moves_seen {
+  if contest.wall_index() != wall_seen or contest.current.move_count() != moves_seen {
     fail calls.invalid("The game has moved on since you looked, so no coins were spent.")
   }
 
@@ -74,6 +76,35 @@ export mutation give_up(user: User, edit db: State, now: Now, code: Text) {
     booth.record(contest, now)
   }
 
+  db.put_booth(code, booth)
+}
+
+// `wall_seen` keeps a tab that shows an earlier break from hurrying its player through this one.
+export mutation press_ready(user: User, edit db: State, now: Now, code: Text, wall_seen: Int) {
+  spec was = (old db).saved_booth(code)
+
+  claim succeeds
+    == (was?.contest is some(earlier)
+      and was?.seat_of(user.id) is some(own)
+      and earlier.is_in_break()
+      and earlier.wall_index() == wall_seen
+      and not earlier.left.has(own))
+
+  // The caller is no longer awaited, and the break goes on only if someone else is.
+  claim if succeeds and was?.seat_of(user.id) is some(own) and db.saved_booth(code) is some(saved) {
+    not saved.awaited().has(own)
+      and (saved.contest?.wall_index() == wall_seen + 1 or not saved.awaited().is_empty())
+  }
+
+  var booth = db.booth_to_see(user, code)
+  seat = state.own_seat(user, booth)
+  var contest = booth.contest else fail calls.invalid("The game hasn't started yet.")
+  if contest.wall_index() != wall_seen {
+    fail calls.invalid("The match has moved on to a later wall.")
+  }
+
+  contest.press_ready(seat) catch refusal { fail calls.invalid(refusal.message) }
+  booth.record(contest, now)
   db.put_booth(code, booth)
 }
 

@@ -53,9 +53,10 @@ pub fn Party.sight(self, seat: Int) -> Sight { @round(seat).sight }
 // Makes each choice for whoever's turn it is.
 pub fn Party.take_turns(self, choices: [Choice]) {
   for choice in choices {
-    sight = @sight(0)
+    round = @round(0)
+    sight = round.sight
     player = @players[sight.turn else panic("the game is over")]
-    player.send(Server.playing.take_turn(@code, sight.events.size, choice))
+    player.send(Server.playing.take_turn(@code, round.earlier.size, sight.events.size, choice))
   }
 }
 
@@ -65,13 +66,13 @@ test "only the host starts a game, with at least two players, and goes last" {
     code = booth_with(ann, [])
     expect ann.send(starting(ann, code)) fails e and e.message.contains("two players")
     bo.send(Server.seating.sit(code))
-    expect bo.send(Server.playing.take_turn(code, 0, :peek(0))) fails e
+    expect bo.send(Server.playing.take_turn(code, 0, 0, :peek(0))) fails e
       and e.message.contains("hasn't started")
     expect bo.send(starting(bo, code)) fails e and e.kind is :forbidden
     ann.send(starting(ann, code))
-    expect ann.send(Server.playing.take_turn(code, 0, :peek(0))) fails e
+    expect ann.send(Server.playing.take_turn(code, 0, 0, :peek(0))) fails e
       and e.message == "It isn't your turn."
-    bo.send(Server.playing.take_turn(code, 0, :peek(0)))
+    bo.send(Server.playing.take_turn(code, 0, 0, :peek(0)))
   })
 }
 
@@ -98,7 +99,7 @@ test "neither a stranger nor an admin can see, join or play a game" {
     for outsider in [joined("mal"), signed_in("admin")] {
       expect outsider.send(Server.booths.show(code)) fails e and e.kind is :not_found
       expect outsider.send(Server.seating.sit(code)) fails e and e.kind is :not_found
-      expect outsider.send(Server.playing.take_turn(code, 0, :peek(0))) fails e
+      expect outsider.send(Server.playing.take_turn(code, 0, 0, :peek(0))) fails e
         and e.kind is :not_found
     }
   })
@@ -108,7 +109,7 @@ test "a tab that has fallen behind can't spend a later turn" {
   play(() => {
     party = party_of(["ann", "bo"])
     party.take_turns([:drop(3, 1), :drop(3, 1)])
-    expect party.players[1].send(Server.playing.take_turn(party.code, 0, :drop(3, 3))) fails e
+    expect party.players[1].send(Server.playing.take_turn(party.code, 0, 0, :drop(3, 3))) fails e
       and e.message.contains("moved on")
     expect party.sight(1).purses == [11, 11]
   })
@@ -117,7 +118,7 @@ test "a tab that has fallen behind can't spend a later turn" {
 test "when everyone drops at once, twice each, just one drop counts" {
   play(() => {
     party = party_of(["ann", "bo", "cy"])
-    grab = Server.playing.take_turn(party.code, 0, :drop(5, 3))
+    grab = Server.playing.take_turn(party.code, 0, 0, :drop(5, 3))
     replies =
       simulate(only: [], () => tasks.map_index(6, i => party.players[i % 3].post_call(grab)))
     expect replies.count(reply => reply.status() == 200) == 1
@@ -129,7 +130,7 @@ test "a drop is paid for once, even if the server crashes or its disk fails" {
   play(() => {
     party = party_of(["ann", "bo"])
     same_call = party.players[1].with_header("idempotency-key", "first-drop")
-    drop = Server.playing.take_turn(party.code, 0, :drop(0, 2))
+    drop = Server.playing.take_turn(party.code, 0, 0, :drop(0, 2))
     _ = simulate(() => same_call.post_call(drop))
     same_call.send(drop)
     expect party.sight(0).purses == [12, 10]

@@ -65,7 +65,11 @@ fn rows(db: State, user: User, code: Str, booth: Booth) -> (my_games.OpenGame, m
   (my_games.open_game(db, user, code, booth), my_games.past_game(db, user, code, booth))
 }
 
-pub type Attempt = take_turn(moves_seen: Int, choice: Choice) | give_up | sit
+pub type Attempt =
+  | take_turn(wall_seen: Int, moves_seen: Int, choice: Choice)
+  | press_ready(wall_seen: Int)
+  | give_up
+  | sit
 
 // Otherwise a move that's refused would be a free peek.
 pub fn refusals_keep_secrets(
@@ -89,8 +93,9 @@ pub fn refusals_keep_secrets(
 
 fn make(attempt: Attempt, user: User, edit db: State, now: Now, code: Text) {
   match attempt {
-    :take_turn(moves_seen, choice) =>
-      playing.take_turn(user, edit db, now, code, moves_seen, choice)
+    :take_turn(wall_seen, moves_seen, choice) =>
+      playing.take_turn(user, edit db, now, code, wall_seen, moves_seen, choice)
+    :press_ready(wall_seen) => playing.press_ready(user, edit db, now, code, wall_seen)
     :give_up => playing.give_up(user, edit db, now, code)
     :sit => seating.sit(user, edit db, code)
   }

@@ -31,7 +31,7 @@ call 0 hosting/start_game "{$booth,\"players_seen\":[$ids],\"stamp_seen\":$stamp
 
 for move in $(seq 0 593); do
   call $(((move + 1) % 6)) playing/take_turn \
-    "{$booth,\"moves_seen\":$move,\"choice\":{\"peek\":0}}" >/dev/null
+    "{$booth,\"wall_seen\":0,\"moves_seen\":$move,\"choice\":{\"peek\":0}}" >/dev/null
 done
 
 kill "$server"

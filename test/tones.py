@@ -123,7 +123,7 @@ def listen(chromium):
     # They drop into the first window until it opens.
     for move, coins in enumerate([1, 2, 3, 3, 3]):
         mover = [bo, ann][move % 2]
-        mover.call("playing/take_turn", code=code, moves_seen=move, choice={"drop": [0, coins]})
+        mover.call("playing/take_turn", code=code, wall_seen=0, moves_seen=move, choice={"drop": [0, coins]})
         is_open = ann.call("booths/show", code=code)["started"]["sight"]["takers"][0] is not None
         tab.hear(f"move {move}", CLINK * coins + BELL * is_open + CHIME * (mover is ann))
         if is_open:
@@ -131,7 +131,7 @@ def listen(chromium):
 
     # The audio has to wake again on a new page, just as the game appears.
     if mover is bo:
-        ann.call("playing/take_turn", code=code, moves_seen=move + 1, choice={"peek": 1})
+        ann.call("playing/take_turn", code=code, wall_seen=0, moves_seen=move + 1, choice={"peek": 1})
     tab.open("/")
     tab.click("[aria-label='How to play']", until="dialog[open] .how-to-play")
     tab.click(".booths a", until=".tray")

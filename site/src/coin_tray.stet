@@ -6,14 +6,14 @@ import ../../share/turns { Choice }
 import ../../src/playing
 import ./narration
 
-pub view CoinTray(code: Str, sight: Sight, chosen: Slot?, on.played) {
+pub view CoinTray(code: Str, wall_index: Int, sight: Sight, chosen: Slot?, on.played) {
   live purse = sight.purses[sight.seat]
   live may_play = sight.turn == sight.seat and chosen is not none and not play.running
 
   action play(choice: Choice) {
     skip if running
 
-    await Server.playing.take_turn(code, sight.events.size, choice)
+    await Server.playing.take_turn(code, wall_index, sight.events.size, choice)
     await on.played()
   }
 

@@ -49,7 +49,13 @@ pub view RoundView(code: Str, round: Round) {
       }
       <LiveWall round={round} chosen={@chosen} on.choose={@picked = value}/>
       if round.sight.turn is not none {
-        <CoinTray code={code} sight={round.sight} chosen={@chosen} on.played={@picked = none}/>
+        <CoinTray
+          code={code}
+          wall_index={round.earlier.size}
+          sight={round.sight}
+          chosen={@chosen}
+          on.played={@picked = none}
+        />
       }
     </section>
     <aside>

@@ -1,0 +1,204 @@
+// Matches of several walls, played by the server's calls.
+import calls { Edit }
+import tasks
+import server/scenarios { TestClient, wait }
+import ../share/house_rules { HouseRules, Pace }
+import ../share/pie { Slot, Wall, WallCount }
+import ../share/sight { Action, Event, Glimpse }
+import ../share/turns { Choice, StartingCoins }
+import ./account { joined }
+import ./hosting
+import ./lobby_page { wall_priced }
+import ./main { play }
+import ./matches { plain_wall }
+import ./outages { outage, time_left }
+import ./playing { Party, stock }
+import ./seating { booth_with, starting }
+
+with scenarios
+
+// The first of `players` is the host.
+pub fn match_at(
+  walls: [Wall],
+  players: [TestClient],
+  coins: StartingCoins?,
+  pace: Pace = :relaxed,
+) -> Party {
+  (host, code) = (players[0], booth_with(players[0], players[1..]))
+  rules = HouseRules { coins_each: coins, pace, wall_count: walls.size }
+  _ = host.send(Server.hosting.set_rules(code, Edit.of(HouseRules {}, rules)))
+  stock(host, code, walls)
+  host.send(starting(host, code))
+  Party { code, players }
+}
+
+pub fn plain_party(wall_count: WallCount, names: [Str], coins: StartingCoins) -> Party {
+  match_at(List.filled(wall_count, plain_wall()), names.map(name => joined(name)), coins)
+}
+
+// Drops a coin in each of these windows, counted from 1, for whoever's turn it is.
+pub fn take_numbers(party: Party, numbers: [Int]) {
+  party.take_turns(numbers.map(number => Choice.drop(number - 1, 1)))
+}
+
+pub fn get_ready(party: Party, seats: [Int]) {
+  for seat in seats {
+    party.players[seat].send(Server.playing.press_ready(party.code, party.round(seat).earlier.size))
+  }
+}
+
+// Bo has 12 points and Ann has 9, after the first of two walls.
+pub fn party_in_break() -> Party {
+  party = plain_party(2, ["ann", "bo"], coins: 9)
+  party.take_turns([:drop(5, 3)])
+  take_numbers(party, [5, 4, 3, 2, 1])
+  party
+}
+
+test "each wall begins with its own slices, and its own share of coins for every seat" {
+  play(() => {
+    walls = [wall_priced([6; 6]), wall_priced([5, 5, 5, 5, 10, 10]), wall_priced([4; 6])]
+    party = match_at(walls, ["ann", "bo", "cy"].map(name => joined(name)), coins: none, :brisk)
+    expect party.sight(0).purses == [15, 15, 15]
+    party.players[1].send(Server.playing.give_up(party.code))
+    for (index, coins) in [(1, 17), (2, 10)] {
+      while party.sight(0).turn is not none { wait(10s) }
+      get_ready(party, [0, 2])
+      expect party.sight(0).wall == walls[index] and party.sight(0).purses == [coins, 0, coins]
+    }
+  })
+}
+
+test "a Ready is refused outside the break that its screen showed, and from a leaver or a stranger" {
+  play(() => {
+    party = plain_party(3, ["ann", "bo", "cy"], coins: 1)
+    (ann, cy, ready) =
+      (party.players[0], party.players[2], Server.playing.press_ready(party.code, 0))
+    expect ann.send(ready) fails e and e.message == "This wall isn't over yet."
+    take_numbers(party, [1, 2, 3])
+    expect joined("mal").send(ready) fails e and e.kind is :not_found
+    cy.send(Server.playing.give_up(party.code))
+    expect cy.send(ready) fails e and e.message == "You've already left this match."
+    get_ready(party, [0, 1])
+    take_numbers(party, [1, 2])
+    expect ann.send(ready) fails e and e.message == "The match has moved on to a later wall."
+    expect party.round(0).awaited == [0, 1]
+  })
+}
+
+test "a break lasts one turn's time limit, whoever presses Ready or gives up, and costs nothing" {
+  play(() => {
+    party = plain_party(2, ["ann", "bo", "cy"], coins: 1)
+    take_numbers(party, [1, 2, 3])
+    wait(1m)
+    get_ready(party, [0])
+    party.players[1].send(Server.playing.give_up(party.code))
+    wait(58s)
+    expect party.round(0).awaited == [2]
+    wait(3s)
+    expect party.sight(0).purses == [1, 0, 1] and party.sight(0).events.is_empty()
+  })
+}
+
+test "when everyone presses Ready or gives up at once, the next wall begins just once" {
+  play(() => {
+    party = plain_party(3, ["ann", "bo", "cy"], coins: 1)
+    take_numbers(party, [1, 2, 3])
+    (ready, leave) = (Server.playing.press_ready(party.code, 0), Server.playing.give_up(party.code))
+    replies = simulate(only: [], () => {
+      tasks.map_index(3, i => party.players[i].post_call(if i == 2 { leave } else { ready }))
+    })
+
+    round = party.round(0)
+    expect replies.all(reply => reply.status() == 200)
+    expect round.earlier.size == 1 and round.sight.purses == [1, 1, 0] and round.sight.turn == 0
+  })
+}
+
+test "a break that runs out while the server is down ends when it's back, with a whole turn" {
+  play(() => {
+    party = party_in_break()
+    outage(5m)
+    wait(100ms)
+    round = party.round(0)
+    expect round.earlier.size == 1
+      and round.sight.purses == [9, 9]
+      and round.sight.events.is_empty()
+    expect round.sight.turn == 0 and 119s < time_left(party) <= 2m
+  })
+}
+
+test "a Ready outlasts a restart" {
+  play(() => {
+    party = party_in_break()
+    get_ready(party, [0])
+    outage(10s)
+    expect party.round(0).awaited == [1] and time_left(party) <= 110s
+  })
+}
+
+test "a wall's windows begin empty, and it keeps its secrets on the next wall and after the match" {
+  play(() => {
+    players = ["ann", "bo", "cy"].map(name => joined(name))
+    party = match_at([wall_priced([5; 6]), wall_priced([5; 6])], players, coins: 2, :brisk)
+    party.take_turns([:drop(0, 2), :peek(0), :drop(1, 2), :drop(0, 1)])
+    wait(29s)
+    expect party.round(0).awaited == [0, 1, 2]
+    wait(2s)
+    expect party.sight(0).purses == [2, 2, 2] and party.sight(0).turn == 2
+    party.take_turns([:drop(0, 2), :drop(0, 2)])
+    expect party.sight(0).takers[0] is none
+
+    for (choice, is_over) in [(Choice.drop(0, 1), false), (Choice.peek(1), true)] {
+      party.take_turns([choice])
+      round = party.round(0)
+      expect round.sight.takers[0] == 1 and round.is_over == is_over
+      expect round.earlier[0].events.map(event => event.action)
+        == [:dropped(none, 2), :peeked(none), :dropped(1, 2), :dropped(none, 1)]
+    }
+  })
+}
+
+test "a run of misses carries on across walls, and the player is still dealt in" {
+  does_peek = each(false, true)
+  play(() => {
+    party = plain_party(3, ["ann", "bo"], coins: 2)
+    for _ in 0..2 {
+      wait(121s)
+      party.take_turns([:peek(0)])
+    }
+
+    get_ready(party, [0, 1])
+    party.take_turns([:peek(0)])
+    wait(121s)
+    expect party.sight(1).events.last() == Event { seat: 1, action: :timed_out(2) }
+    party.take_turns([:peek(0)])
+    expect party.round(0).awaited == [0, 1] and party.round(0).left.is_empty()
+
+    get_ready(party, [0, 1])
+    expect party.sight(1).purses == [2, 2] and party.sight(1).turn == 1
+    expect party.players[1].send(Server.playing.take_turn(party.code, 0, 0, :drop(0, 1))) fails e
+      and e.message.contains("moved on")
+
+    if does_peek { party.take_turns([:peek(0)]) } else { wait(121s) }
+    expect party.sight(1).purses == [2, if does_peek { 1 } else { 0 }]
+  })
+}
+
+test "regulars are always ready, and play on with no break once the people have given up" {
+  play(() => {
+    ann = joined("ann")
+    party = Party { code: booth_with(ann, []), players: [ann] }
+    rules = HouseRules { coins_each: 1, wall_count: 4 }
+    _ = ann.send(Server.hosting.set_rules(party.code, Edit.of(HouseRules {}, rules)))
+    ann.send(Server.hosting.add_regular(party.code))
+    ann.send(starting(ann, party.code))
+    wait(3s)
+    party.take_turns([:peek(0)])
+    expect party.round(0).awaited == [0]
+    get_ready(party, [0])
+    ann.send(Server.playing.give_up(party.code))
+    wait(9s)
+    expect party.round(0).is_over and party.round(0).earlier.size == 3
+  })
+}
