@@ -1,5 +1,6 @@
 // Scoring. `takers` says, for each window, who has taken its slice.
 import ./pie { Wall }
+import ./sight { Sight }
 import ./turns { Seat, max_players }
 
 pub fn points(wall: Wall, takers: [Seat?], seat: Int) -> Int {
@@ -20,16 +21,22 @@ pub fn has_slice(takers: [Seat?], seat: Int, slot: Int) -> Bool {
   takers.get(slot) is some(some(taker)) and taker == seat
 }
 
-// Equal plates share the win, but an empty one never wins.
-pub fn is_best(wall: Wall, takers: [Seat?], seat: Int) -> Bool {
-  claim result
-    == (points(wall, takers, seat) > 0 and every rival in 0..max_players {
-      points(wall, takers, rival) <= points(wall, takers, seat)
-    })
+// A player's points on all of the walls that have begun.
+pub fn total(walls: [Sight], seat: Int) -> Int {
+  claim result == walls.sum(sight => points(sight.wall, sight.takers, seat))
 
-  own = points(wall, takers, seat)
+  walls.sum(sight => points(sight.wall, sight.takers, seat))
+}
+
+// Equal totals share the win, but a total of 0 never wins.
+pub fn is_best(walls: [Sight], seat: Int) -> Bool {
+  claim result
+    == (total(walls, seat) > 0
+      and every rival in 0..max_players { total(walls, rival) <= total(walls, seat) })
+
+  own = total(walls, seat)
   for rival in 0..max_players {
-    if points(wall, takers, rival) > own { return false }
+    if total(walls, rival) > own { return false }
   }
 
   own > 0

@@ -44,7 +44,7 @@ claim never uses state.State.overdue_booth except [house.move_along]
 // And each may only do with it what its job needs.
 claim never uses game.Game.seen_by except [state.own_sight, state.earlier_sights, house.play_for]
 claim never uses state.own_sight except [booths.show, my_games.open, my_games.past]
-claim never uses state.earlier_sights except [booths.show]
+claim never uses state.earlier_sights except [booths.show, my_games.past]
 claim never uses game.Game.play except [playing.take_turn, house.play_for]
 claim never uses game.Game.continues except [state.State.rules]
 

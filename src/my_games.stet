@@ -3,15 +3,21 @@ import fields
 import server/backend { User }
 import ../share/pie { Flavor }
 import ../share/plates
-import ../share/sight { Sight }
 import ./booth { Booth }
 import ./booths
 import ./state { State }
 
 // These are in the order that they're listed.
-pub type Progress = your_turn | under_way | waiting
+pub type Progress = your_turn | awaited | under_way | waiting
 
-pub data OpenGame { key code: Text, rivals: Text, progress: Progress, flavor: Flavor }
+pub data OpenGame {
+  key code: Text,
+  rivals: Text,
+  progress: Progress,
+  wall_index: Int,
+  wall_count: Int,
+  flavor: Flavor,
+}
 
 pub data PastGame {
   code: Text,
@@ -33,14 +39,17 @@ pub fn open_game(db: State, user: User, code: Str, booth: Booth) -> OpenGame {
   OpenGame {
     code,
     rivals: rivals(db, user, booth),
-    progress: progress(state.own_sight(user, booth)),
+    progress: progress(user, booth),
+    wall_index: booth.contest?.wall_index() else 0,
+    wall_count: booth.walls.size,
     flavor: booth.walls[0][0].flavor,
   }
 }
 
-fn progress(own_sight: Sight?) -> Progress {
-  sight = own_sight else return :waiting
-  if sight.turn == sight.seat { :your_turn } else { :under_way }
+fn progress(user: User, booth: Booth) -> Progress {
+  sight = state.own_sight(user, booth) else return :waiting
+  if sight.turn == sight.seat { return :your_turn }
+  if booth.awaited().has(sight.seat) { :awaited } else { :under_way }
 }
 
 // The latest come first.
@@ -50,12 +59,13 @@ export query past(user: User, db: State) -> List<PastGame> {
 
 pub fn past_game(db: State, user: User, code: Str, booth: Booth) -> PastGame {
   sight = state.own_sight(user, booth) else panic("they played in this game")
+  walls = state.earlier_sights(user, booth) + [copy sight]
   PastGame {
     code,
     rivals: rivals(db, user, booth),
-    is_won: plates.is_best(sight.wall, sight.takers, sight.seat),
-    slices: sight.takers.count(taker => taker == sight.seat),
-    points: plates.points(sight.wall, sight.takers, sight.seat),
+    is_won: plates.is_best(walls, sight.seat),
+    slices: walls.sum(wall => wall.takers.count(taker => taker == sight.seat)),
+    points: plates.total(walls, sight.seat),
     ended: booth.since,
   }
 }

@@ -1,7 +1,10 @@
 import test_tabs { css }
 import server/scenarios { TestClient, stored_rows, wait }
 import ./account { joined }
+import ./hosting { set_wall_count }
 import ./main { play }
+import ./match_play { get_ready, match_at, party_in_break, take_numbers }
+import ./matches { plain_wall }
 import ./playing { party_with }
 import ./seating { booth_with }
 
@@ -50,6 +53,51 @@ test "the record adds up over several games, and each game links to its own boot
       ("tbody tr:nth-child(2) a", older.code),
     ]
     for (link, code) in links { expect tab.attribute(css(link), "href") == "/booth/{code}" }
+  })
+}
+
+test "the list shows which wall a match is on, and flags a break that awaits you" {
+  play(() => {
+    party = party_in_break()
+    (ann, bo) = (party.players[0], party.players[1])
+    set_wall_count(ann, booth_with(ann, []), 6)
+    _ = match_at(List.filled(3, plain_wall()), [ann, bo], coins: 1)
+    (tab, badges, walls) = (ann.open_tab("/"), css(".booths .badge"), css(".booths small"))
+    expect tab.texts(badges) == ["Ready?", "Under way", "Waiting to start"]
+    expect tab.texts(walls) == ["Wall 1 of 2", "Wall 1 of 3", "6 walls"]
+    expect tab.texts(css(".booths .primary")) == ["Ready?"] and listed(ann).is_empty()
+
+    get_ready(party, [0])
+    wait(2s)
+    expect tab.texts(badges) == ["Under way", "Under way", "Waiting to start"]
+    get_ready(party, [1])
+    wait(2s)
+    expect tab.texts(badges)[0] == "Your turn" and tab.texts(walls)[0] == "Wall 2 of 2"
+  })
+}
+
+test "a finished match has one row, with the slices and points of all its walls" {
+  play(() => {
+    party = party_in_break()
+    get_ready(party, [0, 1])
+    take_numbers(party, [6, 5, 4, 3, 2, 1])
+    for player in party.players {
+      rows = player.send(Server.my_games.past())
+      expect rows.map(row => (row.is_won, row.slices, row.points)) == [(true, 6, 21)]
+    }
+  })
+}
+
+test "a match that everyone leaves in a break ends then, and the best total so far wins" {
+  play(() => {
+    party = party_in_break()
+    wait(1m)
+    for player in party.players { player.send(Server.playing.give_up(party.code)) }
+    rows = party.players.flat_map(player => player.send(Server.my_games.past()))
+    expect rows.map(row => (row.is_won, row.points)) == [(false, 9), (true, 12)]
+    expect party.players[0].send(Server.playing.time()) - rows[0].ended < 1s
+    wait(5m)
+    expect party.round(0).is_over and party.round(0).earlier.is_empty()
   })
 }
 

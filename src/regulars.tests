@@ -45,7 +45,7 @@ test "each regular usually beats someone who plays at random" {
       game.play(seat, if seat == 0 { regular.choose(sight, edit rng) } else { at_random })
     }
 
-    if plates.is_best(game.wall, game.takers, 0) { wins += 1 }
+    if plates.is_best([game.seen_by(0)], 0) { wins += 1 }
   }
 
   expect wins >= 15

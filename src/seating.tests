@@ -4,6 +4,7 @@ import server/scenarios { TestClient, anonymous }
 import ./account { joined }
 import ./booths { Lobby }
 import ./main { play }
+import ./match_play { party_in_break }
 import ./playing { party_of }
 import ./guests
 import ./hosting
@@ -104,6 +105,17 @@ test "a game counts toward the 20 until it's over" {
     party.take_turns([:peek(0), :peek(0)])
     _ = booth_with(ann, [])
     expect ann.send(Server.rematch.join(party.code)) fails e and e.message.contains("20 booths")
+  })
+}
+
+test "a match counts once toward the 20, and still does in a break" {
+  play(() => {
+    party = party_in_break()
+    ann = party.players[0]
+    for _ in 0..19 { _ = booth_with(ann, []) }
+    expect booth_with(ann, []) fails e and e.message.contains("20 booths")
+    expect ann.send(Server.rematch.join(party.code)) fails e
+      and e.message == "Finish this game first."
   })
 }
 

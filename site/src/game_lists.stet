@@ -15,16 +15,25 @@ pub view OpenGames(games: List<OpenGame>) {
             <b class="clipped">
               if game.rivals.is_empty() { "Just you so far" } else { "With {game.rivals}" }
             </b>
-            match game.progress {
-              :your_turn => <span class="badge primary">"Your turn"</span>
-              :under_way => <span class="badge">"Under way"</span>
-              :waiting => <span class="badge">"Waiting to start"</span>
-            }
+            <span class="row">
+              match game.progress {
+                :your_turn => <span class="badge primary">"Your turn"</span>
+                :awaited => <span class="badge primary">"Ready?"</span>
+                :under_way => <span class="badge">"Under way"</span>
+                :waiting => <span class="badge">"Waiting to start"</span>
+              }
+              if game.wall_count > 1 { <small class="muted">{which_wall(game)}</small> }
+            </span>
           </a>
         </li>
       }
     </ul>
   </section>
+}
+
+fn which_wall(game: OpenGame) -> Text {
+  if game.progress is :waiting { return "{game.wall_count} walls" }
+  "Wall {game.wall_index + 1} of {game.wall_count}"
 }
 
 pub view PastGames(games: List<PastGame>) {

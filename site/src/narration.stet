@@ -9,6 +9,9 @@ pub fn name_at(round: Round, seat: Int) -> Text {
   if seat == round.sight.seat { "You" } else { round.diners[seat].name }
 }
 
+// The walls that have begun, in order.
+pub fn walls_of(round: Round) -> List<Sight> { round.earlier + [round.sight] }
+
 fn flavor_at(sight: Sight, slot: Int) -> Text { sight.wall[slot].flavor.title }
 
 // Two windows may hold the same flavor, so a window always goes by its number too.

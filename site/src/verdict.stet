@@ -3,16 +3,16 @@ import ../../share/notebook
 import ../../share/plates
 import ../../share/sight { Sight }
 import ../../src/booths { Round }
-import ./narration { coins, name_at, window_name }
+import ./narration { coins, name_at, walls_of, window_name }
 
 fn seats(sight: Sight) -> List<Int> { List.filled_by(sight.purses.size, seat => seat) }
 fn slots(sight: Sight) -> List<Int> { List.filled_by(sight.wall.size, slot => slot) }
 
 pub fn winners(round: Round) -> Text {
-  sight = round.sight
-  best = seats(sight).filter(seat => plates.is_best(sight.wall, sight.takers, seat))
+  (sight, walls) = (round.sight, walls_of(round))
+  best = seats(sight).filter(seat => plates.is_best(walls, seat))
   first = best.first() else return "Nobody got any pie"
-  points = plates.points(sight.wall, sight.takers, first).with_noun("point", "points")
+  points = plates.total(walls, first).with_noun("point", "points")
   verb = if best.size > 1 { "share the win" } else if first == sight.seat { "win" } else { "wins" }
   "{best.map(seat => name_at(round, seat)).join(" and ")} {verb} with {points}"
 }
