@@ -15,7 +15,7 @@ pub fn tab_at(party: Party, seat: Int) -> BrowserTab {
   tab
 }
 
-fn take_turn(tab: BrowserTab, window: Int, button: Str) {
+pub fn take_turn(tab: BrowserTab, window: Int, button: Str) {
   tab.click("Window {window}")
   tab.click(button)
   wait(2s)

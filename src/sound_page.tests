@@ -6,6 +6,7 @@ import ../site/src/sounds { Speaker }
 import ../site/src/tunes { Beat, beat_length }
 import ./game_page { tab_at }
 import ./main { play }
+import ./match_play { get_ready, plain_party, take_numbers }
 import ./playing { party_of }
 
 data SilentSpeaker {}
@@ -82,6 +83,22 @@ test "a tab that has fallen far behind plays only the last six moves" {
     party.take_turns(List.filled(7, Choice.drop(4, 1)))
     wait(5s)
     expect heard() == List.filled(6, "clink . .").join(" ")
+  })
+}
+
+test "a wall's last move is heard though the next has begun, and its first turn chimes" {
+  is_hidden = each(false, true)
+  play(() => {
+    party = plain_party(2, ["ann", "bo"], coins: 1)
+    party.take_turns([:peek(0)])
+    ann = party.players[0].open_tab("/booth/{party.code}")
+    if is_hidden { ann.hide() }
+    wait(1s)
+    take_numbers(party, [1])
+    wait(2s)
+    get_ready(party, [0, 1])
+    wait(5s)
+    expect heard() == "turn_chime clink door_bell . . turn_chime"
   })
 }
 

@@ -1,4 +1,4 @@
-// The time that's left for a turn.
+// The time that's left for a turn, or a break.
 import icons { Icon }
 import tab
 import ../../src/playing

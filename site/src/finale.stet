@@ -1,8 +1,11 @@
-// What takes the announcer's place once a game is over.
+// What takes the announcer's place once a wall is over.
 import icons { Icon }
 import router
 import ../../src/booths { Round }
+import ../../src/playing
 import ../../src/rematch
+import ./countdown { Countdown }
+import ./narration
 import ./verdict
 
 pub view Finale(code: Str, round: Round) {
@@ -11,7 +14,7 @@ pub view Finale(code: Str, round: Round) {
       <span class="trophy"><Icon name={icons.trophy}/></span>
       <div role="status">
         <h1>{verdict.winners(round)}</h1>
-        <p class="muted">{verdict.ending(round.sight)}</p>
+        <p class="muted">{verdict.ending(round)}</p>
       </div>
       <button
         class="primary"
@@ -23,13 +26,43 @@ pub view Finale(code: Str, round: Round) {
         if round.rematch_host is some(host) { "Join {host}'s rematch" } else { "Play again" }
       </button>
     </header>
-    <dl class="honors">
-      if verdict.best_bargain(round) is some(story) {
-        <div><dt>"Best bargain"</dt><dd>{story}</dd></div>
-      }
-      if verdict.most_generous(round) is some(story) {
-        <div><dt>"Most generous"</dt><dd>{story}</dd></div>
-      }
-    </dl>
+    <Honors round={round}/>
   </div>
+}
+
+pub view Intermission(code: Str, round: Round) {
+  <div class="finale card stack">
+    <header>
+      <div role="status">
+        <h1>{narration.break_headline(round)}</h1>
+        <p class="muted">
+          "Wall {round.earlier.size + 1} of {round.wall_count} is over. {verdict.ending(round)}"
+        </p>
+        <p class="awaited">{narration.awaited(round)}</p>
+      </div>
+      if round.deadline is some(deadline) { <Countdown deadline={deadline}/> }
+      if round.awaited.has(round.sight.seat) {
+        <button
+          class="primary"
+          on.click={await Server.playing.press_ready(code, round.earlier.size)}
+        >
+          "Ready"
+        </button>
+      }
+    </header>
+    <Honors round={round}/>
+  </div>
+}
+
+view Honors(round: Round) {
+  live on_wall: Text = if round.wall_count > 1 { " on wall {round.earlier.size + 1}" } else { "" }
+
+  <dl class="honors">
+    if verdict.best_bargain(round) is some(story) {
+      <div><dt>"Best bargain{@on_wall}"</dt><dd>{story}</dd></div>
+    }
+    if verdict.most_generous(round) is some(story) {
+      <div><dt>"Most generous{@on_wall}"</dt><dd>{story}</dd></div>
+    }
+  </dl>
 }

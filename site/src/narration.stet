@@ -12,6 +12,21 @@ pub fn name_at(round: Round, seat: Int) -> Text {
 // The walls that have begun, in order.
 pub fn walls_of(round: Round) -> List<Sight> { round.earlier + [round.sight] }
 
+pub fn break_headline(round: Round) -> Text {
+  next = round.earlier.size + 2
+  if round.awaited.has(round.sight.seat) { "Ready for wall {next}?" } else { "Wall {next} is next" }
+}
+
+pub fn awaited(round: Round) -> Text {
+  names = round.awaited.map(seat => if seat == round.sight.seat {
+    Text("you")
+  } else {
+    copy round.diners[seat].name
+  })
+
+  "Waiting for {names.join(" and ")}."
+}
+
 fn flavor_at(sight: Sight, slot: Int) -> Text { sight.wall[slot].flavor.title }
 
 // Two windows may hold the same flavor, so a window always goes by its number too.
@@ -28,6 +43,7 @@ pub fn describe(round: Round, event: Event) -> Text {
       "{who} peeked at {window_name(sight, glimpse.slot)} and saw {coins(glimpse.total)}."
     :missed => "{who} ran out of time and lost a coin."
     :timed_out(count) => "{who} ran out of time again and lost a purse of {coins(count)}."
+    :gave_up(0) => "{who} left the game."
     :gave_up(count) => "{who} left the game and lost {coins(count)}."
   }
 }

@@ -1,6 +1,7 @@
 header { display: flex; align-items: center; gap: 1rem; min-height: 3.9rem }
 header > div { flex: 1; min-width: 0 }
 h1 { margin: 0; font-size: 1.9rem; line-height: 1.2 }
+.which-wall { margin: 0; color: var(--muted-foreground); font-size: 0.75rem; font-weight: 700; letter-spacing: 0.1em; text-transform: uppercase }
 .mine h1 { color: var(--primary-text) }
 .news { margin: 0; font-size: 1.05rem; line-height: 1.3; overflow-wrap: anywhere }
 

@@ -1,53 +1,57 @@
-// A booth once its game has started.
+// A booth once its match has started.
 import widgets/dialog
 import ../../share/pie { Slot }
 import ../../src/booths { Round }
 import ../../src/playing
 import ./coin_tray { CoinTray }
 import ./countdown { Countdown }
-import ./finale { Finale }
+import ./finale { Finale, Intermission }
 import ./live_wall { LiveWall }
 import ./move_log { MoveLog }
-import ./narration
+import ./narration { walls_of }
 import ./scoreboard { Scoreboard }
 import ./sounds
 import ./tunes
 
 pub view RoundView(code: Str, round: Round) {
-  var picked: Slot? = none
+  var picked: (Int, Slot)? = none  // A pick is only for the wall with that index.
 
   // A player can pick a window while they wait, and someone else may open it first.
-  live chosen = if @picked is some(slot) and round.sight.takers[slot] is none {
-    @picked
+  live chosen = if @picked is some((index, slot))
+      and index == round.earlier.size
+      and round.sight.takers[slot] is none {
+    some(slot)
   } else {
     none
   }
 
-  var moves_heard = round.sight.events.size
+  var moves_heard = move_count(round)
   var quiet_from = Clock.monotonic()
 
   task listen {
-    restart on round.sight.events.size
+    restart on (round.earlier.size, round.sight.events.size)
 
     // Coins can't be counted if they fall among those of the move before.
     still_playing = @quiet_from - Clock.monotonic()
     if still_playing > 0s { await sleep(still_playing) }
 
-    tune = tunes.since(round.sight, @moves_heard)
+    tune = tunes.since(walls_of(round), @moves_heard)
     sounds.play(tune)
-    @moves_heard = round.sight.events.size
+    @moves_heard = move_count(round)
     @quiet_from = Clock.monotonic() + tunes.beat_length * tune.size
   }
 
   <title>{headline(round)}</title>
   <div class="booth" on.mount={sounds.wake()} on.pointerup={sounds.wake()} on.keyup={sounds.wake()}>
     <section>
-      if round.sight.turn is none {
+      if round.is_over {
         <Finale code={code} round={round}/>
+      } else if round.sight.turn is none {
+        <Intermission code={code} round={round}/>
       } else {
         <Announcer round={round}/>
       }
-      <LiveWall round={round} chosen={@chosen} on.choose={@picked = value}/>
+      <LiveWall round={round} chosen={@chosen} on.choose={@picked = (round.earlier.size, value)}/>
       if round.sight.turn is not none {
         <CoinTray
           code={code}
@@ -61,21 +65,35 @@ pub view RoundView(code: Str, round: Round) {
     <aside>
       <Scoreboard round={round}/>
       <MoveLog round={round}/>
-      if round.sight.turn is not none and round.sight.purses[round.sight.seat] > 0 {
-        <button class="ghost" on.click={await give_up(code)}>"Leave the game"</button>
+      if may_give_up(round) {
+        <button class="ghost" on.click={await give_up(code, round)}>
+          "Leave the {game_or_match(round)}"
+        </button>
       }
     </aside>
   </div>
 }
 
+fn move_count(round: Round) -> Int {
+  round.earlier.sum(sight => sight.events.size) + round.sight.events.size
+}
+
+fn game_or_match(round: Round) -> Str {
+  if round.wall_count > 1 { "match" } else { "game" }
+}
+
 fn headline(round: Round) -> Text {
-  seat = round.sight.turn else return "The game is over"
+  if round.is_over { return "The {game_or_match(round)} is over" }
+  seat = round.sight.turn else return narration.break_headline(round)
   if seat == round.sight.seat { "Your turn" } else { "{round.diners[seat].name}'s turn" }
 }
 
 view Announcer(round: Round) {
   <header class.mine={round.sight.turn == round.sight.seat}>
     <div role="status">
+      if round.wall_count > 1 {
+        <p class="which-wall">"Wall {round.earlier.size + 1} of {round.wall_count}"</p>
+      }
       <h1 class="clipped">{headline(round)}</h1>
       <p class="news">
         if round.sight.events.last() is some(event) {
@@ -96,10 +114,25 @@ view Announcer(round: Round) {
   </header>
 }
 
-fn give_up(code: Str) {
-  detail = "You'll lose the coins that you have left, and keep what's on your plate."
+fn has_wall_to_come(round: Round) -> Bool { round.earlier.size + 1 < round.wall_count }
+
+fn may_give_up(round: Round) -> Bool {
+  seat = round.sight.seat
+  not round.is_over
+    and not round.left.has(seat)
+    and (round.sight.purses[seat] > 0 or has_wall_to_come(round))
+}
+
+// The next wall may begin while the question is open, so it's worded to be true on any.
+fn give_up(code: Str, round: Round) {
+  detail = if round.wall_count > 1 {
+    "You'll leave the whole match, and get no coins on any later wall. You'll lose the coins that you have left, but keep your points, which can still win."
+  } else {
+    "You'll lose the coins that you have left, and keep what's on your plate."
+  }
+
   if await dialog.confirm(
-    "Leave the game?",
+    "Leave the {game_or_match(round)}?",
     detail: detail,
     accept: "Leave",
     is_destructive: true,

@@ -11,10 +11,12 @@ pub const beat_length = 280ms
 // full booth plays just that much, and not minutes of old coins.
 const longest_catch_up = 6
 
-pub fn since(sight: Sight, moves_heard: Int) -> List<Beat> {
-  first = moves_heard.clamp(sight.events.size - longest_catch_up, sight.events.size)
-  var tune = sight.events[first..].flat_map(event => of_move(event.action))
-  if sight.turn == sight.seat { tune.push(:turn_chime) }
+// Moves are counted over all the walls, since one's last may arrive together with the next wall.
+pub fn since(walls: [Sight], moves_heard: Int) -> List<Beat> {
+  events = walls.flat_map(sight => sight.events)
+  first = moves_heard.clamp(events.size - longest_catch_up, events.size)
+  var tune = events[first..].flat_map(event => of_move(event.action))
+  if walls.last() is some(sight) and sight.turn == sight.seat { tune.push(:turn_chime) }
   tune
 }
 

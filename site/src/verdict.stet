@@ -17,8 +17,9 @@ pub fn winners(round: Round) -> Text {
   "{best.map(seat => name_at(round, seat)).join(" and ")} {verb} with {points}"
 }
 
-pub fn ending(sight: Sight) -> Str {
-  if sight.takers.has(none) { "The coins have run out." } else { "The pie has run out." }
+pub fn ending(round: Round) -> Str {
+  if round.wall_count > 1 and round.left.size == round.diners.size { return "Everyone has left." }
+  if round.sight.takers.has(none) { "The coins have run out." } else { "The pie has run out." }
 }
 
 // The slice whose taker paid furthest below its price.

@@ -1,0 +1,88 @@
+// A match through the page. On a plain wall, each slice costs a coin and is worth its own number.
+import test_tabs { css }
+import server/scenarios { wait }
+import ./game_page { tab_at, take_turn }
+import ./main { play }
+import ./match_play { get_ready, party_in_break, plain_party, take_numbers }
+import ./playing
+
+with scenarios, test_tabs
+
+test "a break shows its wall and who's awaited, and the last Ready begins the next wall" {
+  play(() => {
+    party = party_in_break()
+    (ann, bo) = (tab_at(party, 0), tab_at(party, 1))
+    expect ann.title() == "Ready for wall 2?" and ann.is_visible("Waiting for you and bo.")
+    expect ann.is_visible("Wall 1 of 2 is over. The pie has run out.")
+    expect ann.count(css(".window.open")) == 6 and not ann.is_visible("Play again")
+    wait(30500ms)
+    expect ann.texts(css(".countdown")) == ["1:30"]
+
+    ann.click("Ready")
+    wait(2s)
+    expect ann.is_visible("Waiting for bo.") and bo.is_visible("Waiting for you.")
+    expect ann.title() == "Wall 2 is next" and not ann.is_visible("Ready")
+    bo.click("Ready")
+    wait(2s)
+    expect ann.texts(css("h1")) == ["Your turn"] and ann.is_visible("Wall 2 of 2")
+    expect bo.texts(css(".purse")) == ["9 coins", "9 coins"] and bo.count(css(".window.open")) == 0
+    take_turn(ann, 6, "Drop 1")
+    expect bo.texts(css(".log li")) == ["ann dropped 1 coin and took No. 6 Apple!"]
+  })
+}
+
+test "a window that was picked on one wall isn't picked on the next" {
+  play(() => {
+    party = plain_party(2, ["ann", "bo"], coins: 1)
+    ann = tab_at(party, 0)
+    ann.click("Window 3")
+    take_numbers(party, [1, 2])
+    get_ready(party, [0, 1])
+    wait(2s)
+    expect ann.texts(css(".prompt")) == ["Choose a window"] and ann.is_disabled("Drop 1")
+  })
+}
+
+test "a player who leaves in a break is warned, and the other plays on alone" {
+  play(() => {
+    party = party_in_break()
+    (ann, bo) = (tab_at(party, 0), tab_at(party, 1))
+    bo.click("Leave the match")
+    expect bo.has_text(css("dialog"), "You'll leave the whole match")
+    bo.click("Leave")
+    expect bo.is_visible("Waiting for ann.") and not bo.is_visible("Leave the match")
+    expect not bo.is_visible("Ready")
+    ann.click("Ready")
+    expect ann.texts(css(".purse")) == ["9 coins", "0 coins"]
+    for number in 1..=6 { take_turn(ann, number, "Drop 1") }
+    expect bo.texts(css("h1")) == ["ann wins with 30 points"]
+  })
+}
+
+test "the match is over as soon as everyone has left" {
+  play(() => {
+    party = party_in_break()
+    for player in party.players { player.send(Server.playing.give_up(party.code)) }
+    ann = tab_at(party, 0)
+    expect ann.texts(css("h1")) == ["bo wins with 12 points"]
+      and ann.is_visible("Everyone has left.")
+    expect ann.count(css(".countdown")) == 0
+  })
+}
+
+test "a player with an empty purse is offered a way out only while a wall is still to come" {
+  play(() => {
+    party = plain_party(2, ["ann", "bo", "cy"], coins: 1)
+    take_numbers(party, [1, 6])
+    cy = tab_at(party, 2)
+    cy.click("Leave the match")
+    cy.click("Leave")
+    expect cy.texts(css(".news")) == ["You left the game."]
+
+    take_numbers(party, [2])
+    get_ready(party, [0, 1])
+    take_numbers(party, [1])
+    expect not tab_at(party, 0).is_visible("Leave the match")
+    expect tab_at(party, 1).is_visible("Leave the match")
+  })
+}
