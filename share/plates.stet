@@ -41,3 +41,14 @@ pub fn is_best(walls: [Sight], seat: Int) -> Bool {
 
   own > 0
 }
+
+// The seats with the best total first, and ties in seat order.
+pub fn ranking(walls: [Sight], player_count: Size) -> List<Int> {
+  claim is_permutation(result, range_list(0, player_count))
+  claim every i in 1..result.size {
+    (above, below) = (total(walls, result[i - 1]), total(walls, result[i]))
+    above > below or (above == below and result[i - 1] < result[i])
+  }
+
+  List.filled_by(player_count, seat => seat).sorted_by(seat => (-total(walls, seat), seat))
+}

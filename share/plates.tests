@@ -30,3 +30,8 @@ test "the most points over all the walls win, and not the most walls" {
   expect [0, 1, 2].map(seat => total(walls, seat)) == [6, 12, 0]
   expect [0, 1, 2].filter(seat => is_best(walls, seat)) == [1]
 }
+
+test "the ranking has the best total first, and ties in seat order" {
+  walls = [ended_with([3, none, none, none, none, 3]), ended_with([none, 2, 1, none, none, none])]
+  expect ranking(walls, 5) == [2, 1, 3, 0, 4]
+}

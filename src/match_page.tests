@@ -1,12 +1,21 @@
 // A match through the page. On a plain wall, each slice costs a coin and is worth its own number.
-import test_tabs { css }
+import test_tabs { BrowserTab, css }
 import server/scenarios { wait }
+import ./seating { lobby }
+import ./matches { plain_wall }
 import ./game_page { tab_at, take_turn }
 import ./main { play }
 import ./match_play { get_ready, party_in_break, plain_party, take_numbers }
 import ./playing
 
 with scenarios, test_tabs
+
+// Each row of the standings, with a space between its cells.
+fn standings(tab: BrowserTab) -> List<Text> {
+  List.filled_by(tab.count(css(".standings tbody tr")), i => {
+    tab.texts(css(".standings tbody tr:nth-child({i + 1}) > *")).join(" ")
+  })
+}
 
 test "a break shows its wall and who's awaited, and the last Ready begins the next wall" {
   play(() => {
@@ -15,6 +24,7 @@ test "a break shows its wall and who's awaited, and the last Ready begins the ne
     expect ann.title() == "Ready for wall 2?" and ann.is_visible("Waiting for you and bo.")
     expect ann.is_visible("Wall 1 of 2 is over. The pie has run out.")
     expect ann.count(css(".window.open")) == 6 and not ann.is_visible("Play again")
+    expect standings(ann) == ["bo 12 12", "You 9 9"] and ann.count(css(".winner")) == 0
     wait(30500ms)
     expect ann.texts(css(".countdown")) == ["1:30"]
 
@@ -28,6 +38,26 @@ test "a break shows its wall and who's awaited, and the last Ready begins the ne
     expect bo.texts(css(".purse")) == ["9 coins", "9 coins"] and bo.count(css(".window.open")) == 0
     take_turn(ann, 6, "Drop 1")
     expect bo.texts(css(".log li")) == ["ann dropped 1 coin and took No. 6 Apple!"]
+    expect bo.texts(css(".score")) == ["6", "0"]
+      and bo.texts(css(".in-all")) == ["15 in all", "12 in all"]
+  })
+}
+
+test "equal totals share the win, and a rematch has as many walls, all new" {
+  play(() => {
+    party = party_in_break()
+    get_ready(party, [0, 1])
+    take_numbers(party, [6, 5, 4, 3, 2, 1])
+    bo = tab_at(party, 1)
+    expect bo.texts(css("h1")) == ["ann and You share the win with 21 points"]
+    expect bo.texts(css(".standings thead th")) == ["Player", "Wall 1", "Wall 2", "Total"]
+    expect standings(bo) == ["ann 9 12 21", "You 12 9 21"]
+    expect bo.texts(css(".winner")) == ["ann", "You"]
+
+    bo.click("Play again")
+    expect bo.texts(css(".bill dd")) == ["9, 9", "2 minutes", "2"]
+    walls = lobby(party.players[1], bo.address().strip_prefix("/booth/") else never).walls
+    expect walls.size == 2 and walls[0] != walls[1] and not walls.has(plain_wall())
   })
 }
 
@@ -56,6 +86,7 @@ test "a player who leaves in a break is warned, and the other plays on alone" {
     expect ann.texts(css(".purse")) == ["9 coins", "0 coins"]
     for number in 1..=6 { take_turn(ann, number, "Drop 1") }
     expect bo.texts(css("h1")) == ["ann wins with 30 points"]
+    expect standings(bo) == ["ann 9 21 30", "You 12 0 12"] and bo.texts(css(".winner")) == ["ann"]
   })
 }
 
@@ -66,7 +97,28 @@ test "the match is over as soon as everyone has left" {
     ann = tab_at(party, 0)
     expect ann.texts(css("h1")) == ["bo wins with 12 points"]
       and ann.is_visible("Everyone has left.")
-    expect ann.count(css(".countdown")) == 0
+    expect ann.count(css(".countdown")) == 0 and standings(ann) == ["bo 12 12", "You 9 9"]
+  })
+}
+
+test "a player who has left is passed over, and can still win" {
+  play(() => {
+    party = plain_party(3, ["ann", "bo", "cy"], coins: 1)
+    take_numbers(party, [1, 6])
+    party.players[2].send(Server.playing.give_up(party.code))
+    take_numbers(party, [2])
+    bo = tab_at(party, 1)
+    expect bo.is_visible("Waiting for ann and you.")
+      and bo.texts(css("#plate-2 .gone")) == ["Left the match"]
+    for numbers in [[1, 2], [2, 1]] {
+      get_ready(party, [0, 1])
+      expect party.sight(0).turn == 0
+      take_numbers(party, numbers)
+    }
+
+    wait(2s)
+    expect bo.texts(css("h1")) == ["cy wins with 6 points"] and bo.texts(css(".winner")) == ["cy"]
+    expect standings(bo) == ["cy 6 0 0 6", "ann 2 1 2 5", "You 1 2 1 4"]
   })
 }
 

@@ -7,12 +7,14 @@ import tasks
 import test_tabs { css }
 import server/scenarios { TestClient, as_user, move_clock, start, wait }
 import ../share/sight { Event }
+import ./game_page { tab_at }
+import ./hosting { set_wall_count }
 import ./main { play }
 import ./my_games { listed, saved_codes }
 import ./playing { Party, party_with }
 import ./rematch
 import ./seating { lobby, starting }
-import ./booths
+import ./booths { Lobby }
 
 with scenarios
 
@@ -60,11 +62,31 @@ test "old games that are on no list are deleted within a minute, and the rest go
   })
 }
 
-test "a booth that was saved with one wall has that wall, and its game has its moves" {
+test "a game that was under way ends with no break, and its plates are then ranked" with test_tabs {
   play_on_old_data((ann, bo, _) => {
-    expect lobby(ann, "BSJKBS").walls.size == 1
-    expect Party { code: "5K23TS", players: [ann, bo] }.sight(1).events
-      == [Event { seat: 1, action: :dropped(0, 2) }]
+    party = Party { code: "5K23TS", players: [ann, bo] }
+    expect party.sight(1).events == [Event { seat: 1, action: :dropped(0, 2) }]
+
+    // Ann only peeks, while Bo pays for the first window.
+    while party.sight(0).turn is some(seat) {
+      is_open = party.sight(0).takers[0] is not none
+      party.take_turns([if seat == 0 or is_open { :peek(1) } else { :drop(0, 1) }])
+    }
+
+    tab = tab_at(party, 0)
+    expect tab.texts(css(".who b")) == ["bo", "You"] and tab.texts(css(".winner .who b")) == ["bo"]
+    expect tab.is_visible("Play again") and not tab.is_visible("Ready")
+  })
+}
+
+test "a booth that was waiting has its one wall, and the host can add another" {
+  play_on_old_data((ann, _, _) => {
+    Lobby { walls, rules, .. } = lobby(ann, "BSJKBS")
+    expect walls.map(wall => wall.map(slice => slice.price)) == [[7, 5, 6, 9, 10, 5]]
+      and rules.wall_count == 1
+    set_wall_count(ann, "BSJKBS", 2)
+    raised = lobby(ann, "BSJKBS").walls
+    expect raised.size == 2 and raised[0] == walls[0]
   })
 }
 

@@ -45,10 +45,12 @@ test "equal plates share the win, and empty ones win nothing" with test_tabs {
     tab = tab_at(tie, 0)
     expect tab.texts(css("h1")) == ["You and bo share the win with 5 points"]
     expect tab.count(css(".honors dd")) == 0
+    expect tab.texts(css(".winner .who b")) == ["You", "bo"]
 
     hungry = party_of(["cy", "di"], coins: 1)
     hungry.take_turns([:peek(0), :peek(0)])
-    expect tab_at(hungry, 0).texts(css("h1")) == ["Nobody got any pie"]
+    unfed = tab_at(hungry, 0)
+    expect unfed.texts(css("h1")) == ["Nobody got any pie"] and unfed.count(css(".winner")) == 0
   })
 }
 
@@ -58,7 +60,7 @@ test "a player called You isn't mistaken for the reader when the pie runs out" w
     for slot in [0, 0, 1, 1, 2, 2, 3, 3, 3, 5, 4, 4, 4] { party.take_turns([:drop(slot, 3)]) }
     tab = tab_at(party, 0)
     expect tab.texts(css("h1")) == ["You (2) wins with 19 points"]
-    expect tab.is_visible("The pie has run out.") and tab.texts(css(".score")) == ["17", "19"]
+    expect tab.is_visible("The pie has run out.") and tab.texts(css(".score")) == ["19", "17"]
   })
 }
 

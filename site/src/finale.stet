@@ -6,6 +6,7 @@ import ../../src/playing
 import ../../src/rematch
 import ./countdown { Countdown }
 import ./narration
+import ./standings { Standings }
 import ./verdict
 
 pub view Finale(code: Str, round: Round) {
@@ -26,6 +27,7 @@ pub view Finale(code: Str, round: Round) {
         if round.rematch_host is some(host) { "Join {host}'s rematch" } else { "Play again" }
       </button>
     </header>
+    if round.wall_count > 1 { <Standings round={round}/> }
     <Honors round={round}/>
   </div>
 }
@@ -50,6 +52,7 @@ pub view Intermission(code: Str, round: Round) {
         </button>
       }
     </header>
+    <Standings round={round}/>
     <Honors round={round}/>
   </div>
 }

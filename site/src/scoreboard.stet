@@ -1,28 +1,53 @@
-// Everyone's purse and plate, in the order of play.
+// Everyone's purse and plate, in the order of play. When a game of one wall is over, these are its
+// standings.
 import avatar { Avatar }
 import ../../share/plates
 import ../../src/booths { Round }
-import ./narration
+import ./narration { walls_of }
 import ./slice_art { SliceArt }
+import ./standings { WinnerMark }
 
 pub view Scoreboard(round: Round) {
+  live walls = walls_of(round)
+  live is_final = round.is_over and round.wall_count == 1
+  live seats = if @is_final {
+    plates.ranking(@walls, round.diners.size)
+  } else {
+    List.filled_by(round.diners.size, seat => seat)
+  }
+
   <section class="card stack">
     <h2>"Plates"</h2>
     <ul class="plates">
-      for seat, diner in round.diners { <Plate round={round} seat={seat} name={diner.name}/> }
+      for seat in @seats {
+        <Plate
+          round={round}
+          seat={seat}
+          total={plates.total(@walls, seat)}
+          is_winner={@is_final and plates.is_best(@walls, seat)}
+        />
+      }
     </ul>
   </section>
 }
 
-view Plate(round: Round, seat: Int, name: Str) {
+view Plate(round: Round, seat: Int, total: Int, is_winner: Bool) {
   sight = round.sight
 
-  <li id="plate-{seat}" aria-current={if sight.turn is some(turn) and turn == seat { "true" }}>
-    <Avatar name={name}/>
+  <li
+    id="plate-{seat}"
+    class.winner={is_winner}
+    aria-current={if sight.turn is some(turn) and turn == seat { "true" }}
+  >
+    <Avatar name={round.diners[seat].name}/>
     <div class="who">
       <b class="clipped">{narration.name_at(round, seat)}</b>
       <small class="purse"><i class="coin"></i>{narration.coins(sight.purses[seat])}</small>
+      if round.wall_count > 1 and round.left.any(leaver => leaver == seat) {
+        <small class="gone muted">"Left the match"</small>
+      }
     </div>
+    if is_winner { <WinnerMark/> }
     <div class="slices">
       for slot, slice in sight.wall if plates.has_slice(sight.takers, seat, slot) key slot {
         <SliceArt
@@ -32,6 +57,9 @@ view Plate(round: Round, seat: Int, name: Str) {
         />
       }
     </div>
-    <p><b class="score">{plates.points(sight.wall, sight.takers, seat)}</b><small>" pts"</small></p>
+    <p>
+      <b class="score">{plates.points(sight.wall, sight.takers, seat)}</b><small>" pts"</small>
+      if round.wall_count > 1 { <small class="in-all muted">"{total} in all"</small> }
+    </p>
   </li>
 }
