@@ -3,9 +3,11 @@ import test_tabs { BrowserTab, css }
 import server/scenarios { wait }
 import ./seating { lobby }
 import ./matches { plain_wall }
+import ../share/pie { sample_wall }
+import ./account { joined }
 import ./game_page { tab_at, take_turn }
 import ./main { play }
-import ./match_play { get_ready, party_in_break, plain_party, take_numbers }
+import ./match_play { get_ready, match_at, party_in_break, plain_party, take_numbers }
 import ./playing
 
 with scenarios, test_tabs
@@ -136,5 +138,59 @@ test "a player with an empty purse is offered a way out only while a wall is sti
     take_numbers(party, [1])
     expect not tab_at(party, 0).is_visible("Leave the match")
     expect tab_at(party, 1).is_visible("Leave the match")
+  })
+}
+
+test "a player looks back at a finished wall and its log, and can't play from there" {
+  play(() => {
+    party = plain_party(3, ["ann", "bo"], coins: 1)
+    party.take_turns([:peek(0), :drop(3, 1)])
+    get_ready(party, [0, 1])
+    ann = tab_at(party, 0)
+    expect ann.texts(css("[role=tab]")) == ["Wall 1", "Wall 2"]
+    ann.click("Wall 1")
+    expect ann.texts(css(".window.open .plaque b")) == ["4"] and ann.is_disabled("Window 1")
+    expect ann.texts(css(".log li"))
+      == ["You dropped 1 coin and took No. 4 Apple!", "bo peeked at a window."]
+    expect ann.is_visible("Plates on wall 1") and ann.texts(css(".score")) == ["4", "0"]
+    expect ann.texts(css("h1")) == ["Your turn"] and not ann.is_visible("Drop 1")
+
+    ann.click("Wall 2")
+    take_turn(ann, 6, "Drop 1")
+    ann.click("Wall 1")
+    expect ann.texts(css(".in-all")) == ["10 in all", "0 in all"]
+
+    // The next wall takes the screen, so that nobody misses its first turn.
+    take_numbers(party, [1])
+    get_ready(party, [0, 1])
+    wait(2s)
+    expect ann.texts(css("[role=tab][aria-selected=true]")) == ["Wall 3"]
+      and ann.is_visible("Drop 1")
+
+    take_numbers(party, [1, 2])
+    wait(2s)
+    ann.click(css("[role=tab]", text: "Wall 2"))
+    expect ann.texts(css(".window.open .plaque b")) == ["1", "6"]
+  })
+}
+
+test "a break has its wall's honors, and looking back shows an earlier wall's" {
+  play(() => {
+    party = match_at([sample_wall(), sample_wall()], [joined("ann"), joined("bo")], coins: 3)
+    party.take_turns([:drop(0, 3), :drop(0, 1), :peek(1), :peek(1)])
+    ann = tab_at(party, 0)
+    honors: List<Text> = [
+      "You paid 1 coin for No. 1 Cherry, priced at 4.",
+      "bo put 3 coins toward other people's pie.",
+    ]
+    expect ann.texts(css(".honors dd")) == honors
+
+    get_ready(party, [0, 1])
+    party.take_turns([:drop(5, 3), :drop(4, 3)])
+    wait(2s)
+    expect ann.count(css(".honors dd")) == 0
+    ann.click(css("[role=tab]", text: "Wall 1"))
+    expect ann.texts(css(".honors dd")) == honors
+    expect ann.texts(css(".honors dt"))[0] == "Best bargain on wall 1"
   })
 }

@@ -9,7 +9,8 @@ import ./narration
 import ./standings { Standings }
 import ./verdict
 
-pub view Finale(code: Str, round: Round) {
+// `shown` is the wall that the player is looking at, here and in a break.
+pub view Finale(code: Str, round: Round, shown: Round) {
   <div class="finale card stack">
     <header>
       <span class="trophy"><Icon name={icons.trophy}/></span>
@@ -28,11 +29,11 @@ pub view Finale(code: Str, round: Round) {
       </button>
     </header>
     if round.wall_count > 1 { <Standings round={round}/> }
-    <Honors round={round}/>
+    <Honors round={shown}/>
   </div>
 }
 
-pub view Intermission(code: Str, round: Round) {
+pub view Intermission(code: Str, round: Round, shown: Round) {
   <div class="finale card stack">
     <header>
       <div role="status">
@@ -53,19 +54,17 @@ pub view Intermission(code: Str, round: Round) {
       }
     </header>
     <Standings round={round}/>
-    <Honors round={round}/>
+    <Honors round={shown}/>
   </div>
 }
 
 view Honors(round: Round) {
-  live on_wall: Text = if round.wall_count > 1 { " on wall {round.earlier.size + 1}" } else { "" }
-
   <dl class="honors">
     if verdict.best_bargain(round) is some(story) {
-      <div><dt>"Best bargain{@on_wall}"</dt><dd>{story}</dd></div>
+      <div><dt>"Best bargain{narration.on_wall(round)}"</dt><dd>{story}</dd></div>
     }
     if verdict.most_generous(round) is some(story) {
-      <div><dt>"Most generous{@on_wall}"</dt><dd>{story}</dd></div>
+      <div><dt>"Most generous{narration.on_wall(round)}"</dt><dd>{story}</dd></div>
     }
   </dl>
 }

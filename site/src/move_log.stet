@@ -8,7 +8,7 @@ pub view MoveLog(round: Round) {
   live unplaced = notebook.unplaced_coins(round.sight)
 
   <section class="card stack">
-    <h2>"What you've heard"</h2>
+    <h2>"What you've heard{narration.on_wall(round)}"</h2>
     <p class="unplaced">
       if @unplaced == 0 {
         "Every coin is accounted for."

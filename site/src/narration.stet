@@ -12,6 +12,11 @@ pub fn name_at(round: Round, seat: Int) -> Text {
 // The walls that have begun, in order.
 pub fn walls_of(round: Round) -> List<Sight> { round.earlier + [round.sight] }
 
+// What a heading needs, to say which wall it's about.
+pub fn on_wall(round: Round) -> Text {
+  if round.wall_count > 1 { " on wall {round.earlier.size + 1}" } else { "" }
+}
+
 pub fn break_headline(round: Round) -> Text {
   next = round.earlier.size + 2
   if round.awaited.has(round.sight.seat) { "Ready for wall {next}?" } else { "Wall {next} is next" }

@@ -1,5 +1,6 @@
 // A booth once its match has started.
 import widgets/dialog
+import widgets/tabs
 import ../../share/pie { Slot }
 import ../../src/booths { Round }
 import ../../src/playing
@@ -25,6 +26,14 @@ pub view RoundView(code: Str, round: Round) {
     none
   }
 
+  // A player can look back from one wall at another, until the next begins.
+  var looked_back: (Int, Int)? = none
+
+  live shown = match @looked_back {
+    some((from, index)) if from == round.earlier.size and index < from => as_it_ended(round, index)
+    else => round
+  }
+
   var moves_heard = move_count(round)
   var quiet_from = Clock.monotonic()
 
@@ -45,14 +54,34 @@ pub view RoundView(code: Str, round: Round) {
   <div class="booth" on.mount={sounds.wake()} on.pointerup={sounds.wake()} on.keyup={sounds.wake()}>
     <section>
       if round.is_over {
-        <Finale code={code} round={round}/>
+        <Finale code={code} round={round} shown={@shown}/>
       } else if round.sight.turn is none {
-        <Intermission code={code} round={round}/>
+        <Intermission code={code} round={round} shown={@shown}/>
       } else {
         <Announcer round={round}/>
       }
-      <LiveWall round={round} chosen={@chosen} on.choose={@picked = (round.earlier.size, value)}/>
-      if round.sight.turn is not none {
+      if round.earlier.is_empty() {
+        <LiveWall round={round} chosen={@chosen} on.choose={@picked = (0, value)}/>
+      } else {
+        <tabs.Tabs
+          id="walls"
+          aria-label="Walls"
+          items={List.filled_by(round.earlier.size + 1, index => index)}
+          selected={@shown.earlier.size}
+          on.select={@looked_back = (round.earlier.size, value)}
+        >
+          view label(index) { "Wall {index + 1}" }
+        </tabs.Tabs>
+        <tabs.Panel id="walls">
+          <LiveWall
+            key={@shown.earlier.size}
+            round={@shown}
+            chosen={@chosen}
+            on.choose={@picked = (round.earlier.size, value)}
+          />
+        </tabs.Panel>
+      }
+      if @shown.sight.turn is not none {
         <CoinTray
           code={code}
           wall_index={round.earlier.size}
@@ -63,8 +92,8 @@ pub view RoundView(code: Str, round: Round) {
       }
     </section>
     <aside>
-      <Scoreboard round={round}/>
-      <MoveLog round={round}/>
+      <Scoreboard round={round} shown={@shown}/>
+      <MoveLog round={@shown}/>
       if may_give_up(round) {
         <button class="ghost" on.click={await give_up(code, round)}>
           "Leave the {game_or_match(round)}"
@@ -72,6 +101,10 @@ pub view RoundView(code: Str, round: Round) {
       }
     </aside>
   </div>
+}
+
+fn as_it_ended(round: Round, index: Int) -> Round {
+  Round { ..round, earlier: round.earlier[..index], sight: round.earlier[index] }
 }
 
 fn move_count(round: Round) -> Int {

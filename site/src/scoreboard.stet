@@ -7,7 +7,8 @@ import ./narration { walls_of }
 import ./slice_art { SliceArt }
 import ./standings { WinnerMark }
 
-pub view Scoreboard(round: Round) {
+// The totals are the whole match's, whichever wall is `shown`.
+pub view Scoreboard(round: Round, shown: Round) {
   live walls = walls_of(round)
   live is_final = round.is_over and round.wall_count == 1
   live seats = if @is_final {
@@ -17,11 +18,11 @@ pub view Scoreboard(round: Round) {
   }
 
   <section class="card stack">
-    <h2>"Plates"</h2>
+    <h2>"Plates{narration.on_wall(shown)}"</h2>
     <ul class="plates">
       for seat in @seats {
         <Plate
-          round={round}
+          round={shown}
           seat={seat}
           total={plates.total(@walls, seat)}
           is_winner={@is_final and plates.is_best(@walls, seat)}
