@@ -104,6 +104,7 @@ test "a match that everyone leaves in a break ends then, and the best total so f
 test "someone who has never finished a game is shown how to play" {
   play(() => {
     tab = joined("ann").open_tab("/")
-    expect tab.count(css(".how-to-play li")) == 4 and not tab.is_visible("Your booths")
+    expect tab.count(css(".how-to-play li")) == 5 and not tab.is_visible("Your booths")
+    expect tab.is_visible("Make it a match.")
   })
 }

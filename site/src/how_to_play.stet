@@ -12,5 +12,9 @@ pub view HowToPlay() {
       "Meet or pass a window's price and the slice is yours, whoever paid the rest. Everyone then sees who did. Nothing is refunded."
     </li>
     <li><b>"Fill your plate. "</b>"When the pie or the coins run out, the most points win."</li>
+    <li>
+      <b>"Make it a match. "</b>
+      "The host can set up to six walls. Each begins with fresh coins, and the first turn moves one seat along. Between walls there's a break, until everyone is ready or a turn's time has passed. The most points over all the walls win."
+    </li>
   </ol>
 }
