@@ -63,6 +63,17 @@ test "equal totals share the win, and a rematch has as many walls, all new" {
   })
 }
 
+test "a break lists everyone who's awaited, and ends by itself" {
+  play(() => {
+    party = plain_party(2, ["ann", "bo", "cy"], coins: 1)
+    take_numbers(party, [1, 2, 3])
+    bo = tab_at(party, 1)
+    expect bo.is_visible("Waiting for ann, you and cy.")
+    wait(122s)
+    expect bo.texts(css("h1")) == ["cy's turn"] and bo.is_visible("Wall 2 of 2")
+  })
+}
+
 test "a window that was picked on one wall isn't picked on the next" {
   play(() => {
     party = plain_party(2, ["ann", "bo"], coins: 1)

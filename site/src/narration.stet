@@ -23,13 +23,14 @@ pub fn break_headline(round: Round) -> Text {
 }
 
 pub fn awaited(round: Round) -> Text {
-  names = round.awaited.map(seat => if seat == round.sight.seat {
+  var names = round.awaited.map(seat => if seat == round.sight.seat {
     Text("you")
   } else {
     copy round.diners[seat].name
   })
 
-  "Waiting for {names.join(" and ")}."
+  last = names.pop() else return ""
+  if names.is_empty() { "Waiting for {last}." } else { "Waiting for {names.join(", ")} and {last}." }
 }
 
 fn flavor_at(sight: Sight, slot: Int) -> Text { sight.wall[slot].flavor.title }

@@ -10,6 +10,12 @@ h1 { margin: 0; font-size: 1.9rem; line-height: 1.2 }
   .news { min-height: 2.6em; font-size: 1rem }
 }
 
+/* Six walls' tabs have to fit a phone. */
+@media (width < 26rem) {
+  .booth :global([role=tablist]) { gap: 0.55rem }
+  .booth :global([role=tab]) { font-size: 0.9rem }
+}
+
 /* The last move's coins fall in time with their sound. */
 header > .chute { display: flex; flex: none; gap: 0.15em; font-size: clamp(0.9rem, 3vw, 1.9rem) }
 .chute .coin { animation: fall 0.5s backwards }

@@ -1,4 +1,7 @@
 .standings { container-type: inline-size }
+.standings :global(tr) { --row-background: transparent }
+.standings :global(:is(th, td)) { height: auto; padding-block: 0.35rem }
+.standings :global(thead :is(tr, th)) { background: none }
 .standings :global(tr:has(.winner)) { --row-background: color-mix(in oklab, var(--card) 65%, var(--brass)) }
 .player { display: flex; align-items: center; gap: 0.3rem; max-width: 40cqw; font-weight: 600 }
 .mark { display: flex; flex: none; color: var(--primary-text) }
@@ -7,5 +10,5 @@
 @container (width < 34rem) {
   .standings :global(:is(th, td)) { padding-inline: 0.15rem; font-size: 0.8rem }
   .standings :global(thead th) { font-size: 0.68rem; white-space: normal }
-  .player { max-width: 24cqw }
+  .player { max-width: 22cqw }
 }
