@@ -23,8 +23,6 @@ pub fn has_slice(takers: [Seat?], seat: Int, slot: Int) -> Bool {
 
 // A player's points on all of the walls that have begun.
 pub fn total(walls: [Sight], seat: Int) -> Int {
-  claim result == walls.sum(sight => points(sight.wall, sight.takers, seat))
-
   walls.sum(sight => points(sight.wall, sight.takers, seat))
 }
 

@@ -67,7 +67,7 @@ pub fn own_sight(user: User, booth: Booth) -> Sight? {
 pub fn earlier_sights(user: User, booth: Booth) -> List<Sight> {
   contest = booth.contest else return []
   seat = booth.seat_of(user.id) else return []
-  contest.earlier.map(game => game.seen_by(seat))
+  contest.earlier_seen_by(seat)
 }
 
 // Returns why `user` can't take a seat here, or none if they can. The page is sent this too, so it
@@ -102,7 +102,12 @@ pub fn State.overdue_booth(self, code: Str, now: Moment) -> Booth? {
 // Saves a new booth, and returns its code.
 pub fn State.add_booth(edit self, edit tx: Tx, take booth: Booth) -> Text {
   var code = chance.new_code(edit tx)
-  while @booths.has(code) { code = chance.new_code(edit tx) }
+  while @booths.has(code) {
+    invariant code.size == 10
+
+    code = chance.new_code(edit tx)
+  }
+
   @booths.insert(code, booth)
   code
 }

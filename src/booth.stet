@@ -137,6 +137,17 @@ pub fn Booth.advance(edit self, take contest: Match, now: Moment) {
 
 // Saves the match with the clock still running, unless it's in a break that awaits nobody.
 pub fn Booth.record(edit self, take contest: Match, now: Moment) {
+  // The wall that it's on is saved as it is, even if the next one begins.
+  claim @contest is some(saved)
+    and identical(saved.game_at(old contest.wall_index()), old contest.current)
+
+  // The next one begins only once every person has pressed Ready or given up.
+  claim @contest is some(later)
+    and identical(later.left, old contest.left)
+    and (later.wall_index() == old contest.wall_index() or every seat, player in @players {
+      player is :regular(_) or (old contest).left.has(seat) or (old contest).ready.has(seat)
+    })
+
   is_in_break = contest.is_in_break()
   @contest = contest
   if is_in_break and @awaited().is_empty() { @end_break(now) }
@@ -145,6 +156,8 @@ pub fn Booth.record(edit self, take contest: Match, now: Moment) {
 pub fn Booth.end_break(edit self, now: Moment) {
   var contest = @contest.take() else panic("only a match has a break")
   wall = @walls[contest.wall_index() + 1]
+
+  // allow(slow-guard): there are at most six seats.
   contest.begin_next_wall(wall, @rules.starting_coins(wall, @players.size))
   @contest = contest
   @since = now

@@ -2,6 +2,7 @@
 // as it was and as it is. Either is none if the booth doesn't exist then.
 import ../share/turns { Seat }
 import ./booth { Booth, Player }
+import ./game { Game }
 
 pub fn keeps_its_host(before: Booth?, after: Booth?, user_id: Str) -> Bool {
   booth = after else return true
@@ -107,7 +108,12 @@ pub fn nothing_is_given_back(before: Booth?, after: Booth?) -> Bool {
   was = before?.contest else return true
   booth = after else return was.is_over()
   contest = booth.contest else return false
-  (earlier, game) = (was.current, contest.game_at(was.wall_index()))
+  keeps_coins_and_slices(was.current, contest.game_at(was.wall_index()))
+}
+
+fn keeps_coins_and_slices(earlier: Game, game: Game) -> Bool {
+  claim if game.has_given_nothing_back(earlier) { result }
+
   for seat, purse in earlier.purses {
     if not (game.purses.get(seat) is some(left) and left <= purse) { return false }
   }
@@ -155,11 +161,22 @@ pub fn break_is_not_cut_short(before: Booth?, after: Booth?, user_id: Str, now: 
   contest = after?.contest else return true
   if contest.wall_index() == earlier.wall_index() { return true }
 
-  was_in_break = earlier.current.is_over()
-  if was_in_break and is_house_on_time(was, user_id, now) { return true }
-  for seat, player in was.players {
-    is_ready = was_in_break and (earlier.ready.has(Seat(seat)) or player == :person(user_id))
-    if player is :person(_) and not contest.left.has(Seat(seat)) and not is_ready { return false }
+  if not earlier.current.is_over() {
+    return has_everyone_spoken(was, contest.left, earlier.ready, none)
+  }
+
+  is_house_on_time(was, user_id, now)
+    or has_everyone_spoken(was, contest.left, earlier.ready, :person(user_id))
+}
+
+fn has_everyone_spoken(booth: Booth, left: [Seat], ready: [Seat], caller: Player?) -> Bool {
+  claim result == every seat, player in booth.players {
+    player is :regular(_) or left.has(seat) or ready.has(seat) or caller == player
+  }
+
+  for seat, player in booth.players {
+    has_spoken = left.has(Seat(seat)) or ready.has(Seat(seat)) or caller == player
+    if player is :person(_) and not has_spoken { return false }
   }
 
   true

@@ -47,7 +47,7 @@ export query show(user: User, db: State, code: Text) -> Stage {
         result is :started(round)
           and row.players.get(round.sight.seat) == :person(user.id)
           and round.sight == contest.current.seen_by(round.sight.seat)
-          and round.earlier == contest.earlier.map(game => game.seen_by(round.sight.seat))
+          and round.earlier == contest.earlier_seen_by(round.sight.seat)
           and round.is_over == contest.is_over()
           and round.deadline == row.deadline()
           and is_in_seat_order(round.diners, row.players)

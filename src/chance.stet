@@ -9,6 +9,8 @@ const code_letters = "BCDFGHJKMNPQRSTVWXZ23456789"
 const code_length = 10
 
 pub fn new_code(edit tx: Tx) -> Text {
+  claim result.size == 10
+
   // These are the digits of one large number, since a byte for each would favor some letters.
   var code = "", number = new_number(edit tx)
   base = u64(code_letters.size)

@@ -167,6 +167,7 @@ pub fn Game.play(edit self, seat: Seat, choice: Choice) fails Refusal {
   }
 
   claim if succeeds { @is_after(was, seat, choice) }
+  claim @has_given_nothing_back(was)
 
   (slot, cost) = match choice {
     :drop(slot, coins) => (slot, Int(coins))
@@ -202,6 +203,7 @@ pub fn Game.miss_turn(edit self, earlier: [Game] = []) {
 
   claim identical(@takers, old @takers)
   claim if was.is_over() { identical(self, was) }
+  claim @has_given_nothing_back(was)
 
   // Only the player whose turn it was pays, and none of it goes into a window.
   claim if was.turn is some(late) {
@@ -238,6 +240,8 @@ pub fn Game.give_up(edit self, seat: Seat) fails Refusal {
 }
 
 fn Game.forfeit(edit self, seat: Seat, deed: Deed) {
+  proved require deed is :gave_up(coins) | :timed_out(coins) and @purses.get(seat) == coins
+
   @moves.push(Move { seat, deed })
   @purses[seat] = 0
   if @turn == seat { @turn = next_turn(@purses, @takers, seat) }

@@ -40,6 +40,12 @@ spec fn Game.has_charged(self, was: Game, seat: Int, coins: Int) -> Bool {
   }
 }
 
+pub spec fn Game.has_given_nothing_back(self, was: Game) -> Bool {
+  @purses.size == was.purses.size
+    and (every seat, purse in was.purses { @purses[seat] <= purse })
+    and every slot, taker in was.takers { taker is none or @takers[slot] == taker }
+}
+
 // Whether nobody who has coins was skipped, going round from `last`. Game's own claims add that
 // whoever has the turn has coins, and that someone has it unless the game is over.
 spec fn Game.has_passed_turn_from(self, last: Int) -> Bool {

@@ -3,6 +3,7 @@ import server/backend { Tx }
 import server/jobs
 import ../share/turns { Seat }
 import ./booth { Booth }
+import ./booth_rules
 import ./chance
 import ./game { Game }
 import ./matches { Match }
@@ -34,6 +35,16 @@ fn move_along(edit db: State, edit tx: Tx, code: Str, up_since: Moment) {
               identical(saved, Booth { ..was, since: tx.now })
         else => later.game_at(earlier.wall_index()).move_count() == earlier.current.move_count() + 1
       }
+  }
+
+  // A move that ends a wall doesn't skip the break, unless only regulars are left.
+  claim if old tx.user_id == "" {
+    booth_rules.break_is_not_cut_short(
+      (old db).saved_booth(code),
+      db.saved_booth(code),
+      "",
+      old tx.now,
+    )
   }
 
   var booth = db.overdue_booth(code, tx.now) else panic("only a booth that's due is moved along")

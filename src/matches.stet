@@ -2,6 +2,7 @@
 // the players only by their seats, and nothing of the time.
 import server/store
 import ../share/pie { Wall, WallCount }
+import ../share/sight { Sight }
 import ../share/turns { Choice, Seat, StartingCoins }
 import ./game { Game, Refusal }
 
@@ -19,7 +20,9 @@ pub type Match {
   claim @current.is_over() or @ready.is_empty()
   // Someone who has given up has nothing to play with.
   // allow(slow-guard): there are at most six seats.
-  claim every seat in @left { @current.is_over() or @current.purses.get(seat) == 0 }
+  claim every seat in @left {
+    seat < @current.purses.size and (@current.is_over() or @current.purses[seat] == 0)
+  }
 
 pub Match is store.Row
 
@@ -126,12 +129,49 @@ pub fn Match.press_ready(edit self, seat: Seat) fails Refusal {
 pub fn Match.begin_next_wall(edit self, wall: Wall, coins_each: StartingCoins) {
   require @is_in_break()
 
+  // Whoever gave up gets nothing, and everyone else the same, whatever they had left.
+  claim every seat, purse in @current.purses {
+    purse == if @left.has(seat) { 0 } else { Int(coins_each) }
+  }
+
+  // Nobody who's still in comes sooner after the seat that's due than the one who plays first.
+  claim @current.turn is some(leader) and every seat, _ in @current.purses {
+    @left.has(seat) or @places_from_due(leader) <= @places_from_due(seat)
+  }
+
   player_count = @current.purses.size
   due = (@wall_index() + 2) % player_count
   first = @next_in_from(due) else panic("someone is still in during a break")
   next = Game(wall, player_count, coins_each, first, absent: @left)
   @earlier.push(replace(edit @current, next))
   @ready.clear()
+}
+
+spec fn Match.places_from_due(self, seat: Int) -> Int {
+  due = (@earlier.size + 1) % @current.purses.size
+  if seat >= due { seat - due } else { seat - due + @current.purses.size }
+}
+
+pub fn Match.earlier_seen_by(self, seat: Seat) -> List<Sight> {
+  claim result.size == @earlier.size
+  claim every i, game in @earlier { result[i] == game.seen_by(seat) }
+
+  @earlier.map(game => game.seen_by(seat))
+}
+
+// A player is shown the same of every wall, however long ago it ended.
+pub proof fn keeps_every_wall_secret(real: Match, other: Match, seat: Seat) {
+  require real.looks_like(other, seat)
+
+  claim real.current.seen_by(seat) == other.current.seen_by(seat)
+  claim identical(real.earlier_seen_by(seat), other.earlier_seen_by(seat))
+
+  game.keeps_choices_secret(real.current, other.current, seat)
+  prove every i in 0..real.earlier.size {
+    real.earlier[i].seen_by(seat) == other.earlier[i].seen_by(seat)
+  } by {
+    game.keeps_choices_secret(real.earlier[i], other.earlier[i], seat)
+  }
 }
 
 // Whether two matches differ only in the secrets of the viewer's rivals, on any of their walls.

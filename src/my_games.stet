@@ -58,6 +58,13 @@ export query past(user: User, db: State) -> List<PastGame> {
 }
 
 pub fn past_game(db: State, user: User, code: Str, booth: Booth) -> PastGame {
+  // Their total is the points of the slices that they took, on every wall.
+  claim if booth.contest is some(contest) and booth.seat_of(user.id) is some(seat) {
+    result.points
+      == contest.earlier.sum(game => plates.points(game.wall, game.takers, seat))
+        + plates.points(contest.current.wall, contest.current.takers, seat)
+  }
+
   sight = state.own_sight(user, booth) else panic("they played in this game")
   walls = state.earlier_sights(user, booth) + [copy sight]
   PastGame {

@@ -23,6 +23,17 @@ spec fn must_not_tell(user: User, booth: Booth, real: Match, other: Match) -> Bo
   every seat, player in booth.players { player != :person(user.id) or real.looks_like(other, seat) }
 }
 
+proof fn sees_the_same(user: User, booth: Booth, real: Match, other: Match) {
+  claim if must_not_tell(user, booth, real, other) and booth.seat_of(user.id) is some(seat) {
+    real.current.seen_by(seat) == other.current.seen_by(seat)
+      and identical(real.earlier_seen_by(seat), other.earlier_seen_by(seat))
+  }
+
+  if must_not_tell(user, booth, real, other) and booth.seat_of(user.id) is some(own) {
+    matches.keeps_every_wall_secret(real, other, own)
+  }
+}
+
 // `asked` may be any booth, such as the finished one whose rematch this is.
 pub fn booth_keeps_secrets(
   edit db: State,
@@ -35,6 +46,7 @@ pub fn booth_keeps_secrets(
 ) -> ProofOnly<Bool> fails nothing {
   claim result
 
+  proof sees_the_same(user, booth, real, other)
   db.put_booth(code, Booth { ..booth, contest: real })
   first = outcome(() => booths.show(user, db, asked))
   db.put_booth(code, Booth { ..booth, contest: other })
@@ -53,6 +65,7 @@ pub fn lists_keep_secrets(
 ) -> ProofOnly<Bool> fails nothing {
   claim result
 
+  proof sees_the_same(user, booth, real, other)
   (with_real, with_other) = (Booth { ..booth, contest: real }, Booth { ..booth, contest: other })
   db.put_booth(code, with_real)
   first = rows(db, user, code, with_real)

@@ -30,7 +30,11 @@ pub fn awaited(round: Round) -> Text {
   })
 
   last = names.pop() else return ""
-  if names.is_empty() { "Waiting for {last}." } else { "Waiting for {names.join(", ")} and {last}." }
+  if names.is_empty() {
+    "Waiting for {last}."
+  } else {
+    "Waiting for {names.join(", ")} and {last}."
+  }
 }
 
 fn flavor_at(sight: Sight, slot: Int) -> Text { sight.wall[slot].flavor.title }
