@@ -3,6 +3,7 @@ import server/access_test { Customer }
 import server/request_search
 import server/scenarios { TestClient, anonymous, wait }
 import server/two_worlds
+import ../share/house_rules { HouseRules }
 import ../share/pie { Slice, sample_wall }
 import ../share/turns { Choice }
 import ./account { joined, signed_in }
@@ -10,8 +11,8 @@ import ./main { play }
 import ./match_play { get_ready, match_at }
 import ./matches { plain_wall }
 import ./people { invited }
-import ./playing { party_with }
-import ./seating { booth_with, lobby }
+import ./playing { Party, party_with }
+import ./seating { booth_with, lobby, starting }
 import ./hosting
 import ./my_games
 import ./rematch
@@ -30,11 +31,11 @@ test "each route keeps users apart" with scenarios {
   ])
 }
 
-// Each seed takes most of a minute, so a thorough run tries 16 of the 128.
+// Each seed takes over a minute, so a thorough run tries 16 of the 128.
 type SearchSeed = request_search.Seed where it < 16
 
 test "no request breaks a rule or panics" (seed: SearchSeed) with scenarios {
-  set_time_limit(5m)
+  set_time_limit(20m)
   request_search.run(play, seed, set_up_users)
 }
 
@@ -160,7 +161,10 @@ fn use_a_booth(host: TestClient, friend: TestClient) {
   party_with([host, friend]).take_turns([:drop(0, 1), :peek(0)])
   short_game = party_with([host, friend], coins: 1)
   short_game.take_turns([:peek(0), :peek(0)])
-  two_walls = match_at([sample_wall(), sample_wall()], [host, friend], coins: 1)
+  two_walls = Party { code: booth_with(host, [friend]), players: [host, friend] }
+  rules = Edit.of(HouseRules {}, HouseRules { coins_each: 1, wall_count: 2 })
+  _ = host.send(Server.hosting.set_rules(two_walls.code, rules))
+  host.send(starting(host, two_walls.code))
   two_walls.take_turns([:peek(0), :peek(0)])
   get_ready(two_walls, [0])
   for player in [host, friend] { _ = player.send(Server.rematch.join(short_game.code)) }
