@@ -1,7 +1,7 @@
 # Notes
 
 ## Open questions
-There are none.
+- Should a window's story tell more than its reader may see? The ticket asks for the moves made there, and how full each drop left it. But other players' peeks, and their drops into a window that never opens, stay secret after the game, and a true total would give those drops away. Secrecy is kept, so a story leaves those moves out, and gives a range where the total depends on them.
 
 ## Rules that always hold
 Playing
@@ -16,6 +16,7 @@ Playing
 - A player's total is exactly the points of the slices that they took. The highest total wins. Equal totals share the win, and a total of 0 never wins.
 - A game starts with the walls, the players and the coins that its lobby showed on the host's screen. The slices, the prices and the players don't change after that.
 - Every wall begins with empty windows, and with the slices and coins that the lobby showed. A purse is filled at no other time, and never for a player who has given up.
+- Every number in a window's story is true, and the drops in a taken slice's story add up to what the line under it says was paid. Reading a story changes nothing in the game.
 - The house never drops, peeks or gives up for a person, and never cuts their turn or their break short.
 - Nobody loses a coin or a turn to a deadline that passed while the server was down, and no player can win themselves more time.
 
@@ -46,6 +47,9 @@ Who may do what
 - Giving up leaves the whole match. The player loses their coins, gets no more, and keeps their points, which can still win. It takes coins in their purse or a wall that's still to come. Doing it in a break leaves the finished wall and its log as they were. Whoever remains plays on, even alone.
 - Unless the host chooses a number, each wall's purses are equal shares of a quarter more coins than that wall costs, counting every seat. Unspent coins don't carry over.
 - The standings give the points of each wall that was played, and the total. The best come first, with ties in seat order, and the winners are marked at the end. In a game of one wall, the plates are the standings.
+- On a finished wall, choosing a window opens its story: in a break, at the end or when looking back. It has the reader's own drops and peeks there, and everyone's drops if the slice was taken, oldest first. One story is open at a time. It closes by its button or Escape, when another wall is shown, or when the next one begins.
+- A drop in a story says how full it left the window. If that window never opened, the story says that anyone else's moves are secret, and a total may be a range, as in "making 2–4 of 5". That's worked out like the range under the window, and narrowed by the reader's peeks, even later ones.
+- Where a lobby of several walls is one column wide, as on a phone, the players, the house rules and the button to leave or close the booth come before wall 1. The house rules give each wall's coins in order, or one number if they're all the same.
 - The list of open games has those where it's your turn first, and then the breaks that await you. A finished match has one row, with the slices and points of all its walls.
 - The first player to ask for a rematch hosts it, with the same house rules and regulars, and as many walls, all new. The others join if they choose. Once it's closed or over, or has started without someone, they can ask for another.
 - A person's list has their latest 50 finished games, and regulars have no list. A finished game is deleted once it's on the list of none of its players, and its link then answers as a code that was never used does. Each start also deletes any that are left over: those that an earlier release kept, and one that was on no list when it ended because the server's clock had been set back.
