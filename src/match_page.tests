@@ -205,3 +205,14 @@ test "a break has its wall's honors, and looking back shows an earlier wall's" {
     expect ann.texts(css(".honors dt"))[0] == "Best bargain on wall 1"
   })
 }
+
+test "a plate with one point has 1 pt, at the booth and on the first screen" {
+  play(() => {
+    party = plain_party(1, ["ann", "bo", "cy"], coins: 1)
+    party.take_turns([:drop(1, 1), :peek(0), :drop(0, 1)])
+    ann = tab_at(party, 0)
+    expect ann.texts(css(".plates p")) == ["2 pts", "1 pt", "0 pts"]
+    ann.visit("/")
+    expect ann.texts(css(".stats dd")) == ["0", "1", "1 pt"]
+  })
+}

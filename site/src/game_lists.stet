@@ -45,6 +45,7 @@ pub view PastGames(games: List<PastGame>) {
     data_table.column("ended", "Ended"),
   ]
   live table = data_table.table(games, game => game.code, @columns, default_sort: "-ended")
+  live best_plate = games.map(game => game.points).max() else 0
 
   <section class="stack">
     <h2>
@@ -54,7 +55,7 @@ pub view PastGames(games: List<PastGame>) {
       <dl class="stats">
         <div><dt>"Wins"</dt><dd>{games.count(game => game.is_won)}</dd></div>
         <div><dt>"Slices eaten"</dt><dd>{games.sum(game => game.slices)}</dd></div>
-        <div><dt>"Best plate"</dt><dd>"{games.map(game => game.points).max() else 0} pts"</dd></div>
+        <div><dt>"Best plate"</dt><dd>{@best_plate.with_noun("pt", "pts")}</dd></div>
       </dl>
       <data_table.Table table={@table} label="Finished games">
         view cell(game, field) {

@@ -34,6 +34,7 @@ pub view Scoreboard(round: Round, shown: Round) {
 
 view Plate(round: Round, seat: Int, total: Int, is_winner: Bool) {
   sight = round.sight
+  points = plates.points(sight.wall, sight.takers, seat)
 
   <li
     id="plate-{seat}"
@@ -59,7 +60,7 @@ view Plate(round: Round, seat: Int, total: Int, is_winner: Bool) {
       }
     </div>
     <p>
-      <b class="score">{plates.points(sight.wall, sight.takers, seat)}</b><small>" pts"</small>
+      <b class="score">{points}</b><small>if points == 1 { " pt" } else { " pts" }</small>
       if round.wall_count > 1 { <small class="in-all muted">"{total} in all"</small> }
     </p>
   </li>
