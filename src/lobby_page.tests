@@ -221,3 +221,28 @@ test "the lobby shows every wall with its coins, and only the last ones come or 
     expect host.is_visible("Choose from 1 to 6 walls.") and lobby(bo, party.code).walls.size == 3
   })
 }
+
+test "the house rules give the coins once if every wall has as many" {
+  play(() => {
+    (ann, bo) = (joined("ann"), joined("bo"))
+    party = Party { code: booth_with(ann, [bo, joined("cy")]), players: [ann, bo] }
+    set_wall_count(ann, party.code, 3)
+    (host, friend) = (tab_at(party, 0), tab_at(party, 1))
+    (middling, dear) = (wall_priced([6; 6]), wall_priced([5, 5, 5, 5, 10, 10]))
+    for (walls, coins) in [
+      ([middling, middling, wall_priced([6, 6, 6, 6, 6, 5])], "15"),
+      ([middling, dear, middling], "15, 17, 15"),
+      ([middling, dear, wall_priced([4; 6])], "15, 17, 10"),
+    ] {
+      stock(ann, party.code, walls)
+      wait(2s)
+      expect friend.texts(css(".bill dd"))[0] == coins
+    }
+
+    host.click("Change the house rules")
+    host.type("Coins each", "9")
+    host.click("Save")
+    wait(1s)
+    expect friend.texts(css(".bill dd")) == ["9", "2 minutes", "3"]
+  })
+}

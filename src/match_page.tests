@@ -57,7 +57,7 @@ test "equal totals share the win, and a rematch has as many walls, all new" {
     expect bo.texts(css(".winner")) == ["ann", "You"]
 
     bo.click("Play again")
-    expect bo.texts(css(".bill dd")) == ["9, 9", "2 minutes", "2"]
+    expect bo.texts(css(".bill dd")) == ["9", "2 minutes", "2"]
     walls = lobby(party.players[1], bo.address().strip_prefix("/booth/") else never).walls
     expect walls.size == 2 and walls[0] != walls[1] and not walls.has(plain_wall())
   })

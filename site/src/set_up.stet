@@ -30,6 +30,11 @@ fn coins_each(lobby: Lobby, wall: Wall) -> Int {
   lobby.rules.starting_coins(wall, lobby.diners.size)
 }
 
+fn coins_by_wall(lobby: Lobby) -> Text {
+  counts = lobby.walls.map(wall => "{coins_each(lobby, wall)}")
+  if Set.of(counts).size == 1 { counts[0] } else { counts.join(", ") }
+}
+
 fn price_of(wall: Wall) -> Int { wall.sum(slice => slice.price) }
 
 view StockedWall(code: Str, lobby: Lobby, index: Int, wall: Wall) {
@@ -116,14 +121,9 @@ pub view HouseRulesCard(code: Str, lobby: Lobby) {
       }
     </div>
     <dl class="bill">
+      <div><dt>"Coins each"</dt><dd>{coins_by_wall(lobby)}</dd></div>
       if lobby.walls is [wall] {
-        <div><dt>"Coins each"</dt><dd>{coins_each(lobby, wall)}</dd></div>
         <div><dt>"Price of all six slices"</dt><dd>{price_of(wall)}</dd></div>
-      } else {
-        <div>
-          <dt>"Coins each"</dt>
-          <dd>{lobby.walls.map(wall => "{coins_each(lobby, wall)}").join(", ")}</dd>
-        </div>
       }
       <div><dt>"Time for a turn"</dt><dd>{lobby.rules.pace.title}</dd></div>
       <div><dt>"Walls"</dt><dd>{lobby.walls.size}</dd></div>
