@@ -246,3 +246,27 @@ test "the house rules give the coins once if every wall has as many" {
     expect friend.texts(css(".bill dd")) == ["9", "2 minutes", "3"]
   })
 }
+
+test "on a phone, the players and the house rules come before several walls, and after one" {
+  set_time_limit(2m)
+  play(() => {
+    ann = joined("ann")
+    party = Party { code: booth_with(ann, [joined("bo"), joined("cy")]), players: [ann] }
+    host = tab_at(party, 0)
+    (code, players, rules, walls) = (css(".code"), css(".seats"), css(".bill"), css(".cabinet"))
+    host.resize(390, 800)
+    expect is_top_to_bottom(host, [code, walls, players, rules])
+    choose_walls(host, 3)
+    expect is_top_to_bottom(host, [code, players, rules, walls])
+
+    // A wide screen still has them side by side.
+    host.resize(1280, 800)
+    (wall, seats) = (host.bounding_boxes(walls)[0], host.bounding_box(players))
+    expect wall.x + wall.width < seats.x and seats.y < wall.y < seats.y + seats.height
+  })
+}
+
+fn is_top_to_bottom(tab: BrowserTab, targets: [Text]) -> Bool {
+  tops = targets.flat_map(target => tab.bounding_boxes(target)).map(box => box.y)
+  tops.size >= targets.size and every i in 1..tops.size { tops[i - 1] < tops[i] }
+}

@@ -15,8 +15,11 @@ import ./set_up { HouseRulesCard, StockedWalls }
 pub view LobbyView(code: Str, lobby: Lobby) {
   live host = lobby.diners.first_where(diner => diner.is_host)?.name else "The host"
 
+  // On a phone, several walls would push the players and the house rules far down the page.
+  live are_walls_last = lobby.walls.size > 1
+
   <title>"{@host}'s booth"</title>
-  <div class="booth">
+  <div class="booth" class.walls-last={@are_walls_last}>
     <section>
       <header>
         <hgroup>
@@ -26,7 +29,7 @@ pub view LobbyView(code: Str, lobby: Lobby) {
         <button on.click={await copy_link()}><Icon name={icons.link}/>"Copy the link"</button>
         <NextStep code={code} lobby={lobby}/>
       </header>
-      <StockedWalls code={code} lobby={lobby}/>
+      if not @are_walls_last { <StockedWalls code={code} lobby={lobby}/> }
     </section>
     <aside>
       <Seats code={code} lobby={lobby}/>
@@ -45,6 +48,7 @@ pub view LobbyView(code: Str, lobby: Lobby) {
         </button>
       }
     </aside>
+    if @are_walls_last { <section><StockedWalls code={code} lobby={lobby}/></section> }
   </div>
 }
 
