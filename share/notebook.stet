@@ -1,5 +1,7 @@
 // What a careful player could work out with a pencil. It all comes from their own Sight, so it
 // can't give away a secret.
+part story
+
 import ./sight { Event, Sight }
 
 // The coins behind a closed door are within this range. It's worked out coin by coin, so it may

@@ -198,3 +198,80 @@ fn check_notebook(game: Game, sight: Sight) {
     expect coins_inside - estimate.most >= fewest - estimate.least
   }
 }
+
+// ## The story of a window
+
+// The least and the most that each line says was in the window.
+fn story_totals(game: Game, seat: Seat, slot: Slot) -> List<(Int, Int)> {
+  notebook.story(game.seen_by(seat), slot).map(line => (line.inside.least, line.inside.most))
+}
+
+test "a taken slice's story has every drop with its total, and only the reader's peeks" {
+  var game = new_game(3)
+  take_turns(edit game, [:drop(1, 2), :peek(1), :drop(2, 1), :drop(1, 1), :peek(2), :drop(1, 3)])
+  expect story_totals(game, 1, 1) == [(2, 2), (2, 2), (3, 3), (6, 6)]
+  expect story_totals(game, each(0, 2), 1) == [(2, 2), (3, 3), (6, 6)]
+}
+
+test "a closed window's story has a range, unless the reader can tell its total" {
+  var game = new_game(2)
+  take_turns(edit game, [:drop(4, 1), :drop(each(3, 4), 2), :drop(4, 1)])
+  expect story_totals(game, 0, 4) == [(1, 1), (2, 4)]
+
+  // A door that stayed shut had less than its price.
+  take_turns(edit game, [:drop(2, 3), :drop(5, 1), :peek(0), :drop(5, 1)])
+  expect story_totals(game, 0, 5) == [(1, 1), (2, 2)]
+}
+
+test "a peek narrows the totals of the drops before it, and of those after" {
+  var game = new_game(2)
+  take_turns(edit game, [:peek(0), :drop(4, 3), :drop(4, 1), :drop(3, 1), :peek(4), :peek(0)])
+  take_turns(edit game, [:drop(4, 2)])
+  expect story_totals(game, 0, 4) == [(3, 4), (4, 4), (6, 6)]
+}
+
+test "the story of the last closed window has exact totals, and still no rival's drop" {
+  var game = new_game(2, coins: 30)
+  for slot in [0, 0, 1, 1, 2, 2, 3, 3, 3, 5] { take_turns(edit game, [:drop(slot, 3)]) }
+  take_turns(edit game, [:drop(4, 2), :drop(4, 1), :drop(4, 3), :drop(4, 1)])
+  expect story_totals(game, 1, 4) == [(3, 3), (7, 7)]
+}
+
+test "every story is true at any wall, and has just the moves that its reader may see" (seed: u32) {
+  var rng = random.new(seed)
+  wall = sample_wall().map(slice => Slice { ..slice, price: rng.between(1, 20) })
+  players = rng.between(2, 6)
+  var game = Game(wall, players, rng.between(1, 25), 0)
+  while game.turn is some(seat) {
+    choice = rng.choice(regulars.open_choices(game.seen_by(seat))) else never
+    if rng.below(20) == 0 { game.miss_turn() } else { game.play(seat, choice) }
+  }
+
+  for reader in 0..players {
+    for slot in 0..window_count { check_story(game, reader, slot) }
+  }
+}
+
+fn check_story(game: Game, reader: Seat, slot: Slot) {
+  is_taken = game.takers[slot] is not none
+  var told = List<(Event, Int)>()
+  for at, move in game.moves {
+    is_told = match move.deed {
+      :dropped(there, _) | :opened(there, _) => there == slot and (is_taken or move.seat == reader)
+      :peeked(there, _) => there == slot and move.seat == reader
+      else => false
+    }
+
+    event = Event { seat: move.seat, action: move.deed.in_full() }
+    if is_told { told.push((event, total_in(game.moves[..at + 1], slot))) }
+  }
+
+  lines = notebook.story(game.seen_by(reader), slot)
+  expect lines.size == told.size
+  for i, line in lines {
+    (event, total) = told[i]
+    expect line.event == event and line.inside.least <= total <= line.inside.most
+    if is_taken { expect line.inside.least == line.inside.most }
+    if not is_taken { expect line.inside.most < game.wall[slot].price }
+  }
+}
