@@ -160,13 +160,15 @@ test "a player looks back at a finished wall and its log, and can't play from th
     ann = tab_at(party, 0)
     expect ann.texts(css("[role=tab]")) == ["Wall 1", "Wall 2"]
     ann.click("Wall 1")
-    expect ann.texts(css(".window.open .plaque b")) == ["4"] and ann.is_disabled("Window 1")
+    expect ann.texts(css(".window.open .plaque b")) == ["4"]
+    ann.click("Window 1")
     expect ann.texts(css(".log li"))
       == ["You dropped 1 coin and took No. 4 Apple!", "bo peeked at a window."]
     expect ann.is_visible("Plates on wall 1") and ann.texts(css(".score")) == ["4", "0"]
     expect ann.texts(css("h1")) == ["Your turn"] and not ann.is_visible("Drop 1")
 
     ann.click("Wall 2")
+    expect ann.texts(css(".prompt")) == ["Choose a window"] and ann.is_disabled("Drop 1")
     take_turn(ann, 6, "Drop 1")
     ann.click("Wall 1")
     expect ann.texts(css(".in-all")) == ["10 in all", "0 in all"]

@@ -1,26 +1,44 @@
-// The wall during a game, with what this player knows under each window.
+// The wall during a game, with what this player knows under each window. Once it's finished,
+// choosing a window opens its story.
 import ../../share/notebook
 import ../../share/pie { Slot }
 import ../../share/sight { Sight }
 import ../../src/booths { Round }
 import ./cabinet { Cabinet, PieWindow }
 import ./narration
+import ./window_story { WindowStory }
 
+// Give each wall its own key, so that a story closes when another wall is shown.
 pub view LiveWall(round: Round, chosen: Slot?, on.choose: Slot) {
+  var reading: Slot? = none
+
   live sight = round.sight
+  live is_finished = @sight.turn is none
   live is_playing = @sight.turn is not none and @sight.purses[@sight.seat] > 0
+
+  fn open_story(slot: Slot) {
+    @reading = slot
+    Window.scroll_into_view("story")
+    Window.focus("story")
+  }
+
+  fn close_story(slot: Slot) {
+    @reading = none
+    Window.focus("choose-{slot}")
+  }
 
   <Cabinet>
     for slot, slice in @sight.wall key slot {
       taker = @sight.takers[slot].map(seat => narration.name_at(round, seat))
       <div>
         <button
+          id="choose-{slot}"
           class="plain window-button"
           aria-label="Window {slot + 1}"
           aria-describedby="window-{slot} note-{slot}"
-          aria-pressed={@is_playing and chosen == slot}
-          disabled={taker is not none or not @is_playing}
-          on.click={on.choose(slot)}
+          aria-pressed={@reading == slot or (@is_playing and chosen == slot)}
+          disabled={not @is_finished and (taker is not none or not @is_playing)}
+          on.click={if @is_finished { open_story(slot) } else { on.choose(slot) }}
         >
           <PieWindow id="window-{slot}" slot={slot} slice={slice} taker={taker}/>
         </button>
@@ -39,6 +57,10 @@ pub view LiveWall(round: Round, chosen: Slot?, on.choose: Slot) {
       </div>
     }
   </Cabinet>
+  if @is_finished { <p class="hint muted">"Choose a window to read its story."</p> }
+  if @reading is some(slot) {
+    <WindowStory round={round} slot={slot} on.close={close_story(slot)}/>
+  }
 }
 
 // There's a ring for each coin of the price. It's solid if that coin is surely in, and half full if

@@ -1,5 +1,5 @@
 // A game in words, for the player who is looking at it.
-import ../../share/notebook
+import ../../share/notebook { Estimate, StoryLine }
 import ../../share/sight { Event, Sight }
 import ../../src/booths { Round }
 
@@ -58,6 +58,23 @@ pub fn describe(round: Round, event: Event) -> Text {
   }
 }
 
+// A line of the story of the window at `slot`.
+pub fn tell(round: Round, slot: Int, line: StoryLine) -> Text {
+  (who, inside) = (name_at(round, line.event.seat), figure(line.inside))
+  making: Text = "making {inside} of {round.sight.wall[slot].price}"
+  match line.event.action {
+    :dropped(_, count) => "{who} dropped {coins(count)}, {making}."
+    :opened(_, count) => "{who} dropped {coins(count)}, {making}, and took it."
+    :peeked(some(glimpse)) => "{who} peeked and saw {coins(glimpse.total)}."
+    else => panic("a story has only drops and its reader's peeks")
+  }
+}
+
+fn figure(estimate: Estimate) -> Text {
+  Estimate { least, most } = estimate
+  if least == most { "{least}" } else { "{least}–{most}" }
+}
+
 // Whether this says more than the other players know.
 pub fn is_own_secret(sight: Sight, event: Event) -> Bool {
   match event.action {
@@ -68,9 +85,9 @@ pub fn is_own_secret(sight: Sight, event: Event) -> Bool {
 }
 
 pub fn contents(sight: Sight, slot: Int) -> Text {
-  notebook.Estimate { least, most } = notebook.estimate(sight, slot)
-  if most == 0 { return "Empty" }
-  inside: Text = if least == most { "{least} inside" } else { "{least}–{most} inside" }
+  estimate = notebook.estimate(sight, slot)
+  if estimate.most == 0 { return "Empty" }
+  inside: Text = "{figure(estimate)} inside"
   own = notebook.paid_by(sight, sight.seat, slot)
   if own == 0 { inside } else { "{inside}, {own} yours" }
 }
