@@ -4,6 +4,7 @@ import server/scenarios { wait }
 import ../share/pie { sample_wall }
 import ./account { joined }
 import ./game_page { tab_at }
+import ./lobby_page { wall_priced }
 import ./main { play }
 import ./match_play { get_ready, match_at }
 import ./playing { Party, party_of }
@@ -179,5 +180,57 @@ test "an earlier wall's story stays open while play goes on, until the next wall
     get_ready(party, [0, 1])
     wait(2s)
     expect story(ann).is_empty() and ann.is_visible("Wall 3 of 3")
+  })
+}
+
+// ## On a phone
+
+const phone_height = 640
+
+// Ann and Bo have taken turns to fill No. 1 of the first wall, a coin at a time.
+fn after_twenty_drops(wall_count: Int) -> Party {
+  walls = List.filled(wall_count, wall_priced([20, 5, 6, 7, 8, 3]))
+  party = match_at(walls, [joined("Ann"), joined("Bo")], coins: 10)
+  for _ in 0..20 { party.take_turns([:drop(0, 1)]) }
+  party
+}
+
+fn phone_at(party: Party, seat: Int) -> BrowserTab {
+  tab = tab_at(party, seat)
+  tab.resize(360, phone_height)
+  tab
+}
+
+fn is_in_view(tab: BrowserTab, target: Str) -> Bool {
+  box = tab.bounding_box(target)
+  0.0 <= box.y and box.y + box.height <= F64(phone_height)
+}
+
+test "a long story comes into view on a phone, and needs no scrolling sideways" {
+  set_time_limit(2m)
+  play(() => {
+    ann = phone_at(after_twenty_drops(1), 0)
+    ann.tap("Window 1")
+    wait(1s)
+    expect is_in_view(ann, css(".story h2")) and is_in_view(ann, css(".story li:first-child"))
+    lines = story(ann)[1..]
+    expect lines.size == 20 and lines[19] == "You dropped 1 coin, making 20 of 20, and took it."
+    expect not ann.overflows_horizontally(css("html, .story, .story li"))
+
+    ann.tap("Close the story")
+    wait(1s)
+    expect is_in_view(ann, "Window 1")
+  })
+}
+
+test "the next wall comes into view on a phone that had scrolled down to a story" {
+  set_time_limit(2m)
+  play(() => {
+    party = after_twenty_drops(2)
+    ann = phone_at(party, 0)
+    ann.tap("Window 1")
+    get_ready(party, [0, 1])
+    wait(2s)
+    expect is_in_view(ann, css("h1")) and is_in_view(ann, "Window 1")
   })
 }

@@ -4,3 +4,4 @@
 .gauge i { flex: 0 1 0.85rem; aspect-ratio: 1; border-radius: 50%; box-shadow: inset 0 0 0 1px #fff6df66; transition: background-color 0.4s }
 .gauge .sure { background-color: #ffd45e; box-shadow: none }
 .gauge .maybe { background: linear-gradient(135deg, #ffd45e99 50%, transparent 50%); box-shadow: inset 0 0 0 1px #ffd45e }
+.hint { margin: 0 }

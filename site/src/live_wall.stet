@@ -8,25 +8,23 @@ import ./cabinet { Cabinet, PieWindow }
 import ./narration
 import ./window_story { WindowStory }
 
-// Give each wall its own key, so that a story closes when another wall is shown.
-pub view LiveWall(round: Round, chosen: Slot?, on.choose: Slot) {
-  var reading: Slot? = none
-
+pub view LiveWall(round: Round, chosen: Slot?, reading: Slot?, on.choose: Slot, on.read: Slot?) {
   live sight = round.sight
   live is_finished = @sight.turn is none
   live is_playing = @sight.turn is not none and @sight.purses[@sight.seat] > 0
 
   fn open_story(slot: Slot) {
-    @reading = slot
+    on.read(slot)
     Window.scroll_into_view("story")
     Window.focus("story")
   }
 
   fn close_story(slot: Slot) {
-    @reading = none
+    on.read(none)
     Window.focus("choose-{slot}")
   }
 
+  if @is_finished { <p class="hint muted">"Choose a window to read its story."</p> }
   <Cabinet>
     for slot, slice in @sight.wall key slot {
       taker = @sight.takers[slot].map(seat => narration.name_at(round, seat))
@@ -36,7 +34,7 @@ pub view LiveWall(round: Round, chosen: Slot?, on.choose: Slot) {
           class="plain window-button"
           aria-label="Window {slot + 1}"
           aria-describedby="window-{slot} note-{slot}"
-          aria-pressed={@reading == slot or (@is_playing and chosen == slot)}
+          aria-pressed={reading == slot or (@is_playing and chosen == slot)}
           disabled={not @is_finished and (taker is not none or not @is_playing)}
           on.click={if @is_finished { open_story(slot) } else { on.choose(slot) }}
         >
@@ -57,8 +55,7 @@ pub view LiveWall(round: Round, chosen: Slot?, on.choose: Slot) {
       </div>
     }
   </Cabinet>
-  if @is_finished { <p class="hint muted">"Choose a window to read its story."</p> }
-  if @reading is some(slot) {
+  if reading is some(slot) {
     <WindowStory round={round} slot={slot} on.close={close_story(slot)}/>
   }
 }

@@ -4,6 +4,7 @@ h1 { margin: 0; font-size: 1.9rem; line-height: 1.2 }
 .which-wall { margin: 0; color: var(--muted-foreground); font-size: 0.75rem; font-weight: 700; letter-spacing: 0.1em; text-transform: uppercase }
 .mine h1 { color: var(--primary-text) }
 .news { margin: 0; font-size: 1.05rem; line-height: 1.3; overflow-wrap: anywhere }
+.booth :global([role=tabpanel]) { display: grid; grid-template-columns: minmax(0, 1fr); gap: 0.7rem }
 
 /* The news may take two lines on a phone, and the wall mustn't jump under a finger. */
 @media (width < 36rem) {

@@ -34,6 +34,29 @@ pub view RoundView(code: Str, round: Round) {
     else => round
   }
 
+  // A window's story is open until another wall is shown, or the next begins.
+  var opened_story: (Int, Slot)? = none
+
+  live reading = match @opened_story {
+    some((from, slot)) if from == round.earlier.size => some(slot)
+    else => none
+  }
+
+  fn read_story(window: Slot?) { @opened_story = window.map(slot => (round.earlier.size, slot)) }
+
+  fn show_wall(index: Int) {
+    if index != @shown.earlier.size { @opened_story = none }
+    @looked_back = (round.earlier.size, index)
+  }
+
+  // Whoever has scrolled down to a story mustn't miss the next wall's first turn.
+  task leave_story {
+    restart on round.earlier.size
+
+    if @opened_story is not none { Window.scroll("html", 0, 0) }
+    @opened_story = none
+  }
+
   var moves_heard = move_count(round)
   var quiet_from = Clock.monotonic()
 
@@ -61,14 +84,14 @@ pub view RoundView(code: Str, round: Round) {
         <Announcer round={round}/>
       }
       if round.earlier.is_empty() {
-        <LiveWall round={round} chosen={@chosen} on.choose={@picked = (0, value)}/>
+        <LiveWall round={round} chosen={@chosen} reading={@reading} on.choose={@picked = (0, value)} on.read={read_story(value)}/>
       } else {
         <tabs.Tabs
           id="walls"
           aria-label="Walls"
           items={List.filled_by(round.earlier.size + 1, index => index)}
           selected={@shown.earlier.size}
-          on.select={@looked_back = (round.earlier.size, value)}
+          on.select={show_wall(value)}
         >
           view label(index) { "Wall {index + 1}" }
         </tabs.Tabs>
@@ -77,7 +100,9 @@ pub view RoundView(code: Str, round: Round) {
             key={@shown.earlier.size}
             round={@shown}
             chosen={@chosen}
+            reading={@reading}
             on.choose={@picked = (round.earlier.size, value)}
+            on.read={read_story(value)}
           />
         </tabs.Panel>
       }
