@@ -24,7 +24,9 @@ pub view LiveWall(round: Round, chosen: Slot?, reading: Slot?, on.choose: Slot, 
     Window.focus("choose-{slot}")
   }
 
-  if @is_finished { <p class="hint muted">"Choose a window to read its story."</p> }
+  if @is_finished {
+    <p class="hint muted">"Choose a window to read its story."</p>
+  }
   <Cabinet>
     for slot, slice in @sight.wall key slot {
       taker = @sight.takers[slot].map(seat => narration.name_at(round, seat))

@@ -48,7 +48,9 @@ pub view LobbyView(code: Str, lobby: Lobby) {
         </button>
       }
     </aside>
-    if @are_walls_last { <section><StockedWalls code={code} lobby={lobby}/></section> }
+    if @are_walls_last {
+      <section><StockedWalls code={code} lobby={lobby}/></section>
+    }
   </div>
 }
 

@@ -42,7 +42,9 @@ pub view RoundView(code: Str, round: Round) {
     else => none
   }
 
-  fn read_story(window: Slot?) { @opened_story = window.map(slot => (round.earlier.size, slot)) }
+  fn read_story(window: Slot?) {
+    @opened_story = window.map(slot => (round.earlier.size, slot))
+  }
 
   fn show_wall(index: Int) {
     if index != @shown.earlier.size { @opened_story = none }
@@ -84,7 +86,13 @@ pub view RoundView(code: Str, round: Round) {
         <Announcer round={round}/>
       }
       if round.earlier.is_empty() {
-        <LiveWall round={round} chosen={@chosen} reading={@reading} on.choose={@picked = (0, value)} on.read={read_story(value)}/>
+        <LiveWall
+          round={round}
+          chosen={@chosen}
+          reading={@reading}
+          on.choose={@picked = (0, value)}
+          on.read={read_story(value)}
+        />
       } else {
         <tabs.Tabs
           id="walls"

@@ -60,7 +60,10 @@ view Plate(round: Round, seat: Int, total: Int, is_winner: Bool) {
       }
     </div>
     <p>
-      <b class="score">{points}</b><small>if points == 1 { " pt" } else { " pts" }</small>
+      <b class="score">{points}</b>
+      <small>
+        if points == 1 { " pt" } else { " pts" }
+      </small>
       if round.wall_count > 1 { <small class="in-all muted">"{total} in all"</small> }
     </p>
   </li>
