@@ -2,8 +2,10 @@
 // time.
 part game_terms
 part secrecy
+part true_stories
 
 import server/store
+import ../share/notebook
 import ../share/pie { Slot, Wall, window_count }
 import ../share/sight { Action, Event, Glimpse, Sight }
 import ../share/turns { Choice, Handful, Seat, StartingCoins, max_players, min_players }

@@ -25,7 +25,7 @@ pub view WindowStory(round: Round, slot: Slot, on.close) {
       <p>"You made no moves at this window."</p>
     } else {
       <ol>
-        for i, line in @lines key i {
+        for line in @lines {
           <li class.opened={line.event.action is :opened(_, _)}>
             {narration.tell(round, slot, line)}
           </li>
