@@ -33,3 +33,38 @@ All of it was on the built server, with the page in Chromium.
 - **A script can fill the server.** With 96 MB and many addresses, it took 186,000 empty booths and four minutes, and then hosting was refused. A game that was under way went on.
 - **Wrong codes aren't slowed down.** One guest tried 10,000 in 5 seconds, which matters only for an old booth's six characters.
 - **A second welcome tab doesn't notice that you've come in.** "Play as a guest" there says only "The server refused that."
+
+## 2027-01-08, a second look, of 83def38
+The code is as the first review saw it, so its three bugs still stand. I looked elsewhere, and found two more. The first costs a player coins.
+
+### What I tried
+All of it was on the built server, with the page in Chromium.
+- Tabs that were really hidden, for 10 seconds to 8 minutes, and eight windows on one game.
+- Going from a finished game to its rematch and back, rematches that are full or have started, a booth that's closed under its guests, and Back with a question open.
+- Joining by a mailed code with a new, a taken and an invited address, changing a password, and the staff's screen.
+- Odd numbers and an edit from elsewhere in the host's forms, a move made offline or on a slow line, and plain HTTP under a local network's name.
+- Blank, right-to-left and HTML names, a screen 320 pixels wide, dark mode and high contrast.
+- A disk that refuses writes, a second server on the same data, and a journal that's cut in half, altered, empty or missing. The server wouldn't start on any of those journals, and said why.
+- 48 players with 50 six-wall matches each, and 288 first screens' worth of live queries. The slowest move took 0.4 seconds.
+
+I couldn't try the Dockerfile or out/backup, since this machine lacks the tool that `stet deploy docker` needs. `stet release` passed, though `--verify` lacks its tool too.
+
+### Bugs
+1. **A tab that's been hidden for over a minute can miss a whole turn, with no chime and no change of title.**
+   - Input: Ann hosts with 30-second turns. Bo takes the second seat, and reads another tab while they wait for friends. After 90 seconds, Ann starts the game, and it's Bo's turn.
+   - Right: within a few seconds his tab chimes and its title is "Your turn", as happens if it's been hidden for only 10 seconds. site/src/booth_screen.stet says that a hidden tab's "title and its chime have to say when it's your turn", and src/game_page.tests has a test by that name.
+   - Seen: nothing for 31 seconds. The title then went from "Ann's booth" straight to "Ann's turn", and Bo had lost his turn and a coin. After its first minute, a hidden tab asked the server only once a minute.
+   - It depends on when in that minute the turn begins. In nine tries, hidden for 70 seconds to 8 minutes, he was never told in six, and was told 6, 16 and 16 seconds late in the others. In two games that were under way, with longer turns, he was told 28 and 43 seconds late.
+2. **A blank character gets past the rules for names.**
+   - Input: Bo and Ann are joined by three guests, named U+2800, "Ann" + U+2800 and "You" + U+2800. That's the empty Braille cell, which people paste to get an invisible name. Each drops a coin.
+   - Right: they're shown as "Someone", "Ann (2)" and "You (2)". NOTES.md says that spacing and invisible characters don't make a name different, and that a name with nothing visible in it is shown as "Someone".
+   - Seen: Bo's plates are headed "You", nothing, "Ann", "Ann" and "You". His log gives a rival's move as "You dropped 1 coin somewhere.", with only a wider space, and another's with no name at all.
+
+### For the owner to decide
+- **A full disk costs a player a coin.** I had the server's writes fail for 35 seconds of a 30-second turn. Each of Ann's tries got "This site has no room to save that. Please try again later." Once it could write again, it logged that she had run out of time, and fined her.
+- **Right-to-left names jumble the line of who paid.** If Dana pays 3 and Yossi 1, and both names are in Hebrew, it's drawn from left to right as "Paid: 1 Yossi ,3 Dana". On every other line, a player's figure comes after their name.
+- **Inviting someone again can take away their role.** It's the only way to send a new link, and the form starts at "member". Sam was invited as staff, and was a member after the second invitation, with no warning.
+- **An admin can make a guest an admin by one click,** with no question. Two guests of the same name have identical rows, and an admin can disable the other admins.
+- **A tie for "Most generous" names one player.** Bo and Cy each put 3 coins toward Ann's slice, and only Bo was named.
+- **A window that's picked while a move is being sent is unpicked** when the reply comes, which shows on a slow line.
+- **A built server with no mail settings doesn't print its mail,** though README.md says that the server does. It logs that nobody can join, be invited or reset a password. It prints mail with `SMTP=log`, which README.md doesn't give.
