@@ -10,8 +10,7 @@ def listen(chromium):
     ann, bo = Guest("Ann"), Guest("Bo")
     code = ann.call("hosting/open")
     tab = Tab(chromium, bo)
-    tab.open(f"/booth/{code}")
-    tab.click("button.primary", until=".status.success")
+    tab.take_seat(code)
     ann.start_game(code)
     tab.hear("the first turn's chime", CHIME)
 

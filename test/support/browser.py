@@ -24,8 +24,8 @@ EAR = """
 """
 
 
-def wait_for(what, condition):
-    give_up_at = time.monotonic() + 20
+def wait_for(what, condition, seconds=20):
+    give_up_at = time.monotonic() + seconds
     while not condition():
         if time.monotonic() > give_up_at:
             sys.exit(f"gave up waiting for {what}")
@@ -58,6 +58,12 @@ class Guest:
         headers = {"Origin": URL, "Content-Type": "application/json"}
         request = urllib.request.Request(f"{URL}/_calls/{export}", json.dumps(arguments).encode(), headers)
         return json.load(self.opener.open(request, timeout=20))
+
+    def host(self, **rules):
+        code = self.call("hosting/open")
+        was = self.call("booths/show", code=code)["waiting"]["rules"]
+        self.call("hosting/set_rules", code=code, change={"was": was, "now": was | rules})
+        return code
 
     def start_game(self, code):
         lobby = self.call("booths/show", code=code)["waiting"]
@@ -101,9 +107,22 @@ class Tab:
         """
         wait_for(until, lambda: self.evaluate(step, is_gesture=True))
 
-    def hear(self, what, expected):
-        heard = lambda: [pitch for pitch in self.evaluate("pitches") or [] if pitch in CHIME + CLINK + BELL]
-        wait_for(what, lambda: heard() == expected)
+    def take_seat(self, code):
+        self.open(f"/booth/{code}")
+        self.click("button.primary", until=".status.success")
+
+    def hide(self):
+        self.send("Target.activateTarget", **self.send("Target.createTarget", url="about:blank"))
+        wait_for("the tab to be hidden", lambda: self.evaluate("document.hidden"))
+
+    def title(self):
+        return self.evaluate("document.title")
+
+    def heard(self):
+        return [pitch for pitch in self.evaluate("pitches") or [] if pitch in CHIME + CLINK + BELL]
+
+    def hear(self, what, expected, seconds=20):
+        wait_for(what, lambda: self.heard() == expected, seconds)
         self.evaluate("pitches.length = 0")
 
 
