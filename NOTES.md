@@ -24,6 +24,7 @@ Who may see what
 - A player sees their own drops and peeks, how many coins everyone has dropped, and every purse and plate.
 - Nobody sees which window another player chose unless it has opened. That includes the host, the staff and the house's regulars.
 - An open door shows every drop that went into it. Where someone peeked, and their drops into a window that never opens, stay secret even after that wall and the game.
+- A hidden tab learns nothing that a visible one wouldn't, and wins its player no more time.
 - No sound depends on which window was chosen, since friends may be in the same room.
 - Someone who has a booth's code sees its slices and who is waiting there. Once its game starts, only its players see any of it.
 
@@ -53,6 +54,7 @@ Who may do what
 - The list of open games has those where it's your turn first, and then the breaks that await you. A finished match has one row, with the slices and points of all its walls.
 - The first player to ask for a rematch hosts it, with the same house rules and regulars, and as many walls, all new. The others join if they choose. Once it's closed or over, or has started without someone, they can ask for another.
 - A person's list has their latest 50 finished games, and regulars have no list. A finished game is deleted once it's on the list of none of its players, and its link then answers as a code that was never used does. Each start also deletes any that are left over: those that an earlier release kept, and one that was on no list when it ended because the server's clock had been set back.
+- A booth's tab that's hidden gives each turn and break within about five seconds, however long it has been hidden. Its title changes, and it chimes once for its player's turn.
 - A page plays one move's sound at a time. If more than six are waiting, it plays only the last six. The log has them all.
 - The staff's list shows 100 people at a time, with accounts before guests, and each in the order that they joined. Someone who is invited counts as an account. A page number past the end shows the last page.
 - Anyone can play as a guest, by giving a name. Guests are kept, up to 100,000. A guest who signs out can't get back to their games, and those don't move to an account.

@@ -2,10 +2,18 @@
 import test_tabs { BrowserTab, css }
 import server/scenarios { wait }
 import ../share/sight { Action, Event, Glimpse }
+import ../site/src/steady_timer { Ticker }
 import ./main { play }
 import ./playing { Party, party_of }
 
-with scenarios, test_tabs
+// A scene's hidden tab keeps its own timers. test/hidden_tab.py has one that doesn't.
+pub data IdleTicker {}
+
+pub IdleTicker is Ticker {
+  fn run(self) -> Ticker.run { :ok }
+}
+
+with scenarios, test_tabs, Ticker = IdleTicker {}
 
 // The tab is muted, since sound needs Chromium, which is slow.
 pub fn tab_at(party: Party, seat: Int) -> BrowserTab {

@@ -3,8 +3,9 @@ import test_tabs
 import server/scenarios { wait }
 import ../share/turns { Choice, Handful }
 import ../site/src/sounds { Speaker }
+import ../site/src/steady_timer { Ticker }
 import ../site/src/tunes { Beat, beat_length }
-import ./game_page { tab_at }
+import ./game_page { IdleTicker, tab_at }
 import ./main { play }
 import ./match_play { get_ready, plain_party, take_numbers }
 import ./playing { party_of }
@@ -16,7 +17,7 @@ SilentSpeaker is Speaker {
   fn play(self, _tune: List<Beat>) {}
 }
 
-with scenarios, test_tabs, Speaker = SilentSpeaker {}
+with scenarios, test_tabs, Speaker = SilentSpeaker {}, Ticker = IdleTicker {}
 
 // All that has been played so far, with a dot for each rest.
 fn heard() -> Text {

@@ -8,9 +8,10 @@ import ./home_screen
 import ./people_screen
 import ./reset_screens
 import ./sounds { BrowserSpeaker, Speaker }
+import ./steady_timer { Ticker, WorkerTicker }
 import ./welcome { Welcome }
 
-with Speaker = BrowserSpeaker {}
+with Speaker = BrowserSpeaker {}, Ticker = WorkerTicker {}
 
 // The page's settings, which an ordinary app leaves as they are.
 const config = site.Config {}

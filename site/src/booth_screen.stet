@@ -5,6 +5,7 @@ import ./codes
 import ./layout { DinerLayout }
 import ./lobby { LobbyView }
 import ./round { RoundView }
+import ./steady_timer { SteadyTimer, sleep_steadily }
 
 view BoothScreen(written: Text) at "/booth/{written}" in DinerLayout {
   live stage = await Server.booths.show(codes.read(written))
@@ -15,11 +16,12 @@ view BoothScreen(written: Text) at "/booth/{written}" in DinerLayout {
     run while not tab.visible
 
     loop {
-      await sleep(4s)
+      await sleep_steadily(4s)
       Server.refresh()
     }
   }
 
+  <SteadyTimer/>
   match @stage {
     :waiting(lobby) => <LobbyView code={@code} lobby={lobby}/>
     :started(round) => <RoundView code={@code} round={round}/>

@@ -12,6 +12,7 @@ import ./move_log { MoveLog }
 import ./narration { walls_of }
 import ./scoreboard { Scoreboard }
 import ./sounds
+import ./steady_timer { sleep_steadily }
 import ./tunes
 
 pub view RoundView(code: Str, round: Round) {
@@ -67,7 +68,7 @@ pub view RoundView(code: Str, round: Round) {
 
     // Coins can't be counted if they fall among those of the move before.
     still_playing = @quiet_from - Clock.monotonic()
-    if still_playing > 0s { await sleep(still_playing) }
+    if still_playing > 0s { await sleep_steadily(still_playing) }
 
     tune = tunes.since(walls_of(round), @moves_heard)
     sounds.play(tune)
