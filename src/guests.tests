@@ -1,9 +1,10 @@
 import test_tabs { BrowserTab, css, open_tab }
-import server/scenarios { checkpoint }
+import server/scenarios { anonymous, becomes_true, checkpoint, wait }
 import ./account { joined, mailed_code, sign_in_by_form, signed_in }
 import ./game_page { take_turn }
 import ./main { play }
 import ./people
+import ./reset
 import ./seating { booth_with, starting }
 
 with scenarios, test_tabs
@@ -93,5 +94,107 @@ test "a reset link leads to the sign-in form with no warning, if no guest is sig
     set_password(tab)
     tab.click("Sign in with it")
     expect tab.is_visible("Play with an account") and not tab.is_visible(warning)
+  })
+}
+
+// ## Every way to leave a guest's sign-in
+
+type Way = sign_out | sign_in | ask_to_join | finish_joining | invitation | password_reset
+
+// Takes a tab to just before the press that would end a sign-in, and returns that button's label.
+fn get_ready_to(way: Way, tab: BrowserTab) -> Text {
+  (_, since) = (joined("ann"), checkpoint())
+  match way {
+    :sign_out => return "Sign out"
+    :sign_in => {
+      tab.type("Email", "ann@example.com")
+      tab.type("Password", "a-password")
+      return "Sign in"
+    }
+    :ask_to_join | :finish_joining => {
+      tab.click("Create an account")
+      tab.type("Email", "bo@example.com")
+      tab.type("Name", "bo")
+      tab.type("Password", "a-password")
+      if way is :finish_joining {
+        tab.click("Join")
+        tab.type("Code", mailed_code("bo", since))
+      }
+
+      return "Join"
+    }
+    :invitation => tab.visit(invitation_for("bo"))
+    :password_reset => {
+      anonymous().send(Server.reset.send_link("ann@example.com"))
+      tab.visit("/reset#{mailed_code("ann", since)}")
+    }
+  }
+
+  set_password(tab)
+  "Sign in with it"
+}
+
+fn hosting_as_guest() -> BrowserTab {
+  tab = open_tab("/")
+  enter_as_guest(tab, "Di")
+  tab.click("Host a game")
+  tab
+}
+
+fn is_still_host(tab: BrowserTab) -> Bool {
+  tab.reload()
+  tab.is_visible("Close this booth")
+}
+
+// The other tab was opened first, so it doesn't know of the guest unless it's been reloaded.
+test "whatever a guest presses in another tab, they lose their games only if they agree to" {
+  set_time_limit(2m)
+  (way, answer) = (Way.all[each(0..Way.all.size)], each("Cancel", "Sign out for good"))
+  play(() => {
+    other = open_tab("/")
+    (button, guest) = (get_ready_to(way, other), hosting_as_guest())
+    if way is :sign_out { other.reload() }
+    other.click(button)
+    expect other.is_visible(warning) and is_still_host(guest)
+    other.click(answer)
+    wait(5s)
+
+    // Asking to join only mails a code.
+    expect is_still_host(guest) == (answer == "Cancel" or way is :ask_to_join)
+  })
+}
+
+test "a guest's sign-in isn't ended while the page can't find out whose it is" {
+  set_time_limit(2m)
+  way = each(Way.sign_in, Way.finish_joining, Way.invitation)
+  play(() => {
+    other = open_tab("/")
+    (button, guest) = (get_ready_to(way, other), hosting_as_guest())
+    other.set_network(:offline)
+    other.click(button)
+    wait(each(3s, 1m))
+    other.set_network(:ok)
+    wait(1m)
+    expect is_still_host(guest)
+  })
+}
+
+test "a second welcome tab can't put a new guest in the first one's place" {
+  play(() => {
+    (other, guest) = (open_tab("/"), hosting_as_guest())
+    enter_as_guest(other, "Ed")
+    expect is_still_host(guest)
+  })
+}
+
+test "a tab that was offering to sign in again shows the guest who has come in since" {
+  play(() => {
+    (ann, other) = (joined("ann"), open_tab("/"))
+    sign_in_by_form(other, "ann", "a-password")
+    ann.send(Server.account.change_password("a-password", "another-password"))
+    expect becomes_true(40s, () => other.is_visible("Your session has ended."))
+    other.type("Email", "ann@example.com")
+    _ = hosting_as_guest()
+    expect other.attribute("Your account", "data-tip") == "Di"
   })
 }

@@ -11,9 +11,11 @@ import server/config
 import server/earlier_pages
 import server/http
 import server/saved_state
+import server/session
 import ./account
 import ./booths
 import ./game
+import ./guests
 import ./house
 import ./my_games
 import ./people
@@ -50,6 +52,15 @@ claim never uses game.Game.continues except [state.State.rules]
 
 // Name players to each other by `diners_at`, which tells namesakes apart.
 claim never uses account.name_of except [booths.diners_at, account.my_name, people.list]
+
+// A new session replaces a guest's, so the page has to ask first, in site/src/sessions.stet. But
+// `change_password` keeps its user, and `enter` is refused if there's a session already.
+claim never uses session.begin_with except [
+  account.join,
+  account.sign_in,
+  account.change_password,
+  guests.enter,
+]
 
 fn main() {
   system.private_file_modes()  // so that this machine's other users can't read what it saves

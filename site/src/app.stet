@@ -1,17 +1,24 @@
 // The page. Each screen is a view with an address, in one of the files that's imported here.
 import calls { CallError }
 import site
+import ../../src/account
 import ./layout { Layout }
 import ./account_screen
 import ./booth_screen
 import ./home_screen
 import ./people_screen
 import ./reset_screens
+import ./sessions
 import ./sounds { BrowserSpeaker, Speaker }
 import ./steady_timer { Ticker, WorkerTicker }
 import ./welcome { Welcome }
 
 with Speaker = BrowserSpeaker {}, Ticker = WorkerTicker {}
+
+// These calls can cost a guest their games. src/main.stet lists the exports that begin a session.
+claim never uses Server.sign_out except [sessions.sign_out]
+claim never uses account.sign_in except [sessions.sign_in]
+claim never uses account.join except [sessions.join]
 
 // The page's settings, which an ordinary app leaves as they are.
 const config = site.Config {}

@@ -7,6 +7,7 @@ import widgets/tooltips
 import ../../src/account
 import ../../src/guests
 import ./how_to_play { HowToPlay }
+import ./sessions
 import ./sign_in { SignInAgain }
 import ./slice_art { SliceArt }
 import ./sounds
@@ -52,7 +53,7 @@ pub view DinerLayout(children: view()) in Layout {
       class="ghost icon"
       aria-label="Sign out"
       data-tip="Sign out"
-      on.click={await sign_out(@is_guest)}
+      on.click={await sessions.sign_out(@is_guest)}
     >
       <Icon name={icons.log_out}/>
     </button>
@@ -71,19 +72,6 @@ pub view DinerLayout(children: view()) in Layout {
   <dialog.ConfirmDialog/>
   <toasts.ToastList/>
   <tooltips.Tooltips/>
-}
-
-fn sign_out(is_guest: Bool) {
-  detail = "A guest has no password, so you won't be able to get back to your games."
-  if not is_guest
-      or await dialog.confirm(
-        "Sign out?",
-        detail: detail,
-        accept: "Sign out for good",
-        is_destructive: true,
-      ) {
-    Server.sign_out("/")
-  }
 }
 
 // An input and its label. If what's typed is refused, Stet puts the reason after the label, inside

@@ -3,6 +3,7 @@ import calls
 import ../../share/joining { anyone_may_join }
 import ../../src/account
 import ./layout { Field }
+import ./sessions
 
 pub view SignInForm() {
   var is_joining = false
@@ -12,7 +13,7 @@ pub view SignInForm() {
     if @is_joining {
       <JoinForm/>
     } else {
-      <form on.submit={await Server.account.sign_in(form)}>
+      <form on.submit={await sessions.sign_in(form)}>
         <Field label="Email" name="email" type="email" required autocomplete="username"/>
         <Field
           label="Password"
@@ -41,7 +42,7 @@ view JoinForm() {
   action join(name: account.UserName, email: Text, password: Text, code: Text?) {
     skip if running
 
-    await Server.account.join(name, email, password, code) catch error {
+    is_sent = await sessions.join(name, email, password, code) catch error {
       if error.kind is :uncertain and code is not none {
         fail calls.invalid("Your account may have been created. If you can't sign in, try again.")
       }
@@ -49,7 +50,7 @@ view JoinForm() {
       fail error
     }
 
-    if code is none { @needs_code = true }
+    if is_sent and code is none { @needs_code = true }
   }
 
   <form on.submit={join(form)}>
