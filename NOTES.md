@@ -31,6 +31,7 @@ Who may see what
 Who may do what
 - Anyone who is signed in can host a booth, or take a free seat at one whose code they have. Nobody is seated by someone else.
 - Only the host fills the windows, sets the house rules, seats a regular, removes another player, starts the game or closes the booth.
+- Nothing that a guest does on the page loses them their games, unless they've been warned and have agreed.
 - Staff and admins look after accounts, and have no powers in a game. But a player whom they disable misses their turns.
 
 ## Other rules
@@ -58,3 +59,4 @@ Who may do what
 - A page plays one move's sound at a time. If more than six are waiting, it plays only the last six. The log has them all.
 - The staff's list shows 100 people at a time, with accounts before guests, and each in the order that they joined. Someone who is invited counts as an account. A page number past the end shows the last page.
 - Anyone can play as a guest, by giving a name. Guests are kept, up to 100,000. A guest who signs out can't get back to their games, and those don't move to an account.
+- A guest is asked first if they sign out, sign in, create an account or press "Sign in with it", in any of that browser's tabs. Agreeing signs them out at once, except that a sign-in with the wrong password leaves them as they were. If the page can't find out whether there's a guest, it doesn't go on.

@@ -103,7 +103,8 @@ type Way = sign_out | sign_in | ask_to_join | finish_joining | invitation | pass
 
 // Takes a tab to just before the press that would end a sign-in, and returns that button's label.
 fn get_ready_to(way: Way, tab: BrowserTab) -> Text {
-  (_, since) = (joined("ann"), checkpoint())
+  _ = joined("ann")
+  since = checkpoint()
   match way {
     :sign_out => return "Sign out"
     :sign_in => {
@@ -158,9 +159,23 @@ test "whatever a guest presses in another tab, they lose their games only if the
     expect other.is_visible(warning) and is_still_host(guest)
     other.click(answer)
     wait(5s)
+    expect is_still_host(guest) == (answer == "Cancel")
+  })
+}
 
-    // Asking to join only mails a code.
-    expect is_still_host(guest) == (answer == "Cancel" or way is :ask_to_join)
+test "a guest who agrees goes on into the account, and is asked only once" {
+  way = each(Way.sign_in, Way.ask_to_join, Way.finish_joining)
+  play(() => {
+    other = open_tab("/")
+    (button, _, since) = (get_ready_to(way, other), hosting_as_guest(), checkpoint())
+    other.click(button)
+    other.click("Sign out for good")
+    if way is :ask_to_join {
+      other.type("Code", mailed_code("bo", since))
+      other.click("Join")
+    }
+
+    expect other.attribute("Your account", "data-tip") == if way is :sign_in { "ann" } else { "bo" }
   })
 }
 

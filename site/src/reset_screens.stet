@@ -2,6 +2,7 @@
 import router
 import ../../src/reset
 import ./layout { Field, FormLayout }
+import ./sessions
 
 view ForgotPassword() at "/forgot-password" in FormLayout {
   var is_sent = false
@@ -36,7 +37,13 @@ view ChoosePassword() at "/reset" in FormLayout {
   if @is_set and router.fragment().is_empty() {
     <p role="status">"Your password has been set."</p>
     // Someone else may be signed in on this browser.
-    <button class="primary" autofocus on.click={Server.sign_out("/")}>"Sign in with it"</button>
+    <button
+      class="primary"
+      autofocus
+      on.click={await sessions.sign_out(await sessions.has_guest())}
+    >
+      "Sign in with it"
+    </button>
   } else {
     <form
       class="card"
