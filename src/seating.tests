@@ -155,6 +155,15 @@ test "a stray space or an invisible mark doesn't make a name a different one" {
   })
 }
 
+test "an empty Braille cell is a space, and one with dots is a letter" {
+  play(() => {
+    in_braille = "\u{2801}\u{281d}\u{281d}"
+    (mary, guests) =
+      (guest_named("Mary Ann"), ["Mary\u{2800}Ann", in_braille].map(name => guest_named(name)))
+    expect names(mary, booth_with(mary, guests)) == ["Mary Ann", "Mary Ann (2)", in_braille]
+  })
+}
+
 // These are the spaces, the line breaks, the controls and the marks that set a direction.
 const unseen_ranges = [
   (0, 0x20), (0x7f, 0xa0), (0x61c, 0x61c), (0x2000, 0x200a), (0x200e, 0x200f), (0x2028, 0x202f),
