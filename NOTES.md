@@ -43,7 +43,7 @@ Who may do what
 - A player whom the host removes can't come back to that booth with the same account, or as the same guest. They can as a new guest.
 - Nobody can be in more than 20 unfinished booths. A match counts once, and until it ends, even in a break or if you've given up.
 - A booth waits until its host starts or closes it.
-- Players who share a name are numbered, as in "Ann (2)", and so is one called "You". Case, spacing and invisible characters don't make a name different, and a name with nothing visible in it is shown as "Someone".
+- Players who share a name are numbered, as in "Ann (2)", and so is one called "You". Case, spacing and invisible characters don't make a name different, and a name with nothing visible in it is shown as "Someone". The empty Braille cell, U+2800, counts as a space, even in a name that was saved earlier.
 - Each turn has a time limit, which the host chooses. Missing it costs a coin. The third miss in a row, and each later one, costs that wall's purse, but the player is still dealt in on the next. A run of misses carries on across walls, and only a drop or a peek ends it. A third miss that an earlier release saved is still in the log as leaving.
 - When the server starts, a person's turn that is already overdue begins again, with its whole time limit. That isn't a move or a miss, and doesn't clear their run of misses. A turn that still has time keeps its deadline, an overdue regular just moves, and an overdue break ends, with a whole turn for whoever plays first.
 - Giving up leaves the whole match. The player loses their coins, gets no more, and keeps their points, which can still win. It takes coins in their purse or a wall that's still to come. Doing it in a break leaves the finished wall and its log as they were. Whoever remains plays on, even alone.

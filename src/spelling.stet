@@ -6,7 +6,7 @@ pub fn legible(name: Str) -> Text {
   var kept = ""
   for char in name.chars {
     if sets_direction(char) { continue }
-    kept.push_char(if unicode.category(char) is :control { ' ' } else { char })
+    kept.push_char(if counts_as_space(char) { ' ' } else { char })
   }
 
   if key(kept).is_empty() { "Someone" } else { unicode.words(kept).join(" ") }
@@ -15,6 +15,9 @@ pub fn legible(name: Str) -> Text {
 expect legible("Mary\n\u{a0}Ann ") == "Mary Ann"
 expect legible(each("\u{3164}", "\u{202e}", "\u{1}")) == "Someone"
 expect legible("\u{1f469}\u{200d}\u{1f373} Zo\u{eb}") == "\u{1f469}\u{200d}\u{1f373} Zo\u{eb}"
+
+// Unicode calls the empty Braille cell a symbol, but it's drawn as a gap.
+fn counts_as_space(char: Char) -> Bool { unicode.category(char) is :control or char == '\u{2800}' }
 
 fn sets_direction(char: Char) -> Bool {
   Int(char) is 0x61c | 0x200e | 0x200f | 0x202a..=0x202e | 0x2066..=0x2069
