@@ -101,6 +101,28 @@ test "a story is opened and closed by the keyboard, which goes back to its windo
   })
 }
 
+test "Escape closes a story after Ready, and first closes any dialog that's over it" {
+  play(() => {
+    party = match_in_break()
+    ann = tab_at(party, 0)
+    ann.click("Window 2")
+    ann.click("Ready")
+    ann.press("escape")
+    expect story(ann).is_empty() and party.round(0).awaited == [1]
+
+    told = story_of(ann, 2)
+    ann.click("How to play")
+    ann.press("escape")
+    wait(1s)
+    expect not ann.is_visible("Got it") and story(ann) == told
+    ann.press("escape")
+    expect story(ann).is_empty()
+    before = ann.screen()
+    ann.press("escape")
+    expect ann.screen() == before
+  })
+}
+
 test "reading a story in a break changes nothing, and it closes when the next wall begins" {
   play(() => {
     party = match_in_break()
