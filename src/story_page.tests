@@ -123,6 +123,51 @@ test "Escape closes a story after Ready, and first closes any dialog that's over
   })
 }
 
+// Twenty presses of Tab go all round the page. A control's tooltip appears in the wait.
+test "Escape closes a story wherever the focus and the pointer are" {
+  set_time_limit(2m)
+  is_in_break = each(true, false)
+  play(() => {
+    ann = tab_at(if is_in_break { match_in_break() } else { finished_game() }, 0)
+    for tabs in 0..20 {
+      ann.press_in("Window 2", "enter")
+      for _ in 0..tabs { ann.press("tab") }
+      expect_escape_to_close_story(ann)
+    }
+
+    ann.click("Window 2")
+    ann.click(css("h1"))
+    expect_escape_to_close_story(ann)
+
+    ann.click("Window 2")
+    ann.click("Window 3")
+    ann.hover("Mute")
+    expect_escape_to_close_story(ann)
+    expect ann.is_focused("Window 3")
+  })
+}
+
+fn expect_escape_to_close_story(tab: BrowserTab) {
+  wait(1s)
+  expect not story(tab).is_empty()
+  tab.press("escape")
+  expect story(tab).is_empty()
+}
+
+test "Escape closes only the dialog that's over a story, even if it's held down" {
+  button = each("How to play", "Leave the match")
+  play(() => {
+    ann = tab_at(match_in_break(), 0)
+    ann.click("Window 2")
+    ann.press_in(button, "enter")
+    ann.key_down("escape")
+    ann.key_repeat("escape")
+    ann.key_up("escape")
+    expect ann.count(css("dialog[open]")) == 0
+    expect_escape_to_close_story(ann)
+  })
+}
+
 test "reading a story in a break changes nothing, and it closes when the next wall begins" {
   play(() => {
     party = match_in_break()
