@@ -49,7 +49,7 @@ Who may do what
 - Giving up leaves the whole match. The player loses their coins, gets no more, and keeps their points, which can still win. It takes coins in their purse or a wall that's still to come. Doing it in a break leaves the finished wall and its log as they were. Whoever remains plays on, even alone.
 - Unless the host chooses a number, each wall's purses are equal shares of a quarter more coins than that wall costs, counting every seat. Unspent coins don't carry over.
 - The standings give the points of each wall that was played, and the total. The best come first, with ties in seat order, and the winners are marked at the end. In a game of one wall, the plates are the standings.
-- On a finished wall, choosing a window opens its story: in a break, at the end or when looking back. It has the reader's own drops and peeks there, and everyone's drops if the slice was taken, oldest first. One story is open at a time. It closes by its button or Escape, when another wall is shown, or when the next one begins, which also takes its reader back to the top of the page.
+- On a finished wall, choosing a window opens its story: in a break, at the end or when looking back. It has the reader's own drops and peeks there, and everyone's drops if the slice was taken, oldest first. One story is open at a time. It closes by its button or Escape, when another wall is shown, or when the next one begins, which also takes its reader back to the top of the page. Escape works wherever the focus is, and moves it to the story's window, but if a dialog is open it closes only that.
 - A drop in a story says how full it left the window. If that window never opened, the story says that anyone else's moves are secret, and a total may be a range, as in "making 2–4 of 5". That's worked out like the range under the window, and narrowed by the reader's peeks, even later ones.
 - Where a lobby of several walls is one column wide, as on a phone, the players, the house rules and the button to leave or close the booth come before wall 1. The house rules give each wall's coins in order, or one number if they're all the same.
 - The list of open games has those where it's your turn first, and then the breaks that await you. A finished match has one row, with the slices and points of all its walls.

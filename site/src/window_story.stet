@@ -1,4 +1,5 @@
 // The story of one window on a finished wall.
+import browser
 import icons { Icon }
 import ../../share/notebook
 import ../../share/pie { Slot }
@@ -8,13 +9,12 @@ import ./narration
 pub view WindowStory(round: Round, slot: Slot, on.close) {
   live lines = notebook.story(round.sight, slot)
 
-  <section
-    id="story"
-    class="story card stack"
-    aria-labelledby="story-title"
-    tabindex="-1"
-    on.keydown.escape={on.close()}
-  >
+  // This hears a key before anything else does, since a tooltip would keep Escape for itself.
+  task close_on_escape {
+    window.on_keydown(press => if is_escape_from_story(press) { on.close() }, capture: true)
+  }
+
+  <section id="story" class="story card stack" aria-labelledby="story-title" tabindex="-1">
     <div class="row">
       <h2 id="story-title">{narration.window_name(round.sight, slot)}</h2>
       <button class="ghost icon small end" aria-label="Close the story" on.click={on.close()}>
@@ -36,4 +36,9 @@ pub view WindowStory(round: Round, slot: Slot, on.close) {
       <p class="muted">"It never opened, so anyone else's moves here stay secret."</p>
     }
   </section>
+}
+
+// Escape is for a dialog if one is open, and holding it down there mustn't close the story too.
+fn is_escape_from_story(press: KeyboardEvent) -> Bool {
+  press.key == "Escape" and not press.repeat and document.query_selector("dialog[open]") is none
 }
