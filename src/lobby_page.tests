@@ -7,7 +7,7 @@ import ./game_page { tab_at }
 import ./hosting { set_wall_count }
 import ./main { play }
 import ./playing { Party, stock, stock_sample_wall }
-import ./seating { booth_with, lobby, starting }
+import ./seating { booth_with, guest_named, lobby, starting }
 
 with scenarios, test_tabs
 
@@ -130,6 +130,17 @@ test "the host seats a regular, removes a player and closes the booth" {
     host.click("Close it")
     wait(1s)
     expect host.address() == "/" and friend.has_text(css("h1"), "There's no booth with that code")
+  })
+}
+
+test "Remove says that a player could come back as a new guest" {
+  play(() => {
+    ann = joined("ann")
+    host = ann.open_tab("/booth/{booth_with(ann, [guest_named("Bo")])}")
+    host.click("Remove Bo")
+    expect host.is_visible(
+      "They can't come back with the same account or as the same guest, but the booth's code will still let them in as a new guest."
+    )
   })
 }
 
