@@ -2,7 +2,7 @@
 import test_tabs { BrowserTab, css, open_tab }
 import server/scenarios { wait }
 import ../share/pie { Price, Slice, Wall }
-import ./account { join_by_form, joined }
+import ./account { join_by_form, joined, signed_in }
 import ./game_page { tab_at }
 import ./hosting { set_wall_count }
 import ./main { play }
@@ -141,6 +141,34 @@ test "Remove says that a player could come back as a new guest" {
     expect host.is_visible(
       "They can't come back with the same account or as the same guest, but the booth's code will still let them in as a new guest."
     )
+  })
+}
+
+test "what Remove says of each way to come back is what then happens" {
+  way = each("with the same account", "as the same guest", "as a new guest")
+  play(() => {
+    ann = joined("ann")
+    bo = if way == "with the same account" { joined("Bo") } else { guest_named("Bo") }
+    address: Text = "/booth/{booth_with(ann, [bo])}"
+    host = ann.open_tab(address)
+    host.click("Remove Bo")
+    question = copy host.texts(css("dialog"))[0]
+    (barred, allowed) = question.cut_text(", but ")
+    host.click("Remove")
+
+    returning = match way {
+      "with the same account" => signed_in("Bo")
+      "as the same guest" => bo
+      else => guest_named("Bo")
+    }
+
+    tab = returning.open_tab(address)
+    if tab.is_visible("The host has removed you from this booth.") {
+      expect barred.contains(way)
+    } else {
+      tab.click("Take a seat")
+      expect tab.texts(css(".seats .name")) == ["ann", "Bo"] and allowed?.contains(way) == true
+    }
   })
 }
 
