@@ -116,7 +116,7 @@ view SeatRow(code: Str, diner: Diner, may_remove: Bool) {
 }
 
 fn remove(code: Str, diner: Diner) {
-  detail = "They won't be able to come back to this booth."
+  detail = "They can't come back with the same account or as the same guest, but the booth's code will still let them in as a new guest."
   if diner.is_regular
       or await dialog.confirm(
         "Remove {diner.name}?",
