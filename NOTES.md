@@ -1,8 +1,5 @@
 # Notes
 
-## Open questions
-- Should a window's story tell more than its reader may see? The ticket asks for the moves made there, and how full each drop left it. But other players' peeks, and their drops into a window that never opens, stay secret after the game, and a true total would give those drops away. Secrecy is kept, so a story leaves those moves out, and gives a range where the total depends on them.
-
 ## Rules that always hold
 Playing
 - A game is a match of one to six walls, which are played in order.
@@ -23,7 +20,7 @@ Playing
 Who may see what
 - A player sees their own drops and peeks, how many coins everyone has dropped, and every purse and plate.
 - Nobody sees which window another player chose unless it has opened. That includes the host, the staff and the house's regulars.
-- An open door shows every drop that went into it. Where someone peeked, and their drops into a window that never opens, stay secret even after that wall and the game.
+- An open door shows every drop that went into it. Where someone peeked, and their drops into a window that never opens, stay secret even after that wall and the game. A window's story never tells more than its reader may see.
 - A hidden tab learns nothing that a visible one wouldn't, and wins its player no more time.
 - No sound depends on which window was chosen, since friends may be in the same room.
 - Someone who has a booth's code sees its slices and who is waiting there. Once its game starts, only its players see any of it.
