@@ -20,7 +20,7 @@ pub fn join(name: account.UserName, email: Text, password: Text, code: Text?) ->
   if await has_guest() {
     if not await agrees_to_lose_games(question_for_account) { return false }
 
-    // The server lets no guest join, and `Server.sign_out` would reload the page and empty its form.
+    // The server lets no guest join, and `Server.sign_out` would reload and so empty the form.
     await ByCookie.sign_out()
   }
 
