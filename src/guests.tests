@@ -85,6 +85,16 @@ test "a guest who signs in from a second welcome tab is warned, and stays the ho
   })
 }
 
+test "a guest who agrees to sign out, but gives the wrong password, stays the host" {
+  play(() => {
+    (_, second) = (joined("ann"), open_tab("/"))
+    first = hosting_as_guest()
+    sign_in_by_form(second, "ann", "a-wrong-one")
+    second.click("Sign out for good")
+    expect second.is_visible("Those details don't match an account.") and is_still_host(first)
+  })
+}
+
 test "a reset link leads to the sign-in form with no warning, if no guest is signed in" {
   is_signed_in = each(false, true)
   play(() => {

@@ -8,7 +8,7 @@ import ./account { joined }
 import ./game_page { tab_at, take_turn }
 import ./main { play }
 import ./match_play { get_ready, match_at, party_in_break, plain_party, take_numbers }
-import ./playing
+import ./playing { Party }
 
 with scenarios, test_tabs
 
@@ -216,5 +216,79 @@ test "a plate with one point has 1 pt, at the booth and on the first screen" {
     expect ann.texts(css(".plates p")) == ["2 pts", "1 pt", "0 pts"]
     ann.visit("/")
     expect ann.texts(css(".stats dd")) == ["0", "1", "1 pt"]
+  })
+}
+
+// ## Looking back while the match goes on
+
+// Returns Ann's tab, which shows the first of three walls in the break after the second.
+fn looking_back_in_second_break(party: Party) -> BrowserTab {
+  take_numbers(party, [1, 4])
+  get_ready(party, [0, 1])
+  take_numbers(party, [2, 6])
+  ann = tab_at(party, 0)
+  show_wall(ann, 1)
+  ann
+}
+
+fn show_wall(tab: BrowserTab, number: Int) { tab.click(css("[role=tab]", text: "Wall {number}")) }
+
+test "looking back in a break shows that wall's plates, with the whole match's totals" {
+  play(() => {
+    ann = looking_back_in_second_break(plain_party(3, ["Ann", "Bo"], coins: 1))
+    expect ann.texts(css("h1")) == ["Ready for wall 3?"]
+    expect standings(ann) == ["Bo 1 6 7", "You 4 2 6"]
+    expect ann.is_visible("Plates on wall 1") and ann.texts(css(".score")) == ["4", "1"]
+    expect ann.texts(css(".in-all")) == ["6 in all", "7 in all"]
+
+    ann.click("Ready")
+    expect ann.is_visible("Waiting for Bo.") and ann.is_visible("Plates on wall 1")
+    expect ann.texts(css(".window.open .plaque b")) == ["1", "4"]
+  })
+}
+
+test "a story stays open if its own wall's tab is chosen again, and closes for another's" {
+  play(() => {
+    ann = looking_back_in_second_break(plain_party(3, ["Ann", "Bo"], coins: 1))
+    ann.click("Ready")
+    ann.click("Window 4")
+    told: List<Text> = ["You dropped 1 coin, making 1 of 1, and took it."]
+    expect ann.texts(css(".story li")) == told
+    show_wall(ann, 1)
+    expect ann.texts(css(".story li")) == told
+    show_wall(ann, 2)
+    expect ann.count(css(".story")) == 0
+  })
+}
+
+test "a pick outlasts looking back, unless a rival takes that slice meanwhile" {
+  (taken, prompt) = each((5, "Choose a window"), (3, "No. 5 Apple"))
+  play(() => {
+    party = plain_party(3, ["Ann", "Bo"], coins: 1)
+    ann = looking_back_in_second_break(party)
+    get_ready(party, [0, 1])
+    wait(2s)
+    expect ann.texts(css("h1")) == ["Bo's turn"]
+    ann.click("Window 5")
+    show_wall(ann, 1)
+    take_numbers(party, [taken])
+    wait(2s)
+    expect ann.texts(css("h1")) == ["Your turn"] and ann.is_visible("Plates on wall 1")
+    expect not ann.is_visible("Drop 1") and not ann.is_visible("Peek for 1")
+
+    show_wall(ann, 3)
+    expect ann.texts(css(".prompt")) == [prompt] and ann.is_disabled("Drop 1") == (taken == 5)
+  })
+}
+
+test "the question about leaving stays open as the next wall begins, and still counts" {
+  play(() => {
+    party = party_in_break()
+    bo = tab_at(party, 1)
+    bo.click("Leave the match")
+    get_ready(party, [0, 1])
+    wait(2s)
+    bo.click("Leave")
+    expect party.round(1).left == [1] and party.sight(1).purses == [9, 0]
   })
 }

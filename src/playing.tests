@@ -9,6 +9,7 @@ import ./account { joined, signed_in }
 import ./booths { Round }
 import ./hosting
 import ./main { play }
+import ./match_play { get_ready, plain_party }
 import ./seating { booth_with, lobby, starting }
 
 with scenarios
@@ -145,5 +146,43 @@ test "the coins are still in their windows after a restart" {
     start([])
     party.take_turns([:drop(0, 1)])
     expect party.sight(1).takers[0] == 0
+  })
+}
+
+test "a move, a Ready and giving up are refused alike before the start, and without a seat" {
+  play(() => {
+    (ann, bo, cy) = (joined("Ann"), joined("Bo"), joined("Cy"))
+    code = booth_with(ann, [bo])
+    requests = [
+      Server.playing.take_turn(code, 0, 0, :drop(0, 1)),
+      Server.playing.press_ready(code, 0),
+      Server.playing.give_up(code),
+    ]
+    for request in requests {
+      expect bo.send(request) fails e and e.message == "The game hasn't started yet."
+      expect cy.send(request) fails e and e.message == "You don't have a seat at this booth."
+    }
+
+    ann.send(starting(ann, code))
+    for request in requests {
+      expect cy.send(request) fails e
+        and e.message == "There's no booth with that code, or its game has started without you."
+    }
+  })
+}
+
+test "a move is refused in a break and at the end, and the refusal says which it is" {
+  play(() => {
+    party = plain_party(2, ["ann", "bo"], coins: 1)
+    for (wall_index, reason) in [(0, "This wall is over."), (1, "This game is over.")] {
+      party.take_turns([:peek(0), :peek(0)])
+      late = Server.playing.take_turn(party.code, wall_index, 2, :peek(0))
+      expect party.players[0].send(late) fails e and e.message == reason
+      if wall_index == 0 { get_ready(party, [0, 1]) }
+    }
+
+    for request in [Server.playing.press_ready(party.code, 1), Server.playing.give_up(party.code)] {
+      expect party.players[0].send(request) fails e and e.message == "This game is over."
+    }
   })
 }

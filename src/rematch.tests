@@ -136,3 +136,22 @@ test "a rematch is no way back for someone whom its host has removed" {
     expect lobby(bo, bo.send(again)).diners.map(diner => diner.name) == ["ann"]
   })
 }
+
+test "someone whom a rematch has started without can host another, and that one goes on"
+    with test_tabs {
+  play(() => {
+    party = finished_party()
+    (ann, bo, again) = (party.players[0], party.players[1], Server.rematch.join(party.code))
+    next = Party { code: ann.send(again), players: [ann, bo] }
+    _ = bo.send(again)
+    cy = tab_at(party, 2)
+    expect cy.texts(css(".finale button")) == ["Join ann's rematch"]
+
+    ann.send(starting(ann, next.code))
+    wait(2s)
+    cy.click("Play again")
+    expect cy.texts(css("h1")) == ["cy's booth"] and cy.texts(css(".seats .name")) == ["cy"]
+    next.take_turns([:peek(0)])
+    expect next.sight(0).purses == [5, 4]
+  })
+}
