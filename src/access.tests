@@ -4,18 +4,18 @@ import server/request_search
 import server/scenarios { TestClient, anonymous, wait }
 import server/two_worlds
 import ../share/house_rules { HouseRules }
-import ../share/pie { Slice, sample_wall }
+import ../share/pie { Slice, plain_wall, sample_wall }
 import ../share/turns { Choice }
-import ./account { joined, signed_in }
-import ./main { play }
-import ./match_play { get_ready, match_at }
-import ./matches { plain_wall }
-import ./people { invited }
-import ./playing { Party, party_with }
-import ./seating { booth_with, lobby, starting }
 import ./hosting
+import ./main { play }
 import ./my_games
+import ./people
+import ./playing
 import ./rematch
+import ./seating
+import ./helpers/lobbies { booth_with, lobby, starting }
+import ./helpers/parties { Party, get_ready, match_at, party_with }
+import ./helpers/users { invited, joined, signed_in }
 
 // This fails if a user can see or change what's another's, or use what's only for staff. It finds
 // each export by itself.

@@ -1,5 +1,5 @@
 import ../share/pie { Slice, Slot, sample_wall }
-import ./matches { plain_match, plain_wall, take_slices }
+import ./helpers/offline { booth_in_break }
 
 test "a stamp stays the same only if every slice and house rule does" (
   slot: Slot,
@@ -29,19 +29,6 @@ test "a stamp stays the same only if every slice and house rule does" (
 }
 
 // ## Breaks
-
-// A match that has just finished its plain wall, and has the sample wall to come.
-pub fn booth_in_break(players: Players) -> Booth {
-  var contest = plain_match(2, players.size, coins: 9)
-  take_slices(edit contest, [0, 1, 2, 3, 4, 5])
-  Booth {
-    host_id: "ann",
-    walls: [plain_wall(), sample_wall()],
-    players,
-    contest,
-    since: Moment.epoch(),
-  }
-}
 
 test "a break awaits each person who's still in, and the last of them begins the next wall" {
   var booth = booth_in_break([:person("ann"), :regular(:gus), :person("bo"), :person("cy")])

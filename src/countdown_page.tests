@@ -3,7 +3,8 @@ import test_server { NetworkMode }
 import test_tabs { BrowserTab, css }
 import server/scenarios { wait }
 import ./main { play }
-import ./playing { Party, party_of }
+import ./playing
+import ./helpers/parties { Party, party_of }
 
 with scenarios, test_tabs
 

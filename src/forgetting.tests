@@ -4,14 +4,14 @@ import random
 import test_tabs { css }
 import server/scenarios { TestClient, wait }
 import ../share/house_rules { HouseRules }
-import ./account { joined }
 import ./booths
 import ./hosting
 import ./main { play }
-import ./my_games { listed, saved_codes }
-import ./outages { party_at }
-import ./playing { Party, party_with }
-import ./seating { booth_with, starting }
+import ./playing
+import ./helpers/lobbies { booth_with, starting }
+import ./helpers/parties { party_at, party_with }
+import ./helpers/server { listed, saved_codes }
+import ./helpers/users { joined }
 
 with scenarios
 

@@ -2,15 +2,7 @@ import random
 import ../share/notebook { Estimate }
 import ../share/pie { Slice, sample_wall }
 import ./regulars
-
-pub fn new_game(players: Int, coins: StartingCoins = 12) -> Game {
-  Game(sample_wall(), players, coins, 0)
-}
-
-// Makes each choice for whoever's turn it is.
-pub fn take_turns(edit game: Game, choices: [Choice]) {
-  for choice in choices { game.play(game.turn else panic("the game is over"), choice) }
-}
+import ./helpers/offline { new_game, take_turns }
 
 test "the drop that meets the price takes the slice that others paid for" {
   var game = new_game(3)

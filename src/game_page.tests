@@ -1,34 +1,14 @@
 // Playing through the page. Every figure here was worked out by hand from the sample wall.
-import test_tabs { BrowserTab, css }
+import test_tabs { css }
 import server/scenarios { wait }
 import ../share/sight { Action, Event, Glimpse }
 import ../site/src/steady_timer { Ticker }
 import ./main { play }
-import ./playing { Party, party_of, party_with }
-import ./seating { guest_named }
-
-// A scene's hidden tab keeps its own timers. test/hidden_tab.py has one that doesn't.
-pub data IdleTicker {}
-
-pub IdleTicker is Ticker {
-  fn run(self) -> Ticker.run { :ok }
-}
+import ./helpers/parties { party_of, party_with }
+import ./helpers/tabs { IdleTicker, tab_at, take_turn }
+import ./helpers/users { guest_named }
 
 with scenarios, test_tabs, Ticker = IdleTicker {}
-
-// The tab is muted, since sound needs Chromium, which is slow.
-pub fn tab_at(party: Party, seat: Int) -> BrowserTab {
-  tab = party.players[seat].open_tab("/")
-  tab.click("Mute")
-  tab.visit("/booth/{party.code}")
-  tab
-}
-
-pub fn take_turn(tab: BrowserTab, window: Int, button: Str) {
-  tab.click("Window {window}")
-  tab.click(button)
-  wait(2s)
-}
 
 test "three friends pay for a slice, and each sees only their own side of it" {
   play(() => {

@@ -1,11 +1,11 @@
 import test_tabs { BrowserTab, css, open_tab }
 import server/scenarios { anonymous, becomes_true, checkpoint, wait }
-import ./account { joined, mailed_code, sign_in_by_form, signed_in }
-import ./game_page { take_turn }
 import ./main { play }
 import ./people
 import ./reset
-import ./seating { booth_with, starting }
+import ./helpers/lobbies { booth_with, starting }
+import ./helpers/tabs { take_turn }
+import ./helpers/users { joined, mailed_code, sign_in_by_form, signed_in }
 
 with scenarios, test_tabs
 

@@ -1,8 +1,7 @@
-import server/scenarios { TestClient, anonymous, kill, start }
-import ../share/pie { WallCount }
-import ./account { joined }
+import server/scenarios { anonymous, kill, start }
 import ./main { play }
-import ./seating { booth_with, lobby, starting }
+import ./helpers/lobbies { booth_with, lobby, set_wall_count, starting }
+import ./helpers/users { joined }
 
 with scenarios
 
@@ -64,11 +63,6 @@ test "a game doesn't start with a wall or house rules that weren't on the host's
     expect ann.send(from_old_screen) fails e and e.message.contains("just changed")
     ann.send(starting(ann, code))
   })
-}
-
-pub fn set_wall_count(host: TestClient, code: Str, wall_count: WallCount) {
-  rules = lobby(host, code).rules
-  _ = host.send(Server.hosting.set_rules(code, Edit.of(rules, HouseRules { ..rules, wall_count })))
 }
 
 test "the host can't fill a wall that has been dropped, or ask for 0 walls or 7" {

@@ -3,11 +3,12 @@ import tasks
 import server/scenarios { wait }
 import ../share/house_rules { HouseRules, Pace }
 import ../share/sight { Event }
-import ./account { joined }
 import ./hosting
 import ./main { play }
-import ./playing { Party, party_of }
-import ./seating { booth_with, lobby, starting }
+import ./playing
+import ./helpers/lobbies { booth_with, lobby, starting }
+import ./helpers/parties { Party, party_of }
+import ./helpers/users { joined }
 
 with scenarios
 

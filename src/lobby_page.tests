@@ -1,13 +1,13 @@
 // Setting up a game through the page.
 import test_tabs { BrowserTab, css, open_tab }
 import server/scenarios { wait }
-import ../share/pie { Price, Slice, Wall }
-import ./account { join_by_form, joined, signed_in }
-import ./game_page { tab_at }
-import ./hosting { set_wall_count }
+import ../share/pie { wall_priced }
+import ./hosting
 import ./main { play }
-import ./playing { Party, stock, stock_sample_wall }
-import ./seating { booth_with, guest_named, lobby, starting }
+import ./helpers/lobbies { booth_with, lobby, set_wall_count, starting, stock, stock_sample_wall }
+import ./helpers/parties { Party }
+import ./helpers/tabs { tab_at }
+import ./helpers/users { guest_named, join_by_form, joined, signed_in }
 
 with scenarios, test_tabs
 
@@ -205,10 +205,6 @@ test "regulars fill a booth, share its coins, and play with no clock" {
     host.click("Start the game")
     expect host.texts(css("h1")) == ["Mabel's turn"] and host.count(css(".countdown")) == 0
   })
-}
-
-pub fn wall_priced(prices: [Price]) -> Wall {
-  prices.map(price => Slice { flavor: :apple, price, points: 5 })
 }
 
 fn choose_walls(tab: BrowserTab, count: Int) {

@@ -1,7 +1,7 @@
 // Scenes run the real main on a simulated network, disk and clock.
 import server/scenarios
-import ./account { joined }      // so that stet eval has it
-import ./playing { party_with }  // so that stet eval has it
+import ./helpers/parties { party_with }  // so that stet eval has it
+import ./helpers/users { joined }        // so that stet eval has it
 
 // Starts the server and runs a scene.
 pub fn play(files: [(Str, [u8])] = [], scene: fn()) {

@@ -1,14 +1,14 @@
 // A match through the page. On a plain wall, each slice costs a coin and is worth its own number.
 import test_tabs { BrowserTab, css }
 import server/scenarios { wait }
-import ./seating { lobby }
-import ./matches { plain_wall }
-import ../share/pie { sample_wall }
-import ./account { joined }
-import ./game_page { tab_at, take_turn }
+import ../share/pie { plain_wall, sample_wall }
 import ./main { play }
-import ./match_play { get_ready, match_at, party_in_break, plain_party, take_numbers }
-import ./playing { Party }
+import ./playing
+import ./helpers/lobbies { lobby }
+import ./helpers/parties { Party, get_ready, match_at, plain_party, take_numbers }
+import ./helpers/positions { party_in_break }
+import ./helpers/tabs { tab_at, take_turn }
+import ./helpers/users { joined }
 
 with scenarios, test_tabs
 

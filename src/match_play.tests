@@ -1,59 +1,21 @@
 // Matches of several walls, played by the server's calls.
 import calls { Edit }
 import tasks
-import server/scenarios { TestClient, wait }
-import ../share/house_rules { HouseRules, Pace }
-import ../share/pie { Slot, Wall, WallCount }
-import ../share/sight { Action, Event, Glimpse }
-import ../share/turns { Choice, StartingCoins }
-import ./account { joined }
+import server/scenarios { wait }
+import ../share/house_rules { HouseRules }
+import ../share/pie { wall_priced }
+import ../share/sight { Event }
+import ../share/turns { Choice }
 import ./hosting
-import ./lobby_page { wall_priced }
 import ./main { play }
-import ./matches { plain_wall }
-import ./outages { outage, time_left }
-import ./playing { Party, stock }
-import ./seating { booth_with, starting }
+import ./playing
+import ./helpers/lobbies { booth_with, starting }
+import ./helpers/parties { Party, get_ready, match_at, plain_party, take_numbers, time_left }
+import ./helpers/positions { party_in_break }
+import ./helpers/server { outage }
+import ./helpers/users { joined }
 
 with scenarios
-
-// The first of `players` is the host.
-pub fn match_at(
-  walls: [Wall],
-  players: [TestClient],
-  coins: StartingCoins?,
-  pace: Pace = :relaxed,
-) -> Party {
-  (host, code) = (players[0], booth_with(players[0], players[1..]))
-  rules = HouseRules { coins_each: coins, pace, wall_count: walls.size }
-  _ = host.send(Server.hosting.set_rules(code, Edit.of(HouseRules {}, rules)))
-  stock(host, code, walls)
-  host.send(starting(host, code))
-  Party { code, players }
-}
-
-pub fn plain_party(wall_count: WallCount, names: [Str], coins: StartingCoins) -> Party {
-  match_at(List.filled(wall_count, plain_wall()), names.map(name => joined(name)), coins)
-}
-
-// Drops a coin in each of these windows, counted from 1, for whoever's turn it is.
-pub fn take_numbers(party: Party, numbers: [Int]) {
-  party.take_turns(numbers.map(number => Choice.drop(number - 1, 1)))
-}
-
-pub fn get_ready(party: Party, seats: [Int]) {
-  for seat in seats {
-    party.players[seat].send(Server.playing.press_ready(party.code, party.round(seat).earlier.size))
-  }
-}
-
-// Bo has 12 points and Ann has 9, after the first of two walls.
-pub fn party_in_break() -> Party {
-  party = plain_party(2, ["ann", "bo"], coins: 9)
-  party.take_turns([:drop(5, 3)])
-  take_numbers(party, [5, 4, 3, 2, 1])
-  party
-}
 
 test "each wall begins with its own slices, and its own share of coins for every seat" {
   play(() => {

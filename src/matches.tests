@@ -1,20 +1,5 @@
-import ../share/pie { Slice, Slot }
-
-// Every window costs a coin, and is worth its own number.
-pub fn plain_wall() -> Wall {
-  List.filled_by(6, slot => Slice { flavor: :apple, price: 1, points: slot + 1 })
-}
-
-pub fn plain_match(wall_count: WallCount, players: Int, coins: StartingCoins) -> Match {
-  Match(wall_count, Game(plain_wall(), players, coins, 1))
-}
-
-// Takes each of these slices for whoever's turn it is.
-pub fn take_slices(edit contest: Match, slots: [Slot]) {
-  for slot in slots {
-    contest.play(contest.current.turn else panic("it's over"), :drop(slot, 1))
-  }
-}
+import ../share/pie { plain_wall }
+import ./helpers/offline { plain_match, take_slices }
 
 test "a match has a break after each wall but the last, and each wall has fresh purses" {
   var contest = plain_match(2, players: 2, coins: 9)

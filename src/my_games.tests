@@ -1,20 +1,15 @@
 import test_tabs { css }
-import server/scenarios { TestClient, stored_rows, wait }
-import ./account { joined }
-import ./hosting { set_wall_count }
+import server/scenarios { wait }
+import ../share/pie { plain_wall }
 import ./main { play }
-import ./match_play { get_ready, match_at, party_in_break, take_numbers }
-import ./matches { plain_wall }
-import ./playing { party_with }
-import ./seating { booth_with }
+import ./playing
+import ./helpers/lobbies { booth_with, set_wall_count }
+import ./helpers/parties { get_ready, match_at, party_with, take_numbers }
+import ./helpers/positions { party_in_break }
+import ./helpers/server { listed }
+import ./helpers/users { joined }
 
 with scenarios, test_tabs
-
-pub fn listed(person: TestClient) -> List<Text> {
-  person.send(Server.my_games.past()).map(game => game.code)
-}
-
-pub fn saved_codes() -> List<Text> { stored_rows("booths").map(row => row.key).sorted() }
 
 test "the first screen lists a person's own games, with their turns first" {
   play(() => {

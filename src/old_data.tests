@@ -7,14 +7,14 @@ import tasks
 import test_tabs { css }
 import server/scenarios { TestClient, as_user, move_clock, start, wait }
 import ../share/sight { Event }
-import ./game_page { tab_at }
-import ./hosting { set_wall_count }
-import ./main { play }
-import ./my_games { listed, saved_codes }
-import ./playing { Party, party_with }
-import ./rematch
-import ./seating { lobby, starting }
 import ./booths { Lobby }
+import ./main { play }
+import ./playing
+import ./rematch
+import ./helpers/lobbies { lobby, set_wall_count, starting }
+import ./helpers/parties { Party, party_with }
+import ./helpers/server { listed, saved_codes }
+import ./helpers/tabs { tab_at }
 
 with scenarios
 

@@ -1,38 +1,18 @@
 // What becomes of a turn while the server is down.
-import calls { Edit }
 import tasks
 import test_tabs { css }
 import server/scenarios { checkpoint, kill, power_loss, send_sigterm, start, wait }
-import ../share/house_rules { HouseRules, Pace }
-import ./account { joined }
-import ./game_page { tab_at }
+import ../share/house_rules { Pace }
+import ./booths
 import ./hosting
 import ./main { play }
-import ./playing { Party }
-import ./seating { booth_with, starting }
-import ./booths
+import ./helpers/lobbies { booth_with, starting }
+import ./helpers/parties { Party, party_at, time_left }
+import ./helpers/server { outage }
+import ./helpers/tabs { tab_at }
+import ./helpers/users { joined }
 
 with scenarios
-
-// Ann and Bo have 9 coins each, and it's Bo's turn.
-pub fn party_at(pace: Pace) -> Party {
-  (ann, bo) = (joined("ann"), joined("bo"))
-  (code, rules) = (booth_with(ann, [bo]), HouseRules { coins_each: 9, pace })
-  _ = ann.send(Server.hosting.set_rules(code, Edit.of(HouseRules {}, rules)))
-  ann.send(starting(ann, code))
-  Party { code, players: [ann, bo] }
-}
-
-pub fn outage(length: Duration) {
-  kill()
-  wait(length)
-  start([])
-}
-
-pub fn time_left(party: Party) -> Duration {
-  (party.round(0).deadline else panic("the game is over"))
-    - party.players[0].send(Server.playing.time())
-}
 
 test "an overdue turn begins again after an outage, and earlier misses still count" with test_tabs {
   play(() => {

@@ -1,65 +1,14 @@
-import calls { Edit }
 import tasks
-import server/scenarios { TestClient, kill, start }
-import ../share/house_rules { HouseRules }
-import ../share/pie { Wall, sample_wall }
-import ../share/sight { Sight }
-import ../share/turns { StartingCoins }
-import ./account { joined, signed_in }
-import ./booths { Round }
+import server/scenarios { kill, start }
+import ./booths
 import ./hosting
 import ./main { play }
-import ./match_play { get_ready, plain_party }
-import ./seating { booth_with, lobby, starting }
+import ./seating
+import ./helpers/lobbies { booth_with, starting }
+import ./helpers/parties { Party, get_ready, party_of, plain_party }
+import ./helpers/users { joined, signed_in }
 
 with scenarios
-
-// A game at the sample wall, with its players by seat.
-pub data Party { code: Text, players: List<TestClient> }
-
-// The first of `names` is the host.
-pub fn party_of(names: [Str], coins: StartingCoins = 12) -> Party {
-  party_with(names.map(name => joined(name)), coins)
-}
-
-pub fn party_with(players: [TestClient], coins: StartingCoins = 12) -> Party {
-  host = players[0]
-  code = booth_with(host, players[1..])
-  stock_sample_wall(host, code)
-  rules = Edit.of(HouseRules {}, HouseRules { coins_each: coins })
-  _ = host.send(Server.hosting.set_rules(code, rules))
-  host.send(starting(host, code))
-  Party { code, players }
-}
-
-pub fn stock_sample_wall(host: TestClient, code: Str) { stock(host, code, [sample_wall()]) }
-
-pub fn stock(host: TestClient, code: Str, walls: [Wall]) {
-  for index, wall in lobby(host, code).walls {
-    for slot, slice in wall {
-      _ = host.send(
-        Server.hosting.fill_window(code, index, slot, Edit.of(slice, walls[index][slot]))
-      )
-    }
-  }
-}
-
-pub fn Party.round(self, seat: Int) -> Round {
-  :started(round) = @players[seat].send(Server.booths.show(@code)) else panic("it hasn't started")
-  round
-}
-
-pub fn Party.sight(self, seat: Int) -> Sight { @round(seat).sight }
-
-// Makes each choice for whoever's turn it is.
-pub fn Party.take_turns(self, choices: [Choice]) {
-  for choice in choices {
-    round = @round(0)
-    sight = round.sight
-    player = @players[sight.turn else panic("the game is over")]
-    player.send(Server.playing.take_turn(@code, round.earlier.size, sight.events.size, choice))
-  }
-}
 
 test "only the host starts a game, with at least two players, and goes last" {
   play(() => {

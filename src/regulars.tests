@@ -1,7 +1,8 @@
 import ../share/pie { Slice, sample_wall }
 import ../share/plates
-import ./game { Game, new_game, take_turns }
+import ./game { Game }
 import ./menu
+import ./helpers/offline { new_game, take_turns }
 
 test "a regular takes a good slice that they know is within reach" (regular: Regular, seed: u32) {
   var game = new_game(2), rng = random.new(seed)

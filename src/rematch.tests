@@ -3,21 +3,15 @@ import tasks
 import test_tabs { css }
 import server/scenarios { wait }
 import ../share/house_rules { HouseRules }
-import ./account { joined }
-import ./game_page { tab_at }
 import ./main { play }
-import ./playing { Party, party_of, party_with }
-import ./seating { booth_with, guest_named, lobby, starting }
+import ./playing
+import ./helpers/lobbies { booth_with, lobby, starting }
+import ./helpers/parties { Party, party_of, party_with }
+import ./helpers/positions { finished_party }
+import ./helpers/tabs { tab_at }
+import ./helpers/users { guest_named, joined }
 
 with scenarios
-
-// Ann takes the apple, for 7 points, and Cy the cherry, for 3. Bo pays toward both.
-pub fn finished_party() -> Party {
-  party = party_of(["ann", "bo", "cy"], coins: 5)
-  party.take_turns([:drop(1, 3), :drop(1, 1), :drop(1, 1), :drop(0, 2), :drop(0, 3)])
-  party.take_turns([:drop(4, 3), :peek(4), :peek(4)])
-  party
-}
 
 test "the result names the winner, and the others can follow into a rematch" with test_tabs {
   play(() => {

@@ -1,34 +1,15 @@
-import calls { ExportCall }
 import tasks
-import server/scenarios { TestClient, anonymous }
-import ./account { joined }
-import ./booths { Lobby }
-import ./main { play }
-import ./match_play { party_in_break }
-import ./playing { party_of }
-import ./guests
+import server/scenarios { TestClient }
 import ./hosting
+import ./main { play }
+import ./playing
 import ./rematch
+import ./helpers/lobbies { booth_with, lobby, starting }
+import ./helpers/parties { party_of }
+import ./helpers/positions { party_in_break }
+import ./helpers/users { guest_named, joined }
 
 with scenarios
-
-// Returns the code of a new booth, with everyone seated in this order.
-pub fn booth_with(host: TestClient, friends: [TestClient]) -> Text {
-  code = host.send(Server.hosting.open())
-  for friend in friends { friend.send(Server.seating.sit(code)) }
-  code
-}
-
-pub fn lobby(person: TestClient, code: Str) -> Lobby {
-  :waiting(shown) = person.send(Server.booths.show(code)) else panic("its game has started")
-  shown
-}
-
-// The call that starts a game with the lobby as it is now.
-pub fn starting(person: TestClient, code: Str) -> ExportCall<()> {
-  Lobby { diners, set_up_stamp, .. } = lobby(person, code)
-  Server.hosting.start_game(code, diners.map(diner => diner.id), set_up_stamp)
-}
 
 fn names(person: TestClient, code: Str) -> List<Text> {
   lobby(person, code).diners.map(diner => diner.name)
@@ -181,8 +162,4 @@ test "nothing unseen in a name reaches the sentences that it's put in" {
       ann.send(Server.seating.leave(booth))
     }
   })
-}
-
-pub fn guest_named(name: Str) -> TestClient {
-  anonymous().with_login(anonymous().post_call(Server.guests.enter(name)))
 }

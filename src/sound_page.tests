@@ -5,10 +5,9 @@ import ../share/turns { Choice, Handful }
 import ../site/src/sounds { Speaker }
 import ../site/src/steady_timer { Ticker }
 import ../site/src/tunes { Beat, beat_length }
-import ./game_page { IdleTicker, tab_at }
 import ./main { play }
-import ./match_play { get_ready, plain_party, take_numbers }
-import ./playing { party_of }
+import ./helpers/parties { get_ready, party_of, plain_party, take_numbers }
+import ./helpers/tabs { IdleTicker, tab_at }
 
 data SilentSpeaker {}
 

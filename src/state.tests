@@ -1,10 +1,10 @@
 // These tests break each rule in `State.rules` on purpose. The mutations never do, so nothing else
 // would notice if a rule were weakened or removed.
-import ../share/pie { sample_wall }
+import ../share/pie { plain_wall, sample_wall }
 import ../share/turns { Choice }
-import ./booth { booth_in_break }
-import ./game { Game, new_game, take_turns }
-import ./matches { Match, plain_match, plain_wall, take_slices }
+import ./game { Game }
+import ./matches { Match }
+import ./helpers/offline { booth_in_break, new_game, plain_match, take_slices, take_turns }
 
 fn anns_booth() -> Booth {
   Booth {

@@ -1,13 +1,12 @@
 // Reading a window's story through the page.
 import test_tabs { BrowserTab, css }
 import server/scenarios { wait }
-import ../share/pie { sample_wall }
-import ./account { joined }
-import ./game_page { tab_at }
-import ./lobby_page { wall_priced }
+import ../share/pie { sample_wall, wall_priced }
 import ./main { play }
-import ./match_play { get_ready, match_at }
-import ./playing { Party, party_of }
+import ./playing
+import ./helpers/parties { Party, get_ready, match_at, party_of }
+import ./helpers/tabs { tab_at }
+import ./helpers/users { joined }
 
 with scenarios, test_tabs
 
