@@ -3,7 +3,6 @@ import server/access_test { Customer }
 import server/request_search
 import server/scenarios { TestClient, anonymous, wait }
 import server/two_worlds
-import ../share/house_rules { HouseRules }
 import ../share/pie { Slice, plain_wall, sample_wall }
 import ../share/turns { Choice }
 import ./hosting
@@ -13,8 +12,8 @@ import ./people
 import ./playing
 import ./rematch
 import ./seating
-import ./helpers/lobbies { booth_with, lobby, starting }
-import ./helpers/parties { Party, get_ready, match_at, party_with }
+import ./helpers/lobbies { booth_with, lobby }
+import ./helpers/parties { get_ready, party_with }
 import ./helpers/users { invited, joined, signed_in }
 
 // This fails if a user can see or change what's another's, or use what's only for staff. It finds
@@ -94,7 +93,7 @@ test "a wall's secrets outlast its break, the next wall and the match" with scen
   (here, there) = each((Choice.drop(3, 1), Choice.drop(4, 1)), (Choice.peek(3), Choice.peek(4)))
   two_worlds.run(play, worlds => {
     (ann, bo) = (joined("ann"), joined("bo"))
-    party = match_at([sample_wall(), plain_wall()], [ann, bo], coins: 1)
+    party = party_with([ann, bo], coins: 1, walls: [sample_wall(), plain_wall()])
     _ = worlds.secretly_either(
       owner: bo,
       outsiders: [ann, signed_in("admin")],
@@ -161,10 +160,7 @@ fn use_a_booth(host: TestClient, friend: TestClient) {
   party_with([host, friend]).take_turns([:drop(0, 1), :peek(0)])
   short_game = party_with([host, friend], coins: 1)
   short_game.take_turns([:peek(0), :peek(0)])
-  two_walls = Party { code: booth_with(host, [friend]), players: [host, friend] }
-  rules = Edit.of(HouseRules {}, HouseRules { coins_each: 1, wall_count: 2 })
-  _ = host.send(Server.hosting.set_rules(two_walls.code, rules))
-  host.send(starting(host, two_walls.code))
+  two_walls = party_with([host, friend], coins: 1, walls: [], wall_count: 2)
   two_walls.take_turns([:peek(0), :peek(0)])
   get_ready(two_walls, [0])
   for player in [host, friend] { _ = player.send(Server.rematch.join(short_game.code)) }

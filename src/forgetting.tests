@@ -1,15 +1,11 @@
 // Which finished games the server keeps.
-import calls { Edit }
 import random
 import test_tabs { css }
 import server/scenarios { TestClient, wait }
-import ../share/house_rules { HouseRules }
 import ./booths
-import ./hosting
 import ./main { play }
 import ./playing
-import ./helpers/lobbies { booth_with, starting }
-import ./helpers/parties { party_at, party_with }
+import ./helpers/parties { party_of, party_with }
 import ./helpers/server { listed, saved_codes }
 import ./helpers/users { joined }
 
@@ -17,20 +13,14 @@ with scenarios
 
 // Returns the code of a game that everyone has given up.
 fn finish_game(players: [TestClient]) -> Text {
-  code = booth_with(players[0], players[1..])
-  players[0].send(starting(players[0], code))
+  code = party_with(players, walls: []).code
   for player in players { player.send(Server.playing.give_up(code)) }
   code
 }
 
 // The regular spends its only coin, which ends the game.
 fn finish_against_regular(host: TestClient) -> Text {
-  code = booth_with(host, [])
-  _ = host.send(
-    Server.hosting.set_rules(code, Edit.of(HouseRules {}, HouseRules { coins_each: 1 }))
-  )
-  host.send(Server.hosting.add_regular(code))
-  host.send(starting(host, code))
+  code = party_with([host], coins: 1, walls: [], regulars: 1).code
   host.send(Server.playing.give_up(code))
   wait(3s)
   code
@@ -60,7 +50,7 @@ test "a game is deleted once it's on the list of none of its players" with test_
 test "an unfinished game isn't deleted, however many its players finish" {
   set_time_limit(2m)
   play(() => {
-    party = party_at(:daily)
+    party = party_of(["ann", "bo"], pace: :daily)
     party.take_turns([:drop(0, 1)])
     before = party.round(0)
     codes = List.filled_by(60, _ => finish_game(party.players))

@@ -1,13 +1,12 @@
-import calls { Edit }
 import tasks
 import server/scenarios { wait }
-import ../share/house_rules { HouseRules, Pace }
+import ../share/house_rules { Pace }
 import ../share/sight { Event }
 import ./hosting
 import ./main { play }
 import ./playing
-import ./helpers/lobbies { booth_with, lobby, starting }
-import ./helpers/parties { Party, party_of }
+import ./helpers/lobbies { booth_with, lobby }
+import ./helpers/parties { party_of }
 import ./helpers/users { joined }
 
 with scenarios
@@ -29,10 +28,7 @@ test "a turn that isn't taken in time costs a coin, and each turn has a full clo
 test "a turn lasts as long as the host chose" {
   (pace, limit) = each((Pace.brisk, 30s), (Pace.relaxed, 2m), (Pace.daily, 24h))
   play(() => {
-    (ann, bo) = (joined("ann"), joined("bo"))
-    party = Party { code: booth_with(ann, [bo]), players: [ann, bo] }
-    _ = ann.send(Server.hosting.set_rules(party.code, Edit.of(HouseRules {}, HouseRules { pace })))
-    ann.send(starting(ann, party.code))
+    party = party_of(["ann", "bo"], pace: pace)
     wait(limit - 1s)
     expect party.sight(0).events.is_empty()
     wait(3s)
@@ -107,12 +103,9 @@ test "only the host seats regulars, and a namesake is numbered" {
 
 test "regulars take their turns by themselves, and then wait for a person" {
   play(() => {
-    ann = joined("ann")
-    code = booth_with(ann, [])
-    for _ in 0..2 { ann.send(Server.hosting.add_regular(code)) }
-    ann.send(starting(ann, code))
+    party = party_of(["ann"], regulars: 2)
     wait(20s)
-    sight = Party { code, players: [ann] }.sight(0)
+    sight = party.sight(0)
     expect sight.events.map(event => event.seat) == [1, 2] and sight.turn == 0
     expect sight.events.all(event => event.action is not :missed)
   })

@@ -1,10 +1,10 @@
 // Setting up a game through the page.
 import test_tabs { BrowserTab, css, open_tab }
 import server/scenarios { wait }
-import ../share/pie { wall_priced }
+import ../share/pie { sample_wall, wall_priced }
 import ./hosting
 import ./main { play }
-import ./helpers/lobbies { booth_with, lobby, set_wall_count, starting, stock, stock_sample_wall }
+import ./helpers/lobbies { booth_with, lobby, set_wall_count, starting, stock }
 import ./helpers/parties { Party }
 import ./helpers/tabs { tab_at }
 import ./helpers/users { guest_named, join_by_form, joined, signed_in }
@@ -193,7 +193,7 @@ test "regulars fill a booth, share its coins, and play with no clock" {
   play(() => {
     ann = joined("ann")
     code = booth_with(ann, [])
-    stock_sample_wall(ann, code)
+    stock(ann, code, [sample_wall()])
     host = tab_at(Party { code, players: [ann] }, 0)
     for coins_each in ["21", "14", "11", "9", "7"] {
       host.click("Seat a regular")

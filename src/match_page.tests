@@ -5,10 +5,9 @@ import ../share/pie { plain_wall, sample_wall }
 import ./main { play }
 import ./playing
 import ./helpers/lobbies { lobby }
-import ./helpers/parties { Party, get_ready, match_at, plain_party, take_numbers }
+import ./helpers/parties { Party, get_ready, party_of, plain_party, take_numbers }
 import ./helpers/positions { party_in_break }
 import ./helpers/tabs { tab_at, take_turn }
-import ./helpers/users { joined }
 
 with scenarios, test_tabs
 
@@ -189,7 +188,7 @@ test "a player looks back at a finished wall and its log, and can't play from th
 
 test "a break has its wall's honors, and looking back shows an earlier wall's" {
   play(() => {
-    party = match_at([sample_wall(), sample_wall()], [joined("ann"), joined("bo")], coins: 3)
+    party = party_of(["ann", "bo"], coins: 3, walls: [sample_wall(), sample_wall()])
     party.take_turns([:drop(0, 3), :drop(0, 1), :peek(1), :peek(1)])
     ann = tab_at(party, 0)
     honors: List<Text> = [

@@ -1,16 +1,12 @@
 // Matches of several walls, played by the server's calls.
-import calls { Edit }
 import tasks
 import server/scenarios { wait }
-import ../share/house_rules { HouseRules }
 import ../share/pie { wall_priced }
 import ../share/sight { Event }
 import ../share/turns { Choice }
-import ./hosting
 import ./main { play }
 import ./playing
-import ./helpers/lobbies { booth_with, starting }
-import ./helpers/parties { Party, get_ready, match_at, plain_party, take_numbers, time_left }
+import ./helpers/parties { get_ready, party_of, party_with, plain_party, take_numbers, time_left }
 import ./helpers/positions { party_in_break }
 import ./helpers/server { outage }
 import ./helpers/users { joined }
@@ -20,7 +16,7 @@ with scenarios
 test "each wall begins with its own slices, and its own share of coins for every seat" {
   play(() => {
     walls = [wall_priced([6; 6]), wall_priced([5, 5, 5, 5, 10, 10]), wall_priced([4; 6])]
-    party = match_at(walls, ["ann", "bo", "cy"].map(name => joined(name)), coins: none, :brisk)
+    party = party_of(["ann", "bo", "cy"], coins: none, pace: :brisk, walls: walls)
     expect party.sight(0).purses == [15, 15, 15]
     party.players[1].send(Server.playing.give_up(party.code))
     for (index, coins) in [(1, 17), (2, 10)] {
@@ -101,8 +97,8 @@ test "a Ready outlasts a restart" {
 
 test "a wall's windows begin empty, and it keeps its secrets on the next wall and after the match" {
   play(() => {
-    players = ["ann", "bo", "cy"].map(name => joined(name))
-    party = match_at([wall_priced([5; 6]), wall_priced([5; 6])], players, coins: 2, :brisk)
+    walls = List.filled(2, wall_priced([5; 6]))
+    party = party_of(["ann", "bo", "cy"], coins: 2, pace: :brisk, walls: walls)
     party.take_turns([:drop(0, 2), :peek(0), :drop(1, 2), :drop(0, 1)])
     wait(29s)
     expect party.round(0).awaited == [0, 1, 2]
@@ -149,17 +145,12 @@ test "a run of misses carries on across walls, and the player is still dealt in"
 
 test "regulars are always ready, and play on with no break once the people have given up" {
   play(() => {
-    ann = joined("ann")
-    party = Party { code: booth_with(ann, []), players: [ann] }
-    rules = HouseRules { coins_each: 1, wall_count: 4 }
-    _ = ann.send(Server.hosting.set_rules(party.code, Edit.of(HouseRules {}, rules)))
-    ann.send(Server.hosting.add_regular(party.code))
-    ann.send(starting(ann, party.code))
+    party = party_with([joined("ann")], coins: 1, walls: [], wall_count: 4, regulars: 1)
     wait(3s)
     party.take_turns([:peek(0)])
     expect party.round(0).awaited == [0]
     get_ready(party, [0])
-    ann.send(Server.playing.give_up(party.code))
+    party.players[0].send(Server.playing.give_up(party.code))
     wait(9s)
     expect party.round(0).is_over and party.round(0).earlier.size == 3
   })

@@ -4,7 +4,7 @@ import ../share/pie { plain_wall }
 import ./main { play }
 import ./playing
 import ./helpers/lobbies { booth_with, set_wall_count }
-import ./helpers/parties { get_ready, match_at, party_with, take_numbers }
+import ./helpers/parties { get_ready, party_with, take_numbers }
 import ./helpers/positions { party_in_break }
 import ./helpers/server { listed }
 import ./helpers/users { joined }
@@ -56,7 +56,7 @@ test "the list shows which wall a match is on, and flags a break that awaits you
     party = party_in_break()
     (ann, bo) = (party.players[0], party.players[1])
     set_wall_count(ann, booth_with(ann, []), 6)
-    _ = match_at(List.filled(3, plain_wall()), [ann, bo], coins: 1)
+    _ = party_with([ann, bo], coins: 1, walls: List.filled(3, plain_wall()))
     (tab, badges, walls) = (ann.open_tab("/"), css(".booths .badge"), css(".booths small"))
     expect tab.texts(badges) == ["Ready?", "Under way", "Waiting to start"]
     expect tab.texts(walls) == ["Wall 1 of 2", "Wall 1 of 3", "6 walls"]

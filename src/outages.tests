@@ -4,19 +4,16 @@ import test_tabs { css }
 import server/scenarios { checkpoint, kill, power_loss, send_sigterm, start, wait }
 import ../share/house_rules { Pace }
 import ./booths
-import ./hosting
 import ./main { play }
-import ./helpers/lobbies { booth_with, starting }
-import ./helpers/parties { Party, party_at, time_left }
+import ./helpers/parties { party_of, time_left }
 import ./helpers/server { outage }
 import ./helpers/tabs { tab_at }
-import ./helpers/users { joined }
 
 with scenarios
 
 test "an overdue turn begins again after an outage, and earlier misses still count" with test_tabs {
   play(() => {
-    party = party_at(:brisk)
+    party = party_of(["ann", "bo"], coins: 9, pace: :brisk)
     for _ in 0..2 {
       wait(31s)
       party.take_turns([:peek(0)])
@@ -36,7 +33,7 @@ test "an overdue turn begins again after an outage, and earlier misses still cou
 
 test "a turn that still has time after an outage keeps its deadline" {
   play(() => {
-    party = party_at(:relaxed)
+    party = party_of(["ann", "bo"], coins: 9, pace: :relaxed)
     wait(10s)
     outage(20s)
     expect 89s < time_left(party) <= 90s
@@ -45,7 +42,7 @@ test "a turn that still has time after an outage keeps its deadline" {
 
 test "an outage of an hour costs nothing" {
   play(() => {
-    party = party_at(:relaxed)
+    party = party_of(["ann", "bo"], coins: 9, pace: :relaxed)
     outage(1h)
     wait(5s)
     expect party.sight(0).purses == [9, 9]
@@ -63,7 +60,7 @@ test "no run of outages takes a turn, or adds time to one that has some" (
 ) {
   set_time_limit(2m)
   play(() => {
-    party = party_at(pace)
+    party = party_of(["ann", "bo"], coins: 9, pace: pace)
     before = party.sight(1)
     for Outage { stop, used, down } in outages {
       wait(time_left(party) * used / 100, jumps: 2)
@@ -99,7 +96,7 @@ fn server_time() -> Moment { Moment.from_ms(checkpoint().at) }
 // A server that's shutting down takes no new request, but waits for those that have begun.
 test "an outage begins as soon as the server stops taking requests" {
   play(() => {
-    party = party_at(:brisk)
+    party = party_of(["ann", "bo"], coins: 9, pace: :brisk)
     wait(26s)
     slow = party.players[0].with_slow_body(7s)
     _ = tasks.all(
@@ -117,10 +114,7 @@ test "an outage begins as soon as the server stops taking requests" {
 
 test "after an outage, an overdue regular just moves" {
   play(() => {
-    ann = joined("ann")
-    party = Party { code: booth_with(ann, []), players: [ann] }
-    ann.send(Server.hosting.add_regular(party.code))
-    ann.send(starting(ann, party.code))
+    party = party_of(["ann"], regulars: 1)
     outage(1h)
     wait(500ms)
     sight = party.sight(0)

@@ -1,11 +1,11 @@
-import calls { Edit }
 import tasks
 import test_tabs { css }
 import server/scenarios { wait }
 import ../share/house_rules { HouseRules }
+import ../share/pie { sample_wall }
 import ./main { play }
 import ./playing
-import ./helpers/lobbies { booth_with, lobby, starting }
+import ./helpers/lobbies { lobby, starting }
 import ./helpers/parties { Party, party_of, party_with }
 import ./helpers/positions { finished_party }
 import ./helpers/tabs { tab_at }
@@ -106,16 +106,13 @@ test "once its rematch is over too, a game offers to play again" with test_tabs 
 test "a rematch keeps the house rules and the regulars, on a new wall, and seats nobody else" {
   play(() => {
     (ann, bo) = (joined("ann"), joined("bo"))
-    (code, rules) = (booth_with(ann, [bo]), HouseRules { coins_each: 1, pace: :brisk })
-    _ = ann.send(Server.hosting.set_rules(code, Edit.of(HouseRules {}, rules)))
-    ann.send(Server.hosting.add_regular(code))
-    first_wall = lobby(ann, code).walls[0]
-    ann.send(starting(ann, code))
+    code = party_with([ann, bo], coins: 1, pace: :brisk, regulars: 1).code
     wait(2m)
 
     expect joined("mal").send(Server.rematch.join(code)) fails e and e.kind is :not_found
     next = lobby(bo, bo.send(Server.rematch.join(code)))
-    expect next.may_host and next.rules == rules and next.walls[0] != first_wall
+    expect next.may_host and next.walls[0] != sample_wall()
+    expect next.rules == HouseRules { coins_each: 1, pace: :brisk }
     expect next.diners.map(diner => diner.name) == ["bo", "Mabel"]
   })
 }

@@ -4,9 +4,8 @@ import server/scenarios { wait }
 import ../share/pie { sample_wall, wall_priced }
 import ./main { play }
 import ./playing
-import ./helpers/parties { Party, get_ready, match_at, party_of }
+import ./helpers/parties { Party, get_ready, party_of }
 import ./helpers/tabs { tab_at }
-import ./helpers/users { joined }
 
 with scenarios, test_tabs
 
@@ -29,7 +28,7 @@ fn finished_game() -> Party {
 
 // The first of two walls is over, and Ann has taken its No. 2.
 fn match_in_break() -> Party {
-  party = match_at([sample_wall(), sample_wall()], [joined("Ann"), joined("Bo")], coins: 3)
+  party = party_of(["Ann", "Bo"], coins: 3, walls: [sample_wall(), sample_wall()])
   party.take_turns([:drop(1, 3), :drop(1, 3)])
   party
 }
@@ -234,7 +233,7 @@ test "reading an earlier wall's story keeps a pick, and each wall has its own st
 
 test "an earlier wall's story stays open while play goes on, until the next wall begins" {
   play(() => {
-    party = match_at(List.filled(3, sample_wall()), [joined("Ann"), joined("Bo")], coins: 3)
+    party = party_of(["Ann", "Bo"], coins: 3, walls: List.filled(3, sample_wall()))
     party.take_turns([:drop(1, 3), :drop(1, 3)])
     get_ready(party, [0, 1])
     ann = tab_at(party, 0)
@@ -256,7 +255,7 @@ const phone_height = 640
 // Ann and Bo have taken turns to fill No. 1 of the first wall, a coin at a time.
 fn after_twenty_drops(wall_count: Int) -> Party {
   walls = List.filled(wall_count, wall_priced([20, 5, 6, 7, 8, 3]))
-  party = match_at(walls, [joined("Ann"), joined("Bo")], coins: 10)
+  party = party_of(["Ann", "Bo"], coins: 10, walls: walls)
   for _ in 0..20 { party.take_turns([:drop(0, 1)]) }
   party
 }

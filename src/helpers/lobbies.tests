@@ -2,7 +2,7 @@
 import calls { Edit, ExportCall }
 import server/scenarios { TestClient }
 import ../../share/house_rules { HouseRules }
-import ../../share/pie { Wall, WallCount, sample_wall }
+import ../../share/pie { Wall, WallCount }
 import ../booths { Lobby }
 import ../hosting
 import ../seating
@@ -39,5 +39,3 @@ pub fn stock(host: TestClient, code: Str, walls: [Wall]) {
     }
   }
 }
-
-pub fn stock_sample_wall(host: TestClient, code: Str) { stock(host, code, [sample_wall()]) }

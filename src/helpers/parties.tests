@@ -2,59 +2,50 @@
 import calls { Edit }
 import server/scenarios { TestClient }
 import ../../share/house_rules { HouseRules, Pace }
-import ../../share/pie { Wall, WallCount, plain_wall }
+import ../../share/pie { Wall, WallCount, plain_wall, sample_wall }
 import ../../share/sight { Sight }
 import ../../share/turns { Choice, StartingCoins }
 import ../booths { Round }
 import ../hosting
 import ../playing
-import ./lobbies { booth_with, starting, stock, stock_sample_wall }
+import ./lobbies { booth_with, starting, stock }
 import ./users { joined }
 
-// A game at the sample wall, with its players by seat.
+// A booth, and the people at it by seat.
 pub data Party { code: Text, players: List<TestClient> }
 
-// The first of `names` is the host.
-pub fn party_of(names: [Str], coins: StartingCoins = 12) -> Party {
-  party_with(names.map(name => joined(name)), coins)
-}
-
-pub fn party_with(players: [TestClient], coins: StartingCoins = 12) -> Party {
-  host = players[0]
-  code = booth_with(host, players[1..])
-  stock_sample_wall(host, code)
-  rules = Edit.of(HouseRules {}, HouseRules { coins_each: coins })
-  _ = host.send(Server.hosting.set_rules(code, rules))
-  host.send(starting(host, code))
-  Party { code, players }
-}
-
-// The first of `players` is the host.
-pub fn match_at(
-  walls: [Wall],
+// Sets up a game and starts it. The first of `players` is the host, and any regulars sit last. With
+// `walls: []` it has `wall_count` random ones.
+pub fn party_with(
   players: [TestClient],
-  coins: StartingCoins?,
+  coins: StartingCoins? = 12,
   pace: Pace = :relaxed,
+  walls: [Wall] = [sample_wall()],
+  wall_count: WallCount = 1,
+  regulars: Int = 0,
 ) -> Party {
   (host, code) = (players[0], booth_with(players[0], players[1..]))
-  rules = HouseRules { coins_each: coins, pace, wall_count: walls.size }
+  for _ in 0..regulars { host.send(Server.hosting.add_regular(code)) }
+  rules = HouseRules { coins_each: coins, pace, wall_count: max(walls.size, wall_count) }
   _ = host.send(Server.hosting.set_rules(code, Edit.of(HouseRules {}, rules)))
-  stock(host, code, walls)
+  if not walls.is_empty() { stock(host, code, walls) }
   host.send(starting(host, code))
   Party { code, players }
+}
+
+// The same, for new members with these names.
+pub fn party_of(
+  names: [Str],
+  coins: StartingCoins? = 12,
+  pace: Pace = :relaxed,
+  walls: [Wall] = [sample_wall()],
+  regulars: Int = 0,
+) -> Party {
+  party_with(names.map(name => joined(name)), coins, pace, walls, regulars: regulars)
 }
 
 pub fn plain_party(wall_count: WallCount, names: [Str], coins: StartingCoins) -> Party {
-  match_at(List.filled(wall_count, plain_wall()), names.map(name => joined(name)), coins)
-}
-
-// Ann and Bo have 9 coins each, and it's Bo's turn.
-pub fn party_at(pace: Pace) -> Party {
-  (ann, bo) = (joined("ann"), joined("bo"))
-  (code, rules) = (booth_with(ann, [bo]), HouseRules { coins_each: 9, pace })
-  _ = ann.send(Server.hosting.set_rules(code, Edit.of(HouseRules {}, rules)))
-  ann.send(starting(ann, code))
-  Party { code, players: [ann, bo] }
+  party_of(names, coins, walls: List.filled(wall_count, plain_wall()))
 }
 
 pub fn Party.round(self, seat: Int) -> Round {
