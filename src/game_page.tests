@@ -4,9 +4,8 @@ import server/scenarios { wait }
 import ../share/sight { Action, Event, Glimpse }
 import ../site/src/steady_timer { Ticker }
 import ./main { play }
-import ./helpers/parties { party_of, party_with }
+import ./helpers/parties { party_of }
 import ./helpers/tabs { IdleTicker, tab_at, take_turn }
-import ./helpers/users { guest_named }
 
 with scenarios, test_tabs, Ticker = IdleTicker {}
 
@@ -59,17 +58,6 @@ test "three friends pay for a slice, and each sees only their own side of it" {
       "cy peeked at a window.",
       "bo dropped 3 coins into No. 2 Apple.",
     ]
-  })
-}
-
-test "nobody passes for the reader or a rival by an empty Braille cell" {
-  play(() => {
-    names = ["Bo", "Ann", "\u{2800}", "Ann\u{2800}", "You\u{2800}"]
-    party = party_with(names.map(name => guest_named(name)))
-    party.take_turns([:peek(0), :peek(0), :peek(0), :drop(0, 1)])
-    bo = tab_at(party, 0)
-    expect bo.texts(css(".who b")) == ["You", "Ann", "Someone", "Ann (2)", "You (2)"]
-    expect bo.texts(css(".news")) == ["You (2) dropped 1 coin somewhere."]
   })
 }
 

@@ -1,6 +1,9 @@
 import server/scenarios { anonymous, kill, start }
 import ./main { play }
+import ./playing
+import ./seating
 import ./helpers/lobbies { booth_with, lobby, set_wall_count, starting }
+import ./helpers/parties { Party, party_of }
 import ./helpers/users { joined }
 
 with scenarios
@@ -46,25 +49,6 @@ test "only the host fills the windows and sets the house rules" {
   })
 }
 
-test "a game doesn't start with a wall or house rules that weren't on the host's screen" {
-  is_wall_changed = each(true, false)
-  play(() => {
-    ann = joined("ann")
-    code = booth_with(ann, [joined("bo")])
-    from_old_screen = starting(ann, code)
-    if is_wall_changed {
-      ann.send(Server.hosting.restock(code, 0))
-    } else {
-      _ = ann.send(
-        Server.hosting.set_rules(code, Edit.of(HouseRules {}, HouseRules { pace: :brisk }))
-      )
-    }
-
-    expect ann.send(from_old_screen) fails e and e.message.contains("just changed")
-    ann.send(starting(ann, code))
-  })
-}
-
 test "the host can't fill a wall that has been dropped, or ask for 0 walls or 7" {
   index = each(2, -1)
   play(() => {
@@ -85,5 +69,84 @@ test "the host can't fill a wall that has been dropped, or ask for 0 walls or 7"
     }
 
     expect lobby(ann, code).walls.size == 6
+  })
+}
+
+test "only the host seats regulars, and a namesake is numbered" {
+  play(() => {
+    (ann, gus) = (joined("ann"), joined("Gus"))
+    code = booth_with(ann, [gus])
+    add = Server.hosting.add_regular(code)
+    expect gus.send(add) fails e and e.kind is :forbidden
+    for _ in 0..4 { ann.send(add) }
+    expect ann.send(add) fails e and e.message == "This booth is full."
+    ann.send(Server.hosting.remove_player(code, lobby(ann, code).diners[2].id))
+    ann.send(add)
+    expect lobby(ann, code).diners.map(diner => diner.name)
+      == ["ann", "Gus", "Gus (2)", "Dot", "Otis", "Mabel"]
+  })
+}
+
+// ## Starting the game
+
+test "only the host starts a game, with at least two players, and goes last" {
+  play(() => {
+    (ann, bo) = (joined("ann"), joined("bo"))
+    code = booth_with(ann, [])
+    expect ann.send(starting(ann, code)) fails e and e.message.contains("two players")
+    bo.send(Server.seating.sit(code))
+    expect bo.send(Server.playing.take_turn(code, 0, 0, :peek(0))) fails e
+      and e.message.contains("hasn't started")
+    expect bo.send(starting(bo, code)) fails e and e.kind is :forbidden
+    ann.send(starting(ann, code))
+    expect ann.send(Server.playing.take_turn(code, 0, 0, :peek(0))) fails e
+      and e.message == "It isn't your turn."
+    bo.send(Server.playing.take_turn(code, 0, 0, :peek(0)))
+  })
+}
+
+test "a game doesn't start with a wall or house rules that weren't on the host's screen" {
+  is_wall_changed = each(true, false)
+  play(() => {
+    ann = joined("ann")
+    code = booth_with(ann, [joined("bo")])
+    from_old_screen = starting(ann, code)
+    if is_wall_changed {
+      ann.send(Server.hosting.restock(code, 0))
+    } else {
+      _ = ann.send(
+        Server.hosting.set_rules(code, Edit.of(HouseRules {}, HouseRules { pace: :brisk }))
+      )
+    }
+
+    expect ann.send(from_old_screen) fails e and e.message.contains("just changed")
+    ann.send(starting(ann, code))
+  })
+}
+
+test "a game doesn't start with a player whom the host hasn't seen" {
+  play(() => {
+    ann = joined("ann")
+    code = booth_with(ann, [joined("bo")])
+    from_old_screen = starting(ann, code)
+    joined("mal").send(Server.seating.sit(code))
+    expect ann.send(from_old_screen) fails e and e.message.contains("just come or gone")
+  })
+}
+
+test "once a game has started, its booth can't be changed" {
+  play(() => {
+    Party { code, players } = party_of(["ann", "bo"])
+    changes = [
+      Server.hosting.restock(code, 0),
+      Server.hosting.close(code),
+      Server.hosting.start_game(code, [], ""),
+    ]
+    for change in changes {
+      expect players[0].send(change) fails e and e.message == "The game has already started."
+    }
+
+    expect players[1].send(Server.seating.leave(code)) fails e
+      and e.message.contains("already started")
   })
 }

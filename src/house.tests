@@ -1,13 +1,9 @@
-import tasks
 import server/scenarios { wait }
 import ../share/house_rules { Pace }
 import ../share/sight { Event }
-import ./hosting
 import ./main { play }
 import ./playing
-import ./helpers/lobbies { booth_with, lobby }
 import ./helpers/parties { party_of }
-import ./helpers/users { joined }
 
 with scenarios
 
@@ -53,51 +49,11 @@ test "a drop at the deadline either counts or is missed, and never both" {
   })
 }
 
-test "when everyone gives up at once, each loses just their own purse" {
-  play(() => {
-    party = party_of(["ann", "bo", "cy"])
-    leave = Server.playing.give_up(party.code)
-    replies = simulate(only: [], () => tasks.map_index(3, i => party.players[i].post_call(leave)))
-    expect replies.all(reply => reply.status() == 200)
-    sight = party.sight(0)
-    expect sight.turn is none
-    expect sight.events.sorted_by(event => event.seat)
-      == List.filled_by(3, seat => Event { seat, action: :gave_up(12) })
-  })
-}
-
 test "a game that everyone has abandoned ends by itself" {
   play(() => {
     party = party_of(["ann", "bo"])
     wait(13m)
     expect party.sight(0).turn is none and party.sight(0).events.size == 6
-  })
-}
-
-test "giving up out of turn leaves the current player's clock running" {
-  play(() => {
-    party = party_of(["ann", "bo", "cy"])
-    deadline = party.round(0).deadline
-    wait(30s)
-    party.players[2].send(Server.playing.give_up(party.code))
-    expect party.sight(0).purses == [12, 12, 0] and party.round(0).deadline == deadline
-    expect party.players[2].send(Server.playing.give_up(party.code)) fails e
-      and e.message == "You have no coins left."
-  })
-}
-
-test "only the host seats regulars, and a namesake is numbered" {
-  play(() => {
-    (ann, gus) = (joined("ann"), joined("Gus"))
-    code = booth_with(ann, [gus])
-    add = Server.hosting.add_regular(code)
-    expect gus.send(add) fails e and e.kind is :forbidden
-    for _ in 0..4 { ann.send(add) }
-    expect ann.send(add) fails e and e.message == "This booth is full."
-    ann.send(Server.hosting.remove_player(code, lobby(ann, code).diners[2].id))
-    ann.send(add)
-    expect lobby(ann, code).diners.map(diner => diner.name)
-      == ["ann", "Gus", "Gus (2)", "Dot", "Otis", "Mabel"]
   })
 }
 

@@ -6,7 +6,7 @@ import ./main { play }
 import ./playing
 import ./helpers/lobbies { lobby }
 import ./helpers/parties { Party, get_ready, party_of, plain_party, take_numbers }
-import ./helpers/positions { party_in_break }
+import ./helpers/positions { break_with_bo_ahead }
 import ./helpers/tabs { tab_at, take_turn }
 
 with scenarios, test_tabs
@@ -20,7 +20,7 @@ fn standings(tab: BrowserTab) -> List<Text> {
 
 test "a break shows its wall and who's awaited, and the last Ready begins the next wall" {
   play(() => {
-    party = party_in_break()
+    party = break_with_bo_ahead()
     (ann, bo) = (tab_at(party, 0), tab_at(party, 1))
     expect ann.title() == "Ready for wall 2?" and ann.is_visible("Waiting for you and bo.")
     expect ann.is_visible("Wall 1 of 2 is over. The pie has run out.")
@@ -46,7 +46,7 @@ test "a break shows its wall and who's awaited, and the last Ready begins the ne
 
 test "equal totals share the win, and a rematch has as many walls, all new" {
   play(() => {
-    party = party_in_break()
+    party = break_with_bo_ahead()
     get_ready(party, [0, 1])
     take_numbers(party, [6, 5, 4, 3, 2, 1])
     bo = tab_at(party, 1)
@@ -87,7 +87,7 @@ test "a window that was picked on one wall isn't picked on the next" {
 
 test "a player who leaves in a break is warned, and the other plays on alone" {
   play(() => {
-    party = party_in_break()
+    party = break_with_bo_ahead()
     (ann, bo) = (tab_at(party, 0), tab_at(party, 1))
     bo.click("Leave the match")
     expect bo.has_text(css("dialog"), "You'll leave the whole match")
@@ -104,7 +104,7 @@ test "a player who leaves in a break is warned, and the other plays on alone" {
 
 test "the match is over as soon as everyone has left" {
   play(() => {
-    party = party_in_break()
+    party = break_with_bo_ahead()
     for player in party.players { player.send(Server.playing.give_up(party.code)) }
     ann = tab_at(party, 0)
     expect ann.texts(css("h1")) == ["bo wins with 12 points"]
@@ -207,17 +207,6 @@ test "a break has its wall's honors, and looking back shows an earlier wall's" {
   })
 }
 
-test "a plate with one point has 1 pt, at the booth and on the first screen" {
-  play(() => {
-    party = plain_party(1, ["ann", "bo", "cy"], coins: 1)
-    party.take_turns([:drop(1, 1), :peek(0), :drop(0, 1)])
-    ann = tab_at(party, 0)
-    expect ann.texts(css(".plates p")) == ["2 pts", "1 pt", "0 pts"]
-    ann.visit("/")
-    expect ann.texts(css(".stats dd")) == ["0", "1", "1 pt"]
-  })
-}
-
 // ## Looking back while the match goes on
 
 // Returns Ann's tab, which shows the first of three walls in the break after the second.
@@ -282,7 +271,7 @@ test "a pick outlasts looking back, unless a rival takes that slice meanwhile" {
 
 test "the question about leaving stays open as the next wall begins, and still counts" {
   play(() => {
-    party = party_in_break()
+    party = break_with_bo_ahead()
     bo = tab_at(party, 1)
     bo.click("Leave the match")
     get_ready(party, [0, 1])

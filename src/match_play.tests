@@ -7,7 +7,7 @@ import ../share/turns { Choice }
 import ./main { play }
 import ./playing
 import ./helpers/parties { get_ready, party_of, party_with, plain_party, take_numbers, time_left }
-import ./helpers/positions { party_in_break }
+import ./helpers/positions { break_with_bo_ahead }
 import ./helpers/server { outage }
 import ./helpers/users { joined }
 
@@ -75,7 +75,7 @@ test "when everyone presses Ready or gives up at once, the next wall begins just
 
 test "a break that runs out while the server is down ends when it's back, with a whole turn" {
   play(() => {
-    party = party_in_break()
+    party = break_with_bo_ahead()
     outage(5m)
     wait(100ms)
     round = party.round(0)
@@ -88,7 +88,7 @@ test "a break that runs out while the server is down ends when it's back, with a
 
 test "a Ready outlasts a restart" {
   play(() => {
-    party = party_in_break()
+    party = break_with_bo_ahead()
     get_ready(party, [0])
     outage(10s)
     expect party.round(0).awaited == [1] and time_left(party) <= 110s

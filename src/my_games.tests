@@ -5,7 +5,7 @@ import ./main { play }
 import ./playing
 import ./helpers/lobbies { booth_with, set_wall_count }
 import ./helpers/parties { get_ready, party_with, take_numbers }
-import ./helpers/positions { party_in_break }
+import ./helpers/positions { break_with_bo_ahead }
 import ./helpers/server { listed }
 import ./helpers/users { joined }
 
@@ -53,7 +53,7 @@ test "the record adds up over several games, and each game links to its own boot
 
 test "the list shows which wall a match is on, and flags a break that awaits you" {
   play(() => {
-    party = party_in_break()
+    party = break_with_bo_ahead()
     (ann, bo) = (party.players[0], party.players[1])
     set_wall_count(ann, booth_with(ann, []), 6)
     _ = party_with([ann, bo], coins: 1, walls: List.filled(3, plain_wall()))
@@ -73,7 +73,7 @@ test "the list shows which wall a match is on, and flags a break that awaits you
 
 test "a finished match has one row, with the slices and points of all its walls" {
   play(() => {
-    party = party_in_break()
+    party = break_with_bo_ahead()
     get_ready(party, [0, 1])
     take_numbers(party, [6, 5, 4, 3, 2, 1])
     for player in party.players {
@@ -85,7 +85,7 @@ test "a finished match has one row, with the slices and points of all its walls"
 
 test "a match that everyone leaves in a break ends then, and the best total so far wins" {
   play(() => {
-    party = party_in_break()
+    party = break_with_bo_ahead()
     wait(1m)
     for player in party.players { player.send(Server.playing.give_up(party.code)) }
     rows = party.players.flat_map(player => player.send(Server.my_games.past()))

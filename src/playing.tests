@@ -1,47 +1,14 @@
 import tasks
-import server/scenarios { kill, start }
+import server/scenarios { kill, start, wait }
+import ../share/sight { Event }
 import ./booths
-import ./hosting
 import ./main { play }
 import ./seating
 import ./helpers/lobbies { booth_with, starting }
-import ./helpers/parties { Party, get_ready, party_of, plain_party }
+import ./helpers/parties { get_ready, party_of, plain_party }
 import ./helpers/users { joined, signed_in }
 
 with scenarios
-
-test "only the host starts a game, with at least two players, and goes last" {
-  play(() => {
-    (ann, bo) = (joined("ann"), joined("bo"))
-    code = booth_with(ann, [])
-    expect ann.send(starting(ann, code)) fails e and e.message.contains("two players")
-    bo.send(Server.seating.sit(code))
-    expect bo.send(Server.playing.take_turn(code, 0, 0, :peek(0))) fails e
-      and e.message.contains("hasn't started")
-    expect bo.send(starting(bo, code)) fails e and e.kind is :forbidden
-    ann.send(starting(ann, code))
-    expect ann.send(Server.playing.take_turn(code, 0, 0, :peek(0))) fails e
-      and e.message == "It isn't your turn."
-    bo.send(Server.playing.take_turn(code, 0, 0, :peek(0)))
-  })
-}
-
-test "once a game has started, its booth can't be changed" {
-  play(() => {
-    Party { code, players } = party_of(["ann", "bo"])
-    changes = [
-      Server.hosting.restock(code, 0),
-      Server.hosting.close(code),
-      Server.hosting.start_game(code, [], ""),
-    ]
-    for change in changes {
-      expect players[0].send(change) fails e and e.message == "The game has already started."
-    }
-
-    expect players[1].send(Server.seating.leave(code)) fails e
-      and e.message.contains("already started")
-  })
-}
 
 test "neither a stranger nor an admin can see, join or play a game" {
   play(() => {
@@ -133,5 +100,32 @@ test "a move is refused in a break and at the end, and the refusal says which it
     for request in [Server.playing.press_ready(party.code, 1), Server.playing.give_up(party.code)] {
       expect party.players[0].send(request) fails e and e.message == "This game is over."
     }
+  })
+}
+
+// ## Giving up
+
+test "when everyone gives up at once, each loses just their own purse" {
+  play(() => {
+    party = party_of(["ann", "bo", "cy"])
+    leave = Server.playing.give_up(party.code)
+    replies = simulate(only: [], () => tasks.map_index(3, i => party.players[i].post_call(leave)))
+    expect replies.all(reply => reply.status() == 200)
+    sight = party.sight(0)
+    expect sight.turn is none
+    expect sight.events.sorted_by(event => event.seat)
+      == List.filled_by(3, seat => Event { seat, action: :gave_up(12) })
+  })
+}
+
+test "giving up out of turn leaves the current player's clock running" {
+  play(() => {
+    party = party_of(["ann", "bo", "cy"])
+    deadline = party.round(0).deadline
+    wait(30s)
+    party.players[2].send(Server.playing.give_up(party.code))
+    expect party.sight(0).purses == [12, 12, 0] and party.round(0).deadline == deadline
+    expect party.players[2].send(Server.playing.give_up(party.code)) fails e
+      and e.message == "You have no coins left."
   })
 }

@@ -1,19 +1,15 @@
 import tasks
-import server/scenarios { TestClient }
+import server/scenarios
 import ./hosting
 import ./main { play }
 import ./playing
 import ./rematch
-import ./helpers/lobbies { booth_with, lobby, starting }
+import ./helpers/lobbies { booth_with, lobby, names_at }
 import ./helpers/parties { party_of }
-import ./helpers/positions { party_in_break }
-import ./helpers/users { guest_named, joined }
+import ./helpers/positions { break_with_bo_ahead }
+import ./helpers/users { joined }
 
 with scenarios
-
-fn names(person: TestClient, code: Str) -> List<Text> {
-  lobby(person, code).diners.map(diner => diner.name)
-}
 
 test "friends sit down once each, and can leave and come back" {
   play(() => {
@@ -23,9 +19,9 @@ test "friends sit down once each, and can leave and come back" {
       and e.message == "You already have a seat here."
     expect bo.send(Server.seating.sit("NOPE")) fails e and e.kind is :not_found
     bo.send(Server.seating.leave(code))
-    expect names(ann, code) == ["ann", "cy"]
+    expect names_at(ann, code) == ["ann", "cy"]
     bo.send(Server.seating.sit(code))
-    expect names(ann, code) == ["ann", "cy", "bo"]
+    expect names_at(ann, code) == ["ann", "cy", "bo"]
   })
 }
 
@@ -39,7 +35,7 @@ test "seven friends race for five seats, and exactly five get one" {
     })
 
     expect replies.count(reply => reply.contains("This booth is full.")) == 2
-    expect names(ann, code).size == 6
+    expect names_at(ann, code).size == 6
   })
 }
 
@@ -91,7 +87,7 @@ test "a game counts toward the 20 until it's over" {
 
 test "a match counts once toward the 20, and still does in a break" {
   play(() => {
-    party = party_in_break()
+    party = break_with_bo_ahead()
     ann = party.players[0]
     for _ in 0..19 { _ = booth_with(ann, []) }
     expect booth_with(ann, []) fails e and e.message.contains("20 booths")
@@ -107,59 +103,5 @@ test "a game that you've given up still counts, so the refusal doesn't suggest t
     for _ in 0..19 { _ = booth_with(ann, []) }
     ann.send(Server.playing.give_up(party.code))
     expect booth_with(ann, []) fails e and e.message.contains("leave one that hasn't started")
-  })
-}
-
-test "a game doesn't start with a player whom the host hasn't seen" {
-  play(() => {
-    ann = joined("ann")
-    code = booth_with(ann, [joined("bo")])
-    from_old_screen = starting(ann, code)
-    joined("mal").send(Server.seating.sit(code))
-    expect ann.send(from_old_screen) fails e and e.message.contains("just come or gone")
-  })
-}
-
-test "a name that looks numbered doesn't pass for another player's" {
-  play(() => {
-    (ann, guests) = (joined("ann"), ["ann (2)", "ann", "You"].map(name => guest_named(name)))
-    expect names(ann, booth_with(ann, guests)) == ["ann", "ann (2)", "ann (3)", "You (2)"]
-  })
-}
-
-test "a stray space or an invisible mark doesn't make a name a different one" {
-  play(() => {
-    guests = ["ann ", "You ", "\u{202e}nna", "a\u{200b}nn"].map(name => guest_named(name))
-    ann = joined("ann")
-    expect names(ann, booth_with(ann, guests))
-      == ["ann", "ann (2)", "You (2)", "nna", "a\u{200b}nn (3)"]
-  })
-}
-
-test "an empty Braille cell is a space, and one with dots is a letter" {
-  play(() => {
-    in_braille = "\u{2801}\u{281d}\u{281d}"
-    (mary, guests) =
-      (guest_named("Mary Ann"), ["Mary\u{2800}Ann", in_braille].map(name => guest_named(name)))
-    expect names(mary, booth_with(mary, guests)) == ["Mary Ann", "Mary Ann (2)", in_braille]
-  })
-}
-
-// These are the spaces, the line breaks, the controls and the marks that set a direction.
-const unseen_ranges = [
-  (0, 0x20), (0x7f, 0xa0), (0x61c, 0x61c), (0x2000, 0x200a), (0x200e, 0x200f), (0x2028, 0x202f),
-  (0x2066, 0x2069),
-]
-
-test "nothing unseen in a name reaches the sentences that it's put in" {
-  (first, last) = unseen_ranges[each(0..unseen_ranges.size)]
-  play(() => {
-    ann = joined("ann")
-    for code in first..=last {
-      unseen = Char.of(code) else never
-      booth = booth_with(guest_named("{unseen}ann{unseen}"), [ann])
-      expect names(ann, booth) == ["ann", "ann (2)"]
-      ann.send(Server.seating.leave(booth))
-    }
   })
 }

@@ -20,14 +20,15 @@ fn story_of(tab: BrowserTab, window: Int) -> List<Text> {
 const hint = "Choose a window to read its story."
 const never_opened = "It never opened, so anyone else's moves here stay secret."
 
-fn finished_game() -> Party {
+// The game is over, and Ann has taken No. 1 and No. 3, which the others helped to pay for.
+fn game_with_two_stories() -> Party {
   party = party_of(["Ann", "Bo", "Cy"], coins: 4)
   party.take_turns([:drop(0, 3), :drop(2, 3), :drop(0, 1), :drop(2, 1), :drop(2, 1), :drop(2, 3)])
   party
 }
 
 // The first of two walls is over, and Ann has taken its No. 2.
-fn match_in_break() -> Party {
+fn break_with_one_story() -> Party {
   party = party_of(["Ann", "Bo"], coins: 3, walls: [sample_wall(), sample_wall()])
   party.take_turns([:drop(1, 3), :drop(1, 3)])
   party
@@ -35,7 +36,7 @@ fn match_in_break() -> Party {
 
 test "a story gives each drop with how full it left the window, and one is open at a time" {
   play(() => {
-    party = finished_game()
+    party = game_with_two_stories()
     (ann, bo) = (tab_at(party, 0), tab_at(party, 1))
     expect ann.is_visible(hint) and story(ann).is_empty()
     expect story_of(ann, 1) == [
@@ -91,7 +92,7 @@ test "the stories of windows that never opened are the same wherever a rival pla
 
 test "a story is opened and closed by the keyboard, which goes back to its window" {
   play(() => {
-    ann = tab_at(finished_game(), 0)
+    ann = tab_at(game_with_two_stories(), 0)
     ann.press_in("Window 3", each("enter", "space"))
     expect story(ann)[0] == "No. 3 Lemon meringue" and ann.is_focused(css(".story"))
     if each(true, false) { ann.press("escape") } else { ann.press_in("Close the story", "enter") }
@@ -101,7 +102,7 @@ test "a story is opened and closed by the keyboard, which goes back to its windo
 
 test "Escape closes a story after Ready, and first closes any dialog that's over it" {
   play(() => {
-    party = match_in_break()
+    party = break_with_one_story()
     ann = tab_at(party, 0)
     ann.click("Window 2")
     ann.click("Ready")
@@ -126,7 +127,7 @@ test "Escape closes a story wherever the focus and the pointer are" {
   set_time_limit(2m)
   is_in_break = each(true, false)
   play(() => {
-    ann = tab_at(if is_in_break { match_in_break() } else { finished_game() }, 0)
+    ann = tab_at(if is_in_break { break_with_one_story() } else { game_with_two_stories() }, 0)
     for tabs in 0..20 {
       ann.press_in("Window 2", "enter")
       for _ in 0..tabs { ann.press("tab") }
@@ -155,7 +156,7 @@ fn expect_escape_to_close_story(tab: BrowserTab) {
 test "Escape closes only the dialog that's over a story, even if it's held down" {
   button = each("How to play", "Leave the match")
   play(() => {
-    ann = tab_at(match_in_break(), 0)
+    ann = tab_at(break_with_one_story(), 0)
     ann.click("Window 2")
     ann.press_in(button, "enter")
     ann.key_down("escape")
@@ -168,7 +169,7 @@ test "Escape closes only the dialog that's over a story, even if it's held down"
 
 test "reading a story in a break changes nothing, and it closes when the next wall begins" {
   play(() => {
-    party = match_in_break()
+    party = break_with_one_story()
     (bo, before) = (tab_at(party, 1), party.round(1))
     log = bo.texts(css(".log li"))
     expect bo.is_visible(hint)
@@ -194,7 +195,7 @@ test "reading a story in a break changes nothing, and it closes when the next wa
 
 test "reading an earlier wall's story keeps a pick, and each wall has its own stories" {
   play(() => {
-    party = match_in_break()
+    party = break_with_one_story()
     get_ready(party, [0, 1])
     ann = tab_at(party, 0)
     on_first_wall: List<Text> = [

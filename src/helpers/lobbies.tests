@@ -39,3 +39,7 @@ pub fn stock(host: TestClient, code: Str, walls: [Wall]) {
     }
   }
 }
+
+pub fn names_at(person: TestClient, code: Str) -> List<Text> {
+  lobby(person, code).diners.map(diner => diner.name)
+}
