@@ -1,4 +1,4 @@
-// A game as one player sees it. This is all that their page, or a regular, has to go on.
+// One wall's play, as a player sees it. This is all that their page, or a regular, has to go on.
 import ./pie { Slot, Wall }
 import ./turns { Handful, Seat }
 
@@ -27,6 +27,6 @@ pub data Sight {
   wall: Wall,
   purses: List<Int>,    // by seat
   takers: List<Seat?>,  // by slot
-  turn: Seat?,          // This is none once the game is over.
+  turn: Seat?,          // This is none once the wall is over.
   events: List<Event>,  // oldest first
 }

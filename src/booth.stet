@@ -6,7 +6,7 @@ import server/store
 import ../share/house_rules { HouseRules }
 import ../share/pie { Wall, max_walls }
 import ../share/turns { Seat, max_players }
-import ./game { Game }
+import ./leg { Leg }
 import ./matches { Match }
 import ./regulars { Regular }
 
@@ -60,7 +60,7 @@ data BoothV1 {
   rules: HouseRules = HouseRules {},
   players: Players,
   barred: List<Text> = [],
-  game: Game? = none,
+  game: Leg? = none,
   since: Moment,
   rematch: Text? = none,
 }
@@ -139,7 +139,7 @@ pub fn Booth.advance(edit self, take contest: Match, now: Moment) {
 pub fn Booth.record(edit self, take contest: Match, now: Moment) {
   // The wall that it's on is saved as it is, even if the next one begins.
   claim @contest is some(saved)
-    and identical(saved.game_at(old contest.wall_index()), old contest.current)
+    and identical(saved.leg_at(old contest.wall_index()), old contest.current)
 
   // The next one begins only once every person has pressed Ready or given up.
   claim @contest is some(later)

@@ -2,7 +2,7 @@
 // as it was and as it is. Either is none if the booth doesn't exist then.
 import ../share/turns { Seat }
 import ./booth { Booth, Player }
-import ./game { Game }
+import ./leg { Leg }
 
 pub fn keeps_its_host(before: Booth?, after: Booth?, user_id: Str) -> Bool {
   booth = after else return true
@@ -44,30 +44,30 @@ pub fn removed_stay_out(before: Booth?, after: Booth?) -> Bool {
   })
 }
 
-// The game is the one that the lobby showed, and the player after the host's first seat begins it.
-pub fn game_starts_as_posted(before: Booth?, after: Booth?) -> Bool {
+// The match is the one that the lobby showed, and the player after the host's first seat begins it.
+pub fn match_starts_as_posted(before: Booth?, after: Booth?) -> Bool {
   booth = after else return true
   contest = booth.contest else return true
   lobby = before else return false
   if lobby.contest is not none { return true }
 
-  game = contest.current
+  leg = contest.current
   booth.players == lobby.players
     and booth.rules == lobby.rules
     and booth.walls == lobby.walls
     and contest.wall_count == lobby.walls.size
     and contest.earlier.is_empty()
     and contest.left.is_empty()
-    and game.absent.is_empty()
-    and game.wall == lobby.walls[0]
-    and game.purses.size == lobby.players.size
-    and game.coins_each == lobby.rules.starting_coins(lobby.walls[0], lobby.players.size)
-    and game.move_count() == 0
-    and game.turn == 1
+    and leg.absent.is_empty()
+    and leg.wall == lobby.walls[0]
+    and leg.purses.size == lobby.players.size
+    and leg.coins_each == lobby.rules.starting_coins(lobby.walls[0], lobby.players.size)
+    and leg.move_count() == 0
+    and leg.turn == 1
 }
 
-// A game can be deleted whole once it's over, and never before.
-pub fn game_only_goes_forward(before: Booth?, after: Booth?) -> Bool {
+// A match can be deleted whole once it's over, and never before.
+pub fn match_only_goes_forward(before: Booth?, after: Booth?) -> Bool {
   was = before else return true
   earlier = was.contest else return true
   booth = after else return earlier.is_over()
@@ -85,22 +85,22 @@ pub fn finished_walls_stay(before: Booth?, after: Booth?) -> Bool {
   index = was.wall_index()
   index <= contest.wall_index()
     and contest.earlier[..index] == was.earlier
-    and (not was.current.is_over() or contest.game_at(index) == was.current)
+    and (not was.current.is_over() or contest.leg_at(index) == was.current)
 }
 
-// A game with no moves has empty windows, and a full purse for everyone who isn't absent.
+// A leg with no moves has empty windows, and a full purse for everyone who isn't absent.
 pub fn later_walls_begin_as_posted(before: Booth?, after: Booth?) -> Bool {
   was = before else return true
   earlier = was.contest else return true
   contest = after?.contest else return true
   if contest.wall_index() == earlier.wall_index() { return true }
 
-  game = contest.current
-  was.walls.get(contest.wall_index()) == game.wall
-    and game.coins_each == was.rules.starting_coins(game.wall, was.players.size)
-    and game.purses.size == earlier.current.purses.size
-    and game.absent == contest.left
-    and game.move_count() == 0
+  leg = contest.current
+  was.walls.get(contest.wall_index()) == leg.wall
+    and leg.coins_each == was.rules.starting_coins(leg.wall, was.players.size)
+    and leg.purses.size == earlier.current.purses.size
+    and leg.absent == contest.left
+    and leg.move_count() == 0
 }
 
 // A wall's purses only go down, so they're filled only as it begins.
@@ -108,18 +108,18 @@ pub fn nothing_is_given_back(before: Booth?, after: Booth?) -> Bool {
   was = before?.contest else return true
   booth = after else return was.is_over()
   contest = booth.contest else return false
-  keeps_coins_and_slices(was.current, contest.game_at(was.wall_index()))
+  keeps_coins_and_slices(was.current, contest.leg_at(was.wall_index()))
 }
 
-fn keeps_coins_and_slices(earlier: Game, game: Game) -> Bool {
-  claim if game.has_given_nothing_back(earlier) { result }
+fn keeps_coins_and_slices(earlier: Leg, leg: Leg) -> Bool {
+  claim if leg.has_given_nothing_back(earlier) { result }
 
   for seat, purse in earlier.purses {
-    if not (game.purses.get(seat) is some(left) and left <= purse) { return false }
+    if not (leg.purses.get(seat) is some(left) and left <= purse) { return false }
   }
 
   for slot, taker in earlier.takers {
-    if taker is not none and game.takers[slot] != taker { return false }
+    if taker is not none and leg.takers[slot] != taker { return false }
   }
 
   true
@@ -136,11 +136,11 @@ pub fn players_make_own_moves(before: Booth?, after: Booth?, user_id: Str, now: 
   contest = after?.contest else return true
   was = before else return contest.current.move_count() == 0
   earlier = was.contest else return contest.current.move_count() == 0
-  game = contest.game_at(earlier.wall_index())
-  new_moves = game.move_count() - earlier.current.move_count()
+  leg = contest.leg_at(earlier.wall_index())
+  new_moves = leg.move_count() - earlier.current.move_count()
   if new_moves <= 0 { return true }
 
-  (is_house, mover) = (is_house_on_time(was, user_id, now), game.last_mover())
+  (is_house, mover) = (is_house_on_time(was, user_id, now), leg.last_mover())
   new_moves == 1 and (mover == was.seat_of(user_id) or (is_house and mover == earlier.current.turn))
 }
 
@@ -190,14 +190,14 @@ pub fn house_only_calls_time(before: Booth?, after: Booth?, user_id: Str) -> Boo
   var earlier = was.contest else return true
   booth = after else return earlier.is_over()
   contest = booth.contest else return false
-  game = contest.game_at(earlier.wall_index())
-  if game == earlier.current { return true }
+  leg = contest.leg_at(earlier.wall_index())
+  if leg == earlier.current { return true }
   if earlier.current.turn is some(seat) and was.players.get(seat) is some(:regular(_)) {
     return true
   }
 
   earlier.miss_turn()
-  game == earlier.current
+  leg == earlier.current
 }
 
 // The clock starts with each wall, and again when the player whose turn it is has moved, which may
@@ -208,10 +208,10 @@ pub fn turn_has_full_clock(before: Booth?, after: Booth?, user_id: Str, now: Mom
   contest = booth.contest else return true
   was = before else return booth.since == now
   earlier = was.contest else return booth.since == now
-  game = contest.current
+  leg = contest.current
   is_new_turn = contest.wall_index() != earlier.wall_index()
-    or (game.move_count() > earlier.current.move_count()
-      and game.last_mover() == earlier.current.turn)
+    or (leg.move_count() > earlier.current.move_count()
+      and leg.last_mover() == earlier.current.turn)
 
   if is_new_turn or (contest.is_over() and not earlier.is_over()) { return booth.since == now }
   was.since == booth.since

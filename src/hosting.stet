@@ -6,7 +6,7 @@ import ../share/pie { Slice, Slot }
 import ../share/turns { min_players }
 import ./booth { Booth, Player }
 import ./chance
-import ./game { Game }
+import ./leg { Leg }
 import ./matches { Match }
 import ./menu
 import ./regulars { Regular }
@@ -148,6 +148,6 @@ export mutation start_game(
   count = booth.players.size
   if count < min_players { fail calls.invalid("It takes at least two players.") }
   coins = booth.rules.starting_coins(booth.walls[0], count)
-  booth.advance(Match(booth.walls.size, Game(booth.walls[0], count, coins, first_to_play)), now)
+  booth.advance(Match(booth.walls.size, Leg(booth.walls[0], count, coins, first_to_play)), now)
   db.put_booth(code, booth)
 }

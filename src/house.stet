@@ -5,7 +5,7 @@ import ../share/turns { Seat }
 import ./booth { Booth }
 import ./booth_rules
 import ./chance
-import ./game { Game }
+import ./leg { Leg }
 import ./matches { Match }
 import ./regulars { Regular }
 import ./state { State, database }
@@ -33,7 +33,7 @@ fn move_along(edit db: State, edit tx: Tx, code: Str, up_since: Moment) {
           if was.players.get(turn) is some(:person(_))
             and was.since + was.rules.pace.limit <= up_since =>
               identical(saved, Booth { ..was, since: tx.now })
-        else => later.game_at(earlier.wall_index()).move_count() == earlier.current.move_count() + 1
+        else => later.leg_at(earlier.wall_index()).move_count() == earlier.current.move_count() + 1
       }
   }
 
@@ -66,12 +66,12 @@ fn move_along(edit db: State, edit tx: Tx, code: Str, up_since: Moment) {
 
 fn play_for(regular: Regular, seat: Seat, edit contest: Match, edit tx: Tx) {
   // A regular looks only from their own seat, and makes the one move that they chose from there.
-  claim before Game.seen_by(_, viewer) { viewer == seat }
-  claim before Game.play(_, mover, made) {
+  claim before Leg.seen_by(_, viewer) { viewer == seat }
+  claim before Leg.play(_, mover, made) {
     mover == seat and last Regular.choose returned chosen and made == chosen
   }
 
-  claim Game.play.calls.size <= 1
+  claim Leg.play.calls.size <= 1
 
   var rng = chance.new_rng(edit tx)
   choice = regular.choose(contest.current.seen_by(seat), edit rng)

@@ -14,7 +14,7 @@ import server/saved_state
 import server/session
 import ./account
 import ./booths
-import ./game
+import ./leg
 import ./guests
 import ./house
 import ./my_games
@@ -26,8 +26,8 @@ import ./routes
 import ./seating
 import ./state { database }
 
-// A game's moves are private, but code that holds a game can still find them out: by asking for
-// another seat's view, by trying a drop on a copy, or by comparing it with another game. So only
+// A leg's moves are private, but code that holds a leg can still find them out: by asking for
+// another seat's view, by trying a drop on a copy, or by comparing it with another leg. So only
 // these are handed one. Before you list another, add it to privacy.stet.
 claim never uses state.State.booth_to_see except [
   booths.show,
@@ -44,11 +44,11 @@ claim never uses state.State.finished_booths except [my_games.past]
 claim never uses state.State.overdue_booth except [house.move_along]
 
 // And each may only do with it what its job needs.
-claim never uses game.Game.seen_by except [state.own_sight, state.earlier_sights, house.play_for]
+claim never uses leg.Leg.seen_by except [state.own_sight, state.earlier_sights, house.play_for]
 claim never uses state.own_sight except [booths.show, my_games.open, my_games.past]
 claim never uses state.earlier_sights except [booths.show, my_games.past]
-claim never uses game.Game.play except [playing.take_turn, house.play_for]
-claim never uses game.Game.continues except [state.State.rules]
+claim never uses leg.Leg.play except [playing.take_turn, house.play_for]
+claim never uses leg.Leg.continues except [state.State.rules]
 
 // Name players to each other by `diners_at`, which tells namesakes apart.
 claim never uses account.name_of except [booths.diners_at, account.my_name, people.list]

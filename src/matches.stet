@@ -1,21 +1,21 @@
-// A match is a game at each of its walls in turn, with a break between them. Like a game, it knows
+// A match is a leg at each of its walls in turn, with a break between them. Like a leg, it knows
 // the players only by their seats, and nothing of the time.
 import server/store
 import ../share/pie { Wall, WallCount }
 import ../share/sight { Sight }
 import ../share/turns { Choice, Seat, StartingCoins }
-import ./game { Game, Refusal }
+import ./leg { Leg, Refusal }
 
 pub type Match {
   pub readonly wall_count: WallCount,
-  pub readonly earlier: List<Game>,
-  pub readonly current: Game,      // In a break, this is the wall that has just ended.
+  pub readonly earlier: List<Leg>,
+  pub readonly current: Leg,       // In a break, this is the wall that has just ended.
   pub readonly left: List<Seat>,   // Those who have given up.
   pub readonly ready: List<Seat>,  // Those who have pressed Ready in this break.
 }
   claim @earlier.size < @wall_count
   // allow(slow-guard): there are at most six walls.
-  claim every game in @earlier { game.is_over() }
+  claim every leg in @earlier { leg.is_over() }
   // Nobody is ready for a break that hasn't come.
   claim @current.is_over() or @ready.is_empty()
   // Someone who has given up has nothing to play with.
@@ -26,15 +26,15 @@ pub type Match {
 
 pub Match is store.Row
 
-pub fn Match.new(wall_count: WallCount, take first: Game) -> Match {
+pub fn Match.new(wall_count: WallCount, take first: Leg) -> Match {
   Match { wall_count, earlier: [], current: first, left: [], ready: [] }
 }
 
 // Which wall it's on, counted from 0.
 pub fn Match.wall_index(self) -> Int { @earlier.size }
 
-// The game at a wall that has begun.
-pub fn Match.game_at(self, index: Int) -> read Game {
+// The leg at a wall that has begun.
+pub fn Match.leg_at(self, index: Int) -> read Leg {
   if 0 <= index < @earlier.size { @earlier[index] } else { @current }
 }
 
@@ -72,7 +72,7 @@ pub fn Match.continues(self, was: Match) -> Bool {
   @wall_count == was.wall_count
     and index <= @wall_index() <= index + 1
     and @earlier[..index] == was.earlier
-    and @game_at(index).continues(was.current)
+    and @leg_at(index).continues(was.current)
     and was.left.all(seat => @left.has(seat))
 }
 
@@ -108,12 +108,12 @@ pub spec fn Match.may_give_up(self, seat: Seat) -> Bool {
 
 // In a break, the wall that has just ended stays as it is.
 pub spec fn Match.is_after_giving_up(self, was: Match, seat: Seat) -> Bool {
-  game = @game_at(was.wall_index())
+  leg = @leg_at(was.wall_index())
   @left == was.left + [seat]
     and if was.current.is_over() {
-      identical(game, was.current)
+      identical(leg, was.current)
     } else {
-      game.is_after_giving_up(was.current, seat)
+      leg.is_after_giving_up(was.current, seat)
     }
 }
 
@@ -142,7 +142,7 @@ pub fn Match.begin_next_wall(edit self, wall: Wall, coins_each: StartingCoins) {
   player_count = @current.purses.size
   due = (@wall_index() + 2) % player_count
   first = @next_in_from(due) else panic("someone is still in during a break")
-  next = Game(wall, player_count, coins_each, first, absent: @left)
+  next = Leg(wall, player_count, coins_each, first, absent: @left)
   @earlier.push(replace(edit @current, next))
   @ready.clear()
 }
@@ -154,9 +154,9 @@ spec fn Match.places_from_due(self, seat: Int) -> Int {
 
 pub fn Match.earlier_seen_by(self, seat: Seat) -> List<Sight> {
   claim result.size == @earlier.size
-  claim every i, game in @earlier { result[i] == game.seen_by(seat) }
+  claim every i, leg in @earlier { result[i] == leg.seen_by(seat) }
 
-  @earlier.map(game => game.seen_by(seat))
+  @earlier.map(leg => leg.seen_by(seat))
 }
 
 // A player is shown the same of every wall, however long ago it ended.
@@ -166,11 +166,11 @@ pub proof fn keeps_every_wall_secret(real: Match, other: Match, seat: Seat) {
   claim real.current.seen_by(seat) == other.current.seen_by(seat)
   claim identical(real.earlier_seen_by(seat), other.earlier_seen_by(seat))
 
-  game.keeps_choices_secret(real.current, other.current, seat)
+  leg.keeps_choices_secret(real.current, other.current, seat)
   prove every i in 0..real.earlier.size {
     real.earlier[i].seen_by(seat) == other.earlier[i].seen_by(seat)
   } by {
-    game.keeps_choices_secret(real.earlier[i], other.earlier[i], seat)
+    leg.keeps_choices_secret(real.earlier[i], other.earlier[i], seat)
   }
 }
 
@@ -181,5 +181,5 @@ pub spec fn Match.looks_like(self, other: Match, viewer: Seat) -> Bool {
     and identical(@ready, other.ready)
     and @current.looks_like(other.current, viewer)
     and @earlier.size == other.earlier.size
-    and every i, game in @earlier { game.looks_like(other.earlier[i], viewer) }
+    and every i, leg in @earlier { leg.looks_like(other.earlier[i], viewer) }
 }

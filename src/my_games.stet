@@ -61,7 +61,7 @@ pub fn past_game(db: State, user: User, code: Str, booth: Booth) -> PastGame {
   // Their total is the points of the slices that they took, on every wall.
   claim if booth.contest is some(contest) and booth.seat_of(user.id) is some(seat) {
     result.points
-      == contest.earlier.sum(game => plates.points(game.wall, game.takers, seat))
+      == contest.earlier.sum(leg => plates.points(leg.wall, leg.takers, seat))
         + plates.points(contest.current.wall, contest.current.takers, seat)
   }
 

@@ -30,10 +30,10 @@ export mutation take_turn(
   // What's saved is the caller's own move, with the window and the coins that they asked for.
   claim if succeeds and was?.contest is some(earlier) and mover is some(own) {
     db.saved_booth(code)?.contest is some(saved)
-      and saved.game_at(wall_seen).is_after(earlier.current, own, choice)
+      and saved.leg_at(wall_seen).is_after(earlier.current, own, choice)
   }
 
-  // The choice is kept in the game, and copied nowhere that a rival could read it.
+  // The choice is kept in the leg, and copied nowhere that a rival could read it.
   claim if succeeds and was is some(before) and db.saved_booth(code) is some(after) {
     identical(after, Booth { ..before, contest: after.contest, since: now })
   }

@@ -1,8 +1,8 @@
-// What each player may know of a game. `seen_by` is the only function that gives out its moves, and
+// What each player may know of a leg. `seen_by` is the only function that gives out its moves, and
 // main.stet rules out the ways to infer them.
-part of game
+part of leg
 
-pub fn Game.seen_by(self, seat: Seat) -> Sight {
+pub fn Leg.seen_by(self, seat: Seat) -> Sight {
   claim result.seat == seat and result.wall == @wall and result.turn == @turn
   claim result.purses == @purses and result.takers == @takers
 
@@ -84,17 +84,17 @@ fn Deed.in_full(self) -> Action {
   }
 }
 
-// A player is shown exactly the same of any two games that differ only in the others' secrets.
-pub proof fn keeps_choices_secret(real: Game, other: Game, seat: Seat) {
+// A player is shown exactly the same of any two legs that differ only in the others' secrets.
+pub proof fn keeps_choices_secret(real: Leg, other: Leg, seat: Seat) {
   require real.looks_like(other, seat)
 
   claim real.seen_by(seat) == other.seen_by(seat)
 }
 
-// Whether two games differ only in which closed windows the viewer's rivals dropped into, or where
+// Whether two legs differ only in which closed windows the viewer's rivals dropped into, or where
 // those peeked and what they saw. So the same drops opened the same doors, and the viewer's own
 // peeks saw the same totals.
-pub spec fn Game.looks_like(self, other: Game, viewer: Seat) -> Bool {
+pub spec fn Leg.looks_like(self, other: Leg, viewer: Seat) -> Bool {
   identical(@wall, other.wall)
     and identical(@purses, other.purses)
     and identical(@takers, other.takers)
@@ -116,11 +116,11 @@ spec fn differ_in_secret(a: Move, b: Move, viewer: Seat, takers: [Seat?]) -> Boo
 }
 
 // The proof above is about the moves as they're recorded, and this ties it to what players choose.
-// Two games that look alike still do after a turn in which a rival picks different windows, unless
+// Two legs that look alike still do after a turn in which a rival picks different windows, unless
 // a door opens or the viewer peeks.
-pub fn turn_keeps_games_alike(
-  take real: Game,
-  take other: Game,
+pub fn turn_keeps_legs_alike(
+  take real: Leg,
+  take other: Leg,
   viewer: Seat,
   mover: Seat,
   here: Choice,

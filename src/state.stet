@@ -111,14 +111,14 @@ pub State is saved_state.Stored {
     proved require kept_seats
 
     starts_as_posted = booths.all_changes(before.booths, (_, was, booth) => {
-      booth_rules.game_starts_as_posted(was, booth)
+      booth_rules.match_starts_as_posted(was, booth)
     })
 
     kept_terms = tx.keeps_rule("a game starts as its lobby showed", starts_as_posted)
     proved require kept_terms
 
     only_goes_forward = booths.all_changes(before.booths, (_, was, booth) => {
-      booth_rules.game_only_goes_forward(was, booth)
+      booth_rules.match_only_goes_forward(was, booth)
     })
 
     kept_history =

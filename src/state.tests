@@ -2,9 +2,9 @@
 // would notice if a rule were weakened or removed.
 import ../share/pie { plain_wall, sample_wall }
 import ../share/turns { Choice }
-import ./game { Game }
+import ./leg { Leg }
 import ./matches { Match }
-import ./helpers/offline { booth_in_break, new_game, plain_match, take_slices, take_turns }
+import ./helpers/offline { booth_in_break, new_leg, plain_match, take_slices, take_turns }
 
 fn anns_booth() -> Booth {
   Booth {
@@ -15,8 +15,8 @@ fn anns_booth() -> Booth {
   }
 }
 
-// The game that Ann's booth shows before it starts.
-fn posted_game() -> Match { Match(1, Game(sample_wall(), 2, 21, 1)) }
+// The match that Ann's booth shows before it starts.
+fn posted_match() -> Match { Match(1, Leg(sample_wall(), 2, 21, 1)) }
 
 // Returns whether the rules let `user_id` make this edit, starting from a State in which Ann has
 // one booth.
@@ -60,7 +60,7 @@ test "only the host sets up, starts or closes a booth" {
   expect is_host == is_allowed(user_id, current => current.booths.remove("1"))
   expect is_host == may_change_booth(user_id, booth => booth.walls[0][0].price = 1)
   expect is_host == may_change_booth(user_id, booth => booth.rules.coins_each = 1)
-  expect is_host == may_change_booth(user_id, booth => booth.contest = posted_game())
+  expect is_host == may_change_booth(user_id, booth => booth.contest = posted_match())
   expect is_host == may_change_booth(user_id, booth => booth.barred.push("di"))
   expect is_host == may_change_booth(user_id, booth => booth.players.truncate(1))
   expect may_change_booth("bo", booth => booth.players.truncate(1))
@@ -93,10 +93,10 @@ test "a player who was removed doesn't come back" {
 
 // ## Once a game has started
 
-fn game_after(choices: [Choice]) -> Match {
-  var game = new_game(2)
-  take_turns(edit game, choices)
-  Match(1, game)
+fn match_after(choices: [Choice]) -> Match {
+  var leg = new_leg(2)
+  take_turns(edit leg, choices)
+  Match(1, leg)
 }
 
 // Returns the rule that this edit breaks, in a booth where Ann has taken the last window's slice.
@@ -106,7 +106,7 @@ fn rule_broken_in_game<E>(
   change: fn(edit Booth) fails E,
 ) -> Text? {
   rule_broken_in(
-    Booth { ..anns_booth(), contest: game_after([:drop(5, 3)]) },
+    Booth { ..anns_booth(), contest: match_after([:drop(5, 3)]) },
     user_id,
     waited,
     change,
@@ -131,15 +131,15 @@ fn rule_broken_in<E>(
 test "a game only goes forward, with the same players" {
   rule = "a game only goes forward, with the same players"
   expect rule_broken_in_game("ann", booth => booth.contest = none) == rule
-  expect rule_broken_in_game("ann", booth => booth.contest = game_after([:drop(4, 3)])) == rule
+  expect rule_broken_in_game("ann", booth => booth.contest = match_after([:drop(4, 3)])) == rule
   expect rule_broken_in_game("ann", booth => booth.players.reverse()) == rule
   expect rule_broken_in_game("ann", booth => booth.rules.pace = :brisk) == rule
 
-  started = Booth { ..anns_booth(), contest: posted_game() }
+  started = Booth { ..anns_booth(), contest: posted_match() }
   swapped = each(
-    Game(sample_wall(), 2, 21, 0),
-    Game(sample_wall(), 2, 20, 1),
-    Game(sample_wall().reversed(), 2, 21, 1),
+    Leg(sample_wall(), 2, 21, 0),
+    Leg(sample_wall(), 2, 20, 1),
+    Leg(sample_wall().reversed(), 2, 21, 1),
   )
 
   expect rule_broken_in(started, "ann", booth => booth.contest = Match(1, swapped)) == rule
@@ -149,14 +149,14 @@ test "a game only goes forward, with the same players" {
 test "no coin is refunded, and no slice changes hands" {
   (earlier, later) =
     each((Choice.drop(4, 3), Choice.drop(4, 2)), (Choice.drop(5, 3), Choice.drop(4, 3)))
-  was = Booth { ..anns_booth(), contest: game_after([earlier]) }
+  was = Booth { ..anns_booth(), contest: match_after([earlier]) }
   expect booth_rules.nothing_is_given_back(was, was)
-  expect not booth_rules.nothing_is_given_back(was, Booth { ..was, contest: game_after([later]) })
+  expect not booth_rules.nothing_is_given_back(was, Booth { ..was, contest: match_after([later]) })
 }
 
 test "nobody moves for a player who still has time" {
   (after_bo, rule) =
-    (game_after([:drop(5, 3), :peek(0)]), "nobody moves for a player who still has time")
+    (match_after([:drop(5, 3), :peek(0)]), "nobody moves for a player who still has time")
   expect rule_broken_in_game("bo", booth => booth.contest = after_bo) is none
   expect rule_broken_in_game("ann", waited: 2m, booth => booth.contest = after_bo) == rule
   expect rule_broken_in_game(each("ann", "cy", ""), waited: 119s, booth => booth.contest = after_bo)
@@ -165,22 +165,22 @@ test "nobody moves for a player who still has time" {
 
 test "a game starts as its lobby showed" {
   (lobby, rule) = (anns_booth(), "a game starts as its lobby showed")
-  var already_begun = Game(sample_wall(), 2, 21, 0)
+  var already_begun = Leg(sample_wall(), 2, 21, 0)
   take_turns(edit already_begun, [:drop(5, 3)])
-  wrong_games = [
-    Game(sample_wall().reversed(), 2, 21, 1),
-    Game(sample_wall(), 3, 21, 1),
-    Game(sample_wall(), 2, 20, 1),
-    Game(sample_wall(), 2, 21, 0),
+  wrong_legs = [
+    Leg(sample_wall().reversed(), 2, 21, 1),
+    Leg(sample_wall(), 3, 21, 1),
+    Leg(sample_wall(), 2, 20, 1),
+    Leg(sample_wall(), 2, 21, 0),
     already_begun,
   ]
 
-  expect rule_broken_in(lobby, "ann", booth => booth.contest = posted_game()) is none
-  for game in wrong_games {
-    expect rule_broken_in(lobby, "ann", booth => booth.contest = Match(1, game)) == rule
+  expect rule_broken_in(lobby, "ann", booth => booth.contest = posted_match()) is none
+  for leg in wrong_legs {
+    expect rule_broken_in(lobby, "ann", booth => booth.contest = Match(1, leg)) == rule
   }
 
-  var reseated = Booth { ..lobby, contest: posted_game() }, hurried = copy reseated
+  var reseated = Booth { ..lobby, contest: posted_match() }, hurried = copy reseated
   reseated.players[1] = :regular(:gus)
   hurried.rules.pace = :brisk
   for changed in [reseated, hurried] {
@@ -190,31 +190,32 @@ test "a game starts as its lobby showed" {
 
 test "the house never chooses a person's move, though their time has run out" {
   (due, rule) = (Moment.epoch() + 2m, "the house never chooses a person's move")
-  var missed = game_after([:drop(5, 3)]), gave_up = copy missed
+  var missed = match_after([:drop(5, 3)]), gave_up = copy missed
   missed.miss_turn()
   gave_up.give_up(1)
   expect rule_broken_in_game("", waited: 2m, booth => booth.advance(missed, due)) is none
 
-  (dropped, peeked) = (game_after([:drop(5, 3), :drop(0, 1)]), game_after([:drop(5, 3), :peek(0)]))
-  for game in [dropped, peeked, gave_up] {
-    expect rule_broken_in_game("", waited: 2m, booth => booth.advance(game, due)) == rule
+  (dropped, peeked) =
+    (match_after([:drop(5, 3), :drop(0, 1)]), match_after([:drop(5, 3), :peek(0)]))
+  for contest in [dropped, peeked, gave_up] {
+    expect rule_broken_in_game("", waited: 2m, booth => booth.advance(contest, due)) == rule
   }
 
-  var with_gus = Booth { ..anns_booth(), contest: game_after([:drop(5, 3)]) }
+  var with_gus = Booth { ..anns_booth(), contest: match_after([:drop(5, 3)]) }
   with_gus.players[1] = :regular(:gus)
   expect rule_broken_in(with_gus, "", waited: 2m, booth => booth.advance(dropped, due)) is none
 }
 
 test "a turn's clock starts when the turn does" {
   (now, rule) = (Moment.epoch() + 1m, "a turn's clock starts when the turn does")
-  after_bo = game_after([:drop(5, 3), :peek(0)])
+  after_bo = match_after([:drop(5, 3), :peek(0)])
   expect rule_broken_in_game("bo", waited: 1m, booth => booth.advance(after_bo, now)) is none
   expect rule_broken_in_game("bo", waited: 1m, booth => booth.contest = after_bo) == rule
   expect rule_broken_in_game("bo", waited: 1m, booth => booth.since = now) == rule
-  expect rule_broken_in(anns_booth(), "ann", waited: 1m, booth => booth.contest = posted_game())
+  expect rule_broken_in(anns_booth(), "ann", waited: 1m, booth => booth.contest = posted_match())
     == rule
 
-  var without_ann = game_after([:drop(5, 3)])
+  var without_ann = match_after([:drop(5, 3)])
   without_ann.give_up(0)
   expect rule_broken_in_game("ann", waited: 1m, booth => booth.contest = without_ann) is none
   expect rule_broken_in_game("ann", waited: 1m, booth => booth.advance(without_ann, now)) == rule
@@ -316,15 +317,15 @@ test "a wall begins with a whole turn, and a Ready doesn't restart the break's c
 
 // Ann and Bo have finished `count` games, each `gap` after the last. The first has the code "100".
 fn with_finished_games(count: Int, gap: Duration) -> State {
-  var state = State {}, game = posted_game()
+  var state = State {}, contest = posted_match()
   for seat in 0..2 {
-    game.give_up(seat) catch _ { never }
+    contest.give_up(seat) catch _ { never }
   }
 
   for i in 0..count {
     state.booths.insert("{100 + i}", Booth {
       ..anns_booth(),
-      contest: game,
+      contest,
       since: Moment.epoch() + gap * i,
     })
   }
@@ -350,7 +351,7 @@ test "a game that's unfinished, or on anyone's list, is never deleted" {
   expect not may_delete(state, user_id, ["100"])
   _ = state.booths.update("100", booth => booth.players[1] = :regular(:gus))
   expect may_delete(state, user_id, ["100"])
-  _ = state.booths.update("100", booth => booth.contest = posted_game())
+  _ = state.booths.update("100", booth => booth.contest = posted_match())
   expect not may_delete(state, user_id, ["100"])
 }
 

@@ -1,21 +1,21 @@
-// Walls, matches and booths as plain values, for the tests that need no server.
+// Legs, matches and booths as plain values, for the tests that need no server.
 import ../../share/pie { Slot, WallCount, plain_wall, sample_wall }
 import ../../share/turns { Choice, StartingCoins }
 import ../booth { Booth, Players }
-import ../game { Game }
+import ../leg { Leg }
 import ../matches { Match }
 
-pub fn new_game(players: Int, coins: StartingCoins = 12) -> Game {
-  Game(sample_wall(), players, coins, 0)
+pub fn new_leg(players: Int, coins: StartingCoins = 12) -> Leg {
+  Leg(sample_wall(), players, coins, 0)
 }
 
 // Makes each choice for whoever's turn it is.
-pub fn take_turns(edit game: Game, choices: [Choice]) {
-  for choice in choices { game.play(game.turn else panic("the game is over"), choice) }
+pub fn take_turns(edit leg: Leg, choices: [Choice]) {
+  for choice in choices { leg.play(leg.turn else panic("the leg is over"), choice) }
 }
 
 pub fn plain_match(wall_count: WallCount, players: Int, coins: StartingCoins) -> Match {
-  Match(wall_count, Game(plain_wall(), players, coins, 1))
+  Match(wall_count, Leg(plain_wall(), players, coins, 1))
 }
 
 // Takes each of these slices for whoever's turn it is.

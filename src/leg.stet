@@ -1,6 +1,6 @@
-// The rules of the game at one wall. It knows the players only by their seats, and nothing of the
-// time.
-part game_terms
+// A leg is the play at one wall of a match. It knows the players only by their seats, and nothing
+// of the time.
+part leg_terms
 part secrecy
 part true_stories
 
@@ -50,12 +50,12 @@ pub table Refusal | message: Str {
 }
 
 // Everyone at the booth knows the public fields. Every secret is in `moves`.
-pub type Game {
+pub type Leg {
   pub readonly wall: Wall,
   pub readonly coins_each: StartingCoins,
   pub readonly purses: List<Int>,        // by seat
   pub readonly takers: List<Seat?>,      // by slot
-  pub readonly turn: Seat?,              // This is none once the game is over.
+  pub readonly turn: Seat?,              // This is none once the leg is over.
   pub readonly absent: List<Seat> = [],  // They gave up on an earlier wall, and got no coins.
   moves: List<Move>,
 }
@@ -75,23 +75,23 @@ pub type Game {
   claim every move in @moves {
     if move.deed is :opened(slot, _) { @takers[slot] == move.seat }
   }
-  // The game is over exactly when the pie or the coins have run out.
+  // A leg is over exactly when the pie or the coins have run out.
   claim (@turn is none)
     == (@takers.all(taker => taker is not none) or @purses.all(purse => purse == 0))
   // It never waits for someone who can't afford a move.
   claim if @turn is some(seat) { seat < @purses.size and @purses[seat] > 0 }
 
-pub Game is store.Row
+pub Leg is store.Row
 
 fn total_in(moves: [Move], slot: Int) -> Int { moves.sum(move => move.coins_into(slot)) }
 
-pub fn Game.new(
+pub fn Leg.new(
   wall: Wall,
   player_count: Int,
   coins_each: StartingCoins,
   first: Seat,
   absent: [Seat] = [],
-) -> Game {
+) -> Leg {
   require min_players <= player_count <= max_players and first < player_count
   require not absent.has(first)
 
@@ -101,7 +101,7 @@ pub fn Game.new(
     purse == if absent.has(seat) { 0 } else { Int(coins_each) }
   }
 
-  Game {
+  Leg {
     wall,
     coins_each,
     purses: List.filled_by(player_count, seat => if absent.has(seat) {
@@ -116,11 +116,11 @@ pub fn Game.new(
   }
 }
 
-pub fn Game.is_over(self) -> Bool { @turn is none }
-pub fn Game.move_count(self) -> Int { @moves.size }
+pub fn Leg.is_over(self) -> Bool { @turn is none }
+pub fn Leg.move_count(self) -> Int { @moves.size }
 
-// Whether this is the same game as `earlier`, with nothing changed but for any moves since.
-pub fn Game.continues(self, earlier: Game) -> Bool {
+// Whether this is the same leg as `earlier`, with nothing changed but for any moves since.
+pub fn Leg.continues(self, earlier: Leg) -> Bool {
   @wall == earlier.wall
     and @coins_each == earlier.coins_each
     and @absent == earlier.absent
@@ -129,9 +129,9 @@ pub fn Game.continues(self, earlier: Game) -> Bool {
     and (earlier.moves.size < @moves.size or @turn == earlier.turn)
 }
 
-pub fn Game.last_mover(self) -> Seat? { @moves.last()?.seat }
+pub fn Leg.last_mover(self) -> Seat? { @moves.last()?.seat }
 
-pub fn Game.play(edit self, seat: Seat, choice: Choice) fails Refusal {
+pub fn Leg.play(edit self, seat: Seat, choice: Choice) fails Refusal {
   spec was = old self
   spec chosen = match choice {
     :drop(slot, _) | :peek(slot) => slot
@@ -188,7 +188,7 @@ pub fn Game.play(edit self, seat: Seat, choice: Choice) fails Refusal {
   @turn = next_turn(@purses, @takers, seat)
 }
 
-fn Game.outcome_of(self, choice: Choice) -> Deed {
+fn Leg.outcome_of(self, choice: Choice) -> Deed {
   match choice {
     :peek(slot) => :peeked(slot, total_in(@moves, slot))
     :drop(slot, coins) if total_in(@moves, slot) + coins >= @wall[slot].price =>
@@ -200,7 +200,7 @@ fn Game.outcome_of(self, choice: Choice) -> Deed {
 // Running out of time costs a coin, or waiting would be a free way to pass. From the third time in
 // a row it costs the whole purse, so that the others can get on. The run may have begun on the
 // `earlier` walls of a match.
-pub fn Game.miss_turn(edit self, earlier: [Game] = []) {
+pub fn Leg.miss_turn(edit self, earlier: [Leg] = []) {
   spec was = old self
 
   claim identical(@takers, old @takers)
@@ -209,7 +209,7 @@ pub fn Game.miss_turn(edit self, earlier: [Game] = []) {
 
   // Only the player whose turn it was pays, and none of it goes into a window.
   claim if was.turn is some(late) {
-    is_third = has_missed_last_two(earlier.flat_map(game => game.moves) + was.moves, late)
+    is_third = has_missed_last_two(earlier.flat_map(leg => leg.moves) + was.moves, late)
     fine = if is_third { was.purses[late] } else { 1 }
     deed: Deed = if is_third { :timed_out(was.purses[late]) } else { :missed }
     @has_charged(was, late, fine)
@@ -218,7 +218,7 @@ pub fn Game.miss_turn(edit self, earlier: [Game] = []) {
   }
 
   seat = @turn else return
-  own = (earlier.flat_map(game => game.moves) + @moves).filter(move => move.seat == seat)
+  own = (earlier.flat_map(leg => leg.moves) + @moves).filter(move => move.seat == seat)
   if own.size >= 2 and own[own.size - 2..].all(move => move.deed.is_miss()) {
     return @forfeit(seat, :timed_out(@purses[seat]))
   }
@@ -229,7 +229,7 @@ pub fn Game.miss_turn(edit self, earlier: [Game] = []) {
 }
 
 // A player needn't wait for their turn. They lose any coins that they have, and keep their plate.
-pub fn Game.give_up(edit self, seat: Seat) fails Refusal {
+pub fn Leg.give_up(edit self, seat: Seat) fails Refusal {
   spec was = old self
 
   claim identical(@takers, old @takers)
@@ -241,7 +241,7 @@ pub fn Game.give_up(edit self, seat: Seat) fails Refusal {
   @forfeit(seat, :gave_up(@purses[seat]))
 }
 
-fn Game.forfeit(edit self, seat: Seat, deed: Deed) {
+fn Leg.forfeit(edit self, seat: Seat, deed: Deed) {
   proved require deed is :gave_up(coins) | :timed_out(coins) and @purses.get(seat) == coins
 
   @moves.push(Move { seat, deed })
