@@ -69,56 +69,56 @@ pub fn match_starts_as_posted(before: Booth?, after: Booth?) -> Bool {
 // A match can be deleted whole once it's over, and never before.
 pub fn match_only_goes_forward(before: Booth?, after: Booth?) -> Bool {
   was = before else return true
-  earlier = was.contest else return true
-  booth = after else return earlier.is_over()
+  old_contest = was.contest else return true
+  booth = after else return old_contest.is_over()
   booth.players == was.players
     and booth.rules == was.rules
     and booth.walls == was.walls
     and booth.contest is some(contest)
-    and contest.continues(earlier)
+    and contest.continues(old_contest)
 }
 
 pub fn finished_walls_stay(before: Booth?, after: Booth?) -> Bool {
-  was = before?.contest else return true
-  booth = after else return was.is_over()
+  old_contest = before?.contest else return true
+  booth = after else return old_contest.is_over()
   contest = booth.contest else return false
-  index = was.wall_index()
+  index = old_contest.wall_index()
   index <= contest.wall_index()
-    and contest.earlier[..index] == was.earlier
-    and (not was.current.is_over() or contest.leg_at(index) == was.current)
+    and contest.earlier[..index] == old_contest.earlier
+    and (not old_contest.current.is_over() or contest.leg_at(index) == old_contest.current)
 }
 
 // A leg with no moves has empty windows, and a full purse for everyone who isn't absent.
 pub fn later_walls_begin_as_posted(before: Booth?, after: Booth?) -> Bool {
   was = before else return true
-  earlier = was.contest else return true
+  old_contest = was.contest else return true
   contest = after?.contest else return true
-  if contest.wall_index() == earlier.wall_index() { return true }
+  if contest.wall_index() == old_contest.wall_index() { return true }
 
   leg = contest.current
   was.walls.get(contest.wall_index()) == leg.wall
     and leg.coins_each == was.rules.starting_coins(leg.wall, was.players.size)
-    and leg.purses.size == earlier.current.purses.size
+    and leg.purses.size == old_contest.current.purses.size
     and leg.absent == contest.left
     and leg.move_count() == 0
 }
 
 // A wall's purses only go down, so they're filled only as it begins.
 pub fn nothing_is_given_back(before: Booth?, after: Booth?) -> Bool {
-  was = before?.contest else return true
-  booth = after else return was.is_over()
+  old_contest = before?.contest else return true
+  booth = after else return old_contest.is_over()
   contest = booth.contest else return false
-  keeps_coins_and_slices(was.current, contest.leg_at(was.wall_index()))
+  keeps_coins_and_slices(old_contest.current, contest.leg_at(old_contest.wall_index()))
 }
 
-fn keeps_coins_and_slices(earlier: Leg, leg: Leg) -> Bool {
-  claim if leg.has_given_nothing_back(earlier) { result }
+fn keeps_coins_and_slices(was: Leg, leg: Leg) -> Bool {
+  claim if leg.has_given_nothing_back(was) { result }
 
-  for seat, purse in earlier.purses {
+  for seat, purse in was.purses {
     if not (leg.purses.get(seat) is some(left) and left <= purse) { return false }
   }
 
-  for slot, taker in earlier.takers {
+  for slot, taker in was.takers {
     if taker is not none and leg.takers[slot] != taker { return false }
   }
 
@@ -135,38 +135,39 @@ fn is_house_on_time(was: Booth, user_id: Str, now: Moment) -> Bool {
 pub fn players_make_own_moves(before: Booth?, after: Booth?, user_id: Str, now: Moment) -> Bool {
   contest = after?.contest else return true
   was = before else return contest.current.move_count() == 0
-  earlier = was.contest else return contest.current.move_count() == 0
-  leg = contest.leg_at(earlier.wall_index())
-  new_moves = leg.move_count() - earlier.current.move_count()
+  old_contest = was.contest else return contest.current.move_count() == 0
+  leg = contest.leg_at(old_contest.wall_index())
+  new_moves = leg.move_count() - old_contest.current.move_count()
   if new_moves <= 0 { return true }
 
   (is_house, mover) = (is_house_on_time(was, user_id, now), leg.last_mover())
-  new_moves == 1 and (mover == was.seat_of(user_id) or (is_house and mover == earlier.current.turn))
+  new_moves == 1
+    and (mover == was.seat_of(user_id) or (is_house and mover == old_contest.current.turn))
 }
 
 pub fn players_speak_for_themselves(before: Booth?, after: Booth?, user_id: Str) -> Bool {
   was = before else return true
-  earlier = was.contest else return true
+  old_contest = was.contest else return true
   contest = after?.contest else return true
   own = was.seat_of(user_id)
-  contest.left.all(seat => earlier.left.has(seat) or own == seat)
-    and contest.ready.all(seat => earlier.ready.has(seat) or own == seat)
+  contest.left.all(seat => old_contest.left.has(seat) or own == seat)
+    and contest.ready.all(seat => old_contest.ready.has(seat) or own == seat)
 }
 
 // The next wall waits for each person who's still in, until their time runs out. It can begin in
 // the change by which the last of them presses Ready.
 pub fn break_is_not_cut_short(before: Booth?, after: Booth?, user_id: Str, now: Moment) -> Bool {
   was = before else return true
-  earlier = was.contest else return true
+  old_contest = was.contest else return true
   contest = after?.contest else return true
-  if contest.wall_index() == earlier.wall_index() { return true }
+  if contest.wall_index() == old_contest.wall_index() { return true }
 
-  if not earlier.current.is_over() {
-    return has_everyone_spoken(was, contest.left, earlier.ready, none)
+  if not old_contest.current.is_over() {
+    return has_everyone_spoken(was, contest.left, old_contest.ready, none)
   }
 
   is_house_on_time(was, user_id, now)
-    or has_everyone_spoken(was, contest.left, earlier.ready, :person(user_id))
+    or has_everyone_spoken(was, contest.left, old_contest.ready, :person(user_id))
 }
 
 fn has_everyone_spoken(booth: Booth, left: [Seat], ready: [Seat], caller: Player?) -> Bool {
@@ -187,17 +188,17 @@ fn has_everyone_spoken(booth: Booth, left: [Seat], ready: [Seat], caller: Player
 pub fn house_only_calls_time(before: Booth?, after: Booth?, user_id: Str) -> Bool {
   was = before else return true
   if was.seat_of(user_id) is not none { return true }
-  var earlier = was.contest else return true
-  booth = after else return earlier.is_over()
+  var old_contest = was.contest else return true
+  booth = after else return old_contest.is_over()
   contest = booth.contest else return false
-  leg = contest.leg_at(earlier.wall_index())
-  if leg == earlier.current { return true }
-  if earlier.current.turn is some(seat) and was.players.get(seat) is some(:regular(_)) {
+  leg = contest.leg_at(old_contest.wall_index())
+  if leg == old_contest.current { return true }
+  if old_contest.current.turn is some(seat) and was.players.get(seat) is some(:regular(_)) {
     return true
   }
 
-  earlier.miss_turn()
-  leg == earlier.current
+  old_contest.miss_turn()
+  leg == old_contest.current
 }
 
 // The clock starts with each wall, and again when the player whose turn it is has moved, which may
@@ -207,13 +208,13 @@ pub fn turn_has_full_clock(before: Booth?, after: Booth?, user_id: Str, now: Mom
   booth = after else return true
   contest = booth.contest else return true
   was = before else return booth.since == now
-  earlier = was.contest else return booth.since == now
+  old_contest = was.contest else return booth.since == now
   leg = contest.current
-  is_new_turn = contest.wall_index() != earlier.wall_index()
-    or (leg.move_count() > earlier.current.move_count()
-      and leg.last_mover() == earlier.current.turn)
+  is_new_turn = contest.wall_index() != old_contest.wall_index()
+    or (leg.move_count() > old_contest.current.move_count()
+      and leg.last_mover() == old_contest.current.turn)
 
-  if is_new_turn or (contest.is_over() and not earlier.is_over()) { return booth.since == now }
+  if is_new_turn or (contest.is_over() and not old_contest.is_over()) { return booth.since == now }
   was.since == booth.since
-    or (is_house_on_time(was, user_id, now) and contest == earlier and booth.since == now)
+    or (is_house_on_time(was, user_id, now) and contest == old_contest and booth.since == now)
 }

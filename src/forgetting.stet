@@ -66,10 +66,10 @@ fn State.forget_if_unlisted(edit self, code: Str) {
   }
 }
 
-// Whether this is `earlier`, less some games that were already over in `before`.
-spec fn State.has_only_forgotten(self, earlier: State, before: State) -> Bool {
-  identical(@names, earlier.names) and every code: Text {
-    identical(@saved_booth(code), earlier.saved_booth(code))
+// Whether this is `was`, less some games that were already over in `before`.
+spec fn State.has_only_forgotten(self, was: State, before: State) -> Bool {
+  identical(@names, was.names) and every code: Text {
+    identical(@saved_booth(code), was.saved_booth(code))
       or (@saved_booth(code) is none and before.saved_booth(code)?.is_finished() == true)
   }
 }

@@ -24,16 +24,18 @@ pub fn keep_games_moving() {
 fn move_along(edit db: State, edit tx: Tx, code: Str, up_since: Moment) {
   // An overdue break ends, at no cost to anyone. A person's turn that was overdue when the server
   // started begins again, and nothing else changes. Any other overdue turn is taken.
-  claim if (old db).saved_booth(code) is some(was) and was.contest is some(earlier) {
+  claim if (old db).saved_booth(code) is some(was) and was.contest is some(old_contest) {
     db.saved_booth(code) is some(saved)
-      and saved.contest is some(later)
-      and match earlier.current.turn {
-        none => later.earlier == earlier.earlier + [earlier.current] and later.left == earlier.left
+      and saved.contest is some(new_contest)
+      and match old_contest.current.turn {
+        none => new_contest.earlier == old_contest.earlier + [old_contest.current]
+          and new_contest.left == old_contest.left
         some(turn)
           if was.players.get(turn) is some(:person(_))
             and was.since + was.rules.pace.limit <= up_since =>
               identical(saved, Booth { ..was, since: tx.now })
-        else => later.leg_at(earlier.wall_index()).move_count() == earlier.current.move_count() + 1
+        else => new_contest.leg_at(old_contest.wall_index()).move_count()
+          == old_contest.current.move_count() + 1
       }
   }
 

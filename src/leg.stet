@@ -119,14 +119,14 @@ pub fn Leg.new(
 pub fn Leg.is_over(self) -> Bool { @turn is none }
 pub fn Leg.move_count(self) -> Int { @moves.size }
 
-// Whether this is the same leg as `earlier`, with nothing changed but for any moves since.
-pub fn Leg.continues(self, earlier: Leg) -> Bool {
-  @wall == earlier.wall
-    and @coins_each == earlier.coins_each
-    and @absent == earlier.absent
-    and earlier.moves.size <= @moves.size
-    and @moves[..earlier.moves.size] == earlier.moves
-    and (earlier.moves.size < @moves.size or @turn == earlier.turn)
+// Whether this is the same leg as `was`, with nothing changed but for any moves since.
+pub fn Leg.continues(self, was: Leg) -> Bool {
+  @wall == was.wall
+    and @coins_each == was.coins_each
+    and @absent == was.absent
+    and was.moves.size <= @moves.size
+    and @moves[..was.moves.size] == was.moves
+    and (was.moves.size < @moves.size or @turn == was.turn)
 }
 
 pub fn Leg.last_mover(self) -> Seat? { @moves.last()?.seat }

@@ -8,10 +8,10 @@ import ./leg { Leg, Refusal }
 
 pub type Match {
   pub readonly wall_count: WallCount,
-  pub readonly earlier: List<Leg>,
-  pub readonly current: Leg,       // In a break, this is the wall that has just ended.
-  pub readonly left: List<Seat>,   // Those who have given up.
-  pub readonly ready: List<Seat>,  // Those who have pressed Ready in this break.
+  pub readonly earlier: List<Leg>,  // The walls before the current one, which are all over.
+  pub readonly current: Leg,        // In a break, this is the wall that has just ended.
+  pub readonly left: List<Seat>,    // Those who have given up.
+  pub readonly ready: List<Seat>,   // Those who have pressed Ready in this break.
 }
   claim @earlier.size < @wall_count
   // allow(slow-guard): there are at most six walls.

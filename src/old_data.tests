@@ -12,7 +12,6 @@ import ./main { play }
 import ./playing
 import ./rematch
 import ./helpers/lobbies { lobby, set_wall_count, starting }
-import ./helpers/offline { take_turns }
 import ./helpers/parties { Party, party_with }
 import ./helpers/server { listed, saved_codes }
 import ./helpers/tabs { tab_at }

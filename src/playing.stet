@@ -21,16 +21,16 @@ export mutation take_turn(
 
   // It's accepted exactly when the rules allow it, and the player has seen every move.
   claim succeeds
-    == (was?.contest is some(earlier)
+    == (was?.contest is some(old_contest)
       and mover is some(own)
-      and earlier.current.allows(own, choice)
-      and earlier.wall_index() == wall_seen
-      and earlier.current.move_count() == moves_seen)
+      and old_contest.current.allows(own, choice)
+      and old_contest.wall_index() == wall_seen
+      and old_contest.current.move_count() == moves_seen)
 
   // What's saved is the caller's own move, with the window and the coins that they asked for.
-  claim if succeeds and was?.contest is some(earlier) and mover is some(own) {
+  claim if succeeds and was?.contest is some(old_contest) and mover is some(own) {
     db.saved_booth(code)?.contest is some(saved)
-      and saved.leg_at(wall_seen).is_after(earlier.current, own, choice)
+      and saved.leg_at(wall_seen).is_after(old_contest.current, own, choice)
   }
 
   // The choice is kept in the leg, and copied nowhere that a rival could read it.
@@ -60,9 +60,9 @@ export mutation give_up(user: User, edit db: State, now: Now, code: Text) {
   spec leaver = was?.seat_of(user.id)
 
   claim succeeds
-    == (was?.contest is some(earlier) and leaver is some(own) and earlier.may_give_up(own))
-  claim if succeeds and was?.contest is some(earlier) and leaver is some(own) {
-    db.saved_booth(code)?.contest is some(saved) and saved.is_after_giving_up(earlier, own)
+    == (was?.contest is some(old_contest) and leaver is some(own) and old_contest.may_give_up(own))
+  claim if succeeds and was?.contest is some(old_contest) and leaver is some(own) {
+    db.saved_booth(code)?.contest is some(saved) and saved.is_after_giving_up(old_contest, own)
   }
 
   var booth = db.booth_to_see(user, code)
@@ -84,11 +84,11 @@ export mutation press_ready(user: User, edit db: State, now: Now, code: Text, wa
   spec was = (old db).saved_booth(code)
 
   claim succeeds
-    == (was?.contest is some(earlier)
+    == (was?.contest is some(old_contest)
       and was?.seat_of(user.id) is some(own)
-      and earlier.is_in_break()
-      and earlier.wall_index() == wall_seen
-      and not earlier.left.has(own))
+      and old_contest.is_in_break()
+      and old_contest.wall_index() == wall_seen
+      and not old_contest.left.has(own))
 
   // The caller is no longer awaited, and the break goes on only if someone else is.
   claim if succeeds and was?.seat_of(user.id) is some(own) and db.saved_booth(code) is some(saved) {

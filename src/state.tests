@@ -147,11 +147,14 @@ test "a game only goes forward, with the same players" {
 
 // The rule above would refuse these first, so this asks the rule itself.
 test "no coin is refunded, and no slice changes hands" {
-  (earlier, later) =
+  (made, instead) =
     each((Choice.drop(4, 3), Choice.drop(4, 2)), (Choice.drop(5, 3), Choice.drop(4, 3)))
-  was = Booth { ..anns_booth(), contest: match_after([earlier]) }
+  was = Booth { ..anns_booth(), contest: match_after([made]) }
   expect booth_rules.nothing_is_given_back(was, was)
-  expect not booth_rules.nothing_is_given_back(was, Booth { ..was, contest: match_after([later]) })
+  expect not booth_rules.nothing_is_given_back(was, Booth {
+    ..was,
+    contest: match_after([instead]),
+  })
 }
 
 test "nobody moves for a player who still has time" {

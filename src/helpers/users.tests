@@ -1,6 +1,8 @@
 // The people in a scene: members, guests and staff.
 import test_tabs { BrowserTab }
-import server/scenarios { Checkpoint, Reply, TestClient, anonymous, as_user, becomes_true, checkpoint, last_as_reply }
+import server/scenarios {
+  Checkpoint, Reply, TestClient, anonymous, as_user, becomes_true, checkpoint, last_as_reply,
+}
 import ../../share/joining { anyone_may_join }
 import ../account
 import ../guests
