@@ -129,13 +129,10 @@ pub fn Booth.deadline(self) -> Moment? {
 
 pub fn Booth.is_overdue(self, now: Moment) -> Bool { @deadline() is some(due) and due <= now }
 
-// Saves the match, and starts the clock for whatever comes next.
-pub fn Booth.advance(edit self, take contest: Match, now: Moment) {
-  @since = now
-  @record(contest, now)
-}
+// Gives the turn or the break its whole time limit, or notes when the match ended.
+pub fn Booth.restart_clock(edit self, now: Moment) { @since = now }
 
-// Saves the match with the clock still running, unless it's in a break that awaits nobody.
+// Saves the match, and leaves the clock running. But a break that awaits nobody ends at once.
 pub fn Booth.record(edit self, take contest: Match, now: Moment) {
   // The wall that it's on is saved as it is, even if the next one begins.
   claim @contest is some(saved)
@@ -160,5 +157,5 @@ pub fn Booth.end_break(edit self, now: Moment) {
   // allow(slow-guard): there are at most six seats.
   contest.begin_next_wall(wall, @rules.starting_coins(wall, @players.size))
   @contest = contest
-  @since = now
+  @restart_clock(now)
 }

@@ -148,6 +148,7 @@ export mutation start_game(
   count = booth.players.size
   if count < min_players { fail calls.invalid("It takes at least two players.") }
   coins = booth.rules.starting_coins(booth.walls[0], count)
-  booth.advance(Match(booth.walls.size, Leg(booth.walls[0], count, coins, first_to_play)), now)
+  booth.restart_clock(now)
+  booth.record(Match(booth.walls.size, Leg(booth.walls[0], count, coins, first_to_play)), now)
   db.put_booth(code, booth)
 }

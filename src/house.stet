@@ -56,13 +56,19 @@ fn move_along(edit db: State, edit tx: Tx, code: Str, up_since: Moment) {
     return db.put_booth(code, booth)
   }
 
+  // They couldn't play while the server was down, so their turn begins again.
+  if booth.players[seat] is :person(_) and booth.is_overdue(up_since) {
+    booth.restart_clock(tx.now)
+    return db.put_booth(code, booth)
+  }
+
   match booth.players[seat] {
-    :person(_) if booth.is_overdue(up_since) => {}  // They couldn't play, so it begins again.
     :person(_) => contest.miss_turn()
     :regular(regular) => play_for(regular, seat, edit contest, edit tx)
   }
 
-  booth.advance(contest, tx.now)
+  booth.restart_clock(tx.now)
+  booth.record(contest, tx.now)
   db.put_booth(code, booth)
 }
 

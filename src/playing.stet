@@ -51,7 +51,8 @@ export mutation take_turn(
   }
 
   contest.play(seat, choice) catch refusal { fail calls.invalid(refusal.message) }
-  booth.advance(contest, now)
+  booth.restart_clock(now)
+  booth.record(contest, now)
   db.put_booth(code, booth)
 }
 
@@ -70,12 +71,8 @@ export mutation give_up(user: User, edit db: State, now: Now, code: Text) {
   var contest = booth.contest else fail calls.invalid("The game hasn't started yet.")
   was_their_turn = contest.current.turn == seat
   contest.give_up(seat) catch refusal { fail calls.invalid(refusal.message) }
-  if was_their_turn or contest.is_over() {
-    booth.advance(contest, now)
-  } else {
-    booth.record(contest, now)
-  }
-
+  if was_their_turn or contest.is_over() { booth.restart_clock(now) }
+  booth.record(contest, now)
   db.put_booth(code, booth)
 }
 

@@ -99,6 +99,11 @@ fn match_after(choices: [Choice]) -> Match {
   Match(1, leg)
 }
 
+fn save_move(edit booth: Booth, contest: Match, now: Moment) {
+  booth.restart_clock(now)
+  booth.record(contest, now)
+}
+
 // Returns the rule that this edit breaks, in a booth where Ann has taken the last window's slice.
 fn rule_broken_in_game<E>(
   user_id: Str,
@@ -196,23 +201,25 @@ test "the house never chooses a person's move, though their time has run out" {
   var missed = match_after([:drop(5, 3)]), gave_up = copy missed
   missed.miss_turn()
   gave_up.give_up(1)
-  expect rule_broken_in_game("", waited: 2m, booth => booth.advance(missed, due)) is none
+  expect rule_broken_in_game("", waited: 2m, booth => save_move(edit booth, missed, due)) is none
 
   (dropped, peeked) =
     (match_after([:drop(5, 3), :drop(0, 1)]), match_after([:drop(5, 3), :peek(0)]))
   for contest in [dropped, peeked, gave_up] {
-    expect rule_broken_in_game("", waited: 2m, booth => booth.advance(contest, due)) == rule
+    expect rule_broken_in_game("", waited: 2m, booth => save_move(edit booth, contest, due)) == rule
   }
 
   var with_gus = Booth { ..anns_booth(), contest: match_after([:drop(5, 3)]) }
   with_gus.players[1] = :regular(:gus)
-  expect rule_broken_in(with_gus, "", waited: 2m, booth => booth.advance(dropped, due)) is none
+  expect rule_broken_in(with_gus, "", waited: 2m, booth => save_move(edit booth, dropped, due))
+    is none
 }
 
 test "a turn's clock starts when the turn does" {
   (now, rule) = (Moment.epoch() + 1m, "a turn's clock starts when the turn does")
   after_bo = match_after([:drop(5, 3), :peek(0)])
-  expect rule_broken_in_game("bo", waited: 1m, booth => booth.advance(after_bo, now)) is none
+  expect rule_broken_in_game("bo", waited: 1m, booth => save_move(edit booth, after_bo, now))
+    is none
   expect rule_broken_in_game("bo", waited: 1m, booth => booth.contest = after_bo) == rule
   expect rule_broken_in_game("bo", waited: 1m, booth => booth.since = now) == rule
   expect rule_broken_in(anns_booth(), "ann", waited: 1m, booth => booth.contest = posted_match())
@@ -221,7 +228,8 @@ test "a turn's clock starts when the turn does" {
   var without_ann = match_after([:drop(5, 3)])
   without_ann.give_up(0)
   expect rule_broken_in_game("ann", waited: 1m, booth => booth.contest = without_ann) is none
-  expect rule_broken_in_game("ann", waited: 1m, booth => booth.advance(without_ann, now)) == rule
+  expect rule_broken_in_game("ann", waited: 1m, booth => save_move(edit booth, without_ann, now))
+    == rule
 }
 
 test "only the house restarts a clock, once it has run out, and with the whole limit" {
