@@ -38,15 +38,12 @@ spec fn Move.cost_to(self, seat: Int) -> Int {
   }
 }
 
-pub table Refusal | message: Str {
-  game_over       | "This game is over."
-  out_of_turn     | "It isn't your turn."
-  already_open    | "That slice has already been taken."
-  too_few_coins   | "You don't have that many coins."
-  no_coins        | "You have no coins left."
-  already_left    | "You've already left this match."
-  wall_over       | "This wall is over."
-  wall_not_over   | "This wall isn't over yet."
+pub table LegRefusal | message: Str {
+  wall_over          | "This wall is over."
+  out_of_turn        | "It isn't your turn."
+  already_open       | "That slice has already been taken."
+  too_few_coins      | "You don't have that many coins."
+  no_coins           | "You have no coins left."
 }
 
 // Everyone at the booth knows the public fields. Every secret is in `moves`.
@@ -131,7 +128,7 @@ pub fn Leg.continues(self, was: Leg) -> Bool {
 
 pub fn Leg.last_mover(self) -> Seat? { @moves.last()?.seat }
 
-pub fn Leg.play(edit self, seat: Seat, choice: Choice) fails Refusal {
+pub fn Leg.play(edit self, seat: Seat, choice: Choice) fails LegRefusal {
   spec was = old self
   spec chosen = match choice {
     :drop(slot, _) | :peek(slot) => slot
@@ -176,10 +173,10 @@ pub fn Leg.play(edit self, seat: Seat, choice: Choice) fails Refusal {
     :peek(slot) => (slot, 1)
   }
 
-  if @is_over() { fail Refusal.game_over }
-  if @turn != seat { fail Refusal.out_of_turn }
-  if @takers[slot] is not none { fail Refusal.already_open }
-  if cost > @purses[seat] { fail Refusal.too_few_coins }
+  if @is_over() { fail LegRefusal.wall_over }
+  if @turn != seat { fail LegRefusal.out_of_turn }
+  if @takers[slot] is not none { fail LegRefusal.already_open }
+  if cost > @purses[seat] { fail LegRefusal.too_few_coins }
 
   deed = @outcome_of(choice)
   @purses[seat] -= cost
@@ -229,15 +226,15 @@ pub fn Leg.miss_turn(edit self, earlier: [Leg] = []) {
 }
 
 // A player needn't wait for their turn. They lose any coins that they have, and keep their plate.
-pub fn Leg.give_up(edit self, seat: Seat) fails Refusal {
+pub fn Leg.give_up(edit self, seat: Seat) fails LegRefusal {
   spec was = old self
 
   claim identical(@takers, old @takers)
   claim succeeds == (not was.is_over() and seat < was.purses.size)
   claim if fails { identical(self, was) } else { @is_after_giving_up(was, seat) }
 
-  if @is_over() { fail Refusal.game_over }
-  if seat >= @purses.size { fail Refusal.no_coins }
+  if @is_over() { fail LegRefusal.wall_over }
+  if seat >= @purses.size { fail LegRefusal.no_coins }
   @forfeit(seat, :gave_up(@purses[seat]))
 }
 

@@ -27,11 +27,11 @@ test "a peek costs a coin, which doesn't go into the window" {
 
 test "a move that breaks a rule is refused, with the reason" {
   var leg = new_leg(2, coins: 5)
-  expect leg.play(each(1, 4), :peek(0)) fails Refusal.out_of_turn
+  expect leg.play(each(1, 4), :peek(0)) fails LegRefusal.out_of_turn
   take_turns(edit leg, [:drop(5, 3), :drop(1, 1)])
-  expect leg.play(0, :drop(5, 1)) fails Refusal.already_open
-  expect leg.play(0, :peek(5)) fails Refusal.already_open
-  expect leg.play(0, :drop(1, 3)) fails Refusal.too_few_coins
+  expect leg.play(0, :drop(5, 1)) fails LegRefusal.already_open
+  expect leg.play(0, :peek(5)) fails LegRefusal.already_open
+  expect leg.play(0, :drop(1, 3)) fails LegRefusal.too_few_coins
 }
 
 test "play skips an empty purse, and ends when the coins run out" {
@@ -41,7 +41,7 @@ test "play skips an empty purse, and ends when the coins run out" {
   take_turns(edit leg, [:peek(2)])
   expect leg.turn == 2
   take_turns(edit leg, [:peek(2)])
-  expect leg.play(2, :peek(2)) fails Refusal.game_over
+  expect leg.play(2, :peek(2)) fails LegRefusal.wall_over
 }
 
 test "a leg ends when the pie runs out, though coins are left" {

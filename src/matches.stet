@@ -4,7 +4,18 @@ import server/store
 import ../share/pie { Wall, WallCount }
 import ../share/sight { Sight }
 import ../share/turns { Choice, Seat, StartingCoins }
-import ./leg { Leg, Refusal }
+import ./leg { Leg, LegRefusal }
+
+pub type MatchRefusal = game_over | already_left | wall_not_over | in_leg(LegRefusal)
+
+pub fn MatchRefusal.message(self) -> Str {
+  match self {
+    :game_over => "This game is over."
+    :already_left => "You've already left this match."
+    :wall_not_over => "This wall isn't over yet."
+    :in_leg(refusal) => refusal.message
+  }
+}
 
 pub type Match {
   pub readonly wall_count: WallCount,
@@ -76,25 +87,28 @@ pub fn Match.continues(self, was: Match) -> Bool {
     and was.left.all(seat => @left.has(seat))
 }
 
-pub fn Match.play(edit self, seat: Seat, choice: Choice) fails Refusal {
-  if @is_in_break() { fail Refusal.wall_over }
-  @current.play(seat, choice)
+pub fn Match.play(edit self, seat: Seat, choice: Choice) fails MatchRefusal {
+  if @is_over() { fail MatchRefusal.game_over }
+  @current.play(seat, choice) catch refusal { fail MatchRefusal.in_leg(refusal) }
 }
 
 pub fn Match.miss_turn(edit self) { @current.miss_turn(@earlier) }
 
 // A player leaves the whole match. They lose their coins, and keep their points.
-pub fn Match.give_up(edit self, seat: Seat) fails Refusal {
+pub fn Match.give_up(edit self, seat: Seat) fails MatchRefusal {
   spec was = old self
 
   claim succeeds == was.may_give_up(seat)
   claim if fails { identical(self, was) } else { @is_after_giving_up(was, seat) }
 
-  if @is_over() { fail Refusal.game_over }
-  purse = @current.purses.get(seat) else fail Refusal.no_coins
-  if @is_on_last_wall() and purse == 0 { fail Refusal.no_coins }
-  if @left.has(seat) { fail Refusal.already_left }
-  if not @current.is_over() { @current.give_up(seat) }
+  if @is_over() { fail MatchRefusal.game_over }
+  purse = @current.purses.get(seat) else fail MatchRefusal.in_leg(:no_coins)
+  if @is_on_last_wall() and purse == 0 { fail MatchRefusal.in_leg(:no_coins) }
+  if @left.has(seat) { fail MatchRefusal.already_left }
+  if not @current.is_over() {
+    @current.give_up(seat) catch refusal { fail MatchRefusal.in_leg(refusal) }
+  }
+
   @left.push(seat)
 }
 
@@ -118,10 +132,10 @@ pub spec fn Match.is_after_giving_up(self, was: Match, seat: Seat) -> Bool {
 }
 
 // Pressing it twice is the same as once.
-pub fn Match.press_ready(edit self, seat: Seat) fails Refusal {
-  if @is_over() { fail Refusal.game_over }
-  if not @current.is_over() { fail Refusal.wall_not_over }
-  if @left.has(seat) { fail Refusal.already_left }
+pub fn Match.press_ready(edit self, seat: Seat) fails MatchRefusal {
+  if @is_over() { fail MatchRefusal.game_over }
+  if not @current.is_over() { fail MatchRefusal.wall_not_over }
+  if @left.has(seat) { fail MatchRefusal.already_left }
   if not @ready.has(seat) { @ready.push(seat) }
 }
 

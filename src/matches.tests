@@ -3,10 +3,10 @@ import ./helpers/offline { plain_match, take_slices }
 
 test "a match has a break after each wall but the last, and each wall has fresh purses" {
   var contest = plain_match(2, players: 2, coins: 9)
-  expect contest.press_ready(0) fails Refusal.wall_not_over
+  expect contest.press_ready(0) fails MatchRefusal.wall_not_over
   take_slices(edit contest, [0, 1, 2, 3, 4, 5])
   expect contest.is_in_break() and not contest.is_over()
-  expect contest.play(1, :peek(0)) fails Refusal.wall_over
+  expect contest.play(1, :peek(0)) fails MatchRefusal.in_leg(:wall_over)
   for _ in 0..2 { contest.press_ready(0) }
   expect contest.ready == [0]
 
@@ -16,7 +16,8 @@ test "a match has a break after each wall but the last, and each wall has fresh 
   expect contest.ready.is_empty()
   take_slices(edit contest, [0, 1, 2, 3, 4, 5])
   expect contest.is_over() and not contest.is_in_break() and contest.earlier == [first]
-  expect contest.press_ready(0) fails Refusal.game_over
+  expect contest.press_ready(0) fails MatchRefusal.game_over
+  expect contest.play(1, :peek(0)) fails MatchRefusal.game_over
 }
 
 test "the first turn goes round the booth, and passes over a leaver without shifting later walls" {
@@ -47,14 +48,14 @@ test "a player with an empty purse can give up only while a wall is still to com
   var contest = plain_match(2, players: 3, coins: 1)
   take_slices(edit contest, [0, 1])
   contest.give_up(2)
-  expect contest.give_up(2) fails Refusal.already_left
+  expect contest.give_up(2) fails MatchRefusal.already_left
   expect contest.current.turn == 0
   take_slices(edit contest, [2])
-  expect contest.press_ready(2) fails Refusal.already_left
+  expect contest.press_ready(2) fails MatchRefusal.already_left
 
   contest.begin_next_wall(plain_wall(), 1)
   take_slices(edit contest, [0])
-  expect contest.give_up(each(0, 2)) fails Refusal.no_coins
+  expect contest.give_up(each(0, 2)) fails MatchRefusal.in_leg(:no_coins)
 }
 
 test "giving up in a break leaves the wall as it was, and the last to do so ends the match" {

@@ -50,7 +50,7 @@ export mutation take_turn(
     fail calls.invalid("The game has moved on since you looked, so no coins were spent.")
   }
 
-  contest.play(seat, choice) catch refusal { fail calls.invalid(refusal.message) }
+  contest.play(seat, choice) catch refusal { fail calls.invalid(refusal.message()) }
   booth.restart_clock(now)
   booth.record(contest, now)
   db.put_booth(code, booth)
@@ -70,7 +70,7 @@ export mutation give_up(user: User, edit db: State, now: Now, code: Text) {
   seat = state.own_seat(user, booth)
   var contest = booth.contest else fail calls.invalid("The game hasn't started yet.")
   was_their_turn = contest.current.turn == seat
-  contest.give_up(seat) catch refusal { fail calls.invalid(refusal.message) }
+  contest.give_up(seat) catch refusal { fail calls.invalid(refusal.message()) }
   if was_their_turn or contest.is_over() { booth.restart_clock(now) }
   booth.record(contest, now)
   db.put_booth(code, booth)
@@ -100,7 +100,7 @@ export mutation press_ready(user: User, edit db: State, now: Now, code: Text, wa
     fail calls.invalid("The match has moved on to a later wall.")
   }
 
-  contest.press_ready(seat) catch refusal { fail calls.invalid(refusal.message) }
+  contest.press_ready(seat) catch refusal { fail calls.invalid(refusal.message()) }
   booth.record(contest, now)
   db.put_booth(code, booth)
 }
