@@ -1,8 +1,9 @@
 // What a player does during the game.
 import calls
 import server/backend { Now, User }
-import ../share/turns { Choice }
+import ../share/turns { Choice, Seat }
 import ./booth { Booth }
+import ./matches { Match }
 import ./state { State }
 
 // `wall_seen` is the index of the wall on the player's screen, and `moves_seen` is how many moves
@@ -43,9 +44,7 @@ export mutation take_turn(
     other == code or identical(db.saved_booth(other), (old db).saved_booth(other))
   }
 
-  var booth = db.booth_to_see(user, code)
-  seat = state.own_seat(user, booth)
-  var contest = booth.contest else fail calls.invalid("The game hasn't started yet.")
+  var (booth, contest, seat) = own_match(db, user, code)
   if contest.wall_index() != wall_seen or contest.current.move_count() != moves_seen {
     fail calls.invalid("The game has moved on since you looked, so no coins were spent.")
   }
@@ -66,9 +65,7 @@ export mutation give_up(user: User, edit db: State, now: Now, code: Text) {
     db.saved_booth(code)?.contest is some(saved) and saved.is_after_giving_up(old_contest, own)
   }
 
-  var booth = db.booth_to_see(user, code)
-  seat = state.own_seat(user, booth)
-  var contest = booth.contest else fail calls.invalid("The game hasn't started yet.")
+  var (booth, contest, seat) = own_match(db, user, code)
   was_their_turn = contest.current.turn == seat
   contest.give_up(seat) catch refusal { fail calls.invalid(refusal.message()) }
   if was_their_turn or contest.is_over() { booth.restart_clock(now) }
@@ -93,9 +90,7 @@ export mutation press_ready(user: User, edit db: State, now: Now, code: Text, wa
       and (saved.contest?.wall_index() == wall_seen + 1 or not saved.awaited().is_empty())
   }
 
-  var booth = db.booth_to_see(user, code)
-  seat = state.own_seat(user, booth)
-  var contest = booth.contest else fail calls.invalid("The game hasn't started yet.")
+  var (booth, contest, seat) = own_match(db, user, code)
   if contest.wall_index() != wall_seen {
     fail calls.invalid("The match has moved on to a later wall.")
   }
@@ -103,6 +98,14 @@ export mutation press_ready(user: User, edit db: State, now: Now, code: Text, wa
   contest.press_ready(seat) catch refusal { fail calls.invalid(refusal.message()) }
   booth.record(contest, now)
   db.put_booth(code, booth)
+}
+
+// The caller's booth, a copy of its match to change, and their seat.
+fn own_match(db: State, user: User, code: Str) -> (Booth, Match, Seat) {
+  booth = db.booth_to_see(user, code)
+  seat = state.own_seat(user, booth)
+  contest = copy (booth.contest else fail calls.invalid("The game hasn't started yet."))
+  (booth, contest, seat)
 }
 
 // A page counts a turn down from this, since its own clock may be wrong.
