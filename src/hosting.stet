@@ -115,7 +115,7 @@ export mutation remove_player(user: User, edit db: State, code: Text, player_id:
   db.put_booth(code, booth)
 }
 
-// The host has the first seat, and guests are served first on the first wall.
+// The host has the first seat, and goes last on the first wall.
 const first_to_play = 1
 
 // The ids and the stamp are those of the lobby on the host's screen, since a start can't be undone.

@@ -20,7 +20,6 @@ claim never uses Server.sign_out except [sessions.sign_out]
 claim never uses account.sign_in except [sessions.sign_in]
 claim never uses account.join except [sessions.join]
 
-// The page's settings, which an ordinary app leaves as they are.
 const config = site.Config {}
 
 // This takes a screen's place if there's no such address, or if a query that the screen awaits is
