@@ -18,69 +18,89 @@ fn anns_booth() -> Booth {
 // The match that Ann's booth shows before it starts.
 fn posted_match() -> Match { Match(1, Leg(sample_wall(), 2, 21, 1)) }
 
-// Returns whether the rules let `user_id` make this edit, starting from a State in which Ann has
-// one booth.
-fn is_allowed(user_id: Str, role: Int = 0, make_edit: fn(edit State)) -> Bool {
-  var before = State {}
-  before.booths.insert("1", anns_booth())
-  var after = copy before, tx = saved_state.fake_tx(user_id, Moment.epoch(), role)
-  make_edit(edit after)
+// Returns the first rule that `user_id` breaks by this edit, or none if it would be saved.
+fn rule_broken<E>(
+  before: State,
+  user_id: Str,
+  waited: Duration = 0s,
+  role: Role = :member,
+  change: fn(edit State) fails E,
+) -> Text? {
+  var after = copy before, tx = saved_state.fake_tx(user_id, Moment.epoch() + waited, role.rank())
+  change(edit after)
   saved_state.run_rules(before, after, edit tx)
-  tx.broken_rule is none  // It's an Error, whose text() is the rule's message, or else its name.
+  tx.broken_rule.map(rule => "{rule.text()}")
 }
 
-fn may_change_booth(user_id: Str, change: fn(edit Booth)) -> Bool {
-  var booth = anns_booth()
+// The same, for an edit to the only booth.
+fn rule_broken_in<E>(
+  was: Booth,
+  user_id: Str,
+  waited: Duration = 0s,
+  change: fn(edit Booth) fails E,
+) -> Text? {
+  var booth = copy was
   change(edit booth)
-  is_allowed(user_id, current => current.booths.put("1", booth))
+  rule_broken(holding(was), user_id, waited, state => state.booths.put("1", booth))
+}
+
+fn holding(booth: Booth) -> State {
+  var state = State {}
+  state.booths.insert("1", booth)
+  state
+}
+
+fn rule_broken_by_opening(code: Str, booth: Booth, user_id: Str) -> Text? {
+  rule_broken(holding(anns_booth()), user_id, state => state.booths.put(code, booth))
 }
 
 test "only staff can set someone else's name" {
-  expect is_allowed("ann", current => current.names.put("ann", "Ann"))
-  expect not is_allowed("bo", current => current.names.put("ann", "Ann"))
-  expect is_allowed("bo", Role.staff.rank(), current => current.names.put("ann", "Ann"))
+  expect rule_broken(State {}, "ann", state => state.names.put("ann", "Ann")) is none
+  expect rule_broken(State {}, "bo", state => state.names.put("ann", "Ann"))
+    == "only staff can set someone else's name"
+  expect rule_broken(State {}, "bo", role: :staff, state => state.names.put("ann", "Ann")) is none
 }
 
 test "a new booth's code has ten characters, though an older one's may not" {
   alone = Booth { ..anns_booth(), players: [:person("ann")] }
-  expect not is_allowed("ann", current => current.booths.put("QB7NSN", alone))
-  expect is_allowed("ann", current => current.booths.put("1", alone))
+  expect rule_broken_by_opening("QB7NSN", alone, "ann") == "a new booth's code has ten characters"
+  expect rule_broken_in(anns_booth(), "ann", booth => booth = alone) is none
 }
 
 test "a booth's host is whoever opened it" {
-  alone = Booth { ..anns_booth(), players: [:person("ann")] }
-  expect is_allowed("ann", current => current.booths.put("BCDFGHJKMN", alone))
-  expect not is_allowed("bo", current => current.booths.put("BCDFGHJKMN", alone))
-  expect not booth_rules.keeps_its_host(none, alone, "bo")
-  expect not may_change_booth(each("ann", "bo"), booth => booth.host_id = "bo")
+  (alone, rule) =
+    (Booth { ..anns_booth(), players: [:person("ann")] }, "a booth's host is whoever opened it")
+  expect rule_broken_by_opening("BCDFGHJKMN", alone, "ann") is none
+  expect rule_broken_by_opening("BCDFGHJKMN", alone, "bo") == rule
+  expect rule_broken_in(anns_booth(), each("ann", "bo"), booth => booth.host_id = "bo") == rule
 }
 
 test "only the host sets up, starts or closes a booth" {
-  (user_id, is_host) = each(("ann", true), ("cy", false))
-  expect is_host == is_allowed(user_id, current => current.booths.remove("1"))
-  expect is_host == may_change_booth(user_id, booth => booth.walls[0][0].price = 1)
-  expect is_host == may_change_booth(user_id, booth => booth.rules.coins_each = 1)
-  expect is_host == may_change_booth(user_id, booth => booth.contest = posted_match())
-  expect is_host == may_change_booth(user_id, booth => booth.barred.push("di"))
-  expect is_host == may_change_booth(user_id, booth => booth.players.truncate(1))
-  expect may_change_booth("bo", booth => booth.players.truncate(1))
+  (user_id, rule): (Str, Text?) =
+    each(("ann", none), ("cy", "only the host sets up, starts or closes a booth"))
+  lobby = anns_booth()
+  expect rule_broken(holding(lobby), user_id, state => state.booths.remove("1")) == rule
+  expect rule_broken_in(lobby, user_id, booth => booth.walls[0][0].price = 1) == rule
+  expect rule_broken_in(lobby, user_id, booth => booth.rules.coins_each = 1) == rule
+  expect rule_broken_in(lobby, user_id, booth => booth.contest = posted_match()) == rule
+  expect rule_broken_in(lobby, user_id, booth => booth.barred.push("di")) == rule
+  expect rule_broken_in(lobby, user_id, booth => booth.players.truncate(1)) == rule
+  expect rule_broken_in(lobby, "bo", booth => booth.players.truncate(1)) is none
 }
 
 test "nobody is seated by someone else" {
-  expect may_change_booth("cy", booth => booth.players.push(:person("cy")))
-  expect not may_change_booth("ann", booth => booth.players.push(:person("cy")))
-  expect may_change_booth("ann", booth => booth.players.push(:regular(:gus)))
-  expect not may_change_booth("bo", booth => booth.players.push(:regular(:gus)))
+  (lobby, rule) = (anns_booth(), "nobody is seated by someone else")
+  expect rule_broken_in(lobby, "cy", booth => booth.players.push(:person("cy"))) is none
+  expect rule_broken_in(lobby, "ann", booth => booth.players.push(:person("cy"))) == rule
+  expect rule_broken_in(lobby, "ann", booth => booth.players.push(:regular(:gus))) is none
+  expect rule_broken_in(lobby, "bo", booth => booth.players.push(:regular(:gus))) == rule
 }
 
 test "the host has the first seat" {
   rule = "the host has the first seat"
   expect rule_broken_in(anns_booth(), each("ann", "bo"), booth => booth.players.reverse()) == rule
   expect rule_broken_in(anns_booth(), "ann", booth => booth.unseat(:person("ann"))) == rule
-  expect not is_allowed("ann", current => current.booths.put("BCDFGHJKMN", Booth {
-    ..anns_booth(),
-    players: [],
-  }))
+  expect rule_broken_by_opening("BCDFGHJKMN", Booth { ..anns_booth(), players: [] }, "ann") == rule
 }
 
 test "a player who was removed doesn't come back" {
@@ -99,46 +119,23 @@ fn match_after(choices: [Choice]) -> Match {
   Match(1, leg)
 }
 
+// Ann has taken the last window's slice, and it's Bo's turn.
+fn anns_game() -> Booth {
+  Booth { ..anns_booth(), contest: match_after([:drop(5, 3)]) }
+}
+
 fn save_move(edit booth: Booth, contest: Match, now: Moment) {
   booth.restart_clock(now)
   booth.record(contest, now)
 }
 
-// Returns the rule that this edit breaks, in a booth where Ann has taken the last window's slice.
-fn rule_broken_in_game<E>(
-  user_id: Str,
-  waited: Duration = 0s,
-  change: fn(edit Booth) fails E,
-) -> Text? {
-  rule_broken_in(
-    Booth { ..anns_booth(), contest: match_after([:drop(5, 3)]) },
-    user_id,
-    waited,
-    change,
-  )
-}
-
-fn rule_broken_in<E>(
-  was: Booth,
-  user_id: Str,
-  waited: Duration = 0s,
-  change: fn(edit Booth) fails E,
-) -> Text? {
-  var booth = copy was, before = State {}
-  before.booths.insert("1", booth)
-  var after = copy before, tx = saved_state.fake_tx(user_id, Moment.epoch() + waited)
-  change(edit booth)
-  after.booths.put("1", booth)
-  saved_state.run_rules(before, after, edit tx)
-  tx.broken_rule.map(rule => "{rule.text()}")
-}
-
 test "a game only goes forward, with the same players" {
   rule = "a game only goes forward, with the same players"
-  expect rule_broken_in_game("ann", booth => booth.contest = none) == rule
-  expect rule_broken_in_game("ann", booth => booth.contest = match_after([:drop(4, 3)])) == rule
-  expect rule_broken_in_game("ann", booth => booth.players.reverse()) == rule
-  expect rule_broken_in_game("ann", booth => booth.rules.pace = :brisk) == rule
+  expect rule_broken_in(anns_game(), "ann", booth => booth.contest = none) == rule
+  expect rule_broken_in(anns_game(), "ann", booth => booth.contest = match_after([:drop(4, 3)]))
+    == rule
+  expect rule_broken_in(anns_game(), "ann", booth => booth.players.reverse()) == rule
+  expect rule_broken_in(anns_game(), "ann", booth => booth.rules.pace = :brisk) == rule
 
   started = Booth { ..anns_booth(), contest: posted_match() }
   swapped = each(
@@ -165,10 +162,14 @@ test "no coin is refunded, and no slice changes hands" {
 test "nobody moves for a player who still has time" {
   (after_bo, rule) =
     (match_after([:drop(5, 3), :peek(0)]), "nobody moves for a player who still has time")
-  expect rule_broken_in_game("bo", booth => booth.contest = after_bo) is none
-  expect rule_broken_in_game("ann", waited: 2m, booth => booth.contest = after_bo) == rule
-  expect rule_broken_in_game(each("ann", "cy", ""), waited: 119s, booth => booth.contest = after_bo)
-    == rule
+  expect rule_broken_in(anns_game(), "bo", booth => booth.contest = after_bo) is none
+  expect rule_broken_in(anns_game(), "ann", waited: 2m, booth => booth.contest = after_bo) == rule
+  expect rule_broken_in(
+    anns_game(),
+    each("ann", "cy", ""),
+    waited: 119s,
+    booth => booth.contest = after_bo,
+  ) == rule
 }
 
 test "a game starts as its lobby showed" {
@@ -201,15 +202,17 @@ test "the house never chooses a person's move, though their time has run out" {
   var missed = match_after([:drop(5, 3)]), gave_up = copy missed
   missed.miss_turn()
   gave_up.give_up(1)
-  expect rule_broken_in_game("", waited: 2m, booth => save_move(edit booth, missed, due)) is none
+  expect rule_broken_in(anns_game(), "", waited: 2m, booth => save_move(edit booth, missed, due))
+    is none
 
   (dropped, peeked) =
     (match_after([:drop(5, 3), :drop(0, 1)]), match_after([:drop(5, 3), :peek(0)]))
   for contest in [dropped, peeked, gave_up] {
-    expect rule_broken_in_game("", waited: 2m, booth => save_move(edit booth, contest, due)) == rule
+    expect rule_broken_in(anns_game(), "", waited: 2m, booth => save_move(edit booth, contest, due))
+      == rule
   }
 
-  var with_gus = Booth { ..anns_booth(), contest: match_after([:drop(5, 3)]) }
+  var with_gus = anns_game()
   with_gus.players[1] = :regular(:gus)
   expect rule_broken_in(with_gus, "", waited: 2m, booth => save_move(edit booth, dropped, due))
     is none
@@ -218,27 +221,41 @@ test "the house never chooses a person's move, though their time has run out" {
 test "a turn's clock starts when the turn does" {
   (now, rule) = (Moment.epoch() + 1m, "a turn's clock starts when the turn does")
   after_bo = match_after([:drop(5, 3), :peek(0)])
-  expect rule_broken_in_game("bo", waited: 1m, booth => save_move(edit booth, after_bo, now))
-    is none
-  expect rule_broken_in_game("bo", waited: 1m, booth => booth.contest = after_bo) == rule
-  expect rule_broken_in_game("bo", waited: 1m, booth => booth.since = now) == rule
+  expect rule_broken_in(
+    anns_game(),
+    "bo",
+    waited: 1m,
+    booth => save_move(edit booth, after_bo, now),
+  ) is none
+  expect rule_broken_in(anns_game(), "bo", waited: 1m, booth => booth.contest = after_bo) == rule
+  expect rule_broken_in(anns_game(), "bo", waited: 1m, booth => booth.since = now) == rule
   expect rule_broken_in(anns_booth(), "ann", waited: 1m, booth => booth.contest = posted_match())
     == rule
 
   var without_ann = match_after([:drop(5, 3)])
   without_ann.give_up(0)
-  expect rule_broken_in_game("ann", waited: 1m, booth => booth.contest = without_ann) is none
-  expect rule_broken_in_game("ann", waited: 1m, booth => save_move(edit booth, without_ann, now))
-    == rule
+  expect rule_broken_in(anns_game(), "ann", waited: 1m, booth => booth.contest = without_ann)
+    is none
+  expect rule_broken_in(
+    anns_game(),
+    "ann",
+    waited: 1m,
+    booth => save_move(edit booth, without_ann, now),
+  ) == rule
 }
 
 test "only the house restarts a clock, once it has run out, and with the whole limit" {
   (due, rule) = (Moment.epoch() + 2m, "a turn's clock starts when the turn does")
-  expect rule_broken_in_game("", waited: 2m, booth => booth.since = due) is none
-  expect rule_broken_in_game(each("ann", "bo", "cy"), waited: 2m, booth => booth.since = due)
+  expect rule_broken_in(anns_game(), "", waited: 2m, booth => booth.since = due) is none
+  expect rule_broken_in(
+    anns_game(),
+    each("ann", "bo", "cy"),
+    waited: 2m,
+    booth => booth.since = due,
+  ) == rule
+  expect rule_broken_in(anns_game(), "", waited: 119s, booth => booth.since = due - 1s) == rule
+  expect rule_broken_in(anns_game(), "", waited: 2m, booth => booth.since = due + each(-1s, 1s))
     == rule
-  expect rule_broken_in_game("", waited: 119s, booth => booth.since = due - 1s) == rule
-  expect rule_broken_in_game("", waited: 2m, booth => booth.since = due + each(-1s, 1s)) == rule
 }
 
 // ## Between walls
@@ -344,26 +361,32 @@ fn with_finished_games(count: Int, gap: Duration) -> State {
   state
 }
 
-fn may_delete(before: State, user_id: Str, codes: [Str]) -> Bool {
-  var after = copy before, tx = saved_state.fake_tx(user_id, Moment.epoch() + 1h)
-  for code in codes { after.booths.remove(code) }
-  saved_state.run_rules(before, after, edit tx)
-  tx.broken_rule is none
+fn rule_broken_by_deleting(before: State, user_id: Str, codes: [Str]) -> Text? {
+  rule_broken(before, user_id, waited: 1h, state => {
+    for code in codes { state.booths.remove(code) }
+  })
 }
 
 test "a game that's unfinished, or on anyone's list, is never deleted" {
   (user_id, gap) = (each("", "ann", "cy"), each(0s, 1s))
+  rule = "a game that's on someone's list isn't deleted"
   var state = with_finished_games(51, gap)
-  expect may_delete(state, user_id, ["100"])
-  expect not may_delete(state, user_id, [each("101", "150")])
-  expect not may_delete(state, user_id, ["100", "101"])
+  expect rule_broken_by_deleting(state, user_id, ["100"]) is none
+  expect rule_broken_by_deleting(state, user_id, [each("101", "150")]) == rule
+  expect rule_broken_by_deleting(state, user_id, ["100", "101"]) == rule
 
   _ = state.booths.update("100", booth => booth.players[1] = :person("cy"))
-  expect not may_delete(state, user_id, ["100"])
+  expect rule_broken_by_deleting(state, user_id, ["100"]) == rule
   _ = state.booths.update("100", booth => booth.players[1] = :regular(:gus))
-  expect may_delete(state, user_id, ["100"])
+  expect rule_broken_by_deleting(state, user_id, ["100"]) is none
+
   _ = state.booths.update("100", booth => booth.contest = posted_match())
-  expect not may_delete(state, user_id, ["100"])
+  expect rule_broken_by_deleting(state, user_id, ["100"])
+    == if user_id == "ann" {
+      "a game only goes forward, with the same players"
+    } else {
+      "only the host sets up, starts or closes a booth"
+    }
 }
 
 test "a sweep leaves the latest 50 undeleted, in batches of any size" {
