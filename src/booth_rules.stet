@@ -4,48 +4,31 @@ import ../share/turns { Seat }
 import ./booth { Booth, Player }
 import ./leg { Leg }
 
-pub fn keeps_its_host(before: Booth?, after: Booth?, user_id: Str) -> Bool {
+// Who is making the change, and when. The house's id is "".
+pub data Caller { id: Text, now: Moment }
+
+// ## Hosting
+
+pub fn keeps_its_host(before: Booth?, after: Booth?, caller: Caller) -> Bool {
   booth = after else return true
-  booth.host_id == (before?.host_id else user_id)
+  booth.host_id == (before?.host_id else caller.id)
 }
 
-pub fn only_host_sets_up(before: Booth?, after: Booth?, user_id: Str) -> Bool {
+pub fn only_host_sets_up(before: Booth?, after: Booth?, caller: Caller) -> Bool {
   was = before else return true
-  if was.host_id == user_id { return true }
+  if was.host_id == caller.id { return true }
   booth = after else return was.is_finished()
   (booth.contest is none) == (was.contest is none)
     and booth.walls == was.walls
     and booth.rules == was.rules
     and booth.barred == was.barred
-    and was.players.all(player => player == :person(user_id) or booth.players.has(player))
+    and was.players.all(player => player == :person(caller.id) or booth.players.has(player))
 }
 
-pub fn people_seat_themselves(before: Booth?, after: Booth?, user_id: Str) -> Bool {
-  booth = after else return true
-  booth.players.all(player => match player {
-    :person(id) => id == user_id or before?.seat_of(id) is not none
-    :regular(_) => booth.host_id == user_id or before?.players.has(player) == true
-  })
-}
-
-// The host goes last by having the first seat. A proof starts from any booth at all, so this lets
-// off one where they didn't have it, though none can be opened that way.
-pub fn host_keeps_first_seat(before: Booth?, after: Booth?) -> Bool {
-  booth = after else return true
-  if before is some(was) and was.players.first() != :person(was.host_id) { return true }
-  booth.players.first() == :person(booth.host_id)
-}
-
-pub fn removed_stay_out(before: Booth?, after: Booth?) -> Bool {
-  was = before else return true
-  booth = after else return true
-  was.barred.all(id => {
-    booth.barred.has(id) and (was.players.has(:person(id)) or not booth.players.has(:person(id)))
-  })
-}
+// ## A match's course
 
 // The match is the one that the lobby showed, and the player after the host's first seat begins it.
-pub fn match_starts_as_posted(before: Booth?, after: Booth?) -> Bool {
+pub fn match_starts_as_posted(before: Booth?, after: Booth?, _: Caller) -> Bool {
   booth = after else return true
   contest = booth.contest else return true
   lobby = before else return false
@@ -67,7 +50,7 @@ pub fn match_starts_as_posted(before: Booth?, after: Booth?) -> Bool {
 }
 
 // A match can be deleted whole once it's over, and never before.
-pub fn match_only_goes_forward(before: Booth?, after: Booth?) -> Bool {
+pub fn match_only_goes_forward(before: Booth?, after: Booth?, _: Caller) -> Bool {
   was = before else return true
   old_contest = was.contest else return true
   booth = after else return old_contest.is_over()
@@ -78,7 +61,7 @@ pub fn match_only_goes_forward(before: Booth?, after: Booth?) -> Bool {
     and contest.continues(old_contest)
 }
 
-pub fn finished_walls_stay(before: Booth?, after: Booth?) -> Bool {
+pub fn finished_walls_stay(before: Booth?, after: Booth?, _: Caller) -> Bool {
   old_contest = before?.contest else return true
   booth = after else return old_contest.is_over()
   contest = booth.contest else return false
@@ -89,7 +72,7 @@ pub fn finished_walls_stay(before: Booth?, after: Booth?) -> Bool {
 }
 
 // A leg with no moves has empty windows, and a full purse for everyone who isn't absent.
-pub fn later_walls_begin_as_posted(before: Booth?, after: Booth?) -> Bool {
+pub fn later_walls_begin_as_posted(before: Booth?, after: Booth?, _: Caller) -> Bool {
   was = before else return true
   old_contest = was.contest else return true
   contest = after?.contest else return true
@@ -104,7 +87,7 @@ pub fn later_walls_begin_as_posted(before: Booth?, after: Booth?) -> Bool {
 }
 
 // A wall's purses only go down, so they're filled only as it begins.
-pub fn nothing_is_given_back(before: Booth?, after: Booth?) -> Bool {
+pub fn nothing_is_given_back(before: Booth?, after: Booth?, _: Caller) -> Bool {
   old_contest = before?.contest else return true
   booth = after else return old_contest.is_over()
   contest = booth.contest else return false
@@ -125,14 +108,37 @@ fn keeps_coins_and_slices(was: Leg, leg: Leg) -> Bool {
   true
 }
 
-// The house has no user id, and only steps in once the time has run out.
-fn is_house_on_time(was: Booth, user_id: Str, now: Moment) -> Bool {
-  user_id == "" and was.deadline() is some(deadline) and deadline <= now
+// ## Seats
+
+pub fn people_seat_themselves(before: Booth?, after: Booth?, caller: Caller) -> Bool {
+  booth = after else return true
+  booth.players.all(player => match player {
+    :person(id) => id == caller.id or before?.seat_of(id) is not none
+    :regular(_) => booth.host_id == caller.id or before?.players.has(player) == true
+  })
 }
+
+// The host goes last by having the first seat. A proof starts from any booth at all, so this lets
+// off one where they didn't have it, though none can be opened that way.
+pub fn host_keeps_first_seat(before: Booth?, after: Booth?, _: Caller) -> Bool {
+  booth = after else return true
+  if before is some(was) and was.players.first() != :person(was.host_id) { return true }
+  booth.players.first() == :person(booth.host_id)
+}
+
+pub fn removed_stay_out(before: Booth?, after: Booth?, _: Caller) -> Bool {
+  was = before else return true
+  booth = after else return true
+  was.barred.all(id => {
+    booth.barred.has(id) and (was.players.has(:person(id)) or not booth.players.has(:person(id)))
+  })
+}
+
+// ## Who may move
 
 // The house may only move for the player whose time has run out. A wall begins with no moves, so
 // this and the rules below look at the wall that the match was on.
-pub fn players_make_own_moves(before: Booth?, after: Booth?, user_id: Str, now: Moment) -> Bool {
+pub fn players_make_own_moves(before: Booth?, after: Booth?, caller: Caller) -> Bool {
   contest = after?.contest else return true
   was = before else return contest.current.move_count() == 0
   old_contest = was.contest else return contest.current.move_count() == 0
@@ -140,54 +146,21 @@ pub fn players_make_own_moves(before: Booth?, after: Booth?, user_id: Str, now: 
   new_moves = leg.move_count() - old_contest.current.move_count()
   if new_moves <= 0 { return true }
 
-  (is_house, mover) = (is_house_on_time(was, user_id, now), leg.last_mover())
+  (is_house, mover) = (is_house_on_time(was, caller), leg.last_mover())
   new_moves == 1
-    and (mover == was.seat_of(user_id) or (is_house and mover == old_contest.current.turn))
+    and (mover == was.seat_of(caller.id) or (is_house and mover == old_contest.current.turn))
 }
 
-pub fn players_speak_for_themselves(before: Booth?, after: Booth?, user_id: Str) -> Bool {
-  was = before else return true
-  old_contest = was.contest else return true
-  contest = after?.contest else return true
-  own = was.seat_of(user_id)
-  contest.left.all(seat => old_contest.left.has(seat) or own == seat)
-    and contest.ready.all(seat => old_contest.ready.has(seat) or own == seat)
-}
-
-// The next wall waits for each person who's still in, until their time runs out. It can begin in
-// the change by which the last of them presses Ready.
-pub fn break_is_not_cut_short(before: Booth?, after: Booth?, user_id: Str, now: Moment) -> Bool {
-  was = before else return true
-  old_contest = was.contest else return true
-  contest = after?.contest else return true
-  if contest.wall_index() == old_contest.wall_index() { return true }
-
-  if not old_contest.current.is_over() {
-    return has_everyone_spoken(was, contest.left, old_contest.ready, none)
-  }
-
-  is_house_on_time(was, user_id, now)
-    or has_everyone_spoken(was, contest.left, old_contest.ready, :person(user_id))
-}
-
-fn has_everyone_spoken(booth: Booth, left: [Seat], ready: [Seat], caller: Player?) -> Bool {
-  claim result == every seat, player in booth.players {
-    player is :regular(_) or left.has(seat) or ready.has(seat) or caller == player
-  }
-
-  for seat, player in booth.players {
-    has_spoken = left.has(Seat(seat)) or ready.has(Seat(seat)) or caller == player
-    if player is :person(_) and not has_spoken { return false }
-  }
-
-  true
+// The house only steps in once the time has run out.
+fn is_house_on_time(was: Booth, caller: Caller) -> Bool {
+  caller.id == "" and was.deadline() is some(deadline) and deadline <= caller.now
 }
 
 // The house has no seat. It chooses for its regulars, but for a person it only counts a missed
 // turn.
-pub fn house_only_calls_time(before: Booth?, after: Booth?, user_id: Str) -> Bool {
+pub fn house_only_calls_time(before: Booth?, after: Booth?, caller: Caller) -> Bool {
   was = before else return true
-  if was.seat_of(user_id) is not none { return true }
+  if was.seat_of(caller.id) is not none { return true }
   var old_contest = was.contest else return true
   booth = after else return old_contest.is_over()
   contest = booth.contest else return false
@@ -201,20 +174,63 @@ pub fn house_only_calls_time(before: Booth?, after: Booth?, user_id: Str) -> Boo
   leg == old_contest.current
 }
 
+pub fn players_speak_for_themselves(before: Booth?, after: Booth?, caller: Caller) -> Bool {
+  was = before else return true
+  old_contest = was.contest else return true
+  contest = after?.contest else return true
+  own = was.seat_of(caller.id)
+  contest.left.all(seat => old_contest.left.has(seat) or own == seat)
+    and contest.ready.all(seat => old_contest.ready.has(seat) or own == seat)
+}
+
+// ## The clock
+
+// The next wall waits for each person who's still in, until their time runs out. It can begin in
+// the change by which the last of them presses Ready.
+pub fn break_is_not_cut_short(before: Booth?, after: Booth?, caller: Caller) -> Bool {
+  was = before else return true
+  old_contest = was.contest else return true
+  contest = after?.contest else return true
+  if contest.wall_index() == old_contest.wall_index() { return true }
+
+  if not old_contest.current.is_over() {
+    return has_everyone_spoken(was, contest.left, old_contest.ready, none)
+  }
+
+  is_house_on_time(was, caller)
+    or has_everyone_spoken(was, contest.left, old_contest.ready, :person(caller.id))
+}
+
+fn has_everyone_spoken(booth: Booth, left: [Seat], ready: [Seat], speaker: Player?) -> Bool {
+  claim result == every seat, player in booth.players {
+    player is :regular(_) or left.has(seat) or ready.has(seat) or speaker == player
+  }
+
+  for seat, player in booth.players {
+    has_spoken = left.has(Seat(seat)) or ready.has(Seat(seat)) or speaker == player
+    if player is :person(_) and not has_spoken { return false }
+  }
+
+  true
+}
+
 // The clock starts with each wall, and again when the player whose turn it is has moved, which may
 // begin a break. It stops when the match ends. The house can also restart one that has run out, as
 // it does after an outage.
-pub fn turn_has_full_clock(before: Booth?, after: Booth?, user_id: Str, now: Moment) -> Bool {
+pub fn turn_has_full_clock(before: Booth?, after: Booth?, caller: Caller) -> Bool {
   booth = after else return true
   contest = booth.contest else return true
-  was = before else return booth.since == now
-  old_contest = was.contest else return booth.since == now
+  was = before else return booth.since == caller.now
+  old_contest = was.contest else return booth.since == caller.now
   leg = contest.current
   is_new_turn = contest.wall_index() != old_contest.wall_index()
     or (leg.move_count() > old_contest.current.move_count()
       and leg.last_mover() == old_contest.current.turn)
 
-  if is_new_turn or (contest.is_over() and not old_contest.is_over()) { return booth.since == now }
+  if is_new_turn or (contest.is_over() and not old_contest.is_over()) {
+    return booth.since == caller.now
+  }
+
   was.since == booth.since
-    or (is_house_on_time(was, user_id, now) and contest == old_contest and booth.since == now)
+    or (is_house_on_time(was, caller) and contest == old_contest and booth.since == caller.now)
 }

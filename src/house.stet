@@ -3,7 +3,7 @@ import server/backend { Tx }
 import server/jobs
 import ../share/turns { Seat }
 import ./booth { Booth }
-import ./booth_rules
+import ./booth_rules { Caller }
 import ./chance
 import ./leg { Leg }
 import ./matches { Match }
@@ -41,12 +41,10 @@ fn move_along(edit db: State, edit tx: Tx, code: Str, up_since: Moment) {
 
   // A move that ends a wall doesn't skip the break, unless only regulars are left.
   claim if old tx.user_id == "" {
-    booth_rules.break_is_not_cut_short(
-      (old db).saved_booth(code),
-      db.saved_booth(code),
-      "",
-      old tx.now,
-    )
+    booth_rules.break_is_not_cut_short((old db).saved_booth(code), db.saved_booth(code), Caller {
+      id: "",
+      now: old tx.now,
+    })
   }
 
   var booth = db.overdue_booth(code, tx.now) else panic("only a booth that's due is moved along")

@@ -12,7 +12,12 @@ import server/store
 import ../share/sight { Sight }
 import ../share/turns { Seat }
 import ./booth { Booth }
-import ./booth_rules
+import ./booth_rules {
+  Caller, break_is_not_cut_short, finished_walls_stay, host_keeps_first_seat, house_only_calls_time,
+  keeps_its_host, later_walls_begin_as_posted, match_only_goes_forward, match_starts_as_posted,
+  nothing_is_given_back, only_host_sets_up, people_seat_themselves, players_make_own_moves,
+  players_speak_for_themselves, removed_stay_out, turn_has_full_clock,
+}
 import ./chance
 import ./roles { Role }
 
@@ -72,72 +77,40 @@ pub State is saved_state.Stored {
   }
 
   // This runs after every change, whichever mutation, job or sign-up made it. If a rule is broken,
-  // nothing is saved. state.tests breaks each one on purpose.
+  // nothing is saved. state.tests breaks each one on purpose. Those that use `guard_rule` are only
+  // checked, and the rest are proved as well.
   fn rules(before: State, after: State, edit tx: saved_state.Tx) {
     State { names, booths } = after
 
+    // Accounts
     only_own_name = names.all_changes(before.names, (member_id, _, _) => member_id == tx.user_id)
     tx.guard_rule(
       "only staff can set someone else's name",
       only_own_name or tx.role >= Role.staff.rank(),
     )
 
+    // Hosting
     has_long_code =
       booths.all_changes(before.booths, (code, was, _) => { was is not none or code.size == 10 })
 
-    kept_code = tx.keeps_rule("a new booth's code has ten characters", has_long_code)
-    proved require kept_code
+    // The prover needs a `proved require` here, in `rules` itself, to pass on those in `keeps`.
+    is_kept = tx.keeps_rule("a new booth's code has ten characters", has_long_code)
+    proved require is_kept
 
-    keeps_its_host = booths.all_changes(before.booths, (_, was, booth) => {
-      booth_rules.keeps_its_host(was, booth, tx.user_id)
-    })
+    change = Change { before, after, caller: Caller { id: tx.user_id, now: tx.now } }
+    change.keeps(edit tx, "a booth's host is whoever opened it", keeps_its_host)
+    change.keeps(edit tx, "only the host sets up, starts or closes a booth", only_host_sets_up)
 
-    kept_host = tx.keeps_rule("a booth's host is whoever opened it", keeps_its_host)
-    proved require kept_host
-
-    only_host_sets_up = booths.all_changes(before.booths, (_, was, booth) => {
-      booth_rules.only_host_sets_up(was, booth, tx.user_id)
-    })
-
-    kept_set_up =
-      tx.keeps_rule("only the host sets up, starts or closes a booth", only_host_sets_up)
-    proved require kept_set_up
-
-    people_seat_themselves = booths.all_changes(before.booths, (_, was, booth) => {
-      booth_rules.people_seat_themselves(was, booth, tx.user_id)
-    })
-
-    kept_seats = tx.keeps_rule("nobody is seated by someone else", people_seat_themselves)
-    proved require kept_seats
-
-    starts_as_posted = booths.all_changes(before.booths, (_, was, booth) => {
-      booth_rules.match_starts_as_posted(was, booth)
-    })
-
-    kept_terms = tx.keeps_rule("a game starts as its lobby showed", starts_as_posted)
-    proved require kept_terms
-
-    only_goes_forward = booths.all_changes(before.booths, (_, was, booth) => {
-      booth_rules.match_only_goes_forward(was, booth)
-    })
-
-    kept_history =
-      tx.keeps_rule("a game only goes forward, with the same players", only_goes_forward)
-    proved require kept_history
-
-    walls_stay = booths.all_changes(before.booths, (_, was, booth) => {
-      booth_rules.finished_walls_stay(was, booth)
-    })
-
-    kept_walls = tx.keeps_rule("a finished wall never changes", walls_stay)
-    proved require kept_walls
-
-    begin_as_posted = booths.all_changes(before.booths, (_, was, booth) => {
-      booth_rules.later_walls_begin_as_posted(was, booth)
-    })
-
-    kept_deals = tx.keeps_rule("every wall begins as the lobby showed", begin_as_posted)
-    proved require kept_deals
+    // A match's course
+    change.keeps(edit tx, "a game starts as its lobby showed", match_starts_as_posted)
+    change.keeps(
+      edit tx,
+      "a game only goes forward, with the same players",
+      match_only_goes_forward,
+    )
+    change.keeps(edit tx, "a finished wall never changes", finished_walls_stay)
+    change.keeps(edit tx, "every wall begins as the lobby showed", later_walls_begin_as_posted)
+    change.keeps(edit tx, "no coin is refunded, and no slice changes hands", nothing_is_given_back)
 
     spares_listed = booths.all_changes(before.booths, (code, was, booth) => {
       deleted = was else return true
@@ -146,60 +119,37 @@ pub State is saved_state.Stored {
 
     tx.guard_rule("a game that's on someone's list isn't deleted", spares_listed)
 
-    host_is_first = booths.all_changes(before.booths, (_, was, booth) => {
-      booth_rules.host_keeps_first_seat(was, booth)
-    })
+    // Seats
+    change.keeps(edit tx, "nobody is seated by someone else", people_seat_themselves)
+    change.keeps(edit tx, "the host has the first seat", host_keeps_first_seat)
+    change.keeps(edit tx, "a player who was removed doesn't come back", removed_stay_out)
 
-    kept_order = tx.keeps_rule("the host has the first seat", host_is_first)
-    proved require kept_order
+    // Who may move
+    change.keeps(edit tx, "nobody moves for a player who still has time", players_make_own_moves)
+    change.keeps(edit tx, "the house never chooses a person's move", house_only_calls_time)
+    change.keeps(
+      edit tx,
+      "nobody gives up or presses Ready for another",
+      players_speak_for_themselves,
+    )
 
-    removed_stay_out = booths.all_changes(before.booths, (_, was, booth) => {
-      booth_rules.removed_stay_out(was, booth)
-    })
-
-    kept_bar = tx.keeps_rule("a player who was removed doesn't come back", removed_stay_out)
-    proved require kept_bar
-
-    no_refunds = booths.all_changes(before.booths, (_, was, booth) => {
-      booth_rules.nothing_is_given_back(was, booth)
-    })
-
-    kept_coins = tx.keeps_rule("no coin is refunded, and no slice changes hands", no_refunds)
-    proved require kept_coins
-
-    own_moves = booths.all_changes(before.booths, (_, was, booth) => {
-      booth_rules.players_make_own_moves(was, booth, tx.user_id, tx.now)
-    })
-
-    kept_moves = tx.keeps_rule("nobody moves for a player who still has time", own_moves)
-    proved require kept_moves
-
-    only_calls_time = booths.all_changes(before.booths, (_, was, booth) => {
-      booth_rules.house_only_calls_time(was, booth, tx.user_id)
-    })
-
-    kept_choices = tx.keeps_rule("the house never chooses a person's move", only_calls_time)
-    proved require kept_choices
-
-    own_word = booths.all_changes(before.booths, (_, was, booth) => {
-      booth_rules.players_speak_for_themselves(was, booth, tx.user_id)
-    })
-
-    kept_word = tx.keeps_rule("nobody gives up or presses Ready for another", own_word)
-    proved require kept_word
-
-    whole_break = booths.all_changes(before.booths, (_, was, booth) => {
-      booth_rules.break_is_not_cut_short(was, booth, tx.user_id, tx.now)
-    })
-
-    kept_break = tx.keeps_rule("a break isn't cut short", whole_break)
-    proved require kept_break
-
-    full_clock = booths.all_changes(before.booths, (_, was, booth) => {
-      booth_rules.turn_has_full_clock(was, booth, tx.user_id, tx.now)
-    })
-
-    kept_clock = tx.keeps_rule("a turn's clock starts when the turn does", full_clock)
-    proved require kept_clock
+    // The clock
+    change.keeps(edit tx, "a break isn't cut short", break_is_not_cut_short)
+    change.keeps(edit tx, "a turn's clock starts when the turn does", turn_has_full_clock)
   }
+}
+
+data Change { before: read State, after: read State, caller: Caller }
+
+// Checks one of the rules in booth_rules.stet against every booth that has changed, and has
+// `stet prove` show that no mutation or job can break it.
+fn Change.keeps(
+  self,
+  edit tx: saved_state.Tx,
+  name: Literal,
+  rule: fn(Booth?, Booth?, Caller) -> Bool,
+) {
+  holds = @after.booths.all_changes(@before.booths, (_, was, booth) => rule(was, booth, @caller))
+  is_kept = tx.keeps_rule(name, holds)
+  proved require is_kept
 }

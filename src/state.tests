@@ -6,18 +6,6 @@ import ./leg { Leg }
 import ./matches { Match }
 import ./helpers/offline { booth_in_break, new_leg, plain_match, take_slices, take_turns }
 
-fn anns_booth() -> Booth {
-  Booth {
-    host_id: "ann",
-    walls: [sample_wall()],
-    players: [:person("ann"), :person("bo")],
-    since: Moment.epoch(),
-  }
-}
-
-// The match that Ann's booth shows before it starts.
-fn posted_match() -> Match { Match(1, Leg(sample_wall(), 2, 21, 1)) }
-
 // Returns the first rule that `user_id` breaks by this edit, or none if it would be saved.
 fn rule_broken<E>(
   before: State,
@@ -50,15 +38,53 @@ fn holding(booth: Booth) -> State {
   state
 }
 
-fn rule_broken_by_opening(code: Str, booth: Booth, user_id: Str) -> Text? {
-  rule_broken(holding(anns_booth()), user_id, state => state.booths.put(code, booth))
+fn anns_booth() -> Booth {
+  Booth {
+    host_id: "ann",
+    walls: [sample_wall()],
+    players: [:person("ann"), :person("bo")],
+    since: Moment.epoch(),
+  }
 }
+
+// The match that Ann's booth shows before it starts.
+fn posted_match() -> Match { Match(1, Leg(sample_wall(), 2, 21, 1)) }
+
+fn match_after(choices: [Choice]) -> Match {
+  var leg = new_leg(2)
+  take_turns(edit leg, choices)
+  Match(1, leg)
+}
+
+// Ann has taken the last window's slice, and it's Bo's turn.
+fn anns_game() -> Booth {
+  Booth { ..anns_booth(), contest: match_after([:drop(5, 3)]) }
+}
+
+fn anns_break() -> Booth { booth_in_break([:person("ann"), :person("bo")]) }
+
+fn save_move(edit booth: Booth, contest: Match, now: Moment) {
+  booth.restart_clock(now)
+  booth.record(contest, now)
+}
+
+fn change_match<E>(edit booth: Booth, change: fn(edit Match) fails E) {
+  if edit booth.contest is some(contest) { change(edit contest) }
+}
+
+// ## Accounts
 
 test "only staff can set someone else's name" {
   expect rule_broken(State {}, "ann", state => state.names.put("ann", "Ann")) is none
   expect rule_broken(State {}, "bo", state => state.names.put("ann", "Ann"))
     == "only staff can set someone else's name"
   expect rule_broken(State {}, "bo", role: :staff, state => state.names.put("ann", "Ann")) is none
+}
+
+// ## Hosting
+
+fn rule_broken_by_opening(code: Str, booth: Booth, user_id: Str) -> Text? {
+  rule_broken(holding(anns_booth()), user_id, state => state.booths.put(code, booth))
 }
 
 test "a new booth's code has ten characters, though an older one's may not" {
@@ -88,89 +114,7 @@ test "only the host sets up, starts or closes a booth" {
   expect rule_broken_in(lobby, "bo", booth => booth.players.truncate(1)) is none
 }
 
-test "nobody is seated by someone else" {
-  (lobby, rule) = (anns_booth(), "nobody is seated by someone else")
-  expect rule_broken_in(lobby, "cy", booth => booth.players.push(:person("cy"))) is none
-  expect rule_broken_in(lobby, "ann", booth => booth.players.push(:person("cy"))) == rule
-  expect rule_broken_in(lobby, "ann", booth => booth.players.push(:regular(:gus))) is none
-  expect rule_broken_in(lobby, "bo", booth => booth.players.push(:regular(:gus))) == rule
-}
-
-test "the host has the first seat" {
-  rule = "the host has the first seat"
-  expect rule_broken_in(anns_booth(), each("ann", "bo"), booth => booth.players.reverse()) == rule
-  expect rule_broken_in(anns_booth(), "ann", booth => booth.unseat(:person("ann"))) == rule
-  expect rule_broken_by_opening("BCDFGHJKMN", Booth { ..anns_booth(), players: [] }, "ann") == rule
-}
-
-test "a player who was removed doesn't come back" {
-  (was, rule) =
-    (Booth { ..anns_booth(), barred: ["cy"] }, "a player who was removed doesn't come back")
-  expect rule_broken_in(was, "di", booth => booth.players.push(:person("di"))) is none
-  expect rule_broken_in(was, "cy", booth => booth.players.push(:person("cy"))) == rule
-  expect rule_broken_in(was, "ann", booth => booth.barred.clear()) == rule
-}
-
-// ## Once a game has started
-
-fn match_after(choices: [Choice]) -> Match {
-  var leg = new_leg(2)
-  take_turns(edit leg, choices)
-  Match(1, leg)
-}
-
-// Ann has taken the last window's slice, and it's Bo's turn.
-fn anns_game() -> Booth {
-  Booth { ..anns_booth(), contest: match_after([:drop(5, 3)]) }
-}
-
-fn save_move(edit booth: Booth, contest: Match, now: Moment) {
-  booth.restart_clock(now)
-  booth.record(contest, now)
-}
-
-test "a game only goes forward, with the same players" {
-  rule = "a game only goes forward, with the same players"
-  expect rule_broken_in(anns_game(), "ann", booth => booth.contest = none) == rule
-  expect rule_broken_in(anns_game(), "ann", booth => booth.contest = match_after([:drop(4, 3)]))
-    == rule
-  expect rule_broken_in(anns_game(), "ann", booth => booth.players.reverse()) == rule
-  expect rule_broken_in(anns_game(), "ann", booth => booth.rules.pace = :brisk) == rule
-
-  started = Booth { ..anns_booth(), contest: posted_match() }
-  swapped = each(
-    Leg(sample_wall(), 2, 21, 0),
-    Leg(sample_wall(), 2, 20, 1),
-    Leg(sample_wall().reversed(), 2, 21, 1),
-  )
-
-  expect rule_broken_in(started, "ann", booth => booth.contest = Match(1, swapped)) == rule
-}
-
-// The rule above would refuse these first, so this asks the rule itself.
-test "no coin is refunded, and no slice changes hands" {
-  (made, instead) =
-    each((Choice.drop(4, 3), Choice.drop(4, 2)), (Choice.drop(5, 3), Choice.drop(4, 3)))
-  was = Booth { ..anns_booth(), contest: match_after([made]) }
-  expect booth_rules.nothing_is_given_back(was, was)
-  expect not booth_rules.nothing_is_given_back(was, Booth {
-    ..was,
-    contest: match_after([instead]),
-  })
-}
-
-test "nobody moves for a player who still has time" {
-  (after_bo, rule) =
-    (match_after([:drop(5, 3), :peek(0)]), "nobody moves for a player who still has time")
-  expect rule_broken_in(anns_game(), "bo", booth => booth.contest = after_bo) is none
-  expect rule_broken_in(anns_game(), "ann", waited: 2m, booth => booth.contest = after_bo) == rule
-  expect rule_broken_in(
-    anns_game(),
-    each("ann", "cy", ""),
-    waited: 119s,
-    booth => booth.contest = after_bo,
-  ) == rule
-}
+// ## A match's course
 
 test "a game starts as its lobby showed" {
   (lobby, rule) = (anns_booth(), "a game starts as its lobby showed")
@@ -197,74 +141,25 @@ test "a game starts as its lobby showed" {
   }
 }
 
-test "the house never chooses a person's move, though their time has run out" {
-  (due, rule) = (Moment.epoch() + 2m, "the house never chooses a person's move")
-  var missed = match_after([:drop(5, 3)]), gave_up = copy missed
-  missed.miss_turn()
-  gave_up.give_up(1)
-  expect rule_broken_in(anns_game(), "", waited: 2m, booth => save_move(edit booth, missed, due))
-    is none
-
-  (dropped, peeked) =
-    (match_after([:drop(5, 3), :drop(0, 1)]), match_after([:drop(5, 3), :peek(0)]))
-  for contest in [dropped, peeked, gave_up] {
-    expect rule_broken_in(anns_game(), "", waited: 2m, booth => save_move(edit booth, contest, due))
-      == rule
-  }
-
-  var with_gus = anns_game()
-  with_gus.players[1] = :regular(:gus)
-  expect rule_broken_in(with_gus, "", waited: 2m, booth => save_move(edit booth, dropped, due))
-    is none
-}
-
-test "a turn's clock starts when the turn does" {
-  (now, rule) = (Moment.epoch() + 1m, "a turn's clock starts when the turn does")
-  after_bo = match_after([:drop(5, 3), :peek(0)])
-  expect rule_broken_in(
-    anns_game(),
-    "bo",
-    waited: 1m,
-    booth => save_move(edit booth, after_bo, now),
-  ) is none
-  expect rule_broken_in(anns_game(), "bo", waited: 1m, booth => booth.contest = after_bo) == rule
-  expect rule_broken_in(anns_game(), "bo", waited: 1m, booth => booth.since = now) == rule
-  expect rule_broken_in(anns_booth(), "ann", waited: 1m, booth => booth.contest = posted_match())
+test "a game only goes forward, with the same players" {
+  rule = "a game only goes forward, with the same players"
+  expect rule_broken_in(anns_game(), "ann", booth => booth.contest = none) == rule
+  expect rule_broken_in(anns_game(), "ann", booth => booth.contest = match_after([:drop(4, 3)]))
     == rule
+  expect rule_broken_in(anns_game(), "ann", booth => booth.players.reverse()) == rule
+  expect rule_broken_in(anns_game(), "ann", booth => booth.rules.pace = :brisk) == rule
 
-  var without_ann = match_after([:drop(5, 3)])
-  without_ann.give_up(0)
-  expect rule_broken_in(anns_game(), "ann", waited: 1m, booth => booth.contest = without_ann)
-    is none
-  expect rule_broken_in(
-    anns_game(),
-    "ann",
-    waited: 1m,
-    booth => save_move(edit booth, without_ann, now),
-  ) == rule
+  started = Booth { ..anns_booth(), contest: posted_match() }
+  swapped = each(
+    Leg(sample_wall(), 2, 21, 0),
+    Leg(sample_wall(), 2, 20, 1),
+    Leg(sample_wall().reversed(), 2, 21, 1),
+  )
+
+  expect rule_broken_in(started, "ann", booth => booth.contest = Match(1, swapped)) == rule
 }
 
-test "only the house restarts a clock, once it has run out, and with the whole limit" {
-  (due, rule) = (Moment.epoch() + 2m, "a turn's clock starts when the turn does")
-  expect rule_broken_in(anns_game(), "", waited: 2m, booth => booth.since = due) is none
-  expect rule_broken_in(
-    anns_game(),
-    each("ann", "bo", "cy"),
-    waited: 2m,
-    booth => booth.since = due,
-  ) == rule
-  expect rule_broken_in(anns_game(), "", waited: 119s, booth => booth.since = due - 1s) == rule
-  expect rule_broken_in(anns_game(), "", waited: 2m, booth => booth.since = due + each(-1s, 1s))
-    == rule
-}
-
-// ## Between walls
-
-fn anns_break() -> Booth { booth_in_break([:person("ann"), :person("bo")]) }
-
-fn change_match<E>(edit booth: Booth, change: fn(edit Match) fails E) {
-  if edit booth.contest is some(contest) { change(edit contest) }
-}
+const anyone = Caller { id: "ann", now: Moment.epoch() }
 
 // The rule that a game only goes forward would refuse these first, so this asks the rule itself.
 test "a finished wall never changes" {
@@ -276,8 +171,8 @@ test "a finished wall never changes" {
     if each(false, true) { was.end_break(was.since) }
   }
 
-  expect booth_rules.finished_walls_stay(was, was)
-  expect not booth_rules.finished_walls_stay(was, replayed)
+  expect finished_walls_stay(was, was, anyone)
+  expect not finished_walls_stay(was, replayed, anyone)
 }
 
 test "every wall begins as the lobby showed" {
@@ -302,43 +197,13 @@ test "every wall begins as the lobby showed" {
     == "a game only goes forward, with the same players"
 }
 
-test "nobody gives up or presses Ready for another" {
-  (user_id, is_leaving) = (each("bo", "ann", "cy", ""), each(false, true))
-  broken = rule_broken_in(anns_break(), user_id, waited: 2m, booth => {
-    change_match(edit booth, contest => if is_leaving {
-      contest.give_up(1)
-    } else {
-      contest.press_ready(1)
-    })
-  })
-
-  expect broken
-    == if user_id == "bo" {
-      none
-    } else {
-      some(Text("nobody gives up or presses Ready for another"))
-    }
-}
-
-test "a break isn't cut short" {
-  (was, start, rule) = (anns_break(), Moment.epoch(), "a break isn't cut short")
-  expect rule_broken_in(was, "", waited: 2m, booth => booth.end_break(start + 2m)) is none
-  expect rule_broken_in(was, "", waited: 119s, booth => booth.end_break(start + 119s)) == rule
-  expect rule_broken_in(
-    was,
-    each("ann", "bo", "cy"),
-    waited: 2m,
-    booth => booth.end_break(start + 2m),
-  ) == rule
-}
-
-test "a wall begins with a whole turn, and a Ready doesn't restart the break's clock" {
-  (now, rule) = (Moment.epoch() + 2m, "a turn's clock starts when the turn does")
-  expect rule_broken_in(anns_break(), "", waited: 2m, booth => booth.end_break(booth.since)) == rule
-  expect rule_broken_in(anns_break(), "ann", waited: 2m, booth => {
-    change_match(edit booth, contest => contest.press_ready(0))
-    booth.since = now
-  }) == rule
+// Likewise, this asks the rule itself.
+test "no coin is refunded, and no slice changes hands" {
+  (made, instead) =
+    each((Choice.drop(4, 3), Choice.drop(4, 2)), (Choice.drop(5, 3), Choice.drop(4, 3)))
+  was = Booth { ..anns_booth(), contest: match_after([made]) }
+  expect nothing_is_given_back(was, was, anyone)
+  expect not nothing_is_given_back(was, Booth { ..was, contest: match_after([instead]) }, anyone)
 }
 
 // ## Deleting games
@@ -394,4 +259,146 @@ test "a sweep leaves the latest 50 undeleted, in batches of any size" {
   var state = with_finished_games(count, gap), last = state.sweep_after(none, batch_size)
   while last is not none { last = state.sweep_after(last, batch_size) }
   expect state.booths.all().keys() == List.filled_by(min(count, 50), i => "{50 + count + i}")
+}
+
+// ## Seats
+
+test "nobody is seated by someone else" {
+  (lobby, rule) = (anns_booth(), "nobody is seated by someone else")
+  expect rule_broken_in(lobby, "cy", booth => booth.players.push(:person("cy"))) is none
+  expect rule_broken_in(lobby, "ann", booth => booth.players.push(:person("cy"))) == rule
+  expect rule_broken_in(lobby, "ann", booth => booth.players.push(:regular(:gus))) is none
+  expect rule_broken_in(lobby, "bo", booth => booth.players.push(:regular(:gus))) == rule
+}
+
+test "the host has the first seat" {
+  rule = "the host has the first seat"
+  expect rule_broken_in(anns_booth(), each("ann", "bo"), booth => booth.players.reverse()) == rule
+  expect rule_broken_in(anns_booth(), "ann", booth => booth.unseat(:person("ann"))) == rule
+  expect rule_broken_by_opening("BCDFGHJKMN", Booth { ..anns_booth(), players: [] }, "ann") == rule
+}
+
+test "a player who was removed doesn't come back" {
+  (was, rule) =
+    (Booth { ..anns_booth(), barred: ["cy"] }, "a player who was removed doesn't come back")
+  expect rule_broken_in(was, "di", booth => booth.players.push(:person("di"))) is none
+  expect rule_broken_in(was, "cy", booth => booth.players.push(:person("cy"))) == rule
+  expect rule_broken_in(was, "ann", booth => booth.barred.clear()) == rule
+}
+
+// ## Who may move
+
+test "nobody moves for a player who still has time" {
+  (after_bo, rule) =
+    (match_after([:drop(5, 3), :peek(0)]), "nobody moves for a player who still has time")
+  expect rule_broken_in(anns_game(), "bo", booth => booth.contest = after_bo) is none
+  expect rule_broken_in(anns_game(), "ann", waited: 2m, booth => booth.contest = after_bo) == rule
+  expect rule_broken_in(
+    anns_game(),
+    each("ann", "cy", ""),
+    waited: 119s,
+    booth => booth.contest = after_bo,
+  ) == rule
+}
+
+test "the house never chooses a person's move, though their time has run out" {
+  (due, rule) = (Moment.epoch() + 2m, "the house never chooses a person's move")
+  var missed = match_after([:drop(5, 3)]), gave_up = copy missed
+  missed.miss_turn()
+  gave_up.give_up(1)
+  expect rule_broken_in(anns_game(), "", waited: 2m, booth => save_move(edit booth, missed, due))
+    is none
+
+  (dropped, peeked) =
+    (match_after([:drop(5, 3), :drop(0, 1)]), match_after([:drop(5, 3), :peek(0)]))
+  for contest in [dropped, peeked, gave_up] {
+    expect rule_broken_in(anns_game(), "", waited: 2m, booth => save_move(edit booth, contest, due))
+      == rule
+  }
+
+  var with_gus = anns_game()
+  with_gus.players[1] = :regular(:gus)
+  expect rule_broken_in(with_gus, "", waited: 2m, booth => save_move(edit booth, dropped, due))
+    is none
+}
+
+test "nobody gives up or presses Ready for another" {
+  (user_id, is_leaving) = (each("bo", "ann", "cy", ""), each(false, true))
+  broken = rule_broken_in(anns_break(), user_id, waited: 2m, booth => {
+    change_match(edit booth, contest => if is_leaving {
+      contest.give_up(1)
+    } else {
+      contest.press_ready(1)
+    })
+  })
+
+  expect broken
+    == if user_id == "bo" {
+      none
+    } else {
+      some(Text("nobody gives up or presses Ready for another"))
+    }
+}
+
+// ## The clock
+
+test "a break isn't cut short" {
+  (was, start, rule) = (anns_break(), Moment.epoch(), "a break isn't cut short")
+  expect rule_broken_in(was, "", waited: 2m, booth => booth.end_break(start + 2m)) is none
+  expect rule_broken_in(was, "", waited: 119s, booth => booth.end_break(start + 119s)) == rule
+  expect rule_broken_in(
+    was,
+    each("ann", "bo", "cy"),
+    waited: 2m,
+    booth => booth.end_break(start + 2m),
+  ) == rule
+}
+
+test "a turn's clock starts when the turn does" {
+  (now, rule) = (Moment.epoch() + 1m, "a turn's clock starts when the turn does")
+  after_bo = match_after([:drop(5, 3), :peek(0)])
+  expect rule_broken_in(
+    anns_game(),
+    "bo",
+    waited: 1m,
+    booth => save_move(edit booth, after_bo, now),
+  ) is none
+  expect rule_broken_in(anns_game(), "bo", waited: 1m, booth => booth.contest = after_bo) == rule
+  expect rule_broken_in(anns_game(), "bo", waited: 1m, booth => booth.since = now) == rule
+  expect rule_broken_in(anns_booth(), "ann", waited: 1m, booth => booth.contest = posted_match())
+    == rule
+
+  var without_ann = match_after([:drop(5, 3)])
+  without_ann.give_up(0)
+  expect rule_broken_in(anns_game(), "ann", waited: 1m, booth => booth.contest = without_ann)
+    is none
+  expect rule_broken_in(
+    anns_game(),
+    "ann",
+    waited: 1m,
+    booth => save_move(edit booth, without_ann, now),
+  ) == rule
+}
+
+test "only the house restarts a clock, once it has run out, and with the whole limit" {
+  (due, rule) = (Moment.epoch() + 2m, "a turn's clock starts when the turn does")
+  expect rule_broken_in(anns_game(), "", waited: 2m, booth => booth.since = due) is none
+  expect rule_broken_in(
+    anns_game(),
+    each("ann", "bo", "cy"),
+    waited: 2m,
+    booth => booth.since = due,
+  ) == rule
+  expect rule_broken_in(anns_game(), "", waited: 119s, booth => booth.since = due - 1s) == rule
+  expect rule_broken_in(anns_game(), "", waited: 2m, booth => booth.since = due + each(-1s, 1s))
+    == rule
+}
+
+test "a wall begins with a whole turn, and a Ready doesn't restart the break's clock" {
+  (now, rule) = (Moment.epoch() + 2m, "a turn's clock starts when the turn does")
+  expect rule_broken_in(anns_break(), "", waited: 2m, booth => booth.end_break(booth.since)) == rule
+  expect rule_broken_in(anns_break(), "ann", waited: 2m, booth => {
+    change_match(edit booth, contest => contest.press_ready(0))
+    booth.since = now
+  }) == rule
 }
