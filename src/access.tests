@@ -104,7 +104,7 @@ test "a wall's secrets outlast its break, the next wall and the match" with scen
     party.take_turns([:drop(3, 1)])
     get_ready(party, [0, 1])
     party.take_turns([:peek(3), :drop(3, 1)])
-    expect party.round(0).is_over and party.sight(0).takers[3] == 1
+    expect party.contest(0).is_over and party.sight(0).takers[3] == 1
   })
 }
 

@@ -1,16 +1,13 @@
 // A booth as the page shows it to one person.
 import server/backend { User }
 import ../share/house_rules { HouseRules }
+import ../share/match_sight { Diner, MatchSight }
 import ../share/pie { Wall }
-import ../share/sight { Sight }
-import ../share/turns { Seat }
 import ./account
 import ./booth { Booth, Player }
 import ./rematch
 import ./spelling
 import ./state { State }
-
-pub data Diner { key id: Text, name: Text, is_you: Bool, is_host: Bool, is_regular: Bool }
 
 // A booth that's waiting for its game to start.
 pub data Lobby {
@@ -22,20 +19,7 @@ pub data Lobby {
   seat_refusal: Text?,
 }
 
-// A booth whose match is being played, or is over.
-pub data Round {
-  diners: List<Diner>,
-  wall_count: Int,
-  earlier: List<Sight>,
-  sight: Sight,  // The wall that's being played, or else the last to have ended.
-  left: List<Seat>,
-  awaited: List<Seat>,
-  is_over: Bool,
-  deadline: Moment?,
-  rematch_host: Text?,
-}
-
-pub type Stage = waiting(Lobby) | started(Round)
+pub type Stage = waiting(Lobby) | started(MatchSight)
 
 export query show(user: User, db: State, code: Text) -> Stage {
   spec saved = db.saved_booth(code)
@@ -44,13 +28,13 @@ export query show(user: User, db: State, code: Text) -> Stage {
   claim if saved is some(row) and row.contest is some(contest) {
     succeeds == row.players.has(:person(user.id))
       and if succeeds {
-        result is :started(round)
-          and row.players.get(round.sight.seat) == :person(user.id)
-          and round.sight == contest.current.seen_by(round.sight.seat)
-          and round.earlier == contest.earlier_seen_by(round.sight.seat)
-          and round.is_over == contest.is_over()
-          and round.deadline == row.deadline()
-          and is_in_seat_order(round.diners, row.players)
+        result is :started(shown)
+          and row.players.get(shown.sight.seat) == :person(user.id)
+          and shown.sight == contest.current.seen_by(shown.sight.seat)
+          and shown.earlier == contest.earlier_seen_by(shown.sight.seat)
+          and shown.is_over == contest.is_over()
+          and shown.deadline == row.deadline()
+          and is_in_seat_order(shown.diners, row.players)
       }
   }
 
@@ -59,7 +43,7 @@ export query show(user: User, db: State, code: Text) -> Stage {
   if booth.contest is some(contest) and state.own_sight(user, booth) is some(sight) {
     next_host = rematch.host_id(db, user, booth)
     rematch_host = diners.first_where(diner => next_host == diner.id)?.name
-    return :started(Round {
+    return :started(MatchSight {
       diners,
       wall_count: contest.wall_count,
       earlier: state.earlier_sights(user, booth),

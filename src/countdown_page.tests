@@ -12,7 +12,7 @@ with scenarios, test_tabs
 fn time_overstated(tab: BrowserTab, party: Party) -> Duration {
   (minutes, seconds) = tab.texts(css(".countdown"))[0].cut(':')
   shown = 1m * (minutes.to_int() else never) + 1s * (seconds?.to_int() else never)
-  shown - ((party.round(0).deadline else never) - party.players[0].send(Server.playing.time()))
+  shown - ((party.contest(0).deadline else never) - party.players[0].send(Server.playing.time()))
 }
 
 test "one slow reply doesn't leave the countdown wrong for the rest of the game" {

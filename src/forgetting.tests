@@ -52,11 +52,11 @@ test "an unfinished game isn't deleted, however many its players finish" {
   play(() => {
     party = party_of(["ann", "bo"], pace: :daily)
     party.take_turns([:drop(0, 1)])
-    before = party.round(0)
+    before = party.contest(0)
     codes = List.filled_by(60, _ => finish_game(party.players))
     for player in party.players { expect listed(player) == codes[10..].reversed() }
     expect saved_codes() == (codes[10..] + [party.code]).sorted()
-    expect party.round(0) == before
+    expect party.contest(0) == before
     party.take_turns([:drop(0, 1)])
   })
 }

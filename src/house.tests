@@ -36,7 +36,7 @@ test "a drop at the deadline either counts or is missed, and never both" {
   early = each(1s, 5ms, 2ms, 0ms, -1s)
   play(() => {
     party = party_of(["ann", "bo"])
-    (bo, deadline) = (party.players[1], party.round(1).deadline else never)
+    (bo, deadline) = (party.players[1], party.contest(1).deadline else never)
     wait(deadline - early - bo.send(Server.playing.time()))
     drop = Server.playing.take_turn(party.code, 0, 0, :drop(5, 3))
     counted = simulate(only: [], () => bo.post_call(drop)).status() == 200

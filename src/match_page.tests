@@ -277,6 +277,6 @@ test "the question about leaving stays open as the next wall begins, and still c
     get_ready(party, [0, 1])
     wait(2s)
     bo.click("Leave")
-    expect party.round(1).left == [1] and party.sight(1).purses == [9, 0]
+    expect party.contest(1).left == [1] and party.sight(1).purses == [9, 0]
   })
 }

@@ -40,7 +40,7 @@ test "a Ready is refused outside the break that its screen showed, and from a le
     get_ready(party, [0, 1])
     take_numbers(party, [1, 2])
     expect ann.send(ready) fails e and e.message == "The match has moved on to a later wall."
-    expect party.round(0).awaited == [0, 1]
+    expect party.contest(0).awaited == [0, 1]
   })
 }
 
@@ -52,7 +52,7 @@ test "a break lasts one turn's time limit, whoever presses Ready or gives up, an
     get_ready(party, [0])
     party.players[1].send(Server.playing.give_up(party.code))
     wait(58s)
-    expect party.round(0).awaited == [2]
+    expect party.contest(0).awaited == [2]
     wait(3s)
     expect party.sight(0).purses == [1, 0, 1] and party.sight(0).events.is_empty()
   })
@@ -67,9 +67,11 @@ test "when everyone presses Ready or gives up at once, the next wall begins just
       tasks.map_index(3, i => party.players[i].post_call(if i == 2 { leave } else { ready }))
     })
 
-    round = party.round(0)
+    contest = party.contest(0)
     expect replies.all(reply => reply.status() == 200)
-    expect round.earlier.size == 1 and round.sight.purses == [1, 1, 0] and round.sight.turn == 0
+    expect contest.wall_index() == 1
+      and contest.sight.purses == [1, 1, 0]
+      and contest.sight.turn == 0
   })
 }
 
@@ -78,11 +80,11 @@ test "a break that runs out while the server is down ends when it's back, with a
     party = break_with_bo_ahead()
     outage(5m)
     wait(100ms)
-    round = party.round(0)
-    expect round.earlier.size == 1
-      and round.sight.purses == [9, 9]
-      and round.sight.events.is_empty()
-    expect round.sight.turn == 0 and 119s < time_left(party) <= 2m
+    contest = party.contest(0)
+    expect contest.wall_index() == 1
+      and contest.sight.purses == [9, 9]
+      and contest.sight.events.is_empty()
+    expect contest.sight.turn == 0 and 119s < time_left(party) <= 2m
   })
 }
 
@@ -91,7 +93,7 @@ test "a Ready outlasts a restart" {
     party = break_with_bo_ahead()
     get_ready(party, [0])
     outage(10s)
-    expect party.round(0).awaited == [1] and time_left(party) <= 110s
+    expect party.contest(0).awaited == [1] and time_left(party) <= 110s
   })
 }
 
@@ -101,7 +103,7 @@ test "a wall's windows begin empty, and it keeps its secrets on the next wall an
     party = party_of(["ann", "bo", "cy"], coins: 2, pace: :brisk, walls: walls)
     party.take_turns([:drop(0, 2), :peek(0), :drop(1, 2), :drop(0, 1)])
     wait(29s)
-    expect party.round(0).awaited == [0, 1, 2]
+    expect party.contest(0).awaited == [0, 1, 2]
     wait(2s)
     expect party.sight(0).purses == [2, 2, 2] and party.sight(0).turn == 2
     party.take_turns([:drop(0, 2), :drop(0, 2)])
@@ -109,9 +111,9 @@ test "a wall's windows begin empty, and it keeps its secrets on the next wall an
 
     for (choice, is_over) in [(Choice.drop(0, 1), false), (Choice.peek(1), true)] {
       party.take_turns([choice])
-      round = party.round(0)
-      expect round.sight.takers[0] == 1 and round.is_over == is_over
-      expect round.earlier[0].events.map(event => event.action)
+      contest = party.contest(0)
+      expect contest.sight.takers[0] == 1 and contest.is_over == is_over
+      expect contest.earlier[0].events.map(event => event.action)
         == [:dropped(none, 2), :peeked(none), :dropped(1, 2), :dropped(none, 1)]
     }
   })
@@ -131,7 +133,7 @@ test "a run of misses carries on across walls, and the player is still dealt in"
     wait(121s)
     expect party.sight(1).events.last() == Event { seat: 1, action: :timed_out(2) }
     party.take_turns([:peek(0)])
-    expect party.round(0).awaited == [0, 1] and party.round(0).left.is_empty()
+    expect party.contest(0).awaited == [0, 1] and party.contest(0).left.is_empty()
 
     get_ready(party, [0, 1])
     expect party.sight(1).purses == [2, 2] and party.sight(1).turn == 1
@@ -148,10 +150,10 @@ test "regulars are always ready, and play on with no break once the people have 
     party = party_with([joined("ann")], coins: 1, walls: [], wall_count: 4, regulars: 1)
     wait(3s)
     party.take_turns([:peek(0)])
-    expect party.round(0).awaited == [0]
+    expect party.contest(0).awaited == [0]
     get_ready(party, [0])
     party.players[0].send(Server.playing.give_up(party.code))
     wait(9s)
-    expect party.round(0).is_over and party.round(0).earlier.size == 3
+    expect party.contest(0).is_over and party.contest(0).wall_index() == 3
   })
 }

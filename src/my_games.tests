@@ -92,7 +92,7 @@ test "a match that everyone leaves in a break ends then, and the best total so f
     expect rows.map(row => (row.is_won, row.points)) == [(false, 9), (true, 12)]
     expect party.players[0].send(Server.playing.time()) - rows[0].ended < 1s
     wait(5m)
-    expect party.round(0).is_over and party.round(0).earlier.is_empty()
+    expect party.contest(0).is_over and party.contest(0).earlier.is_empty()
   })
 }
 

@@ -60,7 +60,7 @@ test "a rematch's host goes by the name that they had in the game" {
     party = party_with(["Sam", "Sam", "bo"].map(name => guest_named(name)), coins: 1)
     party.take_turns([:peek(0), :peek(0), :peek(0)])
     _ = party.players[1].send(Server.rematch.join(party.code))
-    expect party.round(2).rematch_host == "Sam (2)"
+    expect party.contest(2).rematch_host == "Sam (2)"
   })
 }
 

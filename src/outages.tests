@@ -64,7 +64,7 @@ test "no run of outages takes a turn, or adds time to one that has some" (
     before = party.sight(1)
     for Outage { stop, used, down } in outages {
       wait(time_left(party) * used / 100, jumps: 2)
-      deadline = party.round(0).deadline else never
+      deadline = party.contest(0).deadline else never
       match stop {
         :killed => kill()
         :power_cut => power_loss()
@@ -77,7 +77,7 @@ test "no run of outages takes a turn, or adds time to one that has some" (
       if left <= 0s {
         expect pace.limit - 1s < time_left(party) <= pace.limit
       } else if left > 2s {
-        expect party.round(0).deadline == deadline
+        expect party.contest(0).deadline == deadline
       } else {
         return  // It's about to run out fairly.
       }

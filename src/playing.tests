@@ -121,10 +121,10 @@ test "when everyone gives up at once, each loses just their own purse" {
 test "giving up out of turn leaves the current player's clock running" {
   play(() => {
     party = party_of(["ann", "bo", "cy"])
-    deadline = party.round(0).deadline
+    deadline = party.contest(0).deadline
     wait(30s)
     party.players[2].send(Server.playing.give_up(party.code))
-    expect party.sight(0).purses == [12, 12, 0] and party.round(0).deadline == deadline
+    expect party.sight(0).purses == [12, 12, 0] and party.contest(0).deadline == deadline
     expect party.players[2].send(Server.playing.give_up(party.code)) fails e
       and e.message == "You have no coins left."
   })

@@ -107,7 +107,7 @@ test "Escape closes a story after Ready, and first closes any dialog that's over
     ann.click("Window 2")
     ann.click("Ready")
     ann.press("escape")
-    expect story(ann).is_empty() and party.round(0).awaited == [1]
+    expect story(ann).is_empty() and party.contest(0).awaited == [1]
 
     told = story_of(ann, 2)
     ann.click("How to play")
@@ -170,7 +170,7 @@ test "Escape closes only the dialog that's over a story, even if it's held down"
 test "reading a story in a break changes nothing, and it closes when the next wall begins" {
   play(() => {
     party = break_with_one_story()
-    (bo, before) = (tab_at(party, 1), party.round(1))
+    (bo, before) = (tab_at(party, 1), party.contest(1))
     log = bo.texts(css(".log li"))
     expect bo.is_visible(hint)
     bo.click("Window 2")
@@ -181,7 +181,7 @@ test "reading a story in a break changes nothing, and it closes when the next wa
       "Ann dropped 3 coins, making 6 of 5, and took it.",
     ]
     expect bo.is_visible("Waiting for Ann and you.") and bo.texts(css(".countdown")) == ["1:30"]
-    expect party.round(1) == before and bo.texts(css(".log li")) == log
+    expect party.contest(1) == before and bo.texts(css(".log li")) == log
 
     get_ready(party, [0])
     wait(2s)

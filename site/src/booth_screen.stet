@@ -4,7 +4,7 @@ import ../../src/booths
 import ./codes
 import ./layout { DinerLayout }
 import ./lobby { LobbyView }
-import ./round { RoundView }
+import ./match_view { MatchView }
 import ./steady_timer { SteadyTimer, sleep_steadily }
 
 view BoothScreen(written: Text) at "/booth/{written}" in DinerLayout {
@@ -24,6 +24,6 @@ view BoothScreen(written: Text) at "/booth/{written}" in DinerLayout {
   <SteadyTimer/>
   match @stage {
     :waiting(lobby) => <LobbyView code={@code} lobby={lobby}/>
-    :started(round) => <RoundView code={@code} round={round}/>
+    :started(contest) => <MatchView code={@code} contest={contest}/>
   }
 }

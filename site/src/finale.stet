@@ -1,7 +1,7 @@
 // What takes the announcer's place once a wall is over.
 import icons { Icon }
 import router
-import ../../src/booths { Round }
+import ../../share/match_sight { MatchSight }
 import ../../src/playing
 import ../../src/rematch
 import ./countdown { Countdown }
@@ -10,13 +10,13 @@ import ./standings { Standings }
 import ./verdict
 
 // `shown` is the wall that the player is looking at, here and in a break.
-pub view Finale(code: Str, round: Round, shown: Round) {
+pub view Finale(code: Str, contest: MatchSight, shown: MatchSight) {
   <div class="finale card stack">
     <header>
       <span class="trophy"><Icon name={icons.trophy}/></span>
       <div role="status">
-        <h1>{verdict.winners(round)}</h1>
-        <p class="muted">{verdict.ending(round)}</p>
+        <h1>{verdict.winners(contest)}</h1>
+        <p class="muted">{verdict.ending(contest)}</p>
       </div>
       <button
         class="primary"
@@ -25,46 +25,46 @@ pub view Finale(code: Str, round: Round, shown: Round) {
           router.push("/booth/{next}")
         }
       >
-        if round.rematch_host is some(host) { "Join {host}'s rematch" } else { "Play again" }
+        if contest.rematch_host is some(host) { "Join {host}'s rematch" } else { "Play again" }
       </button>
     </header>
-    if round.wall_count > 1 { <Standings round={round}/> }
-    <Honors round={shown}/>
+    if contest.wall_count > 1 { <Standings contest={contest}/> }
+    <Honors contest={shown}/>
   </div>
 }
 
-pub view Intermission(code: Str, round: Round, shown: Round) {
+pub view Intermission(code: Str, contest: MatchSight, shown: MatchSight) {
   <div class="finale card stack">
     <header>
       <div role="status">
-        <h1>{narration.break_headline(round)}</h1>
+        <h1>{narration.break_headline(contest)}</h1>
         <p class="muted">
-          "Wall {round.earlier.size + 1} of {round.wall_count} is over. {verdict.ending(round)}"
+          "Wall {contest.wall_index() + 1} of {contest.wall_count} is over. {verdict.ending(contest)}"
         </p>
-        <p class="awaited">{narration.awaited(round)}</p>
+        <p class="awaited">{narration.awaited(contest)}</p>
       </div>
-      if round.deadline is some(deadline) { <Countdown deadline={deadline}/> }
-      if round.awaited.has(round.sight.seat) {
+      if contest.deadline is some(deadline) { <Countdown deadline={deadline}/> }
+      if contest.awaited.has(contest.sight.seat) {
         <button
           class="primary"
-          on.click={await Server.playing.press_ready(code, round.earlier.size)}
+          on.click={await Server.playing.press_ready(code, contest.wall_index())}
         >
           "Ready"
         </button>
       }
     </header>
-    <Standings round={round}/>
-    <Honors round={shown}/>
+    <Standings contest={contest}/>
+    <Honors contest={shown}/>
   </div>
 }
 
-view Honors(round: Round) {
+view Honors(contest: MatchSight) {
   <dl class="honors">
-    if verdict.best_bargain(round) is some(story) {
-      <div><dt>"Best bargain{narration.on_wall(round)}"</dt><dd>{story}</dd></div>
+    if verdict.best_bargain(contest) is some(story) {
+      <div><dt>"Best bargain{narration.on_wall(contest)}"</dt><dd>{story}</dd></div>
     }
-    if verdict.most_generous(round) is some(story) {
-      <div><dt>"Most generous{narration.on_wall(round)}"</dt><dd>{story}</dd></div>
+    if verdict.most_generous(contest) is some(story) {
+      <div><dt>"Most generous{narration.on_wall(contest)}"</dt><dd>{story}</dd></div>
     }
   </dl>
 }

@@ -1,15 +1,21 @@
 // The wall during a game, with what this player knows under each window. Once it's finished,
 // choosing a window opens its story.
+import ../../share/match_sight { MatchSight }
 import ../../share/notebook
 import ../../share/pie { Slot }
 import ../../share/sight { Sight }
-import ../../src/booths { Round }
 import ./cabinet { Cabinet, PieWindow }
 import ./narration
 import ./window_story { WindowStory }
 
-pub view LiveWall(round: Round, chosen: Slot?, reading: Slot?, on.choose: Slot, on.read: Slot?) {
-  live sight = round.sight
+pub view LiveWall(
+  contest: MatchSight,
+  chosen: Slot?,
+  reading: Slot?,
+  on.choose: Slot,
+  on.read: Slot?,
+) {
+  live sight = contest.sight
   live is_finished = @sight.turn is none
   live is_playing = @sight.turn is not none and @sight.purses[@sight.seat] > 0
 
@@ -29,7 +35,7 @@ pub view LiveWall(round: Round, chosen: Slot?, reading: Slot?, on.choose: Slot, 
   }
   <Cabinet>
     for slot, slice in @sight.wall key slot {
-      taker = @sight.takers[slot].map(seat => narration.name_at(round, seat))
+      taker = @sight.takers[slot].map(seat => narration.name_at(contest, seat))
       <div>
         <button
           id="choose-{slot}"
@@ -49,7 +55,7 @@ pub view LiveWall(round: Round, chosen: Slot?, reading: Slot?, on.choose: Slot, 
               if taker is none {
                 narration.contents(@sight, slot)
               } else {
-                narration.receipt(round, slot)
+                narration.receipt(contest, slot)
               }
             }
           </p>
@@ -58,7 +64,7 @@ pub view LiveWall(round: Round, chosen: Slot?, reading: Slot?, on.choose: Slot, 
     }
   </Cabinet>
   if reading is some(slot) {
-    <WindowStory round={round} slot={slot} on.close={close_story(slot)}/>
+    <WindowStory contest={contest} slot={slot} on.close={close_story(slot)}/>
   }
 }
 

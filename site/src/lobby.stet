@@ -5,8 +5,9 @@ import icons { Icon }
 import router
 import widgets/dialog
 import widgets/toasts
+import ../../share/match_sight { Diner }
 import ../../share/turns { max_players, min_players }
-import ../../src/booths { Diner, Lobby }
+import ../../src/booths { Lobby }
 import ../../src/hosting
 import ../../src/seating
 import ./codes

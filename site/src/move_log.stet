@@ -1,14 +1,14 @@
 // Every move so far, as this player knows it, with the newest first.
 import icons { Icon }
+import ../../share/match_sight { MatchSight }
 import ../../share/notebook
-import ../../src/booths { Round }
 import ./narration
 
-pub view MoveLog(round: Round) {
-  live unplaced = notebook.unplaced_coins(round.sight)
+pub view MoveLog(contest: MatchSight) {
+  live unplaced = notebook.unplaced_coins(contest.sight)
 
   <section class="card stack">
-    <h2>"What you've heard{narration.on_wall(round)}"</h2>
+    <h2>"What you've heard{narration.on_wall(contest)}"</h2>
     <p class="unplaced">
       if @unplaced == 0 {
         "Every coin is accounted for."
@@ -17,10 +17,10 @@ pub view MoveLog(round: Round) {
       }
     </p>
     <ol class="log" reversed tabindex="0" aria-label="Moves">
-      for i, event in reverse round.sight.events key i {
-        is_secret = narration.is_own_secret(round.sight, event)
+      for i, event in reverse contest.sight.events key i {
+        is_secret = narration.is_own_secret(contest.sight, event)
         <li class.secret={is_secret} class.opened={event.action is :opened(_, _)}>
-          {narration.describe(round, event)}
+          {narration.describe(contest, event)}
           if is_secret {
             <span role="img" aria-label="Only you know where" data-tip="Only you know where">
               <Icon name={icons.lock}/>

@@ -1,32 +1,33 @@
 // A game in words, for the player who is looking at it.
+import ../../share/match_sight { MatchSight }
 import ../../share/notebook { Estimate, StoryLine }
 import ../../share/sight { Event, Sight }
-import ../../src/booths { Round }
 
 pub fn coins(count: Int) -> Text { count.with_noun("coin", "coins") }
 
-pub fn name_at(round: Round, seat: Int) -> Text {
-  if seat == round.sight.seat { "You" } else { round.diners[seat].name }
+pub fn name_at(contest: MatchSight, seat: Int) -> Text {
+  if seat == contest.sight.seat { "You" } else { contest.diners[seat].name }
 }
-
-// The walls that have begun, in order.
-pub fn walls_of(round: Round) -> List<Sight> { round.earlier + [round.sight] }
 
 // What a heading needs, to say which wall it's about.
-pub fn on_wall(round: Round) -> Text {
-  if round.wall_count > 1 { " on wall {round.earlier.size + 1}" } else { "" }
+pub fn on_wall(contest: MatchSight) -> Text {
+  if contest.wall_count > 1 { " on wall {contest.wall_index() + 1}" } else { "" }
 }
 
-pub fn break_headline(round: Round) -> Text {
-  next = round.earlier.size + 2
-  if round.awaited.has(round.sight.seat) { "Ready for wall {next}?" } else { "Wall {next} is next" }
+pub fn break_headline(contest: MatchSight) -> Text {
+  next = contest.wall_index() + 2
+  if contest.awaited.has(contest.sight.seat) {
+    "Ready for wall {next}?"
+  } else {
+    "Wall {next} is next"
+  }
 }
 
-pub fn awaited(round: Round) -> Text {
-  var names = round.awaited.map(seat => if seat == round.sight.seat {
+pub fn awaited(contest: MatchSight) -> Text {
+  var names = contest.awaited.map(seat => if seat == contest.sight.seat {
     Text("you")
   } else {
-    copy round.diners[seat].name
+    copy contest.diners[seat].name
   })
 
   last = names.pop() else return ""
@@ -42,8 +43,8 @@ fn flavor_at(sight: Sight, slot: Int) -> Text { sight.wall[slot].flavor.title }
 // Two windows may hold the same flavor, so a window always goes by its number too.
 pub fn window_name(sight: Sight, slot: Int) -> Text { "No. {slot + 1} {flavor_at(sight, slot)}" }
 
-pub fn describe(round: Round, event: Event) -> Text {
-  (who, sight) = (name_at(round, event.seat), round.sight)
+pub fn describe(contest: MatchSight, event: Event) -> Text {
+  (who, sight) = (name_at(contest, event.seat), contest.sight)
   match event.action {
     :dropped(none, count) => "{who} dropped {coins(count)} somewhere."
     :dropped(some(slot), count) => "{who} dropped {coins(count)} into {window_name(sight, slot)}."
@@ -59,9 +60,9 @@ pub fn describe(round: Round, event: Event) -> Text {
 }
 
 // A line of the story of the window at `slot`.
-pub fn tell(round: Round, slot: Int, line: StoryLine) -> Text {
-  (who, inside) = (name_at(round, line.event.seat), figure(line.inside))
-  making: Text = "making {inside} of {round.sight.wall[slot].price}"
+pub fn tell(contest: MatchSight, slot: Int, line: StoryLine) -> Text {
+  (who, inside) = (name_at(contest, line.event.seat), figure(line.inside))
+  making: Text = "making {inside} of {contest.sight.wall[slot].price}"
   match line.event.action {
     :dropped(_, count) => "{who} dropped {coins(count)}, {making}."
     :opened(_, count) => "{who} dropped {coins(count)}, {making}, and took it."
@@ -93,9 +94,9 @@ pub fn contents(sight: Sight, slot: Int) -> Text {
 }
 
 // Who paid for a slice that has been taken, with the most generous first.
-pub fn receipt(round: Round, slot: Int) -> Text {
+pub fn receipt(contest: MatchSight, slot: Int) -> Text {
   shares =
-    List.filled_by(round.diners.size, seat => (seat, notebook.paid_by(round.sight, seat, slot)))
+    List.filled_by(contest.diners.size, seat => (seat, notebook.paid_by(contest.sight, seat, slot)))
   payers = shares.filter(((_, paid)) => paid > 0).sorted_by(((_, paid)) => -paid)
-  "Paid: {payers.map(((seat, paid)) => "{name_at(round, seat)} {paid}").join(", ")}"
+  "Paid: {payers.map(((seat, paid)) => "{name_at(contest, seat)} {paid}").join(", ")}"
 }

@@ -1,20 +1,20 @@
 // Everyone's purse and plate, in the order of play. When a game of one wall is over, these are its
 // standings.
 import avatar { Avatar }
+import ../../share/match_sight { MatchSight }
 import ../../share/plates
-import ../../src/booths { Round }
-import ./narration { walls_of }
+import ./narration
 import ./slice_art { SliceArt }
 import ./standings { WinnerMark }
 
 // The totals are the whole match's, whichever wall is `shown`.
-pub view Scoreboard(round: Round, shown: Round) {
-  live walls = walls_of(round)
-  live is_final = round.is_over and round.wall_count == 1
+pub view Scoreboard(contest: MatchSight, shown: MatchSight) {
+  live walls = contest.walls()
+  live is_final = contest.is_over and contest.wall_count == 1
   live seats = if @is_final {
-    plates.ranking(@walls, round.diners.size)
+    plates.ranking(@walls, contest.diners.size)
   } else {
-    List.filled_by(round.diners.size, seat => seat)
+    List.filled_by(contest.diners.size, seat => seat)
   }
 
   <section class="card stack">
@@ -22,7 +22,7 @@ pub view Scoreboard(round: Round, shown: Round) {
     <ul class="plates">
       for seat in @seats {
         <Plate
-          round={shown}
+          contest={shown}
           seat={seat}
           total={plates.total(@walls, seat)}
           is_winner={@is_final and plates.is_best(@walls, seat)}
@@ -32,8 +32,8 @@ pub view Scoreboard(round: Round, shown: Round) {
   </section>
 }
 
-view Plate(round: Round, seat: Int, total: Int, is_winner: Bool) {
-  sight = round.sight
+view Plate(contest: MatchSight, seat: Int, total: Int, is_winner: Bool) {
+  sight = contest.sight
   points = plates.points(sight.wall, sight.takers, seat)
 
   <li
@@ -41,11 +41,11 @@ view Plate(round: Round, seat: Int, total: Int, is_winner: Bool) {
     class.winner={is_winner}
     aria-current={if sight.turn is some(turn) and turn == seat { "true" }}
   >
-    <Avatar name={round.diners[seat].name}/>
+    <Avatar name={contest.diners[seat].name}/>
     <div class="who">
-      <b class="clipped">{narration.name_at(round, seat)}</b>
+      <b class="clipped">{narration.name_at(contest, seat)}</b>
       <small class="purse"><i class="coin"></i>{narration.coins(sight.purses[seat])}</small>
-      if round.wall_count > 1 and round.left.any(leaver => leaver == seat) {
+      if contest.wall_count > 1 and contest.left.any(leaver => leaver == seat) {
         <small class="gone muted">"Left the match"</small>
       }
     </div>
@@ -64,7 +64,7 @@ view Plate(round: Round, seat: Int, total: Int, is_winner: Bool) {
       <small>
         if points == 1 { " pt" } else { " pts" }
       </small>
-      if round.wall_count > 1 { <small class="in-all muted">"{total} in all"</small> }
+      if contest.wall_count > 1 { <small class="in-all muted">"{total} in all"</small> }
     </p>
   </li>
 }

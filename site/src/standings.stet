@@ -2,22 +2,22 @@
 import fields
 import icons { Icon }
 import extra/data_table
+import ../../share/match_sight { MatchSight }
 import ../../share/plates
-import ../../src/booths { Round }
-import ./narration { walls_of }
+import ./narration
 
 data Standing { seat: Int, name: Text, by_wall: List<Int>, total: Int, is_winner: Bool }
 
 Standing is fields.Fields
 
-fn standings(round: Round) -> List<Standing> {
-  walls = walls_of(round)
-  plates.ranking(walls, round.diners.size).map(seat => Standing {
+fn standings(contest: MatchSight) -> List<Standing> {
+  walls = contest.walls()
+  plates.ranking(walls, contest.diners.size).map(seat => Standing {
     seat,
-    name: narration.name_at(round, seat),
+    name: narration.name_at(contest, seat),
     by_wall: walls.map(sight => plates.points(sight.wall, sight.takers, seat)),
     total: plates.total(walls, seat),
-    is_winner: round.is_over and plates.is_best(walls, seat),
+    is_winner: contest.is_over and plates.is_best(walls, seat),
   })
 }
 
@@ -32,9 +32,9 @@ fn columns_for(wall_count: Int) -> List<data_table.Column> {
     + [data_table.column("total", "Total", sortable: false)]
 }
 
-pub view Standings(round: Round) {
-  live columns = columns_for(round.earlier.size + 1)
-  live table = data_table.table(standings(round), row => "{row.seat}", @columns)
+pub view Standings(contest: MatchSight) {
+  live columns = columns_for(contest.wall_index() + 1)
+  live table = data_table.table(standings(contest), row => "{row.seat}", @columns)
 
   <div class="standings">
     <data_table.Table table={@table} label="Standings" cards={false}>

@@ -1,35 +1,38 @@
 // How a game came out, in words.
+import ../../share/match_sight { MatchSight }
 import ../../share/notebook
 import ../../share/plates
 import ../../share/sight { Sight }
-import ../../src/booths { Round }
-import ./narration { coins, name_at, walls_of, window_name }
+import ./narration { coins, name_at, window_name }
 
 fn seats(sight: Sight) -> List<Int> { List.filled_by(sight.purses.size, seat => seat) }
 fn slots(sight: Sight) -> List<Int> { List.filled_by(sight.wall.size, slot => slot) }
 
-pub fn winners(round: Round) -> Text {
-  (sight, walls) = (round.sight, walls_of(round))
+pub fn winners(contest: MatchSight) -> Text {
+  (sight, walls) = (contest.sight, contest.walls())
   best = seats(sight).filter(seat => plates.is_best(walls, seat))
   first = best.first() else return "Nobody got any pie"
   points = plates.total(walls, first).with_noun("point", "points")
   verb = if best.size > 1 { "share the win" } else if first == sight.seat { "win" } else { "wins" }
-  "{best.map(seat => name_at(round, seat)).join(" and ")} {verb} with {points}"
+  "{best.map(seat => name_at(contest, seat)).join(" and ")} {verb} with {points}"
 }
 
-pub fn ending(round: Round) -> Str {
-  if round.wall_count > 1 and round.left.size == round.diners.size { return "Everyone has left." }
-  if round.sight.takers.has(none) { "The coins have run out." } else { "The pie has run out." }
+pub fn ending(contest: MatchSight) -> Str {
+  if contest.wall_count > 1 and contest.left.size == contest.diners.size {
+    return "Everyone has left."
+  }
+
+  if contest.sight.takers.has(none) { "The coins have run out." } else { "The pie has run out." }
 }
 
 // The slice whose taker paid furthest below its price.
-pub fn best_bargain(round: Round) -> Text? {
-  sight = round.sight
+pub fn best_bargain(contest: MatchSight) -> Text? {
+  sight = contest.sight
   slot = try slots(sight).max_by(it => saving(sight, it))
   if saving(sight, slot) <= 0 { return none }
   (taker, price) = (try sight.takers[slot], sight.wall[slot].price)
   paid = coins(notebook.paid_by(sight, taker, slot))
-  "{name_at(round, taker)} paid {paid} for {window_name(sight, slot)}, priced at {price}."
+  "{name_at(contest, taker)} paid {paid} for {window_name(sight, slot)}, priced at {price}."
 }
 
 fn saving(sight: Sight, slot: Int) -> Int {
@@ -37,11 +40,11 @@ fn saving(sight: Sight, slot: Int) -> Int {
   sight.wall[slot].price - notebook.paid_by(sight, taker, slot)
 }
 
-pub fn most_generous(round: Round) -> Text? {
-  seat = try seats(round.sight).max_by(it => gifts(round.sight, it))
-  given = gifts(round.sight, seat)
+pub fn most_generous(contest: MatchSight) -> Text? {
+  seat = try seats(contest.sight).max_by(it => gifts(contest.sight, it))
+  given = gifts(contest.sight, seat)
   if given == 0 { return none }
-  "{name_at(round, seat)} put {coins(given)} toward other people's pie."
+  "{name_at(contest, seat)} put {coins(given)} toward other people's pie."
 }
 
 fn gifts(sight: Sight, seat: Int) -> Int {

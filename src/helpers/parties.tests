@@ -2,10 +2,11 @@
 import calls { Edit }
 import server/scenarios { TestClient }
 import ../../share/house_rules { HouseRules, Pace }
+import ../../share/match_sight { MatchSight }
 import ../../share/pie { Wall, WallCount, plain_wall, sample_wall }
 import ../../share/sight { Sight }
 import ../../share/turns { Choice, StartingCoins }
-import ../booths { Round }
+import ../booths
 import ../hosting
 import ../playing
 import ./lobbies { booth_with, starting, stock }
@@ -48,25 +49,25 @@ pub fn plain_party(wall_count: WallCount, names: [Str], coins: StartingCoins) ->
   party_of(names, coins, walls: List.filled(wall_count, plain_wall()))
 }
 
-pub fn Party.round(self, seat: Int) -> Round {
-  :started(round) = @players[seat].send(Server.booths.show(@code)) else panic("it hasn't started")
-  round
+pub fn Party.contest(self, seat: Int) -> MatchSight {
+  :started(contest) = @players[seat].send(Server.booths.show(@code)) else panic("it hasn't started")
+  contest
 }
 
-pub fn Party.sight(self, seat: Int) -> Sight { @round(seat).sight }
+pub fn Party.sight(self, seat: Int) -> Sight { @contest(seat).sight }
 
 pub fn time_left(party: Party) -> Duration {
-  (party.round(0).deadline else panic("the game is over"))
+  (party.contest(0).deadline else panic("the game is over"))
     - party.players[0].send(Server.playing.time())
 }
 
 // Makes each choice for whoever's turn it is.
 pub fn Party.take_turns(self, choices: [Choice]) {
   for choice in choices {
-    round = @round(0)
-    sight = round.sight
+    contest = @contest(0)
+    sight = contest.sight
     player = @players[sight.turn else panic("the game is over")]
-    player.send(Server.playing.take_turn(@code, round.earlier.size, sight.events.size, choice))
+    player.send(Server.playing.take_turn(@code, contest.wall_index(), sight.events.size, choice))
   }
 }
 
@@ -77,6 +78,8 @@ pub fn take_numbers(party: Party, numbers: [Int]) {
 
 pub fn get_ready(party: Party, seats: [Int]) {
   for seat in seats {
-    party.players[seat].send(Server.playing.press_ready(party.code, party.round(seat).earlier.size))
+    party.players[seat].send(
+      Server.playing.press_ready(party.code, party.contest(seat).wall_index())
+    )
   }
 }
