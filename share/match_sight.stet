@@ -21,3 +21,7 @@ pub fn MatchSight.wall_index(self) -> Int { @earlier.size }
 
 // The walls that have begun, in order.
 pub fn MatchSight.walls(self) -> List<Sight> { @earlier + [@sight] }
+
+pub fn MatchSight.name_at(self, seat: Int) -> Text {
+  if seat == @sight.seat { "You" } else { @diners[seat].name }
+}

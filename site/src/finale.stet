@@ -6,11 +6,11 @@ import ../../src/playing
 import ../../src/rematch
 import ./countdown { Countdown }
 import ./narration
+import ./shown_wall { ShownWall }
 import ./standings { Standings }
 import ./verdict
 
-// `shown` is the wall that the player is looking at, here and in a break.
-pub view Finale(code: Str, contest: MatchSight, shown: MatchSight) {
+pub view Finale(code: Str, contest: MatchSight, shown: ShownWall) {
   <div class="finale card stack">
     <header>
       <span class="trophy"><Icon name={icons.trophy}/></span>
@@ -29,11 +29,11 @@ pub view Finale(code: Str, contest: MatchSight, shown: MatchSight) {
       </button>
     </header>
     if contest.wall_count > 1 { <Standings contest={contest}/> }
-    <Honors contest={shown}/>
+    <Honors wall={shown}/>
   </div>
 }
 
-pub view Intermission(code: Str, contest: MatchSight, shown: MatchSight) {
+pub view Intermission(code: Str, contest: MatchSight, shown: ShownWall) {
   <div class="finale card stack">
     <header>
       <div role="status">
@@ -54,17 +54,17 @@ pub view Intermission(code: Str, contest: MatchSight, shown: MatchSight) {
       }
     </header>
     <Standings contest={contest}/>
-    <Honors contest={shown}/>
+    <Honors wall={shown}/>
   </div>
 }
 
-view Honors(contest: MatchSight) {
+view Honors(wall: ShownWall) {
   <dl class="honors">
-    if verdict.best_bargain(contest) is some(story) {
-      <div><dt>"Best bargain{narration.on_wall(contest)}"</dt><dd>{story}</dd></div>
+    if verdict.best_bargain(wall) is some(story) {
+      <div><dt>"Best bargain{narration.on_wall(wall)}"</dt><dd>{story}</dd></div>
     }
-    if verdict.most_generous(contest) is some(story) {
-      <div><dt>"Most generous{narration.on_wall(contest)}"</dt><dd>{story}</dd></div>
+    if verdict.most_generous(wall) is some(story) {
+      <div><dt>"Most generous{narration.on_wall(wall)}"</dt><dd>{story}</dd></div>
     }
   </dl>
 }

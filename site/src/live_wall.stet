@@ -1,21 +1,21 @@
 // The wall during a game, with what this player knows under each window. Once it's finished,
 // choosing a window opens its story.
-import ../../share/match_sight { MatchSight }
 import ../../share/notebook
 import ../../share/pie { Slot }
 import ../../share/sight { Sight }
 import ./cabinet { Cabinet, PieWindow }
 import ./narration
+import ./shown_wall { ShownWall }
 import ./window_story { WindowStory }
 
 pub view LiveWall(
-  contest: MatchSight,
+  wall: ShownWall,
   chosen: Slot?,
   reading: Slot?,
   on.choose: Slot,
   on.read: Slot?,
 ) {
-  live sight = contest.sight
+  live sight = wall.sight
   live is_finished = @sight.turn is none
   live is_playing = @sight.turn is not none and @sight.purses[@sight.seat] > 0
 
@@ -35,7 +35,7 @@ pub view LiveWall(
   }
   <Cabinet>
     for slot, slice in @sight.wall key slot {
-      taker = @sight.takers[slot].map(seat => narration.name_at(contest, seat))
+      taker = @sight.takers[slot].map(seat => wall.names[seat])
       <div>
         <button
           id="choose-{slot}"
@@ -55,7 +55,7 @@ pub view LiveWall(
               if taker is none {
                 narration.contents(@sight, slot)
               } else {
-                narration.receipt(contest, slot)
+                narration.receipt(wall, slot)
               }
             }
           </p>
@@ -64,7 +64,7 @@ pub view LiveWall(
     }
   </Cabinet>
   if reading is some(slot) {
-    <WindowStory contest={contest} slot={slot} on.close={close_story(slot)}/>
+    <WindowStory wall={wall} slot={slot} on.close={close_story(slot)}/>
   }
 }
 

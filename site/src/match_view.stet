@@ -11,6 +11,7 @@ import ./live_wall { LiveWall }
 import ./move_log { MoveLog }
 import ./narration
 import ./scoreboard { Scoreboard }
+import ./shown_wall { ShownWall }
 import ./sounds
 import ./steady_timer { sleep_steadily }
 import ./tunes
@@ -30,11 +31,12 @@ pub view MatchView(code: Str, contest: MatchSight) {
   // A player can look back from one wall at another, until the next begins.
   var looked_back: (Int, Int)? = none
 
-  live shown = match @looked_back {
-    some((from, index)) if from == contest.wall_index() and index < from =>
-      as_it_ended(contest, index)
-    else => contest
+  live shown_index = match @looked_back {
+    some((from, index)) if from == contest.wall_index() => index
+    else => contest.wall_index()
   }
+
+  live shown = ShownWall(contest, @shown_index)
 
   // A window's story is open until another wall is shown, or the next begins.
   var opened_story: (Int, Slot)? = none
@@ -49,7 +51,7 @@ pub view MatchView(code: Str, contest: MatchSight) {
   }
 
   fn show_wall(index: Int) {
-    if index != @shown.wall_index() { @opened_story = none }
+    if index != @shown_index { @opened_story = none }
     @looked_back = (contest.wall_index(), index)
   }
 
@@ -89,7 +91,7 @@ pub view MatchView(code: Str, contest: MatchSight) {
       }
       if contest.earlier.is_empty() {
         <LiveWall
-          contest={contest}
+          wall={@shown}
           chosen={@chosen}
           reading={@reading}
           on.choose={@picked = (0, value)}
@@ -100,15 +102,15 @@ pub view MatchView(code: Str, contest: MatchSight) {
           id="walls"
           aria-label="Walls"
           items={List.filled_by(contest.wall_index() + 1, index => index)}
-          selected={@shown.wall_index()}
+          selected={@shown_index}
           on.select={show_wall(value)}
         >
           view label(index) { "Wall {index + 1}" }
         </tabs.Tabs>
         <tabs.Panel id="walls">
           <LiveWall
-            key={@shown.wall_index()}
-            contest={@shown}
+            key={@shown_index}
+            wall={@shown}
             chosen={@chosen}
             reading={@reading}
             on.choose={@picked = (contest.wall_index(), value)}
@@ -128,7 +130,7 @@ pub view MatchView(code: Str, contest: MatchSight) {
     </section>
     <aside>
       <Scoreboard contest={contest} shown={@shown}/>
-      <MoveLog contest={@shown}/>
+      <MoveLog wall={@shown}/>
       if may_give_up(contest) {
         <button class="ghost" on.click={await give_up(code, contest)}>
           "Leave the {game_or_match(contest)}"
@@ -136,10 +138,6 @@ pub view MatchView(code: Str, contest: MatchSight) {
       }
     </aside>
   </div>
-}
-
-fn as_it_ended(contest: MatchSight, index: Int) -> MatchSight {
-  MatchSight { ..contest, earlier: contest.earlier[..index], sight: contest.earlier[index] }
 }
 
 fn move_count(contest: MatchSight) -> Int {
@@ -165,7 +163,7 @@ view Announcer(contest: MatchSight) {
       <h1 class="clipped">{headline(contest)}</h1>
       <p class="news">
         if contest.sight.events.last() is some(event) {
-          {narration.describe(contest, event)}
+          {narration.describe(ShownWall(contest, contest.wall_index()), event)}
         } else {
           "The windows are full, and not a coin has fallen."
         }

@@ -2,16 +2,13 @@
 import ../../share/match_sight { MatchSight }
 import ../../share/notebook { Estimate, StoryLine }
 import ../../share/sight { Event, Sight }
+import ./shown_wall { ShownWall }
 
 pub fn coins(count: Int) -> Text { count.with_noun("coin", "coins") }
 
-pub fn name_at(contest: MatchSight, seat: Int) -> Text {
-  if seat == contest.sight.seat { "You" } else { contest.diners[seat].name }
-}
-
 // What a heading needs, to say which wall it's about.
-pub fn on_wall(contest: MatchSight) -> Text {
-  if contest.wall_count > 1 { " on wall {contest.wall_index() + 1}" } else { "" }
+pub fn on_wall(wall: ShownWall) -> Text {
+  if wall.is_only_wall { "" } else { " on wall {wall.index + 1}" }
 }
 
 pub fn break_headline(contest: MatchSight) -> Text {
@@ -43,8 +40,8 @@ fn flavor_at(sight: Sight, slot: Int) -> Text { sight.wall[slot].flavor.title }
 // Two windows may hold the same flavor, so a window always goes by its number too.
 pub fn window_name(sight: Sight, slot: Int) -> Text { "No. {slot + 1} {flavor_at(sight, slot)}" }
 
-pub fn describe(contest: MatchSight, event: Event) -> Text {
-  (who, sight) = (name_at(contest, event.seat), contest.sight)
+pub fn describe(wall: ShownWall, event: Event) -> Text {
+  (who, sight) = (wall.names[event.seat], wall.sight)
   match event.action {
     :dropped(none, count) => "{who} dropped {coins(count)} somewhere."
     :dropped(some(slot), count) => "{who} dropped {coins(count)} into {window_name(sight, slot)}."
@@ -60,9 +57,9 @@ pub fn describe(contest: MatchSight, event: Event) -> Text {
 }
 
 // A line of the story of the window at `slot`.
-pub fn tell(contest: MatchSight, slot: Int, line: StoryLine) -> Text {
-  (who, inside) = (name_at(contest, line.event.seat), figure(line.inside))
-  making: Text = "making {inside} of {contest.sight.wall[slot].price}"
+pub fn tell(wall: ShownWall, slot: Int, line: StoryLine) -> Text {
+  (who, inside) = (wall.names[line.event.seat], figure(line.inside))
+  making: Text = "making {inside} of {wall.sight.wall[slot].price}"
   match line.event.action {
     :dropped(_, count) => "{who} dropped {coins(count)}, {making}."
     :opened(_, count) => "{who} dropped {coins(count)}, {making}, and took it."
@@ -94,9 +91,9 @@ pub fn contents(sight: Sight, slot: Int) -> Text {
 }
 
 // Who paid for a slice that has been taken, with the most generous first.
-pub fn receipt(contest: MatchSight, slot: Int) -> Text {
+pub fn receipt(wall: ShownWall, slot: Int) -> Text {
   shares =
-    List.filled_by(contest.diners.size, seat => (seat, notebook.paid_by(contest.sight, seat, slot)))
+    List.filled_by(wall.names.size, seat => (seat, notebook.paid_by(wall.sight, seat, slot)))
   payers = shares.filter(((_, paid)) => paid > 0).sorted_by(((_, paid)) => -paid)
-  "Paid: {payers.map(((seat, paid)) => "{name_at(contest, seat)} {paid}").join(", ")}"
+  "Paid: {payers.map(((seat, paid)) => "{wall.names[seat]} {paid}").join(", ")}"
 }

@@ -4,11 +4,12 @@ import avatar { Avatar }
 import ../../share/match_sight { MatchSight }
 import ../../share/plates
 import ./narration
+import ./shown_wall { ShownWall }
 import ./slice_art { SliceArt }
 import ./standings { WinnerMark }
 
-// The totals are the whole match's, whichever wall is `shown`.
-pub view Scoreboard(contest: MatchSight, shown: MatchSight) {
+// The totals, and who has left, are the whole match's, whichever wall is `shown`.
+pub view Scoreboard(contest: MatchSight, shown: ShownWall) {
   live walls = contest.walls()
   live is_final = contest.is_over and contest.wall_count == 1
   live seats = if @is_final {
@@ -22,7 +23,8 @@ pub view Scoreboard(contest: MatchSight, shown: MatchSight) {
     <ul class="plates">
       for seat in @seats {
         <Plate
-          contest={shown}
+          contest={contest}
+          wall={shown}
           seat={seat}
           total={plates.total(@walls, seat)}
           is_winner={@is_final and plates.is_best(@walls, seat)}
@@ -32,8 +34,8 @@ pub view Scoreboard(contest: MatchSight, shown: MatchSight) {
   </section>
 }
 
-view Plate(contest: MatchSight, seat: Int, total: Int, is_winner: Bool) {
-  sight = contest.sight
+view Plate(contest: MatchSight, wall: ShownWall, seat: Int, total: Int, is_winner: Bool) {
+  sight = wall.sight
   points = plates.points(sight.wall, sight.takers, seat)
 
   <li
@@ -43,7 +45,7 @@ view Plate(contest: MatchSight, seat: Int, total: Int, is_winner: Bool) {
   >
     <Avatar name={contest.diners[seat].name}/>
     <div class="who">
-      <b class="clipped">{narration.name_at(contest, seat)}</b>
+      <b class="clipped">{wall.names[seat]}</b>
       <small class="purse"><i class="coin"></i>{narration.coins(sight.purses[seat])}</small>
       if contest.wall_count > 1 and contest.left.any(leaver => leaver == seat) {
         <small class="gone muted">"Left the match"</small>

@@ -14,7 +14,7 @@ fn standings(contest: MatchSight) -> List<Standing> {
   walls = contest.walls()
   plates.ranking(walls, contest.diners.size).map(seat => Standing {
     seat,
-    name: narration.name_at(contest, seat),
+    name: contest.name_at(seat),
     by_wall: walls.map(sight => plates.points(sight.wall, sight.takers, seat)),
     total: plates.total(walls, seat),
     is_winner: contest.is_over and plates.is_best(walls, seat),

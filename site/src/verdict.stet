@@ -3,7 +3,8 @@ import ../../share/match_sight { MatchSight }
 import ../../share/notebook
 import ../../share/plates
 import ../../share/sight { Sight }
-import ./narration { coins, name_at, window_name }
+import ./narration { coins, window_name }
+import ./shown_wall { ShownWall }
 
 fn seats(sight: Sight) -> List<Int> { List.filled_by(sight.purses.size, seat => seat) }
 fn slots(sight: Sight) -> List<Int> { List.filled_by(sight.wall.size, slot => slot) }
@@ -14,7 +15,7 @@ pub fn winners(contest: MatchSight) -> Text {
   first = best.first() else return "Nobody got any pie"
   points = plates.total(walls, first).with_noun("point", "points")
   verb = if best.size > 1 { "share the win" } else if first == sight.seat { "win" } else { "wins" }
-  "{best.map(seat => name_at(contest, seat)).join(" and ")} {verb} with {points}"
+  "{best.map(seat => contest.name_at(seat)).join(" and ")} {verb} with {points}"
 }
 
 pub fn ending(contest: MatchSight) -> Str {
@@ -26,13 +27,13 @@ pub fn ending(contest: MatchSight) -> Str {
 }
 
 // The slice whose taker paid furthest below its price.
-pub fn best_bargain(contest: MatchSight) -> Text? {
-  sight = contest.sight
+pub fn best_bargain(wall: ShownWall) -> Text? {
+  sight = wall.sight
   slot = try slots(sight).max_by(it => saving(sight, it))
   if saving(sight, slot) <= 0 { return none }
   (taker, price) = (try sight.takers[slot], sight.wall[slot].price)
   paid = coins(notebook.paid_by(sight, taker, slot))
-  "{name_at(contest, taker)} paid {paid} for {window_name(sight, slot)}, priced at {price}."
+  "{wall.names[taker]} paid {paid} for {window_name(sight, slot)}, priced at {price}."
 }
 
 fn saving(sight: Sight, slot: Int) -> Int {
@@ -40,11 +41,11 @@ fn saving(sight: Sight, slot: Int) -> Int {
   sight.wall[slot].price - notebook.paid_by(sight, taker, slot)
 }
 
-pub fn most_generous(contest: MatchSight) -> Text? {
-  seat = try seats(contest.sight).max_by(it => gifts(contest.sight, it))
-  given = gifts(contest.sight, seat)
+pub fn most_generous(wall: ShownWall) -> Text? {
+  seat = try seats(wall.sight).max_by(it => gifts(wall.sight, it))
+  given = gifts(wall.sight, seat)
   if given == 0 { return none }
-  "{name_at(contest, seat)} put {coins(given)} toward other people's pie."
+  "{wall.names[seat]} put {coins(given)} toward other people's pie."
 }
 
 fn gifts(sight: Sight, seat: Int) -> Int {

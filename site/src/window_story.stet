@@ -1,13 +1,13 @@
 // The story of one window on a finished wall.
 import browser
 import icons { Icon }
-import ../../share/match_sight { MatchSight }
 import ../../share/notebook
 import ../../share/pie { Slot }
 import ./narration
+import ./shown_wall { ShownWall }
 
-pub view WindowStory(contest: MatchSight, slot: Slot, on.close) {
-  live lines = notebook.story(contest.sight, slot)
+pub view WindowStory(wall: ShownWall, slot: Slot, on.close) {
+  live lines = notebook.story(wall.sight, slot)
 
   // This hears a key before anything else does, since a tooltip would keep Escape for itself.
   task close_on_escape {
@@ -16,7 +16,7 @@ pub view WindowStory(contest: MatchSight, slot: Slot, on.close) {
 
   <section id="story" class="story card stack" aria-labelledby="story-title" tabindex="-1">
     <div class="row">
-      <h2 id="story-title">{narration.window_name(contest.sight, slot)}</h2>
+      <h2 id="story-title">{narration.window_name(wall.sight, slot)}</h2>
       <button class="ghost icon small end" aria-label="Close the story" on.click={on.close()}>
         <Icon name={icons.x}/>
       </button>
@@ -27,12 +27,12 @@ pub view WindowStory(contest: MatchSight, slot: Slot, on.close) {
       <ol>
         for line in @lines {
           <li class.opened={line.event.action is :opened(_, _)}>
-            {narration.tell(contest, slot, line)}
+            {narration.tell(wall, slot, line)}
           </li>
         }
       </ol>
     }
-    if contest.sight.takers[slot] is none {
+    if wall.sight.takers[slot] is none {
       <p class="muted">"It never opened, so anyone else's moves here stay secret."</p>
     }
   </section>
