@@ -1,20 +1,18 @@
 // A booth once its match has started.
-import widgets/dialog
 import widgets/tabs
 import ../../share/match_sight { MatchSight }
 import ../../share/pie { Slot }
-import ../../src/playing
+import ./announcer { Announcer }
 import ./coin_tray { CoinTray }
-import ./countdown { Countdown }
 import ./finale { Finale, Intermission }
+import ./leave_button { LeaveButton }
 import ./live_wall { LiveWall }
 import ./move_log { MoveLog }
+import ./move_sounds { MoveSounds }
 import ./narration
 import ./scoreboard { Scoreboard }
 import ./shown_wall { ShownWall }
 import ./sounds
-import ./steady_timer { sleep_steadily }
-import ./tunes
 
 pub view MatchView(code: Str, contest: MatchSight) {
   var picked: (Int, Slot)? = none  // A pick is only for the wall with that index.
@@ -63,23 +61,8 @@ pub view MatchView(code: Str, contest: MatchSight) {
     @opened_story = none
   }
 
-  var moves_heard = move_count(contest)
-  var quiet_from = Clock.monotonic()
-
-  task listen {
-    restart on (contest.wall_index(), contest.sight.events.size)
-
-    // Coins can't be counted if they fall among those of the move before.
-    still_playing = @quiet_from - Clock.monotonic()
-    if still_playing > 0s { await sleep_steadily(still_playing) }
-
-    tune = tunes.since(contest.walls(), @moves_heard)
-    sounds.play(tune)
-    @moves_heard = move_count(contest)
-    @quiet_from = Clock.monotonic() + tunes.beat_length * tune.size
-  }
-
-  <title>{headline(contest)}</title>
+  <title>{narration.headline(contest)}</title>
+  <MoveSounds contest={contest}/>
   <div class="booth" on.mount={sounds.wake()} on.pointerup={sounds.wake()} on.keyup={sounds.wake()}>
     <section>
       if contest.is_over {
@@ -131,80 +114,7 @@ pub view MatchView(code: Str, contest: MatchSight) {
     <aside>
       <Scoreboard contest={contest} shown={@shown}/>
       <MoveLog wall={@shown}/>
-      if may_give_up(contest) {
-        <button class="ghost" on.click={await give_up(code, contest)}>
-          "Leave the {game_or_match(contest)}"
-        </button>
-      }
+      <LeaveButton code={code} contest={contest}/>
     </aside>
   </div>
-}
-
-fn move_count(contest: MatchSight) -> Int {
-  contest.earlier.sum(sight => sight.events.size) + contest.sight.events.size
-}
-
-fn game_or_match(contest: MatchSight) -> Str {
-  if contest.wall_count > 1 { "match" } else { "game" }
-}
-
-fn headline(contest: MatchSight) -> Text {
-  if contest.is_over { return "The {game_or_match(contest)} is over" }
-  seat = contest.sight.turn else return narration.break_headline(contest)
-  if seat == contest.sight.seat { "Your turn" } else { "{contest.diners[seat].name}'s turn" }
-}
-
-view Announcer(contest: MatchSight) {
-  <header class.mine={contest.sight.turn == contest.sight.seat}>
-    <div role="status">
-      if contest.wall_count > 1 {
-        <p class="which-wall">"Wall {contest.wall_index() + 1} of {contest.wall_count}"</p>
-      }
-      <h1 class="clipped">{headline(contest)}</h1>
-      <p class="news">
-        if contest.sight.events.last() is some(event) {
-          {narration.describe(ShownWall(contest, contest.wall_index()), event)}
-        } else {
-          "The windows are full, and not a coin has fallen."
-        }
-      </p>
-    </div>
-    <div class="chute" key={contest.sight.events.size} aria-hidden="true">
-      for _ in 0..(contest.sight.events.last()?.action.coins_heard() else 0) {
-        <i class="coin"></i>
-      }
-    </div>
-    if contest.sight.turn is some(seat)
-        and not contest.diners[seat].is_regular
-        and contest.deadline is some(deadline) {
-      <Countdown deadline={deadline}/>
-    }
-  </header>
-}
-
-fn has_wall_to_come(contest: MatchSight) -> Bool { contest.wall_index() + 1 < contest.wall_count }
-
-fn may_give_up(contest: MatchSight) -> Bool {
-  seat = contest.sight.seat
-  not contest.is_over
-    and not contest.left.has(seat)
-    and (contest.sight.purses[seat] > 0 or has_wall_to_come(contest))
-}
-
-// The next wall may begin while the question is open, so it's worded to be true on any.
-fn give_up(code: Str, contest: MatchSight) {
-  detail = if contest.wall_count > 1 {
-    "You'll leave the whole match, and get no coins on any later wall. You'll lose the coins that you have left, but keep your points, which can still win."
-  } else {
-    "You'll lose the coins that you have left, and keep what's on your plate."
-  }
-
-  if await dialog.confirm(
-    "Leave the {game_or_match(contest)}?",
-    detail: detail,
-    accept: "Leave",
-    is_destructive: true,
-  ) {
-    await Server.playing.give_up(code)
-  }
 }

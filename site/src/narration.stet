@@ -11,6 +11,16 @@ pub fn on_wall(wall: ShownWall) -> Text {
   if wall.is_only_wall { "" } else { " on wall {wall.index + 1}" }
 }
 
+pub fn game_or_match(contest: MatchSight) -> Str {
+  if contest.wall_count > 1 { "match" } else { "game" }
+}
+
+pub fn headline(contest: MatchSight) -> Text {
+  if contest.is_over { return "The {game_or_match(contest)} is over" }
+  seat = contest.sight.turn else return break_headline(contest)
+  if seat == contest.sight.seat { "Your turn" } else { "{contest.diners[seat].name}'s turn" }
+}
+
 pub fn break_headline(contest: MatchSight) -> Text {
   next = contest.wall_index() + 2
   if contest.awaited.has(contest.sight.seat) {
