@@ -16,7 +16,8 @@ os.environ.setdefault("PROGRAM", str(PROJECT / "tmp/main"))
 os.environ.setdefault("SKIP_FILE", "/dev/stderr")
 sys.path.insert(0, str(PROJECT / "test"))
 
-from support.browser import CHIME, Guest, Tab, server_and_chromium, wait_for
+from support.browser import CHIME, Tab, server_and_chromium
+from support.server import Guest, wait_for
 
 TURN, PROMPTLY = 30, 5
 
@@ -43,7 +44,7 @@ def check(chromium):
         wait_for(f"Bo to be told of his turn, after {seconds} s hidden", is_told, PROMPTLY)
 
         # He stays away, and his turn is no longer than anyone's.
-        purses = lambda: ann.call("booths/show", code=code)["started"]["sight"]["purses"]
+        purses = lambda: ann.contest(code)["sight"]["purses"]
         sleep_until(started_at + TURN - 1)
         assert purses() == [5, 5]
         wait_for("his turn to run out", lambda: purses() == [5, 4], 3)

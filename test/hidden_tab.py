@@ -6,7 +6,8 @@ It's skipped if there's no Chromium.
 """
 import time
 
-from support.browser import CHIME, CLINK, Guest, Tab, server_and_chromium, wait_for
+from support.browser import CHIME, CLINK, Tab, server_and_chromium
+from support.server import Guest, wait_for
 
 # The page asks every four seconds, and the rest is for a busy machine.
 PATIENCE = 15
@@ -25,8 +26,8 @@ def check(chromium):
 
     # Each move has a window to itself, and no price is under 4, so no door opens.
     def drop(mover, coins):
-        round = mover.call("booths/show", code=code)["started"]
-        wall, move = len(round["earlier"]), len(round["sight"]["events"])
+        contest = mover.contest(code)
+        wall, move = len(contest["earlier"]), len(contest["sight"]["events"])
         mover.call("playing/take_turn", code=code, wall_seen=wall, moves_seen=move, choice={"drop": [move, coins]})
 
     def is_told(title, sounds):

@@ -3,7 +3,8 @@
 
 It's skipped if there's no Chromium.
 """
-from support.browser import BELL, CHIME, CLINK, Guest, Tab, server_and_chromium
+from support.browser import BELL, CHIME, CLINK, Tab, server_and_chromium
+from support.server import Guest
 
 
 def listen(chromium):
@@ -18,7 +19,7 @@ def listen(chromium):
     for move, coins in enumerate([1, 2, 3, 3, 3]):
         mover = [bo, ann][move % 2]
         mover.call("playing/take_turn", code=code, wall_seen=0, moves_seen=move, choice={"drop": [0, coins]})
-        is_open = ann.call("booths/show", code=code)["started"]["sight"]["takers"][0] is not None
+        is_open = ann.contest(code)["sight"]["takers"][0] is not None
         tab.hear(f"move {move}", CLINK * coins + BELL * is_open + CHIME * (mover is ann))
         if is_open:
             break

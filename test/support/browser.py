@@ -1,15 +1,12 @@
-"""For scripts that drive the built server, and its page in Chromium."""
+"""For scripts that drive the built server's page in Chromium."""
 import contextlib
-import http.cookiejar
 import json
 import os
 import shutil
 import subprocess
 import sys
-import time
-import urllib.request
 
-URL = os.environ["URL"]
+from .server import URL, running, server, wait_for
 
 # Each sound is known by a pitch that no other has. A coin rings twice, since it bounces.
 CHIME, CLINK, BELL = [523], [2637, 2637], [1568]
@@ -22,53 +19,6 @@ EAR = """
     start.call(this, when)
   }
 """
-
-
-def wait_for(what, condition, seconds=20):
-    give_up_at = time.monotonic() + seconds
-    while not condition():
-        if time.monotonic() > give_up_at:
-            sys.exit(f"gave up waiting for {what}")
-        time.sleep(0.1)
-
-
-@contextlib.contextmanager
-def running(command):
-    with open("programs.log", "a") as log:
-        process = subprocess.Popen(command, stdin=subprocess.PIPE, stdout=subprocess.PIPE, stderr=log)
-    try:
-        yield process
-    finally:
-        process.terminate()
-        process.wait()
-
-
-def is_server_up():
-    with contextlib.suppress(OSError):
-        return urllib.request.urlopen(f"{URL}/healthz", timeout=20)
-
-
-class Guest:
-    def __init__(self, name):
-        self.cookies = http.cookiejar.CookieJar()
-        self.opener = urllib.request.build_opener(urllib.request.HTTPCookieProcessor(self.cookies))
-        self.call("guests/enter", nickname=name)
-
-    def call(self, export, **arguments):
-        headers = {"Origin": URL, "Content-Type": "application/json"}
-        request = urllib.request.Request(f"{URL}/_calls/{export}", json.dumps(arguments).encode(), headers)
-        return json.load(self.opener.open(request, timeout=20))
-
-    def host(self, **rules):
-        code = self.call("hosting/open")
-        was = self.call("booths/show", code=code)["waiting"]["rules"]
-        self.call("hosting/set_rules", code=code, change={"was": was, "now": was | rules})
-        return code
-
-    def start_game(self, code):
-        lobby = self.call("booths/show", code=code)["waiting"]
-        ids = [diner["id"] for diner in lobby["diners"]]
-        self.call("hosting/start_game", code=code, players_seen=ids, stamp_seen=lobby["set_up_stamp"])
 
 
 class Tab:
@@ -138,6 +88,7 @@ def server_and_chromium(more_flags=""):
     if os.environ.get("STET_NO_BROWSER_SANDBOX"):
         flags += " --no-sandbox"
 
-    with running([os.environ["PROGRAM"]]), running(["sh", "-c", f"exec chromium {flags} 3<&0 4>&1 >&2"]) as chromium:
-        wait_for("the server", is_server_up)
-        yield chromium
+    command = ["sh", "-c", f"exec chromium {flags} 3<&0 4>&1 >&2"]
+    with server(), open("chromium.log", "a") as log:
+        with running(command, stdin=subprocess.PIPE, stdout=subprocess.PIPE, stderr=log) as chromium:
+            yield chromium
