@@ -5,16 +5,11 @@ import ./people
 import ./reset
 import ./helpers/lobbies { booth_with, starting }
 import ./helpers/tabs { take_turn }
-import ./helpers/users { joined, mailed_code, sign_in_by_form, signed_in }
+import ./helpers/users { enter_as_guest, joined, mailed_code, sign_in_by_form, signed_in }
 
 with scenarios, test_tabs
 
 const warning = "A guest has no password, so you won't be able to get back to your games."
-
-fn enter_as_guest(tab: BrowserTab, name: Str) {
-  tab.type("What shall we call you?", name)
-  tab.click("Play as a guest")
-}
 
 // Returns the mailed link.
 fn invitation_for(name: Str) -> Text {

@@ -78,3 +78,8 @@ pub fn sign_in_by_form(tab: BrowserTab, name: Str, password: Str) {
   tab.type("Password", password)
   tab.click("Sign in")
 }
+
+pub fn enter_as_guest(tab: BrowserTab, name: Str) {
+  tab.type("What shall we call you?", name)
+  tab.click("Play as a guest")
+}
