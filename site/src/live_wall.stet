@@ -8,13 +8,7 @@ import ./narration
 import ./shown_wall { ShownWall }
 import ./window_story { WindowStory }
 
-pub view LiveWall(
-  wall: ShownWall,
-  chosen: Slot?,
-  reading: Slot?,
-  on.choose: Slot,
-  on.read: Slot?,
-) {
+pub view LiveWall(wall: ShownWall, chosen: Slot?, reading: Slot?, on.choose: Slot, on.read: Slot?) {
   live sight = wall.sight
   live is_finished = @sight.turn is none
   live is_playing = @sight.turn is not none and @sight.purses[@sight.seat] > 0

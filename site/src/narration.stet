@@ -102,8 +102,7 @@ pub fn contents(sight: Sight, slot: Int) -> Text {
 
 // Who paid for a slice that has been taken, with the most generous first.
 pub fn receipt(wall: ShownWall, slot: Int) -> Text {
-  shares =
-    List.filled_by(wall.names.size, seat => (seat, notebook.paid_by(wall.sight, seat, slot)))
+  shares = List.filled_by(wall.names.size, seat => (seat, notebook.paid_by(wall.sight, seat, slot)))
   payers = shares.filter(((_, paid)) => paid > 0).sorted_by(((_, paid)) => -paid)
   "Paid: {payers.map(((seat, paid)) => "{wall.names[seat]} {paid}").join(", ")}"
 }

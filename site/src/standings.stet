@@ -4,7 +4,6 @@ import icons { Icon }
 import extra/data_table
 import ../../share/match_sight { MatchSight }
 import ../../share/plates
-import ./narration
 
 data Standing { seat: Int, name: Text, by_wall: List<Int>, total: Int, is_winner: Bool }
 
