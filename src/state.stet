@@ -142,8 +142,8 @@ pub State is saved_state.Stored {
 data Change { before: read State, after: read State, caller: Caller }
 
 // Checks one of the rules in booth_rules.stet against every booth that has changed, and has
-// `stet prove` show that no mutation or job can break it. A proof that fails here names the
-// mutation and not the rule, but a scene that breaks a rule has its name in the server's log.
+// `stet prove` show that no mutation or job can break it. A proof that fails here may name only
+// the mutation. A scene that breaks the rule then has its name in the server's log.
 fn Change.keeps(
   self,
   edit tx: saved_state.Tx,
